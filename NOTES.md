@@ -1,0 +1,13 @@
+# Notes
+
+## Open questions
+- **Which triangle do the entries give?** SPEC.md doesn't say. Either one is accepted, and so are both if they agree. Nonzeros on both sides of the diagonal that don't mirror each other are refused, since adding them up or picking a side could solve the wrong system unnoticed.
+- **When has a pivot failed?** SPEC.md doesn't say. One fails if it isn't positive, and also if it's so small that rounding alone could have made it, since a singular matrix often leaves such a pivot. A caller can turn the second test off.
+
+## Rules that must always hold
+1. A solution solves the system that I passed, and comes back in my own order.
+2. A factor stores exactly the number of entries that its plan predicted, which is the number that elimination creates.
+3. Reordering never costs me more fill than my own order would.
+4. An entry outside the planned pattern is refused, and an entry inside it never is.
+5. If my matrix isn't positive definite I get no factor, and the failed pivot is named by my own index.
+6. A plan can be used again and again. No factoring, even a failed one, changes the plan or an earlier factor.

@@ -1,0 +1,3 @@
+// Factors sparse symmetric positive definite matrices.
+
+pub module
