@@ -1,0 +1,13 @@
+// The reasons for refusing a call.
+
+// Every row, column and index here is in the caller's own numbering.
+pub type Problem = bad_size(size: Int) | out_of_range(row: Int, column: Int)
+
+pub Problem is Shown {
+  fn text(self) -> Text {
+    match self {
+      :bad_size(size) => "a matrix has from 0 to 2^31 - 1 unknowns, and not {size}"
+      :out_of_range(row, column) => "entry ({row}, {column}) is outside the matrix"
+    }
+  }
+}
