@@ -1,0 +1,72 @@
+// Slow and obvious versions for the tests to compare with, and matrices to try them on. They use
+// nothing of the package's but Entry.
+
+import random
+import ./pattern { Entry }
+
+pub type Few = Int where 0 <= it <= 24
+
+// Returns the rows of each column of the factor, by step, if the unknowns are eliminated in this
+// order. Eliminating one links all of its later neighbors to each other.
+pub fn factor_rows(entries: [Entry], order: [Int]) -> List<List<Int>> {
+  size = order.size
+  var linked = List.filled(size, List.filled(size, false))
+  for entry in entries {
+    a = order.find(entry.row) else panic("the order lacks a row")
+    b = order.find(entry.column) else panic("the order lacks a column")
+    linked[a][b] = true
+    linked[b][a] = true
+  }
+
+  List.filled_by(size, step => {
+    var rows: List<Int> = [step]
+    for row in step + 1..size {
+      if linked[row][step] { rows.push(row) }
+    }
+
+    for a in rows {
+      for b in rows { linked[a][b] = true }
+    }
+
+    rows
+  })
+}
+
+pub fn counting(size: Int) -> List<Int> { List.filled_by(size, index => index) }
+
+pub fn shuffled(size: Int, seed: u64) -> List<Int> {
+  var rng = random.new(seed), order = counting(size)
+  rng.shuffle(edit order)
+  order
+}
+
+// Returns the lower triangle of a positive definite matrix, with anything from no links to most.
+pub fn random_matrix(size: Int, seed: u64) -> List<Entry> {
+  var rng = random.new(seed), entries = List<Entry>(), diagonal = List.filled(size, 0.5)
+  density = rng.float().powi(3)
+  for row in 0..size {
+    for column in 0..row {
+      if not rng.chance(density) { continue }
+      value = 2.0 * rng.float() - 1.0
+      entries.push(Entry { row, column, value })
+      diagonal[row] += value.abs()
+      diagonal[column] += value.abs()
+    }
+  }
+
+  for index, value in diagonal { entries.push(Entry { row: index, column: index, value }) }
+  rng.shuffle(edit entries)
+  entries
+}
+
+// Returns a positive definite matrix whose hub is linked to every other unknown.
+pub fn star(size: Int, hub: Int) -> List<Entry> {
+  var entries: List<Entry> = [Entry { row: hub, column: hub, value: F64(size) }]
+  for index in 0..size {
+    if index == hub { continue }
+    entries.push(Entry { row: index, column: index, value: 2.0 })
+    entries.push(Entry { row: max(index, hub), column: min(index, hub), value: -1.0 })
+  }
+
+  entries
+}

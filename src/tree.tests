@@ -1,0 +1,21 @@
+import ./model { Few }
+import ./pattern { Pattern }
+
+test "the tree and its counts match plain elimination in any order" (size: Few, seed: u64) {
+  entries = model.random_matrix(size, seed)
+  unknowns = model.shuffled(size, seed)
+  tree = Tree.of(Graph.of(Pattern.new(size, entries)), Order.of(unknowns))
+
+  columns = model.factor_rows(entries, unknowns)
+  expect tree.counts == columns.map(rows => rows.size)
+  expect tree.parents == columns.map(rows => rows.get(1) else no_step)
+}
+
+test "a factor of billions of entries is counted without being made" {
+  size = 100_000
+  graph = Graph.of(Pattern.new(size, model.star(size, 0)))
+  expect Tree.of(graph, Order.original(size)).factor_entries() == 5_000_050_000
+}
+
+expect postorder([2, 3, 4, 4, no_step, no_step]) == [0, 2, 1, 3, 4, 5]
+expect count_descendants([2, 3, 4, 4, no_step, no_step]) == [0, 0, 1, 1, 4, 0]
