@@ -70,3 +70,40 @@ pub fn star(size: Int, hub: Int) -> List<Entry> {
 
   entries
 }
+
+// Returns the lower triangle of the heat equation on a box of cells, which is positive definite.
+pub fn grid(width: Int, height: Int, depth: Int = 1) -> List<Entry> {
+  var entries = List<Entry>()
+  for row in 0..width * height * depth {
+    entries.push(Entry { row, column: row, value: 6.5 })
+    for (stride, length) in [(1, width), (width, height), (width * height, depth)] {
+      if row / stride % length > 0 {
+        entries.push(Entry { row, column: row - stride, value: -1.0 })
+      }
+    }
+  }
+
+  entries
+}
+
+// Returns the size of the factor if each step takes an unknown that has the fewest neighbors.
+pub fn exact_minimum_degree_entries(size: Int, entries: [Entry]) -> Int {
+  var neighbors = Map.of(counting(size), unknown => (unknown, Set.of([unknown]))), total = 0
+  for entry in entries {
+    neighbors.get_or_insert(entry.row, Set()).add(entry.column)
+    neighbors.get_or_insert(entry.column, Set()).add(entry.row)
+  }
+
+  while neighbors.keys().min_by(unknown => neighbors.get(unknown)?.size else 0) is some(pivot) {
+    clique = neighbors.swap_remove(pivot) else panic("the pivot is a key")
+    total += clique.size
+    for member in clique {
+      if edit neighbors.get(member) is some(others) {
+        others.add_all(clique)
+        _ = others.swap_remove(pivot)
+      }
+    }
+  }
+
+  total
+}

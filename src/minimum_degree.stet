@@ -1,0 +1,246 @@
+// The approximate minimum degree ordering of Amestoy, Davis and Duff.
+//
+// Eliminating an unknown links all of its neighbors to each other. Those links aren't written out:
+// the unknown becomes a clique that lists its members, and replaces the cliques that it was in.
+// Unknowns are kept in groups, and a group is eliminated whole.
+
+import ./graph { Graph }
+import ./order { Order }
+
+const nobody = -1
+
+type Role = group | clique | gone
+
+// Node i starts as a group that has just unknown i.
+type Node {
+  role: Role,
+
+  // The node's list is pool[start..start + length]. A group lists its cliques and then the groups
+  // that it's linked to directly, and a clique lists its groups. A list may name nodes that are
+  // gone.
+  start: Int,
+  length: Int,
+  clique_count: Int = 0,
+
+  // How many unknowns the node has: a group's own, or those of all of a clique's groups.
+  weight: Int = 1,
+
+  // For a group, a bound on how many unknowns outside it are its neighbors. For a clique, how many
+  // of its unknowns are outside the newest clique.
+  outside: Int,
+
+  // The last pivot whose clique held this group, or overlapped this clique.
+  met_by: Int = nobody,
+}
+
+type Elimination {
+  nodes: List<Node>,
+  pool: List<u32>,
+  queue: DegreeQueue,
+  remaining: Int,    // The number of unknowns that are still in groups.
+  rings: List<Int>,  // Links each unknown to the next in its group, in a circle.
+  eliminated: List<Int> = [],
+}
+
+// Returns an order that tends to create little fill.
+pub fn order(graph: Graph) -> Order {
+  // Updating an unknown that has very many neighbors would take quadratic time, and it belongs near
+  // the end anyway, so it's set aside.
+  most_neighbors = 10 * Int(graph.size).isqrt()
+  var crowded = List<Int>()
+  for unknown in 0..graph.size {
+    if graph.neighbors(unknown).size > most_neighbors { crowded.push(unknown) }
+  }
+
+  var elimination = Elimination.new(graph, crowded)
+  while elimination.queue.pop_lowest() is some(pivot) { elimination.eliminate(pivot) }
+
+  crowded.sort_by_int(unknown => graph.neighbors(unknown).size)
+  Order.of(take elimination.eliminated + crowded)
+}
+
+fn Elimination.new(graph: Graph, left_out: [Int]) -> Elimination {
+  var nodes = List.filled(graph.size, Node { role: :group, start: 0, length: 0, outside: 0 })
+  for unknown in left_out { nodes[unknown].role = :gone }
+
+  var pool = List<u32>(), queue = DegreeQueue.new(graph.size)
+  for unknown in 0..graph.size {
+    if nodes[unknown].role is :gone { continue }
+    start = pool.size
+    for neighbor in graph.neighbors(unknown) {
+      if nodes[neighbor].role is :group { pool.push(neighbor) }
+    }
+
+    degree = pool.size - start
+    nodes[unknown] = Node { role: :group, start, length: degree, outside: degree }
+    queue.add(unknown, degree)
+  }
+
+  rings = List.filled_by(graph.size, unknown => unknown)
+  Elimination { nodes, pool, queue, remaining: graph.size - left_out.size, rings }
+}
+
+fn Elimination.eliminate(edit self, pivot: Int) {
+  @emit(pivot)
+  @form_clique(pivot)
+  @measure_overlaps(pivot)
+
+  clique = @nodes[pivot]
+  for at in clique.start..clique.start + clique.length { @update_group(@pool[at], pivot) }
+  @requeue_members(pivot)
+}
+
+// Puts a group's unknowns next in the order.
+fn Elimination.emit(edit self, group: Int) {
+  var unknown = group
+  for _ in 0..@nodes[group].weight {
+    @eliminated.push(unknown)
+    unknown = @rings[unknown]
+  }
+
+  @remaining -= @nodes[group].weight
+  @nodes[group].role = :gone
+}
+
+// Turns the pivot into a clique of all its neighbors, which replaces the cliques that it was in.
+fn Elimination.form_clique(edit self, pivot: Int) {
+  group = @nodes[pivot]
+  start = @pool.size
+  links_start = group.start + group.clique_count
+
+  var weight = 0
+  for at in group.start..links_start {
+    clique = @nodes[@pool[at]]
+    if clique.role is not :clique { continue }
+    weight += @enlist(clique.start, clique.start + clique.length, pivot)
+    @nodes[@pool[at]].role = :gone
+  }
+
+  weight += @enlist(links_start, group.start + group.length, pivot)
+  @nodes[pivot] = Node { role: :clique, start, length: @pool.size - start, weight, outside: 0 }
+}
+
+// Adds the groups of pool[from..to] that the pivot's clique lacks, and returns their weight.
+fn Elimination.enlist(edit self, from: Int, to: Int, pivot: Int) -> Int {
+  var weight = 0
+  for at in from..to {
+    member = @pool[at]
+    edit node = @nodes[member]
+    if node.role is not :group or node.met_by == pivot { continue }
+    node.met_by = pivot
+    weight += node.weight
+    @queue.remove(member, node.outside)
+    @pool.push(member)
+  }
+
+  weight
+}
+
+// Works out how much of each clique that overlaps the pivot's lies outside it.
+fn Elimination.measure_overlaps(edit self, pivot: Int) {
+  newest = @nodes[pivot]
+  for member in @pool[newest.start..newest.start + newest.length] {
+    group = @nodes[member]
+    for other in @pool[group.start..group.start + group.clique_count] {
+      edit clique = @nodes[other]
+      if clique.met_by != pivot {
+        clique.met_by = pivot
+        clique.outside = clique.weight
+      }
+
+      clique.outside -= group.weight
+    }
+  }
+}
+
+// Drops from a member's list all that the pivot's clique now covers, and adds that clique. Until
+// it's queued again, the member's degree leaves out its neighbors in that clique.
+fn Elimination.update_group(edit self, member: Int, pivot: Int) {
+  group = @nodes[member]
+  edit list = @pool[group.start..group.start + group.length]
+
+  var kept = 0, degree = 0
+  for at in 0..group.clique_count {
+    edit clique = @nodes[list[at]]
+    if clique.outside == 0 { clique.role = :gone }
+    if clique.role is :gone { continue }
+    degree += clique.outside
+    list[kept] = list[at]
+    kept += 1
+  }
+
+  clique_count = kept
+  for at in group.clique_count..group.length {
+    neighbor = @nodes[list[at]]
+    if neighbor.role is not :group or neighbor.met_by == pivot { continue }
+    degree += neighbor.weight
+    list[kept] = list[at]
+    kept += 1
+  }
+
+  // With no neighbors outside the clique, it can be eliminated now without any more fill.
+  if kept == 0 {
+    @nodes[pivot].weight -= group.weight
+    @emit(member)
+    return
+  }
+
+  // There's room, since the list has lost the pivot or one of the pivot's cliques.
+  list[kept] = list[clique_count]
+  list[clique_count] = u32(pivot)
+  @nodes[member].length = kept + 1
+  @nodes[member].clique_count = clique_count + 1
+  @nodes[member].outside = min(group.outside, degree)
+}
+
+// Queues the groups that are left in the pivot's clique, and drops the others from its list.
+fn Elimination.requeue_members(edit self, pivot: Int) {
+  clique = @nodes[pivot]
+  var end = clique.start
+  for at in clique.start..clique.start + clique.length {
+    member = @pool[at]
+    edit group = @nodes[member]
+    if group.role is :gone { continue }
+    group.outside = min(group.outside + clique.weight, @remaining) - group.weight
+    @queue.add(member, group.outside)
+    @pool[end] = member
+    end += 1
+  }
+
+  @nodes[pivot].length = end - clique.start
+  @pool.truncate(end)
+}
+
+// A doubly linked list of groups for each degree. No list below `lowest` has any.
+type DegreeQueue { heads: List<Int>, links: List<Link>, lowest: Int = 0 }
+type Link { previous: Int, next: Int }
+
+fn DegreeQueue.new(size: Size) -> DegreeQueue {
+  unlinked = Link { previous: nobody, next: nobody }
+  DegreeQueue { heads: List.filled(size, nobody), links: List.filled(size, unlinked) }
+}
+
+fn DegreeQueue.add(edit self, group: Int, degree: Int) {
+  next = replace(edit @heads[degree], group)
+  @links[group] = Link { previous: nobody, next }
+  if next != nobody { @links[next].previous = group }
+  @lowest = min(@lowest, degree)
+}
+
+fn DegreeQueue.remove(edit self, group: Int, degree: Int) {
+  link = @links[group]
+  if link.next != nobody { @links[link.next].previous = link.previous }
+  if link.previous == nobody {
+    @heads[degree] = link.next
+  } else {
+    @links[link.previous].next = link.next
+  }
+}
+
+fn DegreeQueue.pop_lowest(edit self) -> Int? {
+  while @lowest < @heads.size and @heads[@lowest] == nobody { @lowest += 1 }
+  if @lowest == @heads.size { return none }
+  group = @heads[@lowest]
+  @remove(group, @lowest)
+  group
+}

@@ -1,0 +1,51 @@
+import random
+import ./model { Few }
+import ./pattern { Entry, Pattern }
+import ./tree { Tree }
+
+fn factor_entries(size: Int, entries: [Entry]) -> Int {
+  graph = Graph.of(Pattern.new(size, entries))
+  Tree.of(graph, order(graph)).factor_entries()
+}
+
+test "the order has every unknown once" (size: Few, seed: u64) {
+  graph = Graph.of(Pattern.new(size, model.random_matrix(size, seed)))
+  expect order(graph).unknowns.sorted() == model.counting(size)
+}
+
+test "a tree gets no fill, however it's numbered" (seed: u64) {
+  var rng = random.new(seed), entries = List<Entry>()
+  names = model.shuffled(60, seed)
+  for child in 1..60 {
+    entries.push(Entry { row: names[child], column: names[rng.below(child)], value: 1.0 })
+  }
+
+  expect factor_entries(60, entries) == 60 + 59
+}
+
+test "the fill is within a tenth of exact minimum degree's" {
+  (size, entries) = each(
+    (400, model.grid(20, 20)),
+    (216, model.grid(6, 6, 6)),
+    (120, model.random_matrix(120, 1)),
+    (120, model.random_matrix(120, 2)),
+    (120, model.random_matrix(120, 3)),
+  )
+
+  expect 10 * factor_entries(size, entries)
+    <= 11 * model.exact_minimum_degree_entries(size, entries)
+}
+
+test "an unknown that's linked to all the others goes last, without quadratic work" {
+  graph = Graph.of(Pattern.new(100_000, model.star(100_000, 7)))
+  expect order(graph).unknowns.last() == 7
+}
+
+test "a full matrix has all of its unknowns set aside" {
+  var entries = List<Entry>()
+  for row in 0..130 {
+    for column in 0..row { entries.push(Entry { row, column, value: 1.0 }) }
+  }
+
+  expect order(Graph.of(Pattern.new(130, entries))).unknowns == model.counting(130)
+}
