@@ -2,7 +2,7 @@
 //
 // Eliminating an unknown links all of its neighbors to each other. Those links aren't written out:
 // the unknown becomes a clique that lists its members, and replaces the cliques that it was in.
-// Unknowns are kept in groups, and a group is eliminated whole.
+// Unknowns that come to have the same neighbors are merged into a group, which is eliminated whole.
 
 import ./graph { Graph }
 import ./order { Order }
@@ -40,7 +40,15 @@ type Elimination {
   remaining: Int,    // The number of unknowns that are still in groups.
   rings: List<Int>,  // Links each unknown to the next in its group, in a circle.
   eliminated: List<Int> = [],
+
+  // Scratch space for finding twins. The nodes of the list that was marked last have `latest_mark`.
+  candidates: List<Candidate> = [],
+  marks: List<Int>,
+  latest_mark: Int = 0,
 }
+
+// Groups that list the same nodes have the same checksum.
+type Candidate { group: Int, checksum: Int }
 
 // Returns an order that tends to create little fill.
 pub fn order(graph: Graph) -> Order {
@@ -76,8 +84,14 @@ fn Elimination.new(graph: Graph, left_out: [Int]) -> Elimination {
     queue.add(unknown, degree)
   }
 
-  rings = List.filled_by(graph.size, unknown => unknown)
-  Elimination { nodes, pool, queue, remaining: graph.size - left_out.size, rings }
+  Elimination {
+    nodes,
+    pool,
+    queue,
+    remaining: graph.size - left_out.size,
+    rings: List.filled_by(graph.size, unknown => unknown),
+    marks: List.filled(graph.size, 0),
+  }
 }
 
 fn Elimination.eliminate(edit self, pivot: Int) {
@@ -87,6 +101,7 @@ fn Elimination.eliminate(edit self, pivot: Int) {
 
   clique = @nodes[pivot]
   for at in clique.start..clique.start + clique.length { @update_group(@pool[at], pivot) }
+  @merge_twins()
   @requeue_members(pivot)
 }
 
@@ -159,12 +174,13 @@ fn Elimination.update_group(edit self, member: Int, pivot: Int) {
   group = @nodes[member]
   edit list = @pool[group.start..group.start + group.length]
 
-  var kept = 0, degree = 0
+  var kept = 0, degree = 0, checksum = 0
   for at in 0..group.clique_count {
     edit clique = @nodes[list[at]]
     if clique.outside == 0 { clique.role = :gone }
     if clique.role is :gone { continue }
     degree += clique.outside
+    checksum += list[at]
     list[kept] = list[at]
     kept += 1
   }
@@ -174,6 +190,7 @@ fn Elimination.update_group(edit self, member: Int, pivot: Int) {
     neighbor = @nodes[list[at]]
     if neighbor.role is not :group or neighbor.met_by == pivot { continue }
     degree += neighbor.weight
+    checksum += list[at]
     list[kept] = list[at]
     kept += 1
   }
@@ -191,6 +208,44 @@ fn Elimination.update_group(edit self, member: Int, pivot: Int) {
   @nodes[member].length = kept + 1
   @nodes[member].clique_count = clique_count + 1
   @nodes[member].outside = min(group.outside, degree)
+  @candidates.push(Candidate { group: member, checksum })
+}
+
+// Merges the updated groups that now have the same neighbors.
+fn Elimination.merge_twins(edit self) {
+  @candidates.sort_by_int(candidate => candidate.checksum)
+  for first in 0..@candidates.size {
+    Candidate { group, checksum } = @candidates[first]
+    if @nodes[group].role is :gone { continue }
+
+    for second in first + 1..@candidates.size {
+      other = @candidates[second]
+      if other.checksum != checksum { break }
+      if second == first + 1 { @mark_list(group) }
+      if @is_twin(other.group, group) { @merge(other.group, group) }
+    }
+  }
+
+  @candidates.clear()
+}
+
+fn Elimination.mark_list(edit self, group: Int) {
+  node = @nodes[group]
+  @latest_mark += 1
+  for listed in @pool[node.start..node.start + node.length] { @marks[listed] = @latest_mark }
+}
+
+fn Elimination.is_twin(self, group: Int, marked: Int) -> Bool {
+  node = @nodes[group]
+  node.role is :group
+    and node.length == @nodes[marked].length
+    and @pool[node.start..node.start + node.length].all(listed => @marks[listed] == @latest_mark)
+}
+
+fn Elimination.merge(edit self, group: Int, into: Int) {
+  @nodes[into].weight += @nodes[group].weight
+  @nodes[group].role = :gone
+  @rings.swap(group, into)  // This joins two circles into one.
 }
 
 // Queues the groups that are left in the pivot's clique, and drops the others from its list.

@@ -49,3 +49,12 @@ test "a full matrix has all of its unknowns set aside" {
 
   expect order(Graph.of(Pattern.new(130, entries))).unknowns == model.counting(130)
 }
+
+test "unknowns that have the same neighbors are merged" {
+  // 0 and 3 are each linked to 1 and 2, so eliminating 0 leaves 1 and 2 alike.
+  links = [(1, 0), (2, 0), (3, 1), (3, 2)].map(((row, column)) => Entry { row, column, value: 1.0 })
+  var elimination = Elimination.new(Graph.of(Pattern.new(4, links)), [])
+  elimination.queue.remove(0, 2)
+  elimination.eliminate(0)
+  expect elimination.nodes[1].weight == 2 and elimination.nodes[2].role is :gone
+}
