@@ -19,6 +19,12 @@ pub fn Tree.of(graph: Graph, order: Order) -> Tree {
 
 pub fn Tree.factor_entries(self) -> Int { @counts.sum() }
 
+// Returns an order with the same fill in which each subtree's steps are together, so that columns
+// which have the same rows tend to be side by side.
+pub fn gather_subtrees(graph: Graph, order: Order) -> Order {
+  Order.of(postorder(find_parents(graph, order)).map(step => order.unknowns[step]))
+}
+
 // Liu's method: each step adopts the current root above each of its earlier neighbors.
 fn find_parents(graph: Graph, order: Order) -> List<Int> {
   var parents = List.filled(graph.size, no_step), shortcuts = List.filled(graph.size, no_step)

@@ -11,6 +11,13 @@ test "the tree and its counts match plain elimination in any order" (size: Few, 
   expect tree.parents == columns.map(rows => rows.get(1) else no_step)
 }
 
+test "gathering subtrees doesn't change the fill" (size: Few, seed: u64) {
+  graph = Graph.of(Pattern.new(size, model.random_matrix(size, seed)))
+  order = Order.of(model.shuffled(size, seed))
+  expect Tree.of(graph, gather_subtrees(graph, order)).counts.sorted()
+    == Tree.of(graph, order).counts.sorted()
+}
+
 test "a factor of billions of entries is counted without being made" {
   size = 100_000
   graph = Graph.of(Pattern.new(size, model.star(size, 0)))
