@@ -1,13 +1,21 @@
 // The reasons for refusing a call.
 
 // Every row, column and index here is in the caller's own numbering.
-pub type Problem = bad_size(size: Int) | out_of_range(row: Int, column: Int)
+pub type Problem =
+  | bad_size(size: Int)
+  | out_of_range(row: Int, column: Int)
+  | outside_pattern(row: Int, column: Int)
+  | entry_not_finite(row: Int, column: Int)
+  | not_symmetric(row: Int, column: Int)
 
 pub Problem is Shown {
   fn text(self) -> Text {
     match self {
       :bad_size(size) => "a matrix has from 0 to 2^31 - 1 unknowns, and not {size}"
       :out_of_range(row, column) => "entry ({row}, {column}) is outside the matrix"
+      :outside_pattern(row, column) => "entry ({row}, {column}) is outside the planned pattern"
+      :entry_not_finite(row, column) => "entry ({row}, {column}) isn't a finite number"
+      :not_symmetric(row, column) => "entries ({row}, {column}) and ({column}, {row}) differ"
     }
   }
 }
