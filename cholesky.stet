@@ -1,12 +1,15 @@
 // Factors sparse symmetric positive definite matrices, and solves systems of equations with them.
 //
-// Make a Plan once for a pattern of nonzeros. Every index that goes in or comes out is in the
-// caller's own numbering, from 0.
+// Make a Plan once for a pattern of nonzeros, and then a Factor for each set of values. Every index
+// that goes in or comes out is in the caller's own numbering, from 0.
 
 pub module
 
+import ./src/assembly
 import ./src/graph { Graph }
+import ./src/layout { Layout }
 import ./src/minimum_degree
+import ./src/numeric
 import ./src/order { Order }
 import ./src/pattern { Pattern }
 import ./src/problem
@@ -15,10 +18,28 @@ import ./src/tree { Tree }
 pub type Entry = pattern.Entry
 pub type Problem = problem.Problem
 
+pub type Tolerance = F64 where 0.0 <= it < 1.0
+
+pub data Options {
+  // How far an entry may be from its mirror image, if both triangles are given. It's a fraction of
+  // the entry or of the smaller of its two diagonal entries, whichever is larger.
+  symmetry_tolerance: Tolerance = 1e-12,
+
+  // The rounding error that's allowed for each unknown that is eliminated into a pivot, as a
+  // fraction of the pivot's diagonal entry. A pivot that's no larger than their total fails. With
+  // 0, any positive pivot passes.
+  pivot_tolerance: Tolerance = 1e-15,
+}
+
+// The part of a plan that its factors share.
+type Structure { order: Order, layout: Layout }
+
 // All that can be worked out from where a matrix's nonzeros are, without their values.
 pub type Plan {
   pattern: Pattern,
-  order: Order,
+  structure: Frozen<Structure>,
+  offsets: List<Int>,      // Where each slot of the pattern is stored in a factor.
+  descendants: List<Int>,  // How many steps are below each one in the elimination tree.
 
   // How many numbers each factor will store, at 8 bytes each.
   pub readonly factor_entries: Int,
@@ -29,7 +50,7 @@ pub type Plan {
 
 // Plans for matrices of `size` unknowns that have nonzeros only at these entries' places, at their
 // mirror images and on the diagonal. The values are ignored, so an entry of 0 reserves its place.
-pub fn Plan.new(size: Int, entries: [Entry]) -> Plan fails problem.Problem {
+pub fn Plan.new(size: Int, entries: [Entry]) -> Plan fails Problem {
   places = Pattern.new(size, entries)
   graph = Graph.of(places)
   original = Candidate.of(graph, Order.original(graph.size))
@@ -37,11 +58,19 @@ pub fn Plan.new(size: Int, entries: [Entry]) -> Plan fails problem.Problem {
 
   original_order_entries = original.entries
   chosen = if reordered.entries < original.entries { reordered } else { original }
+  layout = Layout.of(graph, chosen.order, chosen.tree)
+  offsets = List.filled_by(places.slot_count(), slot => {
+    (row, column) = places.place(slot)
+    layout.offset(chosen.order.steps[row], chosen.order.steps[column])
+  })
+
   Plan {
     pattern: places,
-    order: chosen.order,
+    offsets,
+    descendants: tree.count_descendants(chosen.tree.parents),
     factor_entries: chosen.entries,
     original_order_entries,
+    structure: Frozen.of(Structure { order: chosen.order, layout }),
   }
 }
 
@@ -64,7 +93,53 @@ pub fn Plan.fill(self) -> Int { @factor_entries - @pattern.slot_count() }
 pub fn Plan.is_reordered(self) -> Bool { @factor_entries < @original_order_entries }
 
 // Returns the unknowns in the order that they're eliminated.
-pub fn Plan.elimination_order(self) -> [Int] { @order.unknowns }
+pub fn Plan.elimination_order(self) -> [Int] { @structure.order.unknowns }
 
 // Says whether a matrix may have an entry at this place.
 pub fn Plan.allows(self, row: Int, column: Int) -> Bool { @pattern.slot(row, column) is not none }
+
+// Factors the matrix that has these entries, which may be in any order. They may give the lower
+// triangle, the upper or both. Entries at one place are added, and a place that's left out is 0.
+pub fn Plan.factor(self, entries: [Entry], options: Options = Options {}) -> Factor fails Problem {
+  sums = assembly.assemble(@pattern, entries, options.symmetry_tolerance)
+  var values = List.filled(@factor_entries, 0.0)
+  for slot, sum in sums { values[@offsets[slot]] = sum }
+
+  unknowns = @elimination_order()
+  floors = List.filled_by(unknowns.size, step => {
+    diagonal = sums[@pattern.diagonal_slot(unknowns[step])]
+    options.pivot_tolerance * F64(@descendants[step]) * diagonal.abs()
+  })
+
+  numeric.factor(@structure.layout, edit values, floors) catch bad {
+    fail Problem.failed_pivot(unknowns[bad.step], bad.pivot)
+  }
+
+  Factor { structure: @structure, values }
+}
+
+// A matrix L such that L times its transpose is the matrix that was factored. It stays usable
+// after its plan is dropped.
+pub type Factor { structure: Frozen<Structure>, values: List<F64> }
+
+// Returns how many numbers the factor stores.
+pub fn Factor.stored_entries(self) -> Size { @values.size }
+
+// Lists the stored entries of L, in the caller's numbering. L is lower triangular once its rows and
+// columns are put in the plan's elimination order.
+pub fn Factor.entries(self) -> List<Entry> {
+  layout = @structure.layout
+  unknowns = @structure.order.unknowns
+  var entries = List<Entry>()
+  for panel in layout.panels {
+    rows = layout.rows_of(panel)
+    for k in 0..panel.width {
+      for at in k..panel.height {
+        value = @values[panel.origin(k) + at]
+        entries.push(Entry { row: unknowns[rows[at]], column: unknowns[rows[k]], value })
+      }
+    }
+  }
+
+  entries
+}

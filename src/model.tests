@@ -107,3 +107,30 @@ pub fn exact_minimum_degree_entries(size: Int, entries: [Entry]) -> Int {
 
   total
 }
+
+// Returns the whole matrix that one triangle stands for.
+pub fn dense(size: Int, triangle: [Entry]) -> List<List<F64>> {
+  var matrix = List.filled(size, List.filled(size, 0.0))
+  for entry in triangle {
+    matrix[entry.row][entry.column] += entry.value
+    if entry.row != entry.column { matrix[entry.column][entry.row] += entry.value }
+  }
+
+  matrix
+}
+
+// Eliminates the unknowns in this order, and returns the first whose pivot isn't positive, with it.
+pub fn first_bad_pivot(triangle: [Entry], order: [Int]) -> (Int, F64)? {
+  var matrix = dense(order.size, triangle)
+  for step, unknown in order {
+    pivot = matrix[unknown][unknown]
+    if pivot <= 0.0 { return (unknown, pivot) }
+    for row in order[step + 1..] {
+      for column in order[step + 1..] {
+        matrix[row][column] -= matrix[row][unknown] * matrix[unknown][column] / pivot
+      }
+    }
+  }
+
+  none
+}

@@ -7,6 +7,7 @@ pub type Problem =
   | outside_pattern(row: Int, column: Int)
   | entry_not_finite(row: Int, column: Int)
   | not_symmetric(row: Int, column: Int)
+  | failed_pivot(index: Int, pivot: F64)
 
 pub Problem is Shown {
   fn text(self) -> Text {
@@ -16,6 +17,8 @@ pub Problem is Shown {
       :outside_pattern(row, column) => "entry ({row}, {column}) is outside the planned pattern"
       :entry_not_finite(row, column) => "entry ({row}, {column}) isn't a finite number"
       :not_symmetric(row, column) => "entries ({row}, {column}) and ({column}, {row}) differ"
+      :failed_pivot(index, pivot) =>
+        "the matrix isn't positive definite within rounding: unknown {index} has pivot {pivot}"
     }
   }
 }
