@@ -13,6 +13,7 @@ import ./src/numeric
 import ./src/order { Order }
 import ./src/pattern { Pattern }
 import ./src/problem
+import ./src/substitution
 import ./src/tree { Tree }
 
 pub type Entry = pattern.Entry
@@ -121,6 +122,24 @@ pub fn Plan.factor(self, entries: [Entry], options: Options = Options {}) -> Fac
 // A matrix L such that L times its transpose is the matrix that was factored. It stays usable
 // after its plan is dropped.
 pub type Factor { structure: Frozen<Structure>, values: List<F64> }
+
+// Returns the x for which the matrix times x is the right-hand side.
+pub fn Factor.solve(self, right_side: [F64]) -> List<F64> fails Problem {
+  order = @structure.order
+  if right_side.size != order.unknowns.size {
+    fail Problem.wrong_length(order.unknowns.size, right_side.size)
+  }
+
+  if right_side.find_where(value => not value.is_finite()) is some(index) {
+    fail Problem.right_side_not_finite(index)
+  }
+
+  var by_step = order.unknowns.map(unknown => right_side[unknown])
+  substitution.solve(@structure.layout, @values, edit by_step)
+  solution = order.steps.map(step => by_step[step])
+  if not solution.all(value => value.is_finite()) { fail Problem.solution_overflow }
+  solution
+}
 
 // Returns how many numbers the factor stores.
 pub fn Factor.stored_entries(self) -> Size { @values.size }

@@ -134,3 +134,14 @@ pub fn first_bad_pivot(triangle: [Entry], order: [Int]) -> (Int, F64)? {
 
   none
 }
+
+// Multiplies the matrix that one triangle stands for by a vector.
+pub fn multiply(triangle: [Entry], x: [F64]) -> List<F64> {
+  var product = List.filled(x.size, 0.0)
+  for entry in triangle {
+    product[entry.row] += entry.value * x[entry.column]
+    if entry.row != entry.column { product[entry.column] += entry.value * x[entry.row] }
+  }
+
+  product
+}

@@ -8,6 +8,9 @@ pub type Problem =
   | entry_not_finite(row: Int, column: Int)
   | not_symmetric(row: Int, column: Int)
   | failed_pivot(index: Int, pivot: F64)
+  | wrong_length(expected: Int, given: Int)
+  | right_side_not_finite(index: Int)
+  | solution_overflow
 
 pub Problem is Shown {
   fn text(self) -> Text {
@@ -19,6 +22,10 @@ pub Problem is Shown {
       :not_symmetric(row, column) => "entries ({row}, {column}) and ({column}, {row}) differ"
       :failed_pivot(index, pivot) =>
         "the matrix isn't positive definite within rounding: unknown {index} has pivot {pivot}"
+      :wrong_length(expected, given) =>
+        "the right-hand side has {given} numbers, and needs {expected}"
+      :right_side_not_finite(index) => "number {index} of the right-hand side isn't finite"
+      :solution_overflow => "solving overflowed the range of a float"
     }
   }
 }
