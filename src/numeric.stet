@@ -1,7 +1,7 @@
 // Turns a matrix's values into its Cholesky factor, in place. Each panel first takes the updates of
 // the earlier panels that have rows in its columns, and is then factored as a dense block.
 
-import ./dense
+import ./dense { Scratch, Update, tile_width }
 import ./layout { Layout, Panel }
 
 const no_panel = -1
@@ -17,9 +17,11 @@ pub fn factor(layout: Layout, edit values: [F64], floors: [F64]) fails BadPivot 
   var first_waiting = List.filled(layout.panels.size, no_panel)
   var waiting = List.filled(layout.panels.size, Waiting {})
   var positions = List.filled(floors.size, u32(0))  // Where each row is among the target's rows.
+  var scratch = Scratch.new()
 
   for index, target in layout.panels {
-    for position, row in layout.rows_of(target) { positions[row] = u32(position) }
+    target_rows = layout.rows_of(target)
+    for position, row in target_rows { positions[row] = u32(position) }
 
     var source = first_waiting[index]
     while source != no_panel {
@@ -27,12 +29,23 @@ pub fn factor(layout: Layout, edit values: [F64], floors: [F64]) fails BadPivot 
       panel = layout.panels[source]
       rows = layout.rows_of(panel)
       end = rows_done + rows[rows_done..].partition_point(row => row < target.first + target.width)
-      dense.update(edit values, panel, rows, rows_done, end, target, positions)
+      update = Update { source: panel, depth: panel.width, from: rows_done, to: end, target }
+      dense.apply(edit values, update, rows, positions, edit scratch)
       wait_for_next(layout, edit first_waiting, edit waiting, source, end)
       source = next
     }
 
-    factor_panel(edit values, target, floors)
+    // The panel is factored a few columns at a time, so that most of its own work is done by tiles.
+    for from in 0..target.width by tile_width {
+      to = min(from + tile_width, target.width)
+      if from > 0 {
+        update = Update { source: target, depth: from, from, to, target }
+        dense.apply(edit values, update, target_rows, positions, edit scratch)
+      }
+
+      factor_columns(edit values, target, from, to, floors)
+    }
+
     wait_for_next(layout, edit first_waiting, edit waiting, index, target.width)
   }
 }
@@ -49,18 +62,17 @@ fn wait_for_next(
   waiting[index] = Waiting { next, rows_done }
 }
 
-fn factor_panel(edit values: [F64], panel: Panel, floors: [F64]) fails BadPivot {
-  for k in 0..panel.width {
+// Finishes some columns of a panel, which have had the updates of all the columns before them.
+fn factor_columns(edit values: [F64], panel: Panel, from: Int, to: Int, floors: [F64])
+    fails BadPivot {
+  for k in from..to {
     start = panel.origin(k) + k
     end = panel.origin(k) + panel.height
-    for earlier in 0..k {
-      from = panel.origin(earlier) + k
+    for earlier in from..k {
+      top = panel.origin(earlier) + k
       values.edit_split(start, (edit before, edit after) => {
-        dense.subtract_multiple(
-          edit after[..end - start],
-          before[from..from + end - start],
-          before[from],
-        )
+        column = before[top..top + end - start]
+        dense.subtract_multiple(edit after[..column.size], column, column[0])
       })
     }
 

@@ -103,3 +103,15 @@ test "an overflow during elimination fails a pivot" {
   entries = entries_of([(0, 0, 1e-300), (1, 0, 1e300), (1, 1, 1.0)])
   expect Plan.new(2, entries).factor(entries) fails Problem.failed_pivot(1, _)
 }
+
+test "a pivot that fails deep in a dense block has the caller's index" {
+  culprit = each(0, 5, 6, 95, 96, 119)
+  var entries = List<Entry>()
+  for row in 0..120 {
+    for column in 0..row { entries.push(Entry { row, column, value: 1.0 }) }
+    entries.push(Entry { row, column: row, value: if row == culprit { 0.0 } else { 2.0 } })
+  }
+
+  expect Plan.new(120, entries).factor(entries) fails Problem.failed_pivot(index, _)
+    and index == culprit
+}

@@ -63,3 +63,20 @@ test "a bad right-hand side is refused, and so is a solution that overflows" {
   expect factor.solve([1.0, each(F64.nan(), F64.infinity())]) fails Problem.right_side_not_finite(1)
   expect factor.solve([1.0, 1e200]) fails Problem.solution_overflow
 }
+
+test "dense blocks are solved at each size around the edge of a tile or a panel" {
+  size = each(5, 6, 7, 8, 9, 12, 13, 16, 17, 23, 24, 25, 95, 96, 97, 103, 192, 193)
+  var rng = random.new(1), entries = List<Entry>()
+  for row in 0..size {
+    for column in 0..row { entries.push(Entry { row, column, value: rng.float() }) }
+    entries.push(Entry { row, column: row, value: F64(size) })
+  }
+
+  expect solves(Plan.new(size, entries).factor(entries), size, entries)
+}
+
+test "irregular matrices that are large enough for tiles are solved" (extra: Few, seed: u64) {
+  size = 60 + 3 * extra
+  entries = model.random_matrix(size, seed)
+  expect solves(Plan.new(size, entries).factor(entries), size, entries)
+}
