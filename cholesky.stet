@@ -11,7 +11,7 @@ import ./src/layout { Layout }
 import ./src/minimum_degree
 import ./src/numeric
 import ./src/order { Order }
-import ./src/pattern { Pattern }
+import ./src/pattern { Pattern, is_given, is_inside }
 import ./src/problem
 import ./src/substitution
 import ./src/tree { Tree }
@@ -52,6 +52,17 @@ pub type Plan {
 // Plans for matrices of `size` unknowns that have nonzeros only at these entries' places, at their
 // mirror images and on the diagonal. The values are ignored, so an entry of 0 reserves its place.
 pub fn Plan.new(size: Int, entries: [Entry]) -> Plan fails Problem {
+  claim succeeds
+    == (0 <= size < 1 << 31 and every entry in entries { is_inside(size, entry.row, entry.column) })
+  claim if succeeds { result.size() == size }
+  claim if succeeds {
+    every row in 0..size {
+      every column in 0..size {
+        result.allows(row, column) == (row == column or is_given(entries, row, column))
+      }
+    }
+  }
+
   places = Pattern.new(size, entries)
   graph = Graph.of(places)
   original = Candidate.of(graph, Order.original(graph.size))
@@ -97,11 +108,21 @@ pub fn Plan.is_reordered(self) -> Bool { @factor_entries < @original_order_entri
 pub fn Plan.elimination_order(self) -> [Int] { @structure.order.unknowns }
 
 // Says whether a matrix may have an entry at this place.
-pub fn Plan.allows(self, row: Int, column: Int) -> Bool { @pattern.slot(row, column) is not none }
+pub fn Plan.allows(self, row: Int, column: Int) -> Bool {
+  claim if result { is_inside(@size(), row, column) }
+
+  @pattern.slot(row, column) is not none
+}
 
 // Factors the matrix that has these entries, which may be in any order. They may give the lower
 // triangle, the upper or both. Entries at one place are added, and a place that's left out is 0.
 pub fn Plan.factor(self, entries: [Entry], options: Options = Options {}) -> Factor fails Problem {
+  claim if succeeds {
+    every entry in entries { @allows(entry.row, entry.column) }
+  }
+
+  claim if fails Problem.outside_pattern(row, column) { not @allows(row, column) }
+
   sums = assembly.assemble(@pattern, entries, options.symmetry_tolerance)
   var values = List.filled(@factor_entries, 0.0)
   for slot, sum in sums { values[@offsets[slot]] = sum }

@@ -6,6 +6,12 @@ import ./problem { Problem }
 // The entries may give either triangle, or both. `tolerance` is how far the two may then differ,
 // as a fraction of their size.
 pub fn assemble(pattern: Pattern, entries: [Entry], tolerance: F64) -> List<F64> {
+  claim if succeeds {
+    every entry in entries { pattern.has(entry.row, entry.column) }
+  }
+
+  claim if fails Problem.outside_pattern(row, column) { not pattern.has(row, column) }
+
   // The diagonal goes with the lower triangle.
   var lower = List.filled(pattern.slot_count(), 0.0), upper = List.filled(pattern.slot_count(), 0.0)
   for entry in entries {
