@@ -48,6 +48,13 @@ pub type Plan {
   // How many a factor would store if the unknowns weren't reordered.
   pub readonly original_order_entries: Int,
 }
+  claim @structure.order.unknowns.size == @pattern.size
+
+  // Reordering never costs fill, and the original order is kept unless reordering saves some.
+  claim @factor_entries <= @original_order_entries
+  claim if @factor_entries == @original_order_entries {
+    every step, unknown in @structure.order.unknowns { unknown == step }
+  }
 
 // Plans for matrices of `size` unknowns that have nonzeros only at these entries' places, at their
 // mirror images and on the diagonal. The values are ignored, so an entry of 0 reserves its place.
@@ -61,6 +68,12 @@ pub fn Plan.new(size: Int, entries: [Entry]) -> Plan fails Problem {
         result.allows(row, column) == (row == column or is_given(entries, row, column))
       }
     }
+  }
+
+  // The two predictions are for the orders that they're said to be for.
+  claim if succeeds {
+    result.factor_entries == predict(result.pattern, result.structure.order)
+      and result.original_order_entries == predict(result.pattern, Order.original(size))
   }
 
   places = Pattern.new(size, entries)
@@ -86,6 +99,10 @@ pub fn Plan.new(size: Int, entries: [Entry]) -> Plan fails Problem {
   }
 }
 
+spec fn predict(places: Pattern, order: Order) -> Int {
+  Tree.of(Graph.of(places), order).counts.sum()
+}
+
 // An order, and what it would cost.
 type Candidate { order: Order, tree: Tree, entries: Int }
 
@@ -105,7 +122,15 @@ pub fn Plan.fill(self) -> Int { @factor_entries - @pattern.slot_count() }
 pub fn Plan.is_reordered(self) -> Bool { @factor_entries < @original_order_entries }
 
 // Returns the unknowns in the order that they're eliminated.
-pub fn Plan.elimination_order(self) -> [Int] { @structure.order.unknowns }
+pub fn Plan.elimination_order(self) -> [Int] {
+  // It has each unknown exactly once.
+  claim result.size == @size() and every unknown in result { 0 <= unknown < @size() }
+  claim every a in 0..result.size {
+    every b in 0..a { result[a] != result[b] }
+  }
+
+  @structure.order.unknowns
+}
 
 // Says whether a matrix may have an entry at this place.
 pub fn Plan.allows(self, row: Int, column: Int) -> Bool {
@@ -117,11 +142,13 @@ pub fn Plan.allows(self, row: Int, column: Int) -> Bool {
 // Factors the matrix that has these entries, which may be in any order. They may give the lower
 // triangle, the upper or both. Entries at one place are added, and a place that's left out is 0.
 pub fn Plan.factor(self, entries: [Entry], options: Options = Options {}) -> Factor fails Problem {
+  claim if succeeds { result.stored_entries() == @factor_entries }
   claim if succeeds {
     every entry in entries { @allows(entry.row, entry.column) }
   }
 
   claim if fails Problem.outside_pattern(row, column) { not @allows(row, column) }
+  claim if fails Problem.failed_pivot(index, _) { 0 <= index < @size() }
 
   sums = assembly.assemble(@pattern, entries, options.symmetry_tolerance)
   var values = List.filled(@factor_entries, 0.0)
@@ -146,6 +173,10 @@ pub type Factor { structure: Frozen<Structure>, values: List<F64> }
 
 // Returns the x for which the matrix times x is the right-hand side.
 pub fn Factor.solve(self, right_side: [F64]) -> List<F64> fails Problem {
+  claim if succeeds {
+    result.size == right_side.size and result.all(value => value.is_finite())
+  }
+
   order = @structure.order
   if right_side.size != order.unknowns.size {
     fail Problem.wrong_length(order.unknowns.size, right_side.size)

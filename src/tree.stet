@@ -22,6 +22,8 @@ pub fn Tree.factor_entries(self) -> Int { @counts.sum() }
 // Returns an order with the same fill in which each subtree's steps are together, so that columns
 // which have the same rows tend to be side by side.
 pub fn gather_subtrees(graph: Graph, order: Order) -> Order {
+  claim result.unknowns.size == graph.size
+
   Order.of(postorder(find_parents(graph, order)).map(step => order.unknowns[step]))
 }
 
