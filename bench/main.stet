@@ -36,6 +36,12 @@ fn network(size: Int, links: Int, pick: fn(Int, Int) -> Int) -> List<Entry> {
   entries
 }
 
+// A statistical model: after 200 shared effects for each factor, each unknown has one of each.
+fn effects(size: Int, factors: Int) -> List<Entry> {
+  var rng = random.new(1)
+  network(size, factors, (node, link) => rng.below(min(node, 200 * (link + 1))))
+}
+
 fn matrix(shape: Str, n: Int) -> (Int, List<Entry>)? {
   var rng = random.new(1)
   match shape {
@@ -45,13 +51,15 @@ fn matrix(shape: Str, n: Int) -> (Int, List<Entry>)? {
     "band" => (n, network(n, 50, (node, link) => node - link - 1))
     "dense" => (n, network(n, n, (_, link) => link))
     "hubs" => (n, network(n, 3, (_, link) => link))
+    "nested" => (n, effects(n, 1))
+    "crossed" => (n, effects(n, 2))
     "random" => (n, network(n, 2, (node, _) => rng.below(node)))
     else => none
   }
 }
 
 fn main() -> u8 {
-  usage = "usage: bench plate|cube|chain|band|dense|hubs|random SIZE"
+  usage = "usage: bench plate|cube|chain|band|dense|hubs|nested|crossed|random SIZE"
   [shape, number] = Env.args() else {
     Log.line("{usage}")
     return 2

@@ -9,11 +9,15 @@ import ./order { Order }
 
 const nobody = -1
 
+// A list up to this long is always updated at once.
+const short_list = 32
+
 type Role = group | clique | gone
 
 // Node i starts as a group that has just unknown i.
 type Node {
   role: Role,
+  has_backlog: Bool = false,
 
   // The node's list is pool[start..start + length]. A group lists its cliques and then the groups
   // that it's linked to directly, and a clique lists its groups. A list may name nodes that are
@@ -40,12 +44,17 @@ type Elimination {
   remaining: Int,    // The number of unknowns that are still in groups.
   rings: List<Int>,  // Links each unknown to the next in its group, in a circle.
   eliminated: List<Int> = [],
+  backlogs: Map<Int, Backlog> = Map(),
+  updating: List<Int> = [],  // The newest clique's members, apart from those that put it off.
 
   // Scratch space for finding twins. The nodes of the list that was marked last have `latest_mark`.
   candidates: List<Candidate> = [],
   marks: List<Int>,
   latest_mark: Int = 0,
 }
+
+// The cliques that a group has joined but doesn't list yet, and their total weight.
+type Backlog { cliques: List<u32> = [], weight: Int = 0 }
 
 // Groups that list the same nodes have the same checksum.
 type Candidate { group: Int, checksum: Int }
@@ -95,12 +104,25 @@ fn Elimination.new(graph: Graph, left_out: [Int]) -> Elimination {
 }
 
 fn Elimination.eliminate(edit self, pivot: Int) {
+  pivot_weight = @nodes[pivot].weight
+  @catch_up(pivot)
   @emit(pivot)
   @form_clique(pivot)
-  @measure_overlaps(pivot)
 
   clique = @nodes[pivot]
-  for at in clique.start..clique.start + clique.length { @update_group(@pool[at], pivot) }
+  @updating.clear()
+  for at in clique.start..clique.start + clique.length {
+    member = Int(@pool[at])
+    if @try_put_off(member, pivot) {
+      @nodes[member].outside -= pivot_weight
+    } else {
+      @catch_up(member)
+      @updating.push(member)
+    }
+  }
+
+  @measure_overlaps(pivot)
+  for at in 0..@updating.size { @update_group(@updating[at], pivot) }
   @merge_twins()
   @requeue_members(pivot)
 }
@@ -151,10 +173,42 @@ fn Elimination.enlist(edit self, from: Int, to: Int, pivot: Int) -> Int {
   weight
 }
 
+// A group with a long list, such as an effect that thousands of observations share, would take
+// quadratic time if it were updated for every small clique. So it saves them up until they weigh an
+// eighth of its length. Meanwhile degrees are still upper bounds, but looser ones.
+fn Elimination.try_put_off(edit self, member: Int, pivot: Int) -> Bool {
+  allowance = (@nodes[member].length - short_list) / 8
+  weight = @nodes[pivot].weight
+  if weight > allowance { return false }
+
+  edit backlog = @backlogs.get_or_insert(member, Backlog {})
+  @nodes[member].has_backlog = true
+  if backlog.weight + weight > allowance { return false }
+  backlog.cliques.push(u32(pivot))
+  backlog.weight += weight
+  true
+}
+
+// Moves a group's backlog into its list. There's room, since each clique replaced something there.
+fn Elimination.catch_up(edit self, member: Int) {
+  group = @nodes[member]
+  if not group.has_backlog { return }
+  backlog = @backlogs.swap_remove(member) else panic("a group that has a backlog is in the map")
+  edit list = @pool[group.start..group.start + group.length]
+
+  cliques = (backlog.cliques + list[..group.clique_count]).filter(n => @nodes[n].role is :clique)
+  current = cliques + list[group.clique_count..].filter(n => @nodes[n].role is :group)
+  list[..current.size].copy_from(current)
+
+  // The spare room is kept for the newest clique. A group's links to itself are always dropped.
+  list[current.size..].fill(u32(member))
+  @nodes[member].clique_count = cliques.size
+  @nodes[member].has_backlog = false
+}
+
 // Works out how much of each clique that overlaps the pivot's lies outside it.
 fn Elimination.measure_overlaps(edit self, pivot: Int) {
-  newest = @nodes[pivot]
-  for member in @pool[newest.start..newest.start + newest.length] {
+  for member in @updating {
     group = @nodes[member]
     for other in @pool[group.start..group.start + group.clique_count] {
       edit clique = @nodes[other]

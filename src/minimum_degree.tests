@@ -58,3 +58,41 @@ test "unknowns that have the same neighbors are merged" {
   elimination.eliminate(0)
   expect elimination.nodes[1].weight == 2 and elimination.nodes[2].role is :gone
 }
+
+// Returns a pattern in which most unknowns are linked to one or two of the first few, and some to
+// each other.
+fn shared_effects(size: Int, effects: Int, seed: u64) -> List<Entry> {
+  var rng = random.new(seed), entries = List<Entry>()
+  chance_of_link = rng.float()
+  for row in effects..size {
+    for _ in 0..1 + rng.below(2) {
+      entries.push(Entry { row, column: rng.below(effects), value: 1.0 })
+    }
+
+    if rng.chance(chance_of_link) {
+      entries.push(Entry { row, column: rng.below(row), value: 1.0 })
+    }
+  }
+
+  entries
+}
+
+test "putting off long lists' updates costs little fill" (effects: Few, seed: u64) {
+  entries = shared_effects(400, 4 + effects / 3, seed)
+  expect 10 * factor_entries(400, entries) <= 11 * model.exact_minimum_degree_entries(400, entries)
+}
+
+test "a degree is never less than the true one" (effects: Few, seed: u64) {
+  size = 300
+  entries = shared_effects(size, 3 + effects / 4, seed) + model.grid(effects, 5)
+  var elimination = Elimination.new(Graph.of(Pattern.new(size, entries)), [])
+  var bounds = List<(Int, Int)>()
+  while elimination.queue.pop_lowest() is some(pivot) {
+    group = elimination.nodes[pivot]
+    bounds.push((elimination.eliminated.size, group.outside + group.weight))
+    elimination.eliminate(pivot)
+  }
+
+  columns = model.factor_rows(entries, elimination.eliminated)
+  for (step, bound) in bounds { expect columns[step].size <= bound }
+}
