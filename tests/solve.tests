@@ -1,4 +1,5 @@
 import cholesky { Entry, Factor, Plan, Problem }
+import parallel
 import random
 import ../src/model { Few }
 
@@ -79,4 +80,15 @@ test "irregular matrices that are large enough for tiles are solved" (extra: Few
   size = 60 + 3 * extra
   entries = model.random_matrix(size, seed)
   expect solves(Plan.new(size, entries).factor(entries), size, entries)
+}
+
+test "several threads can factor with one plan at the same time" {
+  planned = model.grid(12, 12)
+  plan = Plan.new(144, planned)
+  results = parallel.map(model.counting(8), round => {
+    entries = planned + [Entry { row: round, column: round, value: F64(round) }]
+    solves(plan.factor(entries), 144, entries)
+  })
+
+  expect results == List.filled(8, true)
 }

@@ -1,0 +1,58 @@
+// Solves systems of a realistic size, where quadratic work or a huge factor would show.
+
+import cholesky { Entry, Plan }
+
+// Joins unknowns by unit resistors, grounds each by another, and recovers known voltages.
+fn check(name: Str, size: Int, links: [(Int, Int)], most_entries: Int) {
+  var entries = List.filled_by(size, index => Entry { row: index, column: index, value: 1.0 })
+  wanted = List.filled_by(size, index => F64(index % 11))
+  var right_side = copy wanted
+  for (a, b) in links {
+    entries.push(Entry { row: max(a, b), column: min(a, b), value: -1.0 })
+    entries.push(Entry { row: a, column: a, value: 1.0 })
+    entries.push(Entry { row: b, column: b, value: 1.0 })
+    right_side[a] += wanted[a] - wanted[b]
+    right_side[b] += wanted[b] - wanted[a]
+  }
+
+  plan = Plan.new(size, entries)
+  if plan.factor_entries > most_entries {
+    panic("{name}: {plan.factor_entries} entries is too many")
+  }
+
+  factor = plan.factor(entries)
+  if factor.stored_entries() != plan.factor_entries { panic("{name}: the prediction was wrong") }
+
+  for index, value in factor.solve(right_side) {
+    if (value - wanted[index]).abs() > 1e-8 { panic("{name}: unknown {index} is {value}") }
+  }
+
+  Console.print("{name}: {plan.factor_entries} entries")
+}
+
+fn grid(side: Int, dimensions: Int) -> List<(Int, Int)> {
+  var links = List<(Int, Int)>()
+  for axis in 0..dimensions {
+    stride = side.pow(axis)
+    for cell in 0..side.pow(dimensions) {
+      if cell / stride % side > 0 { links.push((cell, cell - stride)) }
+    }
+  }
+
+  links
+}
+
+fn main() {
+  check("plate", 250_000, grid(500, 2), 10_000_000)
+  check("cube", 15_625, grid(25, 3), 2_600_000)
+  check("chain", 1_000_000, grid(1_000_000, 1), 1_999_999)
+  check("star", 1_000_000, List.filled_by(999_999, tip => (0, tip + 1)), 1_999_999)
+
+  // Each observation has one of 199 effects and one of another 200.
+  effects = List.filled_by(2 * 500_000, at => {
+    observation = at / 2
+    (399 + observation, if at % 2 == 0 { observation % 199 } else { 199 + observation % 200 })
+  })
+
+  check("crossed effects", 500_399, effects, 1_600_000)
+}
