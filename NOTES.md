@@ -11,3 +11,12 @@
 4. An entry outside the planned pattern is refused, and an entry inside it never is.
 5. If my matrix isn't positive definite I get no factor, and the failed pivot is named by my own index.
 6. A plan can be used again and again. No factoring, even a failed one, changes the plan or an earlier factor.
+
+## Other rules that a user would notice
+- A tie in fill keeps the original order.
+- A place that elimination fills in is still outside the pattern.
+- If several pivots would fail, the first in the elimination order is reported. That's where the trouble showed, and the entry that caused it may belong to an unknown that was eliminated earlier.
+- If several entries are bad, the first in the list is reported.
+- Where both triangles are given and agree within the tolerance, the lower one's values are used.
+- An unknown with more neighbors than 10 times the square root of the size isn't ordered by minimum degree. It goes at the end.
+- A tolerance that isn't from 0 up to, but not including, 1 is the caller's mistake, and panics.

@@ -1,3 +1,87 @@
 # cholesky
+A Stet package that solves sparse symmetric positive definite systems by Cholesky factoring. It reorders the unknowns by approximate minimum degree, and predicts the factor's size before any arithmetic. One plan then serves every matrix that has the same pattern.
 
-A Stet package that factors sparse symmetric positive definite matrices. SPEC.md says what it's for.
+Add it to your project with `stet add PATH_TO_THIS_FOLDER local/cholesky`.
+
+```stet
+import local/cholesky { Entry, Plan }
+
+// The lower triangle of [[d, 1, 1], [1, 2, 0], [1, 0, 2]]. Indexes count from 0.
+fn matrix(d: F64) -> List<Entry> {
+  [(0, 0, d), (1, 0, 1.0), (1, 1, 2.0), (2, 0, 1.0), (2, 2, 2.0)]
+    .map(((row, column, value)) => Entry { row, column, value })
+}
+
+fn main() {
+  plan = Plan.new(3, matrix(2.0))
+  Console.print("{plan.factor_entries} entries")  // 5 entries
+
+  for d in [2.0, 5.0] {
+    x = plan.factor(matrix(d)).solve([4.0, 2.0, 2.0])
+    Console.print(x.map(value => value.to_fixed(2)).join(" "))  // 2.00 0.00 0.00, 0.50 0.75 0.75
+  }
+}
+```
+demo/main.stet goes on to handle a failed pivot. Run it with `stet run demo/main.stet`.
+
+## Calls
+| Call | What it gives |
+|-|-|
+| `Plan.new(size, entries)` | A plan for the entries' places, their mirror images and the diagonal. Values are ignored, so an entry of 0 reserves a place. |
+| `plan.factor_entries` | How many numbers each factor will store, at 8 bytes each. A plan allocates none of them. |
+| `plan.fill()`, `plan.original_order_entries` | How many of those elimination creates, and how many a factor would store without reordering. |
+| `plan.is_reordered()`, `plan.elimination_order()` | Whether the unknowns were reordered, and their order. |
+| `plan.size()`, `plan.allows(row, column)` | The number of unknowns, and whether a place is in the pattern. |
+| `plan.factor(entries)` | A factor. The plan doesn't change, so threads can share it. |
+| `factor.solve(right_side)` | The solution, in your own order. |
+| `factor.stored_entries()`, `factor.entries()` | How many numbers the factor stores, and those numbers, by your own indexes. |
+
+Give `factor` the lower triangle, the upper one or both, in any order. Entries at one place are added, as in finite element assembly, and a planned place that's left out is 0. If your entries stand for one triangle but fall on both sides of the diagonal, put the larger index in `row`.
+
+## Failures
+Each is a case of `Problem`, prints as a sentence, and uses your own indexes.
+
+| Call | Problem | When |
+|-|-|-|
+| `Plan.new` | `bad_size(size)` | The size is negative, or 2^31 or more. |
+| | `out_of_range(row, column)` | An entry is outside the matrix. |
+| `factor` | `outside_pattern(row, column)` | An entry is at a place that wasn't planned, even if it's 0. |
+| | `entry_not_finite(row, column)` | An entry, or the sum at its place, is infinite or a NaN. |
+| | `not_symmetric(row, column)` | Both triangles have nonzeros, and they disagree. |
+| | `failed_pivot(index, pivot)` | The matrix isn't positive definite, or is within rounding of singular. |
+| `solve` | `wrong_length(expected, given)`, `right_side_not_finite(index)` | The right-hand side is unusable. |
+| | `solution_overflow` | Solving went past the range of a float. |
+
+`plan.factor(entries, Options { … })` sets two tolerances:
+- `symmetry_tolerance` (1e-12) is how far an entry may be from its mirror image, as a fraction of its size or of the smaller of its diagonal entries.
+- `pivot_tolerance` (1e-15) catches singular matrices, such as a network with no ground, whose last pivot rounding may leave just above 0. A pivot has to exceed the tolerance, times its diagonal entry, times the number of unknowns that were eliminated into it. With 0, any positive pivot passes. The test isn't a condition estimate, so a badly conditioned matrix can pass it.
+
+## Speed
+These are from one core of a Xeon with AVX-512. To repeat one, run `stet build bench/main.stet -o tmp/bench && tmp/bench plate 1000`.
+
+| Arguments | Unknowns | Factor entries | Without reordering | Plan | Factor | Solve |
+|-|-:|-:|-:|-:|-:|-:|
+| `plate 1000` | 1,000,000 | 46 million | 1 billion | 0.8 s | 1.2 s | 0.12 s |
+| `cube 40` | 64,000 | 21 million | 100 million | 0.1 s | 1.5 s | 0.04 s |
+| `crossed 1000000` | 1,000,000 | 3 million | 500 billion | 1.7 s | 0.2 s | 0.03 s |
+
+## What's proved, and what's tested
+Proved, for every call that returns:
+- `Plan.new` fails only for a bad size or an entry outside the matrix. The plan allows exactly the places that it was given, their mirror images and the diagonal.
+- No factor is returned if an entry is outside the pattern, and a place inside it is never reported as outside.
+- A factor stores exactly `plan.factor_entries` numbers.
+- The predicted size is never more than the original order's, and the original order is kept unless reordering is predicted to be smaller.
+- A failed pivot's index is within the matrix.
+
+Checked on every call:
+- The elimination order has each unknown once.
+- The predicted counts agree with the factor's rows, which the plan finds by a second method.
+- A solution has only finite numbers.
+
+Only tested, mostly against plain dense elimination on generated matrices:
+- The predictions are the true amounts of fill, and the ordering's fill is close to exact minimum degree's.
+- The factor and the solutions are numerically right, and the solutions are in your order.
+- A failed pivot names the right unknown, and triangles that disagree are refused.
+- Planning and factoring end, and don't panic. Indexes and sums are checked as they run.
+
+test/large.stet solves systems of up to a million unknowns.
