@@ -8,7 +8,7 @@
 1. A solution solves the system that I passed, and comes back in my own order.
 2. A factor stores exactly the number of entries that its plan predicted, which is the number that elimination creates.
 3. Reordering never costs me more fill than my own order would.
-4. An entry outside the planned pattern is refused, and an entry inside it never is.
+4. An entry outside the planned pattern is refused, and one inside it is never refused for its place.
 5. If my matrix isn't positive definite I get no factor, and the failed pivot is named by my own index.
 6. A plan can be used again and again. No factoring, even a failed one, changes the plan or an earlier factor.
 

@@ -13,12 +13,12 @@ fn matrix(d: F64) -> List<Entry> {
 }
 
 fn main() {
-  plan = Plan.new(3, matrix(2.0))
+  plan = Plan.new(3, matrix(3.0))
   Console.print("{plan.factor_entries} entries")  // 5 entries
 
-  for d in [2.0, 5.0] {
-    x = plan.factor(matrix(d)).solve([4.0, 2.0, 2.0])
-    Console.print(x.map(value => value.to_fixed(2)).join(" "))  // 2.00 0.00 0.00, 0.50 0.75 0.75
+  for d in [3.0, 5.0] {
+    x = plan.factor(matrix(d)).solve([5.0, 3.0, 3.0])
+    Console.print(x.map(value => value.to_fixed(2)).join(" "))  // 1.00 1.00 1.00, 0.50 1.25 1.25
   }
 }
 ```
