@@ -6,6 +6,10 @@ import ./pattern { Entry }
 
 pub type Few = Int where 0 <= it <= 24
 
+pub fn entries_of(triples: [(Int, Int, F64)]) -> List<Entry> {
+  triples.map(((row, column, value)) => Entry { row, column, value })
+}
+
 // Returns the rows of each column of the factor, by step, if the unknowns are eliminated in this
 // order. Eliminating one links all of its later neighbors to each other.
 pub fn factor_rows(entries: [Entry], order: [Int]) -> List<List<Int>> {

@@ -1,10 +1,6 @@
 import cholesky { Entry, Options, Plan, Problem }
 import random
-import ../src/model { Few }
-
-fn entries_of(triples: [(Int, Int, F64)]) -> List<Entry> {
-  triples.map(((row, column, value)) => Entry { row, column, value })
-}
+import ../src/model { Few, entries_of }
 
 test "a factor times its transpose is the matrix" (size: Few, seed: u64) {
   entries = model.random_matrix(size, seed)
