@@ -1,5 +1,6 @@
-import cholesky { Entry, Plan }
-import ../src/model { entries_of }
+import cholesky { Entry, Options, Plan }
+import random { Rng }
+import ../src/model { Few, entries_of }
 
 // Three nodes that are joined by conductances of 300 and 1, with this much from node 2 to ground.
 fn three_nodes(ground: F64) -> List<Entry> {
@@ -22,8 +23,11 @@ fn in_units(entries: [Entry], units: [F64]) -> List<Entry> {
 }
 
 // Returns the index of the failed pivot, or none if the matrix factors.
-fn failed_index(size: Int, entries: [Entry]) -> Int? {
-  _ = Plan.new(size, entries).factor(entries) catch :failed_pivot(index, _) { return index }
+fn failed_index(size: Int, entries: [Entry], options: Options = Options {}) -> Int? {
+  _ = Plan.new(size, entries).factor(entries, options) catch :failed_pivot(index, _) {
+    return index
+  }
+
   none
 }
 
@@ -54,4 +58,130 @@ test "units don't decide whether a network has a ground" {
   units = [(2.0).powi(40), 1.0, (2.0).powi(-40)]
   expect failed_index(3, in_units(three_nodes(0.0), units)) is some(0..=2)
   expect failed_index(3, in_units(three_nodes(each(1.0, 1e20)), units)) is none
+}
+
+// The matrices below are singular by how they're built. Rounding lets few of them slip through, so
+// each test draws many.
+const draws = 40
+
+type Sample { size: Int, entries: List<Entry> }
+
+// Adds one equation's share of a least squares matrix. Its terms are (unknown, coefficient).
+fn Sample.add(edit self, terms: [(Int, F64)], weight: F64) {
+  for (row, a) in terms {
+    for (column, b) in terms {
+      if row >= column { @entries.push(Entry { row, column, value: weight * a * b }) }
+    }
+  }
+}
+
+// A connected network with no ground, whose conductances are powers of ten up to 10^decades.
+fn network(edit rng: Rng, decades: Int) -> Sample {
+  var sample = Sample { size: 3 + rng.below(28), entries: [] }
+  for node in 1..sample.size {
+    for _ in 0..1 + rng.below(2) {
+      sample.add([(node, 1.0), (rng.below(node), -1.0)], (10.0).powi(rng.below(decades + 1)))
+    }
+  }
+
+  sample
+}
+
+// A regression with an intercept, a column for every group, and a measurement that isn't redundant.
+fn regression(edit rng: Rng, decades: Int) -> Sample {
+  groups = 2 + rng.below(7)
+  var sample = Sample { size: groups + 2, entries: [] }
+  for group in 1..=groups {
+    for measured in [-1.0, F64(rng.below(5))] {
+      observations = (10.0).pow(F64(decades) * rng.float()).round()
+      sample.add([(0, 1.0), (group, 1.0), (groups + 1, measured)], observations)
+    }
+  }
+
+  sample
+}
+
+// Every equation is at right angles to one vector, whose numbers have mixed signs and sizes.
+fn mechanism(edit rng: Rng, decades: Int) -> Sample {
+  var sample = Sample { size: 3 + rng.below(12), entries: [] }
+  var motion = List<F64>()
+  for _ in 0..sample.size { motion.push(F64(2 * rng.below(10) - 9)) }
+  for a in 1..sample.size {
+    for _ in 0..2 {
+      b = rng.below(a)
+      sample.add([(a, motion[b]), (b, -motion[a])], (10.0).powi(rng.below(decades + 1)))
+    }
+  }
+
+  sample
+}
+
+fn singular(edit rng: Rng) -> Sample {
+  decades = [1, 3, 6, 12, 16, 30][rng.below(6)]
+  match rng.below(3) {
+    0 => network(edit rng, decades)
+    1 => regression(edit rng, decades)
+    else => mechanism(edit rng, decades)
+  }
+}
+
+// A grounded network that's ordinary, or has a weak ground, a very strong one or a stiff link.
+fn sound(edit rng: Rng) -> Sample {
+  var sample = network(edit rng, 1)
+  (ground, link) = [(1.0, 1.0), (1e-9, 1.0), (1e20, 1.0), (1.0, 1e12)][rng.below(4)]
+  sample.add([(rng.below(sample.size), 1.0)], ground)
+  sample.add([(0, 1.0), (1, -1.0)], link)
+  sample
+}
+
+// Few of these units are powers of two, so they round the entries too.
+fn Sample.in_any_units(self, edit rng: Rng) -> List<Entry> {
+  var units = List<F64>()
+  for _ in 0..@size { units.push((10.0).pow(200.0 * rng.float() - 100.0)) }
+  in_units(@entries, units)
+}
+
+test "no singular matrix gets a factor, whatever its values and its units" (seed: u64) {
+  var rng = random.new(seed)
+  for _ in 0..draws {
+    sample = singular(edit rng)
+    expect failed_index(sample.size, sample.entries) is not none
+    expect failed_index(sample.size, sample.in_any_units(edit rng)) is not none
+  }
+}
+
+test "a sound matrix factors, whatever its units" (seed: u64) {
+  var rng = random.new(seed)
+  for _ in 0..draws {
+    sample = sound(edit rng)
+    expect failed_index(sample.size, sample.entries) is none
+    expect failed_index(sample.size, sample.in_any_units(edit rng)) is none
+  }
+}
+
+test "the failed pivot is in the singular part, even if zeros link it to a sound one" (seed: u64) {
+  var rng = random.new(seed)
+  for _ in 0..draws {
+    bad = singular(edit rng)
+    good = sound(edit rng)
+    var entries = bad.entries + good.entries.map(entry => {
+      Entry { ..entry, row: bad.size + entry.row, column: bad.size + entry.column }
+    })
+
+    for _ in 0..rng.below(3) {
+      entries.push(Entry {
+        row: bad.size + rng.below(good.size),
+        column: rng.below(bad.size),
+        value: 0.0,
+      })
+    }
+
+    names = model.shuffled(bad.size + good.size, rng.next())
+    renamed = entries.map(entry => {
+      (a, b) = (names[entry.row], names[entry.column])
+      Entry { ..entry, row: max(a, b), column: min(a, b) }
+    })
+
+    expect failed_index(names.size, renamed) is some(index) and names[..bad.size].has(index)
+  }
 }

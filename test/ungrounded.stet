@@ -1,0 +1,65 @@
+// Tells large networks with no ground from grounded ones. Here one pivot gathers the rounding of a
+// great many steps.
+
+import cholesky { Entry, Plan }
+
+// Each link is two nodes and a conductance. The diagonal is added up here, as a caller might.
+fn network(size: Int, links: [(Int, Int, F64)]) -> List<Entry> {
+  var entries = List.filled_by(size, node => Entry { row: node, column: node, value: 0.0 })
+  for (a, b, conductance) in links {
+    entries[a].value += conductance
+    entries[b].value += conductance
+    entries.push(Entry { row: max(a, b), column: min(a, b), value: -conductance })
+  }
+
+  entries
+}
+
+// The network has to fail as it is. Grounded at node 0, one amp there has to give the right voltage
+// to within this fraction.
+fn check(name: Str, size: Int, links: [(Int, Int, F64)], ground: F64, error: F64) {
+  entries = network(size, links)
+  plan = Plan.new(size, entries)
+  if not is_refused(plan, entries) { panic("{name}: it has no ground, and got a factor") }
+
+  factor = plan.factor(entries + [Entry { row: 0, column: 0, value: ground }])
+  volts = factor.solve(List.filled_by(size, node => if node == 0 { 1.0 } else { 0.0 }))[0]
+  if (volts * ground - 1.0).abs() > error { panic("{name}: {volts} volts is wrong") }
+  Console.print("{name}: {volts} volts")
+}
+
+fn is_refused(plan: Plan, entries: [Entry]) -> Bool {
+  _ = plan.factor(entries) catch :failed_pivot(_, _) { return true }
+  false
+}
+
+fn grid(side: Int) -> List<(Int, Int, F64)> {
+  var links = List<(Int, Int, F64)>()
+  for node in 0..side * side {
+    if node % side > 0 { links.push((node, node - 1, 1.0)) }
+    if node >= side { links.push((node, node - side, 1.0)) }
+  }
+
+  links
+}
+
+fn main() {
+  check("grid", 90_000, grid(300), ground: 1e-6, error: 1e-3)
+  for node in [0, 7_020, 20_100, 39_998] {
+    links = grid(200) + [(node, node + 1, 1e12)]
+    check("grid with a stiff link at {node}", 40_000, links, ground: 1.0, error: 1e-2)
+  }
+
+  size = 300_000
+  for conductance in [0.1, 0.3, 3.0] {
+    links = List.filled_by(size - 1, tip => (0, tip + 1, conductance))
+    check("star of {conductance}", size, links, ground: 1.0, error: 1e-4)
+  }
+
+  // Every step updates the last node, by less and less, until its large diagonal loses the updates.
+  ring = List.filled_by(size, node => (node, (node + 1) % size, 1.0))
+  for stiffness in [1e4, 1e6, 1e8, 1e10] {
+    links = copy ring + [(size - 2, size - 1, stiffness)]
+    check("ring with a link of {stiffness}", size, links, ground: 1.0, error: 1e-2)
+  }
+}
