@@ -2,7 +2,7 @@
 
 ## Open questions
 - **Which triangle do the entries give?** SPEC.md doesn't say. Either one is accepted, and so are both if they agree. Nonzeros on both sides of the diagonal that don't mirror each other are refused, since adding them up or picking a side could solve the wrong system unnoticed.
-- **When has a pivot failed?** SPEC.md doesn't say. One fails if it isn't positive, and also if it's so small that rounding alone could have made it, since a singular matrix often leaves such a pivot. A caller can turn the second test off.
+- **When has a pivot failed?** SPEC.md doesn't say. One fails if it isn't positive, and also if the matrix is too close to singular, by the rule in README.md. That rule refuses some matrices that are barely definite, and a caller can turn it off.
 
 ## Rules that must always hold
 1. A solution solves the system that I passed, and comes back in my own order.
@@ -11,11 +11,14 @@
 4. An entry outside the planned pattern is refused, and one inside it is never refused for its place.
 5. If my matrix isn't positive definite I get no factor, and the failed pivot is named by my own index.
 6. A plan can be used again and again. No factoring, even a failed one, changes the plan or an earlier factor.
+7. With the default options, a forgotten ground or a redundant column gets me a failed pivot in the singular part, and no factor, however unequal my values are.
+8. A sound matrix factors, even with a stiff link, a weak ground or very different units. The units that I measure each unknown in don't decide the verdict.
 
 ## Other rules that a user would notice
 - A tie in fill keeps the original order.
 - A place that elimination fills in is still outside the pattern.
-- If several pivots would fail, the first in the elimination order is reported. That's where the trouble showed, and the entry that caused it may belong to an unknown that was eliminated earlier.
+- If several pivots are no larger than what the rule takes off their own diagonal entries, the first in the elimination order is reported. That's where the trouble showed, and the entry that caused it may belong to an unknown that was eliminated earlier.
+- If none is, but the matrix is too close to singular, the pivot that's most in doubt is reported. It's positive, and needn't look small beside its own row.
 - If several entries are bad, the first in the list is reported.
 - Where both triangles are given and agree within the tolerance, the lower one's values are used.
 - An unknown with more neighbors than 10 times the square root of the size isn't ordered by minimum degree. It goes at the end.

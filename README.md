@@ -48,13 +48,25 @@ Each is a case of `Problem`, prints as a sentence, and uses your own indexes.
 | `factor` | `outside_pattern(row, column)` | An entry is at a place that wasn't planned, even if it's 0. |
 | | `entry_not_finite(row, column)` | An entry, or the sum at its place, is infinite or a NaN. |
 | | `not_symmetric(row, column)` | Both triangles have nonzeros, and they disagree. |
-| | `failed_pivot(index, pivot)` | The matrix isn't positive definite, or is within rounding of singular. |
+| | `failed_pivot(index, pivot)` | The matrix isn't positive definite, or is too close to singular (see below). |
 | `solve` | `wrong_length(expected, given)`, `right_side_not_finite(index)` | The right-hand side is unusable. |
 | | `solution_overflow` | Solving went past the range of a float. |
 
 `plan.factor(entries, Options { … })` sets two tolerances:
 - `symmetry_tolerance` (1e-12) is how far an entry may be from its mirror image, as a fraction of its size or of the smaller of its diagonal entries.
-- `pivot_tolerance` (1e-15) catches singular matrices, such as a network with no ground, whose last pivot rounding may leave just above 0. A pivot has to exceed the tolerance, times its diagonal entry, times the number of unknowns that were eliminated into it. With 0, any positive pivot passes. The test isn't a condition estimate, so a badly conditioned matrix can pass it.
+- `pivot_tolerance` (1e-15) is how close to singular a matrix may be, by the rule below. With 0, any positive pivot passes.
+
+## Singular matrices
+A network with no ground, or a regression with a redundant column, gets a failed pivot. Its index is in the singular part of the matrix. Rounding can't always tell such a matrix from a barely definite one, so one rule settles both:
+
+**A matrix has to stay positive definite when each diagonal entry is lowered by `pivot_tolerance` of itself for each nonzero in its row.**
+
+The units of the unknowns make no difference to that. Scale the matrix to a diagonal of ones, and the limit on its smallest eigenvalue is at most 1e-15 times the nonzeros in its fullest row. For example, the limit is a link about 2.5e14 times as stiff as the ground that holds its two nodes, or a ground of about 2e-9 on a 300 by 300 grid of unit conductances.
+
+- The factor's own rounding moves the limit, usually by a fraction of itself. It can move it much further where a great many unknowns are eliminated into a stiff one, and a matrix fails if that would leave a solution wrong by about half.
+- The rule is checked with random probes from a fixed seed, so a matrix always gets the same verdict. The chance that they miss a singular one is below about one in a million.
+- A matrix near the limit factors, but its solutions may have only a digit or two right.
+- If your entries already carry more error than the rule allows, as long sums of inexact numbers may, raise the tolerance to cover it.
 
 ## Speed
 These are from one core of a Xeon with AVX-512. To repeat one, run `stet build bench/main.stet -o tmp/bench && tmp/bench plate 1000`.
@@ -82,6 +94,7 @@ Only tested, mostly against plain dense elimination on generated matrices:
 - The predictions are the true amounts of fill, and the ordering's fill is close to exact minimum degree's.
 - The factor and the solutions are numerically right, and the solutions are in your order.
 - A failed pivot names the right unknown, and triangles that disagree are refused.
+- Singular matrices are refused, sound ones aren't, and the limit between them is the rule above.
 - Planning and factoring end, and don't panic. Indexes and sums are checked as they run.
 
-test/large.stet solves systems of up to a million unknowns.
+test/large.stet solves systems of up to a million unknowns, and test/ungrounded.stet tries large networks with and without a ground.

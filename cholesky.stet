@@ -13,6 +13,7 @@ import ./src/numeric
 import ./src/order { Order }
 import ./src/pattern { Pattern, is_given, is_inside }
 import ./src/problem
+import ./src/rounding { Audit }
 import ./src/substitution
 import ./src/tree { Tree }
 
@@ -26,9 +27,9 @@ pub data Options {
   // the entry or of the smaller of its two diagonal entries, whichever is larger.
   symmetry_tolerance: Tolerance = 1e-12,
 
-  // The rounding error that's allowed for each unknown that is eliminated into a pivot, as a
-  // fraction of the pivot's diagonal entry. A pivot that's no larger than their total fails. With
-  // 0, any positive pivot passes.
+  // How close to singular a matrix may be. It has to stay positive definite when each diagonal
+  // entry is lowered by this fraction of itself for each nonzero in its row. With 0, any positive
+  // pivot passes.
   pivot_tolerance: Tolerance = 1e-15,
 }
 
@@ -40,7 +41,7 @@ pub type Plan {
   pattern: Pattern,
   structure: Frozen<Structure>,
   offsets: List<Int>,      // Where each slot of the pattern is stored in a factor.
-  descendants: List<Int>,  // How many steps are below each one in the elimination tree.
+  row_lengths: List<Int>,  // How many earlier steps update each one.
 
   // How many numbers each factor will store, at 8 bytes each.
   pub readonly factor_entries: Int,
@@ -92,7 +93,7 @@ pub fn Plan.new(size: Int, entries: [Entry]) -> Plan fails Problem {
   Plan {
     pattern: places,
     offsets,
-    descendants: tree.count_descendants(chosen.tree.parents),
+    row_lengths: layout.row_lengths(),
     factor_entries: chosen.entries,
     original_order_entries,
     structure: Frozen.of(Structure { order: chosen.order, layout }),
@@ -155,12 +156,11 @@ pub fn Plan.factor(self, entries: [Entry], options: Options = Options {}) -> Fac
   for slot, sum in sums { values[@offsets[slot]] = sum }
 
   unknowns = @elimination_order()
-  floors = List.filled_by(unknowns.size, step => {
-    diagonal = sums[@pattern.diagonal_slot(unknowns[step])]
-    options.pivot_tolerance * F64(@descendants[step]) * diagonal.abs()
-  })
-
-  numeric.factor(@structure.layout, edit values, floors) catch bad {
+  audit = Audit.new(@pattern, sums, @structure.order, options.pivot_tolerance)
+  {
+    numeric.factor(@structure.layout, edit values, audit.margins)
+    audit.check(@structure.layout, values, @row_lengths)
+  } catch bad {
     fail Problem.failed_pivot(unknowns[bad.step], bad.pivot)
   }
 

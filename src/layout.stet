@@ -91,6 +91,16 @@ pub fn Layout.rows_of(self, panel: Panel) -> [u32] {
   @rows[panel.rows_start..panel.rows_start + panel.height]
 }
 
+// Returns how many entries each row of the factor has to the left of its diagonal.
+pub fn Layout.row_lengths(self) -> List<Int> {
+  var lengths = List.filled(@column_panels.size, 0)
+  for panel in @panels {
+    for at, row in @rows_of(panel) { lengths[row] += min(at, panel.width) }
+  }
+
+  lengths
+}
+
 // Returns where the factor's entry at this place, or at its mirror image, is stored.
 pub fn Layout.offset(self, row: Int, column: Int) -> Int {
   panel = @panels[@column_panels[min(row, column)]]

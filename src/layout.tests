@@ -23,6 +23,14 @@ test "just the entries of plain elimination are stored, with no gaps" (size: Few
   }
 }
 
+test "each row's length is the number of earlier columns that have it" (size: Few, seed: u64) {
+  entries = model.random_matrix(size, seed)
+  unknowns = model.shuffled(size, seed)
+  columns = model.factor_rows(entries, unknowns)
+  expect layout_of(entries, unknowns).row_lengths()
+    == List.filled_by(size, row => columns[..row].count(rows => rows.has(row)))
+}
+
 test "a dense block is split into panels" {
   size = 2 * max_width + 5
   layout = layout_of(model.star(size, 0), model.counting(size))

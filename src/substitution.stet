@@ -11,7 +11,8 @@ pub fn solve(layout: Layout, values: [F64], edit x: [F64]) {
   backward(layout, values, edit x, edit gathered)
 }
 
-simd fn forward(layout: Layout, values: [F64], edit x: [F64], edit gathered: [F64]) {
+// Replaces x with the inverse of L times x. `gathered` is scratch space, as long as x.
+pub simd fn forward(layout: Layout, values: [F64], edit x: [F64], edit gathered: [F64]) {
   for panel in layout.panels {
     rows = layout.rows_of(panel)
     for at, row in rows { gathered[at] = x[row] }
@@ -27,7 +28,8 @@ simd fn forward(layout: Layout, values: [F64], edit x: [F64], edit gathered: [F6
   }
 }
 
-simd fn backward(layout: Layout, values: [F64], edit x: [F64], edit gathered: [F64]) {
+// Does the same with the transpose of L.
+pub simd fn backward(layout: Layout, values: [F64], edit x: [F64], edit gathered: [F64]) {
   for panel in reverse layout.panels {
     for at, row in layout.rows_of(panel) { gathered[at] = x[row] }
 

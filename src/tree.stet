@@ -45,7 +45,7 @@ fn find_parents(graph: Graph, order: Order) -> List<Int> {
 }
 
 // Returns the number of steps below each one.
-pub fn count_descendants(parents: [Int]) -> List<Int> {
+fn count_descendants(parents: [Int]) -> List<Int> {
   var descendants = List.filled(parents.size, 0)
   for step, parent in parents {
     if parent != no_step { descendants[parent] += descendants[step] + 1 }

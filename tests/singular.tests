@@ -185,3 +185,55 @@ test "the failed pivot is in the singular part, even if zeros link it to a sound
     expect failed_index(names.size, renamed) is some(index) and names[..bad.size].has(index)
   }
 }
+
+// README.md's rule, by plain elimination.
+fn can_spare(size: Int, triangle: [Entry], tolerance: F64) -> Bool {
+  var lowered = triangle.list()
+  for index, row in model.dense(size, triangle) {
+    margin = tolerance * F64(row.count(value => value != 0.0)) * row[index]
+    lowered.push(Entry { row: index, column: index, value: -margin })
+  }
+
+  model.first_bad_pivot(lowered, model.counting(size)) is none
+}
+
+test "a matrix factors just when it can spare its margins" (seed: u64) {
+  var rng = random.new(seed), sample = singular(edit rng)
+  sample.add([(rng.below(sample.size), 1.0)], 1.0)
+
+  // These tolerances are so far above rounding that the limit is sharp.
+  for power in 7..40 by 3 {
+    tolerance = (0.5).powi(power)
+    factors =
+      failed_index(sample.size, sample.entries, Options { pivot_tolerance: tolerance }) is none
+    if can_spare(sample.size, sample.entries, 1.05 * tolerance) { expect factors }
+    if not can_spare(sample.size, sample.entries, 0.95 * tolerance) { expect not factors }
+  }
+}
+
+test "a tolerance of 0 passes any positive pivot" {
+  expect failed_index(3, three_nodes(0.0), Options { pivot_tolerance: 0.0 }) is none
+}
+
+test "places that are only reserved don't bring a stiff link closer to the limit" {
+  var entries = entries_of([(0, 0, 1e12 + 1.0), (1, 0, -1e12), (1, 1, 1e12)])
+  for other in 2..1000 {
+    entries.append(entries_of([(other, other, 1.0), (other, 0, 0.0), (other, 1, 0.0)]))
+  }
+
+  expect failed_index(1000, entries) is none
+}
+
+test "a network with no ground fails at both ends of a float's range" {
+  unit = (2.0).powi(each(-525, -520, -515, -510, -500, 507))
+  expect failed_index(3, in_units(three_nodes(0.0), [unit; 3])) is not none
+  expect failed_index(3, in_units(three_nodes(1.0), [unit; 3])) is none
+}
+
+test "a matrix whose pivots are all 1 but whose inverse overflows is named by its own part" {
+  // Unknown 0 is sound, and in each equation of the rest one unknown is 16 times the next.
+  var sample = Sample { size: 400, entries: entries_of([(0, 0, 1.0), (1, 0, 0.0)]) }
+  for unknown in 1..399 { sample.add([(unknown, 1.0), (unknown + 1, -16.0)], 1.0) }
+  sample.add([(399, 1.0)], 1.0)
+  expect failed_index(400, sample.entries) is some(1..=399)
+}

@@ -1,0 +1,142 @@
+// Refuses a matrix that rounding can't tell from a singular one.
+//
+// The rule is that the matrix has to stay positive definite when each diagonal entry is lowered by
+// its margin. No test of a pivot against its own row can settle that, since a pivot inherits the
+// rounding of all that was eliminated into it. So the finished factor, L, is probed as a whole.
+// Vectors here are indexed by step.
+
+import math
+import random
+import ./layout { Layout }
+import ./numeric { BadPivot }
+import ./order { Order }
+import ./pattern { Pattern }
+import ./substitution
+
+// Random probes can miss a singular matrix, by having almost no part in its direction. These limits
+// keep the chance of that below about one in a million.
+const probe_count = 4
+const harmless_noise = 4e-3
+const negligible_length = 1e-6
+
+// Noise only grows this large far past the limit, and probing further could then overflow.
+const runaway_noise = 1e20
+
+// A matrix, and the margins that it has to be able to spare.
+pub type Audit {
+  pattern: read Pattern,
+  sums: [F64],
+  order: read Order,
+  allowances: List<F64>,  // The error that's allowed for one term of each diagonal entry.
+  pub readonly margins: List<F64>,
+}
+
+// A margin is a fraction of its diagonal entry, so that units don't matter. It grows with the
+// nonzeros in the row, as the rounding does when a caller adds those up to get the diagonal.
+pub fn Audit.new(pattern: Pattern, sums: [F64], order: Order, tolerance: F64) -> Audit {
+  var nonzeros = List.filled(pattern.size, u32(0))
+  for slot, sum in sums {
+    if sum == 0.0 { continue }
+    (row, column) = pattern.place(slot)
+    nonzeros[row] += 1
+    if row != column { nonzeros[column] += 1 }
+  }
+
+  var allowances = List.filled(pattern.size, 0.0), margins = List.filled(pattern.size, 0.0)
+  for unknown, step in order.steps {
+    // Below the smallest normal float, rounding errors stop shrinking with the number.
+    allowance = tolerance * max(sums[pattern.diagonal_slot(unknown)], F64.smallest_normal())
+    allowances[step] = allowance
+    margins[step] = allowance * F64(nonzeros[unknown])
+  }
+
+  Audit { pattern, sums, order, allowances, margins }
+}
+
+// Fails if the matrix breaks the rule. `values` are its factor's.
+pub fn Audit.check(self, layout: Layout, values: [F64], row_lengths: [Int]) fails BadPivot {
+  noise = @spread_noise(layout, values, row_lengths)
+  if noise.sum(probes => probes.sum(value => value * value)) <= harmless_noise { return }
+
+  // The noise is a generous bound, so a sound matrix may get here too.
+  probe = noise.map(probes => probes[0])
+  weak_step = probe.find_where(value => not (value.abs() < runaway_noise))
+    else @find_weak_step(layout, values, probe)
+
+  if weak_step is some(step) {
+    fail BadPivot { step, pivot: values[layout.offset(step, step)].powi(2) }
+  }
+}
+
+// Clears most matrices in one pass. It solves with L for random right-hand sides, whose squares
+// cover each row's margin and the rounding of each update to its pivot. The squares of a solution
+// then estimate what fraction of the pivots those errors could account for, in total.
+simd fn Audit.spread_noise(
+  self,
+  layout: Layout,
+  values: [F64],
+  row_lengths: [Int],
+) -> List<[F64; probe_count]> {
+  // The seed is fixed, so that a matrix always gets the same verdict.
+  var rng = random.new(0), noise = List.filled(@margins.size, [0.0; probe_count])
+  for panel in layout.panels {
+    rows = layout.rows_of(panel)
+    for k in 0..panel.width {
+      step = panel.first + k
+      column = values[panel.origin(k)..panel.origin(k) + rows.size]
+      amplitude = (@margins[step] + @allowances[step] * F64(row_lengths[step])).sqrt()
+
+      var solved = noise[step]
+      for edit value in solved { value += amplitude * (2.0 * rng.float() - 1.0) }
+      for edit value in solved { value /= column[k] }
+      noise[step] = solved
+      for at in k + 1..rows.size {
+        edit later = noise[rows[at]]
+        for p in 0..probe_count { later[p] -= column[at] * solved[p] }
+      }
+    }
+  }
+
+  noise
+}
+
+// Compares the factor with the matrix itself, by power iteration with I - inverse(L) B inverse(L'),
+// where B is the matrix less half of its margins. That map is symmetric. If the matrix can spare
+// its margins, the map takes every vector to less than half its length. If it's singular, some
+// direction doesn't shrink at all, however the factor was rounded.
+fn Audit.find_weak_step(self, layout: Layout, values: [F64], take start: List<F64>) -> Int? {
+  var probe = start, gathered = List.filled(probe.size, 0.0)
+  loop {
+    var x = copy probe
+    substitution.backward(layout, values, edit x, edit gathered)
+    var next = @lowered_times(x)
+    substitution.forward(layout, values, edit next, edit gathered)
+    for step, value in probe { next[step] = value - next[step] }
+
+    // The step that's furthest from halving is to blame, and not a sound one that has a large part.
+    square = math.dot(probe, probe)
+    if not (4.0 * math.dot(next, next) <= square) {
+      excesses = List.filled_by(next.size, step => 4.0 * next[step].powi(2) - probe[step].powi(2))
+      return excesses.find_max_by(excess => excess)
+    }
+
+    // Once all of the probe shrinks at one rate, no direction that doesn't shrink is hidden in it.
+    rate = math.dot(next, probe) / square
+    rest = math.sum_of_pairs(next, probe, (after, before) => (after - rate * before).powi(2))
+    if rest.sqrt() < negligible_length { return none }
+    probe = next
+  }
+}
+
+// Multiplies x by the matrix, with half of each margin taken off its diagonal.
+fn Audit.lowered_times(self, x: [F64]) -> List<F64> {
+  var product = List.filled_by(x.size, step => -0.5 * @margins[step] * x[step])
+  for slot, sum in @sums {
+    (row, column) = @pattern.place(slot)
+    (a, b) = (@order.steps[row], @order.steps[column])
+    product[a] += sum * x[b]
+    if a != b { product[b] += sum * x[a] }
+  }
+
+  product
+}
