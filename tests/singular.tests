@@ -60,6 +60,14 @@ test "units don't decide whether a network has a ground" {
   expect failed_index(3, in_units(three_nodes(each(1.0, 1e20)), units)) is none
 }
 
+test "a redundant column fails when each observation is passed as entries of its own" {
+  (observations, weight) = (each(1000, 3000, 10_000), each(0.1, 0.3))
+  var sample = Sample { size: 3, entries: [] }
+  for observation in 0..observations { sample.add([(0, 1.0), (1 + observation % 2, 1.0)], weight) }
+
+  expect failed_index(3, sample.entries) is not none
+}
+
 // The matrices below are singular by how they're built. Rounding lets few of them slip through, so
 // each test draws many.
 const draws = 40
