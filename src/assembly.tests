@@ -1,3 +1,6 @@
+import math
+import random
+
 // Assembles on a chain of three unknowns, whose slots are (0, 0), (1, 0), (1, 1), (2, 1) and (2,
 // 2).
 fn chain(off_diagonal: [(Int, Int, F64)], tolerance: F64 = 1e-12) -> List<F64> {
@@ -47,4 +50,14 @@ test "an entry outside the pattern is refused, even a zero" {
 test "a value or a sum that isn't finite is refused" {
   bad = each(F64.nan(), F64.infinity(), -F64.infinity(), F64.max_value())
   expect chain([(1, 2, bad), (1, 2, bad)]) fails Problem.entry_not_finite(1, 2)
+}
+
+test "a sum is right to its last digit, however many entries it has" (count: u8, seed: u64) {
+  var rng = random.new(seed), values = List<F64>()
+  (row, column) = each((1, 0), (0, 1))
+  for _ in 0..10 * Int(count) { values.push((rng.float() - 0.3) * (10.0).powi(rng.below(9))) }
+
+  exact = math.exact_sum(values)
+  sum = chain(values.map(value => (row, column, value)))[1]
+  expect (sum - exact).abs() <= F64.epsilon() * exact.abs()
 }
