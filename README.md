@@ -36,7 +36,7 @@ demo/main.stet goes on to handle a failed pivot. Run it with `stet run demo/main
 | `factor.solve(right_side)` | The solution, in your own order. |
 | `factor.stored_entries()`, `factor.entries()` | How many numbers the factor stores, and those numbers, by your own indexes. |
 
-Give `factor` the lower triangle, the upper one or both, in any order. Entries at one place are added, as in finite element assembly, and a planned place that's left out is 0. If your entries stand for one triangle but fall on both sides of the diagonal, put the larger index in `row`.
+Give `factor` the lower triangle, the upper one or both, in any order. Entries at one place are added, as in finite element assembly, without their rounding piling up. A planned place that's left out is 0. If your entries stand for one triangle but fall on both sides of the diagonal, put the larger index in `row`.
 
 ## Failures
 Each is a case of `Problem`, prints as a sentence, and uses your own indexes.
@@ -66,7 +66,7 @@ The units of the unknowns make no difference to that. Scale the matrix to a diag
 - The factor's own rounding moves the limit, usually by a fraction of itself. It can move it much further where a great many unknowns are eliminated into a stiff one, and a matrix fails if that would leave a solution wrong by about half.
 - The rule is checked with random probes from a fixed seed, so a matrix always gets the same verdict. The chance that they miss a singular one is below about one in a million.
 - A matrix near the limit factors, but its solutions may have only a digit or two right.
-- If your entries already carry more error than the rule allows, as long sums of inexact numbers may, raise the tolerance to cover it.
+- If your entries already carry more error than the rule allows, as your own long sums of inexact numbers may, pass the terms as separate entries, or raise the tolerance.
 
 ## Speed
 These are from one core of a Xeon with AVX-512. To repeat one, run `stet build bench/main.stet -o tmp/bench && tmp/bench plate 1000`.

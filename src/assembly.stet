@@ -13,15 +13,17 @@ pub fn assemble(pattern: Pattern, entries: [Entry], tolerance: F64) -> List<F64>
   claim if fails Problem.outside_pattern(row, column) { not pattern.has(row, column) }
 
   // The diagonal goes with the lower triangle.
-  var lower = List.filled(pattern.slot_count(), 0.0), upper = List.filled(pattern.slot_count(), 0.0)
+  var below = Triangle { sums: List.filled(pattern.slot_count(), 0.0) }, above = Triangle {}
   for entry in entries {
     Entry { row, column, value } = entry
     slot = pattern.slot(row, column) else fail Problem.outside_pattern(row, column)
-    edit sum = if row >= column { lower[slot] } else { upper[slot] }
-    sum += value
-    if not sum.is_finite() { fail Problem.entry_not_finite(row, column) }
+    edit triangle = if row >= column { below } else { above }
+    triangle.add(slot, value, pattern.slot_count())
+    if not triangle.sums[slot].is_finite() { fail Problem.entry_not_finite(row, column) }
   }
 
+  var lower = take below.sums
+  upper = above.sums
   if upper.all(value => value == 0.0) { return lower }
 
   if is_diagonal(pattern, lower) {
@@ -35,6 +37,27 @@ pub fn assemble(pattern: Pattern, entries: [Entry], tolerance: F64) -> List<F64>
   }
 
   lower
+}
+
+// The sum at each slot, and what rounding it left out. Without that, the errors of many entries
+// would pile up, and could make a singular matrix definite. Each list is empty until it's needed.
+type Triangle { sums: List<F64> = [], remainders: List<F64> = [] }
+
+fn Triangle.add(edit self, slot: Int, value: F64, slot_count: Size) {
+  @sums.grow_to(slot_count, 0.0)
+  (sum, remainder) = add_exactly(@sums[slot], value)
+  if remainder == 0.0 and @remainders.is_empty() {
+    @sums[slot] = sum
+  } else {
+    @remainders.grow_to(slot_count, 0.0)
+    (@sums[slot], @remainders[slot]) = add_exactly(sum, @remainders[slot] + remainder)
+  }
+}
+
+// Returns the rounded sum, and the rest of the exact one.
+fn add_exactly(a: F64, b: F64) -> (F64, F64) {
+  sum = a + b
+  (sum, if a.abs() >= b.abs() { (a - sum) + b } else { (b - sum) + a })
 }
 
 fn is_diagonal(pattern: Pattern, values: [F64]) -> Bool {
