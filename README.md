@@ -73,9 +73,11 @@ These are from one core of a Xeon with AVX-512. To repeat one, run `stet build b
 
 | Arguments | Unknowns | Factor entries | Without reordering | Plan | Factor | Solve |
 |-|-:|-:|-:|-:|-:|-:|
-| `plate 1000` | 1,000,000 | 46 million | 1 billion | 0.8 s | 1.2 s | 0.12 s |
-| `cube 40` | 64,000 | 21 million | 100 million | 0.1 s | 1.5 s | 0.04 s |
-| `crossed 1000000` | 1,000,000 | 3 million | 500 billion | 1.7 s | 0.2 s | 0.03 s |
+| `plate 1000` | 1,000,000 | 46 million | 1 billion | 0.8 s | 1.4 s | 0.12 s |
+| `cube 40` | 64,000 | 21 million | 100 million | 0.1 s | 1.6 s | 0.04 s |
+| `crossed 1000000` | 1,000,000 | 3 million | 500 billion | 1.7 s | 0.3 s | 0.03 s |
+
+Factoring includes the check for a singular matrix, which takes about as long as one solve. A badly conditioned matrix adds a few more solves' worth, and one right at the limit can add about twenty.
 
 ## What's proved, and what's tested
 Proved, for every call that returns:
