@@ -62,4 +62,8 @@ fn main() {
     links = copy ring + [(size - 2, size - 1, stiffness)]
     check("ring with a link of {stiffness}", size, links, ground: 1.0, error: 1e-2)
   }
+
+  // Closed by a weak link, it loses every update, and they come to 900 times its margins.
+  weak_ring = ring[..size - 1].list() + [(0, size - 1, 5e-6), (size - 2, size - 1, 2.7e5)]
+  check("ring with a weak link", size, weak_ring, ground: 1.0, error: 1e-4)
 }

@@ -232,6 +232,14 @@ test "places that are only reserved don't bring a stiff link closer to the limit
   expect failed_index(1000, entries) is none
 }
 
+test "drawn networks need a ground in the smallest and the largest units too" (seed: u64) {
+  var rng = random.new(seed), sample = network(edit rng, 3)
+  units = List.filled(sample.size, (2.0).powi(each(-525, -520, -515, -510, -500, 500)))
+  expect failed_index(sample.size, in_units(sample.entries, units)) is not none
+  sample.add([(0, 1.0)], 1.0)
+  expect failed_index(sample.size, in_units(sample.entries, units)) is none
+}
+
 test "a network with no ground fails at both ends of a float's range" {
   unit = (2.0).powi(each(-525, -520, -515, -510, -500, 507))
   expect failed_index(3, in_units(three_nodes(0.0), [unit; 3])) is not none
