@@ -2,6 +2,7 @@
 
 import cholesky { Entry, Plan }
 import random
+import ./residual { residual }
 
 // The heat equation on a square or a cube of cells.
 fn grid(side: Int, dimensions: Int) -> List<Entry> {
@@ -93,20 +94,4 @@ fn main() -> u8 {
   Console.print("factor {(factored - planned).ms()} ms")
   Console.print("solve {(solved - factored).ms()} ms")
   0
-}
-
-// Returns the largest error of any equation, as a fraction of the size of its terms.
-fn residual(triangle: [Entry], x: [F64], right_side: [F64]) -> F64 {
-  var errors = right_side.list(), scales = right_side.map(value => value.abs())
-  for Entry { row, column, value } in triangle {
-    errors[row] -= value * x[column]
-    scales[row] += (value * x[column]).abs()
-    if row == column { continue }
-    errors[column] -= value * x[row]
-    scales[column] += (value * x[row]).abs()
-  }
-
-  var largest = 0.0
-  for row, error in errors { largest = max(largest, error.abs() / scales[row]) }
-  largest
 }
