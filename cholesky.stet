@@ -11,6 +11,7 @@ import ./src/layout { Layout }
 import ./src/minimum_degree
 import ./src/numeric
 import ./src/order { Order }
+import ./src/panel { Values }
 import ./src/pattern { Pattern, is_given, is_inside }
 import ./src/problem
 import ./src/rounding { Audit }
@@ -40,7 +41,6 @@ type Structure { order: Order, layout: Layout }
 pub type Plan {
   pattern: Pattern,
   structure: Frozen<Structure>,
-  offsets: List<Int>,      // Where each slot of the pattern is stored in a factor.
   row_lengths: List<Int>,  // How many earlier steps update each one.
 
   // How many numbers each factor will store, at 8 bytes each.
@@ -84,15 +84,10 @@ pub fn Plan.new(size: Int, entries: [Entry]) -> Plan fails Problem {
 
   original_order_entries = original.entries
   chosen = if reordered.entries < original.entries { reordered } else { original }
-  layout = Layout.of(graph, chosen.order, chosen.tree)
-  offsets = List.filled_by(places.slot_count(), slot => {
-    (row, column) = places.place(slot)
-    layout.offset(chosen.order.steps[row], chosen.order.steps[column])
-  })
+  layout = Layout.of(places, graph, chosen.order, chosen.tree)
 
   Plan {
     pattern: places,
-    offsets,
     row_lengths: layout.row_lengths(),
     factor_entries: chosen.entries,
     original_order_entries,
@@ -143,7 +138,7 @@ pub fn Plan.allows(self, row: Int, column: Int) -> Bool {
 // Factors the matrix that has these entries, which may be in any order. They may give the lower
 // triangle, the upper or both. Entries at one place are added, and a place that's left out is 0.
 pub fn Plan.factor(self, entries: [Entry], options: Options = Options {}) -> Factor fails Problem {
-  claim if succeeds { result.stored_entries() == @factor_entries }
+  tested claim if succeeds { result.stored_entries() == @factor_entries }
   claim if succeeds {
     every entry in entries { @allows(entry.row, entry.column) }
   }
@@ -152,14 +147,12 @@ pub fn Plan.factor(self, entries: [Entry], options: Options = Options {}) -> Fac
   claim if fails Problem.failed_pivot(index, _) { 0 <= index < @size() }
 
   sums = assembly.assemble(@pattern, entries, options.symmetry_tolerance)
-  var values = List.filled(@factor_entries, 0.0)
-  for slot, sum in sums { values[@offsets[slot]] = sum }
-
   unknowns = @elimination_order()
   audit = Audit.new(@pattern, sums, @structure.order, options.pivot_tolerance)
-  {
-    numeric.factor(@structure.layout, edit values, audit.margins)
-    audit.check(@structure.layout, values, @row_lengths)
+  values = {
+    factored = numeric.factor(@structure.layout, sums, audit.margins)
+    audit.check(@structure.layout, factored, @row_lengths)
+    factored
   } catch bad {
     fail Problem.failed_pivot(unknowns[bad.step], bad.pivot)
   }
@@ -169,7 +162,7 @@ pub fn Plan.factor(self, entries: [Entry], options: Options = Options {}) -> Fac
 
 // A matrix L such that L times its transpose is the matrix that was factored. It stays usable
 // after its plan is dropped.
-pub type Factor { structure: Frozen<Structure>, values: List<F64> }
+pub type Factor { structure: Frozen<Structure>, values: Values }
 
 // Returns the x for which the matrix times x is the right-hand side.
 pub fn Factor.solve(self, right_side: [F64]) -> List<F64> fails Problem {
@@ -186,31 +179,25 @@ pub fn Factor.solve(self, right_side: [F64]) -> List<F64> fails Problem {
     fail Problem.right_side_not_finite(index)
   }
 
-  var by_step = order.unknowns.map(unknown => right_side[unknown])
-  substitution.solve(@structure.layout, @values, edit by_step)
-  solution = order.steps.map(step => by_step[step])
+  var by_step = order.unknowns.map(unknown => [right_side[unknown]])
+  substitution.forward(@structure.layout, @values, edit by_step)
+  substitution.backward(@structure.layout, @values, edit by_step)
+  solution = order.steps.map(step => by_step[step][0])
   if not solution.all(value => value.is_finite()) { fail Problem.solution_overflow }
   solution
 }
 
 // Returns how many numbers the factor stores.
-pub fn Factor.stored_entries(self) -> Size { @values.size }
+pub fn Factor.stored_entries(self) -> Size { @values.count() }
 
 // Lists the stored entries of L, in the caller's numbering. L is lower triangular once its rows and
 // columns are put in the plan's elimination order.
 pub fn Factor.entries(self) -> List<Entry> {
-  layout = @structure.layout
   unknowns = @structure.order.unknowns
   var entries = List<Entry>()
-  for panel in layout.panels {
-    rows = layout.rows_of(panel)
-    for k in 0..panel.width {
-      for at in k..panel.height {
-        value = @values[panel.origin(k) + at]
-        entries.push(Entry { row: unknowns[rows[at]], column: unknowns[rows[k]], value })
-      }
-    }
-  }
+  @structure.layout.each_entry(@values, (row, column, value) => {
+    entries.push(Entry { row: unknowns[row], column: unknowns[column], value })
+  })
 
   entries
 }

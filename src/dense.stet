@@ -1,137 +1,346 @@
-// The arithmetic on blocks and columns, where nearly all of a factoring's time goes.
+// The arithmetic on panels, where nearly all of a factoring's time goes.
+//
+// A panel is added up on a sheet, which starts with the matrix's own values and has the updates of
+// earlier panels taken off. The sheet is then factored into the panel's storage.
 
-import ./layout { Panel, max_width }
+import ./panel { Count, Lanes, Shape, Stored, lanes_at, triangle_size }
 
-// A tile of sums fills 12 of AVX2's 16 registers.
-const tile_height = 8
-pub const tile_width = 6
+pub data BadPivot { step: Int, pivot: F64 }
 
-// What the first `depth` columns of a factored source contribute to some columns of a target. Those
-// are the ones that the source's rows name, from position `from` up to `to`.
-pub data Update { source: Panel, depth: Int, from: Int, to: Int, target: Panel }
+// A panel's rows are on a sheet's lines. The corner ends on a multiple of 8, so some lines before
+// it may be blank.
+pub inline fn first_line(shape: Shape) -> Int { 8 - shape.head() }
 
-// Copies of the source's values, in the order that a tile reads them.
-pub type Scratch { left: List<[F64; tile_height]>, right: List<[F64; tile_width]> }
+// `height` lines of a panel, column by column. Each column ends with 8 spare cells, which take the
+// lanes of a tile that aren't wanted.
+pub type Sheet {
+  pub cells: List<F64> = [],
+  pub readonly height: Count = 0,
 
-pub fn Scratch.new() -> Scratch {
-  Scratch {
-    left: List.filled(max_width, [0.0; tile_height]),
-    right: List.filled(max_width * Int(max_width).ceil_div(tile_width), [0.0; tile_width]),
-  }
+  // For the update in progress, the line of each of the source's rows, and the first cell of each
+  // column that it updates.
+  lines: List<[u32; 8]> = [],
+  columns: List<Int> = [],
+  tile: List<Lanes> = [],
+  spare_strip: List<Lanes> = [],  // Loose rows, laid out as a strip.
 }
 
-// Subtracts an update from its target. `rows` are the source's, and `positions` finds a row among
-// the target's.
-pub fn apply(
-  edit values: [F64],
-  update: Update,
+pub fn Sheet.new() -> Sheet { Sheet {} }
+
+pub inline fn Sheet.stride(self) -> Int { @height + 8 }
+
+pub inline fn Sheet.reset(edit self, width: Int, lines: Int) {
+  @height = (lines + 7) / 8 * 8
+  size = width * @stride()
+  cleared = min(size, @cells.size)
+  @cells[..cleared].fill(0.0)
+  @cells.grow_to(size, 0.0)
+}
+
+// Part of what a factored panel takes off a later one. The source's rows from `from` up to `to` are
+// columns of the sheet, and those from `top` up to `bottom` are its lines. They count from the
+// first row below the source's corner.
+pub data Reach { from: Int, to: Int, top: Int, bottom: Int }
+
+// Subtracts an update. The functions find one of the source's rows among the sheet's columns and
+// among its lines.
+pub inline fn Sheet.subtract(
+  edit self,
+  source: Stored,
   rows: [u32],
-  positions: [u32],
-  edit scratch: Scratch,
+  reach: Reach,
+  column_of: fn(Int) -> Int,
+  line_of: fn(Int) -> Int,
 ) {
-  // A thin update wouldn't repay the copying.
-  if update.depth * (update.to - update.from) < 8 {
-    apply_by_entries(edit values, update, rows, positions)
-  } else {
-    apply_by_tiles(edit values, update, rows, positions, edit scratch)
+  Reach { from, to, top, bottom } = reach
+  stride = @stride()
+  if source.shape.width == 1 {
+    values = source.loose[..bottom]
+    names = rows[..bottom]
+    for j in from..to {
+      edit column = @cells[column_of(rows[j]) * stride..]
+      multiplier = source.loose[j]
+      for i in max(j, top)..bottom { column[line_of(names[i])] -= multiplier * values[i] }
+    }
+
+    return
+  }
+
+  @columns.clear()
+  for j in from..to { @columns.push(column_of(rows[j]) * stride) }
+
+  @lines.clear()
+  for strip in top / 8..(bottom + 7) / 8 {
+    var lines = [u32(0); 8]
+    for lane in 0..8 {
+      i = 8 * strip + lane
+      lines[lane] = u32(if top <= i < bottom { line_of(rows[i]) } else { @height + lane })
+    }
+
+    @lines.push(lines)
+  }
+
+  @subtract_tiles(source, reach)
+}
+
+simd fn Sheet.subtract_tiles(edit self, source: Stored, reach: Reach) {
+  Shape { width, .. } = source.shape
+  whole = source.shape.strips_below()
+  strips = source.strips[source.shape.corner_vectors()..]
+  (first, end) = (reach.top / 8, (reach.bottom + 7) / 8)
+  if end > whole {
+    @spare_strip.grow_to(width, [0.0; 8])
+    loose_rows = source.shape.loose_rows()
+    for k in 0..width { @spare_strip[k] = lanes_at(source.loose, k * loose_rows) }
+  }
+
+  @tile.grow_to(24, [0.0; 8])
+  edit tile = @tile[..24]
+  var strip = first
+  while strip < end {
+    count = if strip + 3 <= min(end, whole) { 3 } else { 1 }
+    left = if strip < whole { strips[strip * width..] } else { @spare_strip[..] }
+
+    // Later columns would be above the diagonal.
+    for across in reach.from / 8..min((reach.to + 7) / 8, strip + count) {
+      right = (if across < whole { strips[across * width..] } else { @spare_strip[..] })[..width]
+      if count == 3 {
+        keep(multiply<3>(left, width, right), edit tile)
+      } else {
+        keep(multiply<1>(left, width, right), edit tile)
+      }
+
+      (low, high) = (max(reach.from, 8 * across), min(reach.to, 8 * across + 8))
+      columns = @columns[low - reach.from..high - reach.from]
+      for j in 0..count {
+        scatter(
+          edit @cells,
+          tile[8 * j + low - 8 * across..],
+          columns,
+          @lines[strip - first + j],
+          @height,
+        )
+      }
+    }
+
+    strip += count
   }
 }
 
-fn apply_by_entries(edit values: [F64], update: Update, rows: [u32], positions: [u32]) {
-  for j in update.from..update.to {
-    into = update.target.origin(rows[j] - update.target.first)
-    for k in 0..update.depth {
-      origin = update.source.origin(k)
-      multiplier = values[origin + j]
-      for i in j..rows.size {
-        values[into + positions[rows[i]]] -= multiplier * values[origin + i]
-      }
+// Sums that are indexed by data wouldn't stay in registers, so they're copied once they're done.
+inline fn keep<n>(sums: [[Lanes; 8]; n], edit tile: [Lanes]) {
+  require 8 * n <= tile.size
+
+  for j in 0..n {
+    for c in 0..8 {
+      for i in 0..8 { tile[8 * j + c][i] = sums[j][c][i] }
     }
   }
 }
 
-simd fn apply_by_tiles(
-  edit values: [F64],
-  update: Update,
-  rows: [u32],
-  positions: [u32],
-  edit scratch: Scratch,
+inline fn scatter(
+  edit cells: [F64],
+  products: [Lanes],
+  columns: [Int],
+  lines: [u32; 8],
+  height: Int,
 ) {
-  Update { source, depth, from, to, target } = update
-  strips = (to - from).ceil_div(tile_width)
-  for strip in 0..strips {
-    edit right = scratch.right[strip * depth..(strip + 1) * depth]
-    pack(values, source, from + strip * tile_width, to, edit right)
+  if lines[7] < height and Int(lines[7]) - Int(lines[0]) == 7 {
+    for c, start in columns {
+      product = products[c]
+      edit run = cells[start + lines[0]..][..8]
+      for i in 0..8 { run[i] -= product[i] }
+    }
+  } else {
+    for c, start in columns {
+      edit column = cells[start..]
+      for i in 0..8 { column[lines[i]] -= products[c][i] }
+    }
   }
+}
 
-  var origins = [0; max_width], places = [0; tile_height]
-  for j in from..to { origins[j - from] = target.origin(rows[j] - target.first) }
+// Multiplies n strips, which start `step` vectors apart, by the transpose of another. With 3, the
+// sums fill 24 of AVX-512's 32 registers.
+inline fn multiply<n>(left: [Lanes], step: Count, right: [Lanes]) -> [[Lanes; 8]; n] {
+  require (n - 1) * step + right.size <= left.size
 
-  for top in from..rows.size by tile_height {
-    height = min(tile_height, rows.size - top)
-    pack(values, source, top, rows.size, edit scratch.left[..depth])
-    for i in 0..height { places[i] = positions[rows[top + i]] }
-    is_one_run = height == tile_height and places[tile_height - 1] - places[0] == tile_height - 1
-
-    for strip in 0..strips {
-      first = from + strip * tile_width
-      if first >= top + height { break }  // The rest are above the diagonal.
-
-      tile = multiply(scratch.left[..depth], scratch.right[strip * depth..(strip + 1) * depth])
-      for c in 0..min(tile_width, to - first) {
-        origin = origins[first + c - from]
-        if is_one_run and first + c <= top {
-          edit run = values[origin + places[0]..origin + places[0] + tile_height]
-          for i in 0..tile_height { run[i] -= tile[c][i] }
-        } else {
-          for i in max(0, first + c - top)..height { values[origin + places[i]] -= tile[c][i] }
+  var tile = [[[0.0; 8]; 8]; n]
+  for k in 0..right.size {
+    for c in 0..8 {
+      multiplier = right[k][c]
+      for j in 0..n {
+        for i in 0..8 {
+          tile[j][c][i] = left[j * step + k][i].mul_add(multiplier, tile[j][c][i])
         }
       }
-    }
-  }
-}
-
-// Copies n rows of the source's first columns, from position `top`. Rows from `end` on are zeros.
-inline fn pack<n>(values: [F64], source: Panel, top: Int, end: Int, edit into: [[F64; n]]) {
-  var start = source.origin(0) + top
-  for k in 0..into.size {
-    if top + n <= end {
-      run = values[start..start + n]
-      for i in 0..n { into[k][i] = run[i] }
-    } else {
-      for i in 0..n {
-        into[k][i] = if top + i < end { values[start + i] } else { 0.0 }
-      }
-    }
-
-    start += source.height - k - 1
-  }
-}
-
-inline fn multiply(
-  left: [[F64; tile_height]],
-  right: [[F64; tile_width]],
-) -> [[F64; tile_height]; tile_width] {
-  require left.size == right.size
-
-  var tile = [[0.0; tile_height]; tile_width]
-  for k in 0..left.size {
-    column = left[k]
-    for c in 0..tile_width {
-      multiplier = right[k][c]
-      for i in 0..tile_height { tile[c][i] = column[i].mul_add(multiplier, tile[c][i]) }
     }
   }
 
   tile
 }
 
-pub simd fn subtract_multiple(edit into: [F64], column: [F64], multiplier: F64) {
-  require into.size == column.size
-
-  for i in 0..into.size { into[i] -= multiplier * column[i] }
+// Factors a thin panel. It fails with a step of 0 unless the pivot is above the floor.
+pub inline fn Sheet.factor_thin(self, below: Count, floor: F64, edit loose: [F64]) fails BadPivot {
+  root = root_of(@cells[7], floor, 0)
+  inverse = 1.0 / root
+  for i, value in @cells[8..8 + below] { loose[i] = value * inverse }
+  loose[below] = root
 }
 
-pub simd fn scale(edit column: [F64], multiplier: F64) {
-  for edit value in column { value *= multiplier }
+inline fn root_of(pivot: F64, floor: F64, step: Int) -> F64 fails BadPivot {
+  // Any overflow in a row reaches its pivot, as minus infinity or a NaN, and both fail here.
+  if not (pivot > floor) { fail BadPivot { step, pivot } }
+  pivot.sqrt()
+}
+
+// A panel's factored corner, or as much of it as has been factored.
+pub data Corner { shape: Shape, strips: [Lanes], triangles: [F64], inverses: [F64] }
+
+// Factors the corner, which starts the sheet, and gives the inverse of each diagonal entry. It
+// fails at the first column whose pivot isn't above its floor.
+pub simd fn Sheet.factor_corner(
+  self,
+  shape: Shape,
+  floors: [F64],
+  edit strips: [Lanes],
+  edit triangles: [F64],
+  edit inverses: [F64],
+) fails BadPivot {
+  stride = @stride()
+  head = shape.head()
+  for column in 0..head {
+    for row in column..head {
+      triangles[triangle_size(row) + column] = @cells[column * stride + first_line(shape) + row]
+    }
+  }
+
+  factor_triangle(edit triangles, 0, head, floors, edit inverses)
+
+  for group in 0..shape.groups() {
+    (depth, line) = (shape.depth(group), 8 + 8 * group)
+    start = shape.strip_start(group)
+    strips.edit_split(start, (edit done, edit next) => {
+      @divide<1>(line, Corner { shape, strips: done, triangles, inverses }, group, edit next)
+    })
+
+    strip = strips[start..start + depth]
+    products = multiply<1>(strip, 0, strip)[0]
+    edit triangle = triangles[shape.triangle_start(group)..]
+    for column in 0..8 {
+      cells = @cells[(depth + column) * stride + line..][..8]
+      for row in column..8 {
+        triangle[triangle_size(row) + column] = cells[row] - products[column][row]
+      }
+    }
+
+    factor_triangle(edit triangle, depth, 8, floors, edit inverses)
+  }
+}
+
+// Factors a triangle in place. `first` is its first column's place in the panel.
+inline fn factor_triangle(
+  edit triangle: [F64],
+  first: Int,
+  size: Int,
+  floors: [F64],
+  edit inverses: [F64],
+) fails BadPivot {
+  for k in 0..size {
+    root = root_of(triangle[triangle_size(k) + k], floors[first + k], first + k)
+    inverse = 1.0 / root
+    triangle[triangle_size(k) + k] = root
+    inverses[first + k] = inverse
+    for row in k + 1..size {
+      start = triangle_size(row)
+      value = triangle[start + k] * inverse
+      triangle[start + k] = value
+      for column in k + 1..row + 1 {
+        triangle[start + column] -= value * triangle[triangle_size(column) + k]
+      }
+    }
+  }
+}
+
+// Factors the strips below the corner that start at this line, as many as `strips` has room for.
+pub simd fn Sheet.factor_strips(self, line: Int, corner: Corner, edit strips: [Lanes]) {
+  width = corner.shape.width
+  groups = corner.shape.groups()
+  var at = 0, next_line = line
+  while at + 3 * width <= strips.size {
+    @divide<3>(next_line, corner, groups, edit strips[at..])
+    (at, next_line) = (at + 3 * width, next_line + 24)
+  }
+
+  while at < strips.size {
+    @divide<1>(next_line, corner, groups, edit strips[at..])
+    (at, next_line) = (at + width, next_line + 8)
+  }
+}
+
+// Factors the loose rows, which start at this line.
+pub fn Sheet.factor_loose(edit self, line: Int, corner: Corner, edit loose: [F64]) {
+  (width, rows) = (corner.shape.width, corner.shape.loose_rows())
+  if rows == 0 { return }
+
+  var strip = @spare_strip.take()
+  strip.grow_to(width, [0.0; 8])
+  @factor_strips(line, corner, edit strip[..width])
+  for k in 0..width {
+    for i in 0..rows { loose[k * rows + i] = strip[k][i] }
+  }
+
+  @spare_strip = strip
+}
+
+// Divides n strips of the sheet by the transpose of the corner's head and first groups.
+inline fn Sheet.divide<n>(self, line: Int, corner: Corner, groups: Int, edit strips: [Lanes]) {
+  shape = corner.shape
+  (width, stride) = (shape.width, @stride())
+  for k in 0..shape.head() {
+    var column = [[0.0; 8]; n]
+    cells = @cells[k * stride + line..][..8 * n]
+    for j in 0..n {
+      for i in 0..8 { column[j][i] = cells[8 * j + i] }
+    }
+
+    for earlier, multiplier in corner.triangles[triangle_size(k)..][..k] {
+      for j in 0..n {
+        done = strips[j * width + earlier]
+        for i in 0..8 { column[j][i] -= multiplier * done[i] }
+      }
+    }
+
+    inverse = corner.inverses[k]
+    for j in 0..n {
+      for i in 0..8 { column[j][i] *= inverse }
+      strips[j * width + k] = column[j]
+    }
+  }
+
+  for group in 0..groups {
+    depth = shape.depth(group)
+    var tile = multiply<n>(strips, width, corner.strips[shape.strip_start(group)..][..depth])
+    triangle = corner.triangles[shape.triangle_start(group)..][..36]
+    inverses = corner.inverses[depth..][..8]
+    for c in 0..8 {
+      cells = @cells[(depth + c) * stride + line..][..8 * n]
+      for j in 0..n {
+        for i in 0..8 {
+          tile[j][c][i] = (cells[8 * j + i] - tile[j][c][i]) * inverses[c]
+        }
+
+        strips[j * width + depth + c] = tile[j][c]
+      }
+
+      for later in 0..8 {
+        if later <= c { continue }
+        multiplier = triangle[triangle_size(later) + c]
+        for j in 0..n {
+          for i in 0..8 {
+            tile[j][later][i] = tile[j][c][i].mul_add(multiplier, tile[j][later][i])
+          }
+        }
+      }
+    }
+  }
 }

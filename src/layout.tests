@@ -2,9 +2,10 @@ import ./model { Few }
 import ./pattern { Entry, Pattern }
 
 fn layout_of(entries: [Entry], unknowns: [Int]) -> Layout {
-  graph = Graph.of(Pattern.new(unknowns.size, entries))
+  places = Pattern.new(unknowns.size, entries)
+  graph = Graph.of(places)
   order = Order.of(unknowns)
-  Layout.of(graph, order, Tree.of(graph, order))
+  Layout.of(places, graph, order, Tree.of(graph, order))
 }
 
 test "just the entries of plain elimination are stored, with no gaps" (size: Few, seed: u64) {
@@ -12,15 +13,25 @@ test "just the entries of plain elimination are stored, with no gaps" (size: Few
   unknowns = model.shuffled(size, seed)
   layout = layout_of(entries, unknowns)
 
-  var offset = 0
-  for column, rows in model.factor_rows(entries, unknowns) {
-    panel = layout.panels[layout.column_panels[column]]
-    expect layout.rows_of(panel)[column - panel.first..].map(row => Int(row)) == rows
-    for row in rows {
-      expect layout.offset(row, column) == offset and layout.offset(column, row) == offset
-      offset += 1
-    }
+  expect stored_rows(layout) == model.factor_rows(entries, unknowns)
+}
+
+// Returns the rows of each column, having checked that their entries use each stored value once.
+fn stored_rows(layout: Layout) -> List<List<Int>> {
+  var values = layout.zeros(), columns = List<List<Int>>(), numbers = List<F64>()
+  for at in 0..values.loose.size { values.loose[at] = F64(at) }
+  for at in 0..8 * values.strips.size {
+    values.strips[at / 8][at % 8] = F64(values.loose.size + at)
   }
+
+  layout.each_entry(values, (row, column, value) => {
+    columns.grow_to(column + 1, [])
+    columns[column].push(row)
+    numbers.push(value)
+  })
+
+  expect numbers.sorted() == List.filled_by(values.count(), at => F64(at))
+  columns
 }
 
 test "each row's length is the number of earlier columns that have it" (size: Few, seed: u64) {
@@ -34,6 +45,6 @@ test "each row's length is the number of earlier columns that have it" (size: Fe
 test "a dense block is split into panels" {
   size = 2 * max_width + 5
   layout = layout_of(model.star(size, 0), model.counting(size))
-  expect layout.panels.map(panel => panel.width) == [max_width, max_width, 5]
-  expect layout.offset(size - 1, size - 1) == size * (size + 1) / 2 - 1
+  expect layout.panels.map(panel => panel.shape.width) == [max_width, max_width, 5]
+  expect stored_rows(layout).sum(rows => rows.size) == size * (size + 1) / 2
 }

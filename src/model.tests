@@ -1,6 +1,7 @@
 // Slow and obvious versions for the tests to compare with, and matrices to try them on. They use
 // nothing of the package's but Entry.
 
+import math
 import random
 import ./pattern { Entry }
 
@@ -137,6 +138,23 @@ pub fn first_bad_pivot(triangle: [Entry], order: [Int]) -> (Int, F64)? {
   }
 
   none
+}
+
+// Returns the Cholesky factor, by step, if the unknowns are eliminated in this order.
+pub fn factor(triangle: [Entry], order: [Int]) -> List<List<F64>> {
+  matrix = dense(order.size, triangle)
+  var l = List<List<F64>>()
+  for i, unknown in order {
+    var row = List<F64>()
+    for j in 0..i {
+      row.push((matrix[unknown][order[j]] - math.dot(row, l[j][..j])) / l[j][j])
+    }
+
+    row.push((matrix[unknown][unknown] - math.dot(row, row)).sqrt())
+    l.push(row)
+  }
+
+  l
 }
 
 // Multiplies the matrix that one triangle stands for by a vector.

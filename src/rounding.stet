@@ -7,9 +7,10 @@
 
 import math
 import random
+import ./dense { BadPivot }
 import ./layout { Layout }
-import ./numeric { BadPivot }
 import ./order { Order }
+import ./panel { Values }
 import ./pattern { Pattern }
 import ./substitution
 
@@ -54,7 +55,7 @@ pub fn Audit.new(pattern: Pattern, sums: [F64], order: Order, tolerance: F64) ->
 }
 
 // Fails if the matrix breaks the rule. `values` are its factor's.
-pub fn Audit.check(self, layout: Layout, values: [F64], row_lengths: [Int]) fails BadPivot {
+pub fn Audit.check(self, layout: Layout, values: Values, row_lengths: [Int]) fails BadPivot {
   noise = @spread_noise(layout, values, row_lengths)
   if noise.sum(probes => probes.sum(value => value * value)) <= harmless_noise { return }
 
@@ -64,39 +65,27 @@ pub fn Audit.check(self, layout: Layout, values: [F64], row_lengths: [Int]) fail
     else @find_weak_step(layout, values, probe)
 
   if weak_step is some(step) {
-    fail BadPivot { step, pivot: values[layout.offset(step, step)].powi(2) }
+    fail BadPivot { step, pivot: layout.diagonal(values, step).powi(2) }
   }
 }
 
 // Clears most matrices in one pass. It solves with L for random right-hand sides, whose squares
 // cover each row's margin and the rounding of each update to its pivot. The squares of a solution
 // then estimate what fraction of the pivots those errors could account for, in total.
-simd fn Audit.spread_noise(
+fn Audit.spread_noise(
   self,
   layout: Layout,
-  values: [F64],
+  values: Values,
   row_lengths: [Int],
 ) -> List<[F64; probe_count]> {
   // The seed is fixed, so that a matrix always gets the same verdict.
   var rng = random.new(0), noise = List.filled(@margins.size, [0.0; probe_count])
-  for panel in layout.panels {
-    rows = layout.rows_of(panel)
-    for k in 0..panel.width {
-      step = panel.first + k
-      column = values[panel.origin(k)..panel.origin(k) + rows.size]
-      amplitude = (@margins[step] + @allowances[step] * F64(row_lengths[step])).sqrt()
-
-      var solved = noise[step]
-      for edit value in solved { value += amplitude * (2.0 * rng.float() - 1.0) }
-      for edit value in solved { value /= column[k] }
-      noise[step] = solved
-      for at in k + 1..rows.size {
-        edit later = noise[rows[at]]
-        for p in 0..probe_count { later[p] -= column[at] * solved[p] }
-      }
-    }
+  for step, margin in @margins {
+    amplitude = (margin + @allowances[step] * F64(row_lengths[step])).sqrt()
+    for edit value in noise[step] { value = amplitude * (2.0 * rng.float() - 1.0) }
   }
 
+  substitution.forward(layout, values, edit noise)
   noise
 }
 
@@ -104,14 +93,14 @@ simd fn Audit.spread_noise(
 // where B is the matrix less half of its margins. That map is symmetric. If the matrix can spare
 // its margins, the map takes every vector to less than half its length. If it's singular, some
 // direction doesn't shrink at all, however the factor was rounded.
-fn Audit.find_weak_step(self, layout: Layout, values: [F64], take start: List<F64>) -> Int? {
-  var probe = start, gathered = List.filled(probe.size, 0.0)
+fn Audit.find_weak_step(self, layout: Layout, values: Values, take start: List<F64>) -> Int? {
+  var probe = start
   loop {
-    var x = copy probe
-    substitution.backward(layout, values, edit x, edit gathered)
-    var next = @lowered_times(x)
-    substitution.forward(layout, values, edit next, edit gathered)
-    for step, value in probe { next[step] = value - next[step] }
+    var x = probe.map(value => [value])
+    substitution.backward(layout, values, edit x)
+    x = @lowered_times(x)
+    substitution.forward(layout, values, edit x)
+    next = List.filled_by(x.size, step => probe[step] - x[step][0])
 
     // The step that's furthest from halving is to blame, and not a sound one that has a large part.
     square = math.dot(probe, probe)
@@ -129,13 +118,13 @@ fn Audit.find_weak_step(self, layout: Layout, values: [F64], take start: List<F6
 }
 
 // Multiplies x by the matrix, with half of each margin taken off its diagonal.
-fn Audit.lowered_times(self, x: [F64]) -> List<F64> {
-  var product = List.filled_by(x.size, step => -0.5 * @margins[step] * x[step])
+fn Audit.lowered_times(self, x: [[F64; 1]]) -> List<[F64; 1]> {
+  var product = List.filled_by(x.size, step => [-0.5 * @margins[step] * x[step][0]])
   for slot, sum in @sums {
     (row, column) = @pattern.place(slot)
     (a, b) = (@order.steps[row], @order.steps[column])
-    product[a] += sum * x[b]
-    if a != b { product[b] += sum * x[a] }
+    product[a][0] += sum * x[b][0]
+    if a != b { product[b][0] += sum * x[a][0] }
   }
 
   product

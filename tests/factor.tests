@@ -17,6 +17,19 @@ test "a factor times its transpose is the matrix" (size: Few, seed: u64) {
   }
 }
 
+test "a factor that's large enough for tiles is plain elimination's" (extra: Few, seed: u64) {
+  size = 30 + 4 * extra
+  entries = model.random_matrix(size, seed)
+  plan = Plan.new(size, entries)
+  steps = plan.elimination_order().sorted_indexes((a, b) => a < b)
+  var wanted = model.factor(entries, plan.elimination_order())
+  for Entry { row, column, value } in plan.factor(entries).entries() {
+    wanted[steps[row]][steps[column]] -= value
+  }
+
+  expect wanted.all(row => row.all(error => error.abs() < 1e-13))
+}
+
 test "a factor stores the predicted number of entries, and needs each one" (size: Few, seed: u64) {
   entries = model.random_matrix(size, seed)
   plan = Plan.new(size, entries)
@@ -101,13 +114,13 @@ test "an overflow during elimination fails a pivot" {
 }
 
 test "a pivot that fails deep in a dense block has the caller's index" {
-  culprit = each(0, 5, 6, 95, 96, 119)
+  culprit = each(0, 5, 6, 7, 8, 95, 96, 119, 191, 192, 204)
   var entries = List<Entry>()
-  for row in 0..120 {
+  for row in 0..205 {
     for column in 0..row { entries.push(Entry { row, column, value: 1.0 }) }
     entries.push(Entry { row, column: row, value: if row == culprit { 0.0 } else { 2.0 } })
   }
 
-  expect Plan.new(120, entries).factor(entries) fails Problem.failed_pivot(index, _)
+  expect Plan.new(205, entries).factor(entries) fails Problem.failed_pivot(index, _)
     and index == culprit
 }

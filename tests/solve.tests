@@ -66,7 +66,7 @@ test "a bad right-hand side is refused, and so is a solution that overflows" {
 }
 
 test "dense blocks are solved at each size around the edge of a tile or a panel" {
-  size = each(5, 6, 7, 8, 9, 12, 13, 16, 17, 23, 24, 25, 95, 96, 97, 103, 192, 193)
+  size = each(5, 6, 7, 8, 9, 12, 13, 16, 17, 23, 24, 25, 95, 96, 97, 103, 192, 193, 227)
   var rng = random.new(1), entries = List<Entry>()
   for row in 0..size {
     for column in 0..row { entries.push(Entry { row, column, value: rng.float() }) }
