@@ -5,12 +5,14 @@
 
 pub module
 
+import parallel
 import ./src/assembly
 import ./src/graph { Graph }
 import ./src/layout { Layout }
 import ./src/minimum_degree
 import ./src/numeric
 import ./src/order { Order }
+import ./src/outline { Outline }
 import ./src/panel { Values }
 import ./src/pattern { Pattern, is_given, is_inside }
 import ./src/problem
@@ -41,7 +43,7 @@ type Structure { order: Order, layout: Layout }
 pub type Plan {
   pattern: Pattern,
   structure: Frozen<Structure>,
-  row_lengths: List<Int>,  // How many earlier steps update each one.
+  row_lengths: List<u32>,  // How many earlier steps update each one.
 
   // How many numbers each factor will store, at 8 bytes each.
   pub readonly factor_entries: Int,
@@ -84,11 +86,12 @@ pub fn Plan.new(size: Int, entries: [Entry]) -> Plan fails Problem {
 
   original_order_entries = original.entries
   chosen = if reordered.entries < original.entries { reordered } else { original }
-  layout = Layout.of(places, graph, chosen.order, chosen.tree)
+  panels = Outline.of(graph, chosen.order, chosen.tree)
+  layout = Layout.of(places, graph, chosen.order, panels)
 
   Plan {
     pattern: places,
-    row_lengths: layout.row_lengths(),
+    row_lengths: panels.row_lengths(),
     factor_entries: chosen.entries,
     original_order_entries,
     structure: Frozen.of(Structure { order: chosen.order, layout }),
@@ -138,7 +141,7 @@ pub fn Plan.allows(self, row: Int, column: Int) -> Bool {
 // Factors the matrix that has these entries, which may be in any order. They may give the lower
 // triangle, the upper or both. Entries at one place are added, and a place that's left out is 0.
 pub fn Plan.factor(self, entries: [Entry], options: Options = Options {}) -> Factor fails Problem {
-  tested claim if succeeds { result.stored_entries() == @factor_entries }
+  claim if succeeds { result.stored_entries() == @factor_entries }
   claim if succeeds {
     every entry in entries { @allows(entry.row, entry.column) }
   }
@@ -157,12 +160,14 @@ pub fn Plan.factor(self, entries: [Entry], options: Options = Options {}) -> Fac
     fail Problem.failed_pivot(unknowns[bad.step], bad.pivot)
   }
 
-  Factor { structure: @structure, values }
+  made = Factor { structure: @structure, values }
+  if made.stored_entries() != @factor_entries { panic("a factor doesn't have the planned size") }
+  made
 }
 
 // A matrix L such that L times its transpose is the matrix that was factored. It stays usable
 // after its plan is dropped.
-pub type Factor { structure: Frozen<Structure>, values: Values }
+pub type Factor { structure: Frozen<Structure>, values: List<Values> }
 
 // Returns the x for which the matrix times x is the right-hand side.
 pub fn Factor.solve(self, right_side: [F64]) -> List<F64> fails Problem {
@@ -179,16 +184,18 @@ pub fn Factor.solve(self, right_side: [F64]) -> List<F64> fails Problem {
     fail Problem.right_side_not_finite(index)
   }
 
-  var by_step = order.unknowns.map(unknown => [right_side[unknown]])
-  substitution.forward(@structure.layout, @values, edit by_step)
-  substitution.backward(@structure.layout, @values, edit by_step)
-  solution = order.steps.map(step => by_step[step][0])
+  pieces = substitution.forward<1>(@structure.layout, @values, (first, edit x) => {
+    for at, unknown in order.unknowns[first..][..x.size] { x[at][0] = right_side[unknown] }
+  })
+
+  by_step = substitution.backward(@structure.layout, @values, pieces)
+  solution = parallel.map(order.steps, step => by_step[step])
   if not solution.all(value => value.is_finite()) { fail Problem.solution_overflow }
   solution
 }
 
 // Returns how many numbers the factor stores.
-pub fn Factor.stored_entries(self) -> Size { @values.count() }
+pub fn Factor.stored_entries(self) -> Size { @values.sum(block => block.count()) }
 
 // Lists the stored entries of L, in the caller's numbering. L is lower triangular once its rows and
 // columns are put in the plan's elimination order.

@@ -1,174 +1,152 @@
-// Where each entry of a factor is stored.
-//
-// Adjacent columns that have the same rows below them form a panel, which lists those rows once.
-// Rows and columns here are steps of the order.
+// Where each entry of a factor is stored, and how its blocks depend on each other.
 
+import parallel
+import ./block { Block }
 import ./graph { Graph }
 import ./order { Order }
-import ./panel { Shape, Stored, Values, max_width }
+import ./outline { Outline }
+import ./panel { Values, triangle_size }
 import ./pattern { Pattern }
-import ./tree { Tree, no_step }
+import ./schedule { Node }
 
-pub data Panel { first: Int, shape: Shape, rows_start: Int, strips_start: Int, loose_start: Int }
+// The least work that's worth giving to another thread, in entries of the factor.
+pub const usual_grain = 30_000
 
-pub inline fn Panel.stored(self, values: Values) -> Stored {
-  Stored {
-    shape: @shape,
-    strips: values.strips[@strips_start..],
-    loose: values.loose[@loose_start..],
-  }
-}
+// What a panel costs besides its entries.
+const panel_weight = 20
 
-// Where a slot of the pattern is in its panel, counting from the panel's first row and column.
-pub data Load { slot: Int, row: u32, column: u32 }
+// An earlier block that has rows in this one's columns. From its row `start` on, `rows` has this
+// block's numbers for its rows, and the first `shared` of those are this block's own steps.
+pub data Link { block: Int, start: Int, shared: Int, rows: List<u32> }
+
+// An update from an earlier block: the rows of a linked block's panel `source`, from `from` up to
+// `to`, are columns of the panel `target`.
+pub data Visit { target: u32, link: u32, source: u32, from: u32, to: u32 }
+
+// What a block takes from earlier ones. The visits are in the order of their targets.
+pub data Imports { links: List<Link> = [], visits: List<Visit> = [] }
 
 pub type Layout {
-  pub readonly panels: List<Panel>,
-  pub readonly column_panels: List<u32>,
-  rows: List<u32>,
-  loads: List<Load> = [],
-  load_starts: List<Int> = [],
-  vectors: Int,
-  loose_count: Int,
+  pub readonly blocks: List<Block>,
+  pub readonly imports: List<Imports> = [],
+  pub readonly stages: List<List<Int>>,  // The blocks of each stage.
+  pub readonly grain: Int,
 }
 
-pub fn Layout.of(places: Pattern, graph: Graph, order: Order, tree: Tree) -> Layout {
-  var panels = List<Panel>(), column_panels = List<u32>()
-  var first = 0, rows_start = 0, strips_start = 0, loose_start = 0
-  for step, count in tree.counts {
-    column_panels.push(u32(panels.size))
-    is_like_next = tree.parents[step] == step + 1 and count == tree.counts[step + 1] + 1
-    if is_like_next and step + 1 - first < max_width { continue }
+pub fn Layout.of(
+  places: Pattern,
+  graph: Graph,
+  order: Order,
+  outline: Outline,
+  grain: Int = usual_grain,
+) -> Layout {
+  nodes = List.filled_by(outline.panel_count(), index => {
+    shape = outline.shape(index)
+    entries = triangle_size(shape.width) + shape.width * shape.below
+    Node { parent: outline.parent(index), weight: entries + panel_weight }
+  })
 
-    shape = Shape { width: step + 1 - first, below: count - 1 }
-    panels.push(Panel { first, shape, rows_start, strips_start, loose_start })
-    first = step + 1
-    rows_start += shape.below
-    strips_start += shape.vectors()
-    loose_start += shape.loose_count()
+  cuts = schedule.cut(nodes, grain)
+  blocks = parallel.filled_by(cuts.size, index => {
+    var made = Block.of(outline, cuts[index].start, cuts.get(index + 1)?.start else nodes.size)
+    made.find_loads(places, graph, order)
+    made
+  })
+
+  var stages = List<List<Int>>()
+  for index, cut in cuts {
+    stages.grow_to(cut.stage + 1, [])
+    stages[cut.stage].push(index)
   }
 
-  rows = List.filled(rows_start, u32(0))
-  var layout = Layout {
-    panels,
-    column_panels,
-    rows,
-    vectors: strips_start,
-    loose_count: loose_start,
-  }
-
-  layout.find_rows(graph, order, tree)
-  layout.find_loads(places, graph, order)
+  var layout = Layout { blocks, stages, grain }
+  layout.imports = layout.find_imports()
   layout
 }
 
-// A panel's progress while its rows are being listed.
-type Listing { parent: Int, next: Int, latest_row: Int = no_step }
+// The visits that one block pays to another.
+type Export { to: Int, visits: List<Visit> = [] }
 
-// Adds each row, in rising order, to the panels on the paths that lead up to it from its entries in
-// the matrix.
-fn Layout.find_rows(edit self, graph: Graph, order: Order, tree: Tree) {
-  var listings = @panels.map(panel => {
-    above = tree.parents[panel.first + panel.shape.width - 1]
-    parent = if above == no_step { no_step } else { Int(@column_panels[above]) }
-    Listing { parent, next: panel.rows_start }
+fn Layout.find_imports(self) -> List<Imports> {
+  exports = parallel.map(@blocks, source => @find_exports(source))
+  parallel.filled_by(@blocks.size, index => {
+    target = @blocks[index]
+    var imports = Imports {}
+    for earlier in 0..index {
+      sent = exports[earlier].first_where(candidate => candidate.to == index) else continue
+      for visit in sent.visits {
+        imports.visits.push(Visit { ..visit, link: u32(imports.links.size) })
+      }
+
+      source = @blocks[earlier]
+      start = source.row_of(target.first)
+      rows = source.outer[start - source.size..].map(step => u32(target.row_of(step)))
+      shared = rows.partition_point(row => row < target.size)
+      imports.links.push(Link { block: earlier, start, shared, rows })
+    }
+
+    imports.visits.sort_by_int(visit => visit.target)
+    imports.visits.shrink_to_fit()
+    imports
   })
+}
 
-  for row, unknown in order.unknowns {
-    listings[@column_panels[row]].latest_row = row  // A panel doesn't list its own rows.
-    for neighbor in graph.neighbors(unknown) {
-      column = order.steps[neighbor]
-      if column < row {
-        climb(edit listings, edit @rows, @column_panels[column], row)
+fn Layout.find_exports(self, source: Block) -> List<Export> {
+  // For each outer row, its export and the panel there that has its column.
+  var exports = List<Export>(), homes = List<(u32, u32)>()
+  for step in source.outer {
+    to = @block_at(step)
+    if exports.last()?.to != to { exports.push(Export { to }) }
+    homes.push((u32(exports.size - 1), @blocks[to].column_panels[step - @blocks[to].first]))
+  }
+
+  for index, panel in source.panels {
+    rows = source.rows_of(panel)
+    if not (rows.last() is some(last) and last >= source.size) { continue }
+    var from = rows.partition_point(row => row < source.size)
+    while from < rows.size {
+      (at, target) = homes[rows[from] - source.size]
+      var to = from + 1
+      while to < rows.size and homes[rows[to] - source.size] == (at, target) { to += 1 }
+      exports[at].visits.push(Visit {
+        target,
+        link: 0,
+        source: u32(index),
+        from: u32(from),
+        to: u32(to),
+      })
+
+      from = to
+    }
+  }
+
+  exports
+}
+
+pub fn Layout.block_at(self, step: Int) -> Int {
+  @blocks.partition_point(block => block.first <= step) - 1
+}
+
+// Calls `visit` with the row, column and value of each entry, down each column in turn. Rows and
+// columns are steps.
+pub fn Layout.each_entry(self, values: [Values], visit: fn(Int, Int, F64)) {
+  for index, block in @blocks {
+    for panel in block.panels {
+      (stored, first) = (panel.stored(values[index]), block.first + panel.first)
+      for k in 0..panel.width {
+        for at in k..panel.width { visit(first + at, first + k, stored.value(at, k)) }
+        for at, row in block.rows_of(panel) {
+          visit(block.step_of(row), first + k, stored.value(panel.width + at, k))
+        }
       }
     }
   }
-
-  // The heights were counted by another method, without finding any rows.
-  for index, panel in @panels {
-    if listings[index].next != panel.rows_start + panel.shape.below {
-      panic("a column doesn't have the number of entries that was predicted")
-    }
-  }
 }
 
-// Adds a row to the panels from start up, until one already has it.
-fn climb(edit listings: [Listing], edit rows: [u32], start: Int, row: Int) {
-  var index = start
-  while listings[index].latest_row != row {
-    edit listing = listings[index]
-    rows[listing.next] = u32(row)
-    listing.next += 1
-    listing.latest_row = row
-    index = listing.parent
-  }
-}
-
-fn Layout.find_loads(edit self, places: Pattern, graph: Graph, order: Order) {
-  var positions = List.filled(graph.size, u32(0))
-  @loads.reserve_exact(places.slot_count())
-  for panel in @panels {
-    @load_starts.push(@loads.size)
-    width = panel.shape.width
-    for k in 0..width { positions[panel.first + k] = u32(k) }
-    for at, row in @rows[panel.rows_start..][..panel.shape.below] {
-      positions[row] = u32(width + at)
-    }
-
-    for k in 0..width {
-      unknown = order.unknowns[panel.first + k]
-      @loads.push(Load { slot: places.diagonal_slot(unknown), row: u32(k), column: u32(k) })
-      for neighbor in graph.neighbors(unknown) {
-        row = order.steps[neighbor]
-        if row < panel.first + k { continue }
-        slot = places.slot(neighbor, unknown) else panic("a link of the graph is in the pattern")
-        @loads.push(Load { slot, row: positions[row], column: u32(k) })
-      }
-    }
-  }
-
-  @load_starts.push(@loads.size)
-}
-
-// Returns the rows below a panel's corner.
-pub inline fn Layout.rows_of(self, panel: Panel) -> [u32] {
-  @rows[panel.rows_start..panel.rows_start + panel.shape.below]
-}
-
-pub inline fn Layout.loads_of(self, index: Int) -> [Load] {
-  @loads[@load_starts[index]..@load_starts[index + 1]]
-}
-
-pub fn Layout.zeros(self) -> Values {
-  Values { strips: List.filled(@vectors, [0.0; 8]), loose: List.filled(@loose_count, 0.0) }
-}
-
-// Returns how many entries each row of the factor has to the left of its diagonal.
-pub fn Layout.row_lengths(self) -> List<Int> {
-  var lengths = List.filled(@column_panels.size, 0)
-  for panel in @panels {
-    for k in 0..panel.shape.width { lengths[panel.first + k] += k }
-    for row in @rows_of(panel) { lengths[row] += panel.shape.width }
-  }
-
-  lengths
-}
-
-// Calls `visit` with the row, column and value of each entry, down each column in turn.
-pub fn Layout.each_entry(self, values: Values, visit: fn(Int, Int, F64)) {
-  for panel in @panels {
-    (stored, width) = (panel.stored(values), panel.shape.width)
-    for k in 0..width {
-      for at in k..width {
-        visit(panel.first + at, panel.first + k, stored.value(at, k))
-      }
-
-      for at, row in @rows_of(panel) { visit(row, panel.first + k, stored.value(width + at, k)) }
-    }
-  }
-}
-
-pub fn Layout.diagonal(self, values: Values, step: Int) -> F64 {
-  panel = @panels[@column_panels[step]]
-  panel.stored(values).value(step - panel.first, step - panel.first)
+pub fn Layout.diagonal(self, values: [Values], step: Int) -> F64 {
+  index = @block_at(step)
+  block = @blocks[index]
+  panel = block.panels[block.column_panels[step - block.first]]
+  k = step - block.first - panel.first
+  panel.stored(values[index]).value(k, k)
 }

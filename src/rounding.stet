@@ -6,6 +6,7 @@
 // Vectors here are indexed by step.
 
 import math
+import parallel
 import random
 import ./dense { BadPivot }
 import ./layout { Layout }
@@ -55,12 +56,19 @@ pub fn Audit.new(pattern: Pattern, sums: [F64], order: Order, tolerance: F64) ->
 }
 
 // Fails if the matrix breaks the rule. `values` are its factor's.
-pub fn Audit.check(self, layout: Layout, values: Values, row_lengths: [Int]) fails BadPivot {
+pub fn Audit.check(self, layout: Layout, values: [Values], row_lengths: [u32]) fails BadPivot {
   noise = @spread_noise(layout, values, row_lengths)
-  if noise.sum(probes => probes.sum(value => value * value)) <= harmless_noise { return }
+  squares = parallel.filled_by(noise.size, index => {
+    math.sum_of(
+      noise[index][..layout.blocks[index].size],
+      probes => probes.sum(value => value * value),
+    )
+  })
+
+  if squares.sum() <= harmless_noise { return }
 
   // The noise is a generous bound, so a sound matrix may get here too.
-  probe = noise.map(probes => probes[0])
+  probe = substitution.join(layout, noise)
   weak_step = probe.find_where(value => not (value.abs() < runaway_noise))
     else @find_weak_step(layout, values, probe)
 
@@ -75,32 +83,35 @@ pub fn Audit.check(self, layout: Layout, values: Values, row_lengths: [Int]) fai
 fn Audit.spread_noise(
   self,
   layout: Layout,
-  values: Values,
-  row_lengths: [Int],
-) -> List<[F64; probe_count]> {
-  // The seed is fixed, so that a matrix always gets the same verdict.
-  var rng = random.new(0), noise = List.filled(@margins.size, [0.0; probe_count])
-  for step, margin in @margins {
-    amplitude = (margin + @allowances[step] * F64(row_lengths[step])).sqrt()
-    for edit value in noise[step] { value = amplitude * (2.0 * rng.float() - 1.0) }
-  }
-
-  substitution.forward(layout, values, edit noise)
-  noise
+  values: [Values],
+  row_lengths: [u32],
+) -> List<List<[F64; probe_count]>> {
+  substitution.forward<probe_count>(layout, values, (first, edit noise) => {
+    // The seed is fixed, so that a matrix always gets the same verdict.
+    var rng = random.stream(0, first)
+    for at in 0..noise.size {
+      step = first + at
+      amplitude = (@margins[step] + @allowances[step] * F64(row_lengths[step])).sqrt()
+      for edit value in noise[at] { value = amplitude * (2.0 * rng.float() - 1.0) }
+    }
+  })
 }
 
 // Compares the factor with the matrix itself, by power iteration with I - inverse(L) B inverse(L'),
 // where B is the matrix less half of its margins. That map is symmetric. If the matrix can spare
 // its margins, the map takes every vector to less than half its length. If it's singular, some
 // direction doesn't shrink at all, however the factor was rounded.
-fn Audit.find_weak_step(self, layout: Layout, values: Values, take start: List<F64>) -> Int? {
+fn Audit.find_weak_step(self, layout: Layout, values: [Values], take start: List<F64>) -> Int? {
   var probe = start
   loop {
-    var x = probe.map(value => [value])
-    substitution.backward(layout, values, edit x)
-    x = @lowered_times(x)
-    substitution.forward(layout, values, edit x)
-    next = List.filled_by(x.size, step => probe[step] - x[step][0])
+    product =
+      @lowered_times(substitution.backward(layout, values, substitution.split(layout, probe)))
+    pieces = substitution.forward<1>(layout, values, (first, edit x) => {
+      for at in 0..x.size { x[at][0] = product[first + at] }
+    })
+
+    var next = substitution.join(layout, pieces)
+    for step, value in probe { next[step] = value - next[step] }
 
     // The step that's furthest from halving is to blame, and not a sound one that has a large part.
     square = math.dot(probe, probe)
@@ -118,13 +129,13 @@ fn Audit.find_weak_step(self, layout: Layout, values: Values, take start: List<F
 }
 
 // Multiplies x by the matrix, with half of each margin taken off its diagonal.
-fn Audit.lowered_times(self, x: [[F64; 1]]) -> List<[F64; 1]> {
-  var product = List.filled_by(x.size, step => [-0.5 * @margins[step] * x[step][0]])
+fn Audit.lowered_times(self, x: [F64]) -> List<F64> {
+  var product = List.filled_by(x.size, step => -0.5 * @margins[step] * x[step])
   for slot, sum in @sums {
     (row, column) = @pattern.place(slot)
     (a, b) = (@order.steps[row], @order.steps[column])
-    product[a][0] += sum * x[b][0]
-    if a != b { product[b][0] += sum * x[a][0] }
+    product[a] += sum * x[b]
+    if a != b { product[b] += sum * x[a] }
   }
 
   product

@@ -1,175 +1,82 @@
-// Solves with a factor. Vectors are indexed by step, and each item has a number for each of n
-// right-hand sides.
+// Solves with a factor, a stage of blocks at a time.
 
-import arrays
+import parallel
 import ./layout { Layout }
-import ./panel { Lanes, Stored, Values, lanes_at, max_width, triangle_size }
+import ./panel { Values }
+import ./sweep
 
-// Replaces x with the inverse of L times x.
-pub simd fn forward<n>(layout: Layout, values: Values, edit x: [[F64; n]]) {
-  for panel in layout.panels {
-    rows = layout.rows_of(panel)
-    if panel.shape.width == 1 {
-      column = values.loose[panel.loose_start..][..rows.size + 1]
-      var solved = x[panel.first]
-      for p in 0..n { solved[p] /= column[rows.size] }
-      x[panel.first] = solved
-      for at, row in rows {
-        edit later = x[row]
-        for p in 0..n { later[p] -= column[at] * solved[p] }
+// Returns the inverse of L times n vectors, in a piece for each block. A piece starts with the
+// block's own steps, which `fill` is given with the first one's number, to put the vectors in.
+pub fn forward<n>(
+  layout: Layout,
+  values: [Values],
+  fill: pure fn(Int, edit [[F64; n]]),
+) -> List<List<[F64; n]>> {
+  var pieces = List.filled(layout.blocks.size, List<[F64; n]>())
+  for stage in layout.stages {
+    solved = parallel.map(stage, index => {
+      block = layout.blocks[index]
+      var x = List.filled(block.row_count(), [0.0; n])
+      fill(block.first, edit x[..block.size])
+      for link in layout.imports[index].links {
+        for at, taken in pieces[link.block][link.start..][..link.shared] {
+          for p in 0..n { x[link.rows[at]][p] += taken[p] }
+        }
       }
-    } else {
-      stored = panel.stored(values)
-      width = panel.shape.width
-      x.edit_split(panel.first + width, (edit before, edit after) => {
-        edit own = before[panel.first..]
-        forward_corner(stored, edit own)
-        multiply_below(stored, own, (at, product) => {
-          edit later = after[rows[at] - panel.first - width]
-          for p in 0..n { later[p] -= product[p] }
-        })
-      })
-    }
+
+      sweep.forward(block, values[index], edit x)
+      x
+    })
+
+    for at, piece in take solved { pieces[stage[at]] = piece }
   }
+
+  pieces
 }
 
-inline fn forward_corner<n>(stored: Stored, edit x: [[F64; n]]) {
-  shape = stored.shape
-  triangles = stored.loose[shape.loose_rows() * shape.width..]
-  forward_triangle(triangles, edit x[..shape.head()])
-  for group in 0..shape.groups() {
-    depth = shape.depth(group)
-    strip = stored.strips[shape.strip_start(group)..][..depth]
-    products = multiply_strip(x[..depth], k => strip[k])
-    edit own = x[depth..][..8]
-    for i in 0..8 {
-      for p in 0..n { own[i][p] -= products[p][i] }
-    }
+// Returns the inverse of L's transpose times a vector that's in pieces, by step.
+pub fn backward(layout: Layout, values: [Values], take pieces: List<List<[F64; 1]>>) -> List<F64> {
+  var rest = pieces
+  for stage in reverse layout.stages {
+    var working = List<List<[F64; 1]>>()
+    for index in stage { working.push(rest[index].take()) }
+    working.parallel_each((at, edit x) => {
+      block = layout.blocks[stage[at]]
+      var home = stage[at]
+      for k, step in block.outer {
+        if step >= layout.blocks[home].first + layout.blocks[home].size {
+          home = layout.block_at(step)
+        }
 
-    forward_triangle(triangles[shape.triangle_start(group)..], edit own)
+        x[block.size + k] = rest[home][step - layout.blocks[home].first]
+      }
+
+      sweep.backward(block, values[stage[at]], edit x)
+    })
+
+    for at, piece in take working { rest[stage[at]] = piece }
   }
+
+  join(layout, rest)
 }
 
-inline fn forward_triangle<n>(triangle: [F64], edit x: [[F64; n]]) {
-  for row in 0..x.size {
-    values = triangle[triangle_size(row)..][..row + 1]
-    var solved = x[row]
-    for column in 0..row {
-      for p in 0..n { solved[p] -= values[column] * x[column][p] }
-    }
+// Returns the first of the vectors that are in pieces, by step.
+pub fn join<n>(layout: Layout, pieces: [List<[F64; n]>]) -> List<F64> {
+  var bounds: List<Int> = [0]
+  for block in layout.blocks { bounds.push(block.first + block.size) }
+  var joined = List.filled(bounds[bounds.size - 1], 0.0)
+  parallel.parts(edit joined, bounds, (index, edit part) => {
+    for at, item in pieces[index][..part.size] { part[at] = item[0] }
+  })
 
-    for p in 0..n { solved[p] /= values[row] }
-    x[row] = solved
-  }
+  joined
 }
 
-// Multiplies the rows below the corner by x, and passes on each row's product.
-inline fn multiply_below<n>(stored: Stored, x: [[F64; n]], use: fn(Int, [F64; n])) {
-  shape = stored.shape
-  strips = stored.strips[shape.corner_vectors()..]
-  for index in 0..shape.strips_below() {
-    strip = strips[index * shape.width..][..x.size]
-    products = multiply_strip(x, k => strip[k])
-    for i in 0..8 { use(8 * index + i, arrays.map(products, lanes => lanes[i])) }
-  }
-
-  loose_rows = shape.loose_rows()
-  if loose_rows == 0 { return }
-  products = multiply_strip(x, k => lanes_at(stored.loose, k * loose_rows))
-  for i in 0..loose_rows {
-    use(8 * shape.strips_below() + i, arrays.map(products, lanes => lanes[i]))
-  }
-}
-
-inline fn multiply_strip<n>(x: [[F64; n]], column_at: fn(Int) -> Lanes) -> [Lanes; n] {
-  var sums = [[0.0; 8]; n]
-  for k in 0..x.size {
-    column = column_at(k)
-    for p in 0..n {
-      multiplier = x[k][p]
-      for i in 0..8 { sums[p][i] = column[i].mul_add(multiplier, sums[p][i]) }
-    }
-  }
-
-  sums
-}
-
-// Does the same with the transpose of L. It reads the values from last to first, as one stream.
-pub simd fn backward(layout: Layout, values: Values, edit x: [[F64; 1]]) {
-  var scratch = List.filled(max_width, [0.0; 8])
-  for panel in reverse layout.panels {
-    rows = layout.rows_of(panel)
-    if panel.shape.width == 1 {
-      column = values.loose[panel.loose_start..][..rows.size + 1]
-      var sum = 0.0
-      for at, row in reverse rows { sum += column[at] * x[row][0] }
-      x[panel.first][0] = (x[panel.first][0] - sum) / column[rows.size]
-    } else {
-      stored = panel.stored(values)
-      edit sums = scratch[..panel.shape.width]
-      start_with_loose_rows(stored, rows, x, edit sums)
-      add_strips(stored.strips[panel.shape.corner_vectors()..], rows, x, edit sums)
-      backward_corner(stored, edit sums, edit x[panel.first..])
-    }
-  }
-}
-
-// The lanes of sums[k] add up to the product of column k and x, for the rows that have been added.
-inline fn start_with_loose_rows(stored: Stored, rows: [u32], x: [[F64; 1]], edit sums: [Lanes]) {
-  loose_rows = stored.shape.loose_rows()
-  if loose_rows == 0 { return sums.fill([0.0; 8]) }
-
-  // The lanes past these rows have other values of the factor, which are finite, times 0.
-  var known = [0.0; 8]
-  for i, row in rows[rows.size - loose_rows..] { known[i] = x[row][0] }
-  for k in reverse 0..sums.size {
-    var column = lanes_at(stored.loose, k * loose_rows)
-    for i in 0..8 { column[i] *= known[i] }
-    sums[k] = column
-  }
-}
-
-// Adds the strips that these rows fill.
-inline fn add_strips(strips: [Lanes], rows: [u32], x: [[F64; 1]], edit sums: [Lanes]) {
-  for index in reverse 0..rows.size / 8 {
-    names = rows[8 * index..][..8]
-    var known = [0.0; 8]
-    for i in 0..8 { known[i] = x[names[i]][0] }
-    add_strip(strips[index * sums.size..], known, edit sums)
-  }
-}
-
-inline fn add_strip(strip: [Lanes], known: Lanes, edit sums: [Lanes]) {
-  require sums.size <= strip.size
-
-  for k in reverse 0..sums.size {
-    for i in 0..8 { sums[k][i] = strip[k][i].mul_add(known[i], sums[k][i]) }
-  }
-}
-
-inline fn backward_corner(stored: Stored, edit sums: [Lanes], edit x: [[F64; 1]]) {
-  shape = stored.shape
-  triangles = stored.loose[shape.loose_rows() * shape.width..]
-  for group in reverse 0..shape.groups() {
-    depth = shape.depth(group)
-    edit own = x[depth..][..8]
-    backward_triangle(triangles[shape.triangle_start(group)..], sums[depth..], edit own)
-    var known = [0.0; 8]
-    for i in 0..8 { known[i] = own[i][0] }
-    add_strip(stored.strips[shape.strip_start(group)..], known, edit sums[..depth])
-  }
-
-  backward_triangle(triangles, sums, edit x[..shape.head()])
-}
-
-inline fn backward_triangle(triangle: [F64], sums: [Lanes], edit x: [[F64; 1]]) {
-  for column in reverse 0..x.size {
-    s = sums[column]
-    var rest = x[column][0] - (((s[0] + s[1]) + (s[2] + s[3])) + ((s[4] + s[5]) + (s[6] + s[7])))
-    for row in reverse column + 1..x.size {
-      rest -= triangle[triangle_size(row) + column] * x[row][0]
-    }
-
-    x[column][0] = rest / triangle[triangle_size(column) + column]
-  }
+// Divides a vector into pieces.
+pub fn split(layout: Layout, x: [F64]) -> List<List<[F64; 1]>> {
+  parallel.map(layout.blocks, block => {
+    var piece = x[block.first..][..block.size].map(value => [value])
+    piece.grow_to(block.row_count(), [0.0])
+    piece
+  })
 }

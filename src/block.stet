@@ -1,0 +1,138 @@
+// Some adjacent panels of a factor, which one thread works through.
+//
+// A block has its own numbers for rows, so that it can work on a short vector of its own. Its own
+// steps come first, and then the later ones that its panels have rows for.
+
+import ./graph { Graph }
+import ./order { Order }
+import ./outline { Outline }
+import ./panel { Shape, Stored, Values }
+import ./pattern { Pattern }
+
+pub data Panel {
+  first: u32,
+  width: u32,
+  below: u32,
+  rows_start: u32,
+  strips_start: u32,
+  loose_start: u32,
+}
+
+pub inline fn Panel.shape(self) -> Shape { Shape { width: @width, below: @below } }
+
+pub inline fn Panel.stored(self, values: Values) -> Stored {
+  Stored {
+    shape: @shape(),
+    strips: values.strips[@strips_start..],
+    loose: values.loose[@loose_start..],
+  }
+}
+
+// Where a slot of the pattern is in its panel, counting from the panel's first row and column.
+pub data Load { slot: Int, row: u32, column: u32 }
+
+pub type Block {
+  pub readonly first: Int,
+  pub readonly size: Size,        // The number of its own steps.
+  pub readonly outer: List<u32>,  // The steps of its other rows, in rising order.
+  pub readonly panels: List<Panel> = [],
+  pub readonly column_panels: List<u32>,
+  pub readonly rows: List<u32> = [],
+  loads: List<Load> = [],
+  load_starts: List<u32> = [],
+  vectors: Int = 0,
+  loose_count: Int = 0,
+}
+
+// Makes a block of the outline's panels from start up to end.
+pub fn Block.of(outline: Outline, start: Int, end: Int) -> Block {
+  (first, after) = (Int(outline.firsts[start]), Int(outline.firsts[end]))
+
+  // A panel has all of its children's later rows.
+  var outer = List<u32>()
+  for index in start..end {
+    rows = outline.rows_of(index)
+    if rows.first() is some(row) and row >= after { outer.extend(rows) }
+  }
+
+  outer.sort_by_int(row => row)
+  outer.dedup()
+  outer.shrink_to_fit()
+
+  column_panels = outline.column_panels[first..after].map(index => u32(index - start))
+  var block = Block { first, size: after - first, outer, column_panels }
+  block.rows = outline.rows_between(start, end).map(step => u32(block.row_of(step)))
+  block.panels.reserve_exact(end - start)
+
+  var rows_start = 0
+  for index in start..end {
+    shape = outline.shape(index)
+    block.panels.push(Panel {
+      first: u32(outline.firsts[index] - first),
+      width: u32(shape.width),
+      below: u32(shape.below),
+      rows_start: u32(rows_start),
+      strips_start: u32(block.vectors),
+      loose_start: u32(block.loose_count),
+    })
+
+    rows_start += shape.below
+    block.vectors += shape.vectors()
+    block.loose_count += shape.loose_count()
+  }
+
+  block
+}
+
+pub fn Block.find_loads(edit self, places: Pattern, graph: Graph, order: Order) {
+  var positions = List.filled(@row_count(), u32(0)), loads = List<Load>(), starts = List<u32>()
+  starts.reserve_exact(@panels.size)
+  for panel in @panels {
+    starts.push(u32(loads.size))
+    for k in 0..panel.width { positions[panel.first + k] = u32(k) }
+    for at, row in @rows_of(panel) { positions[row] = u32(panel.width + at) }
+
+    for k in 0..panel.width {
+      step = @first + panel.first + k
+      unknown = order.unknowns[step]
+      loads.push(Load { slot: places.diagonal_slot(unknown), row: u32(k), column: u32(k) })
+      for neighbor in graph.neighbors(unknown) {
+        if order.steps[neighbor] < step { continue }
+        slot = places.slot(neighbor, unknown) else panic("a link of the graph is in the pattern")
+        loads.push(Load { slot, row: positions[@row_of(order.steps[neighbor])], column: u32(k) })
+      }
+    }
+  }
+
+  loads.shrink_to_fit()
+  (@loads, @load_starts) = (loads, starts)
+}
+
+pub fn Block.row_count(self) -> Int { @size + @outer.size }
+
+// Returns the block's number for a step that it has a row for.
+pub inline fn Block.row_of(self, step: Int) -> Int {
+  if step < @first + @size {
+    step - @first
+  } else {
+    @size + @outer.partition_point(row => row < step)
+  }
+}
+
+pub inline fn Block.step_of(self, row: Int) -> Int {
+  if row < @size { @first + row } else { @outer[row - @size] }
+}
+
+// Returns the rows below a panel's corner.
+pub inline fn Block.rows_of(self, panel: Panel) -> [u32] {
+  @rows[panel.rows_start..Int(panel.rows_start) + Int(panel.below)]
+}
+
+pub inline fn Block.loads_of(self, index: Int) -> [Load] {
+  end = if index + 1 < @load_starts.size { Int(@load_starts[index + 1]) } else { @loads.size }
+  @loads[@load_starts[index]..end]
+}
+
+pub fn Block.zeros(self) -> Values {
+  Values { strips: List.filled(@vectors, [0.0; 8]), loose: List.filled(@loose_count, 0.0) }
+}

@@ -1,0 +1,72 @@
+// These use a tiny grain, so that small matrices are divided up the way that large ones are.
+
+import random
+import ./assembly
+import ./graph { Graph }
+import ./minimum_degree
+import ./model { Few }
+import ./order { Order }
+import ./outline { Outline }
+import ./pattern { Entry, Pattern }
+import ./substitution
+import ./tree { Tree }
+
+type Divided { order: Order, layout: Layout, sums: List<F64> }
+
+// The order is a good one, with or without its subtrees together, or a random one.
+fn divide(size: Int, entries: [Entry], seed: u64) -> Divided {
+  var rng = random.new(seed)
+  places = Pattern.new(size, entries)
+  graph = Graph.of(places)
+  order = match rng.below(3) {
+    0 => tree.gather_subtrees(graph, minimum_degree.order(graph))
+    1 => minimum_degree.order(graph)
+    else => Order.of(model.shuffled(size, seed))
+  }
+
+  panels = Outline.of(graph, order, Tree.of(graph, order))
+  layout = Layout.of(places, graph, order, panels, [1, 40, 300][rng.below(3)])
+  Divided { order, layout, sums: assembly.assemble(places, entries, 0.0) }
+}
+
+fn expect_plain_answers(size: Int, entries: [Entry], seed: u64) {
+  Divided { order, layout, sums } = divide(size, entries, seed)
+  values = factor(layout, sums, List.filled(size, 0.0))
+  var errors = model.factor(entries, order.unknowns)
+  layout.each_entry(values, (row, column, value) => { errors[row][column] -= value })
+  expect errors.all(row => row.all(error => error.abs() < 1e-13))
+
+  wanted = List.filled_by(size, index => F64(index + 1) / F64(size))
+  right_side = model.multiply(entries, wanted)
+  pieces = substitution.forward<2>(layout, values, (first, edit x) => {
+    for at in 0..x.size { x[at] = [0.0, right_side[order.unknowns[first + at]]] }
+  })
+
+  second = pieces.map(piece => piece.map(pair => [pair[1]]))
+  for step, value in substitution.backward(layout, values, second) {
+    expect (value - wanted[order.unknowns[step]]).abs() < 1e-12
+  }
+}
+
+test "blocks give plain elimination's factor and solution" (extra: Few, seed: u64) {
+  expect_plain_answers(4 * extra, model.random_matrix(4 * extra, seed), seed)
+}
+
+test "so do those of a grid" {
+  expect_plain_answers(216, model.grid(6, 6, 6), u64(each(0..8)))
+}
+
+test "the first bad pivot is reported, whichever stage it's in" (extra: Few, seed: u64) {
+  size = 1 + 2 * extra
+  var rng = random.new(seed), entries = model.random_matrix(size, seed)
+  for _ in 0..3 {
+    index = rng.below(size)
+    entries.push(Entry { row: index, column: index, value: -100.0 })
+  }
+
+  Divided { order, layout, sums } = divide(size, entries, seed)
+  expect factor(layout, sums, List.filled(size, 0.0)) fails BadPivot { step, pivot }
+    and model.first_bad_pivot(entries, order.unknowns) is some((unknown, value))
+    and order.unknowns[step] == unknown
+    and pivot.is_near(value, 1e-9)
+}

@@ -1,0 +1,71 @@
+// Divides a factor's panels into blocks that threads can work on at the same time.
+//
+// A block is some adjacent panels. It's in a later stage than every block that has a child of one
+// of its panels, so the blocks of one stage don't depend on each other. The first stage has the
+// small subtrees, and the later ones have the trunk that joins those.
+
+import ./tree { no_step }
+
+// The first stage has about this many blocks, so that threads finish it at about the same time.
+const parts = 64
+
+// A block's panels start within this many entries of its first, so that offsets fit in 32 bits.
+const most_weight = 1 << 31
+
+// A panel's parent, and the work that it takes, in entries.
+pub data Node { parent: Int, weight: Int }
+
+// A block has the panels from `start` up to the next block's.
+pub data Cut { start: Int, stage: Int }
+
+// `grain` is the least work that's worth giving to another thread.
+pub fn cut(nodes: [Node], grain: Int) -> List<Cut> {
+  var subtrees = nodes.map(node => node.weight), total = 0
+  for index, node in nodes {
+    total += node.weight
+    if node.parent != no_step { subtrees[node.parent] += subtrees[index] }
+  }
+
+  limit = max(grain, total / parts)
+  least = max(grain, limit / 16)
+
+  // The root of the largest small subtree that each panel is in. One in the trunk is its own root.
+  var roots = List.filled(nodes.size, u32(0))
+  for index, node in reverse nodes {
+    is_root = node.parent == no_step or subtrees[node.parent] > limit
+    roots[index] = if is_root { u32(index) } else { roots[node.parent] }
+  }
+
+  var cuts = List<Cut>(), weight = 0
+  var needed = List.filled(nodes.size, u32(0))  // The stage that a panel's children leave it.
+  for index, node in nodes {
+    stage = cuts.last()?.stage else 0
+    subtree = subtrees[roots[index]]
+    is_new = if index == 0 or weight >= most_weight {
+      true
+    } else if subtree > limit {
+      weight >= least and (stage == 0 or needed[index] > stage)
+    } else if roots[index - 1] == index - 1 {
+      if stage > 0 { subtree >= least } else { weight >= least and weight + subtree > limit }
+    } else {
+      false
+    }
+
+    if is_new {
+      for closed in nodes[cuts.last()?.start else 0..index] {
+        if closed.parent >= index {
+          needed[closed.parent] = max(needed[closed.parent], u32(stage + 1))
+        }
+      }
+
+      cuts.push(Cut { start: index, stage: 0 })
+      weight = 0
+    }
+
+    edit current = cuts[cuts.size - 1]
+    current.stage = max(current.stage, Int(needed[index]))
+    weight += node.weight
+  }
+
+  cuts
+}
