@@ -24,7 +24,7 @@ pub fn forward<n>(
         }
       }
 
-      sweep.forward(block, values[index], edit x)
+      sweep.forward(block, values[index], layout.grain, edit x)
       x
     })
 
@@ -51,7 +51,7 @@ pub fn backward(layout: Layout, values: [Values], take pieces: List<List<[F64; 1
         x[block.size + k] = rest[home][step - layout.blocks[home].first]
       }
 
-      sweep.backward(block, values[stage[at]], edit x)
+      sweep.backward(block, values[stage[at]], layout.grain, edit x)
     })
 
     for at, piece in take working { rest[stage[at]] = piece }

@@ -2,11 +2,12 @@
 // number for each of n right-hand sides.
 
 import arrays
+import parallel
 import ./block { Block }
-import ./panel { Lanes, Stored, Values, lanes_at, max_width, triangle_size }
+import ./panel { Lanes, Shape, Stored, Values, lanes_at, max_width, triangle_size }
 
 // Solves for the block's own steps with L, and takes their products off its outer rows.
-pub simd fn forward<n>(block: Block, values: Values, edit x: [[F64; n]]) {
+pub simd fn forward<n>(block: Block, values: Values, grain: Int, edit x: [[F64; n]]) {
   for panel in block.panels {
     rows = block.rows_of(panel)
     if panel.width == 1 {
@@ -24,10 +25,17 @@ pub simd fn forward<n>(block: Block, values: Values, edit x: [[F64; n]]) {
       x.edit_split(panel.first + width, (edit before, edit after) => {
         edit own = before[panel.first..]
         forward_corner(stored, edit own)
-        multiply_below(stored, own, (at, product) => {
-          edit later = after[rows[at] - panel.first - width]
-          for p in 0..n { later[p] -= product[p] }
-        })
+        if band_strips(stored.shape, grain) is some(strips) {
+          for at, product in multiply_in_bands(stored, own, strips) {
+            edit later = after[rows[at] - panel.first - width]
+            for p in 0..n { later[p] -= product[p] }
+          }
+        } else {
+          multiply_below(stored, own, 0, stored.shape.below, (at, product) => {
+            edit later = after[rows[at] - panel.first - width]
+            for p in 0..n { later[p] -= product[p] }
+          })
+        }
       })
     }
   }
@@ -63,21 +71,48 @@ inline fn forward_triangle<n>(triangle: [F64], edit x: [[F64; n]]) {
   }
 }
 
-// Multiplies the rows below the corner by x, and passes on each row's product.
-inline fn multiply_below<n>(stored: Stored, x: [[F64; n]], use: fn(Int, [F64; n])) {
+// Returns how many strips each thread should take at a time, or none if the panel is too small to
+// share. It doesn't depend on the number of threads, so the answers don't either.
+inline fn band_strips(shape: Shape, grain: Int) -> Int? {
+  entries = shape.width * shape.below
+  if entries < grain { return none }
+  shape.below.ceil_div(8 * if entries < 4 * grain { 4 } else { 8 })
+}
+
+fn multiply_in_bands<n>(stored: Stored, x: [[F64; n]], strips: Int) -> List<[F64; n]> {
+  var products = List.filled(stored.shape.below, [0.0; n])
+  products.parallel_chunks(8 * strips, (top, edit band) => multiply_band(stored, x, top, edit band))
+  products
+}
+
+simd fn multiply_band<n>(stored: Stored, x: [[F64; n]], top: Int, edit products: [[F64; n]]) {
+  multiply_below(stored, x, top, top + products.size, (at, product) => {
+    products[at - top] = product
+  })
+}
+
+// Multiplies the rows below the corner from top up to bottom by x, and passes on each row's
+// product. They have to be whole strips, or end with the last row.
+inline fn multiply_below<n>(
+  stored: Stored,
+  x: [[F64; n]],
+  top: Int,
+  bottom: Int,
+  use: fn(Int, [F64; n]),
+) {
   shape = stored.shape
   strips = stored.strips[shape.corner_vectors()..]
-  for index in 0..shape.strips_below() {
+  for index in top / 8..bottom / 8 {
     strip = strips[index * shape.width..][..x.size]
     products = multiply_strip(x, k => strip[k])
     for i in 0..8 { use(8 * index + i, arrays.map(products, lanes => lanes[i])) }
   }
 
-  loose_rows = shape.loose_rows()
+  loose_rows = bottom % 8
   if loose_rows == 0 { return }
   products = multiply_strip(x, k => lanes_at(stored.loose, k * loose_rows))
   for i in 0..loose_rows {
-    use(8 * shape.strips_below() + i, arrays.map(products, lanes => lanes[i]))
+    use(bottom - loose_rows + i, arrays.map(products, lanes => lanes[i]))
   }
 }
 
@@ -96,7 +131,7 @@ inline fn multiply_strip<n>(x: [[F64; n]], column_at: fn(Int) -> Lanes) -> [Lane
 
 // Solves for them with the transpose of L, given the outer rows. It reads the values from last to
 // first, as one stream.
-pub simd fn backward(block: Block, values: Values, edit x: [[F64; 1]]) {
+pub simd fn backward(block: Block, values: Values, grain: Int, edit x: [[F64; 1]]) {
   var scratch = List.filled(max_width, [0.0; 8])
   for panel in reverse block.panels {
     rows = block.rows_of(panel)
@@ -109,7 +144,17 @@ pub simd fn backward(block: Block, values: Values, edit x: [[F64; 1]]) {
       stored = panel.stored(values)
       edit sums = scratch[..panel.width]
       start_with_loose_rows(stored, rows, x, edit sums)
-      add_strips(stored.strips[stored.shape.corner_vectors()..], rows, x, edit sums)
+      strips = stored.strips[stored.shape.corner_vectors()..]
+      if band_strips(stored.shape, grain) is some(count) {
+        for band in sum_in_bands(strips, rows, x, sums.size, count) {
+          for k, lanes in band {
+            for i in 0..8 { sums[k][i] += lanes[i] }
+          }
+        }
+      } else {
+        add_strips(strips, rows, x, edit sums)
+      }
+
       backward_corner(stored, edit sums, edit x[panel.first..])
     }
   }
@@ -128,6 +173,25 @@ inline fn start_with_loose_rows(stored: Stored, rows: [u32], x: [[F64; 1]], edit
     for i in 0..8 { column[i] *= known[i] }
     sums[k] = column
   }
+}
+
+// Returns the sums of each band of `count` strips.
+fn sum_in_bands(
+  strips: [Lanes],
+  rows: [u32],
+  x: [[F64; 1]],
+  width: Int,
+  count: Int,
+) -> List<List<Lanes>> {
+  parallel.filled_by((rows.size / 8).ceil_div(count), band => {
+    sum_band(strips[band * count * width..], rows.chunk_up_to(band, 8 * count), x, width)
+  })
+}
+
+simd fn sum_band(strips: [Lanes], rows: [u32], x: [[F64; 1]], width: Int) -> List<Lanes> {
+  var sums = List.filled(width, [0.0; 8])
+  add_strips(strips, rows, x, edit sums)
+  sums
 }
 
 // Adds the strips that these rows fill.
