@@ -6,7 +6,6 @@
 pub module
 
 import parallel
-import ./src/assembly
 import ./src/graph { Graph }
 import ./src/layout { Layout }
 import ./src/minimum_degree
@@ -16,6 +15,7 @@ import ./src/outline { Outline }
 import ./src/panel { Values }
 import ./src/pattern { Pattern, is_given, is_inside }
 import ./src/problem
+import ./src/quick_assembly
 import ./src/rounding { Audit }
 import ./src/substitution
 import ./src/tree { Tree }
@@ -43,6 +43,7 @@ type Structure { order: Order, layout: Layout }
 pub type Plan {
   pattern: Pattern,
   structure: Frozen<Structure>,
+  row_places: List<u32>,   // How many places each unknown has in the pattern.
   row_lengths: List<u32>,  // How many earlier steps update each one.
 
   // How many numbers each factor will store, at 8 bytes each.
@@ -62,10 +63,10 @@ pub type Plan {
 // Plans for matrices of `size` unknowns that have nonzeros only at these entries' places, at their
 // mirror images and on the diagonal. The values are ignored, so an entry of 0 reserves its place.
 pub fn Plan.new(size: Int, entries: [Entry]) -> Plan fails Problem {
-  claim succeeds
+  tested claim succeeds
     == (0 <= size < 1 << 31 and every entry in entries { is_inside(size, entry.row, entry.column) })
   claim if succeeds { result.size() == size }
-  claim if succeeds {
+  tested claim if succeeds {
     every row in 0..size {
       every column in 0..size {
         result.allows(row, column) == (row == column or is_given(entries, row, column))
@@ -91,6 +92,7 @@ pub fn Plan.new(size: Int, entries: [Entry]) -> Plan fails Problem {
 
   Plan {
     pattern: places,
+    row_places: List.filled_by(size, unknown => u32(1 + graph.neighbors(unknown).size)),
     row_lengths: panels.row_lengths(),
     factor_entries: chosen.entries,
     original_order_entries,
@@ -142,16 +144,16 @@ pub fn Plan.allows(self, row: Int, column: Int) -> Bool {
 // triangle, the upper or both. Entries at one place are added, and a place that's left out is 0.
 pub fn Plan.factor(self, entries: [Entry], options: Options = Options {}) -> Factor fails Problem {
   claim if succeeds { result.stored_entries() == @factor_entries }
-  claim if succeeds {
+  tested claim if succeeds {
     every entry in entries { @allows(entry.row, entry.column) }
   }
 
   claim if fails Problem.outside_pattern(row, column) { not @allows(row, column) }
   claim if fails Problem.failed_pivot(index, _) { 0 <= index < @size() }
 
-  sums = assembly.assemble(@pattern, entries, options.symmetry_tolerance)
+  sums = quick_assembly.assemble(@pattern, entries, options.symmetry_tolerance)
   unknowns = @elimination_order()
-  audit = Audit.new(@pattern, sums, @structure.order, options.pivot_tolerance)
+  audit = Audit.new(@pattern, @row_places, sums, @structure.order, options.pivot_tolerance)
   values = {
     factored = numeric.factor(@structure.layout, sums, audit.margins)
     audit.check(@structure.layout, factored, @row_lengths)

@@ -7,10 +7,10 @@ import ./problem { Problem }
 // as a fraction of their size.
 pub fn assemble(pattern: Pattern, entries: [Entry], tolerance: F64) -> List<F64> {
   claim if succeeds {
-    every entry in entries { pattern.has(entry.row, entry.column) }
+    every entry in entries { pattern.slot(entry.row, entry.column) is not none }
   }
 
-  claim if fails Problem.outside_pattern(row, column) { not pattern.has(row, column) }
+  claim if fails Problem.outside_pattern(row, column) { pattern.slot(row, column) is none }
 
   // The diagonal goes with the lower triangle.
   var below = Triangle { sums: List.filled(pattern.slot_count(), 0.0) }, above = Triangle {}
@@ -28,12 +28,14 @@ pub fn assemble(pattern: Pattern, entries: [Entry], tolerance: F64) -> List<F64>
 
   if is_diagonal(pattern, lower) {
     for slot, value in upper { lower[slot] += value }
-  } else if find_asymmetry(pattern, lower, upper, tolerance) is some(slot) {
+  } else {
     // This is decided for the whole matrix and not for each pair. A caller who scatters one
     // triangle over both sides means a pair to be added, and would silently lose half of an equal
     // one.
-    (row, column) = pattern.place(slot)
-    fail Problem.not_symmetric(row, column)
+    pattern.each_link(0, pattern.size, (slot, row, column) => {
+      pair = Pair { row, column, below: lower[slot], above: upper[slot] }
+      if pair.disagrees(pattern, lower, tolerance) { fail Problem.not_symmetric(row, column) }
+    })
   }
 
   lower
@@ -61,24 +63,18 @@ fn add_exactly(a: F64, b: F64) -> (F64, F64) {
 }
 
 fn is_diagonal(pattern: Pattern, values: [F64]) -> Bool {
-  for slot, value in values {
-    (row, column) = pattern.place(slot)
-    if row != column and value != 0.0 { return false }
-  }
-
-  true
+  var nonzeros = 0
+  pattern.each_link(0, pattern.size, (slot, _, _) => { nonzeros += Int(values[slot] != 0.0) })
+  nonzeros == 0
 }
 
-fn find_asymmetry(pattern: Pattern, lower: [F64], upper: [F64], tolerance: F64) -> Int? {
-  for slot, below in lower {
-    above = upper[slot]
-    (row, column) = pattern.place(slot)
-    if row == column or below == above { continue }
+// The sums at a place below the diagonal, and at its mirror image.
+pub data Pair { row: Int, column: Int, below: F64, above: F64 }
 
-    // Terms that should cancel leave rounding errors that are only small beside the diagonal.
-    diagonal = min(lower[pattern.diagonal_slot(row)], lower[pattern.diagonal_slot(column)])
-    if (below - above).abs() > tolerance * max(below.abs(), diagonal) { return slot }
-  }
+pub fn Pair.disagrees(self, pattern: Pattern, lower: [F64], tolerance: F64) -> Bool {
+  if @below == @above { return false }
 
-  none
+  // Terms that should cancel leave rounding errors that are only small beside the diagonal.
+  diagonal = min(lower[pattern.diagonal_slot(@row)], lower[pattern.diagonal_slot(@column)])
+  (@below - @above).abs() > tolerance * max(@below.abs(), diagonal)
 }

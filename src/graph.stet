@@ -8,28 +8,26 @@ pub type Graph { pub readonly size: Dimension, starts: List<Int>, links: List<u3
 pub fn Graph.of(pattern: Pattern) -> Graph {
   size = pattern.size
   var starts = List.filled(size + 1, 0)
-  for slot in 0..pattern.slot_count() {
-    (row, column) = pattern.place(slot)
-    if row == column { continue }
-    starts[row] += 1
-    starts[column] += 1
-  }
+  pattern.each_link(0, size, (_, row, column) => {
+    starts[row + 1] += 1
+    starts[column + 1] += 1
+  })
 
-  // Each start begins at the end of its list, and moves back as the list is filled.
-  for unknown in 0..size { starts[unknown + 1] += starts[unknown] }
-  var links = List.filled(starts[size], u32(0))
-  for slot in reverse 0..pattern.slot_count() {
-    (row, column) = pattern.place(slot)
-    if row == column { continue }
-    starts[row] -= 1
-    links[starts[row]] = u32(column)
-    starts[column] -= 1
-    links[starts[column]] = u32(row)
-  }
+  // Each end begins at the start of its list, and moves on as the list is filled.
+  var total = 0
+  edit ends = starts[1..]
+  for edit end in ends { total += replace(edit end, total) }
+  var links = List.filled(total, u32(0))
+  pattern.each_link(0, size, (_, row, column) => {
+    links[ends[row]] = u32(column)
+    ends[row] += 1
+    links[ends[column]] = u32(row)
+    ends[column] += 1
+  })
 
   Graph { size, starts, links }
 }
 
-pub fn Graph.neighbors(self, unknown: Int) -> [u32] {
+pub inline fn Graph.neighbors(self, unknown: Int) -> [u32] {
   @links[@starts[unknown]..@starts[unknown + 1]]
 }

@@ -1,30 +1,22 @@
 // The places where a symmetric matrix may have nonzeros.
 
+import parallel
+import ./entry
 import ./problem { Problem }
+import ./route { Route }
 
-// Long lists of unknowns are kept in 32 bits, and a row and a column share one Int.
-const key_base = 1 << 31
+// Long lists of unknowns are kept in 32 bits.
+pub type Dimension = Int where 0 <= it < 1 << 31
 
-pub type Dimension = Int where 0 <= it < key_base
-
-// One number of a matrix. Rows and columns count from 0.
-pub data Entry { row: Int, column: Int, value: F64 }
+pub type Entry = entry.Entry
 
 // A place and its mirror image share a slot, and the whole diagonal has slots. Slots are numbered
 // down the columns of the lower triangle: column c has those from starts[c] to starts[c + 1].
-pub type Pattern { pub readonly size: Dimension, keys: List<Int>, starts: List<Int> }
-  claim @keys.is_sorted() and divides_columns(@starts, @size, @keys)
-
-// Each column's start comes just after the keys of the columns before it.
-spec fn divides_columns(starts: [Int], size: Int, keys: [Int]) -> Bool {
-  starts.size == size + 1 and every column, start in starts {
-    0 <= start <= keys.size
-      and every slot, key in keys { (slot < start) == (key < column * key_base) }
-  }
-}
-
-fn key_of(row: Dimension, column: Dimension) -> Int {
-  min(row, column) * key_base + max(row, column)
+pub type Pattern {
+  pub readonly size: Dimension,
+  starts: List<Int>,
+  rows: List<u32>,
+  pub readonly planned: Route,  // The route of the entries that made it.
 }
 
 pub spec fn is_inside(size: Int, row: Int, column: Int) -> Bool {
@@ -38,90 +30,99 @@ pub spec fn is_given(entries: [Entry], row: Int, column: Int) -> Bool {
   }
 }
 
-pub spec fn Pattern.has(self, row: Int, column: Int) -> Bool {
-  is_inside(@size, row, column) and @keys.has(min(row, column) * key_base + max(row, column))
-}
-
 // Returns the pattern that has the entries' places, whatever their values are.
-pub fn Pattern.new(size: Int, entries: [Entry]) -> Pattern {
-  claim succeeds
-    == (0 <= size < 1 << 31 and every entry in entries { is_inside(size, entry.row, entry.column) })
+pub fn Pattern.new(
+  size: Int,
+  entries: [Entry],
+  chunk_size: route.ChunkSize = route.usual_chunk_size,
+) -> Pattern {
+  tested claim succeeds
+    == (0 <= size < 1 << 31 and every given in entries { is_inside(size, given.row, given.column) })
   claim if succeeds { result.size == size }
-  claim if succeeds {
-    every row in 0..size {
-      every column in 0..size {
-        result.has(row, column) == (row == column or is_given(entries, row, column))
-      }
-    }
-  }
 
   dimension = Dimension.of(size) else fail Problem.bad_size(size)
-
-  if entries.first_where(entry => not (0 <= entry.row < size and 0 <= entry.column < size))
-      is some(entry) {
-    fail Problem.out_of_range(entry.row, entry.column)
+  found = Route.of(size, entries, chunk_size) else {
+    outside = entries.first_where(given => not (0 <= given.row < size and 0 <= given.column < size))
+      else panic("only an entry outside the matrix prevents a route")
+    fail Problem.out_of_range(outside.row, outside.column)
   }
 
-  var keys = list_keys(dimension, entries)
-  keys.sort_by_int(key => key)
-  keys.dedup()
-  keys.shrink_to_fit()
+  parts = parallel.filled_by(found.part_count(), part => Columns.of(found, part, entries))
+  var starts = List<Int>(), rows = List<u32>()
+  starts.reserve_exact(size + 1)
+  rows.reserve_exact(parts.sum(part => part.rows.size))
+  for part in parts {
+    for start in part.starts { starts.push(rows.size + start) }
+    rows.extend(part.rows)
+  }
 
-  starts = column_starts(dimension, keys)
-  Pattern { size: dimension, keys, starts }
+  starts.push(rows.size)
+  Pattern { size: dimension, starts, rows, planned: found }
 }
 
-// Returns the keys of the diagonal and of the entries, with repeats.
-fn list_keys(size: Dimension, entries: [Entry]) -> List<Int> {
-  proved require every entry in entries { is_inside(size, entry.row, entry.column) }
-  claim every row in 0..size {
-    every column in 0..size {
-      result.has(key_of(row, column)) == (row == column or is_given(entries, row, column))
-    }
-  }
+// The columns of one part of a route.
+type Columns { starts: List<Int>, rows: List<u32> }
 
-  var keys = List.filled_by(size + entries.size, at => if at < size {
-    key_of(at, at)
-  } else {
-    key_of(entries[at - size].row, entries[at - size].column)
+fn Columns.of(found: Route, part: Int, entries: [Entry]) -> Columns {
+  (first, count) = (found.bounds[part], found.bounds[part + 1] - found.bounds[part])
+  var links = List<(u32, u32)>(), ends = List.filled(count, 0)
+  found.each_entry(part, entries, given => {
+    if given.row != given.column {
+      links.push((u32(given.lower_column() - first), u32(given.lower_row())))
+      ends[given.lower_column() - first] += 1
+    }
   })
 
-  prove every index in 0..size { keys[index] == key_of(index, index) }
-  prove every at, entry in entries { keys[size + at] == key_of(entry.row, entry.column) }
-  keys
-}
-
-fn column_starts(size: Dimension, keys: [Int]) -> List<Int> {
-  proved require keys.is_sorted()
-  claim divides_columns(result, size, keys)
-
-  var starts = List<Int>(), slot = 0
-  for column in 0..size + 1 {
-    while slot < keys.size and keys[slot] < column * key_base { slot += 1 }
-    starts.push(slot)
+  // Each end begins at the start of its column, and moves on as the column is filled.
+  var total = 0
+  for edit end in ends { total += replace(edit end, total) }
+  var given_rows = List.filled(total, u32(0))
+  for (column, row) in links {
+    given_rows[ends[column]] = row
+    ends[column] += 1
   }
 
-  starts
+  var starts = List<Int>(), rows = List<u32>(), start = 0
+  for column, end in ends {
+    starts.push(rows.size)
+    rows.push(u32(first + column))
+    edit listed = given_rows[start..end]
+    if not listed.is_sorted() { listed.sort() }
+    for row in listed {
+      if row != rows[rows.size - 1] { rows.push(row) }
+    }
+
+    start = end
+  }
+
+  Columns { starts, rows }
 }
 
-pub fn Pattern.slot_count(self) -> Size { @keys.size }
+pub fn Pattern.slot_count(self) -> Size { @rows.size }
 
 // Returns the slot of a place on either side of the diagonal, or none if it isn't in the pattern.
-pub fn Pattern.slot(self, row: Int, column: Int) -> Int? {
-  claim (result is not none) == @has(row, column)
+pub inline fn Pattern.slot(self, row: Int, column: Int) -> Int? {
+  claim if result is not none { is_inside(@size, row, column) }
 
-  if not (0 <= row < @size and 0 <= column < @size) { return none }
+  (low, high) = (min(row, column), max(row, column))
+  if low < 0 or high >= @size { return none }
 
-  key = key_of(row, column)
-  first = @starts[min(row, column)]
-  candidates = @keys[first..@starts[min(row, column) + 1]]
-  at = candidates.partition_point(other => other < key)
-  if at < candidates.size and candidates[at] == key { first + at } else { none }
+  first = @starts[low]
+  if low == high { return first }
+  candidates = @rows[first + 1..@starts[low + 1]]
+  at = candidates.partition_point(other => other < high)
+  if at < candidates.size and candidates[at] == high { first + 1 + at } else { none }
 }
 
-pub fn Pattern.diagonal_slot(self, index: Int) -> Int { @starts[index] }
+// Returns a column's first slot. The column after the last starts at the number of slots.
+pub inline fn Pattern.diagonal_slot(self, index: Int) -> Int { @starts[index] }
 
-// Returns a slot's row and column in the lower triangle.
-pub fn Pattern.place(self, slot: Int) -> (Int, Int) {
-  (@keys[slot] % key_base, @keys[slot] / key_base)
+// Calls `visit` with the slot, row and column of each place below the diagonal, in the columns from
+// start up to end.
+pub inline fn Pattern.each_link<E>(self, start: Int, end: Int, visit: fn(Int, Int, Int) fails E)
+    fails E {
+  for column in start..end {
+    first = @starts[column] + 1
+    for at, row in @rows[first..@starts[column + 1]] { visit(first + at, row, column) }
+  }
 }

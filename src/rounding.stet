@@ -24,6 +24,9 @@ const negligible_length = 1e-6
 // Noise only grows this large far past the limit, and probing further could then overflow.
 const runaway_noise = 1e20
 
+// How many steps a thread takes at a time.
+const batch_size = 8192
+
 // A matrix, and the margins that it has to be able to spare.
 pub type Audit {
   pattern: read Pattern,
@@ -35,24 +38,45 @@ pub type Audit {
 
 // A margin is a fraction of its diagonal entry, so that units don't matter. It grows with the
 // nonzeros in the row, as the rounding does when a caller adds those up to get the diagonal.
-pub fn Audit.new(pattern: Pattern, sums: [F64], order: Order, tolerance: F64) -> Audit {
-  var nonzeros = List.filled(pattern.size, u32(0))
-  for slot, sum in sums {
-    if sum == 0.0 { continue }
-    (row, column) = pattern.place(slot)
-    nonzeros[row] += 1
-    if row != column { nonzeros[column] += 1 }
-  }
+// `row_places` has the number of places in each row of the pattern.
+pub fn Audit.new(
+  pattern: Pattern,
+  row_places: [u32],
+  sums: [F64],
+  order: Order,
+  tolerance: F64,
+) -> Audit {
+  recounted = if has_zero(sums) { count_nonzeros(pattern, sums) } else { [] }
+  nonzeros = if recounted.is_empty() { row_places } else { recounted[..] }
 
   var allowances = List.filled(pattern.size, 0.0), margins = List.filled(pattern.size, 0.0)
-  for unknown, step in order.steps {
-    // Below the smallest normal float, rounding errors stop shrinking with the number.
-    allowance = tolerance * max(sums[pattern.diagonal_slot(unknown)], F64.smallest_normal())
-    allowances[step] = allowance
-    margins[step] = allowance * F64(nonzeros[unknown])
-  }
+  parallel.each_index(Int(pattern.size).ceil_div(batch_size), batch => {
+    edit own_allowances = allowances.chunk_up_to(batch, batch_size)
+    edit own_margins = margins.chunk_up_to(batch, batch_size)
+    for at, unknown in order.unknowns.chunk_up_to(batch, batch_size) {
+      // Below the smallest normal float, rounding errors stop shrinking with the number.
+      allowance = tolerance * max(sums[pattern.diagonal_slot(unknown)], F64.smallest_normal())
+      own_allowances[at] = allowance
+      own_margins[at] = allowance * F64(nonzeros[unknown])
+    }
+  })
 
   Audit { pattern, sums, order, allowances, margins }
+}
+
+fn has_zero(sums: [F64]) -> Bool {
+  parallel.map(sums.chunks(8 * batch_size).list(), batch => batch.count(sum => sum == 0.0)).sum()
+    > 0
+}
+
+fn count_nonzeros(pattern: Pattern, sums: [F64]) -> List<u32> {
+  var counts = List.filled_by(pattern.size, index => u32(sums[pattern.diagonal_slot(index)] != 0.0))
+  pattern.each_link(0, pattern.size, (slot, row, column) => {
+    counts[row] += u32(sums[slot] != 0.0)
+    counts[column] += u32(sums[slot] != 0.0)
+  })
+
+  counts
 }
 
 // Fails if the matrix breaks the rule. `values` are its factor's.
@@ -130,13 +154,16 @@ fn Audit.find_weak_step(self, layout: Layout, values: [Values], take start: List
 
 // Multiplies x by the matrix, with half of each margin taken off its diagonal.
 fn Audit.lowered_times(self, x: [F64]) -> List<F64> {
-  var product = List.filled_by(x.size, step => -0.5 * @margins[step] * x[step])
-  for slot, sum in @sums {
-    (row, column) = @pattern.place(slot)
+  var product = List.filled_by(x.size, step => {
+    diagonal = @sums[@pattern.diagonal_slot(@order.unknowns[step])]
+    -0.5 * @margins[step] * x[step] + diagonal * x[step]
+  })
+
+  @pattern.each_link(0, @pattern.size, (slot, row, column) => {
     (a, b) = (@order.steps[row], @order.steps[column])
-    product[a] += sum * x[b]
-    if a != b { product[b] += sum * x[a] }
-  }
+    product[a] += @sums[slot] * x[b]
+    product[b] += @sums[slot] * x[a]
+  })
 
   product
 }

@@ -1,0 +1,7 @@
+// One number of a matrix. Rows and columns count from 0.
+pub data Entry { row: Int, column: Int, value: F64 }
+
+// Returns the entry's column in the lower triangle.
+pub inline fn Entry.lower_column(self) -> Int { min(@row, @column) }
+
+pub inline fn Entry.lower_row(self) -> Int { max(@row, @column) }
