@@ -6,18 +6,15 @@
 pub module
 
 import parallel
+import ./src/chain
 import ./src/graph { Graph }
-import ./src/layout { Layout }
 import ./src/minimum_degree
-import ./src/numeric
 import ./src/order { Order }
-import ./src/outline { Outline }
 import ./src/panel { Values }
 import ./src/pattern { Pattern, is_given, is_inside }
 import ./src/problem
 import ./src/quick_assembly
-import ./src/rounding { Audit }
-import ./src/substitution
+import ./src/structure { Structure }
 import ./src/tree { Tree }
 
 pub type Entry = pattern.Entry
@@ -36,15 +33,20 @@ pub data Options {
   pivot_tolerance: Tolerance = 1e-15,
 }
 
-// The part of a plan that its factors share.
-type Structure { order: Order, layout: Layout }
+// A long chain needs nothing but its order, which is the original one.
+type Method = along_chain(unknowns: List<Int>) | by_panels(Frozen<Structure>)
+
+fn Method.unknowns(self) -> [Int] {
+  match self {
+    :along_chain(unknowns) => unknowns[..]
+    :by_panels(shared) => shared.order.unknowns[..]
+  }
+}
 
 // All that can be worked out from where a matrix's nonzeros are, without their values.
 pub type Plan {
   pattern: Pattern,
-  structure: Frozen<Structure>,
-  row_places: List<u32>,   // How many places each unknown has in the pattern.
-  row_lengths: List<u32>,  // How many earlier steps update each one.
+  method: Method,
 
   // How many numbers each factor will store, at 8 bytes each.
   pub readonly factor_entries: Int,
@@ -52,12 +54,13 @@ pub type Plan {
   // How many a factor would store if the unknowns weren't reordered.
   pub readonly original_order_entries: Int,
 }
-  claim @structure.order.unknowns.size == @pattern.size
+  claim @method.unknowns().size == @pattern.size
 
   // Reordering never costs fill, and the original order is kept unless reordering saves some.
   claim @factor_entries <= @original_order_entries
+  claim if @method is :along_chain(_) { @factor_entries == @original_order_entries }
   claim if @factor_entries == @original_order_entries {
-    every step, unknown in @structure.order.unknowns { unknown == step }
+    every step, unknown in @method.unknowns() { unknown == step }
   }
 
 // Plans for matrices of `size` unknowns that have nonzeros only at these entries' places, at their
@@ -75,29 +78,28 @@ pub fn Plan.new(size: Int, entries: [Entry]) -> Plan fails Problem {
   }
 
   // The two predictions are for the orders that they're said to be for.
-  claim if succeeds {
-    result.factor_entries == predict(result.pattern, result.structure.order)
+  tested claim if succeeds {
+    result.factor_entries == predict(result.pattern, Order.of(result.method.unknowns()))
       and result.original_order_entries == predict(result.pattern, Order.original(size))
   }
 
   places = Pattern.new(size, entries)
+  if places.is_chain and size >= chain.least_size {
+    // It has no fill, so no order could be better.
+    slots = places.slot_count()
+    method = Method.along_chain(List.filled_by(size, step => step))
+    return Plan { pattern: places, method, factor_entries: slots, original_order_entries: slots }
+  }
+
   graph = Graph.of(places)
   original = Candidate.of(graph, Order.original(graph.size))
   reordered = Candidate.of(graph, tree.gather_subtrees(graph, minimum_degree.order(graph)))
 
   original_order_entries = original.entries
-  chosen = if reordered.entries < original.entries { reordered } else { original }
-  panels = Outline.of(graph, chosen.order, chosen.tree)
-  layout = Layout.of(places, graph, chosen.order, panels)
-
-  Plan {
-    pattern: places,
-    row_places: List.filled_by(size, unknown => u32(1 + graph.neighbors(unknown).size)),
-    row_lengths: panels.row_lengths(),
-    factor_entries: chosen.entries,
-    original_order_entries,
-    structure: Frozen.of(Structure { order: chosen.order, layout }),
-  }
+  var chosen = if reordered.entries < original.entries { reordered } else { original }
+  factor_entries = chosen.entries
+  method = Method.by_panels(Frozen.of(Structure.of(places, graph, take chosen.order, chosen.tree)))
+  Plan { pattern: places, method, factor_entries, original_order_entries }
 }
 
 spec fn predict(places: Pattern, order: Order) -> Int {
@@ -130,7 +132,7 @@ pub fn Plan.elimination_order(self) -> [Int] {
     every b in 0..a { result[a] != result[b] }
   }
 
-  @structure.order.unknowns
+  @method.unknowns()
 }
 
 // Says whether a matrix may have an entry at this place.
@@ -151,62 +153,113 @@ pub fn Plan.factor(self, entries: [Entry], options: Options = Options {}) -> Fac
   claim if fails Problem.outside_pattern(row, column) { not @allows(row, column) }
   claim if fails Problem.failed_pivot(index, _) { 0 <= index < @size() }
 
-  sums = quick_assembly.assemble(@pattern, entries, options.symmetry_tolerance)
-  unknowns = @elimination_order()
-  audit = Audit.new(@pattern, @row_places, sums, @structure.order, options.pivot_tolerance)
-  values = {
-    factored = numeric.factor(@structure.layout, sums, audit.margins)
-    audit.check(@structure.layout, factored, @row_lengths)
-    factored
-  } catch bad {
-    fail Problem.failed_pivot(unknowns[bad.step], bad.pivot)
+  form = match @method {
+    :by_panels(shared) => @factor_by_panels(shared, entries, options)
+    :along_chain(_) => @factor_chain(entries, options)
   }
 
-  made = Factor { structure: @structure, values }
+  made = Factor { form }
   if made.stored_entries() != @factor_entries { panic("a factor doesn't have the planned size") }
   made
 }
 
+fn Plan.factor_by_panels(
+  self,
+  shared: Frozen<Structure>,
+  entries: [Entry],
+  options: Options,
+) -> Form fails Problem {
+  sums = quick_assembly.assemble(@pattern, entries, options.symmetry_tolerance)
+  values = shared.factor(@pattern, sums, options.pivot_tolerance) catch bad {
+    fail Problem.failed_pivot(@elimination_order()[bad.step], bad.pivot)
+  }
+
+  Form.in_panels(shared, values)
+}
+
+fn Plan.factor_chain(self, entries: [Entry], options: Options) -> Form fails Problem {
+  {
+    var values = quick_assembly.assemble(@pattern, entries, options.symmetry_tolerance)
+    if chain.try_factor(edit values, options.pivot_tolerance) { return Form.in_chain(values) }
+  }
+
+  // Any doubt is settled the way that it is for other matrices.
+  (graph, original) = (Graph.of(@pattern), Order.original(@size()))
+  elimination_tree = Tree.of(graph, original)
+  @factor_by_panels(
+    Frozen.of(Structure.of(@pattern, graph, original, elimination_tree)),
+    entries,
+    options,
+  )
+}
+
+type Form = in_chain(List<F64>) | in_panels(Frozen<Structure>, List<Values>)
+
 // A matrix L such that L times its transpose is the matrix that was factored. It stays usable
 // after its plan is dropped.
-pub type Factor { structure: Frozen<Structure>, values: List<Values> }
+pub type Factor { form: Form }
 
 // Returns the x for which the matrix times x is the right-hand side.
 pub fn Factor.solve(self, right_side: [F64]) -> List<F64> fails Problem {
-  claim if succeeds {
+  tested claim if succeeds {
     result.size == right_side.size and result.all(value => value.is_finite())
   }
 
-  order = @structure.order
-  if right_side.size != order.unknowns.size {
-    fail Problem.wrong_length(order.unknowns.size, right_side.size)
+  size = match @form {
+    :in_chain(values) => (values.size + 1) / 2
+    :in_panels(shared, _) => shared.order.unknowns.size
   }
 
+  if right_side.size != size { fail Problem.wrong_length(size, right_side.size) }
+
+  solution = match @form {
+    :in_chain(values) => chain.solve(values, right_side)
+    :in_panels(shared, values) => shared.solve(values, right_side)
+  }
+
+  if are_finite(solution) { return solution }
+
+  // A number that isn't finite always leaves its own unknown so.
   if right_side.find_where(value => not value.is_finite()) is some(index) {
     fail Problem.right_side_not_finite(index)
   }
 
-  pieces = substitution.forward<1>(@structure.layout, @values, (first, edit x) => {
-    for at, unknown in order.unknowns[first..][..x.size] { x[at][0] = right_side[unknown] }
-  })
+  fail Problem.solution_overflow
+}
 
-  by_step = substitution.backward(@structure.layout, @values, pieces)
-  solution = parallel.map(order.steps, step => by_step[step])
-  if not solution.all(value => value.is_finite()) { fail Problem.solution_overflow }
-  solution
+fn are_finite(values: [F64]) -> Bool {
+  parallel.map(values.chunks(1 << 15).list(), batch => count_finite(batch)).sum() == values.size
+}
+
+simd fn count_finite(values: [F64]) -> Int {
+  var count = 0
+  for value in values { count += Int(value.abs() <= F64.max_value()) }
+  count
 }
 
 // Returns how many numbers the factor stores.
-pub fn Factor.stored_entries(self) -> Size { @values.sum(block => block.count()) }
+pub fn Factor.stored_entries(self) -> Size {
+  match @form {
+    :in_chain(values) => values.size
+    :in_panels(_, values) => values.sum(block => block.count())
+  }
+}
 
 // Lists the stored entries of L, in the caller's numbering. L is lower triangular once its rows and
 // columns are put in the plan's elimination order.
 pub fn Factor.entries(self) -> List<Entry> {
-  unknowns = @structure.order.unknowns
   var entries = List<Entry>()
-  @structure.layout.each_entry(@values, (row, column, value) => {
-    entries.push(Entry { row: unknowns[row], column: unknowns[column], value })
-  })
+  match @form {
+    :in_chain(values) => chain.each_entry(values, (row, column, value) => {
+      entries.push(Entry { row, column, value })
+    })
+    :in_panels(shared, values) => {
+      unknowns = shared.order.unknowns
+      shared.layout.each_entry(values, (row, column, value) => {
+        entries.push(Entry { row: unknowns[row], column: unknowns[column], value })
+      })
+    }
+  }
 
   entries
 }

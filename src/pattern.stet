@@ -14,8 +14,12 @@ pub type Entry = entry.Entry
 // down the columns of the lower triangle: column c has those from starts[c] to starts[c + 1].
 pub type Pattern {
   pub readonly size: Dimension,
-  starts: List<Int>,
-  rows: List<u32>,
+
+  // In a chain, each unknown is linked to just the next, so it doesn't need these lists.
+  pub readonly is_chain: Bool = false,
+  starts: List<Int> = [],
+  rows: List<u32> = [],
+
   pub readonly planned: Route,  // The route of the entries that made it.
 }
 
@@ -47,6 +51,10 @@ pub fn Pattern.new(
     fail Problem.out_of_range(outside.row, outside.column)
   }
 
+  if size > 0 and found.is_tridiagonal() and count_chain_links(found, entries) == size - 1 {
+    return Pattern { size: dimension, is_chain: true, planned: found }
+  }
+
   parts = parallel.filled_by(found.part_count(), part => Columns.of(found, part, entries))
   var starts = List<Int>(), rows = List<u32>()
   starts.reserve_exact(size + 1)
@@ -58,6 +66,21 @@ pub fn Pattern.new(
 
   starts.push(rows.size)
   Pattern { size: dimension, starts, rows, planned: found }
+}
+
+// Returns how many columns of a tridiagonal matrix have an entry below the diagonal.
+fn count_chain_links(found: Route, entries: [Entry]) -> Int {
+  counts = parallel.filled_by(found.part_count(), part => {
+    first = found.bounds[part]
+    var is_linked = List.filled(found.bounds[part + 1] - first, false)
+    found.each_entry(part, entries, given => {
+      if given.row != given.column { is_linked[given.lower_column() - first] = true }
+    })
+
+    is_linked.count(linked => linked)
+  })
+
+  counts.sum()
 }
 
 // The columns of one part of a route.
@@ -98,7 +121,7 @@ fn Columns.of(found: Route, part: Int, entries: [Entry]) -> Columns {
   Columns { starts, rows }
 }
 
-pub fn Pattern.slot_count(self) -> Size { @rows.size }
+pub fn Pattern.slot_count(self) -> Int { @diagonal_slot(@size) }
 
 // Returns the slot of a place on either side of the diagonal, or none if it isn't in the pattern.
 pub inline fn Pattern.slot(self, row: Int, column: Int) -> Int? {
@@ -106,6 +129,10 @@ pub inline fn Pattern.slot(self, row: Int, column: Int) -> Int? {
 
   (low, high) = (min(row, column), max(row, column))
   if low < 0 or high >= @size { return none }
+
+  if @is_chain {
+    return if high - low <= 1 { low + high } else { none }
+  }
 
   first = @starts[low]
   if low == high { return first }
@@ -115,12 +142,19 @@ pub inline fn Pattern.slot(self, row: Int, column: Int) -> Int? {
 }
 
 // Returns a column's first slot. The column after the last starts at the number of slots.
-pub inline fn Pattern.diagonal_slot(self, index: Int) -> Int { @starts[index] }
+pub inline fn Pattern.diagonal_slot(self, index: Int) -> Int {
+  if @is_chain { min(2 * index, 2 * @size - 1) } else { @starts[index] }
+}
 
 // Calls `visit` with the slot, row and column of each place below the diagonal, in the columns from
 // start up to end.
 pub inline fn Pattern.each_link<E>(self, start: Int, end: Int, visit: fn(Int, Int, Int) fails E)
     fails E {
+  if @is_chain {
+    for column in start..min(end, @size - 1) { visit(2 * column + 1, column + 1, column) }
+    return
+  }
+
   for column in start..end {
     first = @starts[column] + 1
     for at, row in @rows[first..@starts[column + 1]] { visit(first + at, row, column) }

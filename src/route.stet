@@ -15,8 +15,8 @@ const most_parts = 256
 // If the entries are in no order, each part reads them all, so there are only this many.
 const fewest_parts = 4
 
-// The least and the greatest column of some entries.
-type Span { low: Int, high: Int }
+// The least and the greatest column of some entries, and how far they go from the diagonal.
+type Span { low: Int, high: Int, bandwidth: Int }
 
 // Part i has the columns from bounds[i] up to bounds[i + 1].
 pub type Route {
@@ -28,7 +28,7 @@ pub type Route {
 
 // Returns none if an entry is outside a matrix of this size.
 pub fn Route.of(size: Int, entries: [Entry], chunk_size: ChunkSize = usual_chunk_size) -> Route? {
-  var spans = List.filled(entries.size.ceil_div(chunk_size), Span { low: 0, high: 0 })
+  var spans = List.filled(entries.size.ceil_div(chunk_size), Span { low: 0, high: 0, bandwidth: 0 })
   spans.parallel_chunks(part_chunks, (first, edit batch) => {
     for at in 0..batch.size {
       batch[at] = span_of(size, entries.chunk_up_to(first + at, chunk_size))
@@ -62,15 +62,21 @@ pub fn Route.of(size: Int, entries: [Entry], chunk_size: ChunkSize = usual_chunk
 
 // The span's low end is negative if an entry is outside the matrix.
 fn span_of(size: Int, chunk: [Entry]) -> Span {
-  var low = size, high = 0, last_row = 0
+  var span = Span { low: size, high: 0, bandwidth: 0 }
   for entry in chunk {
-    low = min(low, entry.lower_column())
-    high = max(high, entry.lower_column())
-    last_row = max(last_row, entry.lower_row())
+    (row, column) = (entry.lower_row(), entry.lower_column())
+    if column < 0 or row >= size { return Span { ..span, low: -1 } }
+    span = Span {
+      low: min(span.low, column),
+      high: max(span.high, column),
+      bandwidth: max(span.bandwidth, row - column),
+    }
   }
 
-  Span { low: if last_row < size { low } else { -1 }, high }
+  span
 }
+
+pub fn Route.is_tridiagonal(self) -> Bool { @spans.all(span => span.bandwidth <= 1) }
 
 pub fn Route.part_count(self) -> Int { @bounds.size - 1 }
 

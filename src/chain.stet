@@ -1,0 +1,177 @@
+// Factors and solves a tridiagonal matrix, in which each unknown is linked only to the next. Each
+// step there waits for the last, so it pays to make that wait short, or to do without it.
+//
+// A chain's slots alternate between the diagonal and the links. Its factor is stored the same way,
+// without square roots: the inverse of each pivot, and then the link divided by that pivot.
+
+import parallel
+
+// A shorter chain would gain nothing.
+pub const least_size = 64
+
+// Within this range, a product of five diagonal entries or pivots is a normal float.
+const least_diagonal = 1e-45
+const greatest_diagonal = 1e45
+
+// Covers the rounding here, even if the caller asks for no margin.
+const least_tolerance = 1e-15
+
+// Replaces a chain's sums with its factor, and returns true if the matrix is plainly sound. If it's
+// near the limit of rounding.stet's rule, or past it, or in extreme units, this leaves nonsense.
+pub simd fn try_factor(edit values: [F64], tolerance: F64) -> Bool {
+  var state = Recurrence {}, at = 0
+  while at + 8 <= values.size {
+    edit four = values[at..at + 8]
+    for k in 0..4 {
+      (four[2 * k], four[2 * k + 1]) = state.step(four[2 * k], four[2 * k + 1])
+    }
+
+    state.rescale(four[6])
+    at += 8
+  }
+
+  while at + 2 <= values.size {
+    (values[at], values[at + 1]) = state.step(values[at], values[at + 1])
+    at += 2
+  }
+
+  values[at] = state.step(values[at], 0.0).0
+
+  // A row has up to three nonzeros and one update. The audit's probes only estimate this total, so
+  // they have to find it far smaller.
+  state.is_in_range and 4.0 * max(tolerance, least_tolerance) * state.total_variance <= 0.5
+}
+
+// A pivot is the ratio of two leading determinants, and the next determinant needs no division.
+type Recurrence {
+  determinant: F64 = 1.0,
+  previous: F64 = 1.0,
+  link: F64 = 0.0,
+  multiplier: F64 = 0.0,
+
+  // The variance of this step, and the total of all, in the inverse of L times a random vector
+  // whose own variances are the diagonal entries.
+  variance: F64 = 0.0,
+  total_variance: F64 = 0.0,
+  is_in_range: Bool = true,
+}
+
+// Takes a step's diagonal entry and its link to the next, and returns what the factor has for them.
+inline fn Recurrence.step(edit self, diagonal: F64, link: F64) -> (F64, F64) {
+  next = diagonal.mul_add(@determinant, -(@link * @link * @previous))
+  inverse = @determinant / next
+  if not (inverse > 0.0 and least_diagonal < diagonal < greatest_diagonal) { @is_in_range = false }
+  @variance = (@link * @multiplier * inverse).mul_add(@variance, diagonal * inverse)
+  @total_variance += @variance
+  (@previous, @determinant) = (@determinant, next)
+  (@link, @multiplier) = (link, link * inverse)
+  (inverse, @multiplier)
+}
+
+// Divides both determinants by the latest, given the inverse of the latest pivot.
+inline fn Recurrence.rescale(edit self, inverse: F64) { (@previous, @determinant) = (inverse, 1.0) }
+
+// Calls `visit` with the row, column and value of each entry of L.
+pub fn each_entry(values: [F64], visit: fn(Int, Int, F64)) {
+  for step in 0..(values.size + 1) / 2 {
+    root = (1.0 / values[2 * step]).sqrt()
+    visit(step, step, root)
+    if values.get(2 * step + 1) is some(multiplier) { visit(step + 1, step, multiplier * root) }
+  }
+}
+
+// A segment's values and vectors fit in the cache.
+pub const usual_segment_size = 4096
+
+// Solves a segment at a time, on several threads. What a segment passes to its neighbors is linear
+// in what it gets from them, so a first pass works that out for each one.
+pub fn solve(
+  values: [F64],
+  right_side: [F64],
+  segment_size: Size = usual_segment_size,
+) -> List<F64> {
+  claim result.size == right_side.size
+
+  count = right_side.size.ceil_div(segment_size)
+  var borders = List.filled(count + 1, Border {})
+  if count > 1 {
+    responses = parallel.filled_by(count, index => {
+      respond(
+        values.chunk_up_to(index, 2 * segment_size),
+        right_side.chunk_up_to(index, segment_size),
+      )
+    })
+
+    for index, response in responses {
+      borders[index + 1].load = response.gain.mul_add(borders[index].load, response.load)
+    }
+
+    for index, response in reverse responses {
+      borders[index].solution = response.solution
+        + response.compliance * borders[index].load
+        + response.gain * borders[index + 1].solution
+    }
+  }
+
+  var x = List.filled(right_side.size, 0.0)
+  x.parallel_chunks(segment_size, (first, edit own) => {
+    index = first / segment_size
+    sweep(
+      values[2 * first..],
+      right_side[first..],
+      borders[index].load,
+      borders[index + 1].solution,
+      edit own,
+    )
+  })
+
+  x
+}
+
+// What earlier steps add to a segment's first right-hand side, and its first unknown's solution.
+type Border { load: F64 = 0.0, solution: F64 = 0.0 }
+
+// A segment's part in the borders on each side of it.
+type Response {
+  load: F64,  // The load that it passes on, if it gets none.
+  solution: F64,  // Its first solution, if it gets no load and the next segment's is 0.
+  gain: F64,  // The fraction of a load that it passes on, and of a solution that it passes back.
+  compliance: F64,  // What a load of 1 adds to its first solution.
+}
+
+// A gain usually dies away, and is dropped before it's subnormal, which would be very slow.
+const least_gain = 1e-290
+
+simd fn respond(values: [F64], right_side: [F64]) -> Response {
+  var solution = 0.0, gain = 1.0, compliance = 0.0, y = 0.0, multiplier = 0.0
+  for k, given in right_side {
+    y = (-multiplier).mul_add(y, given)
+    weight = gain * values[2 * k]
+    solution = weight.mul_add(y, solution)
+    compliance = weight.mul_add(gain, compliance)
+    multiplier = values.get(2 * k + 1) else 0.0  // The last step of all has no link.
+    gain *= -multiplier
+    if k % 16 == 15 and gain.abs() < least_gain { gain = 0.0 }
+  }
+
+  Response { load: -multiplier * y, solution, gain, compliance }
+}
+
+// Solves one segment, given the load on its first step and the solution of the step after its last.
+simd fn sweep(values: [F64], right_side: [F64], load: F64, after: F64, edit x: [F64]) {
+  last = x.size - 1
+  var y = right_side[0] + load
+  given = right_side[1..x.size]
+  pairs = values[..2 * last]
+  for k in 0..last {
+    x[k] = y * pairs[2 * k]
+    y = (-pairs[2 * k + 1]).mul_add(y, given[k])
+  }
+
+  var solved = (-(values.get(2 * last + 1) else 0.0)).mul_add(after, y * values[2 * last])
+  x[last] = solved
+  for k in reverse 0..last {
+    solved = (-pairs[2 * k + 1]).mul_add(solved, x[k])
+    x[k] = solved
+  }
+}

@@ -1,0 +1,66 @@
+import random
+import ./model { Few }
+import ./pattern { Entry }
+
+// Returns the entries of a chain that has these sums, in the order of its slots.
+fn entries_of(sums: [F64]) -> List<Entry> {
+  List.filled_by(sums.size, slot => Entry {
+    row: (slot + 1) / 2,
+    column: slot / 2,
+    value: sums[slot],
+  })
+}
+
+// Its links have either sign or are 0, and it has from a weak ground to a strong one at each node.
+fn random_chain(size: Int, seed: u64) -> List<F64> {
+  var rng = random.new(seed), sums = List.filled(2 * size - 1, 0.0)
+  ground = [0.01, 1.0, 1e30][rng.below(3)]
+  for step in 0..size {
+    sums[2 * step] += ground
+    if step + 1 == size or rng.chance(0.1) { continue }
+    link = 2.0 * rng.float() - 1.0
+    sums[2 * step + 1] = link
+    sums[2 * step] += link.abs()
+    sums[2 * step + 2] += link.abs()
+  }
+
+  sums
+}
+
+test "the factor is plain elimination's" (extra: Few, seed: u64) {
+  var values = random_chain(1 + extra, seed)
+  wanted = model.factor(entries_of(values), model.counting(1 + extra))
+  expect try_factor(edit values, 1e-15)
+
+  var count = 0
+  each_entry(values, (row, column, value) => {
+    expect (value - wanted[row][column]).abs() <= 1e-13 * value.abs()
+    count += 1
+  })
+
+  expect count == values.size
+}
+
+test "the solution is right, wherever the segments end" (extra: Few, seed: u64) {
+  size = 1 + 3 * extra
+  var values = random_chain(size, seed)
+  wanted = List.filled_by(size, index => F64(index + 1) / F64(size))
+  right_side = model.multiply(entries_of(values), wanted)
+  expect try_factor(edit values, 1e-15)
+  for step, value in solve(values, right_side, each(1, 2, 7, 20, usual_segment_size)) {
+    expect (value - wanted[step]).abs() < 1e-12
+  }
+}
+
+test "a chain that's indefinite, singular or in extreme units isn't taken" {
+  var values = each(
+    [1.0, 2.0, 1.0].list(),
+    [0.1, -0.1, 0.4, -0.3, 0.3].list(),
+    [0.0].list(),
+    [-1.0].list(),
+    [1e-300, 0.5, 1e300].list(),
+    [1.0, 1e200, 1.0].list(),
+  )
+
+  expect not try_factor(edit values, each(0.0, 1e-15))
+}

@@ -1,0 +1,55 @@
+// Factors and solves by panels, which suits any pattern.
+
+import parallel
+import ./dense { BadPivot }
+import ./graph { Graph }
+import ./layout { Layout }
+import ./numeric
+import ./order { Order }
+import ./outline { Outline }
+import ./panel { Values }
+import ./pattern { Pattern }
+import ./rounding { Audit }
+import ./substitution
+import ./tree { Tree }
+
+// The part of a plan that its factors share.
+pub type Structure {
+  pub readonly order: Order,
+  pub readonly layout: Layout,
+  row_places: List<u32>,   // How many places each unknown has in the pattern.
+  row_lengths: List<u32>,  // How many earlier steps update each step.
+}
+
+pub fn Structure.of(places: Pattern, graph: Graph, take order: Order, tree: Tree) -> Structure {
+  claim result.order == old order
+
+  panels = Outline.of(graph, order, tree)
+  Structure {
+    layout: Layout.of(places, graph, order, panels),
+    row_places: List.filled_by(graph.size, unknown => u32(1 + graph.neighbors(unknown).size)),
+    row_lengths: panels.row_lengths(),
+    order,
+  }
+}
+
+// `sums` has a value for each slot of the pattern that the structure was made for.
+pub fn Structure.factor(self, places: Pattern, sums: [F64], tolerance: F64) -> List<Values>
+    fails BadPivot {
+  audit = Audit.new(places, @row_places, sums, @order, tolerance)
+  values = numeric.factor(@layout, sums, audit.margins)
+  audit.check(@layout, values, @row_lengths)
+  values
+}
+
+// The right-hand side and the solution are in the caller's order.
+pub fn Structure.solve(self, values: [Values], right_side: [F64]) -> List<F64> {
+  claim result.size == @order.unknowns.size
+
+  pieces = substitution.forward<1>(@layout, values, (first, edit x) => {
+    for at, unknown in @order.unknowns[first..][..x.size] { x[at][0] = right_side[unknown] }
+  })
+
+  by_step = substitution.backward(@layout, values, pieces)
+  parallel.map(@order.steps, step => by_step[step])
+}

@@ -1,0 +1,74 @@
+// Long chains have a method of their own. Reserving one more place takes it away, and shouldn't
+// change any answer.
+
+import cholesky { Entry, Options, Plan, Problem }
+import random
+import ../src/model { Few, entries_of }
+
+fn cable(size: Int, ground: F64, unit: F64, seed: u64) -> List<Entry> {
+  var rng = random.new(seed), entries = entries_of([(0, 0, ground * unit)])
+  for node in 1..size {
+    link = (0.1 + rng.float()) * unit
+    entries.append(entries_of([
+      (node, node, link),
+      (node - 1, node - 1, link),
+      (node, node - 1, -link),
+    ]))
+  }
+
+  entries
+}
+
+fn solution(plan: Plan, entries: [Entry], tolerance: F64, load: F64) -> List<F64>? {
+  factor = plan.factor(entries, Options { pivot_tolerance: tolerance }) catch :failed_pivot(_, _) {
+    return none
+  }
+
+  expect factor.stored_entries() == plan.factor_entries
+  factor.solve(List.filled(plan.size(), load))
+}
+
+test "a long chain gets the verdict and the solution that any other matrix would" (
+  extra: Few,
+  seed: u64,
+) {
+  var rng = random.new(seed)
+  size = 60 + extra
+  ground = [-1.0, 0.0, 1e-4, 1.0, 1e20][rng.below(5)]
+  unit = [1.0, 1e-40, 1e20, 1e-200, 1e200][rng.below(5)]
+  tolerance = [1e-15, 1e-8, 3e-7, 1e-6, 1e-4][rng.below(5)]
+  entries = cable(size, ground, unit, seed)
+
+  found = solution(Plan.new(size, entries), entries, tolerance, unit)
+  wanted = solution(Plan.new(size, entries + entries_of([(2, 0, 0.0)])), entries, tolerance, unit)
+  expect (found is none) == (wanted is none)
+  if found is some(x) and wanted is some(y) {
+    for node, volts in x { expect (volts - y[node]).abs() <= 1e-8 * volts.abs() }
+  }
+}
+
+test "a long chain keeps its order, has no fill, and allows only its own places" {
+  entries = cable(100, 1.0, 1.0, 1)
+  plan = Plan.new(100, entries)
+  expect plan.elimination_order() == model.counting(100) and not plan.is_reordered()
+  expect plan.factor_entries == 199 and plan.original_order_entries == 199 and plan.fill() == 0
+  expect plan.allows(98, 99) and plan.allows(99, 99)
+  expect not plan.allows(97, 99) and not plan.allows(100, 99) and not plan.allows(0, -1)
+  expect plan.factor(entries + entries_of([(5, 7, 0.0)])) fails Problem.outside_pattern(5, 7)
+  expect plan.factor(entries + entries_of([(40, 40, -9.0)])) fails Problem.failed_pivot(40, _)
+}
+
+test "a chain with a link missing doesn't allow that link" {
+  missing = each(1, 50, 99)
+  entries = model.grid(100, 1).filter(entry => entry.row != missing or entry.column == missing)
+  plan = Plan.new(100, entries)
+  expect plan.factor_entries == 198 and not plan.allows(missing, missing - 1)
+}
+
+test "a long chain refuses a bad right-hand side, and a solution that overflows" {
+  entries = cable(100, 1.0, 1.0, 1)
+  factor = Plan.new(100, entries).factor(entries)
+  expect factor.solve(List.filled(99, 1.0)) fails Problem.wrong_length(100, 99)
+  expect factor.solve(List.filled(99, 1.0) + [F64.nan()]) fails Problem.right_side_not_finite(99)
+  expect factor.solve(List.filled(100, 1e306)) fails Problem.solution_overflow
+}
