@@ -104,14 +104,24 @@ simd fn Sheet.subtract_tiles(edit self, source: Stored, reach: Reach) {
     // Later columns would be above the diagonal.
     for across in reach.from / 8..min((reach.to + 7) / 8, strip + count) {
       right = (if across < whole { strips[across * width..] } else { @spare_strip[..] })[..width]
-      if count == 3 {
-        keep(multiply<3>(left, width, right), edit tile)
-      } else {
-        keep(multiply<1>(left, width, right), edit tile)
-      }
-
       (low, high) = (max(reach.from, 8 * across), min(reach.to, 8 * across + 8))
       columns = @columns[low - reach.from..high - reach.from]
+      if count == 3 {
+        if width >= 32 {
+          for start in columns {
+            for j in 0..3 { @cells.prefetch(start +% Int(@lines[strip - first + j][0])) }
+            @cells.prefetch(start +% Int(@lines[strip - first + 2][7]))
+          }
+        }
+
+        keep(
+          multiply<3>(left, width, right, 3 * width + min(5, across - reach.from / 8) * width / 2),
+          edit tile,
+        )
+      } else {
+        keep(multiply<1>(left, width, right, width), edit tile)
+      }
+
       for j in 0..count {
         scatter(
           edit @cells,
@@ -160,23 +170,44 @@ inline fn scatter(
 }
 
 // Multiplies n strips, which start `step` vectors apart, by the transpose of another. With 3, the
-// sums fill 24 of AVX-512's 32 registers.
-inline fn multiply<n>(left: [Lanes], step: Count, right: [Lanes]) -> [[Lanes; 8]; n] {
+// sums fill 24 of AVX-512's 32 registers. Meanwhile it fetches a strip's worth from left[ahead].
+inline fn multiply<n>(
+  left: [Lanes],
+  step: Count,
+  right: [Lanes],
+  ahead: Int = 0,
+) -> [[Lanes; 8]; n] {
   require (n - 1) * step + right.size <= left.size
 
-  var tile = [[[0.0; 8]; 8]; n]
-  for k in 0..right.size {
-    for c in 0..8 {
-      multiplier = right[k][c]
-      for j in 0..n {
-        for i in 0..8 {
-          tile[j][c][i] = left[j * step + k][i].mul_add(multiplier, tile[j][c][i])
-        }
+  var tile = [[[0.0; 8]; 8]; n], k: Size = 0
+  while k + 2 <= right.size {
+    right.prefetch(k + 24)
+    right.prefetch(k + 25)
+    left.prefetch(ahead +% k / 2)
+    add_products(edit tile, left, step, right, k)
+    add_products(edit tile, left, step, right, k + 1)
+    k += 2
+  }
+
+  if k < right.size { add_products(edit tile, left, step, right, k) }
+  tile
+}
+
+inline fn add_products<n>(
+  edit tile: [[Lanes; 8]; n],
+  left: [Lanes],
+  step: Count,
+  right: [Lanes],
+  k: Size,
+) {
+  for c in 0..8 {
+    multiplier = right[k][c]
+    for j in 0..n {
+      for i in 0..8 {
+        tile[j][c][i] = left[j * step + k][i].mul_add(multiplier, tile[j][c][i])
       }
     }
   }
-
-  tile
 }
 
 // Factors a thin panel. It fails with a step of 0 unless the pivot is above the floor.

@@ -1,11 +1,12 @@
 // Adds up a caller's entries on several threads. It gives up on any that may have to be refused,
 // and leaves those to assembly.stet, which finds the first problem.
 
+import hint
 import parallel
 import ./assembly { Pair }
 import ./pattern { Entry, Pattern }
 import ./problem { Problem }
-import ./route { Route }
+import ./route { Route, lookahead }
 
 // No list is long enough for numbers below this to overflow a sum.
 const safe_value = 1e290
@@ -74,6 +75,33 @@ inline fn Sum.add(edit self, term: F64) {
 
 inline fn Sum.total(self) -> F64 { @value + @remainder }
 
+// An entry's value, and the index of its sum.
+type Term { at: Int, value: F64 }
+
+// Finds the entries that are in the columns from start up to end, and returns how many there are.
+// The adding is left for another loop, since it would have to wait for each search.
+fn find_terms(pattern: Pattern, chunk: [Entry], start: Int, end: Int, edit terms: [Term]) -> Int
+    fails Unusual {
+  hint.no_inline()
+  first = pattern.diagonal_slot(start)
+  slot_count = pattern.diagonal_slot(end) - first
+  var found = 0
+  for at, entry in chunk {
+    chunk.prefetch(at + lookahead)
+    if not (start <= entry.lower_column() < end) { continue }
+    slot = pattern.slot(entry.row, entry.column) else fail Unusual {}
+    if not (entry.value.abs() < safe_value) { fail Unusual {} }
+    terms[found] = Term {
+      at: slot - first + Int(entry.row < entry.column) * slot_count,
+      value: entry.value,
+    }
+
+    found += 1
+  }
+
+  found
+}
+
 simd fn add_part(
   pattern: Pattern,
   route: Route,
@@ -87,13 +115,16 @@ simd fn add_part(
 
   // The upper triangle's sums come after the lower one's, once there are any.
   var sums = List.filled(own.size, Sum {}), count = 0
-  route.each_entry(part, entries, entry => {
-    slot = pattern.slot(entry.row, entry.column) else fail Unusual {}
-    if not (entry.value.abs() < safe_value) { fail Unusual {} }
-    at = slot - first + Int(entry.row < entry.column) * own.size
-    if at >= sums.size { sums.grow_to(2 * own.size, Sum {}) }
-    sums[at].add(entry.value)
-    count += 1
+  var terms = List<Term>()
+  route.each_chunk(part, entries, chunk => {
+    terms.grow_to(chunk.size, Term { at: 0, value: 0.0 })
+    found = find_terms(pattern, chunk, start, end, edit terms)
+    for Term { at, value } in terms[..found] {
+      if at >= sums.size { sums.grow_to(2 * own.size, Sum {}) }
+      sums[at].add(value)
+    }
+
+    count += found
   })
 
   (lower, upper) = (sums[..own.size], sums[own.size..])

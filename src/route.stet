@@ -8,6 +8,9 @@ pub type ChunkSize = Size where it > 0
 
 pub const usual_chunk_size = 512
 
+// How many entries ahead to fetch.
+pub const lookahead = 96
+
 // A part has about this many chunks, so that its sums stay in the cache.
 const part_chunks = 128
 const most_parts = 256
@@ -63,7 +66,8 @@ pub fn Route.of(size: Int, entries: [Entry], chunk_size: ChunkSize = usual_chunk
 // The span's low end is negative if an entry is outside the matrix.
 fn span_of(size: Int, chunk: [Entry]) -> Span {
   var span = Span { low: size, high: 0, bandwidth: 0 }
-  for entry in chunk {
+  for at, entry in chunk {
+    chunk.prefetch(at + lookahead)
     (row, column) = (entry.lower_row(), entry.lower_column())
     if column < 0 or row >= size { return Span { ..span, low: -1 } }
     span = Span {
@@ -80,15 +84,23 @@ pub fn Route.is_tridiagonal(self) -> Bool { @spans.all(span => span.bandwidth <=
 
 pub fn Route.part_count(self) -> Int { @bounds.size - 1 }
 
-// Calls `visit` with each of a part's entries, in order. If the list isn't the one that the route
-// was made for, it has to be as long, and some entries may be missed.
-pub inline fn Route.each_entry<E>(self, part: Int, entries: [Entry], visit: fn(Entry) fails E)
+// Calls `visit` with each chunk that a part has to read. If the list isn't the one that the route
+// was made for, it has to be as long, and some of the part's entries may be missed.
+pub inline fn Route.each_chunk<E>(self, part: Int, entries: [Entry], visit: fn([Entry]) fails E)
     fails E {
   (low, high) = (@bounds[part], @bounds[part + 1])
   for index, span in @spans {
-    if span.high < low or span.low >= high { continue }
-    for entry in entries.chunk_up_to(index, @chunk_size) {
+    if span.high >= low and span.low < high { visit(entries.chunk_up_to(index, @chunk_size)) }
+  }
+}
+
+// Calls `visit` with each of a part's entries, in order.
+pub inline fn Route.each_entry(self, part: Int, entries: [Entry], visit: fn(Entry)) {
+  (low, high) = (@bounds[part], @bounds[part + 1])
+  @each_chunk(part, entries, chunk => {
+    for at, entry in chunk {
+      chunk.prefetch(at + lookahead)
       if low <= entry.lower_column() < high { visit(entry) }
     }
-  }
+  })
 }
