@@ -6,10 +6,16 @@ import parallel
 import ./block { Block }
 import ./panel { Lanes, Shape, Stored, Values, lanes_at, max_width, triangle_size }
 
+// How far ahead to fetch vectors, loose values and rows.
+const vectors_ahead = 96
+const items_ahead = 256
+
 // Solves for the block's own steps with L, and takes their products off its outer rows.
 pub simd fn forward<n>(block: Block, values: Values, grain: Int, edit x: [[F64; n]]) {
   for panel in block.panels {
     rows = block.rows_of(panel)
+    rows.prefetch(items_ahead)
+    values.loose.prefetch(Int(panel.loose_start) + items_ahead)
     if panel.width == 1 {
       column = values.loose[panel.loose_start..][..rows.size + 1]
       var solved = x[panel.first]
@@ -48,7 +54,11 @@ inline fn forward_corner<n>(stored: Stored, edit x: [[F64; n]]) {
   for group in 0..shape.groups() {
     depth = shape.depth(group)
     strip = stored.strips[shape.strip_start(group)..][..depth]
-    products = multiply_strip(x[..depth], k => strip[k])
+    for line in 0..5 {
+      triangles.prefetch(shape.triangle_start(group + 2) + 8 * line)
+    }
+
+    products = multiply_strip(x[..depth], k => fetching(strip, k, vectors_ahead))
     edit own = x[depth..][..8]
     for i in 0..8 {
       for p in 0..n { own[i][p] -= products[p][i] }
@@ -104,7 +114,7 @@ inline fn multiply_below<n>(
   strips = stored.strips[shape.corner_vectors()..]
   for index in top / 8..bottom / 8 {
     strip = strips[index * shape.width..][..x.size]
-    products = multiply_strip(x, k => strip[k])
+    products = multiply_strip(x, k => fetching(strip, k, vectors_ahead))
     for i in 0..8 { use(8 * index + i, arrays.map(products, lanes => lanes[i])) }
   }
 
@@ -114,6 +124,11 @@ inline fn multiply_below<n>(
   for i in 0..loose_rows {
     use(bottom - loose_rows + i, arrays.map(products, lanes => lanes[i]))
   }
+}
+
+inline fn fetching(strip: [Lanes], k: Size, ahead: Int) -> Lanes {
+  strip.prefetch(k + ahead)
+  strip[k]
 }
 
 inline fn multiply_strip<n>(x: [[F64; n]], column_at: fn(Int) -> Lanes) -> [Lanes; n] {
@@ -135,6 +150,8 @@ pub simd fn backward(block: Block, values: Values, grain: Int, edit x: [[F64; 1]
   var scratch = List.filled(max_width, [0.0; 8])
   for panel in reverse block.panels {
     rows = block.rows_of(panel)
+    rows.prefetch(-items_ahead)
+    values.loose.prefetch(Int(panel.loose_start) - items_ahead)
     if panel.width == 1 {
       column = values.loose[panel.loose_start..][..rows.size + 1]
       var sum = 0.0
@@ -208,7 +225,8 @@ inline fn add_strip(strip: [Lanes], known: Lanes, edit sums: [Lanes]) {
   require sums.size <= strip.size
 
   for k in reverse 0..sums.size {
-    for i in 0..8 { sums[k][i] = strip[k][i].mul_add(known[i], sums[k][i]) }
+    column = fetching(strip, k, -vectors_ahead)
+    for i in 0..8 { sums[k][i] = column[i].mul_add(known[i], sums[k][i]) }
   }
 }
 
@@ -217,6 +235,10 @@ inline fn backward_corner(stored: Stored, edit sums: [Lanes], edit x: [[F64; 1]]
   triangles = stored.loose[shape.loose_rows() * shape.width..]
   for group in reverse 0..shape.groups() {
     depth = shape.depth(group)
+    for line in 0..5 {
+      triangles.prefetch(shape.triangle_start(group - 2) + 8 * line)
+    }
+
     edit own = x[depth..][..8]
     backward_triangle(triangles[shape.triangle_start(group)..], sums[depth..], edit own)
     var known = [0.0; 8]
