@@ -22,7 +22,7 @@ pub type Sheet {
   lines: List<[u32; 8]> = [],
   columns: List<Int> = [],
   tile: List<Lanes> = [],
-  spare_strip: List<Lanes> = [],  // Loose rows, laid out as a strip.
+  spare: List<Lanes> = [],  // Loose rows, laid out as strips.
 }
 
 pub fn Sheet.new() -> Sheet { Sheet {} }
@@ -35,6 +35,15 @@ pub inline fn Sheet.reset(edit self, width: Int, lines: Int) {
   cleared = min(size, @cells.size)
   @cells[..cleared].fill(0.0)
   @cells.grow_to(size, 0.0)
+}
+
+// Adds the lines of a taller sheet, from `low` on.
+pub simd fn Sheet.add(edit self, whole: Sheet, width: Int, low: Int) {
+  for k in 0..width {
+    terms = whole.cells[k * whole.stride() + low..][..@height]
+    edit column = @cells[k * @stride()..][..terms.size]
+    for i, term in terms { column[i] += term }
+  }
 }
 
 // Part of what a factored panel takes off a later one. The source's rows from `from` up to `to` are
@@ -54,7 +63,7 @@ pub inline fn Sheet.subtract(
 ) {
   Reach { from, to, top, bottom } = reach
   stride = @stride()
-  if source.shape.width == 1 {
+  if source.shape.width == 1 and (to - from < 8 or bottom - top < 24) {
     values = source.loose[..bottom]
     names = rows[..bottom]
     for j in from..to {
@@ -85,25 +94,28 @@ pub inline fn Sheet.subtract(
 
 simd fn Sheet.subtract_tiles(edit self, source: Stored, reach: Reach) {
   Shape { width, .. } = source.shape
-  whole = source.shape.strips_below()
-  strips = source.strips[source.shape.corner_vectors()..]
   (first, end) = (reach.top / 8, (reach.bottom + 7) / 8)
-  if end > whole {
-    @spare_strip.grow_to(width, [0.0; 8])
+  whole = if width == 1 { end } else { source.shape.strips_below() }
+  if width == 1 {
+    @spare.grow_to(end, [0.0; 8])
+    for at in reach.from / 8..end { @spare[at] = lanes_at(source.loose, 8 * at) }
+  } else if end > whole {
+    @spare.grow_to(width, [0.0; 8])
     loose_rows = source.shape.loose_rows()
-    for k in 0..width { @spare_strip[k] = lanes_at(source.loose, k * loose_rows) }
+    for k in 0..width { @spare[k] = lanes_at(source.loose, k * loose_rows) }
   }
 
+  strips = if width == 1 { @spare[..] } else { source.strips[source.shape.corner_vectors()..] }
   @tile.grow_to(24, [0.0; 8])
   edit tile = @tile[..24]
   var strip = first
   while strip < end {
     count = if strip + 3 <= min(end, whole) { 3 } else { 1 }
-    left = if strip < whole { strips[strip * width..] } else { @spare_strip[..] }
+    left = if strip < whole { strips[strip * width..] } else { @spare[..] }
 
     // Later columns would be above the diagonal.
     for across in reach.from / 8..min((reach.to + 7) / 8, strip + count) {
-      right = (if across < whole { strips[across * width..] } else { @spare_strip[..] })[..width]
+      right = (if across < whole { strips[across * width..] } else { @spare[..] })[..width]
       (low, high) = (max(reach.from, 8 * across), min(reach.to, 8 * across + 8))
       columns = @columns[low - reach.from..high - reach.from]
       if count == 3 {
@@ -313,14 +325,14 @@ pub fn Sheet.factor_loose(edit self, line: Int, corner: Corner, edit loose: [F64
   (width, rows) = (corner.shape.width, corner.shape.loose_rows())
   if rows == 0 { return }
 
-  var strip = @spare_strip.take()
+  var strip = @spare.take()
   strip.grow_to(width, [0.0; 8])
   @factor_strips(line, corner, edit strip[..width])
   for k in 0..width {
     for i in 0..rows { loose[k * rows + i] = strip[k][i] }
   }
 
-  @spare_strip = strip
+  @spare = strip
 }
 
 // Divides n strips of the sheet by the transpose of the corner's head and first groups.

@@ -1,7 +1,7 @@
 // Where each entry of a factor is stored, and how its blocks depend on each other.
 
 import parallel
-import ./block { Block }
+import ./block { Block, Panel }
 import ./graph { Graph }
 import ./order { Order }
 import ./outline { Outline }
@@ -23,8 +23,11 @@ pub data Link { block: Int, start: Int, shared: Int, rows: List<u32> }
 // `to`, are columns of the panel `target`.
 pub data Visit { target: u32, link: u32, source: u32, from: u32, to: u32 }
 
-// What a block takes from earlier ones. The visits are in the order of their targets.
-pub data Imports { links: List<Link> = [], visits: List<Visit> = [] }
+// What a block takes from earlier ones. A scrap is a visit from a thin panel that has only a few
+// rows left. Both lists are in the order of their targets.
+pub data Imports { links: List<Link> = [], visits: List<Visit> = [], scraps: List<Visit> = [] }
+
+const most_scrap_rows = 48
 
 pub type Layout {
   pub readonly blocks: List<Block>,
@@ -74,21 +77,42 @@ fn Layout.find_imports(self) -> List<Imports> {
     var imports = Imports {}
     for earlier in 0..index {
       sent = exports[earlier].first_where(candidate => candidate.to == index) else continue
+      source = @blocks[earlier]
       for visit in sent.visits {
-        imports.visits.push(Visit { ..visit, link: u32(imports.links.size) })
+        Panel { width, below, .. } = source.panels[visit.source]
+        is_scrap = width == 1 and below - visit.from <= most_scrap_rows
+        edit list = if is_scrap { imports.scraps } else { imports.visits }
+        list.push(Visit { ..visit, link: u32(imports.links.size) })
       }
 
-      source = @blocks[earlier]
       start = source.row_of(target.first)
       rows = source.outer[start - source.size..].map(step => u32(target.row_of(step)))
       shared = rows.partition_point(row => row < target.size)
       imports.links.push(Link { block: earlier, start, shared, rows })
     }
 
-    imports.visits.sort_by_int(visit => visit.target)
-    imports.visits.shrink_to_fit()
-    imports
+    count = target.panels.size
+    Imports {
+      ..imports,
+      visits: by_target(imports.visits, count),
+      scraps: by_target(imports.scraps, count),
+    }
   })
+}
+
+// A counting sort.
+fn by_target(visits: [Visit], panel_count: Int) -> List<Visit> {
+  var sorted = visits.list()
+  var starts = List.filled(if visits.is_empty() { 0 } else { panel_count }, 0)
+  var total = 0
+  for visit in visits { starts[visit.target] += 1 }
+  for edit start in starts { total += replace(edit start, total) }
+  for visit in visits {
+    sorted[starts[visit.target]] = visit
+    starts[visit.target] += 1
+  }
+
+  sorted
 }
 
 fn Layout.find_exports(self, source: Block) -> List<Export> {

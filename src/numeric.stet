@@ -43,8 +43,9 @@ type Inputs { layout: read Layout, index: Int, earlier: [Values], sums: [F64] }
 
 fn factor_block(inputs: Inputs, floors: [F64]) -> Values fails BadPivot {
   block = inputs.layout.blocks[inputs.index]
-  all_visits = inputs.layout.imports[inputs.index].visits
-  var values = block.zeros(), queues = Queues.new(block), visited = 0, updates = List<Update>()
+  imports = inputs.layout.imports[inputs.index]
+  var visits = imports.visits[..], scraps = imports.scraps[..]
+  var values = block.zeros(), queues = Queues.new(block), updates = List<Update>()
   var lines = List.filled(block.row_count(), u32(0))
   var sheet = Sheet.new(), inverses = List.filled(max_width, 0.0)
 
@@ -55,13 +56,12 @@ fn factor_block(inputs: Inputs, floors: [F64]) -> Values fails BadPivot {
     for k in 0..shape.width { lines[first + k] = u32(line + k) }
     for k, row in block.rows_of(panel) { lines[row] = u32(line + shape.width + k) }
 
-    start = visited
-    while all_visits.get(visited) is some(visit) and visit.target == index { visited += 1 }
     queues.drain(block, index, edit updates)
     target = Target {
       panel,
       loads: block.loads_of(index),
-      visits: all_visits[start..visited],
+      visits: leading(visits, index),
+      scraps: leading(scraps, index),
       updates,
       lines,
     }
@@ -78,17 +78,31 @@ fn factor_block(inputs: Inputs, floors: [F64]) -> Values fails BadPivot {
       fail BadPivot { ..bad, step: block.first + first + bad.step }
     }
 
+    (visits, scraps) = (visits[target.visits.size..], scraps[target.scraps.size..])
     queues.add(block, index, block.rows_of(panel), 0)
   }
 
   values
 }
 
+// Returns the visits to this panel from the front of a list.
+inline fn leading(visits: [Visit], panel: Int) -> [Visit] {
+  if visits.is_empty() or visits[0].target != panel { return visits[..0] }
+  visits[..visits.partition_point(visit => visit.target == panel)]
+}
+
 // The rows of a panel of the same block, from `from` up to `to`, are columns of the target.
 type Update { source: u32, from: u32, to: u32 }
 
 // A panel, and all that goes into it. `lines` has the line of each of its rows.
-type Target { panel: Panel, loads: [Load], visits: [Visit], updates: [Update], lines: [u32] }
+type Target {
+  panel: Panel,
+  loads: [Load],
+  visits: [Visit],
+  scraps: [Visit],
+  updates: [Update],
+  lines: [u32],
+}
 
 // Starts the sheet again, as the target's lines from low up to high with all of their updates.
 inline fn add_up(
@@ -112,7 +126,13 @@ inline fn add_up(
   }
 
   links = inputs.layout.imports[inputs.index].links
-  for visit in target.visits {
+  for at in 0..target.scraps.size + target.visits.size {
+    visit = if at < target.scraps.size {
+      target.scraps[at]
+    } else {
+      target.visits[at - target.scraps.size]
+    }
+
     link = links[visit.link]
     other = inputs.layout.blocks[link.block]
     source = other.panels[visit.source]
@@ -153,6 +173,9 @@ inline fn within(reach: Reach, rows: [u32], low: Int, high: Int, line_of: fn(Int
 // A band is as tall as this many tiles at most, so that its sheet stays in the cache.
 const most_band_tiles = 10
 
+// A scrap takes about as long as this many vector operations.
+const scrap_work = 50
+
 // Returns how many strips each band should have, or none if the panel isn't worth sharing among
 // threads.
 inline fn band_strips(inputs: Inputs, target: Target) -> Int? {
@@ -172,6 +195,7 @@ inline fn band_strips(inputs: Inputs, target: Target) -> Int? {
     work += tile_work(source, update.from, update.to)
   }
 
+  work += F64(scrap_work * target.scraps.size)
   bands = (work / F64(4 * inputs.layout.grain)).to_int_clamped(0, 16)
   if bands < 2 { return none }
   3 * min(most_band_tiles, shape.below.ceil_div(24 * bands))
@@ -180,6 +204,8 @@ inline fn band_strips(inputs: Inputs, target: Target) -> Int? {
 inline fn tile_work(source: Panel, from: Int, to: Int) -> F64 {
   F64((Int(source.below) - from) * (to - from) * (Int(source.width) + 8) / 8)
 }
+
+const scrap_parts = 4
 
 // What a thread makes of some of a panel's lines.
 type Band = corner(values: Values, inverses: List<F64>) | below(Sheet)
@@ -191,17 +217,25 @@ fn factor_in_bands(inputs: Inputs, target: Target, strips: Int, floors: [F64], e
   shape = target.panel.shape()
   corner_end = first_line(shape) + shape.width
   count = shape.below.ceil_div(8 * strips)
+
+  // Every band would have to look at every scrap. So if there are many, they're shared out first.
+  is_scrappy = 40 * target.scraps.size > shape.width * (shape.width + shape.below)
+  scrap_sheets = parallel.filled_by(if is_scrappy { scrap_parts } else { 0 }, part => {
+    total = target.scraps.size
+    scraps = target.scraps[part * total / scrap_parts..(part + 1) * total / scrap_parts]
+    var sheet = Sheet.new()
+    only_scraps = Target { ..target, loads: [], visits: [], updates: [], scraps }
+    add_up(edit sheet, inputs, values, only_scraps, 0, corner_end + shape.below)
+    sheet
+  })
+
+  rest = Target { ..target, scraps: if is_scrappy { [] } else { target.scraps } }
   var bands = parallel.filled_by(1 + count, band => {
     low = if band == 0 { 0 } else { corner_end + 8 * strips * (band - 1) }
     var sheet = Sheet.new()
-    add_up(
-      edit sheet,
-      inputs,
-      values,
-      target,
-      low,
-      corner_end + min(8 * strips * band, shape.below),
-    )
+    high = corner_end + min(8 * strips * band, shape.below)
+    add_up(edit sheet, inputs, values, rest, low, high)
+    for whole in scrap_sheets { sheet.add(whole, shape.width, low) }
     if band > 0 { return Band.below(sheet) }
 
     var own = List.filled(shape.corner_vectors(), [0.0; 8])

@@ -56,6 +56,22 @@ test "so do those of a grid" {
   expect_plain_answers(216, model.grid(6, 6, 6), u64(each(0..8)))
 }
 
+test "so do those of crossed effects, whose trunk gets many scraps" {
+  var rng = random.new(1), entries = List<Entry>()
+  for subject in 0..120 {
+    for _ in 0..5 {
+      item = 120 + rng.below(40)
+      entries.append(model.entries_of([
+        (subject, subject, 1.1),
+        (item, item, 1.1),
+        (item, subject, 1.0),
+      ]))
+    }
+  }
+
+  expect_plain_answers(160, entries, u64(each(0..8)))
+}
+
 test "the first bad pivot is reported, whichever stage it's in" (extra: Few, seed: u64) {
   size = 1 + 2 * extra
   var rng = random.new(seed), entries = model.random_matrix(size, seed)

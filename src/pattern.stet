@@ -8,6 +8,9 @@ import ./route { Route }
 // Long lists of unknowns are kept in 32 bits.
 pub type Dimension = Int where 0 <= it < 1 << 31
 
+// This many rows are searched at once. The list of rows has as many spare items at its end.
+const window = 16
+
 pub type Entry = entry.Entry
 
 // A place and its mirror image share a slot, and the whole diagonal has slots. Slots are numbered
@@ -58,13 +61,14 @@ pub fn Pattern.new(
   parts = parallel.filled_by(found.part_count(), part => Columns.of(found, part, entries))
   var starts = List<Int>(), rows = List<u32>()
   starts.reserve_exact(size + 1)
-  rows.reserve_exact(parts.sum(part => part.rows.size))
+  rows.reserve_exact(parts.sum(part => part.rows.size) + window)
   for part in parts {
     for start in part.starts { starts.push(rows.size + start) }
     rows.extend(part.rows)
   }
 
   starts.push(rows.size)
+  rows.grow_by(window, 0)
   Pattern { size: dimension, starts, rows, planned: found }
 }
 
@@ -136,9 +140,21 @@ pub inline fn Pattern.slot(self, row: Int, column: Int) -> Int? {
 
   first = @starts[low]
   if low == high { return first }
-  candidates = @rows[first + 1..@starts[low + 1]]
-  at = candidates.partition_point(other => other < high)
-  if at < candidates.size and candidates[at] == high { first + 1 + at } else { none }
+
+  var at = first, count = @starts[low + 1] - first
+  while count > window {
+    half = count / 2
+    at += half * Int(@rows[at + half] <= high)
+    count -= half
+  }
+
+  var matches: u32 = 0
+  candidates = @rows[at..at + window]
+  for k in 0..window {
+    matches |= if candidates[k] == u32(high) { u32(1) << k } else { 0 }
+  }
+
+  if matches.trailing_zeros() < count { at + matches.trailing_zeros() } else { none }
 }
 
 // Returns a column's first slot. The column after the last starts at the number of slots.

@@ -1,7 +1,6 @@
 // Adds up a caller's entries on several threads. It gives up on any that may have to be refused,
 // and leaves those to assembly.stet, which finds the first problem.
 
-import hint
 import parallel
 import ./assembly { Pair }
 import ./pattern { Entry, Pattern }
@@ -80,9 +79,13 @@ type Term { at: Int, value: F64 }
 
 // Finds the entries that are in the columns from start up to end, and returns how many there are.
 // The adding is left for another loop, since it would have to wait for each search.
-fn find_terms(pattern: Pattern, chunk: [Entry], start: Int, end: Int, edit terms: [Term]) -> Int
-    fails Unusual {
-  hint.no_inline()
+simd fn find_terms(
+  pattern: Pattern,
+  chunk: [Entry],
+  start: Int,
+  end: Int,
+  edit terms: [Term],
+) -> Int fails Unusual {
   first = pattern.diagonal_slot(start)
   slot_count = pattern.diagonal_slot(end) - first
   var found = 0

@@ -84,23 +84,41 @@ pub fn Route.is_tridiagonal(self) -> Bool { @spans.all(span => span.bandwidth <=
 
 pub fn Route.part_count(self) -> Int { @bounds.size - 1 }
 
-// Calls `visit` with each chunk that a part has to read. If the list isn't the one that the route
-// was made for, it has to be as long, and some of the part's entries may be missed.
+// Calls `visit` with a part's entries, a chunk at a time. If the list isn't the one that the route
+// was made for, it has to be as long, and the chunks may lack some of those or have others.
 pub inline fn Route.each_chunk<E>(self, part: Int, entries: [Entry], visit: fn([Entry]) fails E)
     fails E {
   (low, high) = (@bounds[part], @bounds[part + 1])
+  var sifted = List<Entry>()
   for index, span in @spans {
-    if span.high >= low and span.low < high { visit(entries.chunk_up_to(index, @chunk_size)) }
+    if span.high < low or span.low >= high { continue }
+    chunk = entries.chunk_up_to(index, @chunk_size)
+    is_all_own = low <= span.low and span.high < high
+    count = if is_all_own { 0 } else { sift(chunk, low, high, edit sifted) }
+    visit(if is_all_own { chunk } else { sifted[..count] })
   }
 }
 
-// Calls `visit` with each of a part's entries, in order.
+// Copies the entries that are in some columns, without a branch that would be hard to predict, and
+// returns how many there are.
+fn sift(chunk: [Entry], low: Int, high: Int, edit sifted: List<Entry>) -> Int {
+  sifted.grow_to(chunk.size, Entry { row: 0, column: 0, value: 0.0 })
+  var count = 0
+  for at, entry in chunk {
+    chunk.prefetch(at + lookahead)
+    sifted[count] = entry
+    count += Int((low <= entry.lower_column()) & (entry.lower_column() < high))
+  }
+
+  count
+}
+
+// Calls `visit` with each of a part's entries, in order. The route has to be theirs.
 pub inline fn Route.each_entry(self, part: Int, entries: [Entry], visit: fn(Entry)) {
-  (low, high) = (@bounds[part], @bounds[part + 1])
   @each_chunk(part, entries, chunk => {
     for at, entry in chunk {
       chunk.prefetch(at + lookahead)
-      if low <= entry.lower_column() < high { visit(entry) }
+      visit(entry)
     }
   })
 }
