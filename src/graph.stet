@@ -31,3 +31,6 @@ pub fn Graph.of(pattern: Pattern) -> Graph {
 pub inline fn Graph.neighbors(self, unknown: Int) -> [u32] {
   @links[@starts[unknown]..@starts[unknown + 1]]
 }
+
+// Each link is counted from both of its ends.
+pub fn Graph.link_count(self) -> Size { @links.size }

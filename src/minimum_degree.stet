@@ -14,43 +14,47 @@ const short_list = 32
 
 type Role = group | clique | gone
 
-// Node i starts as a group that has just unknown i.
+// Node i starts as a group that has just unknown i. This is the part that's read when the node is
+// met in a list, so it's kept small.
 type Node {
-  role: Role,
-  has_backlog: Bool = false,
-
-  // The node's list is pool[start..start + length]. A group lists its cliques and then the groups
-  // that it's linked to directly, and a clique lists its groups. A list may name nodes that are
-  // gone.
-  start: Int,
-  length: Int,
-  clique_count: Int = 0,
-
   // How many unknowns the node has: a group's own, or those of all of a clique's groups.
-  weight: Int = 1,
+  weight: i32 = 1,
 
   // For a group, a bound on how many unknowns outside it are its neighbors. For a clique, how many
   // of its unknowns are outside the newest clique.
-  outside: Int,
+  outside: i32 = 0,
 
   // The last pivot whose clique held this group, or overlapped this clique.
-  met_by: Int = nobody,
+  met_by: i32 = nobody,
+  role: Role = :group,
+  has_backlog: Bool = false,
 }
+
+// A node's list is pool[start..start + length]. A group lists its cliques and then the groups that
+// it's linked to directly, and a clique lists its groups. A list may name nodes that are gone.
+type Listing { start: Size = 0, length: u32 = 0, clique_count: u32 = 0 }
+
+inline fn Listing.links_start(self) -> Int { @start + @clique_count }
+
+inline fn Listing.end(self) -> Int { @start + @length }
 
 type Elimination {
   nodes: List<Node>,
+  listings: List<Listing>,
   pool: List<u32>,
   queue: DegreeQueue,
   remaining: Int,    // The number of unknowns that are still in groups.
-  rings: List<Int>,  // Links each unknown to the next in its group, in a circle.
-  eliminated: List<Int> = [],
-  backlogs: Map<Int, Backlog> = Map(),
-  updating: List<Int> = [],  // The newest clique's members, apart from those that put it off.
+  rings: List<u32>,  // Links each unknown to the next in its group, in a circle.
+  eliminated: List<Int>,
+  updating: List<u32> = [],  // The newest clique's members, apart from those that put it off.
 
-  // Scratch space for finding twins. The nodes of the list that was marked last have `latest_mark`.
+  // A group that has ever had a backlog keeps its place in this list, counting from 1.
+  backlogs: List<Backlog> = [],
+  backlog_numbers: List<u32>,
+
+  // Scratch space for finding twins.
   candidates: List<Candidate> = [],
-  marks: List<Int>,
-  latest_mark: Int = 0,
+  is_marked: List<Bool>,
 }
 
 // The cliques that a group has joined but doesn't list yet, and their total weight.
@@ -77,62 +81,72 @@ pub fn order(graph: Graph) -> Order {
 }
 
 fn Elimination.new(graph: Graph, left_out: [Int]) -> Elimination {
-  var nodes = List.filled(graph.size, Node { role: :group, start: 0, length: 0, outside: 0 })
+  var nodes = List.filled(graph.size, Node {}), listings = List.filled(graph.size, Listing {})
   for unknown in left_out { nodes[unknown].role = :gone }
 
-  var pool = List<u32>(), queue = DegreeQueue.new(graph.size)
+  // The cliques usually take less than twice the room that the links do.
+  var pool = List<u32>(), queue = DegreeQueue.new(graph.size), eliminated = List<Int>()
+  pool.reserve_exact(3 * graph.link_count())
+  eliminated.reserve_exact(graph.size)
   for unknown in 0..graph.size {
     if nodes[unknown].role is :gone { continue }
     start = pool.size
     for neighbor in graph.neighbors(unknown) {
-      if nodes[neighbor].role is :group { pool.push(neighbor) }
+      if left_out.is_empty() or nodes[neighbor].role is :group { pool.push(neighbor) }
     }
 
     degree = pool.size - start
-    nodes[unknown] = Node { role: :group, start, length: degree, outside: degree }
+    nodes[unknown].outside = i32(degree)
+    listings[unknown] = Listing { start, length: u32(degree) }
     queue.add(unknown, degree)
   }
 
   Elimination {
     nodes,
+    listings,
     pool,
     queue,
     remaining: graph.size - left_out.size,
-    rings: List.filled_by(graph.size, unknown => unknown),
-    marks: List.filled(graph.size, 0),
+    rings: List.filled_by(graph.size, unknown => u32(unknown)),
+    eliminated,
+    backlog_numbers: List.filled(graph.size, u32(0)),
+    is_marked: List.filled(graph.size, false),
   }
 }
 
 fn Elimination.eliminate(edit self, pivot: Int) {
   pivot_weight = @nodes[pivot].weight
-  @catch_up(pivot)
+  if @nodes[pivot].has_backlog { @catch_up(pivot) }
   @emit(pivot)
   @form_clique(pivot)
 
-  clique = @nodes[pivot]
+  clique = @listings[pivot]
   @updating.clear()
-  for at in clique.start..clique.start + clique.length {
-    member = Int(@pool[at])
+  for at in clique.start..clique.end() {
+    member = @pool[at]
     if @try_put_off(member, pivot) {
       @nodes[member].outside -= pivot_weight
     } else {
-      @catch_up(member)
+      if @nodes[member].has_backlog { @catch_up(member) }
+      @pool.prefetch(@listings[member].start)
       @updating.push(member)
     }
   }
 
   @measure_overlaps(pivot)
   for at in 0..@updating.size { @update_group(@updating[at], pivot) }
-  @merge_twins()
+  if @candidates.size > 1 { @merge_twins() }
+  @candidates.clear()
   @requeue_members(pivot)
 }
 
 // Puts a group's unknowns next in the order.
-fn Elimination.emit(edit self, group: Int) {
+inline fn Elimination.emit(edit self, group: Int) {
   var unknown = group
-  for _ in 0..@nodes[group].weight {
-    @eliminated.push(unknown)
+  @eliminated.push(unknown)
+  for _ in 1..@nodes[group].weight {
     unknown = @rings[unknown]
+    @eliminated.push(unknown)
   }
 
   @remaining -= @nodes[group].weight
@@ -140,31 +154,32 @@ fn Elimination.emit(edit self, group: Int) {
 }
 
 // Turns the pivot into a clique of all its neighbors, which replaces the cliques that it was in.
-fn Elimination.form_clique(edit self, pivot: Int) {
-  group = @nodes[pivot]
+inline fn Elimination.form_clique(edit self, pivot: Int) {
+  group = @listings[pivot]
   start = @pool.size
-  links_start = group.start + group.clique_count
 
   var weight = 0
-  for at in group.start..links_start {
-    clique = @nodes[@pool[at]]
-    if clique.role is not :clique { continue }
-    weight += @enlist(clique.start, clique.start + clique.length, pivot)
-    @nodes[@pool[at]].role = :gone
+  for at in group.start..group.links_start() {
+    other = @pool[at]
+    if @nodes[other].role is not :clique { continue }
+    weight += @enlist(@listings[other].start, @listings[other].end(), pivot)
+    @nodes[other].role = :gone
   }
 
-  weight += @enlist(links_start, group.start + group.length, pivot)
-  @nodes[pivot] = Node { role: :clique, start, length: @pool.size - start, weight, outside: 0 }
+  weight += @enlist(group.links_start(), group.end(), pivot)
+  @nodes[pivot] = Node { role: :clique, weight: i32(weight) }
+  @listings[pivot] = Listing { start, length: u32(@pool.size - start) }
 }
 
 // Adds the groups of pool[from..to] that the pivot's clique lacks, and returns their weight.
-fn Elimination.enlist(edit self, from: Int, to: Int, pivot: Int) -> Int {
+inline fn Elimination.enlist(edit self, from: Int, to: Int, pivot: Int) -> Int {
   var weight = 0
   for at in from..to {
     member = @pool[at]
     edit node = @nodes[member]
     if node.role is not :group or node.met_by == pivot { continue }
-    node.met_by = pivot
+    @listings.prefetch(member)
+    node.met_by = i32(pivot)
     weight += node.weight
     @queue.remove(member, node.outside)
     @pool.push(member)
@@ -176,12 +191,17 @@ fn Elimination.enlist(edit self, from: Int, to: Int, pivot: Int) -> Int {
 // A group with a long list, such as an effect that thousands of observations share, would take
 // quadratic time if it were updated for every small clique. So it saves them up until they weigh an
 // eighth of its length. Meanwhile degrees are still upper bounds, but looser ones.
-fn Elimination.try_put_off(edit self, member: Int, pivot: Int) -> Bool {
-  allowance = (@nodes[member].length - short_list) / 8
-  weight = @nodes[pivot].weight
+inline fn Elimination.try_put_off(edit self, member: Int, pivot: Int) -> Bool {
+  allowance = (Int(@listings[member].length) - short_list) / 8
+  weight = Int(@nodes[pivot].weight)
   if weight > allowance { return false }
 
-  edit backlog = @backlogs.get_or_insert(member, Backlog {})
+  if @backlog_numbers[member] == 0 {
+    @backlogs.push(Backlog {})
+    @backlog_numbers[member] = u32(@backlogs.size)
+  }
+
+  edit backlog = @backlogs[@backlog_numbers[member] - 1]
   @nodes[member].has_backlog = true
   if backlog.weight + weight > allowance { return false }
   backlog.cliques.push(u32(pivot))
@@ -191,67 +211,92 @@ fn Elimination.try_put_off(edit self, member: Int, pivot: Int) -> Bool {
 
 // Moves a group's backlog into its list. There's room, since each clique replaced something there.
 fn Elimination.catch_up(edit self, member: Int) {
-  group = @nodes[member]
-  if not group.has_backlog { return }
-  backlog = @backlogs.swap_remove(member) else panic("a group that has a backlog is in the map")
-  edit list = @pool[group.start..group.start + group.length]
+  group = @listings[member]
+  edit backlog = @backlogs[@backlog_numbers[member] - 1]
+  edit list = @pool[group.start..group.end()]
 
-  cliques = (backlog.cliques + list[..group.clique_count]).filter(n => @nodes[n].role is :clique)
-  current = cliques + list[group.clique_count..].filter(n => @nodes[n].role is :group)
-  list[..current.size].copy_from(current)
+  backlog.cliques.extend(list[..group.clique_count])
+  link_count = keep_role(edit list[group.clique_count..], @nodes, :group)
+
+  // Cliques that are gone are passed over later, so they're only dropped here to make room.
+  has_room = backlog.cliques.size + link_count <= list.size
+  clique_count = if has_room {
+    backlog.cliques.size
+  } else {
+    keep_role(edit backlog.cliques, @nodes, :clique)
+  }
+
+  list.copy_items(group.clique_count, clique_count, link_count)
+  list[..clique_count].copy_from(backlog.cliques[..clique_count])
 
   // The spare room is kept for the newest clique. A group's links to itself are always dropped.
-  list[current.size..].fill(u32(member))
-  @nodes[member].clique_count = cliques.size
+  list[clique_count + link_count..].fill(u32(member))
+  @listings[member].clique_count = u32(clique_count)
   @nodes[member].has_backlog = false
+  backlog.cliques.clear()
+  backlog.weight = 0
+}
+
+// Moves the nodes that have this role to the front of a list, and returns how many there are.
+inline fn keep_role(edit list: [u32], nodes: [Node], role: Role) -> Int {
+  var kept = 0
+  for at in 0..list.size {
+    listed = list[at]
+    list[kept] = listed
+    kept += Int(nodes[listed].role == role)
+  }
+
+  kept
 }
 
 // Works out how much of each clique that overlaps the pivot's lies outside it.
-fn Elimination.measure_overlaps(edit self, pivot: Int) {
+inline fn Elimination.measure_overlaps(edit self, pivot: Int) {
+  met_by = i32(pivot)
+  edit nodes = @nodes[..]
   for member in @updating {
-    group = @nodes[member]
-    for other in @pool[group.start..group.start + group.clique_count] {
-      edit clique = @nodes[other]
-      if clique.met_by != pivot {
-        clique.met_by = pivot
-        clique.outside = clique.weight
-      }
-
-      clique.outside -= group.weight
+    (group, weight) = (@listings[member], nodes[member].weight)
+    for other in @pool[group.start..group.links_start()] {
+      edit clique = nodes[other]
+      clique.outside =
+        (if clique.met_by == met_by { clique.outside } else { clique.weight }) - weight
+      clique.met_by = met_by
     }
   }
 }
 
 // Drops from a member's list all that the pivot's clique now covers, and adds that clique. Until
 // it's queued again, the member's degree leaves out its neighbors in that clique.
-fn Elimination.update_group(edit self, member: Int, pivot: Int) {
-  group = @nodes[member]
-  edit list = @pool[group.start..group.start + group.length]
+inline fn Elimination.update_group(edit self, member: Int, pivot: Int) {
+  group = @listings[member]
+  edit list = @pool[group.start..group.end()]
+  edit nodes = @nodes[..]
 
   var kept = 0, degree = 0, checksum = 0
   for at in 0..group.clique_count {
-    edit clique = @nodes[list[at]]
+    listed = list[at]
+    edit clique = nodes[listed]
     if clique.outside == 0 { clique.role = :gone }
-    if clique.role is :gone { continue }
-    degree += clique.outside
-    checksum += list[at]
-    list[kept] = list[at]
-    kept += 1
+    stays = Int(clique.role is not :gone)
+    degree += stays * clique.outside
+    checksum += stays * listed
+    list[kept] = listed
+    kept += stays
   }
 
   clique_count = kept
   for at in group.clique_count..group.length {
-    neighbor = @nodes[list[at]]
-    if neighbor.role is not :group or neighbor.met_by == pivot { continue }
-    degree += neighbor.weight
-    checksum += list[at]
-    list[kept] = list[at]
-    kept += 1
+    listed = list[at]
+    neighbor = nodes[listed]
+    stays = Int((neighbor.role is :group) & (neighbor.met_by != pivot))
+    degree += stays * neighbor.weight
+    checksum += stays * listed
+    list[kept] = listed
+    kept += stays
   }
 
   // With no neighbors outside the clique, it can be eliminated now without any more fill.
   if kept == 0 {
-    @nodes[pivot].weight -= group.weight
+    @nodes[pivot].weight -= @nodes[member].weight
     @emit(member)
     return
   }
@@ -259,41 +304,44 @@ fn Elimination.update_group(edit self, member: Int, pivot: Int) {
   // There's room, since the list has lost the pivot or one of the pivot's cliques.
   list[kept] = list[clique_count]
   list[clique_count] = u32(pivot)
-  @nodes[member].length = kept + 1
-  @nodes[member].clique_count = clique_count + 1
-  @nodes[member].outside = min(group.outside, degree)
+  @listings[member] = Listing {
+    ..group,
+    length: u32(kept + 1),
+    clique_count: u32(clique_count + 1),
+  }
+
+  nodes[member].outside = i32(min(Int(nodes[member].outside), degree))
   @candidates.push(Candidate { group: member, checksum })
 }
 
 // Merges the updated groups that now have the same neighbors.
 fn Elimination.merge_twins(edit self) {
   @candidates.sort_by_int(candidate => candidate.checksum)
-  for first in 0..@candidates.size {
+  for first in 0..@candidates.size - 1 {
     Candidate { group, checksum } = @candidates[first]
-    if @nodes[group].role is :gone { continue }
+    if @candidates[first + 1].checksum != checksum or @nodes[group].role is :gone { continue }
 
+    @mark_list(group, true)
     for second in first + 1..@candidates.size {
       other = @candidates[second]
       if other.checksum != checksum { break }
-      if second == first + 1 { @mark_list(group) }
       if @is_twin(other.group, group) { @merge(other.group, group) }
     }
-  }
 
-  @candidates.clear()
+    @mark_list(group, false)
+  }
 }
 
-fn Elimination.mark_list(edit self, group: Int) {
-  node = @nodes[group]
-  @latest_mark += 1
-  for listed in @pool[node.start..node.start + node.length] { @marks[listed] = @latest_mark }
+fn Elimination.mark_list(edit self, group: Int, mark: Bool) {
+  listing = @listings[group]
+  for listed in @pool[listing.start..listing.end()] { @is_marked[listed] = mark }
 }
 
 fn Elimination.is_twin(self, group: Int, marked: Int) -> Bool {
-  node = @nodes[group]
-  node.role is :group
-    and node.length == @nodes[marked].length
-    and @pool[node.start..node.start + node.length].all(listed => @marks[listed] == @latest_mark)
+  listing = @listings[group]
+  @nodes[group].role is :group
+    and listing.length == @listings[marked].length
+    and @pool[listing.start..listing.end()].all(listed => @is_marked[listed])
 }
 
 fn Elimination.merge(edit self, group: Int, into: Int) {
@@ -303,40 +351,40 @@ fn Elimination.merge(edit self, group: Int, into: Int) {
 }
 
 // Queues the groups that are left in the pivot's clique, and drops the others from its list.
-fn Elimination.requeue_members(edit self, pivot: Int) {
-  clique = @nodes[pivot]
+inline fn Elimination.requeue_members(edit self, pivot: Int) {
+  (clique, weight) = (@listings[pivot], Int(@nodes[pivot].weight))
   var end = clique.start
-  for at in clique.start..clique.start + clique.length {
+  for at in clique.start..clique.end() {
     member = @pool[at]
     edit group = @nodes[member]
     if group.role is :gone { continue }
-    group.outside = min(group.outside + clique.weight, @remaining) - group.weight
+    group.outside = i32(min(group.outside + weight, @remaining) - group.weight)
     @queue.add(member, group.outside)
     @pool[end] = member
     end += 1
   }
 
-  @nodes[pivot].length = end - clique.start
+  @listings[pivot].length = u32(end - clique.start)
   @pool.truncate(end)
 }
 
 // A doubly linked list of groups for each degree. No list below `lowest` has any.
-type DegreeQueue { heads: List<Int>, links: List<Link>, lowest: Int = 0 }
-type Link { previous: Int, next: Int }
+type DegreeQueue { heads: List<i32>, links: List<Link>, lowest: Int = 0 }
+type Link { previous: i32, next: i32 }
 
 fn DegreeQueue.new(size: Size) -> DegreeQueue {
   unlinked = Link { previous: nobody, next: nobody }
-  DegreeQueue { heads: List.filled(size, nobody), links: List.filled(size, unlinked) }
+  DegreeQueue { heads: List.filled(size, i32(nobody)), links: List.filled(size, unlinked) }
 }
 
-fn DegreeQueue.add(edit self, group: Int, degree: Int) {
-  next = replace(edit @heads[degree], group)
+inline fn DegreeQueue.add(edit self, group: Int, degree: Int) {
+  next = replace(edit @heads[degree], i32(group))
   @links[group] = Link { previous: nobody, next }
-  if next != nobody { @links[next].previous = group }
+  if next != nobody { @links[next].previous = i32(group) }
   @lowest = min(@lowest, degree)
 }
 
-fn DegreeQueue.remove(edit self, group: Int, degree: Int) {
+inline fn DegreeQueue.remove(edit self, group: Int, degree: Int) {
   link = @links[group]
   if link.next != nobody { @links[link.next].previous = link.previous }
   if link.previous == nobody {
@@ -349,7 +397,7 @@ fn DegreeQueue.remove(edit self, group: Int, degree: Int) {
 fn DegreeQueue.pop_lowest(edit self) -> Int? {
   while @lowest < @heads.size and @heads[@lowest] == nobody { @lowest += 1 }
   if @lowest == @heads.size { return none }
-  group = @heads[@lowest]
+  group = Int(@heads[@lowest])
   @remove(group, @lowest)
   group
 }

@@ -1,6 +1,7 @@
 import random
 import ./model { Few }
 import ./pattern { Entry, Pattern }
+import ./plain_degree
 import ./tree { Tree }
 
 fn factor_entries(size: Int, entries: [Entry]) -> Int {
@@ -89,10 +90,21 @@ test "a degree is never less than the true one" (effects: Few, seed: u64) {
   var bounds = List<(Int, Int)>()
   while elimination.queue.pop_lowest() is some(pivot) {
     group = elimination.nodes[pivot]
-    bounds.push((elimination.eliminated.size, group.outside + group.weight))
+    bounds.push((elimination.eliminated.size, Int(group.outside + group.weight)))
     elimination.eliminate(pivot)
   }
 
   columns = model.factor_rows(entries, elimination.eliminated)
   for (step, bound) in bounds { expect columns[step].size <= bound }
+}
+
+test "the order is exactly the plain version's" (few: Few, seed: u64) {
+  (size, entries) = each(
+    (5 * few, model.random_matrix(5 * few, seed)),
+    (400, shared_effects(400, 3 + few / 2, seed) + model.grid(few, 5)),
+    (24 * few, model.grid(few, 6, 4)),
+  )
+
+  graph = Graph.of(Pattern.new(size, entries))
+  expect order(graph).unknowns == plain_degree.order(graph).unknowns
 }
