@@ -92,8 +92,8 @@ pub fn Plan.new(size: Int, entries: [Entry]) -> Plan fails Problem {
   }
 
   graph = Graph.of(places)
-  original = Candidate.of(graph, Order.original(graph.size))
-  reordered = Candidate.of(graph, tree.gather_subtrees(graph, minimum_degree.order(graph)))
+  (reordered, original) =
+    parallel.both_complete(() => Candidate.reordered(graph), () => Candidate.original(graph))
 
   original_order_entries = original.entries
   var chosen = if reordered.entries < original.entries { reordered } else { original }
@@ -103,16 +103,21 @@ pub fn Plan.new(size: Int, entries: [Entry]) -> Plan fails Problem {
 }
 
 spec fn predict(places: Pattern, order: Order) -> Int {
-  Tree.of(Graph.of(places), order).counts.sum()
+  Tree.of(Graph.of(places), order).counts.sum(count => Int(count))
 }
 
 // An order, and what it would cost.
 type Candidate { order: Order, tree: Tree, entries: Int }
 
-fn Candidate.of(graph: Graph, take order: Order) -> Candidate {
-  elimination_tree = Tree.of(graph, order)
-  entries = elimination_tree.factor_entries()
-  Candidate { order, tree: elimination_tree, entries }
+fn Candidate.original(graph: Graph) -> Candidate {
+  kept = Order.original(graph.size)
+  elimination_tree = Tree.of(graph, kept)
+  Candidate { entries: elimination_tree.factor_entries(), order: kept, tree: elimination_tree }
+}
+
+fn Candidate.reordered(graph: Graph) -> Candidate {
+  (gathered, elimination_tree) = tree.gather_subtrees(graph, minimum_degree.order(graph))
+  Candidate { entries: elimination_tree.factor_entries(), order: gathered, tree: elimination_tree }
 }
 
 // Returns the number of unknowns.

@@ -84,7 +84,7 @@ pub fn Block.of(outline: Outline, start: Int, end: Int) -> Block {
   block
 }
 
-pub fn Block.find_loads(edit self, places: Pattern, graph: Graph, order: Order) {
+pub simd fn Block.find_loads(edit self, places: Pattern, graph: Graph, order: Order) {
   var positions = List.filled(@row_count(), u32(0)), loads = List<Load>(), starts = List<u32>()
   starts.reserve_exact(@panels.size)
   for panel in @panels {
@@ -95,6 +95,7 @@ pub fn Block.find_loads(edit self, places: Pattern, graph: Graph, order: Order) 
     for k in 0..panel.width {
       step = @first + panel.first + k
       unknown = order.unknowns[step]
+      graph.look_ahead(order.unknowns, step)
       loads.push(Load { slot: places.diagonal_slot(unknown), row: u32(k), column: u32(k) })
       for neighbor in graph.neighbors(unknown) {
         if order.steps[neighbor] < step { continue }

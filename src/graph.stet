@@ -34,3 +34,10 @@ pub inline fn Graph.neighbors(self, unknown: Int) -> [u32] {
 
 // Each link is counted from both of its ends.
 pub fn Graph.link_count(self) -> Size { @links.size }
+
+// Starts to fetch the neighbors of the unknowns that come a little after this step.
+pub inline fn Graph.look_ahead(self, unknowns: [Int], step: Int) {
+  if step + 16 >= unknowns.size { return }
+  @starts.prefetch(unknowns[step + 16])
+  @links.prefetch(@starts[unknowns[step + 8]])
+}

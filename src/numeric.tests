@@ -19,7 +19,7 @@ fn divide(size: Int, entries: [Entry], seed: u64) -> Divided {
   places = Pattern.new(size, entries)
   graph = Graph.of(places)
   order = match rng.below(3) {
-    0 => tree.gather_subtrees(graph, minimum_degree.order(graph))
+    0 => tree.gather_subtrees(graph, minimum_degree.order(graph)).0
     1 => minimum_degree.order(graph)
     else => Order.of(model.shuffled(size, seed))
   }

@@ -1,6 +1,6 @@
 // An order of elimination. An unknown is the caller's index, and a step is its place in the order.
 
-pub type Order { pub readonly unknowns: List<Int>, pub readonly steps: List<Int> }
+pub type Order { pub readonly unknowns: List<Int>, pub readonly steps: List<i32> }
   claim @steps.size == @unknowns.size
   claim every step, unknown in @unknowns { 0 <= unknown < @steps.size and @steps[unknown] == step }
 
@@ -8,17 +8,20 @@ pub type Order { pub readonly unknowns: List<Int>, pub readonly steps: List<Int>
 pub fn Order.original(size: Size) -> Order {
   claim result.unknowns.size == size and every step, unknown in result.unknowns { unknown == step }
 
-  Order { unknowns: List.filled_by(size, step => step), steps: List.filled_by(size, step => step) }
+  Order {
+    unknowns: List.filled_by(size, step => step),
+    steps: List.filled_by(size, step => i32(step)),
+  }
 }
 
 // Panics unless the list has each number below its size exactly once.
 pub fn Order.of(take unknowns: List<Int>) -> Order {
   claim result.unknowns == old unknowns
 
-  var steps = List.filled(unknowns.size, -1)
+  var steps = List.filled(unknowns.size, i32(-1))
   for step, unknown in unknowns {
     if steps[unknown] != -1 { panic("an order has an unknown twice") }
-    steps[unknown] = step
+    steps[unknown] = i32(step)
   }
 
   Order { unknowns, steps }

@@ -24,7 +24,7 @@ pub fn Outline.of(graph: Graph, order: Order, tree: Tree) -> Outline {
     if is_like_next and step + 1 - first < max_width { continue }
 
     first = step + 1
-    row_count += count - 1
+    row_count += Int(count) - 1
     firsts.push(u32(first))
     row_starts.push(row_count)
   }
@@ -76,6 +76,7 @@ fn Outline.find_rows(edit self, graph: Graph, order: Order, tree: Tree) {
   })
 
   for row, unknown in order.unknowns {
+    graph.look_ahead(order.unknowns, row)
     listings[@column_panels[row]].latest_row = i32(row)  // A panel doesn't list its own rows.
     for neighbor in graph.neighbors(unknown) {
       column = order.steps[neighbor]

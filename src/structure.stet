@@ -25,12 +25,15 @@ pub fn Structure.of(places: Pattern, graph: Graph, take order: Order, tree: Tree
   claim result.order == old order
 
   panels = Outline.of(graph, order, tree)
-  Structure {
-    layout: Layout.of(places, graph, order, panels),
-    row_places: List.filled_by(graph.size, unknown => u32(1 + graph.neighbors(unknown).size)),
-    row_lengths: panels.row_lengths(),
-    order,
-  }
+  (layout, (row_places, row_lengths)) = parallel.both_complete(
+    () => Layout.of(places, graph, order, panels),
+    () => (
+      List.filled_by(graph.size, unknown => u32(1 + graph.neighbors(unknown).size)),
+      panels.row_lengths(),
+    ),
+  )
+
+  Structure { order, layout, row_places, row_lengths }
 }
 
 // `sums` has a value for each slot of the pattern that the structure was made for.

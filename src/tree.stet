@@ -8,34 +8,50 @@ import ./order { Order }
 pub const no_step = -1
 
 // counts[step] is the number of entries in that column of the factor, with the diagonal.
-pub type Tree { pub readonly parents: List<Int>, pub readonly counts: List<Int> }
+pub type Tree { pub readonly parents: List<i32>, pub readonly counts: List<u32> }
 
 // Takes time close to linear in the graph's size, however large the factor would be.
 pub fn Tree.of(graph: Graph, order: Order) -> Tree {
   parents = find_parents(graph, order)
-  counts = count_columns(graph, order, parents)
+  counts = count_columns(graph, order, parents, postorder(parents))
   Tree { parents, counts }
 }
 
-pub fn Tree.factor_entries(self) -> Int { @counts.sum() }
+pub fn Tree.factor_entries(self) -> Int { @counts.sum(count => Int(count)) }
 
 // Returns an order with the same fill in which each subtree's steps are together, so that columns
-// which have the same rows tend to be side by side.
-pub fn gather_subtrees(graph: Graph, order: Order) -> Order {
-  claim result.unknowns.size == graph.size
+// which have the same rows tend to be side by side. It returns that order's tree too.
+pub fn gather_subtrees(graph: Graph, order: Order) -> (Order, Tree) {
+  claim result.0.unknowns.size == graph.size
 
-  Order.of(postorder(find_parents(graph, order)).map(step => order.unknowns[step]))
+  old_parents = find_parents(graph, order)
+  old_steps = postorder(old_parents)
+  gathered = Order.of(old_steps.map(step => order.unknowns[step]))
+  parents = old_steps.map(step => {
+    if old_parents[step] == no_step {
+      i32(no_step)
+    } else {
+      gathered.steps[order.unknowns[old_parents[step]]]
+    }
+  })
+
+  counts = count_columns(graph, gathered, parents, List.filled_by(graph.size, step => i32(step)))
+  (gathered, Tree { parents, counts })
 }
 
 // Liu's method: each step adopts the current root above each of its earlier neighbors.
-fn find_parents(graph: Graph, order: Order) -> List<Int> {
-  var parents = List.filled(graph.size, no_step), shortcuts = List.filled(graph.size, no_step)
+fn find_parents(graph: Graph, order: Order) -> List<i32> {
+  claim result.size == graph.size
+
+  var parents = List.filled(graph.size, i32(no_step))
+  var shortcuts = List.filled(graph.size, i32(no_step))
   for step, unknown in order.unknowns {
+    graph.look_ahead(order.unknowns, step)
     for neighbor in graph.neighbors(unknown) {
       var node = order.steps[neighbor]
       while node != no_step and node < step {
-        above = replace(edit shortcuts[node], step)
-        if above == no_step { parents[node] = step }
+        above = replace(edit shortcuts[node], i32(step))
+        if above == no_step { parents[node] = i32(step) }
         node = above
       }
     }
@@ -45,8 +61,8 @@ fn find_parents(graph: Graph, order: Order) -> List<Int> {
 }
 
 // Returns the number of steps below each one.
-fn count_descendants(parents: [Int]) -> List<Int> {
-  var descendants = List.filled(parents.size, 0)
+fn count_descendants(parents: [i32]) -> List<i32> {
+  var descendants = List.filled(parents.size, i32(0))
   for step, parent in parents {
     if parent != no_step { descendants[parent] += descendants[step] + 1 }
   }
@@ -55,57 +71,64 @@ fn count_descendants(parents: [Int]) -> List<Int> {
 }
 
 // Lists the steps so that each comes just after all of its descendants. Siblings keep their order.
-fn postorder(parents: [Int]) -> List<Int> {
-  descendants = count_descendants(parents)
-
-  // Each subtree takes the end of the room that its parent has left.
-  var listed = List.filled(parents.size, 0), room_ends = List.filled(parents.size, 0)
-  var roots_end = parents.size
+fn postorder(parents: [i32]) -> List<i32> {
+  // Each subtree takes the end of the room that its parent has left. A step's item in `sizes`
+  // becomes the end of its own room once it's listed.
+  var listed = List.filled(parents.size, i32(0)), sizes = count_descendants(parents)
+  var roots_end = i32(parents.size)
   for step, parent in reverse parents {
-    edit room_end = if parent == no_step { roots_end } else { room_ends[parent] }
+    descendants = sizes[step]
+    edit room_end = if parent == no_step { roots_end } else { sizes[parent] }
     at = room_end - 1
-    room_end = at - descendants[step]
-    listed[at] = step
-    room_ends[step] = at
+    room_end = at - descendants
+    listed[at] = i32(step)
+    sizes[step] = at
   }
 
   listed
 }
 
+// What's known of a step while the columns are counted.
+type Tally { count: Int = 0, latest_start: i32 = no_step, shortcut: i32 }
+
 // The method of Gilbert, Ng and Peyton. A row of the factor has entries on the paths that lead up
 // to it from its entries in the matrix. So put +1 where each path starts, and -1 where it meets the
 // row's previous path and above the row itself. A column's count is then the sum over its subtree.
-fn count_columns(graph: Graph, order: Order, parents: [Int]) -> List<Int> {
-  var counts = List.filled(graph.size, 0), latest_starts = List.filled(graph.size, no_step)
-  var shortcuts = List.filled_by(graph.size, step => step)
-  for step in postorder(parents) {
-    if latest_starts[step] == no_step { counts[step] += 1 }  // This row has only its diagonal.
-
+fn count_columns(graph: Graph, order: Order, parents: [i32], in_postorder: [i32]) -> List<u32> {
+  var tallies = List.filled_by(graph.size, step => Tally { shortcut: i32(step) })
+  for step in in_postorder {
+    graph.look_ahead(order.unknowns, step)
+    var starts = Int(tallies[step].latest_start == no_step)  // This row may have only its diagonal.
     for neighbor in graph.neighbors(order.unknowns[step]) {
       row = order.steps[neighbor]
       if row < step { continue }
-      counts[step] += 1
-      previous = replace(edit latest_starts[row], step)
-      if previous != no_step { counts[unfinished_ancestor(edit shortcuts, previous)] -= 1 }
+      starts += 1
+      previous = replace(edit tallies[row].latest_start, step)
+      if previous != no_step {
+        meeting = unfinished_ancestor(edit tallies, previous)
+        tallies[meeting].count -= 1
+      }
     }
 
+    tallies[step].count += starts
     parent = parents[step]
     if parent != no_step {
-      counts[parent] += counts[step] - 1
-      shortcuts[step] = parent
+      tallies[parent].count += tallies[step].count - 1
+      tallies[step].shortcut = parent
     }
   }
 
-  counts
+  tallies.map(tally => u32(tally.count))
 }
 
 // Returns the nearest step at or above start that the postorder hasn't left, which is where the
 // path from start meets the path from the current step.
-fn unfinished_ancestor(edit shortcuts: [Int], start: Int) -> Int {
+inline fn unfinished_ancestor(edit tallies: [Tally], start: i32) -> i32 {
   var node = start
-  while shortcuts[node] != node {
-    shortcuts[node] = shortcuts[shortcuts[node]]
-    node = shortcuts[node]
+  while tallies[node].shortcut != node {
+    above = tallies[tallies[node].shortcut].shortcut
+    tallies[node].shortcut = above
+    node = above
   }
 
   node
