@@ -134,6 +134,14 @@ pub inline fn Block.loads_of(self, index: Int) -> [Load] {
   @loads[@load_starts[index]..end]
 }
 
+// A huge page has 2 MB.
+const page_vectors = 1 << 15
+
 pub fn Block.zeros(self) -> Values {
-  Values { strips: List.filled(@vectors, [0.0; 8]), loose: List.filled(@loose_count, 0.0) }
+  var strips = List.filled(@vectors, [0.0; 8])
+
+  // The system clears a large list's pages as they're first written. If that's left until they're
+  // needed, threads that share a page wait for each other.
+  strips.parallel_chunks(page_vectors, (_, edit page) => { page[0] = [0.0; 8] })
+  Values { strips, loose: List.filled(@loose_count, 0.0) }
 }

@@ -110,7 +110,7 @@ simd fn Sheet.subtract_tiles(edit self, source: Stored, reach: Reach) {
   edit tile = @tile[..24]
   var strip = first
   while strip < end {
-    count = if strip + 3 <= min(end, whole) { 3 } else { 1 }
+    count = (min(end, whole) - strip).clamp(1, 3)
     left = if strip < whole { strips[strip * width..] } else { @spare[..] }
 
     // Later columns would be above the diagonal.
@@ -130,6 +130,8 @@ simd fn Sheet.subtract_tiles(edit self, source: Stored, reach: Reach) {
           multiply<3>(left, width, right, 3 * width + min(5, across - reach.from / 8) * width / 2),
           edit tile,
         )
+      } else if count == 2 {
+        keep(multiply<2>(left, width, right, 2 * width), edit tile)
       } else {
         keep(multiply<1>(left, width, right, width), edit tile)
       }
