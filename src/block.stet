@@ -134,6 +134,12 @@ pub inline fn Block.loads_of(self, index: Int) -> [Load] {
   @loads[@load_starts[index]..end]
 }
 
+// Starts to fetch the matrix's values for a panel that comes a little after this one.
+pub inline fn Block.look_ahead(self, index: Int, sums: [F64]) {
+  if index + 8 >= @panels.size { return }
+  for load in @loads_of(index + 8) { sums.prefetch(load.slot) }
+}
+
 // A huge page has 2 MB.
 const page_vectors = 1 << 15
 

@@ -16,11 +16,15 @@ const greatest_diagonal = 1e45
 // Covers the rounding here, even if the caller asks for no margin.
 const least_tolerance = 1e-15
 
+// How many numbers ahead to fetch.
+const lookahead = 512
+
 // Replaces a chain's sums with its factor, and returns true if the matrix is plainly sound. If it's
 // near the limit of rounding.stet's rule, or past it, or in extreme units, this leaves nonsense.
 pub simd fn try_factor(edit values: [F64], tolerance: F64) -> Bool {
   var state = Recurrence {}, at = 0
   while at + 8 <= values.size {
+    values.prefetch(at + lookahead)
     edit four = values[at..at + 8]
     for k in 0..4 {
       (four[2 * k], four[2 * k + 1]) = state.step(four[2 * k], four[2 * k + 1])
@@ -143,18 +147,40 @@ type Response {
 const least_gain = 1e-290
 
 simd fn respond(values: [F64], right_side: [F64]) -> Response {
-  var solution = 0.0, gain = 1.0, compliance = 0.0, y = 0.0, multiplier = 0.0
-  for k, given in right_side {
-    y = (-multiplier).mul_add(y, given)
-    weight = gain * values[2 * k]
-    solution = weight.mul_add(y, solution)
-    compliance = weight.mul_add(gain, compliance)
-    multiplier = values.get(2 * k + 1) else 0.0  // The last step of all has no link.
-    gain *= -multiplier
-    if k % 16 == 15 and gain.abs() < least_gain { gain = 0.0 }
+  var response = Response { load: 0.0, solution: 0.0, gain: 1.0, compliance: 0.0 }
+  var y = 0.0
+  var multiplier = 0.0
+  var k: Size = 0
+  while k + 8 < right_side.size {
+    right_side.prefetch(k + lookahead / 2)
+    values.prefetch(2 * k + lookahead)
+    values.prefetch(2 * k + lookahead + 8)
+    (given, pairs) = (right_side[k..k + 8], values[2 * k..][..16])
+    for i in 0..8 {
+      y = (-multiplier).mul_add(y, given[i])
+      multiplier = pairs[2 * i + 1]
+      response.add_step(y, pairs[2 * i], multiplier)
+    }
+
+    if response.gain.abs() < least_gain { response.gain = 0.0 }
+    k += 8
   }
 
-  Response { load: -multiplier * y, solution, gain, compliance }
+  for last in k..right_side.size {
+    y = (-multiplier).mul_add(y, right_side[last])
+    multiplier = values.get(2 * last + 1) else 0.0  // The last step of all has no link.
+    response.add_step(y, values[2 * last], multiplier)
+  }
+
+  Response { ..response, load: -multiplier * y }
+}
+
+// `y` is the step's right-hand side, less what the segment's earlier steps take off it.
+inline fn Response.add_step(edit self, y: F64, inverse: F64, multiplier: F64) {
+  weight = @gain * inverse
+  @solution = weight.mul_add(y, @solution)
+  @compliance = weight.mul_add(@gain, @compliance)
+  @gain *= -multiplier
 }
 
 // Solves one segment, given the load on its first step and the solution of the step after its last.
@@ -171,6 +197,9 @@ simd fn sweep(values: [F64], right_side: [F64], load: F64, after: F64, edit x: [
   var solved = (-(values.get(2 * last + 1) else 0.0)).mul_add(after, y * values[2 * last])
   x[last] = solved
   for k in reverse 0..last {
+    // This thread is likely to take the next segment too.
+    values.prefetch(2 * (2 * last - k))
+    right_side.prefetch(2 * last - k)
     solved = (-pairs[2 * k + 1]).mul_add(solved, x[k])
     x[k] = solved
   }

@@ -55,6 +55,7 @@ fn factor_block(inputs: Inputs, floors: [F64]) -> Values fails BadPivot {
     for k in 0..shape.width { lines[first + k] = u32(line + k) }
     for k, row in block.rows_of(panel) { lines[row] = u32(line + shape.width + k) }
 
+    block.look_ahead(index, inputs.sums)
     queues.drain(block, index, edit updates)
     target = Target {
       panel,
