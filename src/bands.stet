@@ -73,7 +73,7 @@ pub fn Bands.factor(
   @scrap_sheets.grow_to(parts, Sheet.new())
   @scrap_sheets[..parts].parallel_each((part, edit sheet) => {
     scraps = target.scraps[part * total / parts..(part + 1) * total / parts]
-    only_scraps = Target { ..target, loads: [], visits: [], updates: [], scraps }
+    only_scraps = Target { ..target, diagonal: [], loads: [], visits: [], updates: [], scraps }
     add_up(edit sheet, inputs, values, only_scraps, 0, corner_end + shape.below)
   })
 

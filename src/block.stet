@@ -28,8 +28,15 @@ pub inline fn Panel.stored(self, values: Values) -> Stored {
   }
 }
 
-// Where a slot of the pattern is in its panel, counting from the panel's first row and column.
-pub data Load { slot: Int, row: u32, column: u32 }
+// Where a slot below the diagonal is in its panel, counting from the panel's first row and column.
+// A list has fewer than 2^48 items, so the slot's number can be split to keep this small.
+pub type Load { slot_low: u32, pub readonly row: u32, slot_high: u16, pub readonly column: u16 }
+
+fn Load.new(slot: Int, row: u32, column: Int) -> Load {
+  Load { slot_low: u32(slot % (1 << 32)), row, slot_high: u16(slot >> 32), column: u16(column) }
+}
+
+pub inline fn Load.slot(self) -> Int { (Int(@slot_high) << 32) + Int(@slot_low) }
 
 pub type Block {
   pub readonly first: Int,
@@ -96,11 +103,10 @@ pub simd fn Block.find_loads(edit self, places: Pattern, graph: Graph, order: Or
       step = @first + panel.first + k
       unknown = order.unknowns[step]
       graph.look_ahead(order.unknowns, step)
-      loads.push(Load { slot: places.diagonal_slot(unknown), row: u32(k), column: u32(k) })
       for neighbor in graph.neighbors(unknown) {
         if order.steps[neighbor] < step { continue }
         slot = places.slot(neighbor, unknown) else panic("a link of the graph is in the pattern")
-        loads.push(Load { slot, row: positions[@row_of(order.steps[neighbor])], column: u32(k) })
+        loads.push(Load.new(slot, positions[@row_of(order.steps[neighbor])], k))
       }
     }
   }
@@ -137,7 +143,7 @@ pub inline fn Block.loads_of(self, index: Int) -> [Load] {
 // Starts to fetch the matrix's values for a panel that comes a little after this one.
 pub inline fn Block.look_ahead(self, index: Int, sums: [F64]) {
   if index + 8 >= @panels.size { return }
-  for load in @loads_of(index + 8) { sums.prefetch(load.slot) }
+  for load in @loads_of(index + 8) { sums.prefetch(load.slot()) }
 }
 
 // A huge page has 2 MB.

@@ -5,24 +5,25 @@ import parallel
 import ./bands { Bands, band_strips }
 import ./block { Block, Panel }
 import ./dense { BadPivot, Corner, Sheet, first_line }
+import ./diagonal { Diagonal }
 import ./layout { Layout, Visit }
 import ./panel { Values, max_width }
 import ./target { Inputs, Target, Update, add_up }
 
 type Outcome = factored(Values) | failed(BadPivot)
 
-// Returns each block's values, or fails at the first step whose pivot isn't above its floor. `sums`
-// has a value for each slot.
-pub fn factor(layout: Layout, sums: [F64], floors: [F64]) -> List<Values> fails BadPivot {
+// Returns each block's values, or fails at the first step whose pivot isn't above its margin.
+// `sums` has a value for each slot.
+pub fn factor(layout: Layout, sums: [F64], diagonal: Diagonal) -> List<Values> fails BadPivot {
   var values = List.filled(layout.blocks.size, Values { strips: [], loose: [] })
   var first_bad: BadPivot? = none
   for stage in layout.stages {
     // A later stage may have an earlier step that fails, so the blocks before a failure go on.
-    limit = first_bad?.step else floors.size
+    limit = first_bad?.step else diagonal.entries.size
     wanted = stage.filter(index => layout.blocks[index].first < limit)
     outcomes = parallel.map(wanted, index => {
       Outcome.factored(
-        factor_block(Inputs { layout, index, earlier: values, sums }, floors) catch bad {
+        factor_block(Inputs { layout, index, earlier: values, sums }, diagonal) catch bad {
           return Outcome.failed(bad)
         }
       )
@@ -40,25 +41,31 @@ pub fn factor(layout: Layout, sums: [F64], floors: [F64]) -> List<Values> fails 
   values
 }
 
-fn factor_block(inputs: Inputs, floors: [F64]) -> Values fails BadPivot {
+fn factor_block(inputs: Inputs, diagonal: Diagonal) -> Values fails BadPivot {
   block = inputs.layout.blocks[inputs.index]
   imports = inputs.layout.imports[inputs.index]
   var visits = imports.visits[..], scraps = imports.scraps[..]
   var values = block.zeros(), queues = Queues.new(block), updates = List<Update>()
   var lines = List.filled(block.row_count(), u32(0))
   var sheet = Sheet.new(), shared = Bands.new(), inverses = List.filled(max_width, 0.0)
+  var floors = List.filled(max_width, 0.0)
 
   for index, panel in block.panels {
     shape = panel.shape()
     first = Int(panel.first)
     line = first_line(shape)
-    for k in 0..shape.width { lines[first + k] = u32(line + k) }
+    for k in 0..shape.width {
+      lines[first + k] = u32(line + k)
+      floors[k] = diagonal.margin(block.first + first + k)
+    }
+
     for k, row in block.rows_of(panel) { lines[row] = u32(line + shape.width + k) }
 
     block.look_ahead(index, inputs.sums)
     queues.drain(block, index, edit updates)
     target = Target {
       panel,
+      diagonal: diagonal.entries[block.first + first..][..shape.width],
       loads: block.loads_of(index),
       visits: leading(visits, index),
       scraps: leading(scraps, index),
@@ -67,12 +74,11 @@ fn factor_block(inputs: Inputs, floors: [F64]) -> Values fails BadPivot {
     }
 
     {
-      own_floors = floors[block.first + first..]
       if band_strips(inputs, target) is some(strips) {
-        shared.factor(inputs, target, strips, own_floors, edit values)
+        shared.factor(inputs, target, strips, floors, edit values)
       } else {
         add_up(edit sheet, inputs, values, target, 0, line + shape.width + shape.below)
-        finish(edit sheet, panel, own_floors, edit values, edit inverses)
+        finish(edit sheet, panel, floors, edit values, edit inverses)
       }
     } catch bad {
       fail BadPivot { ..bad, step: block.first + first + bad.step }

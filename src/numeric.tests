@@ -11,7 +11,7 @@ import ./pattern { Entry, Pattern }
 import ./substitution
 import ./tree { Tree }
 
-type Divided { order: Order, layout: Layout, sums: List<F64> }
+type Divided { order: Order, layout: Layout, sums: List<F64>, diagonal: Diagonal }
 
 // The order is a good one, with or without its subtrees together, or a random one.
 fn divide(size: Int, entries: [Entry], seed: u64) -> Divided {
@@ -26,23 +26,33 @@ fn divide(size: Int, entries: [Entry], seed: u64) -> Divided {
 
   panels = Outline.of(graph, order, Tree.of(graph, order))
   layout = Layout.of(places, graph, order, panels, [1, 40, 300][rng.below(3)])
-  Divided { order, layout, sums: assembly.assemble(places, entries, 0.0) }
+  sums = assembly.assemble(places, entries, 0.0)
+  Divided {
+    diagonal: Diagonal.of(places, List.filled(size, u32(1)), sums, order, 0.0),
+    order,
+    layout,
+    sums,
+  }
 }
 
 fn expect_plain_answers(size: Int, entries: [Entry], seed: u64) {
-  Divided { order, layout, sums } = divide(size, entries, seed)
-  values = factor(layout, sums, List.filled(size, 0.0))
+  Divided { order, layout, sums, diagonal } = divide(size, entries, seed)
+  values = factor(layout, sums, diagonal)
   var errors = model.factor(entries, order.unknowns)
   layout.each_entry(values, (row, column, value) => { errors[row][column] -= value })
   expect errors.all(row => row.all(error => error.abs() < 1e-13))
 
   wanted = List.filled_by(size, index => F64(index + 1) / F64(size))
   right_side = model.multiply(entries, wanted)
-  pieces = substitution.forward<2>(layout, values, (first, edit x) => {
-    for at in 0..x.size { x[at] = [0.0, right_side[order.unknowns[first + at]]] }
-  })
+  second = substitution.forward<2, List<[F64; 1]>>(
+    layout,
+    values,
+    (first, edit x) => {
+      for at in 0..x.size { x[at] = [0.0, right_side[order.unknowns[first + at]]] }
+    },
+    (_, take piece) => piece.map(pair => [pair[1]]),
+  )
 
-  second = pieces.map(piece => piece.map(pair => [pair[1]]))
   for step, value in substitution.backward(layout, values, second) {
     expect (value - wanted[order.unknowns[step]]).abs() < 1e-12
   }
@@ -80,8 +90,8 @@ test "the first bad pivot is reported, whichever stage it's in" (extra: Few, see
     entries.push(Entry { row: index, column: index, value: -100.0 })
   }
 
-  Divided { order, layout, sums } = divide(size, entries, seed)
-  expect factor(layout, sums, List.filled(size, 0.0)) fails BadPivot { step, pivot }
+  Divided { order, layout, sums, diagonal } = divide(size, entries, seed)
+  expect factor(layout, sums, diagonal) fails BadPivot { step, pivot }
     and model.first_bad_pivot(entries, order.unknowns) is some((unknown, value))
     and order.unknowns[step] == unknown
     and pivot.is_near(value, 1e-9)

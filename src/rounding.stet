@@ -6,9 +6,9 @@
 // Vectors here are indexed by step.
 
 import math
-import parallel
 import random
 import ./dense { BadPivot }
+import ./diagonal { Diagonal }
 import ./layout { Layout }
 import ./order { Order }
 import ./panel { Values }
@@ -24,75 +24,32 @@ const negligible_length = 1e-6
 // Noise only grows this large far past the limit, and probing further could then overflow.
 const runaway_noise = 1e20
 
-// How many steps a thread takes at a time.
-const batch_size = 8192
-
 // A matrix, and the margins that it has to be able to spare.
-pub type Audit {
-  pattern: read Pattern,
-  sums: [F64],
-  order: read Order,
-  allowances: List<F64>,  // The error that's allowed for one term of each diagonal entry.
-  pub readonly margins: List<F64>,
-}
-
-// A margin is a fraction of its diagonal entry, so that units don't matter. It grows with the
-// nonzeros in the row, as the rounding does when a caller adds those up to get the diagonal.
-// `row_places` has the number of places in each row of the pattern.
-pub fn Audit.new(
-  pattern: Pattern,
-  row_places: [u32],
-  sums: [F64],
-  order: Order,
-  tolerance: F64,
-) -> Audit {
-  recounted = if has_zero(sums) { count_nonzeros(pattern, sums) } else { [] }
-  nonzeros = if recounted.is_empty() { row_places } else { recounted[..] }
-
-  var allowances = List.filled(pattern.size, 0.0), margins = List.filled(pattern.size, 0.0)
-  parallel.each_index(Int(pattern.size).ceil_div(batch_size), batch => {
-    edit own_allowances = allowances.chunk_up_to(batch, batch_size)
-    edit own_margins = margins.chunk_up_to(batch, batch_size)
-    for at, unknown in order.unknowns.chunk_up_to(batch, batch_size) {
-      // Below the smallest normal float, rounding errors stop shrinking with the number.
-      allowance = tolerance * max(sums[pattern.diagonal_slot(unknown)], F64.smallest_normal())
-      own_allowances[at] = allowance
-      own_margins[at] = allowance * F64(nonzeros[unknown])
-    }
-  })
-
-  Audit { pattern, sums, order, allowances, margins }
-}
-
-fn has_zero(sums: [F64]) -> Bool {
-  parallel.map(sums.chunks(8 * batch_size).list(), batch => batch.count(sum => sum == 0.0)).sum()
-    > 0
-}
-
-fn count_nonzeros(pattern: Pattern, sums: [F64]) -> List<u32> {
-  var counts = List.filled_by(pattern.size, index => u32(sums[pattern.diagonal_slot(index)] != 0.0))
-  pattern.each_link(0, pattern.size, (slot, row, column) => {
-    counts[row] += u32(sums[slot] != 0.0)
-    counts[column] += u32(sums[slot] != 0.0)
-  })
-
-  counts
-}
+pub data Audit { pattern: read Pattern, sums: [F64], order: read Order, diagonal: read Diagonal }
 
 // Fails if the matrix breaks the rule. `values` are its factor's.
 pub fn Audit.check(self, layout: Layout, values: [Values], row_lengths: [u32]) fails BadPivot {
-  noise = @spread_noise(layout, values, row_lengths)
-  squares = parallel.filled_by(noise.size, index => {
-    math.sum_of(
-      noise[index][..layout.blocks[index].size],
+  // One pass clears most matrices. The squares of what L makes of the noise estimate what fraction
+  // of the pivots the errors could account for, in total.
+  squares = substitution.forward<probe_count, F64>(
+    layout,
+    values,
+    (first, edit noise) => @draw_noise(row_lengths, first, edit noise),
+    (block, take noise) => math.sum_of(
+      noise[..block.size],
       probes => probes.sum(value => value * value),
-    )
-  })
+    ),
+  )
 
   if squares.sum() <= harmless_noise { return }
 
   // The noise is a generous bound, so a sound matrix may get here too.
-  probe = substitution.join(layout, noise)
+  pieces = substitution.forward_one(
+    layout,
+    values,
+    (first, edit noise) => @draw_noise(row_lengths, first, edit noise),
+  )
+  probe = substitution.join(layout, pieces)
   weak_step = probe.find_where(value => not (value.abs() < runaway_noise))
     else @find_weak_step(layout, values, probe)
 
@@ -101,24 +58,19 @@ pub fn Audit.check(self, layout: Layout, values: [Values], row_lengths: [u32]) f
   }
 }
 
-// Clears most matrices in one pass. It solves with L for random right-hand sides, whose squares
-// cover each row's margin and the rounding of each update to its pivot. The squares of a solution
-// then estimate what fraction of the pivots those errors could account for, in total.
-fn Audit.spread_noise(
-  self,
-  layout: Layout,
-  values: [Values],
-  row_lengths: [u32],
-) -> List<List<[F64; probe_count]>> {
-  substitution.forward<probe_count>(layout, values, (first, edit noise) => {
-    // The seed is fixed, so that a matrix always gets the same verdict.
-    var rng = random.stream(0, first)
-    for at in 0..noise.size {
-      step = first + at
-      amplitude = (@margins[step] + @allowances[step] * F64(row_lengths[step])).sqrt()
-      for edit value in noise[at] { value = amplitude * (2.0 * rng.float() - 1.0) }
+// Draws the first n probes for some steps. Their squares cover each row's margin, and the rounding
+// of each update to its pivot.
+simd fn Audit.draw_noise<n>(self, row_lengths: [u32], first: Int, edit noise: [[F64; n]]) {
+  // The seed is fixed, so that a matrix always gets the same verdict.
+  var rng = random.stream(0, first)
+  for at in 0..noise.size {
+    step = first + at
+    amplitude = (@diagonal.margin(step) + @diagonal.allowance(step) * F64(row_lengths[step])).sqrt()
+    for p in 0..probe_count {
+      draw = amplitude * (2.0 * rng.float() - 1.0)
+      if p < n { noise[at][p] = draw }
     }
-  })
+  }
 }
 
 // Compares the factor with the matrix itself, by power iteration with I - inverse(L) B inverse(L'),
@@ -130,7 +82,7 @@ fn Audit.find_weak_step(self, layout: Layout, values: [Values], take start: List
   loop {
     product =
       @lowered_times(substitution.backward(layout, values, substitution.split(layout, probe)))
-    pieces = substitution.forward<1>(layout, values, (first, edit x) => {
+    pieces = substitution.forward_one(layout, values, (first, edit x) => {
       for at in 0..x.size { x[at][0] = product[first + at] }
     })
 
@@ -155,8 +107,7 @@ fn Audit.find_weak_step(self, layout: Layout, values: [Values], take start: List
 // Multiplies x by the matrix, with half of each margin taken off its diagonal.
 fn Audit.lowered_times(self, x: [F64]) -> List<F64> {
   var product = List.filled_by(x.size, step => {
-    diagonal = @sums[@pattern.diagonal_slot(@order.unknowns[step])]
-    -0.5 * @margins[step] * x[step] + diagonal * x[step]
+    -0.5 * @diagonal.margin(step) * x[step] + @diagonal.entries[step] * x[step]
   })
 
   @pattern.each_link(0, @pattern.size, (slot, row, column) => {

@@ -2,6 +2,7 @@
 
 import parallel
 import ./dense { BadPivot }
+import ./diagonal { Diagonal }
 import ./graph { Graph }
 import ./layout { Layout }
 import ./numeric
@@ -39,8 +40,9 @@ pub fn Structure.of(places: Pattern, graph: Graph, take order: Order, tree: Tree
 // `sums` has a value for each slot of the pattern that the structure was made for.
 pub fn Structure.factor(self, places: Pattern, sums: [F64], tolerance: F64) -> List<Values>
     fails BadPivot {
-  audit = Audit.new(places, @row_places, sums, @order, tolerance)
-  values = numeric.factor(@layout, sums, audit.margins)
+  entries = Diagonal.of(places, @row_places, sums, @order, tolerance)
+  values = numeric.factor(@layout, sums, entries)
+  audit = Audit { pattern: places, sums, order: @order, diagonal: entries }
   audit.check(@layout, values, @row_lengths)
   values
 }
@@ -49,7 +51,7 @@ pub fn Structure.factor(self, places: Pattern, sums: [F64], tolerance: F64) -> L
 pub fn Structure.solve(self, values: [Values], right_side: [F64]) -> List<F64> {
   claim result.size == @order.unknowns.size
 
-  pieces = substitution.forward<1>(@layout, values, (first, edit x) => {
+  pieces = substitution.forward_one(@layout, values, (first, edit x) => {
     for at, unknown in @order.unknowns[first..][..x.size] { x[at][0] = right_side[unknown] }
   })
 

@@ -1,37 +1,56 @@
 // Solves with a factor, a stage of blocks at a time.
 
 import parallel
+import ./block { Block }
 import ./layout { Layout }
 import ./panel { Values }
 import ./sweep
 
-// Returns the inverse of L times n vectors, in a piece for each block. A piece starts with the
-// block's own steps, which `fill` is given with the first one's number, to put the vectors in.
-pub fn forward<n>(
+// Finds the inverse of L times n vectors, in a piece for each block, and returns what `keep` makes
+// of each piece. A piece starts with the block's own steps. `fill` is given those, with the first
+// one's number, to put the vectors in.
+pub fn forward<n, R: Owned>(
   layout: Layout,
   values: [Values],
   fill: pure fn(Int, edit [[F64; n]]),
-) -> List<List<[F64; n]>> {
-  var pieces = List.filled(layout.blocks.size, List<[F64; n]>())
+  keep: pure fn(Block, take List<[F64; n]>) -> R,
+) -> List<R> {
+  var outers = List.filled(layout.blocks.size, List<[F64; n]>())
+  var kept = List<R?>.filled_by(layout.blocks.size, _ => none)
   for stage in layout.stages {
     solved = parallel.map(stage, index => {
       block = layout.blocks[index]
       var x = List.filled(block.row_count(), [0.0; n])
       fill(block.first, edit x[..block.size])
       for link in layout.imports[index].links {
-        for at, taken in pieces[link.block][link.start..][..link.shared] {
+        start = link.start - layout.blocks[link.block].size
+        for at, taken in outers[link.block][start..][..link.shared] {
           for p in 0..n { x[link.rows[at]][p] += taken[p] }
         }
       }
 
       sweep.forward(block, values[index], layout.grain, edit x)
-      x
+      outer = x[block.size..].list()
+      (outer, keep(block, x))
     })
 
-    for at, piece in take solved { pieces[stage[at]] = piece }
+    for at, (outer, result) in take solved {
+      (outers[stage[at]], kept[stage[at]]) = (outer, result)
+    }
   }
 
-  pieces
+  var results = List<R>()
+  for result in take kept { results.push(result else panic("every block is in a stage")) }
+  results
+}
+
+// Returns the inverse of L times a vector, in pieces.
+pub fn forward_one(
+  layout: Layout,
+  values: [Values],
+  fill: pure fn(Int, edit [[F64; 1]]),
+) -> List<List<[F64; 1]>> {
+  forward(layout, values, fill, (_, take piece) => piece)
 }
 
 // Returns the inverse of L's transpose times a vector that's in pieces, by step.
@@ -60,8 +79,8 @@ pub fn backward(layout: Layout, values: [Values], take pieces: List<List<[F64; 1
   join(layout, rest)
 }
 
-// Returns the first of the vectors that are in pieces, by step.
-pub fn join<n>(layout: Layout, pieces: [List<[F64; n]>]) -> List<F64> {
+// Returns a vector that's in pieces, by step.
+pub fn join(layout: Layout, pieces: [List<[F64; 1]>]) -> List<F64> {
   var bounds: List<Int> = [0]
   for block in layout.blocks { bounds.push(block.first + block.size) }
   var joined = List.filled(bounds[bounds.size - 1], 0.0)

@@ -14,6 +14,7 @@ pub data Update { source: u32, from: u32, to: u32 }
 // A panel, and all that goes into it. `lines` has the line of each of its rows.
 pub data Target {
   panel: Panel,
+  diagonal: [F64],
   loads: [Load],
   visits: [Visit],
   scraps: [Visit],
@@ -35,10 +36,14 @@ pub inline fn add_up(
   is_whole = low == 0 and high == first_line(shape) + shape.width + shape.below
   sheet.reset(shape.width, high - low)
   stride = sheet.stride()
+  if low == 0 {
+    for k, entry in target.diagonal { sheet.cells[k * stride + first_line(shape) + k] = entry }
+  }
+
   for load in target.loads {
     line = first_line(shape) + load.row
     if low <= line < high {
-      sheet.cells[Int(load.column) * stride + line - low] = inputs.sums[load.slot]
+      sheet.cells[Int(load.column) * stride + line - low] = inputs.sums[load.slot()]
     }
   }
 
