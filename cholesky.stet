@@ -232,8 +232,13 @@ pub fn Factor.solve(self, right_side: [F64]) -> List<F64> fails Problem {
   fail Problem.solution_overflow
 }
 
+// How many numbers a thread checks at a time.
+const finite_batch = 1 << 15
+
 fn are_finite(values: [F64]) -> Bool {
-  parallel.map(values.chunks(1 << 15).list(), batch => count_finite(batch)).sum() == values.size
+  if values.size <= finite_batch { return count_finite(values) == values.size }
+  parallel.map(values.chunks(finite_batch).list(), batch => count_finite(batch)).sum()
+    == values.size
 }
 
 simd fn count_finite(values: [F64]) -> Int {

@@ -10,7 +10,7 @@ import ./pattern { Pattern }
 import ./schedule { Node }
 
 // The least work that's worth giving to another thread, in entries of the factor.
-pub const usual_grain = 30_000
+pub const usual_grain = 50_000
 
 // What a panel costs besides its entries.
 const panel_weight = 20

@@ -7,7 +7,7 @@
 import ./tree { no_step }
 
 // The first stage has about this many blocks, so that threads finish it at about the same time.
-const parts = 64
+const parts = 32
 
 // A block's panels start within this many entries of its first, so that offsets fit in 32 bits.
 const most_weight = 1 << 31
@@ -27,7 +27,7 @@ pub fn cut(nodes: [Node], grain: Int) -> List<Cut> {
   }
 
   limit = max(grain, total / parts)
-  least = max(grain, limit / 16)
+  least = max(grain.ceil_div(8), limit / 16)
 
   // The root of the largest small subtree that each panel is in. One in the trunk is its own root.
   var roots = List.filled(nodes.size, u32(0))

@@ -28,6 +28,6 @@ test "the leaves of a star share the first stage, and a little work isn't divide
     weight: 1,
   })
 
-  expect cut(nodes, 1).map(block => block.stage) == List.filled(64, 0) + [1]
+  expect cut(nodes, 1).map(block => block.stage) == List.filled(parts, 0) + [1]
   expect cut(nodes, 641) == [Cut { start: 0, stage: 0 }]
 }

@@ -12,6 +12,7 @@ import ./panel { Values }
 import ./pattern { Pattern }
 import ./rounding { Audit }
 import ./substitution
+import ./sweep
 import ./tree { Tree }
 
 // The part of a plan that its factors share.
@@ -50,6 +51,14 @@ pub fn Structure.factor(self, places: Pattern, sums: [F64], tolerance: F64) -> L
 // The right-hand side and the solution are in the caller's order.
 pub fn Structure.solve(self, values: [Values], right_side: [F64]) -> List<F64> {
   claim result.size == @order.unknowns.size
+
+  // A small matrix would spend most of its time setting up the stages.
+  if @layout.blocks is [block] {
+    var x = @order.unknowns.map(unknown => [right_side[unknown]])
+    sweep.forward(block, values[0], @layout.grain, edit x)
+    sweep.backward(block, values[0], @layout.grain, edit x)
+    return @order.steps.map(step => x[step][0])
+  }
 
   pieces = substitution.forward_one(@layout, values, (first, edit x) => {
     for at, unknown in @order.unknowns[first..][..x.size] { x[at][0] = right_side[unknown] }

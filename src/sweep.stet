@@ -2,9 +2,10 @@
 // number for each of n right-hand sides.
 
 import arrays
+import math
 import parallel
 import ./block { Block }
-import ./panel { Lanes, Shape, Stored, Values, lanes_at, max_width, triangle_size }
+import ./panel { Lanes, Shape, Stored, Values, lanes_at, triangle_size }
 
 // How far ahead to fetch vectors, loose values and rows.
 const vectors_ahead = 96
@@ -21,9 +22,16 @@ pub simd fn forward<n>(block: Block, values: Values, grain: Int, edit x: [[F64; 
       var solved = x[panel.first]
       for p in 0..n { solved[p] /= column[rows.size] }
       x[panel.first] = solved
-      for at, row in rows {
-        edit later = x[row]
-        for p in 0..n { later[p] -= column[at] * solved[p] }
+      if is_long_run(rows) {
+        edit run = x[rows[0]..][..rows.size]
+        for at in 0..run.size {
+          for p in 0..n { run[at][p] -= column[at] * solved[p] }
+        }
+      } else {
+        for at, row in rows {
+          edit later = x[row]
+          for p in 0..n { later[p] -= column[at] * solved[p] }
+        }
       }
     } else {
       stored = panel.stored(values)
@@ -45,6 +53,11 @@ pub simd fn forward<n>(block: Block, values: Values, grain: Int, edit x: [[F64; 
       })
     }
   }
+}
+
+// A band matrix's rows are like this, and vectors can take them.
+inline fn is_long_run(rows: [u32]) -> Bool {
+  rows.size >= 24 and rows[rows.size - 1] - rows[0] == rows.size - 1
 }
 
 inline fn forward_corner<n>(stored: Stored, edit x: [[F64; n]]) {
@@ -147,7 +160,7 @@ inline fn multiply_strip<n>(x: [[F64; n]], column_at: fn(Int) -> Lanes) -> [Lane
 // Solves for them with the transpose of L, given the outer rows. It reads the values from last to
 // first, as one stream.
 pub simd fn backward(block: Block, values: Values, grain: Int, edit x: [[F64; 1]]) {
-  var scratch = List.filled(max_width, [0.0; 8])
+  var scratch = List<Lanes>()
   for panel in reverse block.panels {
     rows = block.rows_of(panel)
     rows.prefetch(-items_ahead)
@@ -155,10 +168,20 @@ pub simd fn backward(block: Block, values: Values, grain: Int, edit x: [[F64; 1]
     if panel.width == 1 {
       column = values.loose[panel.loose_start..][..rows.size + 1]
       var sum = 0.0
-      for at, row in reverse rows { sum += column[at] * x[row][0] }
+      if is_long_run(rows) {
+        sum = math.sum_of_pairs(
+          column[..rows.size],
+          x[rows[0]..][..rows.size],
+          (value, known) => value * known[0],
+        )
+      } else {
+        for at, row in reverse rows { sum += column[at] * x[row][0] }
+      }
+
       x[panel.first][0] = (x[panel.first][0] - sum) / column[rows.size]
     } else {
       stored = panel.stored(values)
+      scratch.grow_to(panel.width, [0.0; 8])
       edit sums = scratch[..panel.width]
       start_with_loose_rows(stored, rows, x, edit sums)
       strips = stored.strips[stored.shape.corner_vectors()..]
