@@ -56,6 +56,12 @@ fn main() {
     check("star of {conductance}", size, links, ground: 1.0, error: 1e-4)
   }
 
+  // A chain this long is solved in segments. The weaker ground is close enough to the limit that
+  // the chain's own method leaves it to the usual one.
+  cable = List.filled_by(1_999_999, node => (node, node + 1, 0.5 + F64(node % 97) / 97.0))
+  check("cable", 2_000_000, cable, ground: 1.0, error: 1e-6)
+  check("cable with a weak ground", 2_000_000, cable, ground: 2.5e-8, error: 1e-2)
+
   // Every step updates the last node, by less and less, until its large diagonal loses the updates.
   ring = List.filled_by(size, node => (node, (node + 1) % size, 1.0))
   for stiffness in [1e4, 1e6, 1e8, 1e10] {
