@@ -206,9 +206,8 @@ pub type Factor { form: Form }
 
 // Returns the x for which the matrix times x is the right-hand side.
 pub fn Factor.solve(self, right_side: [F64]) -> List<F64> fails Problem {
-  tested claim if succeeds {
-    result.size == right_side.size and result.all(value => value.is_finite())
-  }
+  claim if succeeds { result.size == right_side.size }
+  tested claim if succeeds { result.all(value => value.is_finite()) }
 
   size = match @form {
     :in_chain(values) => (values.size + 1) / 2

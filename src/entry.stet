@@ -2,6 +2,6 @@
 pub data Entry { row: Int, column: Int, value: F64 }
 
 // Returns the entry's column in the lower triangle.
-pub inline fn Entry.lower_column(self) -> Int { min(@row, @column) }
+internal inline fn Entry.lower_column(self) -> Int { min(@row, @column) }
 
-pub inline fn Entry.lower_row(self) -> Int { max(@row, @column) }
+internal inline fn Entry.lower_row(self) -> Int { max(@row, @column) }
