@@ -13,6 +13,7 @@
 6. A plan can be used again and again. No factoring, even a failed one, changes the plan or an earlier factor.
 7. With the default options, a forgotten ground or a redundant column gets me a failed pivot in the singular part, and no factor, however unequal my values are.
 8. A sound matrix factors, even with a stiff link, a weak ground or very different units. The units that I measure each unknown in don't decide the verdict.
+9. The number of cores, and what else is running on them, never changes my answer.
 
 ## Other rules that a user would notice
 - A tie in fill keeps the original order.

@@ -69,34 +69,44 @@ The units of the unknowns make no difference to that. Scale the matrix to a diag
 - If your entries already carry more error than the rule allows, as your own long sums of inexact numbers may, pass the terms as separate entries, or raise the tolerance.
 
 ## Speed
-These are from one core of a Xeon with AVX-512. To repeat one, run `stet build bench/main.stet -o tmp/bench && tmp/bench plate 1000`.
+Planning, factoring and solving all use the cores that are idle, and `STET_CORES` limits those. The answers are the same to the last bit on any number of cores, and with or without AVX-512.
 
-| Arguments | Unknowns | Factor entries | Without reordering | Plan | Factor | Solve |
+These are from four cores of a shared Xeon with AVX-512, and vary by about a third from run to run. Each model is planned once, factored with 10 sets of values, and solved for 5 right-hand sides after each. The memory is the whole program's, with the caller's entries. To repeat one, run `stet build bench/models.stet -o tmp/models && tmp/models grid`.
+
+| Model | Unknowns | Factor entries | Plan | A factor | A solve | Peak memory |
 |-|-:|-:|-:|-:|-:|-:|
-| `plate 1000` | 1,000,000 | 46 million | 1 billion | 0.8 s | 1.4 s | 0.12 s |
-| `cube 40` | 64,000 | 21 million | 100 million | 0.1 s | 1.6 s | 0.04 s |
-| `crossed 1000000` | 1,000,000 | 3 million | 500 billion | 1.7 s | 0.3 s | 0.03 s |
+| `grid` | 490,000 | 18 million | 190 ms | 72 ms | 10 ms | 340 MB |
+| `truss` | 24,000 | 24 million | 50 ms | 290 ms | 11 ms | 305 MB |
+| `mixed` | 61,500 | 1.5 million | 115 ms | 28 ms | 1 ms | 75 MB |
+| `cable` | 2,000,000 | 4 million | 11 ms | 15 ms | 3 ms | 260 MB |
 
-Factoring includes the check for a singular matrix, which takes about as long as one solve. A badly conditioned matrix adds a few more solves' worth, and one right at the limit can add about twenty.
+On one core, a factor or a solve takes two to four times as long. Without AVX-512, a factor with large dense parts, such as the truss's, takes about three times as long. bench/main.stet times other shapes, as in `plate 1000`.
+
+- Entries are added up fastest if they come in the order that they did for the plan, with neighbors near each other in the list.
+- Factoring includes the check for a singular matrix, which takes about as long as one solve. A badly conditioned matrix adds a few more solves' worth, and one right at the limit can add about twenty.
+- A chain of 64 or more unknowns, each linked to just the next by number, has a faster method of its own. That method passes on a chain that may be near the limit or past it, or that has a diagonal entry outside 1e-45 to 1e45. Such a chain takes about 30 times as long to factor, and 10 times as long to solve.
 
 ## What's proved, and what's tested
 Proved, for every call that returns:
-- `Plan.new` fails only for a bad size or an entry outside the matrix. The plan allows exactly the places that it was given, their mirror images and the diagonal.
-- No factor is returned if an entry is outside the pattern, and a place inside it is never reported as outside.
-- A factor stores exactly `plan.factor_entries` numbers.
-- The predicted size is never more than the original order's, and the original order is kept unless reordering is predicted to be smaller.
+- A place that the plan allows is never reported as outside the pattern.
+- The predicted size is never more than `plan.original_order_entries`, and the original order is kept if they're equal.
 - A failed pivot's index is within the matrix.
+- A solution is as long as its right-hand side.
 
 Checked on every call:
 - The elimination order has each unknown once.
-- The predicted counts agree with the factor's rows, which the plan finds by a second method.
+- The predicted counts agree with the factor's rows, which the plan finds by a second method. A long chain has no fill, and skips this.
+- A factor stores exactly `plan.factor_entries` numbers.
 - A solution has only finite numbers.
 
 Only tested, mostly against plain dense elimination on generated matrices:
+- `Plan.new` fails only for a bad size or an entry outside the matrix. The plan allows exactly the places that it was given, their mirror images and the diagonal.
+- No factor is returned if an entry is outside the pattern.
 - The predictions are the true amounts of fill, and the ordering's fill is close to exact minimum degree's.
+- The fast ordering gives exactly the plain one's order, and the fast assembly gives the plain one's sums and refusals.
 - The factor and the solutions are numerically right, and the solutions are in your order.
 - A failed pivot names the right unknown, and triangles that disagree are refused.
 - Singular matrices are refused, sound ones aren't, and the limit between them is the rule above.
 - Planning and factoring end, and don't panic. Indexes and sums are checked as they run.
 
-test/large.stet solves systems of up to a million unknowns, and test/ungrounded.stet tries large networks with and without a ground.
+test/large.stet solves systems of up to a million unknowns, test/ungrounded.stet tries large networks with and without a ground, and test/threads.stet checks that threads change no answer.
