@@ -34,7 +34,7 @@ demo/main.stet goes on to handle a failed pivot. Run it with `stet run demo/main
 | `plan.size()`, `plan.allows(row, column)` | The number of unknowns, and whether a place is in the pattern. |
 | `plan.factor(entries)` | A factor. The plan doesn't change, so threads can share it. |
 | `factor.solve(right_side)` | The solution, in your own order. |
-| `factor.stored_entries()`, `factor.entries()` | How many numbers the factor stores, and those numbers, by your own indexes. |
+| `factor.stored_entries()`, `factor.entries()` | How many numbers the factor stores, and the entries that they stand for, by your own indexes. |
 
 Give `factor` the lower triangle, the upper one or both, in any order. Entries at one place are added, as in finite element assembly, without their rounding piling up. A planned place that's left out is 0. If your entries stand for one triangle but fall on both sides of the diagonal, put the larger index in `row`.
 
@@ -84,7 +84,7 @@ On one core, a factor or a solve takes two to four times as long. Without AVX-51
 
 - Entries are added up fastest if they come in the order that they did for the plan, with neighbors near each other in the list.
 - Factoring includes the check for a singular matrix, which takes about as long as one solve. A badly conditioned matrix adds a few more solves' worth, and one right at the limit can add about twenty.
-- A chain of 64 or more unknowns, each linked to just the next by number, has a faster method of its own. That method passes on a chain that may be near the limit or past it, or that has a diagonal entry outside 1e-45 to 1e45. Such a chain takes about 30 times as long to factor, and 10 times as long to solve.
+- A chain of 64 or more unknowns, each linked to just the next by number, has a faster method of its own. That method passes on a chain that may be near the limit or past it, or that has a diagonal entry outside 1e-45 to 1e45. Such a chain takes about 30 times as long to factor, and over 10 times as long to solve.
 
 ## What's proved, and what's tested
 Proved, for every call that returns:

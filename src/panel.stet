@@ -13,8 +13,6 @@
 //
 // A panel that has one column is thin, and all of its rows are loose.
 
-import hint
-
 pub type Lanes = [F64; 8]
 
 // The values of some panels.
@@ -104,7 +102,6 @@ pub inline fn lanes_at(numbers: [F64], at: Int) -> Lanes {
 }
 
 fn last_lanes(numbers: [F64]) -> Lanes {
-  hint.no_inline()
   var lanes = [0.0; 8]
   for i, number in numbers { lanes[i] = number }
   lanes

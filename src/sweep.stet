@@ -1,7 +1,6 @@
 // Solves with one block of a factor. Vectors are indexed by the block's rows, and each item has a
 // number for each of n right-hand sides.
 
-import arrays
 import math
 import parallel
 import ./block { Block }
@@ -128,15 +127,19 @@ inline fn multiply_below<n>(
   for index in top / 8..bottom / 8 {
     strip = strips[index * shape.width..][..x.size]
     products = multiply_strip(x, k => fetching(strip, k, vectors_ahead))
-    for i in 0..8 { use(8 * index + i, arrays.map(products, lanes => lanes[i])) }
+    for i in 0..8 { use(8 * index + i, lane_of(products, i)) }
   }
 
   loose_rows = bottom % 8
   if loose_rows == 0 { return }
   products = multiply_strip(x, k => lanes_at(stored.loose, k * loose_rows))
-  for i in 0..loose_rows {
-    use(bottom - loose_rows + i, arrays.map(products, lanes => lanes[i]))
-  }
+  for i in 0..loose_rows { use(bottom - loose_rows + i, lane_of(products, i)) }
+}
+
+inline fn lane_of<n>(vectors: [Lanes; n], lane: Int) -> [F64; n] {
+  var numbers = [0.0; n]
+  for p in 0..n { numbers[p] = vectors[p][lane] }
+  numbers
 }
 
 inline fn fetching(strip: [Lanes], k: Size, ahead: Int) -> Lanes {
