@@ -207,7 +207,7 @@ pub type Factor { form: Form }
 // Returns the x for which the matrix times x is the right-hand side.
 pub fn Factor.solve(self, right_side: [F64]) -> List<F64> fails Problem {
   claim if succeeds { result.size == right_side.size }
-  tested claim if succeeds { result.all(value => value.is_finite()) }
+  claim if succeeds { result.all(value => value.is_finite()) }
 
   size = match @form {
     :in_chain(values) => (values.size + 1) / 2
@@ -235,15 +235,23 @@ pub fn Factor.solve(self, right_side: [F64]) -> List<F64> fails Problem {
 const finite_batch = 1 << 15
 
 fn are_finite(values: [F64]) -> Bool {
-  if values.size <= finite_batch { return count_finite(values) == values.size }
-  parallel.map(values.chunks(finite_batch).list(), batch => count_finite(batch)).sum()
-    == values.size
+  claim result == values.all(value => value.is_finite())
+
+  if values.size <= finite_batch { return is_finite_batch(values) }
+  verdicts = parallel.filled_by(values.size.ceil_div(finite_batch), batch => {
+    is_finite_batch(values.chunk_up_to(batch, finite_batch))
+  })
+
+  prove every at, value in values { value.is_finite() or not verdicts[at / finite_batch] }
+  verdicts.all(verdict => verdict)
 }
 
-simd fn count_finite(values: [F64]) -> Int {
+simd fn is_finite_batch(values: [F64]) -> Bool {
+  claim result == values.all(value => value.is_finite())
+
   var count = 0
   for value in values { count += Int(value.abs() <= F64.max_value()) }
-  count
+  count == values.size
 }
 
 // Returns how many numbers the factor stores.
