@@ -7,11 +7,12 @@ pub module
 
 import parallel
 import ./src/chain
+import ./src/entry { is_given, is_inside }
 import ./src/graph { Graph }
 import ./src/minimum_degree
 import ./src/order { Order }
 import ./src/panel { Values }
-import ./src/pattern { Pattern, is_given, is_inside }
+import ./src/pattern { Pattern }
 import ./src/problem
 import ./src/quick_assembly
 import ./src/structure { Structure }
@@ -66,10 +67,10 @@ pub type Plan {
 // Plans for matrices of `size` unknowns that have nonzeros only at these entries' places, at their
 // mirror images and on the diagonal. The values are ignored, so an entry of 0 reserves its place.
 pub fn Plan.new(size: Int, entries: [Entry]) -> Plan fails Problem {
-  tested claim succeeds
+  claim succeeds
     == (0 <= size < 1 << 31 and every entry in entries { is_inside(size, entry.row, entry.column) })
   claim if succeeds { result.size() == size }
-  tested claim if succeeds {
+  claim if succeeds {
     every row in 0..size {
       every column in 0..size {
         result.allows(row, column) == (row == column or is_given(entries, row, column))
@@ -143,6 +144,9 @@ pub fn Plan.elimination_order(self) -> [Int] {
 // Says whether a matrix may have an entry at this place.
 pub fn Plan.allows(self, row: Int, column: Int) -> Bool {
   claim if result { is_inside(@size(), row, column) }
+  claim result == @pattern.has(row, column)
+  claim never panics
+  claim terminates
 
   @pattern.slot(row, column) is not none
 }
@@ -151,7 +155,7 @@ pub fn Plan.allows(self, row: Int, column: Int) -> Bool {
 // triangle, the upper or both. Entries at one place are added, and a place that's left out is 0.
 pub fn Plan.factor(self, entries: [Entry], options: Options = Options {}) -> Factor fails Problem {
   claim if succeeds { result.stored_entries() == @factor_entries }
-  tested claim if succeeds {
+  claim if succeeds {
     every entry in entries { @allows(entry.row, entry.column) }
   }
 
@@ -174,6 +178,13 @@ fn Plan.factor_by_panels(
   entries: [Entry],
   options: Options,
 ) -> Form fails Problem {
+  claim if succeeds {
+    every entry in entries { @pattern.has(entry.row, entry.column) }
+  }
+
+  claim if fails Problem.outside_pattern(row, column) { not @pattern.has(row, column) }
+  claim if fails Problem.failed_pivot(index, _) { 0 <= index < @size() }
+
   sums = quick_assembly.assemble(@pattern, entries, options.symmetry_tolerance)
   values = shared.factor(@pattern, sums, options.pivot_tolerance) catch bad {
     fail Problem.failed_pivot(@elimination_order()[bad.step], bad.pivot)

@@ -7,10 +7,10 @@ import ./problem { Problem }
 // as a fraction of their size.
 pub fn assemble(pattern: Pattern, entries: [Entry], tolerance: F64) -> List<F64> {
   claim if succeeds {
-    every entry in entries { pattern.slot(entry.row, entry.column) is not none }
+    every entry in entries { pattern.has(entry.row, entry.column) }
   }
 
-  claim if fails Problem.outside_pattern(row, column) { pattern.slot(row, column) is none }
+  claim if fails Problem.outside_pattern(row, column) { not pattern.has(row, column) }
 
   // The diagonal goes with the lower triangle.
   var below = Triangle { sums: List.filled(pattern.slot_count(), 0.0) }, above = Triangle {}

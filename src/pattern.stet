@@ -1,15 +1,14 @@
 // The places where a symmetric matrix may have nonzeros.
 
 import parallel
-import ./entry
+import ./buckets { is_listed }
+import ./columns { Columns, are_columns, window }
+import ./entry { are_inside, is_given, is_inside }
 import ./problem { Problem }
-import ./route { Route }
+import ./route { Route, Sieve }
 
 // Long lists of unknowns are kept in 32 bits.
 pub type Dimension = Int where 0 <= it < 1 << 31
-
-// This many rows are searched at once. The list of rows has as many spare items at its end.
-const window = 16
 
 pub type Entry = entry.Entry
 
@@ -25,16 +24,23 @@ pub type Pattern {
 
   pub readonly planned: Route,  // The route of the entries that made it.
 }
-
-pub spec fn is_inside(size: Int, row: Int, column: Int) -> Bool {
-  0 <= row < size and 0 <= column < size
-}
-
-// Says whether one of the entries is at this place or at its mirror image.
-pub spec fn is_given(entries: [Entry], row: Int, column: Int) -> Bool {
-  any entry in entries {
-    (entry.row == row and entry.column == column) or (entry.row == column and entry.column == row)
+  claim if @is_chain {
+    @size > 0
+  } else {
+    @starts.size == @size + 1
+      and are_columns(@starts, @rows, 0, @size)
+      and @rows.size == @starts[@size] + window
   }
+
+// Says whether a place is in the pattern, by looking at every row of its column.
+pub spec fn Pattern.has(self, row: Int, column: Int) -> Bool {
+  (low, high) = (min(row, column), max(row, column))
+  is_inside(@size, row, column)
+    and if @is_chain {
+      high - low <= 1
+    } else {
+      is_listed(@rows, @starts[low], @starts[low + 1], high)
+    }
 }
 
 // Returns the pattern that has the entries' places, whatever their values are.
@@ -43,9 +49,15 @@ pub fn Pattern.new(
   entries: [Entry],
   chunk_size: route.ChunkSize = route.usual_chunk_size,
 ) -> Pattern {
-  tested claim succeeds
-    == (0 <= size < 1 << 31 and every given in entries { is_inside(size, given.row, given.column) })
+  claim succeeds == (0 <= size < 1 << 31 and are_inside(size, entries))
   claim if succeeds { result.size == size }
+  claim if succeeds {
+    every row in 0..size {
+      every column in 0..size {
+        result.has(row, column) == (row == column or is_given(entries, row, column))
+      }
+    }
+  }
 
   dimension = Dimension.of(size) else fail Problem.bad_size(size)
   found = Route.of(size, entries, chunk_size) else {
@@ -54,82 +66,83 @@ pub fn Pattern.new(
     fail Problem.out_of_range(outside.row, outside.column)
   }
 
-  if size > 0 and found.is_tridiagonal() and count_chain_links(found, entries) == size - 1 {
+  if size > 0 and found.is_tridiagonal(proof_only(entries)) and has_every_link(found, entries) {
     return Pattern { size: dimension, is_chain: true, planned: found }
   }
 
   parts = parallel.filled_by(found.part_count(), part => Columns.of(found, part, entries))
-  var starts = List<Int>(), rows = List<u32>()
-  starts.reserve_exact(size + 1)
-  rows.reserve_exact(parts.sum(part => part.rows.size) + window)
-  for part in parts {
-    for start in part.starts { starts.push(rows.size + start) }
-    rows.extend(part.rows)
-  }
-
-  starts.push(rows.size)
-  rows.grow_by(window, 0)
-  Pattern { size: dimension, starts, rows, planned: found }
+  var whole = Columns.join(parts, proof_only(found.bounds), proof_only(entries), size)
+  Pattern { size: dimension, starts: take whole.starts, rows: take whole.rows, planned: found }
 }
 
-// Returns how many columns of a tridiagonal matrix have an entry below the diagonal.
-fn count_chain_links(found: Route, entries: [Entry]) -> Int {
-  counts = parallel.filled_by(found.part_count(), part => {
-    first = found.bounds[part]
-    var is_linked = List.filled(found.bounds[part + 1] - first, false)
-    found.each_entry(part, entries, given => {
+// Says whether each column of a tridiagonal matrix, but the last, has an entry below the diagonal.
+fn has_every_link(found: Route, entries: [Entry]) -> Bool {
+  proved require found.is_for(entries)
+  proved require every given in entries { given.lower_row() - given.lower_column() <= 1 }
+  claim if result {
+    every column in 0..found.column_count() - 1 { is_given(entries, column + 1, column) }
+  }
+
+  verdicts = parallel.filled_by(found.part_count(), part => has_own_links(found, part, entries))
+  prove every column in 0..found.column_count() - 1 {
+    is_given(entries, column + 1, column) or not verdicts[found.part_of(column)]
+  }
+
+  verdicts.all(verdict => verdict)
+}
+
+fn has_own_links(found: Route, part: Int, entries: [Entry]) -> Bool {
+  proved require found.is_for(entries) and 0 <= part < found.part_count()
+  proved require every given in entries { given.lower_row() - given.lower_column() <= 1 }
+  claim if result {
+    every column in found.bounds[part]..min(found.bounds[part + 1], found.column_count() - 1) {
+      is_given(entries, column + 1, column)
+    }
+  }
+
+  (first, end) = (found.bounds[part], found.bounds[part + 1])
+  var is_linked = List.filled(end - first, false), sieve = Sieve.new()
+  for index in 0..found.chunk_count() {
+    invariant is_linked.size == end - first
+    invariant every k, linked in is_linked {
+      not linked or is_given(entries, first + k + 1, first + k)
+    }
+
+    sieve.load(found, part, index, entries)
+    chunk = sieve.kept(entries)
+    prove every given in chunk {
+      is_given(entries, given.lower_row(), given.lower_column())
+        and given.lower_row() - given.lower_column() <= 1
+    }
+
+    for at, given in chunk {
+      invariant is_linked.size == end - first
+      invariant every k, linked in is_linked {
+        not linked or is_given(entries, first + k + 1, first + k)
+      }
+
+      chunk.prefetch(at + route.lookahead)
       if given.row != given.column { is_linked[given.lower_column() - first] = true }
-    })
-
-    is_linked.count(linked => linked)
-  })
-
-  counts.sum()
-}
-
-// The columns of one part of a route.
-type Columns { starts: List<Int>, rows: List<u32> }
-
-fn Columns.of(found: Route, part: Int, entries: [Entry]) -> Columns {
-  (first, count) = (found.bounds[part], found.bounds[part + 1] - found.bounds[part])
-  var links = List<(u32, u32)>(), ends = List.filled(count, 0)
-  found.each_entry(part, entries, given => {
-    if given.row != given.column {
-      links.push((u32(given.lower_column() - first), u32(given.lower_row())))
-      ends[given.lower_column() - first] += 1
     }
-  })
-
-  // Each end begins at the start of its column, and moves on as the column is filled.
-  var total = 0
-  for edit end in ends { total += replace(edit end, total) }
-  var given_rows = List.filled(total, u32(0))
-  for (column, row) in links {
-    given_rows[ends[column]] = row
-    ends[column] += 1
   }
 
-  var starts = List<Int>(), rows = List<u32>(), start = 0
-  for column, end in ends {
-    starts.push(rows.size)
-    rows.push(u32(first + column))
-    edit listed = given_rows[start..end]
-    if not listed.is_sorted() { listed.sort() }
-    for row in listed {
-      if row != rows[rows.size - 1] { rows.push(row) }
-    }
-
-    start = end
+  is_last = end == found.bounds[found.part_count()] and first < end
+  answer = is_linked[..is_linked.size - Int(is_last)].all(linked => linked)
+  prove if answer {
+    every column in first..min(end, found.column_count() - 1) { is_linked[column - first] }
   }
 
-  Columns { starts, rows }
+  answer
 }
 
 pub fn Pattern.slot_count(self) -> Int { @diagonal_slot(@size) }
 
 // Returns the slot of a place on either side of the diagonal, or none if it isn't in the pattern.
 pub inline fn Pattern.slot(self, row: Int, column: Int) -> Int? {
-  claim if result is not none { is_inside(@size, row, column) }
+  claim (result is not none) == @has(row, column)
+  claim if result is some(slot) { 0 <= slot < @slot_count() }
+  claim never panics
+  claim terminates
 
   (low, high) = (min(row, column), max(row, column))
   if low < 0 or high >= @size { return none }
@@ -143,18 +156,30 @@ pub inline fn Pattern.slot(self, row: Int, column: Int) -> Int? {
 
   var at = first, count = @starts[low + 1] - first
   while count > window {
+    invariant first <= at and count > 0 and at + count <= @starts[low + 1]
+    invariant every k in first..@starts[low + 1] { @rows[k] != high or at <= k < at + count }
+
     half = count / 2
     at += half * Int(@rows[at + half] <= high)
     count -= half
   }
 
+  place = find_in_window(@rows[at..at + window], u32(high))
+  if place < count { at + place } else { none }
+}
+
+// Returns the first place that has this row, or a number past the window if none has.
+inline fn find_in_window(candidates: [u32], row: u32) -> Int {
+  proved require candidates.size == window
+  claim result >= 0 and (result >= window or candidates[result] == row)
+  claim every k in 0..window { k >= result or candidates[k] != row }
+
   var matches: u32 = 0
-  candidates = @rows[at..at + window]
   for k in 0..window {
-    matches |= if candidates[k] == u32(high) { u32(1) << k } else { 0 }
+    matches |= if candidates[k] == row { u32(1) << k } else { 0 }
   }
 
-  if matches.trailing_zeros() < count { at + matches.trailing_zeros() } else { none }
+  matches.trailing_zeros()
 }
 
 // Returns a column's first slot. The column after the last starts at the number of slots.

@@ -5,18 +5,18 @@ import parallel
 import ./assembly { Pair }
 import ./pattern { Entry, Pattern }
 import ./problem { Problem }
-import ./route { Route, lookahead }
+import ./route { Route, Sieve, is_within, lookahead }
 
 // No list is long enough for numbers below this to overflow a sum.
 const safe_value = 1e290
 
 // Does what assembly.assemble does.
 pub fn assemble(pattern: Pattern, entries: [Entry], tolerance: F64) -> List<F64> fails Problem {
-  tested claim if succeeds {
-    every entry in entries { pattern.slot(entry.row, entry.column) is not none }
+  claim if succeeds {
+    every entry in entries { pattern.has(entry.row, entry.column) }
   }
 
-  claim if fails Problem.outside_pattern(row, column) { pattern.slot(row, column) is none }
+  claim if fails Problem.outside_pattern(row, column) { not pattern.has(row, column) }
 
   // The entries usually come in the order that they did for the plan.
   planned = pattern.planned
@@ -34,16 +34,21 @@ pub fn assemble(pattern: Pattern, entries: [Entry], tolerance: F64) -> List<F64>
 }
 
 fn try_route(pattern: Pattern, route: Route, entries: [Entry], tolerance: F64) -> List<F64>? {
+  proved require entries.size == route.entry_count
+  claim if result is not none { entries.all(entry => is_usual(pattern, entry)) }
+
   var sums = List.filled(pattern.slot_count(), 0.0)
   bounds = route.bounds.map(column => pattern.diagonal_slot(column))
   reports = parallel.map_parts(edit sums, bounds, (part, edit own) => {
-    add_part(pattern, route, part, entries, tolerance, edit own)
-  }) catch _ {
-    return none
-  }
+    add_part(pattern, route, part, entries, tolerance, edit own) catch _ {
+      Report { count: 0, has_lower: false, has_upper: false }
+    }
+  })
 
-  // The parts don't share any entries, so this finds any that the route missed.
+  // The parts don't share any entries, so this finds any that the route missed, or that a part gave
+  // up on.
   if reports.sum(report => report.count) != entries.size { return none }
+  proof parts_are_apart(pattern, entries, route.bounds, reports, reports.size)
 
   // Each part chose a triangle by itself.
   if reports.any(report => report.has_lower) and reports.any(report => report.has_upper) {
@@ -57,6 +62,47 @@ fn try_route(pattern: Pattern, route: Route, entries: [Entry], tolerance: F64) -
 }
 
 type Unusual {}
+
+spec fn is_usual(pattern: Pattern, entry: Entry) -> Bool {
+  opaque
+  pattern.has(entry.row, entry.column) and entry.value.abs() < safe_value
+}
+
+spec fn count_usual(pattern: Pattern, entries: [Entry], start: Int, end: Int) -> Int {
+  entries.count(entry => is_within(entry, start, end) and is_usual(pattern, entry))
+}
+
+// The first parts can't have counted more entries than are in their columns.
+proof fn parts_are_apart(
+  pattern: Pattern,
+  entries: [Entry],
+  bounds: [Int],
+  reports: [Report],
+  parts: Int,
+) {
+  require 0 <= parts <= reports.size and bounds.size == reports.size + 1
+  require every b in 0..bounds.size {
+    every a in 0..b { bounds[a] <= bounds[b] }
+  }
+
+  require every part, report in reports {
+    report.count <= count_usual(pattern, entries, bounds[part], bounds[part + 1])
+  }
+
+  claim reports[..parts].sum(report => report.count)
+    <= count_usual(pattern, entries, bounds[0], bounds[parts])
+
+  if parts > 0 {
+    parts_are_apart(pattern, entries, bounds, reports, parts - 1)
+    counts_add_up(pattern, entries, bounds[0], bounds[parts - 1], bounds[parts])
+  }
+}
+
+proof fn counts_add_up(pattern: Pattern, entries: [Entry], start: Int, middle: Int, end: Int) {
+  require start <= middle <= end
+  claim count_usual(pattern, entries, start, middle) + count_usual(pattern, entries, middle, end)
+    == count_usual(pattern, entries, start, end)
+}
 
 // How many entries a part had, which triangles had nonzeros, and the pairs that only their diagonal
 // entries could excuse.
@@ -86,10 +132,14 @@ simd fn find_terms(
   end: Int,
   edit terms: [Term],
 ) -> Int fails Unusual {
+  claim if succeeds { result == count_usual(pattern, chunk, start, end) }
+
   first = pattern.diagonal_slot(start)
   slot_count = pattern.diagonal_slot(end) - first
   var found = 0
   for at, entry in chunk {
+    invariant found == count_usual(pattern, chunk[..at], start, end)
+
     chunk.prefetch(at + lookahead)
     if not (start <= entry.lower_column() < end) { continue }
     slot = pattern.slot(entry.row, entry.column) else fail Unusual {}
@@ -113,13 +163,27 @@ simd fn add_part(
   tolerance: F64,
   edit own: [F64],
 ) -> Report fails Unusual {
+  proved require entries.size == route.entry_count and 0 <= part < route.part_count()
+  claim if succeeds {
+    result.count <= count_usual(pattern, entries, route.bounds[part], route.bounds[part + 1])
+  }
+
   (start, end) = (route.bounds[part], route.bounds[part + 1])
   first = pattern.diagonal_slot(start)
 
   // The upper triangle's sums come after the lower one's, once there are any.
   var sums = List.filled(own.size, Sum {}), count = 0
-  var terms = List<Term>()
-  route.each_chunk(part, entries, chunk => {
+  var terms = List<Term>(), sieve = Sieve.new()
+  for index in 0..route.chunk_count() {
+    invariant count <= count_usual(pattern, entries[..route.chunk_start(index)], start, end)
+
+    prove identical(
+      entries[..route.chunk_start(index + 1)],
+      entries[..route.chunk_start(index)] + route.whole_chunk(index, entries),
+    )
+    sieve.load(route, part, index, entries)
+    chunk = sieve.kept(entries)
+    if chunk.is_empty() { continue }
     terms.grow_to(chunk.size, Term { at: 0, value: 0.0 })
     found = find_terms(pattern, chunk, start, end, edit terms)
     for Term { at, value } in terms[..found] {
@@ -128,7 +192,7 @@ simd fn add_part(
     }
 
     count += found
-  })
+  }
 
   (lower, upper) = (sums[..own.size], sums[own.size..])
   var nonzeros = 0

@@ -3,9 +3,12 @@ import ./model { Few }
 test "each entry is in one part, and keeps its order there" (size: Few, seed: u64) {
   entries = each(model.random_matrix(3 * size, seed), model.grid(size, 3 * size))
   route = Route.of(3 * max(size, size * size), entries, 1) else panic("the entries are inside")
-  var visited = List<Entry>()
+  var visited = List<Entry>(), sieve = Sieve.new()
   for part in 0..route.part_count() {
-    route.each_entry(part, entries, entry => visited.push(entry))
+    for index in 0..route.chunk_count() {
+      sieve.load(route, part, index, entries)
+      visited.extend(sieve.kept(entries))
+    }
   }
 
   expect visited.sorted_by(entry => entry.lower_column())
