@@ -187,6 +187,32 @@ pub inline fn Pattern.diagonal_slot(self, index: Int) -> Int {
   if @is_chain { min(2 * index, 2 * @size - 1) } else { @starts[index] }
 }
 
+// Returns a slot's row in the lower triangle.
+pub inline fn Pattern.row_at(self, slot: Int) -> Int {
+  if @is_chain { (slot + 1) / 2 } else { Int(@rows[slot]) }
+}
+
+// The slots after a column's diagonal one are its places below the diagonal.
+pub proof fn column_has_its_links(pattern: Pattern, column: Int) {
+  require 0 <= column < pattern.size
+
+  spec (first, end) = (pattern.diagonal_slot(column), pattern.diagonal_slot(column + 1))
+  claim 0 <= first < end <= pattern.slot_count()
+  claim every slot in first + 1..end {
+    pattern.row_at(slot) > column and pattern.has(pattern.row_at(slot), column)
+  }
+
+  claim every row in column + 1..pattern.size {
+    if pattern.has(row, column) {
+      any slot in first + 1..end { pattern.row_at(slot) == row }
+    }
+  }
+
+  if pattern.is_chain and column + 1 < pattern.size {
+    prove pattern.row_at(first + 1) == column + 1
+  }
+}
+
 // Calls `visit` with the slot, row and column of each place below the diagonal, in the columns from
 // start up to end.
 pub inline fn Pattern.each_link<E>(self, start: Int, end: Int, visit: fn(Int, Int, Int) fails E)
