@@ -1,6 +1,7 @@
 // Which unknowns share an equation.
 
 import ./buckets { Buckets, Sorted, is_listed }
+import ./fill { Links }
 import ./pattern { Dimension, Pattern, column_has_its_links }
 
 // The neighbors of unknown u are links[starts[u]..starts[u + 1]]. None is its own neighbor.
@@ -16,6 +17,18 @@ pub type Graph { pub readonly size: Dimension, starts: List<Int>, links: List<u3
 
 pub spec fn Graph.has(self, a: Int, b: Int) -> Bool {
   0 <= a < @size and is_listed(@links, @starts[a], @starts[a + 1], b)
+}
+
+// Returns the links between steps, if the unknowns are eliminated in this order.
+pub spec fn Graph.by_step(self, order: [Int]) -> Links {
+  opaque
+
+  claim result.size() == order.size
+  claim every row in 0..order.size {
+    every column in 0..row { result.has(row, column) == @has(order[row], order[column]) }
+  }
+
+  Links { cells: order.map(row => order.map(column => @has(row, column))) }
 }
 
 pub fn Graph.of(pattern: Pattern) -> Graph {

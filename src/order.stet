@@ -3,6 +3,7 @@
 pub type Order { pub readonly unknowns: List<Int>, pub readonly steps: List<i32> }
   claim @steps.size == @unknowns.size
   claim every step, unknown in @unknowns { 0 <= unknown < @steps.size and @steps[unknown] == step }
+  claim every unknown, step in @steps { 0 <= step < @steps.size and @unknowns[step] == unknown }
 
 // Returns the order that the caller numbered the unknowns in.
 pub fn Order.original(size: Size) -> Order {
@@ -24,5 +25,6 @@ pub fn Order.of(take unknowns: List<Int>) -> Order {
     steps[unknown] = i32(step)
   }
 
+  proof pigeonhole_in_range(unknowns, unknown => unknown, 0, unknowns.size)
   Order { unknowns, steps }
 }

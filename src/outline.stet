@@ -1,9 +1,10 @@
 // Finds a factor's panels, and the rows below each one. Rows and columns here are steps.
 
+import ./forest { no_step }
 import ./graph { Graph }
 import ./order { Order }
 import ./panel { Shape, max_width }
-import ./tree { Tree, no_step }
+import ./tree { Tree }
 
 // Panel i has the columns from firsts[i], and its rows start at rows[row_starts[i]]. Both lists
 // have an extra item at the end.

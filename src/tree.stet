@@ -1,17 +1,18 @@
 // The elimination tree, which predicts a factor's size without finding its entries. Its nodes are
 // steps, and a step's parent is the first row below the diagonal in that column of the factor.
 
+import ./fill { Links }
+import ./forest { is_forest, is_tree_of, is_under, no_step, reaches }
 import ./graph { Graph }
 import ./order { Order }
-
-// Stands for no step, as in the parent of a root.
-pub const no_step = -1
 
 // counts[step] is the number of entries in that column of the factor, with the diagonal.
 pub type Tree { pub readonly parents: List<i32>, pub readonly counts: List<u32> }
 
 // Takes time close to linear in the graph's size, however large the factor would be.
 pub fn Tree.of(graph: Graph, order: Order) -> Tree {
+  proved require order.unknowns.size == graph.size
+
   parents = find_parents(graph, order)
   counts = count_columns(graph, order, parents, postorder(parents))
   Tree { parents, counts }
@@ -22,6 +23,7 @@ pub fn Tree.factor_entries(self) -> Int { @counts.sum(count => Int(count)) }
 // Returns an order with the same fill in which each subtree's steps are together, so that columns
 // which have the same rows tend to be side by side. It returns that order's tree too.
 pub fn gather_subtrees(graph: Graph, order: Order) -> (Order, Tree) {
+  proved require order.unknowns.size == graph.size
   claim result.0.unknowns.size == graph.size
 
   old_parents = find_parents(graph, order)
@@ -41,23 +43,128 @@ pub fn gather_subtrees(graph: Graph, order: Order) -> (Order, Tree) {
 
 // Liu's method: each step adopts the current root above each of its earlier neighbors.
 fn find_parents(graph: Graph, order: Order) -> List<i32> {
-  claim result.size == graph.size
+  proved require order.unknowns.size == graph.size
+  spec links = graph.by_step(order.unknowns)
+  claim is_tree_of(result, links)
 
-  var parents = List.filled(graph.size, i32(no_step))
-  var shortcuts = List.filled(graph.size, i32(no_step))
+  var grown = Growing {
+    parents: List.filled(graph.size, i32(no_step)),
+    shortcuts: List.filled(graph.size, i32(no_step)),
+  }
+
   for step, unknown in order.unknowns {
+    invariant grown.is_up_to(links, step) and grown.has_rows(links, step)
+
     graph.look_ahead(order.unknowns, step)
-    for neighbor in graph.neighbors(unknown) {
-      var node = order.steps[neighbor]
-      while node != no_step and node < step {
-        above = replace(edit shortcuts[node], i32(step))
-        if above == no_step { parents[node] = i32(step) }
-        node = above
+    neighbors = graph.neighbors(unknown)
+    for at, neighbor in neighbors {
+      invariant grown.is_up_to(links, step) and grown.has_rows(links, step)
+      invariant every k in 0..at {
+        order.steps[neighbors[k]] >= step
+          or is_under(grown.parents, order.steps[neighbors[k]], step)
       }
+
+      column = order.steps[neighbor]
+      if column < step { grown.adopt(column, step, proof_only(links)) }
+    }
+
+    prove every column in 0..step {
+      if links.has(step, column) { is_under(grown.parents, column, step) }
+    } by {
+      prove neighbors.any(r => r == order.unknowns[column])
     }
   }
 
-  parents
+  take grown.parents
+}
+
+// The tree of the steps so far. A step's shortcut is one of its ancestors, if it has any.
+type Growing { parents: List<i32>, shortcuts: List<i32> }
+
+// No step after this one is a parent yet, and each subtree is linked to its parent.
+spec fn Growing.is_up_to(self, links: Links, step: Int) -> Bool {
+  @parents.size == links.size()
+    and @shortcuts.size == links.size()
+    and is_forest(@parents)
+    and (every at, parent in @parents {
+      parent <= step and (parent == no_step or reaches(links, @parents, parent, at))
+    })
+    and every at, shortcut in @shortcuts {
+      if shortcut == no_step {
+        @parents[at] == no_step
+      } else {
+        at < shortcut <= step and is_under(@parents, at, shortcut)
+      }
+    }
+}
+
+spec fn Growing.has_rows(self, links: Links, end: Int) -> Bool {
+  every row in 0..end {
+    every column in 0..row {
+      if links.has(row, column) { is_under(@parents, column, row) }
+    }
+  }
+}
+
+// Makes a step the parent of the root above a column that it's linked to, unless it's that root.
+inline fn Growing.adopt(edit self, column: i32, step: Int, links: ProofOnly<Links>) {
+  proved require @is_up_to(links, step) and links.has(step, column)
+  claim @is_up_to(links, step) and is_under(@parents, column, step)
+  claim every low in 0..step {
+    every top in 0..step + 1 {
+      if is_under(old @parents, low, top) { is_under(@parents, low, top) }
+    }
+  }
+
+  claim terminates
+
+  spec before = self
+  var node = column
+  while node < step {
+    invariant 0 <= node <= step and is_under(@parents, column, node)
+    invariant @parents.size == links.size() and @shortcuts.size == links.size()
+    invariant every at, parent in @parents {
+      parent == before.parents[at]
+        or (node == step
+          and parent == step
+          and before.parents[at] == no_step
+          and is_under(before.parents, column, at)
+          and at < step)
+    }
+
+    invariant every at, shortcut in @shortcuts {
+      shortcut == before.shortcuts[at]
+        or (shortcut == step and at < node and is_under(before.parents, column, at))
+    }
+
+    decreases step - node
+
+    prove @parents == before.parents
+    above = replace(edit @shortcuts[node], i32(step))
+    if above == no_step {
+      @parents[node] = i32(step)
+      proof forest.growing_keeps_ancestors(before.parents, @parents, column, node)
+      proof forest.under_is_transitive(@parents, column, node, step)
+      node = i32(step)
+    } else {
+      proof forest.under_is_transitive(@parents, column, node, above)
+      node = above
+    }
+  }
+
+  prove every low in 0..links.size() {
+    every top in 0..links.size() {
+      if is_under(before.parents, low, top) { is_under(@parents, low, top) }
+    }
+  } by {
+    forest.growing_keeps_ancestors(before.parents, @parents, low, top)
+  }
+
+  prove every at in 0..step {
+    if is_under(@parents, column, at) { is_under(@parents, at, step) }
+  } by {
+    forest.ancestors_line_up(@parents, column, at, step)
+  }
 }
 
 // Returns the number of steps below each one.
