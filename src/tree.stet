@@ -5,6 +5,7 @@ import ./fill { Links }
 import ./forest { is_forest, is_tree_of, is_under, no_step, reaches }
 import ./graph { Graph }
 import ./order { Order }
+import ./postorder { Postorder }
 
 // counts[step] is the number of entries in that column of the factor, with the diagonal.
 pub type Tree { pub readonly parents: List<i32>, pub readonly counts: List<u32> }
@@ -14,7 +15,7 @@ pub fn Tree.of(graph: Graph, order: Order) -> Tree {
   proved require order.unknowns.size == graph.size
 
   parents = find_parents(graph, order)
-  counts = count_columns(graph, order, parents, postorder(parents))
+  counts = count_columns(graph, order, parents, Postorder.of(parents).steps)
   Tree { parents, counts }
 }
 
@@ -27,7 +28,7 @@ pub fn gather_subtrees(graph: Graph, order: Order) -> (Order, Tree) {
   claim result.0.unknowns.size == graph.size
 
   old_parents = find_parents(graph, order)
-  old_steps = postorder(old_parents)
+  old_steps = Postorder.of(old_parents).steps
   gathered = Order.of(old_steps.map(step => order.unknowns[step]))
   parents = old_steps.map(step => {
     if old_parents[step] == no_step {
@@ -165,34 +166,6 @@ inline fn Growing.adopt(edit self, column: i32, step: Int, links: ProofOnly<Link
   } by {
     forest.ancestors_line_up(@parents, column, at, step)
   }
-}
-
-// Returns the number of steps below each one.
-fn count_descendants(parents: [i32]) -> List<i32> {
-  var descendants = List.filled(parents.size, i32(0))
-  for step, parent in parents {
-    if parent != no_step { descendants[parent] += descendants[step] + 1 }
-  }
-
-  descendants
-}
-
-// Lists the steps so that each comes just after all of its descendants. Siblings keep their order.
-fn postorder(parents: [i32]) -> List<i32> {
-  // Each subtree takes the end of the room that its parent has left. A step's item in `sizes`
-  // becomes the end of its own room once it's listed.
-  var listed = List.filled(parents.size, i32(0)), sizes = count_descendants(parents)
-  var roots_end = i32(parents.size)
-  for step, parent in reverse parents {
-    descendants = sizes[step]
-    edit room_end = if parent == no_step { roots_end } else { sizes[parent] }
-    at = room_end - 1
-    room_end = at - descendants
-    listed[at] = i32(step)
-    sizes[step] = at
-  }
-
-  listed
 }
 
 // What's known of a step while the columns are counted.

@@ -24,6 +24,3 @@ test "a factor of billions of entries is counted without being made" {
   graph = Graph.of(Pattern.new(size, model.star(size, 0)))
   expect Tree.of(graph, Order.original(size)).factor_entries() == 5_000_050_000
 }
-
-expect postorder([2, 3, 4, 4, no_step, no_step]) == [0, 2, 1, 3, 4, 5]
-expect count_descendants([2, 3, 4, 4, no_step, no_step]) == [0, 0, 1, 1, 4, 0]

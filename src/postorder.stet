@@ -1,0 +1,137 @@
+// Lists a forest's steps so that each comes just after all of its descendants.
+
+import ./forest { is_forest, is_under, no_step }
+
+// A step's subtree is at the places from firsts[step] up to places[step], where the step itself is.
+pub type Postorder {
+  pub readonly steps: List<i32>,
+  pub readonly parents: ProofOnly<List<i32>>,
+  pub readonly places: ProofOnly<List<Int>>,
+  pub readonly firsts: ProofOnly<List<Int>>,
+}
+  claim is_forest(@parents)
+  claim @parents.size == @steps.size and @places.size == @steps.size and @firsts.size == @steps.size
+  claim every step, place in @places { 0 <= place < @steps.size and @steps[place] == step }
+  claim every place, step in @steps { 0 <= step < @steps.size and @places[step] == place }
+  claim every top in 0..@steps.size {
+    every step in 0..@steps.size {
+      is_under(@parents, step, top) == (@firsts[top] <= @places[step] <= @places[top])
+    }
+  }
+
+// Siblings keep their order.
+pub fn Postorder.of(parents: [i32]) -> Postorder {
+  proved require is_forest(parents)
+  claim result.parents == parents
+
+  // Each subtree takes the end of the room that its parent has left. A step's item in `sizes`
+  // becomes the end of its own room once it's listed.
+  var listed = List.filled(parents.size, i32(0)), sizes = count_descendants(parents)
+  var roots_end = i32(parents.size)
+  spec var places = range_list(0, parents.size)
+  spec var firsts = range_list(0, parents.size)
+  proof roots_have_every_step(parents)
+  for step in reverse 0..parents.size {
+    invariant listed.size == parents.size and sizes.size == parents.size
+    invariant places.size == parents.size and firsts.size == parents.size
+    invariant roots_end == steps_below(parents, no_step, step)
+    invariant every later in step..parents.size {
+      roots_end <= firsts[later]
+        and sizes[later] == firsts[later] + steps_below(parents, later, step)
+        and sizes[later] <= places[later] < parents.size
+        and listed[places[later]] == later
+    }
+
+    invariant every earlier in 0..step { sizes[earlier] == steps_below(parents, earlier, earlier) }
+    invariant every top in step..parents.size {
+      every low in step..top {
+        if is_under(parents, low, top) {
+          sizes[top] <= firsts[low] and places[low] < places[top]
+        } else {
+          places[low] < firsts[top] or places[top] < firsts[low]
+        }
+      }
+    }
+
+    (parent, descendants) = (parents[step], sizes[step])
+    prove every top in step + 1..parents.size {
+      is_under(parents, step, top) == (parent != no_step and is_under(parents, parent, top))
+    }
+
+    edit room_end = if parent == no_step { roots_end } else { sizes[parent] }
+    at = room_end - 1
+    room_end = at - descendants
+    listed[at] = i32(step)
+    sizes[step] = at
+    spec places = places.with_item_at(step, at)
+    spec firsts = firsts.with_item_at(step, at - descendants)
+  }
+
+  proof pigeonhole_in_range(places, place => place, 0, parents.size)
+  Postorder {
+    steps: listed,
+    parents: proof_only(parents),
+    places: proof_only(places),
+    firsts: proof_only(firsts),
+  }
+}
+
+// Returns the number of steps below each one.
+fn count_descendants(parents: [i32]) -> List<i32> {
+  proved require is_forest(parents)
+  claim result.size == parents.size
+  claim every step, count in result { count == steps_below(parents, step, step) }
+
+  var descendants = List.filled(parents.size, i32(0))
+  for step, parent in parents {
+    invariant descendants.size == parents.size
+    invariant every top, count in descendants { count == steps_below(parents, top, min(step, top)) }
+
+    if parent != no_step { descendants[parent] += descendants[step] + 1 }
+  }
+
+  descendants
+}
+
+// Returns the size of the subtrees of a step's children, counting just the children before `end`.
+// The roots count as children of no_step.
+spec fn steps_below(parents: [i32], top: Int, end: Int) -> Int {
+  decreases end
+  claim result >= 0
+
+  if not (0 < end <= parents.size) { return 0 }
+  child = end - 1
+  steps_below(parents, top, child)
+    + if parents[child] == top { steps_below(parents, child, child) + 1 } else { 0 }
+}
+
+// The same for the steps before `end` whose parent, if they have one, isn't before `cut`.
+spec fn steps_cut_off(parents: [i32], cut: Int, end: Int) -> Int {
+  decreases end
+
+  if not (0 < end <= parents.size) { return 0 }
+  child = end - 1
+  steps_cut_off(parents, cut, child)
+    + if 0 <= parents[child] < cut { 0 } else { steps_below(parents, child, child) + 1 }
+}
+
+proof fn roots_have_every_step(parents: [i32]) {
+  require is_forest(parents)
+  claim steps_below(parents, no_step, parents.size) == parents.size
+
+  prove every cut in 0..parents.size + 1 { steps_cut_off(parents, cut, cut) == cut } by {
+    if cut > 0 { moving_the_cut(parents, cut - 1, cut - 1) }
+  }
+
+  prove every end in 0..parents.size + 1 {
+    steps_cut_off(parents, parents.size, end) == steps_below(parents, no_step, end)
+  }
+}
+
+proof fn moving_the_cut(parents: [i32], cut: Int, end: Int) {
+  require cut >= 0
+  claim steps_cut_off(parents, cut, end)
+    == steps_cut_off(parents, cut + 1, end) + steps_below(parents, cut, end)
+
+  if end > 0 { moving_the_cut(parents, cut, end - 1) }
+}
