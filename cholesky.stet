@@ -8,6 +8,7 @@ pub module
 import parallel
 import ./src/chain
 import ./src/entry { is_given, is_inside }
+import ./src/fill { Links }
 import ./src/graph { Graph }
 import ./src/minimum_degree
 import ./src/order { Order }
@@ -78,10 +79,10 @@ pub fn Plan.new(size: Int, entries: [Entry]) -> Plan fails Problem {
     }
   }
 
-  // The two predictions are for the orders that they're said to be for.
-  tested claim if succeeds {
-    result.factor_entries == predict(result.pattern, Order.of(result.method.unknowns()))
-      and result.original_order_entries == predict(result.pattern, Order.original(size))
+  // Each prediction is the number of entries that elimination in its order creates.
+  claim if succeeds {
+    result.factor_entries == Links.of(entries, result.elimination_order()).factor_entries()
+      and result.original_order_entries == Links.of(entries, range_list(0, size)).factor_entries()
   }
 
   places = Pattern.new(size, entries)
@@ -89,12 +90,18 @@ pub fn Plan.new(size: Int, entries: [Entry]) -> Plan fails Problem {
     // It has no fill, so no order could be better.
     slots = places.slot_count()
     method = Method.along_chain(List.filled_by(size, step => step))
+    prove method.unknowns() == range_list(0, size)
+    proof fill.a_chain_has_no_fill(Links.of(entries, range_list(0, size)))
     return Plan { pattern: places, method, factor_entries: slots, original_order_entries: slots }
   }
 
   graph = Graph.of(places)
   (reordered, original) =
     parallel.both_complete(() => Candidate.reordered(graph), () => Candidate.original(graph))
+
+  proof graph_counts_as_entries(graph, entries, reordered.order)
+  proof graph_counts_as_entries(graph, entries, original.order)
+  prove original.order.unknowns == range_list(0, size)
 
   original_order_entries = original.entries
   var chosen = if reordered.entries < original.entries { reordered } else { original }
@@ -103,21 +110,45 @@ pub fn Plan.new(size: Int, entries: [Entry]) -> Plan fails Problem {
   Plan { pattern: places, method, factor_entries, original_order_entries }
 }
 
-spec fn predict(places: Pattern, order: Order) -> Int {
-  Tree.of(Graph.of(places), order).counts.sum(count => Int(count))
+proof fn graph_counts_as_entries(graph: Graph, entries: [Entry], order: Order) {
+  require order.unknowns.size == graph.size
+  require every a in 0..graph.size {
+    every b in 0..graph.size { graph.has(a, b) == (a != b and is_given(entries, a, b)) }
+  }
+
+  claim graph.by_step(order.unknowns).factor_entries()
+    == Links.of(entries, order.unknowns).factor_entries()
+
+  fill.same_links_give_the_same_count(
+    graph.by_step(order.unknowns),
+    Links.of(entries, order.unknowns),
+  )
 }
 
 // An order, and what it would cost.
 type Candidate { order: Order, tree: Tree, entries: Int }
 
+spec fn Candidate.is_for(self, graph: Graph) -> Bool {
+  @order.unknowns.size == graph.size
+    and @tree.counts.size == graph.size
+    and @entries == @tree.counts.sum(count => Int(count))
+    and @entries == graph.by_step(@order.unknowns).factor_entries()
+}
+
 fn Candidate.original(graph: Graph) -> Candidate {
+  claim result.is_for(graph) and every step, unknown in result.order.unknowns { unknown == step }
+
   kept = Order.original(graph.size)
   elimination_tree = Tree.of(graph, kept)
+  proof tree.counts_add_up(elimination_tree, graph.by_step(kept.unknowns))
   Candidate { entries: elimination_tree.factor_entries(), order: kept, tree: elimination_tree }
 }
 
 fn Candidate.reordered(graph: Graph) -> Candidate {
+  claim result.is_for(graph)
+
   (gathered, elimination_tree) = tree.gather_subtrees(graph, minimum_degree.order(graph))
+  proof tree.counts_add_up(elimination_tree, graph.by_step(gathered.unknowns))
   Candidate { entries: elimination_tree.factor_entries(), order: gathered, tree: elimination_tree }
 }
 

@@ -34,3 +34,43 @@ pub spec fn Links.column_entries(self, column: Int) -> Int {
 pub spec fn Links.factor_entries(self) -> Int {
   range_list(0, @size()).sum(column => @column_entries(column))
 }
+
+pub proof fn same_links_give_the_same_count(a: Links, b: Links) {
+  require a.size() == b.size()
+  require every row in 0..a.size() {
+    every column in 0..row { a.has(row, column) == b.has(row, column) }
+  }
+
+  claim a.factor_entries() == b.factor_entries()
+
+  prove every column in 0..a.size() {
+    every row in 0..a.size() { a.fills(row, column) == b.fills(row, column) }
+  }
+
+  prove every column in 0..a.size() { a.column_entries(column) == b.column_entries(column) }
+}
+
+pub proof fn a_chain_has_no_fill(links: Links) {
+  require links.size() > 0
+  require every row in 0..links.size() {
+    every column in 0..row { links.has(row, column) == (row == column + 1) }
+  }
+
+  claim links.factor_entries() == 2 * links.size() - 1
+
+  spec size = links.size()
+  prove every column in 0..size {
+    every row in 0..size { links.fills(row, column) == (row == column + 1) }
+  }
+
+  prove every column in 0..size { links.column_entries(column) == 1 + Int(column + 1 < size) } by {
+    prove every end in 0..size + 1 {
+      range_list(0, end).count(row => row == column or links.fills(row, column))
+        == Int(column < end) + Int(column + 1 < end)
+    }
+  }
+
+  prove every end in 0..size {
+    range_list(0, end).sum(column => links.column_entries(column)) == 2 * end
+  }
+}

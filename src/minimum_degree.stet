@@ -65,6 +65,8 @@ type Candidate { group: Int, checksum: Int }
 
 // Returns an order that tends to create little fill.
 pub fn order(graph: Graph) -> Order {
+  claim result.unknowns.size == graph.size
+
   // Updating an unknown that has very many neighbors would take quadratic time, and it belongs near
   // the end anyway, so it's set aside.
   most_neighbors = 10 * Int(graph.size).isqrt()
@@ -77,7 +79,9 @@ pub fn order(graph: Graph) -> Order {
   while elimination.queue.pop_lowest() is some(pivot) { elimination.eliminate(pivot) }
 
   crowded.sort_by_int(unknown => graph.neighbors(unknown).size)
-  Order.of(take elimination.eliminated + crowded)
+  unknowns = take elimination.eliminated + crowded
+  if unknowns.size != graph.size { panic("the ordering lost an unknown") }
+  Order.of(unknowns)
 }
 
 fn Elimination.new(graph: Graph, left_out: [Int]) -> Elimination {

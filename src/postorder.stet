@@ -1,6 +1,7 @@
 // Lists a forest's steps so that each comes just after all of its descendants.
 
-import ./forest { is_forest, is_under, no_step }
+import ./fill { Links }
+import ./forest { is_forest, is_tree_of, is_under, no_step, reaches }
 
 // A step's subtree is at the places from firsts[step] up to places[step], where the step itself is.
 pub type Postorder {
@@ -73,6 +74,89 @@ pub fn Postorder.of(parents: [i32]) -> Postorder {
     parents: proof_only(parents),
     places: proof_only(places),
     firsts: proof_only(firsts),
+  }
+}
+
+// Says whether `parents` is the same forest, with each step numbered by its place.
+pub spec fn Postorder.renumbers(self, parents: [i32]) -> Bool {
+  parents.size == @steps.size and every step, parent in @parents {
+    parents[@places[step]] == if parent == no_step { no_step } else { @places[parent] }
+  }
+}
+
+// Returns the postorder of that forest, which is 0, 1, 2 and so on.
+pub fn Postorder.renumbered(self, parents: ProofOnly<List<i32>>) -> Postorder {
+  proved require @renumbers(parents)
+  claim result.parents == parents
+
+  proof renumbering_keeps_subtrees(self, parents)
+  Postorder {
+    steps: List.filled_by(@steps.size, step => i32(step)),
+    parents,
+    places: proof_only(range_list(0, @steps.size)),
+    firsts: proof_only(@steps.map(step => @firsts[step])),
+  }
+}
+
+// Eliminating in postorder gives the same tree.
+pub proof fn renumbering_keeps_the_tree(
+  walk: Postorder,
+  before: Links,
+  parents: [i32],
+  after: Links,
+) {
+  require is_tree_of(walk.parents, before)
+    and walk.renumbers(parents)
+    and after.size() == parents.size
+  require every row in 0..parents.size {
+    every column in 0..row {
+      after.has(row, column)
+        == (before.has(walk.steps[row], walk.steps[column])
+          or before.has(walk.steps[column], walk.steps[row]))
+    }
+  }
+
+  claim is_tree_of(parents, after)
+
+  renumbering_keeps_subtrees(walk, parents)
+  prove every place, parent in parents {
+    parent == no_step or reaches(after, parents, parent, place)
+  } by {
+    spec step = Int(walk.steps[place])
+    spec above = Int(walk.parents[step])
+    prove every low in 0..parents.size {
+      if above != no_step and is_under(walk.parents, low, step) and before.has(above, low) {
+        is_under(parents, walk.places[low], place) and after.has(parent, walk.places[low])
+      }
+    }
+  }
+}
+
+proof fn renumbering_keeps_subtrees(walk: Postorder, parents: [i32]) {
+  require walk.renumbers(parents)
+  claim is_forest(parents)
+  claim every top in 0..parents.size {
+    every place in 0..parents.size {
+      is_under(parents, place, top) == is_under(walk.parents, walk.steps[place], walk.steps[top])
+    }
+  } by {
+    renumbering_keeps_a_path(walk, parents, walk.steps[place], walk.steps[top])
+  }
+
+  prove every place, parent in parents { parent == no_step or place < parent < parents.size } by {
+    spec step = Int(walk.steps[place])
+    prove walk.parents[step] == no_step or is_under(walk.parents, step, walk.parents[step])
+  }
+}
+
+proof fn renumbering_keeps_a_path(walk: Postorder, parents: [i32], step: Int, top: Int) {
+  require walk.renumbers(parents) and 0 <= step < parents.size and 0 <= top < parents.size
+  decreases parents.size - step
+  claim is_under(parents, walk.places[step], walk.places[top]) == is_under(walk.parents, step, top)
+
+  if walk.parents[step] != no_step {
+    prove is_under(walk.parents, step, walk.parents[step])
+    renumbering_keeps_a_path(walk, parents, walk.parents[step], top)
   }
 }
 

@@ -1,6 +1,7 @@
 // The elimination tree, which predicts a factor's size without finding its entries. Its nodes are
 // steps, and a step's parent is the first row below the diagonal in that column of the factor.
 
+import ./counts { count_columns }
 import ./fill { Links }
 import ./forest { is_forest, is_tree_of, is_under, no_step, reaches }
 import ./graph { Graph }
@@ -10,27 +11,44 @@ import ./postorder { Postorder }
 // counts[step] is the number of entries in that column of the factor, with the diagonal.
 pub type Tree { pub readonly parents: List<i32>, pub readonly counts: List<u32> }
 
+pub spec fn Tree.is_for(self, links: Links) -> Bool {
+  is_tree_of(@parents, links)
+    and @counts.size == links.size()
+    and every step, count in @counts { count == links.column_entries(step) }
+}
+
 // Takes time close to linear in the graph's size, however large the factor would be.
 pub fn Tree.of(graph: Graph, order: Order) -> Tree {
   proved require order.unknowns.size == graph.size
+  claim result.is_for(graph.by_step(order.unknowns))
 
   parents = find_parents(graph, order)
-  counts = count_columns(graph, order, parents, Postorder.of(parents).steps)
+  counts = count_columns(graph, order, parents, Postorder.of(parents))
   Tree { parents, counts }
 }
 
 pub fn Tree.factor_entries(self) -> Int { @counts.sum(count => Int(count)) }
 
+pub proof fn counts_add_up(tree: Tree, links: Links) {
+  require tree.is_for(links)
+  claim tree.counts.sum(count => Int(count)) == links.factor_entries()
+
+  prove every end in 0..links.size() + 1 {
+    tree.counts[..end].sum(count => Int(count))
+      == range_list(0, end).sum(step => links.column_entries(step))
+  }
+}
+
 // Returns an order with the same fill in which each subtree's steps are together, so that columns
 // which have the same rows tend to be side by side. It returns that order's tree too.
 pub fn gather_subtrees(graph: Graph, order: Order) -> (Order, Tree) {
   proved require order.unknowns.size == graph.size
-  claim result.0.unknowns.size == graph.size
+  claim result.0.unknowns.size == graph.size and result.1.is_for(graph.by_step(result.0.unknowns))
 
   old_parents = find_parents(graph, order)
-  old_steps = Postorder.of(old_parents).steps
-  gathered = Order.of(old_steps.map(step => order.unknowns[step]))
-  parents = old_steps.map(step => {
+  walk = Postorder.of(old_parents)
+  gathered = Order.of(walk.steps.map(step => order.unknowns[step]))
+  parents = walk.steps.map(step => {
     if old_parents[step] == no_step {
       i32(no_step)
     } else {
@@ -38,7 +56,18 @@ pub fn gather_subtrees(graph: Graph, order: Order) -> (Order, Tree) {
     }
   })
 
-  counts = count_columns(graph, gathered, parents, List.filled_by(graph.size, step => i32(step)))
+  prove every step, place in walk.places {
+    gathered.unknowns[place] == order.unknowns[step]
+      and gathered.steps[order.unknowns[step]] == place
+  }
+
+  proof postorder.renumbering_keeps_the_tree(
+    walk,
+    graph.by_step(order.unknowns),
+    parents,
+    graph.by_step(gathered.unknowns),
+  )
+  counts = count_columns(graph, gathered, parents, walk.renumbered(proof_only(parents)))
   (gathered, Tree { parents, counts })
 }
 
@@ -166,50 +195,4 @@ inline fn Growing.adopt(edit self, column: i32, step: Int, links: ProofOnly<Link
   } by {
     forest.ancestors_line_up(@parents, column, at, step)
   }
-}
-
-// What's known of a step while the columns are counted.
-type Tally { count: Int = 0, latest_start: i32 = no_step, shortcut: i32 }
-
-// The method of Gilbert, Ng and Peyton. A row of the factor has entries on the paths that lead up
-// to it from its entries in the matrix. So put +1 where each path starts, and -1 where it meets the
-// row's previous path and above the row itself. A column's count is then the sum over its subtree.
-fn count_columns(graph: Graph, order: Order, parents: [i32], in_postorder: [i32]) -> List<u32> {
-  var tallies = List.filled_by(graph.size, step => Tally { shortcut: i32(step) })
-  for step in in_postorder {
-    graph.look_ahead(order.unknowns, step)
-    var starts = Int(tallies[step].latest_start == no_step)  // This row may have only its diagonal.
-    for neighbor in graph.neighbors(order.unknowns[step]) {
-      row = order.steps[neighbor]
-      if row < step { continue }
-      starts += 1
-      previous = replace(edit tallies[row].latest_start, step)
-      if previous != no_step {
-        meeting = unfinished_ancestor(edit tallies, previous)
-        tallies[meeting].count -= 1
-      }
-    }
-
-    tallies[step].count += starts
-    parent = parents[step]
-    if parent != no_step {
-      tallies[parent].count += tallies[step].count - 1
-      tallies[step].shortcut = parent
-    }
-  }
-
-  tallies.map(tally => u32(tally.count))
-}
-
-// Returns the nearest step at or above start that the postorder hasn't left, which is where the
-// path from start meets the path from the current step.
-inline fn unfinished_ancestor(edit tallies: [Tally], start: i32) -> i32 {
-  var node = start
-  while tallies[node].shortcut != node {
-    above = tallies[tallies[node].shortcut].shortcut
-    tallies[node].shortcut = above
-    node = above
-  }
-
-  node
 }
