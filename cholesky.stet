@@ -12,7 +12,7 @@ import ./src/fill { Links }
 import ./src/graph { Graph }
 import ./src/minimum_degree
 import ./src/order { Order }
-import ./src/panel { Values }
+import ./src/panel { Values, count_all }
 import ./src/pattern { Pattern }
 import ./src/problem
 import ./src/quick_assembly
@@ -57,6 +57,10 @@ pub type Plan {
   pub readonly original_order_entries: Int,
 }
   claim @method.unknowns().size == @pattern.size
+  claim match @method {
+    :along_chain(_) => @pattern.is_chain and @factor_entries == @pattern.slot_count()
+    :by_panels(shared) => @factor_entries == shared.layout.entry_count()
+  }
 
   // Reordering never costs fill, and the original order is kept unless reordering saves some.
   claim @factor_entries <= @original_order_entries
@@ -185,7 +189,7 @@ pub fn Plan.allows(self, row: Int, column: Int) -> Bool {
 // Factors the matrix that has these entries, which may be in any order. They may give the lower
 // triangle, the upper or both. Entries at one place are added, and a place that's left out is 0.
 pub fn Plan.factor(self, entries: [Entry], options: Options = Options {}) -> Factor fails Problem {
-  claim if succeeds { result.stored_entries() == @factor_entries }
+  claim if succeeds { result.entry_count() == @factor_entries }
   claim if succeeds {
     every entry in entries { @allows(entry.row, entry.column) }
   }
@@ -193,14 +197,10 @@ pub fn Plan.factor(self, entries: [Entry], options: Options = Options {}) -> Fac
   claim if fails Problem.outside_pattern(row, column) { not @allows(row, column) }
   claim if fails Problem.failed_pivot(index, _) { 0 <= index < @size() }
 
-  form = match @method {
+  match @method {
     :by_panels(shared) => @factor_by_panels(shared, entries, options)
     :along_chain(_) => @factor_chain(entries, options)
   }
-
-  made = Factor { form }
-  if made.stored_entries() != @factor_entries { panic("a factor doesn't have the planned size") }
-  made
 }
 
 fn Plan.factor_by_panels(
@@ -208,11 +208,12 @@ fn Plan.factor_by_panels(
   shared: Frozen<Structure>,
   entries: [Entry],
   options: Options,
-) -> Form fails Problem {
+) -> Factor fails Problem {
   claim if succeeds {
     every entry in entries { @pattern.has(entry.row, entry.column) }
   }
 
+  claim if succeeds { result.entry_count() == shared.layout.entry_count() }
   claim if fails Problem.outside_pattern(row, column) { not @pattern.has(row, column) }
   claim if fails Problem.failed_pivot(index, _) { 0 <= index < @size() }
 
@@ -221,18 +222,31 @@ fn Plan.factor_by_panels(
     fail Problem.failed_pivot(@elimination_order()[bad.step], bad.pivot)
   }
 
-  Form.in_panels(shared, values)
+  Factor { form: :in_panels(shared, values) }
 }
 
-fn Plan.factor_chain(self, entries: [Entry], options: Options) -> Form fails Problem {
+fn Plan.factor_chain(self, entries: [Entry], options: Options) -> Factor fails Problem {
+  proved require @method is :along_chain(_)
+  claim if succeeds {
+    every entry in entries { @pattern.has(entry.row, entry.column) }
+  }
+
+  claim if succeeds { result.entry_count() == @factor_entries }
+  claim if fails Problem.outside_pattern(row, column) { not @pattern.has(row, column) }
+  claim if fails Problem.failed_pivot(index, _) { 0 <= index < @size() }
+
   {
     var values = quick_assembly.assemble(@pattern, entries, options.symmetry_tolerance)
-    if chain.try_factor(edit values, options.pivot_tolerance) { return Form.in_chain(values) }
+    if chain.try_factor(edit values, options.pivot_tolerance) {
+      return Factor { form: :in_chain(values) }
+    }
   }
 
   // Any doubt is settled the way that it is for other matrices.
   (graph, original) = (Graph.of(@pattern), Order.original(@size()))
   elimination_tree = Tree.of(graph, original)
+  proof tree.counts_add_up(elimination_tree, graph.by_step(original.unknowns))
+  proof fill.a_chain_has_no_fill(graph.by_step(original.unknowns))
   @factor_by_panels(
     Frozen.of(Structure.of(@pattern, graph, original, elimination_tree)),
     entries,
@@ -296,8 +310,18 @@ simd fn is_finite_batch(values: [F64]) -> Bool {
   count == values.size
 }
 
+// The sizes of all of the factor's lists of numbers, added up.
+spec fn Factor.entry_count(self) -> Int {
+  match @form {
+    :in_chain(values) => values.size
+    :in_panels(_, values) => count_all(values)
+  }
+}
+
 // Returns how many numbers the factor stores.
 pub fn Factor.stored_entries(self) -> Size {
+  claim result == @entry_count()
+
   match @form {
     :in_chain(values) => values.size
     :in_panels(_, values) => values.sum(block => block.count())

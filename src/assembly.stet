@@ -10,6 +10,7 @@ pub fn assemble(pattern: Pattern, entries: [Entry], tolerance: F64) -> List<F64>
     every entry in entries { pattern.has(entry.row, entry.column) }
   }
 
+  claim if succeeds { result.size == pattern.slot_count() }
   claim if fails Problem.outside_pattern(row, column) { not pattern.has(row, column) }
 
   // The diagonal goes with the lower triangle.

@@ -6,7 +6,7 @@
 import ./graph { Graph }
 import ./order { Order }
 import ./outline { Outline }
-import ./panel { Shape, Stored, Values }
+import ./panel { Shape, Stored, Values, nothing_is_padded }
 import ./pattern { Pattern }
 
 pub data Panel {
@@ -51,8 +51,13 @@ pub type Block {
   loose_count: Int = 0,
 }
 
+pub spec fn Block.entry_count(self) -> Int { 8 * @vectors + @loose_count }
+
 // Makes a block of the outline's panels from start up to end.
 pub fn Block.of(outline: Outline, start: Int, end: Int) -> Block {
+  proved require 0 <= start <= end <= outline.sizes().size
+  claim result.entry_count() == outline.sizes()[start..end].sum()
+
   (first, after) = (Int(outline.firsts[start]), Int(outline.firsts[end]))
 
   // A panel has all of its children's later rows.
@@ -73,7 +78,10 @@ pub fn Block.of(outline: Outline, start: Int, end: Int) -> Block {
 
   var rows_start = 0
   for index in start..end {
+    invariant block.entry_count() == outline.sizes()[start..index].sum()
+
     shape = outline.shape(index)
+    proof nothing_is_padded(shape)
     block.panels.push(Panel {
       first: u32(outline.firsts[index] - first),
       width: u32(shape.width),
@@ -92,6 +100,8 @@ pub fn Block.of(outline: Outline, start: Int, end: Int) -> Block {
 }
 
 pub simd fn Block.find_loads(edit self, places: Pattern, graph: Graph, order: Order) {
+  claim @entry_count() == (old self).entry_count()
+
   var positions = List.filled(@row_count(), u32(0)), loads = List<Load>(), starts = List<u32>()
   starts.reserve_exact(@panels.size)
   for panel in @panels {
@@ -150,6 +160,8 @@ pub inline fn Block.look_ahead(self, index: Int, sums: [F64]) {
 const page_vectors = 1 << 15
 
 pub fn Block.zeros(self) -> Values {
+  claim result.count() == @entry_count()
+
   var strips = List.filled(@vectors, [0.0; 8])
 
   // The system clears a large list's pages as they're first written. If that's left until they're

@@ -35,6 +35,13 @@ pub type Layout {
   pub readonly stages: List<List<Int>>,  // The blocks of each stage.
   pub readonly grain: Int,
 }
+  claim every index in 0..@blocks.size { is_staged(@stages, index) }
+
+pub spec fn is_staged(stages: [List<Int>], index: Int) -> Bool {
+  any stage in stages { stage.has(index) }
+}
+
+pub spec fn Layout.entry_count(self) -> Int { @blocks.sum(block => block.entry_count()) }
 
 pub fn Layout.of(
   places: Pattern,
@@ -43,6 +50,9 @@ pub fn Layout.of(
   outline: Outline,
   grain: Int = usual_grain,
 ) -> Layout {
+  proved require outline.sizes().size == outline.panel_count()
+  claim result.entry_count() == outline.sizes().sum()
+
   nodes = List.filled_by(outline.panel_count(), index => {
     shape = outline.shape(index)
     entries = triangle_size(shape.width) + shape.width * shape.below
@@ -56,8 +66,22 @@ pub fn Layout.of(
     made
   })
 
+  spec sizes = outline.sizes()
+  spec bounds = cuts.map(cut => cut.start) + [nodes.size]
+  prove every index, block in blocks {
+    block.entry_count() == sizes[bounds[index]..bounds[index + 1]].sum()
+  }
+
+  prove every end in 0..blocks.size + 1 {
+    blocks[..end].sum(block => block.entry_count()) == sizes[..bounds[end]].sum()
+  }
+
   var stages = List<List<Int>>()
   for index, cut in cuts {
+    invariant every earlier in 0..index {
+      0 <= cuts[earlier].stage < stages.size and stages[cuts[earlier].stage].has(earlier)
+    }
+
     stages.grow_to(cut.stage + 1, [])
     stages[cut.stage].push(index)
   }

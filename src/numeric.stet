@@ -6,8 +6,8 @@ import ./bands { Bands, band_strips }
 import ./block { Block, Panel }
 import ./dense { BadPivot, Corner, Sheet, first_line }
 import ./diagonal { Diagonal }
-import ./layout { Layout, Visit }
-import ./panel { Values, max_width }
+import ./layout { Layout, Visit, is_staged }
+import ./panel { Values, count_all, max_width }
 import ./target { Inputs, Target, Update, add_up }
 
 type Outcome = factored(Values) | failed(BadPivot)
@@ -15,12 +15,18 @@ type Outcome = factored(Values) | failed(BadPivot)
 // Returns each block's values, or fails at the first step whose pivot isn't above its margin.
 // `sums` has a value for each slot.
 pub fn factor(layout: Layout, sums: [F64], diagonal: Diagonal) -> List<Values> fails BadPivot {
+  claim if succeeds { count_all(result) == layout.entry_count() }
+
   var values = List.filled(layout.blocks.size, Values { strips: [], loose: [] })
   var first_bad: BadPivot? = none
-  for stage in layout.stages {
+  for number, stage in layout.stages {
+    invariant values.size == layout.blocks.size
+    invariant first_bad is not none or every index, block in layout.blocks {
+      values[index].count() == block.entry_count() or not is_staged(layout.stages[..number], index)
+    }
+
     // A later stage may have an earlier step that fails, so the blocks before a failure go on.
-    limit = first_bad?.step else diagonal.entries.size
-    wanted = stage.filter(index => layout.blocks[index].first < limit)
+    wanted = stage.filter(index => is_before(layout.blocks[index].first, first_bad))
     outcomes = parallel.map(wanted, index => {
       Outcome.factored(
         factor_block(Inputs { layout, index, earlier: values, sums }, diagonal) catch bad {
@@ -29,19 +35,38 @@ pub fn factor(layout: Layout, sums: [F64], diagonal: Diagonal) -> List<Values> f
       )
     })
 
+    spec was_sound = first_bad is none
+    spec before = values
+    prove if was_sound { wanted == stage }
     for at, outcome in take outcomes {
+      invariant values.size == layout.blocks.size and (was_sound or first_bad is not none)
+      invariant first_bad is not none or every index, block in layout.blocks {
+        values[index].count() == block.entry_count()
+          or (before[index].count() != block.entry_count() and not wanted[..at].has(index))
+      }
+
       match take outcome {
         :factored(done) => values[wanted[at]] = done
-        :failed(bad) => if bad.step < (first_bad?.step else limit) { first_bad = bad }
+        :failed(bad) => if is_before(bad.step, first_bad) { first_bad = bad }
       }
     }
   }
 
   if first_bad is some(bad) { fail bad }
+  prove every end in 0..values.size + 1 {
+    count_all(values[..end]) == layout.blocks[..end].sum(block => block.entry_count())
+  }
+
   values
 }
 
+fn is_before(step: Int, bad: BadPivot?) -> Bool { bad is not some(found) or step < found.step }
+
 fn factor_block(inputs: Inputs, diagonal: Diagonal) -> Values fails BadPivot {
+  claim if succeeds {
+    result.count() == inputs.layout.blocks[inputs.index].entry_count()
+  }
+
   block = inputs.layout.blocks[inputs.index]
   imports = inputs.layout.imports[inputs.index]
   var visits = imports.visits[..], scraps = imports.scraps[..]

@@ -3,7 +3,7 @@
 import ./forest { no_step }
 import ./graph { Graph }
 import ./order { Order }
-import ./panel { Shape, max_width }
+import ./panel { Shape, entries_in, max_width }
 import ./tree { Tree }
 
 // Panel i has the columns from firsts[i], and its rows start at rows[row_starts[i]]. Both lists
@@ -15,11 +15,33 @@ pub type Outline {
   rows: List<u32>,
 }
 
+// Returns the number of entries in each panel.
+pub spec fn Outline.sizes(self) -> List<Int> { panel_sizes(@firsts, @row_starts) }
+
+spec fn panel_sizes(firsts: [u32], row_starts: [Int]) -> List<Int> {
+  range_list(0, min(firsts.size, row_starts.size) - 1).map(panel => {
+    entries_in(Int(firsts[panel + 1]) - firsts[panel], row_starts[panel + 1] - row_starts[panel])
+  })
+}
+
 pub fn Outline.of(graph: Graph, order: Order, tree: Tree) -> Outline {
+  claim result.sizes().size == result.panel_count()
+  claim result.sizes().sum() == tree.counts.sum(count => Int(count))
+
   var firsts: List<u32> = [0], row_starts: List<Int> = [0], column_panels = List<u32>()
   var first = 0, row_count = 0
   column_panels.reserve_exact(graph.size)
   for step, count in tree.counts {
+    invariant firsts.size == row_starts.size and firsts.size > 0 and 0 <= first <= step
+    invariant firsts[firsts.size - 1] == first and row_starts[firsts.size - 1] == row_count
+    invariant first == step or step < tree.counts.size
+    invariant tree.counts[..step].sum(earlier => Int(earlier))
+      == panel_sizes(firsts, row_starts).sum()
+        + if first == step { 0 } else { entries_in(step - first, tree.counts[step]) }
+
+    spec sizes = panel_sizes(firsts, row_starts)
+    spec size = entries_in(step + 1 - first, Int(count) - 1)
+    proof one_more_column(step - first, count)
     column_panels.push(u32(firsts.size - 1))
     is_like_next = tree.parents[step] == step + 1 and count == tree.counts[step + 1] + 1
     if is_like_next and step + 1 - first < max_width { continue }
@@ -28,11 +50,17 @@ pub fn Outline.of(graph: Graph, order: Order, tree: Tree) -> Outline {
     row_count += Int(count) - 1
     firsts.push(u32(first))
     row_starts.push(row_count)
+    prove panel_sizes(firsts, row_starts) == sizes + [size]
   }
 
   var outline = Outline { firsts, column_panels, row_starts, rows: List.filled(row_count, u32(0)) }
   outline.find_rows(graph, order, tree)
   outline
+}
+
+proof fn one_more_column(width: Int, count: Int) {
+  require width >= 0
+  claim entries_in(width + 1, count - 1) == entries_in(width, count) + count
 }
 
 pub fn Outline.panel_count(self) -> Int { @firsts.size - 1 }
@@ -45,6 +73,8 @@ pub inline fn Outline.rows_between(self, start: Int, end: Int) -> [u32] {
 }
 
 pub inline fn Outline.shape(self, panel: Int) -> Shape {
+  claim 0 <= panel < @sizes().size and entries_in(result.width, result.below) == @sizes()[panel]
+
   Shape { width: @firsts[panel + 1] - @firsts[panel], below: @rows_of(panel).size }
 }
 

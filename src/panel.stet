@@ -20,6 +20,10 @@ pub data Values { strips: List<Lanes>, loose: List<F64> }
 
 pub fn Values.count(self) -> Int { 8 * @strips.size + @loose.size }
 
+pub spec fn count_all(values: [Values]) -> Int {
+  values.sum(block => 8 * block.strips.size + block.loose.size)
+}
+
 // The most columns that a panel can have. A wider run is split, so that a tile stays in the cache.
 pub const max_width = 192
 
@@ -56,6 +60,17 @@ pub inline fn Shape.triangle_start(self, group: Int) -> Int { triangle_size(@hea
 pub inline fn Shape.loose_count(self) -> Int { @loose_rows() * @width + @triangle_start(@groups()) }
 
 pub inline fn triangle_size(rows: Int) -> Int { rows * (rows + 1) / 2 }
+
+// Returns the number of entries on or below the diagonal, in a panel of this shape.
+pub spec fn entries_in(width: Int, below: Int) -> Int { width * (width + 1) / 2 + width * below }
+
+pub proof fn nothing_is_padded(shape: Shape) {
+  claim 8 * shape.vectors() + shape.loose_count() == entries_in(shape.width, shape.below)
+
+  prove 8 * shape.corner_vectors() + shape.triangle_start(shape.groups())
+    == entries_in(shape.width, 0)
+  prove 8 * shape.strips_below() + shape.loose_rows() == shape.below
+}
 
 // Where a value is among its panel's.
 pub type Spot = in_strip(vector: Int, lane: Int) | loose(Int)

@@ -16,6 +16,7 @@ pub fn assemble(pattern: Pattern, entries: [Entry], tolerance: F64) -> List<F64>
     every entry in entries { pattern.has(entry.row, entry.column) }
   }
 
+  claim if succeeds { result.size == pattern.slot_count() }
   claim if fails Problem.outside_pattern(row, column) { not pattern.has(row, column) }
 
   // The entries usually come in the order that they did for the plan.
@@ -35,6 +36,7 @@ pub fn assemble(pattern: Pattern, entries: [Entry], tolerance: F64) -> List<F64>
 
 fn try_route(pattern: Pattern, route: Route, entries: [Entry], tolerance: F64) -> List<F64>? {
   proved require entries.size == route.entry_count
+  claim if result is some(sums) { sums.size == pattern.slot_count() }
   claim if result is not none { entries.all(entry => is_usual(pattern, entry)) }
 
   var sums = List.filled(pattern.slot_count(), 0.0)

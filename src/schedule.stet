@@ -20,6 +20,11 @@ pub data Cut { start: Int, stage: Int }
 
 // `grain` is the least work that's worth giving to another thread.
 pub fn cut(nodes: [Node], grain: Int) -> List<Cut> {
+  claim result.is_empty() == nodes.is_empty() and (nodes.is_empty() or result[0].start == 0)
+  claim every at, made in result {
+    0 <= made.start < nodes.size and (at == 0 or result[at - 1].start < made.start)
+  }
+
   var subtrees = nodes.map(node => node.weight), total = 0
   for index, node in nodes {
     total += node.weight
@@ -39,6 +44,11 @@ pub fn cut(nodes: [Node], grain: Int) -> List<Cut> {
   var cuts = List<Cut>(), weight = 0
   var needed = List.filled(nodes.size, u32(0))  // The stage that a panel's children leave it.
   for index, node in nodes {
+    invariant cuts.is_empty() == (index == 0) and (index == 0 or cuts[0].start == 0)
+    invariant every at, made in cuts {
+      0 <= made.start < index and (at == 0 or cuts[at - 1].start < made.start)
+    }
+
     stage = cuts.last()?.stage else 0
     subtree = subtrees[roots[index]]
     is_new = if index == 0 or weight >= most_weight {

@@ -8,7 +8,7 @@ import ./layout { Layout }
 import ./numeric
 import ./order { Order }
 import ./outline { Outline }
-import ./panel { Values }
+import ./panel { Values, count_all }
 import ./pattern { Pattern }
 import ./rounding { Audit }
 import ./substitution
@@ -25,6 +25,7 @@ pub type Structure {
 
 pub fn Structure.of(places: Pattern, graph: Graph, take order: Order, tree: Tree) -> Structure {
   claim result.order == old order
+  claim result.layout.entry_count() == tree.counts.sum(count => Int(count))
 
   panels = Outline.of(graph, order, tree)
   (layout, (row_places, row_lengths)) = parallel.both_complete(
@@ -41,6 +42,8 @@ pub fn Structure.of(places: Pattern, graph: Graph, take order: Order, tree: Tree
 // `sums` has a value for each slot of the pattern that the structure was made for.
 pub fn Structure.factor(self, places: Pattern, sums: [F64], tolerance: F64) -> List<Values>
     fails BadPivot {
+  claim if succeeds { count_all(result) == @layout.entry_count() }
+
   entries = Diagonal.of(places, @row_places, sums, @order, tolerance)
   values = numeric.factor(@layout, sums, entries)
   audit = Audit { pattern: places, sums, order: @order, diagonal: entries }
