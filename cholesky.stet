@@ -216,6 +216,7 @@ fn Plan.factor_by_panels(
   claim if succeeds { result.entry_count() == shared.layout.entry_count() }
   claim if fails Problem.outside_pattern(row, column) { not @pattern.has(row, column) }
   claim if fails Problem.failed_pivot(index, _) { 0 <= index < @size() }
+  proved require shared.order.unknowns.size == @size()
 
   sums = quick_assembly.assemble(@pattern, entries, options.symmetry_tolerance)
   values = shared.factor(@pattern, sums, options.pivot_tolerance) catch bad {
@@ -259,6 +260,7 @@ type Form = in_chain(List<F64>) | in_panels(Frozen<Structure>, List<Values>)
 // A matrix L such that L times its transpose is the matrix that was factored. It stays usable
 // after its plan is dropped.
 pub type Factor { form: Form }
+  claim if @form is :in_chain(values) { values.size % 2 == 1 }
 
 // Returns the x for which the matrix times x is the right-hand side.
 pub fn Factor.solve(self, right_side: [F64]) -> List<F64> fails Problem {
@@ -292,6 +294,8 @@ const finite_batch = 1 << 15
 
 fn are_finite(values: [F64]) -> Bool {
   claim result == values.all(value => value.is_finite())
+  claim never panics
+  claim terminates
 
   if values.size <= finite_batch { return is_finite_batch(values) }
   verdicts = parallel.filled_by(values.size.ceil_div(finite_batch), batch => {

@@ -12,10 +12,15 @@ pub fn assemble(pattern: Pattern, entries: [Entry], tolerance: F64) -> List<F64>
 
   claim if succeeds { result.size == pattern.slot_count() }
   claim if fails Problem.outside_pattern(row, column) { not pattern.has(row, column) }
+  claim never panics
+  claim terminates
 
   // The diagonal goes with the lower triangle.
   var below = Triangle { sums: List.filled(pattern.slot_count(), 0.0) }, above = Triangle {}
   for entry in entries {
+    invariant below.sums.size == pattern.slot_count()
+      and (above.sums.is_empty() or above.sums.size == pattern.slot_count())
+
     Entry { row, column, value } = entry
     slot = pattern.slot(row, column) else fail Problem.outside_pattern(row, column)
     edit triangle = if row >= column { below } else { above }
@@ -64,15 +69,24 @@ fn add_exactly(a: F64, b: F64) -> (F64, F64) {
 }
 
 fn is_diagonal(pattern: Pattern, values: [F64]) -> Bool {
-  var nonzeros = 0
-  pattern.each_link(0, pattern.size, (slot, _, _) => { nonzeros += Int(values[slot] != 0.0) })
-  nonzeros == 0
+  var has_link = false
+  pattern.each_link(0, pattern.size, (slot, _, _) => {
+    if values[slot] != 0.0 { has_link = true }
+  })
+
+  not has_link
 }
 
 // The sums at a place below the diagonal, and at its mirror image.
 pub data Pair { row: Int, column: Int, below: F64, above: F64 }
 
+pub spec fn Pair.is_in(self, pattern: Pattern) -> Bool { 0 <= @column < @row < pattern.size }
+
 pub fn Pair.disagrees(self, pattern: Pattern, lower: [F64], tolerance: F64) -> Bool {
+  proved require @is_in(pattern) and lower.size == pattern.slot_count()
+  claim never panics
+  claim terminates
+
   if @below == @above { return false }
 
   // Terms that should cancel leave rounding errors that are only small beside the diagonal.

@@ -51,10 +51,15 @@ pub fn Buckets.new(take counts: List<Int>) -> Buckets {
     every item: Int { not result.has(bucket, item) }
   }
 
+  proved require counts.sum() <= 1 << 56
+  claim never panics
+  claim terminates
+
   var ends = counts, total = 0
   spec given = ends
   spec var starts: List<Int> = []
   for at in 0..ends.size {
+    invariant total + given[at..].sum() <= 1 << 56
     invariant ends.size == given.size and starts.size == at and is_rising(starts)
     invariant total == if at == 0 { 0 } else { starts[at - 1] }
     invariant total >= 0 and (at == 0 or (starts[0] == 0 and ends[0] == 0))

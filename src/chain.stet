@@ -22,6 +22,10 @@ const lookahead = 512
 // Replaces a chain's sums with its factor, and returns true if the matrix is plainly sound. If it's
 // near the limit of rounding.stet's rule, or past it, or in extreme units, this leaves nonsense.
 pub simd fn try_factor(edit values: [F64], tolerance: F64) -> Bool {
+  proved require values.size % 2 == 1
+  claim never panics
+  claim terminates
+
   var state = Recurrence {}, at = 0
   while at + 8 <= values.size {
     values.prefetch(at + lookahead)
@@ -95,6 +99,9 @@ pub fn solve(
   segment_size: Size = usual_segment_size,
 ) -> List<F64> {
   claim result.size == right_side.size
+  proved require values.size == 2 * right_side.size - 1 and 0 < segment_size < 1 << 31
+  claim never panics
+  claim terminates
 
   count = right_side.size.ceil_div(segment_size)
   var borders = List.filled(count + 1, Border {})

@@ -56,6 +56,9 @@ pub fn Columns.of(found: Route, part: Int, entries: [Entry]) -> Columns {
   proved require are_inside(found.column_count(), entries)
   claim result.are_for(entries, found.bounds[part], found.bounds[part + 1], found.column_count())
   claim result.starts[result.starts.size - 1] == result.rows.size
+  proved require found.column_count() < 1 << 31
+  claim never panics
+  claim terminates
 
   (first, count) = (found.bounds[part], found.bounds[part + 1] - found.bounds[part])
   var given = by_column(find_links(found, part, entries), count)
@@ -144,6 +147,9 @@ inline fn add_column(
   claim rows.size > old rows.size and every at in 0..old rows.size { rows[at] == (old rows)[at] }
   claim is_column(rows, old rows.size, rows.size, column, size)
   claim has_rows(rows, old rows.size, rows.size, entries, column)
+  proved require size < 1 << 31
+  claim never panics
+  claim terminates
 
   spec before = rows
   prove every row in listed { is_link(entries, row, column) and column < row < size } by {
@@ -181,6 +187,10 @@ fn find_links(found: Route, part: Int, entries: [Entry]) -> List<Link> {
       has_link(result, row, at) == is_link(entries, row, found.bounds[part] + at)
     }
   }
+
+  proved require found.column_count() < 1 << 31 and are_inside(found.column_count(), entries)
+  claim never panics
+  claim terminates
 
   first = found.bounds[part]
   var links = List<Link>(), sieve = Sieve.new()
@@ -244,9 +254,13 @@ fn by_column(links: [Link], count: Size) -> Sorted {
     }
   }
 
+  proved require count < 1 << 31
+  claim never panics
+  claim terminates
+
   var counts = List.filled(count + 1, 0)
   for at, link in links {
-    invariant counts.size == count + 1 and counts[0] == 0
+    invariant counts.size == count + 1 and counts[0] == 0 and counts.sum() == at
     invariant every c in 1..count + 1 { counts[c] == links[..at].count(l => l.column == c - 1) }
 
     counts[Int(link.column) + 1] += 1
@@ -280,6 +294,9 @@ pub fn Columns.join(
   }
 
   claim result.are_for(entries, 0, size, size) and result.rows.size == result.starts[size] + window
+  proved require parts.size <= route.most_parts
+  claim never panics
+  claim terminates
 
   var whole = Columns { starts: [0], rows: [] }
   whole.starts.reserve_exact(size)

@@ -17,6 +17,8 @@ pub fn Diagonal.of(
   order: Order,
   tolerance: F64,
 ) -> Diagonal {
+  proved require order.unknowns.size == pattern.size
+
   recounted = if has_zero(sums) { count_nonzeros(pattern, sums) } else { [] }
   by_unknown = if recounted.is_empty() { row_places } else { recounted[..] }
 

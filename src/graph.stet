@@ -37,6 +37,9 @@ pub fn Graph.of(pattern: Pattern) -> Graph {
     every b in 0..pattern.size { result.has(a, b) == (a != b and pattern.has(a, b)) }
   }
 
+  claim never panics
+  claim terminates
+
   var lists = Buckets.new(count_neighbors(pattern))
   for column in 0..pattern.size {
     invariant lists.count() == pattern.size
@@ -80,10 +83,15 @@ spec fn links_in(pattern: Pattern, unknown: Int, column: Int, slot: Int) -> Int 
 fn count_neighbors(pattern: Pattern) -> List<Int> {
   claim result.size == pattern.size + 1 and result[0] == 0
   claim every at in 1..result.size { result[at] == links_from(pattern, at - 1, 0) }
+  claim result.sum() <= 2 * pattern.slot_count()
+  claim never panics
+  claim terminates
 
   var counts = List.filled(pattern.size + 1, 0)
   for column in 0..pattern.size {
     invariant counts.size == pattern.size + 1 and counts[0] == 0
+    invariant counts.sum() <= 2 * pattern.diagonal_slot(column)
+    invariant every count in counts { 0 <= count <= 2 * pattern.diagonal_slot(column) }
     invariant every at in 1..counts.size {
       counts[at] + links_from(pattern, at - 1, column) == links_from(pattern, at - 1, 0)
     }
@@ -91,6 +99,7 @@ fn count_neighbors(pattern: Pattern) -> List<Int> {
     proof column_has_its_links(pattern, column)
     for slot in pattern.diagonal_slot(column) + 1..pattern.diagonal_slot(column + 1) {
       invariant counts.size == pattern.size + 1 and counts[0] == 0
+      invariant counts.sum() <= 2 * slot and every count in counts { 0 <= count <= 2 * slot }
       invariant every at in 1..counts.size {
         counts[at]
             + links_in(pattern, at - 1, column, slot)

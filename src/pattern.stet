@@ -24,6 +24,7 @@ pub type Pattern {
 
   pub readonly planned: Route,  // The route of the entries that made it.
 }
+  claim @planned.column_count() == @size
   claim if @is_chain {
     @size > 0
   } else {
@@ -58,6 +59,9 @@ pub fn Pattern.new(
       }
     }
   }
+
+  claim never panics
+  claim terminates
 
   dimension = Dimension.of(size) else fail Problem.bad_size(size)
   found = Route.of(size, entries, chunk_size) else {
@@ -140,7 +144,14 @@ pub fn Pattern.slot_count(self) -> Int { @diagonal_slot(@size) }
 // Returns the slot of a place on either side of the diagonal, or none if it isn't in the pattern.
 pub inline fn Pattern.slot(self, row: Int, column: Int) -> Int? {
   claim (result is not none) == @has(row, column)
-  claim if result is some(slot) { 0 <= slot < @slot_count() }
+  claim if result is some(slot) {
+    0
+      <= @diagonal_slot(min(row, column))
+      <= slot
+      < @diagonal_slot(min(row, column) + 1)
+      <= @slot_count()
+  }
+
   claim never panics
   claim terminates
 
@@ -184,11 +195,19 @@ inline fn find_in_window(candidates: [u32], row: u32) -> Int {
 
 // Returns a column's first slot. The column after the last starts at the number of slots.
 pub inline fn Pattern.diagonal_slot(self, index: Int) -> Int {
+  proved require 0 <= index <= @size
+  claim never panics
+  claim terminates
+
   if @is_chain { min(2 * index, 2 * @size - 1) } else { @starts[index] }
 }
 
 // Returns a slot's row in the lower triangle.
 pub inline fn Pattern.row_at(self, slot: Int) -> Int {
+  proved require 0 <= slot < @slot_count()
+  claim never panics
+  claim terminates
+
   if @is_chain { (slot + 1) / 2 } else { Int(@rows[slot]) }
 }
 

@@ -5,7 +5,7 @@ import parallel
 import ./assembly { Pair }
 import ./pattern { Entry, Pattern }
 import ./problem { Problem }
-import ./route { Route, Sieve, is_within, lookahead }
+import ./route { Route, Sieve, is_within, lookahead, most_parts }
 
 // No list is long enough for numbers below this to overflow a sum.
 const safe_value = 1e290
@@ -18,6 +18,8 @@ pub fn assemble(pattern: Pattern, entries: [Entry], tolerance: F64) -> List<F64>
 
   claim if succeeds { result.size == pattern.slot_count() }
   claim if fails Problem.outside_pattern(row, column) { not pattern.has(row, column) }
+  claim never panics
+  claim terminates
 
   // The entries usually come in the order that they did for the plan.
   planned = pattern.planned
@@ -36,8 +38,11 @@ pub fn assemble(pattern: Pattern, entries: [Entry], tolerance: F64) -> List<F64>
 
 fn try_route(pattern: Pattern, route: Route, entries: [Entry], tolerance: F64) -> List<F64>? {
   proved require entries.size == route.entry_count
+  proved require route.column_count() == pattern.size
   claim if result is some(sums) { sums.size == pattern.slot_count() }
   claim if result is not none { entries.all(entry => is_usual(pattern, entry)) }
+  claim never panics
+  claim terminates
 
   var sums = List.filled(pattern.slot_count(), 0.0)
   bounds = route.bounds.map(column => pattern.diagonal_slot(column))
@@ -47,9 +52,13 @@ fn try_route(pattern: Pattern, route: Route, entries: [Entry], tolerance: F64) -
     }
   })
 
+  prove every report in reports {
+    0 <= report.count <= entries.size and report.doubts.all(pair => pair.is_in(pattern))
+  }
+
   // The parts don't share any entries, so this finds any that the route missed, or that a part gave
   // up on.
-  if reports.sum(report => report.count) != entries.size { return none }
+  if total_count(reports) != entries.size { return none }
   proof parts_are_apart(pattern, entries, route.bounds, reports, reports.size)
 
   // Each part chose a triangle by itself.
@@ -61,6 +70,15 @@ fn try_route(pattern: Pattern, route: Route, entries: [Entry], tolerance: F64) -
   }
 
   sums
+}
+
+fn total_count(reports: [Report]) -> Int {
+  proved require reports.size <= most_parts
+    and every report in reports { 0 <= report.count <= 1 << 48 }
+  claim result == reports.sum(report => report.count)
+  claim never panics
+
+  reports.sum(report => report.count)
 }
 
 type Unusual {}
@@ -135,12 +153,22 @@ simd fn find_terms(
   edit terms: [Term],
 ) -> Int fails Unusual {
   claim if succeeds { result == count_usual(pattern, chunk, start, end) }
+  proved require 0 <= start <= end <= pattern.size and terms.size >= chunk.size
+  claim if succeeds {
+    0 <= result <= chunk.size and every at in 0..result {
+      0 <= terms[at].at < 2 * (pattern.diagonal_slot(end) - pattern.diagonal_slot(start))
+    }
+  }
+
+  claim never panics
+  claim terminates
 
   first = pattern.diagonal_slot(start)
   slot_count = pattern.diagonal_slot(end) - first
   var found = 0
   for at, entry in chunk {
     invariant found == count_usual(pattern, chunk[..at], start, end)
+    invariant 0 <= found <= at and every k in 0..found { 0 <= terms[k].at < 2 * slot_count }
 
     chunk.prefetch(at + lookahead)
     if not (start <= entry.lower_column() < end) { continue }
@@ -170,6 +198,16 @@ simd fn add_part(
     result.count <= count_usual(pattern, entries, route.bounds[part], route.bounds[part + 1])
   }
 
+  proved require route.column_count() == pattern.size
+  proved require own.size
+    == pattern.diagonal_slot(route.bounds[part + 1]) - pattern.diagonal_slot(route.bounds[part])
+  claim if succeeds {
+    0 <= result.count <= entries.size and result.doubts.all(pair => pair.is_in(pattern))
+  }
+
+  claim never panics
+  claim terminates
+
   (start, end) = (route.bounds[part], route.bounds[part + 1])
   first = pattern.diagonal_slot(start)
 
@@ -178,6 +216,7 @@ simd fn add_part(
   var terms = List<Term>(), sieve = Sieve.new()
   for index in 0..route.chunk_count() {
     invariant count <= count_usual(pattern, entries[..route.chunk_start(index)], start, end)
+    invariant count >= 0 and (sums.size == own.size or sums.size == 2 * own.size)
 
     prove identical(
       entries[..route.chunk_start(index + 1)],

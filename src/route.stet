@@ -13,7 +13,7 @@ pub const lookahead = 96
 
 // A part has about this many chunks, so that its sums stay in the cache.
 const part_chunks = 128
-const most_parts = 256
+pub const most_parts = 256
 
 // If the entries are in no order, each part reads them all, so there are only this many.
 const fewest_parts = 4
@@ -35,7 +35,7 @@ pub type Route {
   spans: List<Span>,
 }
   claim @entry_count >= 0 and @spans.size == @entry_count.ceil_div(@chunk_size)
-  claim @bounds.size >= 2 and @bounds[0] == 0
+  claim 2 <= @bounds.size <= most_parts + 1 and @bounds[0] == 0
   claim every b in 0..@bounds.size {
     every a in 0..b { @bounds[a] <= @bounds[b] }
   }
@@ -69,6 +69,8 @@ pub spec fn is_within(entry: Entry, low: Int, high: Int) -> Bool {
 pub fn Route.of(size: Size, entries: [Entry], chunk_size: ChunkSize = usual_chunk_size) -> Route? {
   claim (result is not none) == are_inside(size, entries)
   claim if result is some(route) { route.is_for(entries) and route.column_count() == size }
+  claim never panics
+  claim terminates
 
   spans = find_spans(size, entries, chunk_size)
   if spans.any(span => span.low < 0) { return none }
@@ -107,11 +109,14 @@ fn find_spans(size: Size, entries: [Entry], chunk_size: ChunkSize) -> List<Span>
 
 // Divides the columns into parts that have about as many entries each.
 fn find_bounds(size: Size, entries: [Entry], spans: [Span]) -> List<Int> {
-  proved require are_inside(size, entries)
-  claim result.size >= 2 and result[0] == 0 and result[result.size - 1] == size
+  proved require are_inside(size, entries) and spans.size <= entries.size
+  claim 2 <= result.size <= most_parts + 1 and result[0] == 0 and result[result.size - 1] == size
   claim every b in 0..result.size {
     every a in 0..b { result[a] <= result[b] }
   }
+
+  claim never panics
+  claim terminates
 
   var parts = (spans.size / part_chunks).clamp(1, most_parts)
   stride = max(1, entries.size / (16 * parts)) | 1
@@ -119,7 +124,7 @@ fn find_bounds(size: Size, entries: [Entry], spans: [Span]) -> List<Int> {
     List.filled_by(entries.size / stride, at => entries[at * stride].lower_column()).sorted()
   prove every sample in samples { 0 <= sample < size }
   loop {
-    invariant parts >= 1
+    invariant 1 <= parts <= most_parts and (parts == 1 or samples.size > 0)
 
     bounds = List.filled_by(parts + 1, part => {
       if part == 0 {
@@ -229,6 +234,8 @@ pub inline fn Sieve.load(edit self, route: Route, part: Int, index: Int, entries
     or identical(@kept(entries), own)
     or identical(@kept(entries), whole)
   claim if route.is_for(entries) { identical(@kept(entries), own) }
+  claim never panics
+  claim terminates
 
   (low, high, span) = (route.bounds[part], route.bounds[part + 1], route.spans[index])
   (@start, @count, @is_copied) = (index * route.chunk_size, 0, false)

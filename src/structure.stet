@@ -43,6 +43,7 @@ pub fn Structure.of(places: Pattern, graph: Graph, take order: Order, tree: Tree
 pub fn Structure.factor(self, places: Pattern, sums: [F64], tolerance: F64) -> List<Values>
     fails BadPivot {
   claim if succeeds { count_all(result) == @layout.entry_count() }
+  proved require @order.unknowns.size == places.size
 
   entries = Diagonal.of(places, @row_places, sums, @order, tolerance)
   values = numeric.factor(@layout, sums, entries)
