@@ -25,6 +25,8 @@ pub fn count_columns(graph: Graph, order: Order, parents: [i32], walk: Postorder
   proved require is_tree_of(parents, links) and walk.parents == parents
   claim result.size == graph.size
   claim every step, count in result { count == links.column_entries(step) }
+  claim never panics
+  claim terminates
 
   var tallies = List.filled_by(graph.size, step => Tally { shortcut: i32(step) })
   for place, step in walk.steps {
@@ -73,6 +75,9 @@ inline fn start_path(
     tally.latest_start == if at == row { step } else { (old tallies)[at].latest_start }
   }
 
+  claim never panics
+  claim terminates
+
   spec before = tallies
   spec place = walk.places[step]
   prove is_under(walk.parents, step, row) and walk.places[row] >= place
@@ -101,6 +106,9 @@ inline fn start_own_path(
     tally.latest_start == if at == step { step } else { (old tallies)[at].latest_start }
   }
 
+  claim never panics
+  claim terminates
+
   spec before = tallies
   spec place = walk.places[step]
   previous = replace(edit tallies[step].latest_start, step)
@@ -126,6 +134,8 @@ inline fn leave(
   }
 
   claim is_counting(tallies, walk, links, walk.places[step] + 1)
+  claim never panics
+  claim terminates
 
   spec before = tallies
   spec place = walk.places[step]
@@ -162,6 +172,7 @@ inline fn unfinished_ancestor(
   }
 
   claim terminates
+  claim never panics
 
   var node = start
   while tallies[node].shortcut != node {

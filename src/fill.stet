@@ -28,6 +28,8 @@ pub spec fn Links.fills(self, row: Int, column: Int) -> Bool {
 
 // Returns the number of entries in a column of the factor, with the diagonal.
 pub spec fn Links.column_entries(self, column: Int) -> Int {
+  claim 0 <= result <= @size()
+
   range_list(0, @size()).count(row => row == column or @fills(row, column))
 }
 

@@ -152,6 +152,7 @@ inline fn add_links(edit lists: Buckets, pattern: Pattern, column: Int) {
 
 pub inline fn Graph.neighbors(self, unknown: Int) -> [u32] {
   claim every neighbor in result { @has(unknown, neighbor) }
+  claim every neighbor in result { neighbor < @size }
   claim every other in 0..@size {
     if @has(unknown, other) { result.any(r => r == other) }
   }
@@ -159,6 +160,11 @@ pub inline fn Graph.neighbors(self, unknown: Int) -> [u32] {
   listed = @links[@starts[unknown]..@starts[unknown + 1]]
   prove every at in @starts[unknown]..@starts[unknown + 1] {
     listed[at - @starts[unknown]] == @links[at]
+  }
+
+  prove every neighbor in listed { neighbor < @size } by {
+    spec other = Int(neighbor)
+    prove @has(unknown, other) and other < @size
   }
 
   listed

@@ -28,3 +28,28 @@ pub fn Order.of(take unknowns: List<Int>) -> Order {
   proof pigeonhole_in_range(unknowns, unknown => unknown, 0, unknowns.size)
   Order { unknowns, steps }
 }
+
+// Returns the order that takes these steps of this one in turn. `places` says where each is listed.
+pub fn Order.rearranged(self, listed: [i32], places: ProofOnly<List<Int>>) -> Order {
+  proved require listed.size == @steps.size and places.size == listed.size and listed.size < 1 << 31
+  proved require every place, step in listed { 0 <= step < listed.size and places[step] == place }
+  proved require every step, place in places { 0 <= place < listed.size and listed[place] == step }
+  claim result.unknowns == listed.map(step => @unknowns[step])
+  claim never panics
+  claim terminates
+
+  unknowns = listed.map(step => @unknowns[step])
+  var steps = List.filled(unknowns.size, i32(0))
+  for step, unknown in unknowns {
+    invariant steps.size == unknowns.size
+      and every done in 0..step { steps[unknowns[done]] == done }
+
+    steps[unknown] = i32(step)
+  }
+
+  prove every unknown, step in @steps {
+    unknowns[places[step]] == unknown and steps[unknown] == places[step]
+  }
+
+  Order { unknowns, steps }
+}

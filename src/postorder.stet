@@ -24,6 +24,9 @@ pub type Postorder {
 pub fn Postorder.of(parents: [i32]) -> Postorder {
   proved require is_forest(parents)
   claim result.parents == parents
+  proved require parents.size < 1 << 31
+  claim never panics
+  claim terminates
 
   // Each subtree takes the end of the room that its parent has left. A step's item in `sizes`
   // becomes the end of its own room once it's listed.
@@ -165,12 +168,16 @@ fn count_descendants(parents: [i32]) -> List<i32> {
   proved require is_forest(parents)
   claim result.size == parents.size
   claim every step, count in result { count == steps_below(parents, step, step) }
+  proved require parents.size < 1 << 31
+  claim never panics
+  claim terminates
 
   var descendants = List.filled(parents.size, i32(0))
   for step, parent in parents {
     invariant descendants.size == parents.size
     invariant every top, count in descendants { count == steps_below(parents, top, min(step, top)) }
 
+    proof if parent != no_step { subtrees_fit(parents, parent, step + 1) }
     if parent != no_step { descendants[parent] += descendants[step] + 1 }
   }
 
@@ -199,14 +206,32 @@ spec fn steps_cut_off(parents: [i32], cut: Int, end: Int) -> Int {
     + if 0 <= parents[child] < cut { 0 } else { steps_below(parents, child, child) + 1 }
 }
 
+// The subtrees that are cut off before a step have all of the earlier ones.
+proof fn cut_off_steps_add_up(parents: [i32], cut: Int) {
+  require is_forest(parents) and 0 <= cut <= parents.size
+  claim steps_cut_off(parents, cut, cut) == cut
+
+  if cut > 0 {
+    cut_off_steps_add_up(parents, cut - 1)
+    moving_the_cut(parents, cut - 1, cut - 1)
+  }
+}
+
+proof fn subtrees_fit(parents: [i32], top: Int, end: Int) {
+  require is_forest(parents) and 0 <= end <= top < parents.size
+  claim steps_below(parents, top, end) <= end
+
+  cut_off_steps_add_up(parents, end)
+  prove every k in 0..end + 1 {
+    steps_below(parents, top, k) <= steps_cut_off(parents, end, k)
+  }
+}
+
 proof fn roots_have_every_step(parents: [i32]) {
   require is_forest(parents)
   claim steps_below(parents, no_step, parents.size) == parents.size
 
-  prove every cut in 0..parents.size + 1 { steps_cut_off(parents, cut, cut) == cut } by {
-    if cut > 0 { moving_the_cut(parents, cut - 1, cut - 1) }
-  }
-
+  cut_off_steps_add_up(parents, parents.size)
   prove every end in 0..parents.size + 1 {
     steps_cut_off(parents, parents.size, end) == steps_below(parents, no_step, end)
   }

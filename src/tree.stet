@@ -21,6 +21,8 @@ pub spec fn Tree.is_for(self, links: Links) -> Bool {
 pub fn Tree.of(graph: Graph, order: Order) -> Tree {
   proved require order.unknowns.size == graph.size
   claim result.is_for(graph.by_step(order.unknowns))
+  claim never panics
+  claim terminates
 
   parents = find_parents(graph, order)
   counts = count_columns(graph, order, parents, Postorder.of(parents))
@@ -44,10 +46,13 @@ pub proof fn counts_add_up(tree: Tree, links: Links) {
 pub fn gather_subtrees(graph: Graph, order: Order) -> (Order, Tree) {
   proved require order.unknowns.size == graph.size
   claim result.0.unknowns.size == graph.size and result.1.is_for(graph.by_step(result.0.unknowns))
+  claim never panics
+  claim terminates
 
   old_parents = find_parents(graph, order)
   walk = Postorder.of(old_parents)
-  gathered = Order.of(walk.steps.map(step => order.unknowns[step]))
+  prove walk.steps.size == graph.size and old_parents.size == graph.size
+  gathered = order.rearranged(walk.steps, proof_only(walk.places))
   parents = walk.steps.map(step => {
     if old_parents[step] == no_step {
       i32(no_step)
@@ -76,6 +81,8 @@ fn find_parents(graph: Graph, order: Order) -> List<i32> {
   proved require order.unknowns.size == graph.size
   spec links = graph.by_step(order.unknowns)
   claim is_tree_of(result, links)
+  claim never panics
+  claim terminates
 
   var grown = Growing {
     parents: List.filled(graph.size, i32(no_step)),
@@ -147,6 +154,8 @@ inline fn Growing.adopt(edit self, column: i32, step: Int, links: ProofOnly<Link
   }
 
   claim terminates
+  proved require step < 1 << 31
+  claim never panics
 
   spec before = self
   var node = column

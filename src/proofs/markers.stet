@@ -31,6 +31,7 @@ spec fn marker(tallies: [Tally], walk: Postorder, place: Int, row: Int) -> Int {
 // Counts the markers that a step holds, of the rows before `end`.
 spec fn markers_at(tallies: [Tally], walk: Postorder, place: Int, step: Int, end: Int) -> Int {
   decreases end
+  claim 0 <= result <= max(end, 0)
 
   if end <= 0 { return 0 }
   markers_at(tallies, walk, place, step, end - 1)
