@@ -57,6 +57,7 @@ pub spec fn Block.entry_count(self) -> Int { 8 * @vectors + @loose_count }
 pub fn Block.of(outline: Outline, start: Int, end: Int) -> Block {
   proved require 0 <= start <= end <= outline.sizes().size
   claim result.entry_count() == outline.sizes()[start..end].sum()
+  claim terminates
 
   (first, after) = (Int(outline.firsts[start]), Int(outline.firsts[end]))
 
@@ -101,6 +102,7 @@ pub fn Block.of(outline: Outline, start: Int, end: Int) -> Block {
 
 pub simd fn Block.find_loads(edit self, places: Pattern, graph: Graph, order: Order) {
   claim @entry_count() == (old self).entry_count()
+  claim terminates
 
   var positions = List.filled(@row_count(), u32(0)), loads = List<Load>(), starts = List<u32>()
   starts.reserve_exact(@panels.size)

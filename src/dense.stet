@@ -251,6 +251,8 @@ pub simd fn Sheet.factor_corner(
   edit triangles: [F64],
   edit inverses: [F64],
 ) fails BadPivot {
+  claim terminates
+
   stride = @stride()
   head = shape.head()
   for column in 0..head {
@@ -308,6 +310,8 @@ inline fn factor_triangle(
 
 // Factors the strips below the corner that start at this line, as many as `strips` has room for.
 pub simd fn Sheet.factor_strips(self, line: Int, corner: Corner, edit strips: [Lanes]) {
+  claim terminates
+
   width = corner.shape.width
   groups = corner.shape.groups()
   var at = 0, next_line = line
@@ -324,6 +328,8 @@ pub simd fn Sheet.factor_strips(self, line: Int, corner: Corner, edit strips: [L
 
 // Factors the loose rows, which start at this line.
 pub fn Sheet.factor_loose(edit self, line: Int, corner: Corner, edit loose: [F64]) {
+  claim terminates
+
   (width, rows) = (corner.shape.width, corner.shape.loose_rows())
   if rows == 0 { return }
 

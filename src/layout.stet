@@ -140,6 +140,8 @@ fn by_target(visits: [Visit], panel_count: Int) -> List<Visit> {
 }
 
 fn Layout.find_exports(self, source: Block) -> List<Export> {
+  claim terminates
+
   // For each outer row, its export and the panel there that has its column.
   var exports = List<Export>(), homes = List<(u32, u32)>()
   for step in source.outer {

@@ -76,7 +76,12 @@ pub fn order(graph: Graph) -> Order {
   }
 
   var elimination = Elimination.new(graph, crowded)
-  while elimination.queue.pop_lowest() is some(pivot) { elimination.eliminate(pivot) }
+
+  // Each pivot takes at least one unknown.
+  for _ in 0..graph.size {
+    pivot = elimination.queue.pop_lowest() else break
+    elimination.eliminate(pivot)
+  }
 
   crowded.sort_by_int(unknown => graph.neighbors(unknown).size)
   unknowns = take elimination.eliminated + crowded
@@ -399,6 +404,8 @@ inline fn DegreeQueue.remove(edit self, group: Int, degree: Int) {
 }
 
 fn DegreeQueue.pop_lowest(edit self) -> Int? {
+  claim terminates
+
   while @lowest < @heads.size and @heads[@lowest] == nobody { @lowest += 1 }
   if @lowest == @heads.size { return none }
   group = Int(@heads[@lowest])

@@ -146,10 +146,15 @@ inline fn Queues.add(edit self, block: Block, index: Int, rows: [u32], rows_done
 
 // Lists the updates of the panels that are waiting for the target, and moves those panels on.
 inline fn Queues.drain(edit self, block: Block, target: Int, edit updates: List<Update>) {
+  claim terminates
+
   updates.clear()
   end = Int(block.panels[target].first) + Int(block.panels[target].width)
   var index = @heads[target]
   while index != no_panel {
+    decreases target - updates.size
+
+    if updates.size >= target { panic("more panels are waiting than have been factored") }
     Waiting { next, rows_done } = @waiting[index]
     rows = block.rows_of(block.panels[index])
     var to = Int(rows_done) + 1

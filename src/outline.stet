@@ -27,6 +27,7 @@ spec fn panel_sizes(firsts: [u32], row_starts: [Int]) -> List<Int> {
 pub fn Outline.of(graph: Graph, order: Order, tree: Tree) -> Outline {
   claim result.sizes().size == result.panel_count()
   claim result.sizes().sum() == tree.counts.sum(count => Int(count))
+  claim terminates
 
   var firsts: List<u32> = [0], row_starts: List<Int> = [0], column_panels = List<u32>()
   var first = 0, row_count = 0
@@ -129,6 +130,8 @@ fn Outline.find_rows(edit self, graph: Graph, order: Order, tree: Tree) {
 inline fn climb(edit listings: [Listing], edit rows: [u32], start: Int, row: Int) {
   var panel = start
   while listings[panel].latest_row != row {
+    decreases listings.count(listing => listing.latest_row != row)
+
     edit listing = listings[panel]
     rows[listing.next] = u32(row)
     listing.next += 1

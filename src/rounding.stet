@@ -24,6 +24,10 @@ const negligible_length = 1e-6
 // Noise only grows this large far past the limit, and probing further could then overflow.
 const runaway_noise = 1e20
 
+// A probe has fewer than 2^31 numbers, each below runaway_noise, and a round at least halves it. So
+// it's negligible after this many.
+const most_rounds = 104
+
 // A matrix, and the margins that it has to be able to spare.
 pub data Audit { pattern: read Pattern, sums: [F64], order: read Order, diagonal: read Diagonal }
 
@@ -79,7 +83,7 @@ simd fn Audit.draw_noise<n>(self, row_lengths: [u32], first: Int, edit noise: [[
 // direction doesn't shrink at all, however the factor was rounded.
 fn Audit.find_weak_step(self, layout: Layout, values: [Values], take start: List<F64>) -> Int? {
   var probe = start
-  loop {
+  for _ in 0..most_rounds {
     product =
       @lowered_times(substitution.backward(layout, values, substitution.split(layout, probe)))
     pieces = substitution.forward_one(layout, values, (first, edit x) => {
@@ -102,6 +106,8 @@ fn Audit.find_weak_step(self, layout: Layout, values: [Values], take start: List
     if rest.sqrt() < negligible_length { return none }
     probe = next
   }
+
+  none
 }
 
 // Multiplies x by the matrix, with half of each margin taken off its diagonal.

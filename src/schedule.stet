@@ -25,6 +25,8 @@ pub fn cut(nodes: [Node], grain: Int) -> List<Cut> {
     0 <= made.start < nodes.size and (at == 0 or result[at - 1].start < made.start)
   }
 
+  claim terminates
+
   var subtrees = nodes.map(node => node.weight), total = 0
   for index, node in nodes {
     total += node.weight

@@ -31,6 +31,8 @@ pub inline fn add_up(
   low: Int,
   high: Int,
 ) {
+  claim terminates
+
   Target { panel, lines, .. } = target
   (shape, first) = (panel.shape(), Int(panel.first))
   is_whole = low == 0 and high == first_line(shape) + shape.width + shape.below
