@@ -6,6 +6,7 @@
 pub module
 
 import parallel
+import ./src/assembly { are_well_formed }
 import ./src/chain
 import ./src/entry { is_given, is_inside }
 import ./src/fill { Links }
@@ -189,12 +190,16 @@ pub fn Plan.allows(self, row: Int, column: Int) -> Bool {
 // Factors the matrix that has these entries, which may be in any order. They may give the lower
 // triangle, the upper or both. Entries at one place are added, and a place that's left out is 0.
 pub fn Plan.factor(self, entries: [Entry], options: Options = Options {}) -> Factor fails Problem {
-  claim if succeeds { result.entry_count() == @factor_entries }
+  claim if succeeds {
+    result.entry_count() == @factor_entries and result.size() == @size()
+  }
+
   claim if succeeds {
     every entry in entries { @allows(entry.row, entry.column) }
   }
 
   claim if fails Problem.outside_pattern(row, column) { not @allows(row, column) }
+  claim if are_well_formed(@pattern, entries) { succeeds or fails Problem.failed_pivot(_, _) }
   claim if fails Problem.failed_pivot(index, _) { 0 <= index < @size() }
 
   match @method {
@@ -213,8 +218,12 @@ fn Plan.factor_by_panels(
     every entry in entries { @pattern.has(entry.row, entry.column) }
   }
 
-  claim if succeeds { result.entry_count() == shared.layout.entry_count() }
+  claim if succeeds {
+    result.entry_count() == shared.layout.entry_count() and result.size() == @size()
+  }
+
   claim if fails Problem.outside_pattern(row, column) { not @pattern.has(row, column) }
+  claim if are_well_formed(@pattern, entries) { succeeds or fails Problem.failed_pivot(_, _) }
   claim if fails Problem.failed_pivot(index, _) { 0 <= index < @size() }
   proved require shared.order.unknowns.size == @size()
 
@@ -232,8 +241,12 @@ fn Plan.factor_chain(self, entries: [Entry], options: Options) -> Factor fails P
     every entry in entries { @pattern.has(entry.row, entry.column) }
   }
 
-  claim if succeeds { result.entry_count() == @factor_entries }
+  claim if succeeds {
+    result.entry_count() == @factor_entries and result.size() == @size()
+  }
+
   claim if fails Problem.outside_pattern(row, column) { not @pattern.has(row, column) }
+  claim if are_well_formed(@pattern, entries) { succeeds or fails Problem.failed_pivot(_, _) }
   claim if fails Problem.failed_pivot(index, _) { 0 <= index < @size() }
 
   {
@@ -262,17 +275,23 @@ type Form = in_chain(List<F64>) | in_panels(Frozen<Structure>, List<Values>)
 pub type Factor { form: Form }
   claim if @form is :in_chain(values) { values.size % 2 == 1 }
 
+fn Factor.size(self) -> Int {
+  match @form {
+    :in_chain(values) => (values.size + 1) / 2
+    :in_panels(shared, _) => shared.order.unknowns.size
+  }
+}
+
 // Returns the x for which the matrix times x is the right-hand side.
 pub fn Factor.solve(self, right_side: [F64]) -> List<F64> fails Problem {
   claim if succeeds { result.size == right_side.size }
   claim if succeeds { result.all(value => value.is_finite()) }
-
-  size = match @form {
-    :in_chain(values) => (values.size + 1) / 2
-    :in_panels(shared, _) => shared.order.unknowns.size
+  claim (fails Problem.wrong_length(_, _)) == (right_side.size != @size())
+  claim if fails Problem.right_side_not_finite(index) {
+    0 <= index < right_side.size and not right_side[index].is_finite()
   }
 
-  if right_side.size != size { fail Problem.wrong_length(size, right_side.size) }
+  if right_side.size != @size() { fail Problem.wrong_length(@size(), right_side.size) }
 
   solution = match @form {
     :in_chain(values) => chain.solve(values, right_side)

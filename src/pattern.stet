@@ -144,6 +144,7 @@ pub fn Pattern.slot_count(self) -> Int { @diagonal_slot(@size) }
 // Returns the slot of a place on either side of the diagonal, or none if it isn't in the pattern.
 pub inline fn Pattern.slot(self, row: Int, column: Int) -> Int? {
   claim (result is not none) == @has(row, column)
+  claim if row == column and result is some(slot) { slot == @diagonal_slot(row) }
   claim if result is some(slot) {
     0
       <= @diagonal_slot(min(row, column))

@@ -18,6 +18,8 @@ pub fn assemble(pattern: Pattern, entries: [Entry], tolerance: F64) -> List<F64>
 
   claim if succeeds { result.size == pattern.slot_count() }
   claim if fails Problem.outside_pattern(row, column) { not pattern.has(row, column) }
+  claim never fails Problem.failed_pivot(_, _)
+  claim if assembly.are_well_formed(pattern, entries) { succeeds }
   claim never panics
   claim terminates
 
