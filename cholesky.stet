@@ -62,6 +62,7 @@ pub type Plan {
     :along_chain(_) => @pattern.is_chain and @factor_entries == @pattern.slot_count()
     :by_panels(shared) => @factor_entries == shared.layout.entry_count()
   }
+  claim if @pattern.is_chain and @pattern.size >= chain.least_size { @method is :along_chain(_) }
 
   // Reordering never costs fill, and the original order is kept unless reordering saves some.
   claim @factor_entries <= @original_order_entries
@@ -201,11 +202,24 @@ pub fn Plan.factor(self, entries: [Entry], options: Options = Options {}) -> Fac
   claim if fails Problem.outside_pattern(row, column) { not @allows(row, column) }
   claim if are_well_formed(@pattern, entries) { succeeds or fails Problem.failed_pivot(_, _) }
   claim if fails Problem.failed_pivot(index, _) { 0 <= index < @size() }
+  claim if @is_loose_chain(entries, options) { succeeds }
 
   match @method {
     :by_panels(shared) => @factor_by_panels(shared, entries, options)
     :along_chain(_) => @factor_chain(entries, options)
   }
+}
+
+// Says whether the entries add up to a long chain whose diagonal plainly outweighs its links.
+spec fn Plan.is_loose_chain(self, entries: [Entry], options: Options) -> Bool {
+  sums = quick_assembly.assemble(@pattern, entries, options.symmetry_tolerance) catch _ {
+    return false
+  }
+
+  @pattern.is_chain
+    and @size() >= chain.least_size
+    and chain.is_loose(sums)
+    and options.pivot_tolerance <= 1e-11
 }
 
 fn Plan.factor_by_panels(
@@ -248,6 +262,7 @@ fn Plan.factor_chain(self, entries: [Entry], options: Options) -> Factor fails P
   claim if fails Problem.outside_pattern(row, column) { not @pattern.has(row, column) }
   claim if are_well_formed(@pattern, entries) { succeeds or fails Problem.failed_pivot(_, _) }
   claim if fails Problem.failed_pivot(index, _) { 0 <= index < @size() }
+  claim if @is_loose_chain(entries, options) { succeeds }
 
   {
     var values = quick_assembly.assemble(@pattern, entries, options.symmetry_tolerance)

@@ -6,6 +6,8 @@
 
 import parallel
 
+part proofs/loose_chain
+
 // A shorter chain would gain nothing.
 pub const least_size = 64
 
@@ -19,18 +21,44 @@ const least_tolerance = 1e-15
 // How many numbers ahead to fetch.
 const lookahead = 512
 
+// Says whether each diagonal entry is from 1e-8 to 1e8, and the square of each link is at most a
+// fifth of the product of its two diagonal entries.
+pub spec fn is_loose(sums: [F64]) -> Bool {
+  opaque
+  sums.size < 1 << 32 and every step in 0..(sums.size + 1) / 2 {
+    is_loose_link(diagonal_at(sums, step), link_at(sums, step), diagonal_at(sums, step + 1))
+  }
+}
+
 // Replaces a chain's sums with its factor, and returns true if the matrix is plainly sound. If it's
 // near the limit of rounding.stet's rule, or past it, or in extreme units, this leaves nonsense.
 pub simd fn try_factor(edit values: [F64], tolerance: F64) -> Bool {
   proved require values.size % 2 == 1
+  claim if is_loose(old values) and 0.0 <= tolerance <= 1e-11 { result }
+  claim if result { are_positive(values, old values, (values.size + 1) / 2) }
   claim never panics
   claim terminates
 
+  spec sums = values.list()
   var state = Recurrence {}, at = 0
+  proof it_starts_ready(sums)
   while at + 8 <= values.size {
+    invariant 0 <= at < values.size and at % 8 == 0 and state.is_at(sums, at / 2, 0)
+    invariant if state.is_in_range { are_positive(values, sums, at / 2) }
+    invariant every k in at..values.size { identical(values[k], sums[k]) }
+
     values.prefetch(at + lookahead)
+    spec was_in_range = state.is_in_range
     edit four = values[at..at + 8]
     for k in 0..4 {
+      invariant state.is_at(sums, at / 2 + k, k)
+      invariant if state.is_in_range { was_in_range and are_positive(four, sums[at..], k) }
+      invariant every j in 2 * k..8 { identical(four[j], sums[at + j]) }
+      invariant k == 0
+        or not is_loose(sums)
+        or state.can_rescale(four[2 * k - 2], diagonal_at(sums, at / 2 + k))
+
+      proof a_step_keeps_it_ready(state, sums, at / 2 + k)
       (four[2 * k], four[2 * k + 1]) = state.step(four[2 * k], four[2 * k + 1])
     }
 
@@ -39,15 +67,34 @@ pub simd fn try_factor(edit values: [F64], tolerance: F64) -> Bool {
   }
 
   while at + 2 <= values.size {
+    invariant 0 <= at < values.size and at % 2 == 0 and values.size - at + at % 8 < 8
+    invariant state.is_at(sums, at / 2, at / 2 % 4)
+    invariant if state.is_in_range { are_positive(values, sums, at / 2) }
+    invariant every k in at..values.size { identical(values[k], sums[k]) }
+
+    proof a_step_keeps_it_ready(state, sums, at / 2)
     (values[at], values[at + 1]) = state.step(values[at], values[at + 1])
     at += 2
   }
 
+  proof a_step_keeps_it_ready(state, sums, at / 2)
   values[at] = state.step(values[at], 0.0).0
+  prove if is_loose(sums) and 0.0 <= tolerance <= 1e-11 {
+    state.is_in_range and 4.0 * max(tolerance, least_tolerance) * state.total_variance <= 0.5
+  } by {
+    the_total_passes(state.total_variance, tolerance, at / 2 + 1)
+  }
 
   // A row has up to three nonzeros and one update. The audit's probes only estimate this total, so
   // they have to find it far smaller.
   state.is_in_range and 4.0 * max(tolerance, least_tolerance) * state.total_variance <= 0.5
+}
+
+// Says whether the first steps have positive pivots, and had positive diagonal entries.
+spec fn are_positive(values: [F64], sums: [F64], steps: Int) -> Bool {
+  every step in 0..steps {
+    diagonal_at(values, step) > 0.0 and diagonal_at(sums, step) > 0.0
+  }
 }
 
 // A pivot is the ratio of two leading determinants, and the next determinant needs no division.

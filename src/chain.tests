@@ -64,3 +64,8 @@ test "a chain that's indefinite, singular or in extreme units isn't taken" {
 
   expect not try_factor(edit values, each(0.0, 1e-15))
 }
+
+test "a chain is loose while its links are under about 0.45 of its diagonal" {
+  (link, wanted) = each((0.0, true), (-0.44, true), (0.44, true), (0.45, false), (F64.nan(), false))
+  claim is_loose([1.0, link, 1.0, link * 1e3, 1e6]) == wanted
+}
