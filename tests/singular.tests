@@ -1,6 +1,7 @@
 import cholesky { Entry, Options, Plan }
 import random { Rng }
 import ../src/model { Few, entries_of }
+import ../src/precise
 
 // Three nodes that are joined by conductances of 300 and 1, with this much from node 2 to ground.
 fn three_nodes(ground: F64) -> List<Entry> {
@@ -216,6 +217,35 @@ test "a matrix factors just when it can spare its margins" (seed: u64) {
       failed_index(sample.size, sample.entries, Options { pivot_tolerance: tolerance }) is none
     if can_spare(sample.size, sample.entries, 1.05 * tolerance) { expect factors }
     if not can_spare(sample.size, sample.entries, 0.95 * tolerance) { expect not factors }
+  }
+}
+
+// A singular matrix with one diagonal entry raised or lowered, by a fraction that's near the limit.
+fn nearly_singular(edit rng: Rng) -> Sample {
+  var sample = singular(edit rng)
+  matrix = model.dense(sample.size, sample.entries)
+  diagonal = List.filled_by(sample.size, index => matrix[index][index])
+  index = if rng.chance(0.8) {
+    diagonal.find_max_by(value => value) else 0
+  } else {
+    rng.below(sample.size)
+  }
+
+  sign = if rng.chance(0.9) { 1.0 } else { -1.0 }
+  sample.add([(index, 1.0)], sign * diagonal[index] * (10.0).pow(4.0 * rng.float() - 16.0))
+  sample
+}
+
+test "at the default tolerance, rounding moves the limit by less than half" (seed: u64) {
+  var rng = random.new(seed)
+  for _ in 0..draws {
+    sample = nearly_singular(edit rng)
+    entries = if rng.chance(0.5) { copy sample.entries } else { sample.in_any_units(edit rng) }
+    if failed_index(sample.size, entries) is none {
+      expect precise.can_spare(sample.size, entries, 0.5e-15)
+    } else {
+      expect not precise.can_spare(sample.size, entries, 1.5e-15)
+    }
   }
 }
 
