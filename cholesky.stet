@@ -203,11 +203,30 @@ pub fn Plan.factor(self, entries: [Entry], options: Options = Options {}) -> Fac
   claim if are_well_formed(@pattern, entries) { succeeds or fails Problem.failed_pivot(_, _) }
   claim if fails Problem.failed_pivot(index, _) { 0 <= index < @size() }
   claim if @is_loose_chain(entries, options) { succeeds }
+  tested claim if options.pivot_tolerance <= 1e-13 and is_dominant(@size(), entries) {
+    never fails Problem.failed_pivot(_, _)
+  }
 
   match @method {
     :by_panels(shared) => @factor_by_panels(shared, entries, options)
     :along_chain(_) => @factor_chain(entries, options)
   }
+}
+
+// Says whether each diagonal entry outweighs the rest of its row by a thousandth.
+spec fn is_dominant(size: Size, entries: [Entry]) -> Bool {
+  var spare = List.filled(size, -1e-290)
+  for Entry { row, column, value } in entries {
+    if not is_inside(size, row, column) { return false }
+    if row == column {
+      spare[row] += value - 1e-3 * value.abs()
+    } else {
+      spare[row] -= value.abs()
+      spare[column] -= value.abs()
+    }
+  }
+
+  spare.all(amount => amount > 0.0)
 }
 
 // Says whether the entries add up to a long chain whose diagonal plainly outweighs its links.
