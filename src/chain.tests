@@ -1,6 +1,7 @@
 import random
 import ./model { Few }
 import ./pattern { Entry }
+import ./precise
 
 // Returns the entries of a chain that has these sums, in the order of its slots.
 fn entries_of(sums: [F64]) -> List<Entry> {
@@ -49,6 +50,46 @@ test "the solution is right, wherever the segments end" (extra: Few, seed: u64) 
   expect try_factor(edit values, 1e-15)
   for step, value in solve(values, right_side, each(1, 2, 7, 20, usual_segment_size)) {
     expect (value - wanted[step]).abs() < 1e-12
+  }
+}
+
+fn is_taken(entries: [Entry], tolerance: F64) -> Bool {
+  var values = entries.map(entry => entry.value)
+  try_factor(edit values, tolerance)
+}
+
+test "a chain is only taken well inside the limit, and always far inside it" (seed: u64) {
+  var rng = random.new(seed)
+  size = 1 + rng.below([8, 80, 400][rng.below(3)])
+  entries = model.any_chain(size, rng.next())
+
+  // The limit is between this and twice this.
+  limit = precise.limit(size, entries)
+  expect not is_taken(entries, limit)
+  if limit < 1e-15 { expect not is_taken(entries, 0.0) }
+
+  far_inside = limit / (10.0 * F64(size))
+  if far_inside >= 1e-15
+      and entries.all(entry => entry.row != entry.column or 1e-45 < entry.value < 1e45) {
+    expect is_taken(entries, far_inside)
+  }
+}
+
+test "segments lose no accuracy on a chain that's badly conditioned" (seed: u64) {
+  var rng = random.new(seed), right_side = List<F64>()
+  size = 1 + rng.below(200)
+  entries = model.any_chain(size, rng.next())
+  var values = entries.map(entry => entry.value)
+  if not try_factor(edit values, 1e-15) { return }
+
+  for step in 0..size {
+    right_side.push((rng.float() - 0.5) * entries[2 * step].value.sqrt())
+  }
+
+  most_error = 1e-15 / precise.limit(size, entries)
+  for segment_size in [1, 7, 20, usual_segment_size] {
+    expect precise.error_of(solve(values, right_side, segment_size), entries, right_side)
+      <= most_error
   }
 }
 

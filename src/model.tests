@@ -91,6 +91,44 @@ pub fn grid(width: Int, height: Int, depth: Int = 1) -> List<Entry> {
   entries
 }
 
+// Returns the lower triangle of a chain, with its entries in the order of their slots. It may be
+// sound, singular, indefinite or anywhere between. Its links have either sign and may be very
+// unequal, a few may be 0, its grounds are anywhere, and each unknown has a unit of its own.
+pub fn any_chain(size: Int, seed: u64) -> List<Entry> {
+  var rng = random.new(seed), sums = List.filled(2 * size - 1, 0.0)
+  decades = [0.0, 1.0, 3.0, 8.0, 20.0][rng.below(5)]
+  (breaks, flips) = ([0.0, 0.0, 2.0][rng.below(3)], [0.0, 0.5][rng.below(2)])
+  is_smooth = rng.chance(0.3)
+  for step in 0..size - 1 {
+    if rng.chance(breaks / F64(size)) { continue }
+    link = (10.0).pow(
+      decades * if is_smooth { (F64(step) * 7.0 / F64(size)).sin() / 2.0 } else { rng.float() }
+    )
+    sums[2 * step + 1] = if rng.chance(flips) { link } else { -link }
+    sums[2 * step] += link
+    sums[2 * step + 2] += link
+  }
+
+  ungrounded = copy sums
+  weakest = [2.0, 10.0, 17.0][rng.below(3)]
+  for _ in 0..[0, 1, 1, 2, 8, size, 10 * size][rng.below(7)] {
+    step = if rng.chance(0.2) { (size - 1) * rng.below(2) } else { rng.below(size) }
+    sums[2 * step] += max(ungrounded[2 * step], 1.0) * (10.0).pow(1.0 - weakest * rng.float())
+  }
+
+  if rng.chance(0.1) {
+    sums[2 * rng.below(size)] *= 1.0 - (10.0).pow(-15.0 * rng.float())
+  }
+
+  spread = [0.0, 0.0, 3.0, 12.0, 22.0, 100.0][rng.below(6)]
+  var units = List<F64>()
+  for _ in 0..size { units.push((10.0).pow(spread * (2.0 * rng.float() - 1.0))) }
+  List.filled_by(sums.size, slot => {
+    (row, column) = ((slot + 1) / 2, slot / 2)
+    Entry { row, column, value: sums[slot] * units[row] * units[column] }
+  })
+}
+
 // Returns the size of the factor if each step takes an unknown that has the fewest neighbors.
 pub fn exact_minimum_degree_entries(size: Int, entries: [Entry]) -> Int {
   var neighbors = Map.of(counting(size), unknown => (unknown, Set.of([unknown]))), total = 0

@@ -93,6 +93,38 @@ pub fn can_spare(size: Int, triangle: [Entry], tolerance: F64) -> Bool {
   matrix.eliminate()
 }
 
+// Returns the largest tolerance that the matrix can spare, to within a factor of 2, or 0 if that's
+// under about 1e-19.
+pub fn limit(size: Int, triangle: [Entry]) -> F64 {
+  tolerances = List.filled_by(63, power => (0.5).powi(power + 1))
+  tolerances.get(tolerances.partition_point(tried => not can_spare(size, triangle, tried))) else 0.0
+}
+
+// Returns the largest error of x, as a fraction of the largest number in the true solution. Both
+// are measured in units that bring the diagonal near 1.
+pub fn error_of(x: [F64], triangle: [Entry], right_side: [F64]) -> F64 {
+  var matrix = Scaled.of(x.size, triangle)
+  if not matrix.eliminate() { panic("the matrix isn't positive definite") }
+
+  var y = List.filled_by(x.size, step => Wide { high: right_side[step] * matrix.units[step] })
+  for step in 0..x.size {
+    y[step] = y[step].over(matrix.diagonal[step])
+    for row, link in matrix.links[step] { y[row] = y[row].minus(link.times(y[step])) }
+  }
+
+  var error = 0.0, largest = 0.0
+  for step in reverse 0..x.size {
+    for row, link in matrix.links[step] {
+      y[step] = y[step].minus(link.over(matrix.diagonal[step]).times(y[row]))
+    }
+
+    error = max(error, (x[step] / matrix.units[step] - y[step].high).abs())
+    largest = max(largest, y[step].high.abs())
+  }
+
+  error / largest
+}
+
 test "the model puts the limit of a stiff link where README.md does" {
   (link, wanted) = each((2.4e14, true), (2.6e14, false))
   entries = [(0, 0, 1.0), (0, 0, link), (1, 0, -link), (1, 1, link)].map(

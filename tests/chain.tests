@@ -4,6 +4,7 @@
 import cholesky { Entry, Options, Plan, Problem }
 import random
 import ../src/model { Few, entries_of }
+import ../src/precise
 
 fn cable(size: Int, ground: F64, unit: F64, seed: u64) -> List<Entry> {
   var rng = random.new(seed), entries = entries_of([(0, 0, ground * unit)])
@@ -44,6 +45,64 @@ test "a long chain gets the verdict and the solution that any other matrix would
   expect (found is none) == (wanted is none)
   if found is some(x) and wanted is some(y) {
     for node, volts in x { expect (volts - y[node]).abs() <= 1e-8 * volts.abs() }
+  }
+}
+
+type Verdict = solved(List<F64>) | refused(index: Int)
+
+fn verdict(entries: [Entry], tolerance: F64, right_side: [F64]) -> Verdict {
+  options = Options { pivot_tolerance: tolerance }
+  factor = Plan.new(right_side.size, entries)
+      .factor(entries, options) catch :failed_pivot(index, _) {
+    return :refused(index)
+  }
+
+  Verdict.solved(factor.solve(right_side))
+}
+
+// Returns the part of a chain that's joined to this unknown by nonzeros, numbered from 0.
+fn piece_at(entries: [Entry], unknown: Int) -> List<Entry> {
+  var first = unknown, last = unknown
+  while first > 0 and entries[2 * first - 1].value != 0.0 { first -= 1 }
+  while entries.get(2 * last + 1) is some(link) and link.value != 0.0 { last += 1 }
+  entries[2 * first..=2 * last].map(entry => Entry {
+    ..entry,
+    row: entry.row - first,
+    column: entry.column - first,
+  })
+}
+
+// Each chain is tried at the default tolerance, and from far inside its limit to just past it.
+test "a long chain with unequal links, any grounds and any units gets the usual answers" (
+  seed: u64,
+) {
+  var rng = random.new(seed), right_side = List<F64>()
+  size = 64 + rng.below(300)
+  entries = model.any_chain(size, rng.next())
+  for step in 0..size {
+    right_side.push((rng.float() - 0.5) * entries[2 * step].value.abs().sqrt())
+  }
+
+  // A lone unknown takes the chain's method away too. Unlike a reserved place, it leaves the random
+  // probes as they were, and those choose among pivots that are equally in doubt.
+  with_lone = entries + entries_of([(size, size, 1.0)])
+
+  // The limit is between this and twice this.
+  limit = precise.limit(size, entries)
+  for tolerance in [1e-15, limit / 4096.0, limit / 64.0, limit / 8.0, limit / 2.0, 3.0 * limit] {
+    if not (1e-15 <= tolerance < 0.1) { continue }
+    wanted = verdict(with_lone, tolerance, copy right_side + [0.0])
+    match verdict(entries, tolerance, right_side) {
+      :solved(x) => {
+        expect wanted is :solved(_) and precise.can_spare(size, entries, tolerance / 2.0)
+        expect precise.error_of(x, entries, right_side) <= 1e-15 / limit
+      }
+      :refused(index) => {
+        piece = piece_at(entries, index)
+        expect wanted == :refused(index)
+        expect not precise.can_spare((piece.size + 1) / 2, piece, 1.5 * tolerance)
+      }
+    }
   }
 }
 
