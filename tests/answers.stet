@@ -1,0 +1,183 @@
+// Makes calls that are large enough to be shared among threads, and prints their answers to the
+// last bit, for test/threads.sh and test/vectors.sh to compare between runs. Given `at-once`, it
+// makes each plan's calls at the same time.
+
+import cholesky { Entry, Options, Plan, Problem }
+import parallel
+import random
+
+// `links` has both triangles of a network with no ground, and `grounds` has a ground for each node.
+type Network { name: Text, size: Int, links: List<Entry>, grounds: List<Entry> }
+
+// Links each node to the earlier ones that `pick` chooses.
+fn network(name: Text, size: Int, count: Int, pick: fn(Int, Int) -> Int) -> Network {
+  var rng = random.new(1), links = List<Entry>()
+  for node in 0..size {
+    for link in 0..min(node, count) {
+      (other, conductance) = (pick(node, link), 0.1 + rng.float())
+      for (row, column) in [(node, node), (other, other), (node, other), (other, node)] {
+        links.push(Entry {
+          row,
+          column,
+          value: if row == column { conductance } else { -conductance },
+        })
+      }
+    }
+  }
+
+  grounds = List.filled_by(size, node => Entry { row: node, column: node, value: 0.01 })
+  Network { name, size, links, grounds }
+}
+
+fn networks() -> List<Network> {
+  var rng = random.new(2)
+  [
+    network("chain", 100_000, 1, (node, _) => node - 1),
+    network("cube", 15_625, 3, (node, link) => max(0, node - 25.pow(link))),
+    network("band", 30_000, 5, (node, _) => rng.below(min(node, 600))),
+  ]
+}
+
+fn Network.entries(self) -> List<Entry> { copy @grounds + @links }
+
+fn Network.plan(self) -> Plan { Plan.new(@size, @entries()) }
+
+// Changes some entries that are off the diagonal, and are far apart in the list.
+fn Network.spoiled(self, spoil: fn(Entry) -> Entry) -> List<Entry> {
+  var entries = @entries()
+  for fifth in 2..5 {
+    start = fifth * entries.size / 5
+    at = start + (entries[start..].find_where(entry => entry.row != entry.column) else 0)
+    entries[at] = spoil(entries[at])
+  }
+
+  entries
+}
+
+type Call =
+  | new_plan
+  | out_of_range
+  | solve
+  | solve_shuffled
+  | bad_right_side
+  | outside_pattern
+  | not_finite
+  | not_symmetric
+  | negative_pivots
+  | no_ground
+  | find_limit
+
+const calls: [Call] = [
+  :new_plan,
+  :out_of_range,
+  :solve,
+  :solve_shuffled,
+  :bad_right_side,
+  :outside_pattern,
+  :not_finite,
+  :not_symmetric,
+  :negative_pivots,
+  :no_ground,
+  :find_limit,
+]
+
+// Returns a line that has the whole outcome of the call. It panics at an outcome of the wrong kind,
+// so that two runs can't agree just by both refusing everything.
+fn Network.answer(self, plan: Plan, call: Call) -> Text {
+  outcome = @make(plan, call) catch problem {
+    is_wanted = match problem {
+      :out_of_range(_, _) => call == :out_of_range
+      :right_side_not_finite(_) => call == :bad_right_side
+      :outside_pattern(_, _) => call == :outside_pattern
+      :entry_not_finite(_, _) => call == :not_finite
+      :not_symmetric(_, _) => call == :not_symmetric
+      :failed_pivot(_, _) => call == :negative_pivots or call == :no_ground
+      else => false
+    }
+
+    if not is_wanted { panic("a call was refused for the wrong reason") }
+    return "{@name}, {call}: {problem}"
+  }
+
+  if call is not (:new_plan | :solve | :solve_shuffled | :find_limit) {
+    panic("a bad call wasn't refused")
+  }
+
+  "{@name}, {call}: {outcome}"
+}
+
+fn Network.make(self, plan: Plan, call: Call) -> Text fails Problem {
+  var entries = match call {
+    :out_of_range => @spoiled(entry => Entry { ..entry, row: @size + entry.row })
+    :outside_pattern => @spoiled(entry => Entry { ..entry, row: (entry.row + @size / 2) % @size })
+    :not_finite => @spoiled(entry => Entry { ..entry, value: F64.nan() })
+    :not_symmetric => @spoiled(entry => Entry { ..entry, value: 1.001 * entry.value })
+    :negative_pivots => @entries()
+      + @grounds
+        .filter(entry => entry.row % 997 == 500)
+        .map(entry => Entry { ..entry, value: -1e4 })
+    :no_ground => copy @links
+    else => @entries()
+  }
+
+  var right_side = List.filled_by(@size, node => F64(node % 7)), rng = random.new(3)
+  match call {
+    :new_plan | :out_of_range => {
+      made = Plan.new(@size, entries)
+      order = digest(made.elimination_order().map(unknown => F64(unknown)))
+      return "{made.factor_entries} of {made.original_order_entries} entries, order {order}"
+    }
+    :find_limit => return @find_limit(plan)
+    :solve_shuffled => rng.shuffle(edit entries)
+    :bad_right_side => for fifth in 2..5 { right_side[fifth * @size / 5] = F64.infinity() }
+    else => {}
+  }
+
+  factor = plan.factor(entries)
+  values = factor.entries().map(entry => entry.value)
+  "factor {digest(values)}, solution {digest(factor.solve(right_side))}"
+}
+
+// Grounds one node weakly, and closes in on the tolerance at which the verdict turns. The last
+// verdicts depend on the low bits of the check for a singular matrix.
+fn Network.find_limit(self, plan: Plan) -> Text fails Problem {
+  entries = copy @links + [Entry { row: @size / 3, column: @size / 3, value: 1e-6 }]
+  var passed = 1e-15, refused = 1e-9, blamed = List<F64>()
+  for _ in 0..20 {
+    tolerance = (passed * refused).sqrt()
+    options = Options { pivot_tolerance: tolerance }
+    _ = plan.factor(entries, options) catch :failed_pivot(index, pivot) {
+      refused = tolerance
+      blamed.append([F64(index), pivot])
+      continue
+    }
+
+    passed = tolerance
+  }
+
+  if passed == 1e-15 or blamed.is_empty() { panic("the verdict never turned") }
+  "between {passed} and {refused}, pivots {digest(blamed)}"
+}
+
+// Any change to one number changes this.
+fn digest(numbers: [F64]) -> u64 {
+  var hash: u64 = 0
+  for number in numbers {
+    hash = (hash.rotate_left(23) ^ number.bits()) *% 0x9e37_79b9_7f4a_7c15
+  }
+
+  hash
+}
+
+fn main() {
+  for network in networks() {
+    plan = network.plan()
+    lines = if Env.args().has("at-once") {
+      parallel.map(calls, call => network.answer(plan, call))
+    } else {
+      calls.map(call => network.answer(plan, call))
+    }
+
+    for line in lines { Console.print(line) }
+  }
+}
