@@ -30,6 +30,17 @@ fn check(name: Str, size: Int, links: [(Int, Int)], most_entries: Int) {
   Console.print("{name}: {plan.factor_entries} entries")
 }
 
+// A long solution is checked for overflow in batches, and only the batch with this unknown has one.
+fn check_overflow(size: Int, unknown: Int) {
+  entries = List.filled_by(size, index => Entry { row: index, column: index, value: 1e-20 })
+  factor = Plan.new(size, entries).factor(entries)
+  var right_side = List.filled(size, 1.0)
+  _ = factor.solve(right_side)
+  right_side[unknown] = 1e300
+  _ = factor.solve(right_side) catch :solution_overflow { return }
+  panic("an overflow at {unknown} was missed")
+}
+
 fn grid(side: Int, dimensions: Int) -> List<(Int, Int)> {
   var links = List<(Int, Int)>()
   for axis in 0..dimensions {
@@ -55,4 +66,5 @@ fn main() {
   })
 
   check("crossed effects", 500_399, effects, 1_600_000)
+  for unknown in [0, 32_768, 69_999] { check_overflow(70_000, unknown) }
 }

@@ -117,6 +117,16 @@ test "a long chain keeps its order, has no fill, and allows only its own places"
   expect plan.factor(entries + entries_of([(40, 40, -9.0)])) fails Problem.failed_pivot(40, _)
 }
 
+test "a long chain's factor lists plain elimination's entries" {
+  entries = cable(70, 1.0, 1.0, 1)
+  wanted = model.factor(entries, model.counting(70))
+  listed = Plan.new(70, entries).factor(entries).entries()
+  expect listed.size == 139
+  for Entry { row, column, value } in listed {
+    expect (value - wanted[row][column]).abs() <= 1e-12 * value.abs()
+  }
+}
+
 test "a chain with a link missing doesn't allow that link" {
   missing = each(1, 50, 99)
   entries = model.grid(100, 1).filter(entry => entry.row != missing or entry.column == missing)
