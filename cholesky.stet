@@ -96,7 +96,6 @@ pub fn Plan.new(size: Int, entries: [Entry]) -> Plan fails Problem {
     // It has no fill, so no order could be better.
     slots = places.slot_count()
     method = Method.along_chain(List.filled_by(size, step => step))
-    prove method.unknowns() == range_list(0, size)
     proof fill.a_chain_has_no_fill(Links.of(entries, range_list(0, size)))
     return Plan { pattern: places, method, factor_entries: slots, original_order_entries: slots }
   }
@@ -146,7 +145,6 @@ fn Candidate.original(graph: Graph) -> Candidate {
 
   kept = Order.original(graph.size)
   elimination_tree = Tree.of(graph, kept)
-  proof tree.counts_add_up(elimination_tree, graph.by_step(kept.unknowns))
   Candidate { entries: elimination_tree.factor_entries(), order: kept, tree: elimination_tree }
 }
 
@@ -154,7 +152,6 @@ fn Candidate.reordered(graph: Graph) -> Candidate {
   claim result.is_for(graph)
 
   (gathered, elimination_tree) = tree.gather_subtrees(graph, minimum_degree.order(graph))
-  proof tree.counts_add_up(elimination_tree, graph.by_step(gathered.unknowns))
   Candidate { entries: elimination_tree.factor_entries(), order: gathered, tree: elimination_tree }
 }
 
@@ -293,7 +290,6 @@ fn Plan.factor_chain(self, entries: [Entry], options: Options) -> Factor fails P
   // Any doubt is settled the way that it is for other matrices.
   (graph, original) = (Graph.of(@pattern), Order.original(@size()))
   elimination_tree = Tree.of(graph, original)
-  proof tree.counts_add_up(elimination_tree, graph.by_step(original.unknowns))
   proof fill.a_chain_has_no_fill(graph.by_step(original.unknowns))
   @factor_by_panels(
     Frozen.of(Structure.of(@pattern, graph, original, elimination_tree)),

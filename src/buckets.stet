@@ -64,7 +64,6 @@ pub fn Buckets.new(take counts: List<Int>) -> Buckets {
     invariant total == if at == 0 { 0 } else { starts[at - 1] }
     invariant total >= 0 and (at == 0 or (starts[0] == 0 and ends[0] == 0))
     invariant every b in 1..at { ends[b] == starts[b - 1] and starts[b] == ends[b] + given[b] }
-    invariant every b in at..ends.size { ends[b] == given[b] }
 
     total += replace(edit ends[at], total)
     spec starts = starts + [total]
@@ -83,10 +82,8 @@ pub inline fn Buckets.add(edit self, bucket: Int, item: u32) {
     }
   }
 
-  spec at = @ends[bucket + 1]
   @items[@ends[bucket + 1]] = item
   @ends[bucket + 1] += 1
-  prove @items[at] == item
 }
 
 pub fn Buckets.finish(take self) -> Sorted {
@@ -99,6 +96,5 @@ pub fn Buckets.finish(take self) -> Sorted {
     }
   }
 
-  prove every b in 1..@ends.size { @room(b - 1) == 0 and @ends[b] == @starts[b] }
   Sorted { starts: take @ends, items: take @items }
 }

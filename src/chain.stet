@@ -30,6 +30,20 @@ pub spec fn is_loose(sums: [F64]) -> Bool {
   }
 }
 
+// A step's diagonal entry, and its link to the next. Past the end, these stand for a lone unknown.
+spec fn diagonal_at(sums: [F64], step: Int) -> F64 { sums.get(2 * step) else 1.0 }
+
+spec fn link_at(sums: [F64], step: Int) -> F64 { sums.get(2 * step + 1) else 0.0 }
+
+spec fn is_moderate(diagonal: F64) -> Bool { 1e-8 <= diagonal <= 1e8 }
+
+spec fn is_loose_link(diagonal: F64, link: F64, next: F64) -> Bool {
+  is_moderate(diagonal)
+    and is_moderate(next)
+    and link.abs() <= 1e8
+    and link * link <= 0.2 * diagonal * next
+}
+
 // Replaces a chain's sums with its factor, and returns true if the matrix is plainly sound. If it's
 // near the limit of rounding.stet's rule, or past it, or in extreme units, this leaves nonsense.
 pub simd fn try_factor(edit values: [F64], tolerance: F64) -> Bool {
@@ -41,10 +55,8 @@ pub simd fn try_factor(edit values: [F64], tolerance: F64) -> Bool {
 
   spec sums = values.list()
   var state = Recurrence {}, at = 0
-  proof it_starts_ready(sums)
   while at + 8 <= values.size {
     invariant 0 <= at < values.size and at % 8 == 0 and state.is_at(sums, at / 2, 0)
-    invariant if state.is_in_range { are_positive(values, sums, at / 2) }
     invariant every k in at..values.size { identical(values[k], sums[k]) }
 
     values.prefetch(at + lookahead)
@@ -68,6 +80,8 @@ pub simd fn try_factor(edit values: [F64], tolerance: F64) -> Bool {
 
   while at + 2 <= values.size {
     invariant 0 <= at < values.size and at % 2 == 0 and values.size - at + at % 8 < 8
+
+    // The last rescaling was at a multiple of four steps.
     invariant state.is_at(sums, at / 2, at / 2 % 4)
     invariant if state.is_in_range { are_positive(values, sums, at / 2) }
     invariant every k in at..values.size { identical(values[k], sums[k]) }

@@ -66,7 +66,6 @@ pub fn Columns.of(found: Route, part: Int, entries: [Entry]) -> Columns {
   spec size = found.column_count()
   var columns = Columns { starts: [0], rows: [] }
   for at in 0..count {
-    invariant given.items.size == unsorted.size
     invariant every k in given.starts[at]..unsorted.size { given.items[k] == unsorted[k] }
     invariant columns.are_for(entries, first, first + at, size)
       and columns.starts[at] == columns.rows.size
@@ -74,9 +73,6 @@ pub fn Columns.of(found: Route, part: Int, entries: [Entry]) -> Columns {
     (start, end) = (given.starts[at], given.starts[at + 1])
     prove every row: Int {
       given.items[start..end].any(r => r == row) == is_listed(unsorted, start, end, row)
-    } by {
-      prove given.items[start..end] == unsorted[start..end]
-      listed_in_slice(unsorted, start, end, row)
     }
 
     edit listed = given.items[start..end]
@@ -104,13 +100,6 @@ pub fn Columns.of(found: Route, part: Int, entries: [Entry]) -> Columns {
   columns
 }
 
-proof fn listed_in_slice(items: [u32], start: Int, end: Int, item: Int) {
-  require 0 <= start <= end <= items.size
-  claim items[start..end].any(r => r == item) == is_listed(items, start, end, item)
-
-  prove every at in start..end { items[start..end][at - start] == items[at] }
-}
-
 // A column is the same wherever it's copied to.
 proof fn column_moves(
   rows: [u32],
@@ -127,11 +116,6 @@ proof fn column_moves(
   require every at in start..end { copied[offset + at] == rows[at] }
   claim is_column(copied, offset + start, offset + end, column, size)
   claim has_rows(copied, offset + start, offset + end, entries, column)
-
-  prove every at in offset + start..offset + end { copied[at] == rows[at - offset] }
-  prove every row: Int {
-    is_listed(copied, offset + start, offset + end, row) == is_listed(rows, start, end, row)
-  }
 }
 
 // Adds a column's own row, and then each of the listed ones once.
@@ -154,14 +138,11 @@ inline fn add_column(
   spec before = rows
   prove every row in listed { is_link(entries, row, column) and column < row < size } by {
     spec number = Int(row)
-    prove listed.any(r => r == number)
     prove is_link(entries, number, column)
   }
 
   rows.push(u32(column))
   for at, row in listed {
-    invariant rows.size > before.size and every k in 0..before.size { rows[k] == before[k] }
-    invariant is_column(rows, before.size, rows.size, column, size)
     invariant rows[rows.size - 1] == if at == 0 { column } else { Int(listed[at - 1]) }
     invariant every k in before.size + 1..rows.size { is_link(entries, rows[k], column) }
     invariant every k in 0..at { is_listed(rows, before.size, rows.size, listed[k]) }
@@ -195,44 +176,24 @@ fn find_links(found: Route, part: Int, entries: [Entry]) -> List<Link> {
   first = found.bounds[part]
   var links = List<Link>(), sieve = Sieve.new()
   for index in 0..found.chunk_count() {
-    invariant every link in links {
-      link.column < count and is_link(entries, link.row, first + link.column)
-    }
-
     invariant every k in 0..found.chunk_start(index) {
       if is_within(entries[k], first, first + count) { is_kept(links, entries[k], first) }
     }
 
     sieve.load(found, part, index, entries)
     chunk = sieve.kept(entries)
-    spec before = links
-    prove every given in chunk {
-      is_given(entries, given.lower_row(), given.lower_column())
-        and is_within(given, first, first + count)
-    }
 
     for at, given in chunk {
       invariant every link in links {
         link.column < count and is_link(entries, link.row, first + link.column)
       }
 
-      invariant before.size <= links.size and every k in 0..before.size { links[k] == before[k] }
       invariant every k in 0..at { is_kept(links, chunk[k], first) }
 
       chunk.prefetch(at + route.lookahead)
       if given.row != given.column {
         links.push(Link { column: u32(given.lower_column() - first), row: u32(given.lower_row()) })
-        prove links[links.size - 1].row == given.lower_row()
       }
-    }
-
-    spec whole = found.whole_chunk(index, entries)
-    prove every given in whole {
-      if is_within(given, first, first + count) { is_kept(links, given, first) }
-    }
-
-    prove every k in found.chunk_start(index)..found.chunk_start(index + 1) {
-      identical(entries[k], whole[k - found.chunk_start(index)])
     }
   }
 
@@ -260,7 +221,6 @@ fn by_column(links: [Link], count: Size) -> Sorted {
 
   var counts = List.filled(count + 1, 0)
   for at, link in links {
-    invariant counts.size == count + 1 and counts[0] == 0 and counts.sum() == at
     invariant every c in 1..count + 1 { counts[c] == links[..at].count(l => l.column == c - 1) }
 
     counts[Int(link.column) + 1] += 1
@@ -268,7 +228,6 @@ fn by_column(links: [Link], count: Size) -> Sorted {
 
   var sorting = Buckets.new(counts)
   for at, link in links {
-    invariant sorting.count() == count
     invariant every c in 0..count { sorting.room(c) == links[at..].count(l => l.column == c) }
     invariant every c in 0..count {
       every row: Int { sorting.has(c, row) == has_link(links[..at], row, c) }
@@ -308,22 +267,10 @@ pub fn Columns.join(
     whole.append(part, entries, proof_only(bounds[at]), proof_only(bounds[at + 1]), size)
   }
 
-  spec before = whole
   whole.rows.grow_by(window, 0)
   prove every k in 0..size {
     is_column(whole.rows, whole.starts[k], whole.starts[k + 1], k, size)
       and has_rows(whole.rows, whole.starts[k], whole.starts[k + 1], entries, k)
-  } by {
-    column_moves(
-      before.rows,
-      before.starts[k],
-      before.starts[k + 1],
-      whole.rows,
-      0,
-      entries,
-      k,
-      size,
-    )
   }
 
   whole
@@ -357,9 +304,7 @@ inline fn Columns.append(
     is_column(@rows, @starts[k], @starts[k + 1], k, size)
       and has_rows(@rows, @starts[k], @starts[k + 1], entries, k)
   } by {
-    if k < first {
-      column_moves(before.rows, before.starts[k], before.starts[k + 1], @rows, 0, entries, k, size)
-    } else {
+    if k >= first {
       column_moves(
         part.rows,
         part.starts[k - first],

@@ -80,7 +80,6 @@ inline fn start_path(
 
   spec before = tallies
   spec place = walk.places[step]
-  prove is_under(walk.parents, step, row) and walk.places[row] >= place
   previous = replace(edit tallies[row].latest_start, step)
   tallies[step].count += 1
   if previous != no_step {
@@ -141,7 +140,6 @@ inline fn leave(
   spec place = walk.places[step]
   proof markers_are_the_column(tallies, walk, links, place)
   if parent != no_step {
-    prove is_under(walk.parents, step, parent) and walk.places[parent] > place
     tallies[parent].count += tallies[step].count - 1
     tallies[step].shortcut = parent
   }
@@ -152,9 +150,6 @@ inline fn leave(
   } by {
     home_moves_up(walk, place, at)
   }
-
-  prove has_shortcuts(tallies, walk, place + 1)
-  prove has_latest_starts(tallies, walk, links, place + 1)
 }
 
 // Returns the nearest step at or above start that the postorder hasn't left, which is where the
@@ -176,12 +171,9 @@ inline fn unfinished_ancestor(
 
   var node = start
   while tallies[node].shortcut != node {
+    // A shortcut never leads past the ancestor that's wanted.
     invariant 0 <= node < tallies.size and home(walk, place, node) == home(walk, place, start)
     invariant has_shortcuts(tallies, walk, place)
-    invariant every at, tally in tallies {
-      tally.count == (old tallies)[at].count
-        and tally.latest_start == (old tallies)[at].latest_start
-    }
 
     decreases tallies.size - node
 

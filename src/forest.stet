@@ -90,7 +90,6 @@ proof fn fill_is_reached(links: Links, parents: [i32], row: Int, column: Int) {
   decreases column
   claim reaches(links, parents, row, column)
 
-  prove is_under(parents, column, column)
   prove every step in 0..column {
     if links.fills(row, step) and links.fills(column, step) { reaches(links, parents, row, column) }
   } by {

@@ -42,8 +42,6 @@ pub fn Graph.of(pattern: Pattern) -> Graph {
 
   var lists = Buckets.new(count_neighbors(pattern))
   for column in 0..pattern.size {
-    invariant lists.count() == pattern.size
-    invariant every a in 0..pattern.size { lists.room(a) == links_from(pattern, a, column) }
     invariant every a in 0..pattern.size {
       every b: Int {
         lists.has(a, b) == (a != b and min(a, b) < column and pattern.has(a, b))
@@ -89,16 +87,12 @@ fn count_neighbors(pattern: Pattern) -> List<Int> {
 
   var counts = List.filled(pattern.size + 1, 0)
   for column in 0..pattern.size {
-    invariant counts.size == pattern.size + 1 and counts[0] == 0
-    invariant counts.sum() <= 2 * pattern.diagonal_slot(column)
-    invariant every count in counts { 0 <= count <= 2 * pattern.diagonal_slot(column) }
     invariant every at in 1..counts.size {
       counts[at] + links_from(pattern, at - 1, column) == links_from(pattern, at - 1, 0)
     }
 
     proof column_has_its_links(pattern, column)
     for slot in pattern.diagonal_slot(column) + 1..pattern.diagonal_slot(column + 1) {
-      invariant counts.size == pattern.size + 1 and counts[0] == 0
       invariant counts.sum() <= 2 * slot and every count in counts { 0 <= count <= 2 * slot }
       invariant every at in 1..counts.size {
         counts[at]
@@ -131,7 +125,6 @@ inline fn add_links(edit lists: Buckets, pattern: Pattern, column: Int) {
   proof column_has_its_links(pattern, column)
   first = pattern.diagonal_slot(column) + 1
   for slot in first..pattern.diagonal_slot(column + 1) {
-    invariant lists.count() == pattern.size
     invariant every a in 0..pattern.size {
       lists.room(a) == links_in(pattern, a, column, slot) + links_from(pattern, a, column + 1)
     }

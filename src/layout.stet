@@ -68,9 +68,6 @@ pub fn Layout.of(
 
   spec sizes = outline.sizes()
   spec bounds = cuts.map(cut => cut.start) + [nodes.size]
-  prove every index, block in blocks {
-    block.entry_count() == sizes[bounds[index]..bounds[index + 1]].sum()
-  }
 
   prove every end in 0..blocks.size + 1 {
     blocks[..end].sum(block => block.entry_count()) == sizes[..bounds[end]].sum()

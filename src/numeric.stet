@@ -20,7 +20,6 @@ pub fn factor(layout: Layout, sums: [F64], diagonal: Diagonal) -> List<Values> f
   var values = List.filled(layout.blocks.size, Values { strips: [], loose: [] })
   var first_bad: BadPivot? = none
   for number, stage in layout.stages {
-    invariant values.size == layout.blocks.size
     invariant first_bad is not none or every index, block in layout.blocks {
       values[index].count() == block.entry_count() or not is_staged(layout.stages[..number], index)
     }

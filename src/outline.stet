@@ -35,7 +35,6 @@ pub fn Outline.of(graph: Graph, order: Order, tree: Tree) -> Outline {
   for step, count in tree.counts {
     invariant firsts.size == row_starts.size and firsts.size > 0 and 0 <= first <= step
     invariant firsts[firsts.size - 1] == first and row_starts[firsts.size - 1] == row_count
-    invariant first == step or step < tree.counts.size
     invariant tree.counts[..step].sum(earlier => Int(earlier))
       == panel_sizes(firsts, row_starts).sum()
         + if first == step { 0 } else { entries_in(step - first, tree.counts[step]) }

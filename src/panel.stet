@@ -66,10 +66,6 @@ pub spec fn entries_in(width: Int, below: Int) -> Int { width * (width + 1) / 2 
 
 pub proof fn nothing_is_padded(shape: Shape) {
   claim 8 * shape.vectors() + shape.loose_count() == entries_in(shape.width, shape.below)
-
-  prove 8 * shape.corner_vectors() + shape.triangle_start(shape.groups())
-    == entries_in(shape.width, 0)
-  prove 8 * shape.strips_below() + shape.loose_rows() == shape.below
 }
 
 // Where a value is among its panel's.

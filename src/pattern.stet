@@ -107,36 +107,21 @@ fn has_own_links(found: Route, part: Int, entries: [Entry]) -> Bool {
   (first, end) = (found.bounds[part], found.bounds[part + 1])
   var is_linked = List.filled(end - first, false), sieve = Sieve.new()
   for index in 0..found.chunk_count() {
-    invariant is_linked.size == end - first
     invariant every k, linked in is_linked {
       not linked or is_given(entries, first + k + 1, first + k)
     }
 
     sieve.load(found, part, index, entries)
     chunk = sieve.kept(entries)
-    prove every given in chunk {
-      is_given(entries, given.lower_row(), given.lower_column())
-        and given.lower_row() - given.lower_column() <= 1
-    }
 
     for at, given in chunk {
-      invariant is_linked.size == end - first
-      invariant every k, linked in is_linked {
-        not linked or is_given(entries, first + k + 1, first + k)
-      }
-
       chunk.prefetch(at + route.lookahead)
       if given.row != given.column { is_linked[given.lower_column() - first] = true }
     }
   }
 
   is_last = end == found.bounds[found.part_count()] and first < end
-  answer = is_linked[..is_linked.size - Int(is_last)].all(linked => linked)
-  prove if answer {
-    every column in first..min(end, found.column_count() - 1) { is_linked[column - first] }
-  }
-
-  answer
+  is_linked[..is_linked.size - Int(is_last)].all(linked => linked)
 }
 
 pub fn Pattern.slot_count(self) -> Int { @diagonal_slot(@size) }
@@ -226,10 +211,6 @@ pub proof fn column_has_its_links(pattern: Pattern, column: Int) {
     if pattern.has(row, column) {
       any slot in first + 1..end { pattern.row_at(slot) == row }
     }
-  }
-
-  if pattern.is_chain and column + 1 < pattern.size {
-    prove pattern.row_at(first + 1) == column + 1
   }
 }
 

@@ -36,7 +36,6 @@ pub fn Postorder.of(parents: [i32]) -> Postorder {
   spec var firsts = range_list(0, parents.size)
   proof roots_have_every_step(parents)
   for step in reverse 0..parents.size {
-    invariant listed.size == parents.size and sizes.size == parents.size
     invariant places.size == parents.size and firsts.size == parents.size
     invariant roots_end == steps_below(parents, no_step, step)
     invariant every later in step..parents.size {
@@ -58,9 +57,6 @@ pub fn Postorder.of(parents: [i32]) -> Postorder {
     }
 
     (parent, descendants) = (parents[step], sizes[step])
-    prove every top in step + 1..parents.size {
-      is_under(parents, step, top) == (parent != no_step and is_under(parents, parent, top))
-    }
 
     edit room_end = if parent == no_step { roots_end } else { sizes[parent] }
     at = room_end - 1
@@ -122,17 +118,6 @@ pub proof fn renumbering_keeps_the_tree(
   claim is_tree_of(parents, after)
 
   renumbering_keeps_subtrees(walk, parents)
-  prove every place, parent in parents {
-    parent == no_step or reaches(after, parents, parent, place)
-  } by {
-    spec step = Int(walk.steps[place])
-    spec above = Int(walk.parents[step])
-    prove every low in 0..parents.size {
-      if above != no_step and is_under(walk.parents, low, step) and before.has(above, low) {
-        is_under(parents, walk.places[low], place) and after.has(parent, walk.places[low])
-      }
-    }
-  }
 }
 
 proof fn renumbering_keeps_subtrees(walk: Postorder, parents: [i32]) {
@@ -145,11 +130,6 @@ proof fn renumbering_keeps_subtrees(walk: Postorder, parents: [i32]) {
   } by {
     renumbering_keeps_a_path(walk, parents, walk.steps[place], walk.steps[top])
   }
-
-  prove every place, parent in parents { parent == no_step or place < parent < parents.size } by {
-    spec step = Int(walk.steps[place])
-    prove walk.parents[step] == no_step or is_under(walk.parents, step, walk.parents[step])
-  }
 }
 
 proof fn renumbering_keeps_a_path(walk: Postorder, parents: [i32], step: Int, top: Int) {
@@ -158,7 +138,6 @@ proof fn renumbering_keeps_a_path(walk: Postorder, parents: [i32], step: Int, to
   claim is_under(parents, walk.places[step], walk.places[top]) == is_under(walk.parents, step, top)
 
   if walk.parents[step] != no_step {
-    prove is_under(walk.parents, step, walk.parents[step])
     renumbering_keeps_a_path(walk, parents, walk.parents[step], top)
   }
 }
@@ -174,7 +153,6 @@ fn count_descendants(parents: [i32]) -> List<i32> {
 
   var descendants = List.filled(parents.size, i32(0))
   for step, parent in parents {
-    invariant descendants.size == parents.size
     invariant every top, count in descendants { count == steps_below(parents, top, min(step, top)) }
 
     proof if parent != no_step { subtrees_fit(parents, parent, step + 1) }
@@ -222,9 +200,6 @@ proof fn subtrees_fit(parents: [i32], top: Int, end: Int) {
   claim steps_below(parents, top, end) <= end
 
   cut_off_steps_add_up(parents, end)
-  prove every k in 0..end + 1 {
-    steps_below(parents, top, k) <= steps_cut_off(parents, end, k)
-  }
 }
 
 proof fn roots_have_every_step(parents: [i32]) {

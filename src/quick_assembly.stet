@@ -116,14 +116,7 @@ proof fn parts_are_apart(
 
   if parts > 0 {
     parts_are_apart(pattern, entries, bounds, reports, parts - 1)
-    counts_add_up(pattern, entries, bounds[0], bounds[parts - 1], bounds[parts])
   }
-}
-
-proof fn counts_add_up(pattern: Pattern, entries: [Entry], start: Int, middle: Int, end: Int) {
-  require start <= middle <= end
-  claim count_usual(pattern, entries, start, middle) + count_usual(pattern, entries, middle, end)
-    == count_usual(pattern, entries, start, end)
 }
 
 // How many entries a part had, which triangles had nonzeros, and the pairs that only their diagonal
@@ -169,9 +162,6 @@ simd fn find_terms(
   slot_count = pattern.diagonal_slot(end) - first
   var found = 0
   for at, entry in chunk {
-    invariant found == count_usual(pattern, chunk[..at], start, end)
-    invariant 0 <= found <= at and every k in 0..found { 0 <= terms[k].at < 2 * slot_count }
-
     chunk.prefetch(at + lookahead)
     if not (start <= entry.lower_column() < end) { continue }
     slot = pattern.slot(entry.row, entry.column) else fail Unusual {}

@@ -78,7 +78,6 @@ pub fn Route.of(size: Size, entries: [Entry], chunk_size: ChunkSize = usual_chun
   prove every at, entry in entries { is_inside(size, entry.row, entry.column) } by {
     spec index = at / chunk_size
     prove spans[index].low >= 0
-    prove identical(chunk_of(entries, index, chunk_size)[at - index * chunk_size], entry)
   }
 
   bounds = find_bounds(size, entries, spans)
@@ -96,10 +95,6 @@ fn find_spans(size: Size, entries: [Entry], chunk_size: ChunkSize) -> List<Span>
   var spans = List.filled(entries.size.ceil_div(chunk_size), Span { low: 0, high: 0, bandwidth: 0 })
   spans.parallel_chunks(part_chunks, (first, edit batch) => {
     for at in 0..batch.size {
-      invariant every k in 0..at {
-        batch[k].describes(size, chunk_of(entries, first + k, chunk_size))
-      }
-
       batch[at] = span_of(size, entries.chunk_up_to(first + at, chunk_size))
     }
   })
@@ -158,8 +153,6 @@ fn span_of(size: Size, chunk: [Entry]) -> Span {
 
   var span = Span { low: size, high: 0, bandwidth: 0 }
   for at, entry in chunk {
-    invariant span.low >= 0 and are_inside(size, chunk[..at]) and span.covers(chunk[..at])
-
     chunk.prefetch(at + lookahead)
     (row, column) = (entry.lower_row(), entry.lower_column())
     if column < 0 or row >= size { return Span { ..span, low: -1 } }
@@ -181,9 +174,6 @@ pub fn Route.is_tridiagonal(self, entries: ProofOnly<List<Entry>>) -> Bool {
 
   prove every at, entry in entries {
     entry.lower_row() - entry.lower_column() <= @spans[at / @chunk_size].bandwidth
-  } by {
-    spec index = at / @chunk_size
-    prove identical(@whole_chunk(index, entries)[at - index * @chunk_size], entry)
   }
 
   @spans.all(span => span.bandwidth <= 1)
@@ -255,7 +245,7 @@ fn sift(chunk: [Entry], low: Int, high: Int, edit sifted: List<Entry>) -> Int {
   sifted.grow_to(chunk.size, Entry { row: 0, column: 0, value: 0.0 })
   var count = 0
   for at, entry in chunk {
-    invariant 0 <= count <= at and sifted.size >= chunk.size
+    // Every entry is written, and the next one overwrites it unless it was counted.
     invariant identical(sifted[..count], chunk[..at].filter(e => is_within(e, low, high)))
 
     chunk.prefetch(at + lookahead)

@@ -31,16 +31,6 @@ pub fn Tree.of(graph: Graph, order: Order) -> Tree {
 
 pub fn Tree.factor_entries(self) -> Int { @counts.sum(count => Int(count)) }
 
-pub proof fn counts_add_up(tree: Tree, links: Links) {
-  require tree.is_for(links)
-  claim tree.counts.sum(count => Int(count)) == links.factor_entries()
-
-  prove every end in 0..links.size() + 1 {
-    tree.counts[..end].sum(count => Int(count))
-      == range_list(0, end).sum(step => links.column_entries(step))
-  }
-}
-
 // Returns an order with the same fill in which each subtree's steps are together, so that columns
 // which have the same rows tend to be side by side. It returns that order's tree too.
 pub fn gather_subtrees(graph: Graph, order: Order) -> (Order, Tree) {
@@ -104,12 +94,6 @@ fn find_parents(graph: Graph, order: Order) -> List<i32> {
       column = order.steps[neighbor]
       if column < step { grown.adopt(column, step, proof_only(links)) }
     }
-
-    prove every column in 0..step {
-      if links.has(step, column) { is_under(grown.parents, column, step) }
-    } by {
-      prove neighbors.any(r => r == order.unknowns[column])
-    }
   }
 
   take grown.parents
@@ -161,7 +145,6 @@ inline fn Growing.adopt(edit self, column: i32, step: Int, links: ProofOnly<Link
   var node = column
   while node < step {
     invariant 0 <= node <= step and is_under(@parents, column, node)
-    invariant @parents.size == links.size() and @shortcuts.size == links.size()
     invariant every at, parent in @parents {
       parent == before.parents[at]
         or (node == step
@@ -186,7 +169,6 @@ inline fn Growing.adopt(edit self, column: i32, step: Int, links: ProofOnly<Link
       proof forest.under_is_transitive(@parents, column, node, step)
       node = i32(step)
     } else {
-      proof forest.under_is_transitive(@parents, column, node, above)
       node = above
     }
   }
@@ -195,8 +177,6 @@ inline fn Growing.adopt(edit self, column: i32, step: Int, links: ProofOnly<Link
     every top in 0..links.size() {
       if is_under(before.parents, low, top) { is_under(@parents, low, top) }
     }
-  } by {
-    forest.growing_keeps_ancestors(before.parents, @parents, low, top)
   }
 
   prove every at in 0..step {

@@ -3,20 +3,6 @@
 
 part of chain
 
-// A step's diagonal entry, and its link to the next. Past the end, these stand for a lone unknown.
-spec fn diagonal_at(sums: [F64], step: Int) -> F64 { sums.get(2 * step) else 1.0 }
-
-spec fn link_at(sums: [F64], step: Int) -> F64 { sums.get(2 * step + 1) else 0.0 }
-
-spec fn is_moderate(diagonal: F64) -> Bool { 1e-8 <= diagonal <= 1e8 }
-
-spec fn is_loose_link(diagonal: F64, link: F64, next: F64) -> Bool {
-  is_moderate(diagonal)
-    and is_moderate(next)
-    and link.abs() <= 1e8
-    and link * link <= 0.2 * diagonal * next
-}
-
 // The range of a determinant, this many steps after it was rescaled.
 spec fn is_in_scale(determinant: F64, depth: Int) -> Bool {
   match depth {
@@ -41,7 +27,7 @@ spec fn Recurrence.is_ready(self, diagonal: F64, step: Int, depth: Int) -> Bool 
     and @total_variance.abs() <= F64(step) * 4.0
 }
 
-// `inverse` is the latest step's.
+// `inverse` is the latest step's. It's about to be the previous determinant, and 1 the current one.
 spec fn Recurrence.can_rescale(self, inverse: F64, diagonal: F64) -> Bool {
   0.0 <= inverse <= 2e8 and @link * @link * inverse <= 0.3 * diagonal * 1.0
 }
@@ -87,8 +73,6 @@ proof fn a_variance_stays_small(weight: F64, inverse: F64, diagonal: F64, varian
   require is_moderate(diagonal), 1e-9 <= inverse <= 2e8, diagonal * inverse <= 1.46
   require weight.abs() <= 0.3 * diagonal, variance.abs() <= 3.0
   claim (weight * inverse).mul_add(variance, diagonal * inverse).abs() <= 3.0
-
-  prove (weight * inverse).abs() <= 0.45
 }
 
 proof fn the_total_grows_slowly(total: F64, variance: F64, step: Int) {
@@ -99,18 +83,11 @@ proof fn the_total_grows_slowly(total: F64, variance: F64, step: Int) {
 proof fn the_total_passes(total: F64, tolerance: F64, steps: Int) {
   require 0 <= steps <= 1 << 31, total.abs() <= F64(steps) * 4.0, 0.0 <= tolerance <= 1e-11
   claim 4.0 * max(tolerance, least_tolerance) * total <= 0.5
-
-  prove total.abs() <= 9e9
 }
 
 // Says whether the recurrence is as it should be before this step, if the chain is loose.
 spec fn Recurrence.is_at(self, sums: [F64], step: Int, depth: Int) -> Bool {
   not is_loose(sums) or @is_ready(diagonal_at(sums, step), step, depth)
-}
-
-proof fn each_link_is_loose(sums: [F64], step: Int) {
-  require is_loose(sums), 0 <= 2 * step < sums.size
-  claim is_loose_link(diagonal_at(sums, step), link_at(sums, step), diagonal_at(sums, step + 1))
 }
 
 proof fn a_step_keeps_it_ready(state: Recurrence, sums: [F64], step: Int) {
@@ -124,7 +101,6 @@ proof fn a_step_keeps_it_ready(state: Recurrence, sums: [F64], step: Int) {
   }
 
   if not is_loose(sums) { return }
-  each_link_is_loose(sums, step)
   a_loose_step_keeps_it_ready(state, diagonal, link, diagonal_at(sums, step + 1), step, step % 4)
 }
 
@@ -156,7 +132,8 @@ proof fn a_loose_step_keeps_it_ready(
   next = diagonal.mul_add(state.determinant, -(state.link * state.link * state.previous))
   inverse = state.determinant / next
   weight = state.link * state.multiplier
-  prove 1e-25 <= state.determinant <= 4e24
+
+  // The rest all follows from this.
   a_pivot_keeps_most(state.determinant, state.previous, state.link, diagonal)
   the_inverse_is_near(state.determinant, next, diagonal, depth)
   the_next_pivot_loses_little(state.determinant, next, diagonal, link, after)
@@ -167,11 +144,4 @@ proof fn a_loose_step_keeps_it_ready(
     (weight * inverse).mul_add(state.variance, diagonal * inverse),
     step,
   )
-}
-
-proof fn it_starts_ready(sums: [F64]) {
-  require sums.size > 0
-  claim Recurrence {}.is_at(sums, 0, 0)
-
-  if is_loose(sums) { each_link_is_loose(sums, 0) }
 }

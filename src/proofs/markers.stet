@@ -119,8 +119,6 @@ proof fn home_moves_up(walk: Postorder, place: Int, step: Int) {
   claim home(walk, place + 1, step) == moved_up(walk, place, home(walk, place, step))
 
   if 0 <= step < walk.steps.size and walk.parents[step] != no_step {
-    prove is_under(walk.parents, step, walk.parents[step])
-      and walk.places[walk.parents[step]] > walk.places[step]
     home_moves_up(walk, place, walk.parents[step])
   }
 }
@@ -134,12 +132,6 @@ proof fn marker_moves(before: [Tally], after: [Tally], walk: Postorder, place: I
   claim every step in 0..after.size {
     markers_at(after, walk, place, step, after.size)
       == markers_at(before, walk, place, step, after.size) - Int(step == from) + Int(step == to)
-  } by {
-    prove every end in 0..after.size + 1 {
-      markers_at(after, walk, place, step, end)
-        == markers_at(before, walk, place, step, end)
-          + if end > row { Int(step == to) - Int(step == from) } else { 0 }
-    }
   }
 }
 
@@ -196,11 +188,6 @@ proof fn markers_are_the_column(tallies: [Tally], walk: Postorder, links: Links,
   } by {
     marker_is_an_entry(tallies, walk, links, place, row)
   }
-
-  prove every end in 0..tallies.size + 1 {
-    markers_at(tallies, walk, place, step, end)
-      == range_list(0, end).count(row => row == step or links.fills(row, step))
-  }
 }
 
 proof fn marker_is_an_entry(tallies: [Tally], walk: Postorder, links: Links, place: Int, row: Int) {
@@ -214,24 +201,7 @@ proof fn marker_is_an_entry(tallies: [Tally], walk: Postorder, links: Links, pla
 
   claim (marker(tallies, walk, place, row) == step) == (row == step or links.fills(row, step))
 
-  if start != no_step {
-    home_is_current(walk, place, start)
-    prove is_under(walk.parents, start, row)
-    if row < step and is_under(walk.parents, start, step) {
-      forest.ancestors_line_up(walk.parents, start, row, step)
-    }
-  }
+  if start != no_step { home_is_current(walk, place, start) }
 
-  if row > step {
-    forest.subtrees_give_fill(links, walk.parents, row, step)
-    prove every low in 0..tallies.size {
-      if is_under(walk.parents, low, step) and links.has(row, low) {
-        start != no_step and is_under(walk.parents, start, step) and walk.places[row] >= place
-      }
-    } by {
-      forest.ancestors_line_up(walk.parents, low, step, row)
-    }
-
-    if start == row { prove is_under(walk.parents, row, step) == false }
-  }
+  if row > step { forest.subtrees_give_fill(links, walk.parents, row, step) }
 }
