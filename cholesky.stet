@@ -8,7 +8,7 @@ pub module
 import parallel
 import ./src/assembly { are_well_formed }
 import ./src/chain
-import ./src/entry { is_given, is_inside }
+import ./src/entry { are_a_chain, is_given, is_inside }
 import ./src/fill { Links }
 import ./src/graph { Graph }
 import ./src/minimum_degree
@@ -76,7 +76,10 @@ pub type Plan {
 pub fn Plan.new(size: Int, entries: [Entry]) -> Plan fails Problem {
   claim succeeds
     == (0 <= size < 1 << 31 and every entry in entries { is_inside(size, entry.row, entry.column) })
-  claim if succeeds { result.size() == size }
+  claim if succeeds {
+    result.size() == size and result.pattern.is_chain == are_a_chain(size, entries)
+  }
+
   claim if succeeds {
     every row in 0..size {
       every column in 0..size {

@@ -3,7 +3,7 @@
 import parallel
 import ./buckets { is_listed }
 import ./columns { Columns, are_columns, window }
-import ./entry { are_inside, is_given, is_inside }
+import ./entry { are_a_chain, are_inside, are_tridiagonal, is_given, is_inside }
 import ./problem { Problem }
 import ./route { Route, Sieve }
 
@@ -51,7 +51,10 @@ pub fn Pattern.new(
   chunk_size: route.ChunkSize = route.usual_chunk_size,
 ) -> Pattern {
   claim succeeds == (0 <= size < 1 << 31 and are_inside(size, entries))
-  claim if succeeds { result.size == size }
+  claim if succeeds {
+    result.size == size and result.is_chain == are_a_chain(size, entries)
+  }
+
   claim if succeeds {
     every row in 0..size {
       every column in 0..size {
@@ -82,10 +85,9 @@ pub fn Pattern.new(
 // Says whether each column of a tridiagonal matrix, but the last, has an entry below the diagonal.
 fn has_every_link(found: Route, entries: [Entry]) -> Bool {
   proved require found.is_for(entries)
-  proved require every given in entries { given.lower_row() - given.lower_column() <= 1 }
-  claim if result {
-    every column in 0..found.column_count() - 1 { is_given(entries, column + 1, column) }
-  }
+  proved require are_tridiagonal(entries)
+  claim result
+    == every column in 0..found.column_count() - 1 { is_given(entries, column + 1, column) }
 
   verdicts = parallel.filled_by(found.part_count(), part => has_own_links(found, part, entries))
   prove every column in 0..found.column_count() - 1 {
@@ -97,12 +99,11 @@ fn has_every_link(found: Route, entries: [Entry]) -> Bool {
 
 fn has_own_links(found: Route, part: Int, entries: [Entry]) -> Bool {
   proved require found.is_for(entries) and 0 <= part < found.part_count()
-  proved require every given in entries { given.lower_row() - given.lower_column() <= 1 }
-  claim if result {
-    every column in found.bounds[part]..min(found.bounds[part + 1], found.column_count() - 1) {
+  proved require are_tridiagonal(entries)
+  claim result
+    == every column in found.bounds[part]..min(found.bounds[part + 1], found.column_count() - 1) {
       is_given(entries, column + 1, column)
     }
-  }
 
   (first, end) = (found.bounds[part], found.bounds[part + 1])
   var is_linked = List.filled(end - first, false), sieve = Sieve.new()
@@ -111,17 +112,33 @@ fn has_own_links(found: Route, part: Int, entries: [Entry]) -> Bool {
       not linked or is_given(entries, first + k + 1, first + k)
     }
 
+    invariant is_linked.size == end - first
+    invariant every k in 0..found.chunk_start(index) { is_marked(is_linked, first, entries[k]) }
+
     sieve.load(found, part, index, entries)
     chunk = sieve.kept(entries)
 
     for at, given in chunk {
+      invariant is_linked.size == end - first
+      invariant every k in 0..found.chunk_start(index) { is_marked(is_linked, first, entries[k]) }
+      invariant every k in 0..at { is_marked(is_linked, first, chunk[k]) }
+
       chunk.prefetch(at + route.lookahead)
       if given.row != given.column { is_linked[given.lower_column() - first] = true }
     }
   }
 
+  prove every k, linked in is_linked { linked == is_given(entries, first + k + 1, first + k) } by {
+    prove every given in entries { is_marked(is_linked, first, given) }
+  }
+
   is_last = end == found.bounds[found.part_count()] and first < end
   is_linked[..is_linked.size - Int(is_last)].all(linked => linked)
+}
+
+// Says whether an entry has marked its column, if it's a link in one of these columns.
+spec fn is_marked(is_linked: [Bool], first: Int, given: Entry) -> Bool {
+  given.row == given.column or (is_linked.get(given.lower_column() - first) else true)
 }
 
 pub fn Pattern.slot_count(self) -> Int { @diagonal_slot(@size) }

@@ -2,7 +2,7 @@
 // reads only the chunks of the list that may have entries there. Models tend to list neighbors
 // together, so most chunks are read once.
 
-import ./entry { Entry, are_inside, is_inside }
+import ./entry { Entry, are_inside, are_tridiagonal, is_inside }
 
 pub type ChunkSize = Size where it > 0
 
@@ -22,7 +22,7 @@ const fewest_parts = 4
 type Span { low: Int, high: Int, bandwidth: Int }
 
 spec fn Span.covers(self, chunk: [Entry]) -> Bool {
-  every entry in chunk {
+  (@bandwidth <= 1 or not are_tridiagonal(chunk)) and every entry in chunk {
     @low <= entry.lower_column() <= @high and entry.lower_row() - entry.lower_column() <= @bandwidth
   }
 }
@@ -153,6 +153,8 @@ fn span_of(size: Size, chunk: [Entry]) -> Span {
 
   var span = Span { low: size, high: 0, bandwidth: 0 }
   for at, entry in chunk {
+    invariant span.low >= 0 and are_inside(size, chunk[..at]) and span.covers(chunk[..at])
+
     chunk.prefetch(at + lookahead)
     (row, column) = (entry.lower_row(), entry.lower_column())
     if column < 0 or row >= size { return Span { ..span, low: -1 } }
@@ -168,9 +170,7 @@ fn span_of(size: Size, chunk: [Entry]) -> Span {
 
 pub fn Route.is_tridiagonal(self, entries: ProofOnly<List<Entry>>) -> Bool {
   proved require @is_for(entries)
-  claim if result {
-    every entry in entries { entry.lower_row() - entry.lower_column() <= 1 }
-  }
+  claim result == are_tridiagonal(entries)
 
   prove every at, entry in entries {
     entry.lower_row() - entry.lower_column() <= @spans[at / @chunk_size].bandwidth
