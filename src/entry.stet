@@ -20,6 +20,7 @@ pub spec fn are_tridiagonal(entries: [Entry]) -> Bool {
 
 // Says whether the entries link each unknown to the next, and to no other.
 pub spec fn are_a_chain(size: Int, entries: [Entry]) -> Bool {
+  opaque
   size > 0
     and are_tridiagonal(entries)
     and every column in 0..size - 1 { is_given(entries, column + 1, column) }

@@ -73,13 +73,61 @@ pub fn Pattern.new(
     fail Problem.out_of_range(outside.row, outside.column)
   }
 
-  if size > 0 and found.is_tridiagonal(proof_only(entries)) and has_every_link(found, entries) {
+  if is_chain(size, found, entries) {
     return Pattern { size: dimension, is_chain: true, planned: found }
   }
 
   parts = parallel.filled_by(found.part_count(), part => Columns.of(found, part, entries))
   var whole = Columns.join(parts, proof_only(found.bounds), proof_only(entries), size)
-  Pattern { size: dimension, starts: take whole.starts, rows: take whole.rows, planned: found }
+  made = Pattern {
+    size: dimension,
+    starts: take whole.starts,
+    rows: take whole.rows,
+    planned: found,
+  }
+
+  // A place is listed in the lower of its two columns.
+  proof columns_give_the_places(made, entries)
+  made
+}
+
+proof fn columns_give_the_places(pattern: Pattern, entries: [Entry]) {
+  require not pattern.is_chain
+  require Columns { starts: pattern.starts, rows: pattern.rows }.are_for(
+    entries,
+    0,
+    pattern.size,
+    pattern.size,
+  )
+  claim every row in 0..pattern.size {
+    every column in 0..pattern.size {
+      pattern.has(row, column) == (row == column or is_given(entries, row, column))
+    }
+  } by {
+    spec low = min(row, column)
+    spec high = max(row, column)
+    prove is_listed(pattern.rows, pattern.starts[low], pattern.starts[low + 1], high)
+      == (high == low or is_given(entries, high, low))
+    prove is_given(entries, high, low) == is_given(entries, row, column)
+  }
+}
+
+fn is_chain(size: Size, found: Route, entries: [Entry]) -> Bool {
+  proved require found.is_for(entries) and found.column_count() == size
+  claim result == are_a_chain(size, entries)
+  claim if result {
+    every row in 0..size {
+      every column in 0..row {
+        is_given(entries, row, column) == (row == column + 1)
+          and is_given(entries, column, row) == (row == column + 1)
+      }
+    }
+  }
+
+  claim never panics
+  claim terminates
+
+  size > 0 and found.is_tridiagonal(proof_only(entries)) and has_every_link(found, entries)
 }
 
 // Says whether each column of a tridiagonal matrix, but the last, has an entry below the diagonal.
