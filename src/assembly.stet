@@ -121,6 +121,7 @@ proof fn sums_grow_slowly(count: Int, before: F64, value: F64, left_out: F64) {
   claim if is_moderate { (left_out + remainder).abs() <= moderate_value / 10.0 }
   claim if is_moderate { (sum + (left_out + remainder)).abs() <= most_sum(count + 1) }
 
+  // The bound grows by more than a value and its rounding.
   if 0 <= count < moderate_count { prove most_sum(count + 1) >= most_sum(count) + 1.5e30 }
 }
 

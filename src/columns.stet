@@ -292,6 +292,7 @@ inline fn Columns.append(
   spec before = self
   offset = @rows.size
   for at in 1..part.starts.size {
+    // The earlier parts' columns stay where they were.
     invariant @starts.size == first + at
       and every k in 0..first + 1 { @starts[k] == before.starts[k] }
     invariant every k in first..first + at { @starts[k] == offset + part.starts[k - first] }

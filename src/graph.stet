@@ -87,6 +87,7 @@ fn count_neighbors(pattern: Pattern) -> List<Int> {
 
   var counts = List.filled(pattern.size + 1, 0)
   for column in 0..pattern.size {
+    // The links counted so far, and those in the columns that are left, make up all of them.
     invariant every at in 1..counts.size {
       counts[at] + links_from(pattern, at - 1, column) == links_from(pattern, at - 1, 0)
     }

@@ -108,7 +108,6 @@ proof fn columns_give_the_places(pattern: Pattern, entries: [Entry]) {
     spec high = max(row, column)
     prove is_listed(pattern.rows, pattern.starts[low], pattern.starts[low + 1], high)
       == (high == low or is_given(entries, high, low))
-    prove is_given(entries, high, low) == is_given(entries, row, column)
   }
 }
 
@@ -160,15 +159,12 @@ fn has_own_links(found: Route, part: Int, entries: [Entry]) -> Bool {
       not linked or is_given(entries, first + k + 1, first + k)
     }
 
-    invariant is_linked.size == end - first
     invariant every k in 0..found.chunk_start(index) { is_marked(is_linked, first, entries[k]) }
 
     sieve.load(found, part, index, entries)
     chunk = sieve.kept(entries)
 
     for at, given in chunk {
-      invariant is_linked.size == end - first
-      invariant every k in 0..found.chunk_start(index) { is_marked(is_linked, first, entries[k]) }
       invariant every k in 0..at { is_marked(is_linked, first, chunk[k]) }
 
       chunk.prefetch(at + route.lookahead)
@@ -176,9 +172,7 @@ fn has_own_links(found: Route, part: Int, entries: [Entry]) -> Bool {
     }
   }
 
-  prove every k, linked in is_linked { linked == is_given(entries, first + k + 1, first + k) } by {
-    prove every given in entries { is_marked(is_linked, first, given) }
-  }
+  prove every k, linked in is_linked { linked == is_given(entries, first + k + 1, first + k) }
 
   is_last = end == found.bounds[found.part_count()] and first < end
   is_linked[..is_linked.size - Int(is_last)].all(linked => linked)

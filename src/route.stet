@@ -153,8 +153,6 @@ fn span_of(size: Size, chunk: [Entry]) -> Span {
 
   var span = Span { low: size, high: 0, bandwidth: 0 }
   for at, entry in chunk {
-    invariant span.low >= 0 and are_inside(size, chunk[..at]) and span.covers(chunk[..at])
-
     chunk.prefetch(at + lookahead)
     (row, column) = (entry.lower_row(), entry.lower_column())
     if column < 0 or row >= size { return Span { ..span, low: -1 } }
