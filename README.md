@@ -87,26 +87,45 @@ On one core, a factor or a solve takes two to four times as long. Without AVX-51
 - A chain of 64 or more unknowns, each linked to just the next by number, has a faster method of its own. That method passes on a chain that may be near the limit or past it, or that has a diagonal entry outside 1e-45 to 1e45. Such a chain takes about 30 times as long to factor, and over 10 times as long to solve.
 
 ## What's proved, and what's tested
-Proved, for every call that returns:
-- A place that the plan allows is never reported as outside the pattern.
-- The predicted size is never more than `plan.original_order_entries`, and the original order is kept if they're equal.
-- A failed pivot's index is within the matrix.
-- A solution is as long as its right-hand side.
+### Proved, for every call that returns
+- **Places.** `Plan.new` fails just when the size is bad or an entry is outside the matrix. The plan allows exactly the places that it was given, their mirror images and the diagonal. No factor is returned if an entry is at any other place, and a place that the plan allows is never reported as outside the pattern.
+- **Predictions.** `plan.factor_entries` is the number of entries that elimination in the plan's order creates, and `plan.original_order_entries` is that for your order. Both are judged by the plain definition in src/fill.stet, which shares no code with the counting. The first is never more than the second, and your order is kept if they're equal.
+- **Storage.** A factor stores exactly `plan.factor_entries` numbers. That each is the right number, in the right place, is only tested.
+- **Refusals.** If the entries give one triangle, at allowed places, with no value beyond 1e30, then only a failed pivot can refuse them. (The proof covers up to 2^40 entries.) A failed pivot's index is within the matrix.
+- **One kind of matrix has to factor.** It's a chain of 64 or more unknowns whose diagonal entries are from 1e-8 to 1e8, and whose links are each at most 0.44 of the geometric mean of their two diagonal entries, with a `pivot_tolerance` of up to 1e-11. This covers rounding, and starts from the sums of your entries. Adding those up correctly is only tested, and so is the success of any other matrix.
+- **Solutions.** A right-hand side is refused for its length just when that isn't the plan's size, and a solution has that length.
 
-Checked on every call:
+### Proved to end
+These parts end and never panic, as long as memory lasts:
+- Finding the pattern, and `plan.allows`.
+- Adding up entries.
+- Building the graph and the elimination tree, and counting a factor's entries in a given order.
+- A long chain's own factoring and solving.
+
+In the rest, which is the ordering, the layout of panels, their arithmetic and the check for a singular matrix, each `while` loop is proved to end. The other loops run over a range or a list. Nothing is proved of panics there, so no proof says that a whole call of `Plan.new`, `factor` or `solve` returns.
+
+### Checked on every call
 - The elimination order has each unknown once.
-- The predicted counts agree with the factor's rows, which the plan finds by a second method. A long chain has no fill, and skips this.
-- A factor stores exactly `plan.factor_entries` numbers.
-- A solution has only finite numbers.
+- The factor's rows, which the plan finds by a second method, are as many as were predicted. A long chain has no fill, and skips this.
+- No more panels wait to update another than have been factored. One loop's ending rests on this.
+- A solution has only finite numbers. The check itself is proved.
+- Indexes and integer sums are in range, wherever that isn't proved.
 
-Only tested, mostly against plain dense elimination on generated matrices:
-- `Plan.new` fails only for a bad size or an entry outside the matrix. The plan allows exactly the places that it was given, their mirror images and the diagonal.
-- No factor is returned if an entry is outside the pattern.
-- The predictions are the true amounts of fill, and the ordering's fill is close to exact minimum degree's.
-- The fast ordering gives exactly the plain one's order, and the fast assembly gives the plain one's sums and refusals.
+### Only tested
+Most of these are compared with plain dense elimination, on generated matrices.
 - The factor and the solutions are numerically right, and the solutions are in your order.
-- A failed pivot names the right unknown, and triangles that disagree are refused.
-- Singular matrices are refused, sound ones aren't, and the limit between them is the rule above.
-- Planning and factoring end, and don't panic. Indexes and sums are checked as they run.
+- A matrix that isn't positive definite gets no factor, and the failed pivot names the right unknown.
+- Singular matrices are refused, and sound ones aren't, in any units. One whose diagonal outweighs the rest of each row has no failed pivot. On small matrices, the limit is the rule above to within half of the default tolerance, by elimination with 32 digits.
+- A long chain gets the usual method's verdict, and an accurate solution. That's tried on links over 20 decades, grounds anywhere and a unit for each unknown, on both sides of each chain's limit.
+- Triangles that agree are accepted, and ones that disagree are refused. The fast assembly gives the plain one's sums and refusals.
+- The ordering's fill is close to exact minimum degree's, and the fast ordering gives exactly the plain one's order.
 
-test/large.stet solves systems of up to a million unknowns, test/ungrounded.stet tries large networks with and without a ground, and test/threads.stet checks that threads change no answer.
+The scripts in test/ try what needs a large matrix or a built program:
+
+| Script | What it checks |
+|-|-|
+| large.stet | Systems of up to a million unknowns are solved. |
+| ungrounded.stet | Large networks are refused without a ground, and solved with one. |
+| long_chains.stet | Chains of up to a million unknowns get the usual method's verdicts and solutions. |
+| threads.sh | Plans, factors, solutions, refusals, failed pivots and verdicts at the limit have the same bits on 1, 2 and 5 cores, and with several callers at once. |
+| vectors.sh | They have the same bits with and without AVX-512. It's skipped on a processor that has none. |
