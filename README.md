@@ -63,9 +63,10 @@ A network with no ground, or a regression with a redundant column, gets a failed
 
 The units of the unknowns make no difference to that. Scale the matrix to a diagonal of ones, and the limit on its smallest eigenvalue is at most 1e-15 times the nonzeros in its fullest row. For example, the limit is a link about 2.5e14 times as stiff as the ground that holds its two nodes, or a ground of about 2e-9 on a 300 by 300 grid of unit conductances.
 
-- The factor's own rounding moves the limit, usually by a fraction of itself. It can move it much further where a great many unknowns are eliminated into a stiff one, and a matrix fails if that would leave a solution wrong by about half.
+- The factor's own rounding moves the limit, usually by a fraction of itself.
 - The rule is checked with random probes from a fixed seed, so a matrix always gets the same verdict. The chance that they miss a singular one is below about one in a million.
 - A matrix near the limit factors, but its solutions may have only a digit or two right.
+- The same check finds a badly conditioned matrix, whose factor and solutions are then added up with more care. Lowering the tolerance gives up that care too.
 - If your entries already carry more error than the rule allows, as your own long sums of inexact numbers may, pass the terms as separate entries, or raise the tolerance.
 
 ## Speed
@@ -83,7 +84,7 @@ These are from four cores of a shared Xeon with AVX-512, and vary by about a thi
 On one core, a factor or a solve takes two to four times as long. Without AVX-512, a factor with large dense parts, such as the truss's, takes about three times as long. bench/main.stet times other shapes, as in `plate 1000`.
 
 - Entries are added up fastest if they come in the order that they did for the plan, with neighbors near each other in the list.
-- Factoring includes the check for a singular matrix, which takes about as long as one solve. A badly conditioned matrix adds a few more solves' worth, and one right at the limit can add about twenty.
+- Factoring includes the check for a singular matrix, which takes about as long as one solve. A matrix that's badly conditioned or has a failed pivot is factored a second time, with more care, which takes two to three times as long in all. One right at the limit can add about twenty solves' worth.
 - A chain of 64 or more unknowns, each linked to just the next by number, has a faster method of its own. That method passes on a chain that may be near the limit or past it, or that has a diagonal entry outside 1e-45 to 1e45. Such a chain takes about 30 times as long to factor, and over 10 times as long to solve.
 
 ## What's proved, and what's tested
@@ -116,6 +117,7 @@ Most of these are compared with plain dense elimination, on generated matrices.
 - The factor and the solutions are numerically right, and the solutions are in your order.
 - A matrix that isn't positive definite gets no factor, and the failed pivot names the right unknown.
 - Singular matrices are refused, and sound ones aren't, in any units. One whose diagonal outweighs the rest of each row has no failed pivot. On small matrices, the limit is the rule above to within half of the default tolerance, by elimination with 32 digits.
+- On long loops with stiff links, where one unknown gets a great many small updates, the limit is the same. Their solutions are right to within a hundredth, except near the limit.
 - A long chain gets the usual method's verdict, and an accurate solution. That's tried on links over 20 decades, grounds anywhere and a unit for each unknown, on both sides of each chain's limit.
 - Triangles that agree are accepted, and ones that disagree are refused. The fast assembly gives the plain one's sums and refusals.
 - The ordering's fill is close to exact minimum degree's, and the fast ordering gives exactly the plain one's order.

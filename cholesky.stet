@@ -13,11 +13,11 @@ import ./src/fill { Links }
 import ./src/graph { Graph }
 import ./src/minimum_degree
 import ./src/order { Order }
-import ./src/panel { Values, count_all }
+import ./src/panel { count_all }
 import ./src/pattern { Pattern }
 import ./src/problem
 import ./src/quick_assembly
-import ./src/structure { Structure }
+import ./src/structure { Factored, Structure }
 import ./src/tree { Tree }
 
 pub type Entry = pattern.Entry
@@ -261,11 +261,11 @@ fn Plan.factor_by_panels(
   proved require shared.order.unknowns.size == @size()
 
   sums = quick_assembly.assemble(@pattern, entries, options.symmetry_tolerance)
-  values = shared.factor(@pattern, sums, options.pivot_tolerance) catch bad {
+  factored = shared.factor(@pattern, sums, options.pivot_tolerance) catch bad {
     fail Problem.failed_pivot(@elimination_order()[bad.step], bad.pivot)
   }
 
-  Factor { form: :in_panels(shared, values) }
+  Factor { form: :in_panels(shared, factored) }
 }
 
 fn Plan.factor_chain(self, entries: [Entry], options: Options) -> Factor fails Problem {
@@ -301,7 +301,7 @@ fn Plan.factor_chain(self, entries: [Entry], options: Options) -> Factor fails P
   )
 }
 
-type Form = in_chain(List<F64>) | in_panels(Frozen<Structure>, List<Values>)
+type Form = in_chain(List<F64>) | in_panels(Frozen<Structure>, Factored)
 
 // A matrix L such that L times its transpose is the matrix that was factored. It stays usable
 // after its plan is dropped.
@@ -328,7 +328,7 @@ pub fn Factor.solve(self, right_side: [F64]) -> List<F64> fails Problem {
 
   solution = match @form {
     :in_chain(values) => chain.solve(values, right_side)
-    :in_panels(shared, values) => shared.solve(values, right_side)
+    :in_panels(shared, factored) => shared.solve(factored, right_side)
   }
 
   if are_finite(solution) { return solution }
@@ -370,7 +370,7 @@ simd fn is_finite_batch(values: [F64]) -> Bool {
 spec fn Factor.entry_count(self) -> Int {
   match @form {
     :in_chain(values) => values.size
-    :in_panels(_, values) => count_all(values)
+    :in_panels(_, factored) => count_all(factored.values)
   }
 }
 
@@ -380,7 +380,7 @@ pub fn Factor.stored_entries(self) -> Size {
 
   match @form {
     :in_chain(values) => values.size
-    :in_panels(_, values) => values.sum(block => block.count())
+    :in_panels(_, factored) => factored.values.sum(block => block.count())
   }
 }
 
@@ -392,9 +392,9 @@ pub fn Factor.entries(self) -> List<Entry> {
     :in_chain(values) => chain.each_entry(values, (row, column, value) => {
       entries.push(Entry { row, column, value })
     })
-    :in_panels(shared, values) => {
+    :in_panels(shared, factored) => {
       unknowns = shared.order.unknowns
-      shared.layout.each_entry(values, (row, column, value) => {
+      shared.layout.each_entry(factored.values, (row, column, value) => {
         entries.push(Entry { row: unknowns[row], column: unknowns[column], value })
       })
     }

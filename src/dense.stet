@@ -4,6 +4,7 @@
 // earlier panels taken off. The sheet is then factored into the panel's storage.
 
 import ./panel { Count, Lanes, Shape, Stored, lanes_at, triangle_size }
+import ./sum { Care, Sum }
 
 pub data BadPivot { step: Int, pivot: F64 }
 
@@ -17,6 +18,10 @@ pub type Sheet {
   pub cells: List<F64> = [],
   pub readonly height: Count = 0,
 
+  // A careful sheet keeps each cell's updates apart from it, until they're settled.
+  care: Care,
+  pending: List<Sum> = [],
+
   // For the update in progress, the line of each of the source's rows, and the first cell of each
   // column that it updates.
   lines: List<[u32; 8]> = [],
@@ -25,7 +30,7 @@ pub type Sheet {
   spare: List<Lanes> = [],  // Loose rows, laid out as strips.
 }
 
-pub fn Sheet.new() -> Sheet { Sheet {} }
+pub fn Sheet.new(care: Care) -> Sheet { Sheet { care } }
 
 pub inline fn Sheet.stride(self) -> Int { @height + 8 }
 
@@ -35,6 +40,17 @@ pub inline fn Sheet.reset(edit self, width: Int, lines: Int) {
   cleared = min(size, @cells.size)
   @cells[..cleared].fill(0.0)
   @cells.grow_to(size, 0.0)
+  if @care is :careful { @pending.grow_to(size, Sum {}) }
+}
+
+// Brings the cells up to date, once all of the updates have been subtracted.
+pub inline fn Sheet.settle(edit self) {
+  for at in 0..@pending.size {
+    @pending[at].add(@cells[at])
+    @cells[at] = @pending[at].total()
+  }
+
+  @pending.clear()
 }
 
 // Adds the lines of a taller sheet, from `low` on.
@@ -67,9 +83,14 @@ pub inline fn Sheet.subtract(
     values = source.loose[..bottom]
     names = rows[..bottom]
     for j in from..to {
-      edit column = @cells[column_of(rows[j]) * stride..]
-      multiplier = source.loose[j]
-      for i in max(j, top)..bottom { column[line_of(names[i])] -= multiplier * values[i] }
+      (start, multiplier) = (column_of(rows[j]) * stride, source.loose[j])
+      if @care is :careful {
+        edit column = @pending[start..]
+        for i in max(j, top)..bottom { column[line_of(names[i])].add(-multiplier * values[i]) }
+      } else {
+        edit column = @cells[start..]
+        for i in max(j, top)..bottom { column[line_of(names[i])] -= multiplier * values[i] }
+      }
     }
 
     return
@@ -137,13 +158,11 @@ simd fn Sheet.subtract_tiles(edit self, source: Stored, reach: Reach) {
       }
 
       for j in 0..count {
-        scatter(
-          edit @cells,
-          tile[8 * j + low - 8 * across..],
-          columns,
-          @lines[strip - first + j],
-          @height,
-        )
+        (products, lines) = (tile[8 * j + low - 8 * across..], @lines[strip - first + j])
+        match @care {
+          :quick => scatter(edit @cells, products, columns, lines, @height)
+          :careful => scatter_carefully(edit @pending, products, columns, lines)
+        }
       }
     }
 
@@ -180,6 +199,12 @@ inline fn scatter(
       edit column = cells[start..]
       for i in 0..8 { column[lines[i]] -= products[c][i] }
     }
+  }
+}
+
+fn scatter_carefully(edit pending: [Sum], products: [Lanes], columns: [Int], lines: [u32; 8]) {
+  for c, start in columns {
+    for i in 0..8 { pending[start + lines[i]].add(-products[c][i]) }
   }
 }
 

@@ -8,13 +8,15 @@ import ./dense { BadPivot, Corner, Sheet, first_line }
 import ./diagonal { Diagonal }
 import ./layout { Layout, Visit, is_staged }
 import ./panel { Values, count_all, max_width }
+import ./sum { Care }
 import ./target { Inputs, Target, Update, add_up }
 
 type Outcome = factored(Values) | failed(BadPivot)
 
 // Returns each block's values, or fails at the first step whose pivot isn't above its margin.
 // `sums` has a value for each slot.
-pub fn factor(layout: Layout, sums: [F64], diagonal: Diagonal) -> List<Values> fails BadPivot {
+pub fn factor(layout: Layout, sums: [F64], diagonal: Diagonal, care: Care) -> List<Values>
+    fails BadPivot {
   claim if succeeds { count_all(result) == layout.entry_count() }
 
   var values = List.filled(layout.blocks.size, Values { strips: [], loose: [] })
@@ -28,7 +30,7 @@ pub fn factor(layout: Layout, sums: [F64], diagonal: Diagonal) -> List<Values> f
     wanted = stage.filter(index => is_before(layout.blocks[index].first, first_bad))
     outcomes = parallel.map(wanted, index => {
       Outcome.factored(
-        factor_block(Inputs { layout, index, earlier: values, sums }, diagonal) catch bad {
+        factor_block(Inputs { layout, index, earlier: values, sums, care }, diagonal) catch bad {
           return Outcome.failed(bad)
         }
       )
@@ -71,7 +73,7 @@ fn factor_block(inputs: Inputs, diagonal: Diagonal) -> Values fails BadPivot {
   var visits = imports.visits[..], scraps = imports.scraps[..]
   var values = block.zeros(), queues = Queues.new(block), updates = List<Update>()
   var lines = List.filled(block.row_count(), u32(0))
-  var sheet = Sheet.new(), shared = Bands.new(), inverses = List.filled(max_width, 0.0)
+  var sheet = Sheet.new(inputs.care), shared = Bands.new(), inverses = List.filled(max_width, 0.0)
   var floors = List.filled(max_width, 0.0)
 
   for index, panel in block.panels {

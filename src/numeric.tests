@@ -37,7 +37,7 @@ fn divide(size: Int, entries: [Entry], seed: u64) -> Divided {
 
 fn expect_plain_answers(size: Int, entries: [Entry], seed: u64) {
   Divided { order, layout, sums, diagonal } = divide(size, entries, seed)
-  values = factor(layout, sums, diagonal)
+  values = factor(layout, sums, diagonal, each(Care.all))
   var errors = model.factor(entries, order.unknowns)
   layout.each_entry(values, (row, column, value) => { errors[row][column] -= value })
   expect errors.all(row => row.all(error => error.abs() < 1e-13))
@@ -51,10 +51,14 @@ fn expect_plain_answers(size: Int, entries: [Entry], seed: u64) {
       for at in 0..x.size { x[at] = [0.0, right_side[order.unknowns[first + at]]] }
     },
     (_, take piece) => piece.map(pair => [pair[1]]),
+    substitution.add_quickly,
   )
 
-  for step, value in substitution.backward(layout, values, second) {
-    expect (value - wanted[order.unknowns[step]]).abs() < 1e-12
+  careful = substitution.forward_carefully(layout, values, step => right_side[order.unknowns[step]])
+  for pieces in [second, careful] {
+    for step, value in substitution.backward(layout, values, pieces) {
+      expect (value - wanted[order.unknowns[step]]).abs() < 1e-12
+    }
   }
 }
 
@@ -91,7 +95,7 @@ test "the first bad pivot is reported, whichever stage it's in" (extra: Few, see
   }
 
   Divided { order, layout, sums, diagonal } = divide(size, entries, seed)
-  expect factor(layout, sums, diagonal) fails BadPivot { step, pivot }
+  expect factor(layout, sums, diagonal, each(Care.all)) fails BadPivot { step, pivot }
     and model.first_bad_pivot(entries, order.unknowns) is some((unknown, value))
     and order.unknowns[step] == unknown
     and pivot.is_near(value, 1e-9)

@@ -6,6 +6,7 @@ import ./assembly { Pair }
 import ./pattern { Entry, Pattern }
 import ./problem { Problem }
 import ./route { Route, Sieve, is_within, lookahead, most_parts }
+import ./sum { Sum }
 
 // No list is long enough for numbers below this to overflow a sum.
 const safe_value = 1e290
@@ -122,18 +123,6 @@ proof fn parts_are_apart(
 // How many entries a part had, which triangles had nonzeros, and the pairs that only their diagonal
 // entries could excuse.
 type Report { count: Int, has_lower: Bool, has_upper: Bool, doubts: List<Pair> = [] }
-
-// A sum, and what rounding has left out of it.
-type Sum { value: F64 = 0.0, remainder: F64 = 0.0 }
-
-inline fn Sum.add(edit self, term: F64) {
-  next = @value + term
-  taken = next - @value
-  @remainder += (@value - (next - taken)) + (term - taken)
-  @value = next
-}
-
-inline fn Sum.total(self) -> F64 { @value + @remainder }
 
 // An entry's value, and the index of its sum.
 type Term { at: Int, value: F64 }

@@ -31,10 +31,12 @@ const most_rounds = 104
 // A matrix, and the margins that it has to be able to spare.
 pub data Audit { pattern: read Pattern, sums: [F64], order: read Order, diagonal: read Diagonal }
 
-// Fails if the matrix breaks the rule. `values` are its factor's.
-pub fn Audit.check(self, layout: Layout, values: [Values], row_lengths: [u32]) fails BadPivot {
-  // One pass clears most matrices. The squares of what L makes of the noise estimate what fraction
-  // of the pivots the errors could account for, in total.
+// Says whether the matrix is so far from the limit that it keeps the rule, and that even the quick
+// way's rounding does no harm. That takes one pass, and clears most matrices. `values` are its
+// factor's.
+pub fn Audit.clears(self, layout: Layout, values: [Values], row_lengths: [u32]) -> Bool {
+  // The squares of what L makes of the noise estimate what fraction of the pivots the errors could
+  // account for, in total.
   squares = substitution.forward<probe_count, F64>(
     layout,
     values,
@@ -43,9 +45,15 @@ pub fn Audit.check(self, layout: Layout, values: [Values], row_lengths: [u32]) f
       noise[..block.size],
       probes => probes.sum(value => value * value),
     ),
+    substitution.add_quickly,
   )
 
-  if squares.sum() <= harmless_noise { return }
+  squares.sum() <= harmless_noise
+}
+
+// Fails if the matrix breaks the rule.
+pub fn Audit.check(self, layout: Layout, values: [Values], row_lengths: [u32]) fails BadPivot {
+  if @clears(layout, values, row_lengths) { return }
 
   // The noise is a generous bound, so a sound matrix may get here too.
   pieces = substitution.forward_one(

@@ -12,6 +12,7 @@ import ./panel { Values, count_all }
 import ./pattern { Pattern }
 import ./rounding { Audit }
 import ./substitution
+import ./sum { Care }
 import ./sweep
 import ./tree { Tree }
 
@@ -39,34 +40,52 @@ pub fn Structure.of(places: Pattern, graph: Graph, take order: Order, tree: Tree
   Structure { order, layout, row_places, row_lengths }
 }
 
+// A factor's numbers, and the care that its matrix needs.
+pub data Factored { values: List<Values>, care: Care }
+
 // `sums` has a value for each slot of the pattern that the structure was made for.
-pub fn Structure.factor(self, places: Pattern, sums: [F64], tolerance: F64) -> List<Values>
+pub fn Structure.factor(self, places: Pattern, sums: [F64], tolerance: F64) -> Factored
     fails BadPivot {
-  claim if succeeds { count_all(result) == @layout.entry_count() }
+  claim if succeeds { count_all(result.values) == @layout.entry_count() }
   proved require @order.unknowns.size == places.size
 
   entries = Diagonal.of(places, @row_places, sums, @order, tolerance)
-  values = numeric.factor(@layout, sums, entries)
   audit = Audit { pattern: places, sums, order: @order, diagonal: entries }
+  {
+    quick = numeric.factor(@layout, sums, entries, :quick)
+    if audit.clears(@layout, quick, @row_lengths) {
+      return Factored { values: quick, care: :quick }
+    }
+  } catch _ {}
+
+  // Lost updates can spoil such a factor, or fail a sound pivot, so only the careful way decides.
+  values = numeric.factor(@layout, sums, entries, :careful)
   audit.check(@layout, values, @row_lengths)
-  values
+  Factored { values, care: :careful }
 }
 
 // The right-hand side and the solution are in the caller's order.
-pub fn Structure.solve(self, values: [Values], right_side: [F64]) -> List<F64> {
+pub fn Structure.solve(self, factored: Factored, right_side: [F64]) -> List<F64> {
   claim result.size == @order.unknowns.size
 
+  values = factored.values[..]
+
   // A small matrix would spend most of its time setting up the stages.
-  if @layout.blocks is [block] {
+  if factored.care is :quick and @layout.blocks is [block] {
     var x = @order.unknowns.map(unknown => [right_side[unknown]])
-    sweep.forward(block, values[0], @layout.grain, edit x)
+    sweep.forward(block, values[0], @layout.grain, edit x, substitution.add_quickly)
     sweep.backward(block, values[0], @layout.grain, edit x)
     return @order.steps.map(step => x[step][0])
   }
 
-  pieces = substitution.forward_one(@layout, values, (first, edit x) => {
-    for at, unknown in @order.unknowns[first..][..x.size] { x[at][0] = right_side[unknown] }
-  })
+  // Only the forward pass needs care, since the backward one magnifies its own errors far less.
+  pieces = match factored.care {
+    :quick => substitution.forward_one(@layout, values, (first, edit x) => {
+      for at, unknown in @order.unknowns[first..][..x.size] { x[at][0] = right_side[unknown] }
+    })
+    :careful =>
+      substitution.forward_carefully(@layout, values, step => right_side[@order.unknowns[step]])
+  }
 
   by_step = substitution.backward(@layout, values, pieces)
   parallel.map(@order.steps, step => by_step[step])

@@ -4,16 +4,18 @@ import parallel
 import ./block { Block }
 import ./layout { Layout }
 import ./panel { Values }
+import ./sum { Sum }
 import ./sweep
 
 // Finds the inverse of L times n vectors, in a piece for each block, and returns what `keep` makes
 // of each piece. A piece starts with the block's own steps. `fill` is given those, with the first
-// one's number, to put the vectors in.
+// one's number, to put the vectors in. `add` adds an update to a later row.
 pub fn forward<n, R: Owned>(
   layout: Layout,
   values: [Values],
   fill: pure fn(Int, edit [[F64; n]]),
   keep: pure fn(Block, take List<[F64; n]>) -> R,
+  add: pure fn(edit [F64; n], [F64; n]),
 ) -> List<R> {
   var outers = List.filled(layout.blocks.size, List<[F64; n]>())
   var kept = List<R?>.filled_by(layout.blocks.size, _ => none)
@@ -25,11 +27,11 @@ pub fn forward<n, R: Owned>(
       for link in layout.imports[index].links {
         start = link.start - layout.blocks[link.block].size
         for at, taken in outers[link.block][start..][..link.shared] {
-          for p in 0..n { x[link.rows[at]][p] += taken[p] }
+          add(edit x[link.rows[at]], taken)
         }
       }
 
-      sweep.forward(block, values[index], layout.grain, edit x)
+      sweep.forward(block, values[index], layout.grain, edit x, add)
       outer = x[block.size..].list()
       (outer, keep(block, x))
     })
@@ -50,7 +52,33 @@ pub fn forward_one(
   values: [Values],
   fill: pure fn(Int, edit [[F64; 1]]),
 ) -> List<List<[F64; 1]>> {
-  forward(layout, values, fill, (_, take piece) => piece)
+  forward(layout, values, fill, (_, take piece) => piece, add_quickly)
+}
+
+pub inline fn add_quickly<n>(edit row: [F64; n], update: [F64; n]) {
+  for p in 0..n { row[p] += update[p] }
+}
+
+// Returns the inverse of L times the vector that has `given` at each step, in pieces, and loses no
+// update. What rounding leaves out goes into a second vector, which is solved for along with it.
+pub fn forward_carefully(
+  layout: Layout,
+  values: [Values],
+  given: pure fn(Int) -> F64,
+) -> List<List<[F64; 1]>> {
+  forward<2, List<[F64; 1]>>(
+    layout,
+    values,
+    (first, edit x) => {
+      for at in 0..x.size { x[at][0] = given(first + at) }
+    },
+    (_, take piece) => piece.map(pair => [pair[0] + pair[1]]),
+    (edit row, update) => {
+      var sum = Sum { value: row[0], remainder: row[1] + update[1] }
+      sum.add(update[0])
+      row = [sum.value, sum.remainder]
+    },
+  )
 }
 
 // Returns the inverse of L's transpose times a vector that's in pieces, by step.

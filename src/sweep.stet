@@ -10,8 +10,15 @@ import ./panel { Lanes, Shape, Stored, Values, lanes_at, triangle_size }
 const vectors_ahead = 96
 const items_ahead = 256
 
-// Solves for the block's own steps with L, and takes their products off its outer rows.
-pub simd fn forward<n>(block: Block, values: Values, grain: Int, edit x: [[F64; n]]) {
+// Solves for the block's own steps with L, and takes their products off its outer rows. `add`
+// adds an update to a later row.
+pub simd fn forward<n>(
+  block: Block,
+  values: Values,
+  grain: Int,
+  edit x: [[F64; n]],
+  add: fn(edit [F64; n], [F64; n]),
+) {
   for panel in block.panels {
     rows = block.rows_of(panel)
     rows.prefetch(items_ahead)
@@ -23,14 +30,9 @@ pub simd fn forward<n>(block: Block, values: Values, grain: Int, edit x: [[F64; 
       x[panel.first] = solved
       if is_long_run(rows) {
         edit run = x[rows[0]..][..rows.size]
-        for at in 0..run.size {
-          for p in 0..n { run[at][p] -= column[at] * solved[p] }
-        }
+        for at in 0..run.size { add(edit run[at], scaled(solved, -column[at])) }
       } else {
-        for at, row in rows {
-          edit later = x[row]
-          for p in 0..n { later[p] -= column[at] * solved[p] }
-        }
+        for at, row in rows { add(edit x[row], scaled(solved, -column[at])) }
       }
     } else {
       stored = panel.stored(values)
@@ -40,18 +42,22 @@ pub simd fn forward<n>(block: Block, values: Values, grain: Int, edit x: [[F64; 
         forward_corner(stored, edit own)
         if band_strips(stored.shape, grain) is some(strips) {
           for at, product in multiply_in_bands(stored, own, strips) {
-            edit later = after[rows[at] - panel.first - width]
-            for p in 0..n { later[p] -= product[p] }
+            add(edit after[rows[at] - panel.first - width], scaled(product, -1.0))
           }
         } else {
           multiply_below(stored, own, 0, stored.shape.below, (at, product) => {
-            edit later = after[rows[at] - panel.first - width]
-            for p in 0..n { later[p] -= product[p] }
+            add(edit after[rows[at] - panel.first - width], scaled(product, -1.0))
           })
         }
       })
     }
   }
+}
+
+inline fn scaled<n>(numbers: [F64; n], multiplier: F64) -> [F64; n] {
+  var products = numbers
+  for p in 0..n { products[p] *= multiplier }
+  products
 }
 
 // A band matrix's rows are like this, and vectors can take them.

@@ -4,9 +4,10 @@ import ./block { Load, Panel }
 import ./dense { Reach, Sheet, first_line }
 import ./layout { Layout, Visit }
 import ./panel { Values }
+import ./sum { Care }
 
 // What a block is factored from. `earlier` has the values of the earlier stages' blocks.
-pub data Inputs { layout: read Layout, index: Int, earlier: [Values], sums: [F64] }
+pub data Inputs { layout: read Layout, index: Int, earlier: [Values], sums: [F64], care: Care }
 
 // The rows of a panel of the same block, from `from` up to `to`, are columns of the target.
 pub data Update { source: u32, from: u32, to: u32 }
@@ -85,6 +86,8 @@ pub inline fn add_up(
     if reach.top == reach.bottom { continue }
     sheet.subtract(source.stored(values), rows, reach, row => row - first, row => lines[row] - low)
   }
+
+  sheet.settle()
 }
 
 // Narrows a reach to the rows whose lines are from low up to high. That's the corner, if low is 0.

@@ -62,14 +62,18 @@ fn main() {
   check("cable", 2_000_000, cable, ground: 1.0, error: 1e-6)
   check("cable with a weak ground", 2_000_000, cable, ground: 2.5e-8, error: 1e-2)
 
-  // Every step updates the last node, by less and less, until its large diagonal loses the updates.
+  // Every step updates the last node, by less and less, until that's too little to change its
+  // diagonal.
   ring = List.filled_by(size, node => (node, (node + 1) % size, 1.0))
   for stiffness in [1e4, 1e6, 1e8, 1e10] {
     links = copy ring + [(size - 2, size - 1, stiffness)]
     check("ring with a link of {stiffness}", size, links, ground: 1.0, error: 1e-2)
   }
 
-  // Closed by a weak link, it loses every update, and they come to 900 times its margins.
+  // Closed by a weak link, every update is that small, and they come to 900 times its margins.
   weak_ring = ring[..size - 1].list() + [(0, size - 1, 5e-6), (size - 2, size - 1, 2.7e5)]
   check("ring with a weak link", size, weak_ring, ground: 1.0, error: 1e-4)
+  for ground in [4e-6, 1e-7] {
+    check("the same with a ground of {ground}", size, weak_ring, ground, error: 1e-3)
+  }
 }

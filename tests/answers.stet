@@ -40,6 +40,11 @@ fn networks() -> List<Network> {
 
 fn Network.entries(self) -> List<Entry> { copy @grounds + @links }
 
+// Apart from the chain, this is near enough to the limit to be factored and solved the careful way.
+fn Network.weakly_grounded(self) -> List<Entry> {
+  copy @links + [Entry { row: @size / 3, column: @size / 3, value: 1e-7 }]
+}
+
 fn Network.plan(self) -> Plan { Plan.new(@size, @entries()) }
 
 // Changes some entries that are off the diagonal, and are far apart in the list.
@@ -59,6 +64,7 @@ type Call =
   | out_of_range
   | solve
   | solve_shuffled
+  | solve_weakly_grounded
   | bad_right_side
   | outside_pattern
   | not_finite
@@ -72,6 +78,7 @@ const calls: [Call] = [
   :out_of_range,
   :solve,
   :solve_shuffled,
+  :solve_weakly_grounded,
   :bad_right_side,
   :outside_pattern,
   :not_finite,
@@ -99,7 +106,7 @@ fn Network.answer(self, plan: Plan, call: Call) -> Text {
     return "{@name}, {call}: {problem}"
   }
 
-  if call is not (:new_plan | :solve | :solve_shuffled | :find_limit) {
+  if call is not (:new_plan | :solve | :solve_shuffled | :solve_weakly_grounded | :find_limit) {
     panic("a bad call wasn't refused")
   }
 
@@ -117,6 +124,7 @@ fn Network.make(self, plan: Plan, call: Call) -> Text fails Problem {
         .filter(entry => entry.row % 997 == 500)
         .map(entry => Entry { ..entry, value: -1e4 })
     :no_ground => copy @links
+    :solve_weakly_grounded => @weakly_grounded()
     else => @entries()
   }
 
@@ -138,10 +146,10 @@ fn Network.make(self, plan: Plan, call: Call) -> Text fails Problem {
   "factor {digest(values)}, solution {digest(factor.solve(right_side))}"
 }
 
-// Grounds one node weakly, and closes in on the tolerance at which the verdict turns. The last
-// verdicts depend on the low bits of the check for a singular matrix.
+// Closes in on the tolerance at which a weak ground's verdict turns. The last verdicts depend on
+// the low bits of the check for a singular matrix.
 fn Network.find_limit(self, plan: Plan) -> Text fails Problem {
-  entries = copy @links + [Entry { row: @size / 3, column: @size / 3, value: 1e-6 }]
+  entries = @weakly_grounded()
   var passed = 1e-15, refused = 1e-9, blamed = List<F64>()
   for _ in 0..20 {
     tolerance = (passed * refused).sqrt()
