@@ -51,3 +51,12 @@ test "a dense block is split into panels" {
     == [max_width, max_width, 5]
   expect stored_rows(layout).sum(rows => rows.size) == size * (size + 1) / 2
 }
+
+test "interleaved cables with fixed unknowns among them aren't cut into a block for each" {
+  // Every other unknown is fixed, and the rest make 40 cables that lie side by side.
+  size = 100_000
+  entries =
+    List.filled_by(size / 2 - 40, at => { Entry { row: 2 * at + 80, column: 2 * at, value: 1.0 } })
+
+  expect layout_of(entries, model.counting(size), 800).blocks.size <= 2500
+}
