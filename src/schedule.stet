@@ -18,6 +18,11 @@ pub data Node { parent: Int, weight: Int }
 // A block has the panels from `start` up to the next block's.
 pub data Cut { start: Int, stage: Int }
 
+// The claim on the number of blocks covers this much work, which is 8 TB of factor.
+spec fn is_moderate(nodes: [Node]) -> Bool {
+  nodes.all(node => node.weight >= 0) and nodes.sum(node => node.weight) <= 1 << 40
+}
+
 // `grain` is the least work that's worth giving to another thread.
 pub fn cut(nodes: [Node], grain: Int) -> List<Cut> {
   claim result.is_empty() == nodes.is_empty() and (nodes.is_empty() or result[0].start == 0)
@@ -25,6 +30,8 @@ pub fn cut(nodes: [Node], grain: Int) -> List<Cut> {
     0 <= made.start < nodes.size and (at == 0 or result[at - 1].start < made.start)
   }
 
+  // However the forest is numbered, there are few enough blocks to look at every pair of them.
+  claim if grain > 0 and is_moderate(nodes) { result.size <= 2048 }
   claim terminates
 
   var subtrees = nodes.map(node => node.weight), total = 0
