@@ -58,5 +58,5 @@ test "interleaved cables with fixed unknowns among them aren't cut into a block 
   entries =
     List.filled_by(size / 2 - 40, at => { Entry { row: 2 * at + 80, column: 2 * at, value: 1.0 } })
 
-  expect layout_of(entries, model.counting(size), 800).blocks.size <= 2500
+  expect layout_of(entries, model.counting(size), 800).blocks.size <= 100
 }

@@ -44,18 +44,42 @@ pub fn cut(nodes: [Node], grain: Int) -> List<Cut> {
   least = max(grain.ceil_div(8), limit / 16)
 
   // The root of the largest small subtree that each panel is in. One in the trunk is its own root.
-  var roots = List.filled(nodes.size, u32(0))
+  // A run is the work from a panel to the next root, which is less than its subtree's if others are
+  // interleaved with that.
+  var roots = List.filled(nodes.size, u32(0)), runs = List.filled(nodes.size + 1, 0)
   for index, node in reverse nodes {
+    invariant if is_moderate(nodes) { runs.all(run => run >= 0) }
+    invariant every at in index..nodes.size {
+      runs[at] == nodes[at].weight + if roots[at] == at { 0 } else { runs[at + 1] }
+    }
+
     is_root = node.parent == no_step or subtrees[node.parent] > limit
     roots[index] = if is_root { u32(index) } else { roots[node.parent] }
+    runs[index] = node.weight + if roots[index] == index { 0 } else { runs[index + 1] }
   }
 
   var cuts = List<Cut>(), weight = 0
   var needed = List.filled(nodes.size, u32(0))  // The stage that a panel's children leave it.
+  spec enough = min(least, most_weight)
+  spec var previous = 0
   for index, node in nodes {
     invariant cuts.is_empty() == (index == 0) and (index == 0 or cuts[0].start == 0)
     invariant every at, made in cuts {
       0 <= made.start < index and (at == 0 or cuts[at - 1].start < made.start)
+    }
+
+    // Any two blocks in a row have enough work between them, once the current run is done.
+    invariant index > 0 or (weight == 0 and needed.all(stage => stage == 0))
+    invariant if cuts.size == 1 { cuts[0].stage == 0 and needed.all(stage => stage == 0) }
+    invariant if is_moderate(nodes) and cuts.size > 1 {
+      previous + weight + (if roots[index - 1] == index - 1 { 0 } else { runs[index] }) >= enough
+    }
+
+    invariant if is_moderate(nodes) {
+      weight >= 0
+        and previous >= 0
+        and (cuts.size - 1) * enough
+          <= 2 * (nodes[..index].sum(done => done.weight) - weight) - previous
     }
 
     stage = cuts.last()?.stage else 0
@@ -65,7 +89,7 @@ pub fn cut(nodes: [Node], grain: Int) -> List<Cut> {
     } else if subtree > limit {
       weight >= least and (stage == 0 or needed[index] > stage)
     } else if roots[index - 1] == index - 1 {
-      if stage > 0 { subtree >= least } else { weight >= least and weight + subtree > limit }
+      if stage > 0 { runs[index] >= least } else { weight >= least and weight + subtree > limit }
     } else {
       false
     }
@@ -78,6 +102,7 @@ pub fn cut(nodes: [Node], grain: Int) -> List<Cut> {
       }
 
       cuts.push(Cut { start: index, stage: 0 })
+      spec previous = weight
       weight = 0
     }
 

@@ -66,5 +66,10 @@ fn main() {
   })
 
   check("crossed effects", 500_399, effects, 1_600_000)
+
+  // Every other unknown is fixed, and the rest make 40 cables that lie side by side.
+  cables = List.filled_by(499_960, at => (2 * at, 2 * at + 80))
+  check("interleaved cables", 1_000_000, cables, 1_499_960)
+
   for unknown in [0, 32_768, 69_999] { check_overflow(70_000, unknown) }
 }
