@@ -1,6 +1,9 @@
 # Notes
 
 ## Open questions
+- **May units decide whether two triangles agree?** Today they can, which is an exception to rule 8. Where an entry's terms cancel, and its two unknowns' units are about a million apart, rounding alone may be refused as `not_symmetric`. Measuring against the geometric mean of the two diagonal entries would end that, but a huge diagonal entry that fixes an unknown would then hide a real mistake in its row. Refusing is the safer of the two.
+- **Should a caller get the prediction without the rest of the plan?** Today there's one call, and it lays the factor out. So learning that a factor is far too large can itself take a minute and many gigabytes.
+- **Should the ordering give up some fill for time on densely crossed effects?** Today it doesn't, and planning those can take 30 times as long as factoring.
 - **Which triangle do the entries give?** SPEC.md doesn't say. Either one is accepted, and so are both if they agree. Nonzeros on both sides of the diagonal that don't mirror each other are refused, since adding them up or picking a side could solve the wrong system unnoticed.
 - **When has a pivot failed?** SPEC.md doesn't say. One fails if it isn't positive, and also if the matrix is too close to singular, by the rule in README.md. That rule refuses some matrices that are barely definite, and a caller can turn it off.
 
@@ -20,6 +23,7 @@
 - A place that elimination fills in is still outside the pattern.
 - If several pivots are no larger than what the rule takes off their own diagonal entries, the first in the elimination order is reported. That's where the trouble showed, and the entry that caused it may belong to an unknown that was eliminated earlier.
 - If none is, but the matrix is too close to singular, the pivot that's most in doubt is reported. It's positive, and needn't look small beside its own row.
+- A pivot that overflows is reported as minus infinity or a NaN.
 - If several entries are bad, the first in the list is reported.
 - Where both triangles are given and agree within the tolerance, the lower one's values are used.
 - An unknown with more neighbors than 10 times the square root of the size isn't ordered by minimum degree. It goes at the end.

@@ -53,7 +53,7 @@ Each is a case of `Problem`, prints as a sentence, and uses your own indexes.
 | | `solution_overflow` | Solving went past the range of a float. |
 
 `plan.factor(entries, Options { … })` sets two tolerances:
-- `symmetry_tolerance` (1e-12) is how far an entry may be from its mirror image, as a fraction of its size or of the smaller of its diagonal entries.
+- `symmetry_tolerance` (1e-12) is how far an entry may be from its mirror image, as a fraction of its size or of the smaller of its diagonal entries. If your unknowns' units are very different, rounding alone can exceed that, so give just one triangle.
 - `pivot_tolerance` (1e-15) is how close to singular a matrix may be, by the rule below. With 0, any positive pivot passes.
 
 ## Singular matrices
@@ -83,6 +83,7 @@ These are from four cores of a shared Xeon with AVX-512, and vary by about a thi
 
 On one core, a factor or a solve takes two to four times as long. Without AVX-512, a factor with large dense parts, such as the truss's, takes about three times as long. bench/main.stet times other shapes, as in `plate 1000`.
 
+- Planning can take far longer than the table suggests. Five million observations of two crossed effects, with 4,000 levels each, take about 35 s to plan and 1 s to factor. A random network of a million unknowns, whose factor would have 73 billion entries, takes about 50 s and 9 GB to plan.
 - Entries are added up fastest if they come in the order that they did for the plan, with neighbors near each other in the list.
 - Factoring includes the check for a singular matrix, which takes about as long as one solve. A matrix that's badly conditioned or has a failed pivot is factored a second time, with more care, which takes two to three times as long in all. One right at the limit can add about twenty solves' worth.
 - A chain of 64 or more unknowns, each linked to just the next by number, has a faster method of its own. That method passes on a chain that may be near the limit or past it, or that has a diagonal entry outside 1e-45 to 1e45. Such a chain takes about 30 times as long to factor, and over 10 times as long to solve.
