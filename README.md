@@ -90,12 +90,12 @@ On one core, a factor or a solve takes two to four times as long. Without AVX-51
 
 ## What's proved, and what's tested
 ### Proved, for every call that returns
-- **Places.** `Plan.new` fails just when the size is bad or an entry is outside the matrix. The plan allows exactly the places that it was given, their mirror images and the diagonal. No factor is returned if an entry is at any other place, and a place that the plan allows is never reported as outside the pattern.
+- **Places.** `Plan.new` fails just when the size is bad or an entry is outside the matrix. The plan allows exactly the places that it was given, their mirror images and the diagonal. No factor is returned if an entry is at any other place, and a place that the plan allows is never reported as outside the pattern. Which entry a refusal names is only tested.
 - **Predictions.** `plan.factor_entries` is the number of entries that elimination in the plan's order creates, and `plan.original_order_entries` is that for your order. Both are judged by the plain definition in src/fill.stet, which shares no code with the counting. The first is never more than the second, and your order is kept if they're equal.
 - **Storage.** A factor stores exactly `plan.factor_entries` numbers. That each is the right number, in the right place, is only tested.
 - **Refusals.** If the entries give one triangle, at allowed places, with no value beyond 1e30, then only a failed pivot can refuse them. (The proof covers up to 2^40 entries.) A failed pivot's index is within the matrix.
-- **One kind of matrix has to factor.** It's a chain of 64 or more unknowns whose diagonal entries are from 1e-8 to 1e8, and whose links are each at most 0.44 of the geometric mean of their two diagonal entries, with a `pivot_tolerance` of up to 1e-11. This covers rounding, and starts from the sums of your entries. Adding those up correctly is only tested, and so is the success of any other matrix.
-- **Solutions.** A right-hand side is refused for its length just when that isn't the plan's size, and a solution has that length.
+- **One kind of matrix has to factor.** It's a chain of 64 or more unknowns, planned with no other places, whose diagonal entries are from 1e-8 to 1e8, and whose links are each at most 0.44 of the geometric mean of their two diagonal entries, with a `pivot_tolerance` of up to 1e-11. This covers rounding, and starts from the sums of your entries. Adding those up correctly is only tested, and so is the success of any other matrix.
+- **Solutions.** A right-hand side is refused for its length just when that isn't the plan's size, and a solution has that length. That a usable one gets a solution at all is only tested.
 
 ### Proved to end
 These parts end and never panic, as long as memory lasts:
