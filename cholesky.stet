@@ -366,6 +366,15 @@ simd fn is_finite_batch(values: [F64]) -> Bool {
   count == values.size
 }
 
+// Returns the natural logarithm of the matrix's determinant. It's finite, even where the
+// determinant is far outside a float's range.
+pub fn Factor.log_determinant(self) -> F64 {
+  match @form {
+    :in_chain(values) => chain.log_determinant(values)
+    :in_panels(shared, factored) => shared.log_determinant(factored)
+  }
+}
+
 // The sizes of all of the factor's lists of numbers, added up.
 spec fn Factor.entry_count(self) -> Int {
   match @form {

@@ -158,6 +158,18 @@ pub inline fn Block.look_ahead(self, index: Int, sums: [F64]) {
   for load in @loads_of(index + 8) { sums.prefetch(load.slot()) }
 }
 
+// Returns the factor's diagonal entry for each of the block's own steps.
+pub fn Block.diagonal(self, values: Values) -> List<F64> {
+  var roots = List<F64>()
+  roots.reserve_exact(@size)
+  for panel in @panels {
+    stored = panel.stored(values)
+    for k in 0..panel.width { roots.push(stored.value(k, k)) }
+  }
+
+  roots
+}
+
 // A huge page has 2 MB.
 const page_vectors = 1 << 15
 

@@ -5,6 +5,7 @@
 // without square roots: the inverse of each pivot, and then the link divided by that pivot.
 
 import parallel
+import ./sum { shared_total_of }
 
 part proofs/loose_chain
 
@@ -147,6 +148,10 @@ pub fn each_entry(values: [F64], visit: fn(Int, Int, F64)) {
     visit(step, step, root)
     if values.get(2 * step + 1) is some(multiplier) { visit(step + 1, step, multiplier * root) }
   }
+}
+
+pub fn log_determinant(values: [F64]) -> F64 {
+  shared_total_of((values.size + 1) / 2, step => -values[2 * step].ln())
 }
 
 // A segment's values and vectors fit in the cache.

@@ -91,6 +91,30 @@ pub fn grid(width: Int, height: Int, depth: Int = 1) -> List<Entry> {
   entries
 }
 
+// Returns the lower triangle of a time series' precision matrix. Its determinant is 3/4, and its
+// inverse is 4/3 on the diagonal and 2/3 beside it.
+pub fn time_series(size: Int) -> List<Entry> {
+  List.filled_by(2 * size - 1, slot => {
+    value = if slot % 2 == 1 { -0.5 } else if 0 < slot < 2 * size - 2 { 1.25 } else { 1.0 }
+    Entry { row: (slot + 1) / 2, column: slot / 2, value }
+  })
+}
+
+// Multiplies each unknown's row and column by its unit.
+pub fn in_units(entries: [Entry], units: [F64]) -> List<Entry> {
+  entries.map(entry => Entry {
+    ..entry,
+    value: entry.value * units[entry.row] * units[entry.column],
+  })
+}
+
+// Returns powers of two, which round nothing, from 2^-most to 2^most.
+pub fn any_units(size: Int, most: Int, seed: u64) -> List<F64> {
+  var rng = random.new(seed), units = List<F64>()
+  for _ in 0..size { units.push((2.0).powi(rng.below(2 * most + 1) - most)) }
+  units
+}
+
 // Returns the lower triangle of a chain, with its entries in the order of their slots. It may be
 // sound, singular, indefinite or anywhere between. Its links have either sign and may be very
 // unequal, a few may be 0, its grounds are anywhere, and each unknown has a unit of its own.

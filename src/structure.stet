@@ -12,7 +12,7 @@ import ./panel { Values, count_all }
 import ./pattern { Pattern }
 import ./rounding { Audit }
 import ./substitution
-import ./sum { Care }
+import ./sum { Care, total_of }
 import ./sweep
 import ./tree { Tree }
 
@@ -89,4 +89,13 @@ pub fn Structure.solve(self, factored: Factored, right_side: [F64]) -> List<F64>
 
   by_step = substitution.backward(@layout, values, pieces)
   parallel.map(@order.steps, step => by_step[step])
+}
+
+pub fn Structure.log_determinant(self, factored: Factored) -> F64 {
+  totals = parallel.filled_by(@layout.blocks.size, index => {
+    roots = @layout.blocks[index].diagonal(factored.values[index])
+    total_of(roots.size, at => roots[at].ln())
+  })
+
+  2.0 * total_of(totals.size, index => totals[index])
 }
