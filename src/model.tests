@@ -219,6 +219,24 @@ pub fn factor(triangle: [Entry], order: [Int]) -> List<List<F64>> {
   l
 }
 
+// Returns the whole inverse, by Gauss-Jordan elimination.
+pub fn inverse(size: Int, triangle: [Entry]) -> List<List<F64>> {
+  var matrix = dense(size, triangle)
+  for step in 0..size {
+    pivot = replace(edit matrix[step][step], 1.0)
+    line = matrix[step].map(value => value / pivot)
+    for row, edit other in matrix {
+      multiplier = replace(edit other[step], 0.0)
+      if row == step or multiplier == 0.0 { continue }
+      for column, value in line { other[column] -= multiplier * value }
+    }
+
+    matrix[step] = line
+  }
+
+  matrix
+}
+
 // Multiplies the matrix that one triangle stands for by a vector.
 pub fn multiply(triangle: [Entry], x: [F64]) -> List<F64> {
   var product = List.filled(x.size, 0.0)

@@ -1,0 +1,171 @@
+// Works out the inverse at each place of a factor, from the last panel to the first.
+//
+// With a panel's weights split into C for its corner and W for the rows below, and Z the inverse
+// among those rows, its entries are Z W below the corner and C' C + W' Z W in it.
+
+import parallel
+import ./dense { multiply }
+import ./front { Front, Known, first_cell, row_start }
+import ./layout { Layout }
+import ./panel { Lanes, Shape, Stored, Values }
+import ./weights { Band, Span, Weights, band_height }
+
+// Returns each block's cells, which are laid out as front.stet says.
+pub fn invert(layout: Layout, values: [Values]) -> List<List<F64>> {
+  var cells = List.filled(layout.blocks.size, List<F64>())
+  for stage in reverse layout.stages {
+    inverted = parallel.map(stage, index => invert_block(layout, index, values[index], cells))
+    for at, done in take inverted { cells[stage[at]] = done }
+  }
+
+  cells
+}
+
+simd fn invert_block(layout: Layout, index: Int, values: Values, later: [List<F64>]) -> List<F64> {
+  block = layout.blocks[index]
+  var cells = List.filled(values.count(), 0.0)
+  var front = Front.new(layout, index), weights = Weights.new()
+  for panel in reverse block.panels {
+    stored = panel.stored(values)
+    Shape { width, below } = stored.shape
+    end = first_cell(panel) + row_start(width, width + below)
+    cells.edit_split(end, (edit before, edit after) => {
+      known = Known { later, index, own: after, own_start: end }
+      front.locate(layout, known, block.rows_of(panel))
+      edit own = before[first_cell(panel)..]
+      is_shared = (width + below) * (width + below) > layout.grain * 8 / (width + 16)
+      weights.load(stored, is_shared)
+      invert_wide(stored.shape, weights.bands(), front, known, is_shared, edit own)
+    })
+  }
+
+  cells
+}
+
+fn invert_wide(
+  shape: Shape,
+  bands: [Band],
+  front: Front,
+  known: Known,
+  is_shared: Bool,
+  edit cells: [F64],
+) {
+  width = shape.width
+  cells.edit_split(row_start(width, width), (edit corner, edit below) => {
+    lower_bands = bands[width.ceil_div(band_height)..]
+    each_part(
+      width,
+      Span { start: width, end: width + shape.below },
+      is_shared,
+      edit below,
+      (rows, edit part) => {
+        fill_below(width, lower_bands, front, known, rows, edit part)
+      },
+    )
+
+    each_part(width, Span { start: 0, end: width }, is_shared, edit corner, (rows, edit part) => {
+      fill_corner(width, bands, below, rows, edit part)
+    })
+  })
+}
+
+// The most parts that a panel's rows are shared out in. Each part reads all of the weights.
+const most_parts = 24
+
+// Calls `fill` with some of a panel's rows at a time, and their cells.
+inline fn each_part(
+  width: Int,
+  rows: Span,
+  is_shared: Bool,
+  edit cells: [F64],
+  fill: pure fn(Span, edit [F64]),
+) {
+  if not is_shared or rows.size() <= 8 { return fill(rows, edit cells) }
+
+  height = 8 * rows.size().ceil_div(8 * most_parts)
+  tops = List.filled_by(rows.size().ceil_div(height) + 1, part => {
+    min(rows.start + part * height, rows.end)
+  })
+
+  bounds = tops.map(top => row_start(width, top) - row_start(width, rows.start))
+  parallel.parts(edit cells, bounds, (part, edit own) => {
+    fill(Span { start: tops[part], end: tops[part + 1] }, edit own)
+  })
+}
+
+// Works out some rows of Z W.
+simd fn fill_below(
+  width: Int,
+  bands: [Band],
+  front: Front,
+  known: Known,
+  rows: Span,
+  edit cells: [F64],
+) {
+  var strip = [[0.0; 8]; band_height]
+  for band in bands {
+    across = Span { start: band.rows.start - width, end: band.rows.end - width }
+    for top in rows.start..rows.end by 8 {
+      down = Span { start: top - width, end: min(top + 8, rows.end) - width }
+      front.each_entry(known, down, across, (row, column, value) => {
+        strip[column - across.start][row - down.start] = value
+      })
+
+      front.each_entry(known, across, down, (row, column, value) => {
+        strip[row - across.start][column - down.start] = value
+      })
+
+      add_products(
+        width,
+        band,
+        strip[..across.size()],
+        Span { start: top, end: top + down.size() },
+        edit cells[(top - rows.start) * width..],
+      )
+    }
+  }
+}
+
+// Works out some rows of C' C + W' Z W, given the cells of Z W.
+simd fn fill_corner(width: Int, bands: [Band], below: [F64], rows: Span, edit cells: [F64]) {
+  var strip = [[0.0; 8]; band_height]
+  for band in bands {
+    // C is 0 above its diagonal.
+    for top in rows.start..min(rows.end, band.rows.end) by 8 {
+      down = Span { start: top, end: min(top + 8, rows.end) }
+      for k in 0..band.rows.size() {
+        if band.rows.start < width {
+          strip[k] = band.group(top / 8)[k]
+        } else {
+          line = below[(band.rows.start + k - width) * width..]
+          for i, value in line[down.start..down.end] { strip[k][i] = value }
+        }
+      }
+
+      start = row_start(width, top) - row_start(width, rows.start)
+      add_products(width, band, strip[..band.rows.size()], down, edit cells[start..])
+    }
+  }
+}
+
+// Adds a strip times a band's weights to up to eight rows of a panel, which `cells` starts with.
+inline fn add_products(width: Int, band: Band, strip: [Lanes], rows: Span, edit cells: [F64]) {
+  for group in 0..min(width, rows.end).ceil_div(8) {
+    tile = multiply<1>(band.group(group), 0, strip)[0]
+    var start = 0
+    for c in 0..8 {
+      if c >= rows.size() { continue }
+      length = min(width, rows.start + c + 1)
+      edit line = cells[start + 8 * group..start + length]
+      if line.size >= 8 {
+        for i in 0..8 { line[i] += tile[c][i] }
+      } else {
+        for i in 0..8 {
+          if i < line.size { line[i] += tile[c][i] }
+        }
+      }
+
+      start += length
+    }
+  }
+}
