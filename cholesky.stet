@@ -48,7 +48,7 @@ fn Method.unknowns(self) -> [Int] {
 
 // All that can be worked out from where a matrix's nonzeros are, without their values.
 pub type Plan {
-  pattern: Pattern,
+  pattern: Frozen<Pattern>,
   method: Method,
 
   // How many numbers each factor will store, at 8 bytes each.
@@ -94,7 +94,7 @@ pub fn Plan.new(size: Int, entries: [Entry]) -> Plan fails Problem {
       and result.original_order_entries == Links.of(entries, range_list(0, size)).factor_entries()
   }
 
-  places = Pattern.new(size, entries)
+  places = Frozen.of(Pattern.new(size, entries))
   if places.is_chain and size >= chain.least_size {
     // It has no fill, so no order could be better.
     slots = places.slot_count()
@@ -265,7 +265,7 @@ fn Plan.factor_by_panels(
     fail Problem.failed_pivot(@elimination_order()[bad.step], bad.pivot)
   }
 
-  Factor { form: :in_panels(shared, factored) }
+  Factor { pattern: @pattern, form: :in_panels(shared, factored) }
 }
 
 fn Plan.factor_chain(self, entries: [Entry], options: Options) -> Factor fails Problem {
@@ -286,7 +286,7 @@ fn Plan.factor_chain(self, entries: [Entry], options: Options) -> Factor fails P
   {
     var values = quick_assembly.assemble(@pattern, entries, options.symmetry_tolerance)
     if chain.try_factor(edit values, options.pivot_tolerance) {
-      return Factor { form: :in_chain(values) }
+      return Factor { pattern: @pattern, form: :in_chain(values) }
     }
   }
 
@@ -305,8 +305,10 @@ type Form = in_chain(List<F64>) | in_panels(Frozen<Structure>, Factored)
 
 // A matrix L such that L times its transpose is the matrix that was factored. It stays usable
 // after its plan is dropped.
-pub type Factor { form: Form }
-  claim if @form is :in_chain(values) { values.size % 2 == 1 }
+pub type Factor { pattern: Frozen<Pattern>, form: Form }
+  claim if @form is :in_chain(values) {
+    values.size % 2 == 1 and values.size == @pattern.slot_count()
+  }
 
 fn Factor.size(self) -> Int {
   match @form {
@@ -410,4 +412,35 @@ pub fn Factor.entries(self) -> List<Entry> {
   }
 
   entries
+}
+
+// Works out the entries of the matrix's inverse at all of the planned places.
+pub fn Factor.inverse(self) -> Inverse fails Problem {
+  values = match @form {
+    :in_chain(stored) => chain.inverse(stored)
+    :in_panels(shared, factored) => shared.inverse(@pattern, factored)
+  }
+
+  if not are_finite(values) { fail Problem.inverse_overflow }
+  for index in 0..@pattern.size {
+    if values[@pattern.diagonal_slot(index)] <= 0.0 { fail Problem.inverse_overflow }
+  }
+
+  Inverse { pattern: @pattern, values }
+}
+
+// The entries of a matrix's inverse at its planned places. It stays usable after its factor and its
+// plan are dropped.
+pub type Inverse { pattern: Frozen<Pattern>, values: List<F64> }
+  claim @values.size == @pattern.slot_count()
+
+// Returns the diagonal.
+pub fn Inverse.variances(self) -> List<F64> {
+  List.filled_by(@pattern.size, index => @values[@pattern.diagonal_slot(index)])
+}
+
+// Returns the entry at a planned place, on either side of the diagonal.
+pub fn Inverse.entry(self, row: Int, column: Int) -> F64 fails Problem {
+  slot = @pattern.slot(row, column) else fail Problem.outside_pattern(row, column)
+  @values[slot]
 }

@@ -154,6 +154,25 @@ pub fn log_determinant(values: [F64]) -> F64 {
   shared_total_of((values.size + 1) / 2, step => -values[2 * step].ln())
 }
 
+// Returns the inverse's entry at each slot. No term cancels another, so this needs no special care.
+pub simd fn inverse(values: [F64]) -> List<F64> {
+  proved require values.size % 2 == 1
+  claim result.size == values.size
+  claim never panics
+  claim terminates
+
+  var entries = List.filled(values.size, 0.0), variance = values[values.size - 1]
+  entries[values.size - 1] = variance
+  for step in reverse 0..values.size / 2 {
+    multiplier = values[2 * step + 1]
+    covariance = -multiplier * variance
+    variance = (-multiplier).mul_add(covariance, values[2 * step])
+    (entries[2 * step], entries[2 * step + 1]) = (variance, covariance)
+  }
+
+  entries
+}
+
 // A segment's values and vectors fit in the cache.
 pub const usual_segment_size = 4096
 

@@ -7,7 +7,9 @@ import parallel
 import ./dense { multiply }
 import ./front { Front, Known, first_cell, row_start }
 import ./layout { Layout }
-import ./panel { Lanes, Shape, Stored, Values }
+import ./order { Order }
+import ./panel { Lanes, Shape, Values }
+import ./pattern { Pattern }
 import ./weights { Band, Span, Weights, band_height }
 
 // Returns each block's cells, which are laid out as front.stet says.
@@ -19,6 +21,28 @@ pub fn invert(layout: Layout, values: [Values]) -> List<List<F64>> {
   }
 
   cells
+}
+
+// Picks out the entry at each slot of the pattern that the layout was made for.
+pub fn by_slot(layout: Layout, cells: [List<F64>], places: Pattern, order: Order) -> List<F64> {
+  claim result.size == places.slot_count()
+
+  var entries = List.filled(places.slot_count(), 0.0)
+  for index, block in layout.blocks {
+    for at, panel in block.panels {
+      own = cells[index][first_cell(panel)..]
+      for k in 0..panel.width {
+        slot = places.diagonal_slot(order.unknowns[block.first + panel.first + k])
+        entries[slot] = own[row_start(panel.width, k) + k]
+      }
+
+      for load in block.loads_of(at) {
+        entries[load.slot()] = own[row_start(panel.width, load.row) + load.column]
+      }
+    }
+  }
+
+  entries
 }
 
 simd fn invert_block(layout: Layout, index: Int, values: Values, later: [List<F64>]) -> List<F64> {

@@ -11,6 +11,7 @@ pub type Problem =
   | wrong_length(expected: Int, given: Int)
   | right_side_not_finite(index: Int)
   | solution_overflow
+  | inverse_overflow
 
 pub Problem is Shown {
   fn text(self) -> Text {
@@ -26,6 +27,7 @@ pub Problem is Shown {
         "the right-hand side has {given} numbers, and needs {expected}"
       :right_side_not_finite(index) => "number {index} of the right-hand side isn't finite"
       :solution_overflow => "solving overflowed the range of a float"
+      :inverse_overflow => "the inverse is past the range or the precision of a float"
     }
   }
 }

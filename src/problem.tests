@@ -10,4 +10,5 @@ test message {
   :wrong_length(3, 2)       => "the right-hand side has 2 numbers, and needs 3"
   :right_side_not_finite(4) => "number 4 of the right-hand side isn't finite"
   :solution_overflow        => "solving overflowed the range of a float"
+  :inverse_overflow         => "the inverse is past the range or the precision of a float"
 }

@@ -4,6 +4,7 @@ import parallel
 import ./dense { BadPivot }
 import ./diagonal { Diagonal }
 import ./graph { Graph }
+import ./inversion
 import ./layout { Layout }
 import ./numeric
 import ./order { Order }
@@ -98,4 +99,11 @@ pub fn Structure.log_determinant(self, factored: Factored) -> F64 {
   })
 
   2.0 * total_of(totals.size, index => totals[index])
+}
+
+// Returns the inverse's entry at each slot of the pattern that the structure was made for.
+pub fn Structure.inverse(self, places: Pattern, factored: Factored) -> List<F64> {
+  claim result.size == places.slot_count()
+
+  inversion.by_slot(@layout, inversion.invert(@layout, factored.values), places, @order)
 }
