@@ -18,6 +18,7 @@ import ./src/pattern { Pattern }
 import ./src/problem
 import ./src/quick_assembly
 import ./src/structure { Factored, Structure }
+import ./src/sum { shared_total_of, total_of }
 import ./src/tree { Tree }
 
 pub type Entry = pattern.Entry
@@ -443,4 +444,29 @@ pub fn Inverse.variances(self) -> List<F64> {
 pub fn Inverse.entry(self, row: Int, column: Int) -> F64 fails Problem {
   slot = @pattern.slot(row, column) else fail Problem.outside_pattern(row, column)
   @values[slot]
+}
+
+// Returns the trace of the inverse times the symmetric matrix that has these entries. They follow
+// Plan.factor's rules, but the matrix needn't be positive definite, so `pivot_tolerance` isn't
+// used.
+pub fn Inverse.trace(self, entries: [Entry], options: Options = Options {}) -> F64 fails Problem {
+  sums = quick_assembly.assemble(@pattern, entries, options.symmetry_tolerance)
+
+  // Terms can overflow on the way to a trace that doesn't, so they're tried again scaled down.
+  for scale in [1.0, (0.5).powi(128)] {
+    trace = @scaled_trace(sums, scale) / scale
+    if trace.is_finite() { return trace }
+  }
+
+  fail Problem.trace_overflow
+}
+
+fn Inverse.scaled_trace(self, sums: [F64], scale: F64) -> F64 {
+  shared_total_of(@pattern.size, column => {
+    (first, end) = (@pattern.diagonal_slot(column), @pattern.diagonal_slot(column + 1))
+    total_of(end - first, at => {
+      // A slot below the diagonal stands for its mirror image too.
+      scale * sums[first + at] * @values[first + at] * if at == 0 { 1.0 } else { 2.0 }
+    })
+  })
 }

@@ -12,6 +12,7 @@ pub type Problem =
   | right_side_not_finite(index: Int)
   | solution_overflow
   | inverse_overflow
+  | trace_overflow
 
 pub Problem is Shown {
   fn text(self) -> Text {
@@ -28,6 +29,7 @@ pub Problem is Shown {
       :right_side_not_finite(index) => "number {index} of the right-hand side isn't finite"
       :solution_overflow => "solving overflowed the range of a float"
       :inverse_overflow => "the inverse is past the range or the precision of a float"
+      :trace_overflow => "the trace overflowed the range of a float"
     }
   }
 }

@@ -11,4 +11,5 @@ test message {
   :right_side_not_finite(4) => "number 4 of the right-hand side isn't finite"
   :solution_overflow        => "solving overflowed the range of a float"
   :inverse_overflow         => "the inverse is past the range or the precision of a float"
+  :trace_overflow           => "the trace overflowed the range of a float"
 }
