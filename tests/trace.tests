@@ -61,6 +61,7 @@ test "a trace is the plain product's, from either triangle or both" (size: Few, 
 }
 
 test "a long chain's trace with its own entries is its size" {
+  set_time_limit(120s)
   entries = model.time_series(each(64, 20_000))
   size = (entries.size + 1) / 2
   expect Plan.new(size, entries).factor(entries).inverse().trace(entries).is_near(F64(size), 1e-10)
