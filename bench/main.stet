@@ -1,4 +1,5 @@
-// Times planning, factoring and solving. It takes a shape and a size, as in "plate 1000".
+// Times planning, factoring, solving and inverting. It takes a shape and a size, as in "plate
+// 1000".
 
 import cholesky { Entry, Plan }
 import random
@@ -85,6 +86,8 @@ fn main() -> u8 {
   factored = Clock.monotonic()
   x = factor.solve(right_side)
   solved = Clock.monotonic()
+  inverse = factor.inverse()
+  inverted = Clock.monotonic()
 
   Console.print("{size} unknowns, and a relative residual of {residual(entries, x, right_side)}")
   Console.print(
@@ -93,5 +96,6 @@ fn main() -> u8 {
   Console.print("plan {(planned - started).ms()} ms")
   Console.print("factor {(factored - planned).ms()} ms")
   Console.print("solve {(solved - factored).ms()} ms")
+  Console.print("inverse {(inverted - solved).ms()} ms, and a trace of {inverse.trace(entries)}")
   0
 }

@@ -1,7 +1,8 @@
 // Times four models the way that a caller uses them. Each is planned once, factored with 10 sets of
 // values, and solved for 5 right-hand sides after each. Name some of them to time only those.
+// Add `inverse` to time each factor's log determinant, its inverse and a trace too.
 
-import cholesky { Entry, Plan }
+import cholesky { Entry, Factor, Plan }
 import random { Rng }
 import ./residual { residual }
 
@@ -129,7 +130,7 @@ fn add_cable(edit entries: List<Entry>, edit rng: Rng, nodes: Int) {
 }
 
 // Prints the time that a model spends in the package, and returns it.
-fn run(model: Model) -> Duration {
+fn run(model: Model, is_inverted: Bool) -> Duration {
   var rng = random.new(1), entries = List<Entry>(), right_side = List.filled(model.size, 0.0)
   model.add_entries(edit entries, edit rng)
 
@@ -137,7 +138,7 @@ fn run(model: Model) -> Duration {
   plan = Plan.new(model.size, entries)
   planning = Clock.monotonic() - started
 
-  var factoring = 0s, solving = 0s, error = 0.0
+  var factoring = 0s, solving = 0s, error = 0.0, inverting = InverseTimes {}
   for set in 0..value_sets {
     entries.clear()
     model.add_entries(edit entries, edit rng)
@@ -152,18 +153,45 @@ fn run(model: Model) -> Duration {
       solving += Clock.monotonic() - started
       if set == 0 and side == 0 { error = residual(entries, x, right_side) }
     }
+
+    if is_inverted { inverting.add(factor, entries) }
   }
 
   Console.print("{model.name}: {plan.factor_entries} entries, and a residual of {error}")
   Console.print("  plan {planning.ms()} ms, factor {factoring.ms()} ms, solve {solving.ms()} ms")
-  planning + factoring + solving
+  if is_inverted { Console.print("  {inverting}") }
+  planning + factoring + solving + inverting.determinant + inverting.inverse + inverting.trace
+}
+
+type InverseTimes { determinant: Duration = 0s, inverse: Duration = 0s, trace: Duration = 0s }
+
+InverseTimes is Shown {
+  fn text(self) -> Text {
+    "log determinant {@determinant.ms()} ms, inverse {@inverse.ms()} ms, trace {@trace.ms()} ms"
+  }
+}
+
+fn InverseTimes.add(edit self, factor: Factor, entries: [Entry]) {
+  started = Clock.monotonic()
+  determinant = factor.log_determinant()
+  determined = Clock.monotonic()
+  inverse = factor.inverse()
+  inverted = Clock.monotonic()
+  trace = inverse.trace(entries)
+  @trace += Clock.monotonic() - inverted
+  @inverse += inverted - determined
+  @determinant += determined - started
+
+  size = F64(inverse.variances().size)
+  if not (determinant.is_finite() and trace.is_near(size, 1e-8 * size)) { panic("a wrong answer") }
 }
 
 fn main() -> u8 {
   var models = List<Model>()
   for name in Env.args() {
+    if name == "inverse" { continue }
     model = Model.all.first_where(known => name == known.name) else {
-      Log.line("usage: models [grid] [truss] [mixed] [cable]")
+      Log.line("usage: models [grid] [truss] [mixed] [cable] [inverse]")
       return 2
     }
 
@@ -172,7 +200,7 @@ fn main() -> u8 {
 
   if models.is_empty() { models.extend(Model.all) }
   var total = 0s
-  for model in models { total += run(model) }
+  for model in models { total += run(model, Env.args().has("inverse")) }
   Console.print("{total.ms()} ms in all")
   0
 }
