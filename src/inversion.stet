@@ -4,6 +4,7 @@
 // among those rows, its entries are Z W below the corner and C' C + W' Z W in it.
 
 import parallel
+import cpu/simd512
 import ./dense { multiply }
 import ./front { Front, Known, first_cell, row_start }
 import ./layout { Layout }
@@ -48,7 +49,7 @@ pub fn by_slot(layout: Layout, cells: [List<F64>], places: Pattern, order: Order
 simd fn invert_block(layout: Layout, index: Int, values: Values, later: [List<F64>]) -> List<F64> {
   block = layout.blocks[index]
   var cells = List.filled(values.count(), 0.0)
-  var front = Front.new(layout, index), weights = Weights.new()
+  var front = Front.new(layout, index), weights = Weights.new(), thin_weights = List<F64>()
   for panel in reverse block.panels {
     stored = panel.stored(values)
     Shape { width, below } = stored.shape
@@ -57,16 +58,51 @@ simd fn invert_block(layout: Layout, index: Int, values: Values, later: [List<F6
       known = Known { later, index, own: after, own_start: end }
       front.locate(layout, known, block.rows_of(panel))
       edit own = before[first_cell(panel)..]
-      is_shared = (width + below) * (width + below) > layout.grain * 8 / (width + 16)
-      weights.load(stored, is_shared)
-      invert_wide(stored.shape, weights.bands(), front, known, is_shared, edit own)
+      is_shared = is_worth_sharing(stored.shape, layout.grain)
+      if width == 1 and not is_shared {
+        invert_thin(stored.loose[..below + 1], front, known, edit thin_weights, edit own)
+      } else {
+        weights.load(stored, is_shared)
+        invert_in_bands(stored.shape, weights.bands(), front, known, is_shared, edit own)
+      }
     })
   }
 
   cells
 }
 
-fn invert_wide(
+// Fetching one of Z's entries takes about as long as multiplying it by this many weights.
+const fetch_work = 16
+
+inline fn is_worth_sharing(shape: Shape, grain: Int) -> Bool {
+  F64(shape.width + shape.below).powi(2) * F64(shape.width + fetch_work) > F64(32 * grain)
+}
+
+// A thin panel has only one weight for each row, so it uses each of Z's entries as it's fetched.
+inline fn invert_thin(
+  column: [F64],
+  front: Front,
+  known: Known,
+  edit weights: List<F64>,
+  edit cells: [F64],
+) {
+  all = Span { start: 0, end: column.size - 1 }
+  inverse = 1.0 / column[all.end]
+  weights.clear()
+  for value in column[..all.end] { weights.push(-value * inverse) }
+
+  edit below = cells[1..]
+  front.each_entry(known, all, all, (row, other, value) => {
+    below[row] += value * weights[other]
+    if row != other { below[other] += value * weights[row] }
+  })
+
+  var variance = inverse * inverse
+  for row, weight in weights { variance += below[row] * weight }
+  cells[0] = variance
+}
+
+fn invert_in_bands(
   shape: Shape,
   bands: [Band],
   front: Front,
@@ -126,6 +162,7 @@ simd fn fill_below(
   rows: Span,
   edit cells: [F64],
 ) {
+  simd512.enable()
   var strip = [[0.0; 8]; band_height]
   for band in bands {
     across = Span { start: band.rows.start - width, end: band.rows.end - width }
