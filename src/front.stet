@@ -20,9 +20,9 @@ pub inline fn row_start(width: Int, row: Int) -> Int {
 }
 
 // The cells that are done. `own` has those of block `index`, from its cell `own_start` on.
-pub data Known { later: [List<F64>], index: Int, own: [F64], own_start: Int }
+pub data Known<n> { later: [List<[F64; n]>], index: Int, own: [[F64; n]], own_start: Int }
 
-inline fn Known.cells_of(self, block: Int) -> [F64] {
+inline fn Known.cells_of(self, block: Int) -> [[F64; n]] {
   if block == @index { @own } else { @later[block][..] }
 }
 
@@ -59,7 +59,7 @@ pub fn Front.new(layout: Layout, index: Int) -> Front {
 }
 
 // Moves on to the panel that has these rows.
-pub inline fn Front.locate(edit self, layout: Layout, known: Known, rows: [u32]) {
+pub inline fn Front.locate<n>(edit self, layout: Layout, known: Known<n>, rows: [u32]) {
   @runs.clear()
   @row_starts.clear()
   @columns.clear()
@@ -117,12 +117,12 @@ inline fn find_row(listed: [u32], row: u32) -> Int {
 
 // Calls `visit` with the row, column and value of each entry on or below the diagonal, among these
 // rows and columns.
-pub inline fn Front.each_entry(
+pub inline fn Front.each_entry<n>(
   self,
-  known: Known,
+  known: Known<n>,
   rows: Span,
   columns: Span,
-  visit: fn(Int, Int, F64),
+  visit: fn(Int, Int, [F64; n]),
 ) {
   for run in @runs[@runs.partition_point(run => run.rows.end <= columns.start)..] {
     first = max(run.rows.start, columns.start)

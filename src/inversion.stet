@@ -5,7 +5,7 @@
 
 import parallel
 import cpu/simd512
-import ./dense { multiply }
+import ./digits { add_product, multiply_strips, plus, settled }
 import ./front { Front, Known, first_cell, row_start }
 import ./layout { Layout }
 import ./order { Order }
@@ -13,9 +13,9 @@ import ./panel { Lanes, Shape, Values }
 import ./pattern { Pattern }
 import ./weights { Band, Span, Weights, band_height }
 
-// Returns each block's cells, which are laid out as front.stet says.
-pub fn invert(layout: Layout, values: [Values]) -> List<List<F64>> {
-  var cells = List.filled(layout.blocks.size, List<F64>())
+// Returns each block's cells, which are laid out as front.stet says. Each has n floats.
+pub fn invert<n>(layout: Layout, values: [Values]) -> List<List<[F64; n]>> {
+  var cells = List.filled(layout.blocks.size, List<[F64; n]>())
   for stage in reverse layout.stages {
     inverted = parallel.map(stage, index => invert_block(layout, index, values[index], cells))
     for at, done in take inverted { cells[stage[at]] = done }
@@ -25,7 +25,12 @@ pub fn invert(layout: Layout, values: [Values]) -> List<List<F64>> {
 }
 
 // Picks out the entry at each slot of the pattern that the layout was made for.
-pub fn by_slot(layout: Layout, cells: [List<F64>], places: Pattern, order: Order) -> List<F64> {
+pub fn by_slot<n>(
+  layout: Layout,
+  cells: [List<[F64; n]>],
+  places: Pattern,
+  order: Order,
+) -> List<F64> {
   claim result.size == places.slot_count()
 
   var entries = List.filled(places.slot_count(), 0.0)
@@ -34,11 +39,11 @@ pub fn by_slot(layout: Layout, cells: [List<F64>], places: Pattern, order: Order
       own = cells[index][first_cell(panel)..]
       for k in 0..panel.width {
         slot = places.diagonal_slot(order.unknowns[block.first + panel.first + k])
-        entries[slot] = own[row_start(panel.width, k) + k]
+        entries[slot] = own[row_start(panel.width, k) + k][0]
       }
 
       for load in block.loads_of(at) {
-        entries[load.slot()] = own[row_start(panel.width, load.row) + load.column]
+        entries[load.slot()] = own[row_start(panel.width, load.row) + load.column][0]
       }
     }
   }
@@ -46,9 +51,14 @@ pub fn by_slot(layout: Layout, cells: [List<F64>], places: Pattern, order: Order
   entries
 }
 
-simd fn invert_block(layout: Layout, index: Int, values: Values, later: [List<F64>]) -> List<F64> {
+simd fn invert_block<n>(
+  layout: Layout,
+  index: Int,
+  values: Values,
+  later: [List<[F64; n]>],
+) -> List<[F64; n]> {
   block = layout.blocks[index]
-  var cells = List.filled(values.count(), 0.0)
+  var cells = List.filled(values.count(), [0.0; n])
   var front = Front.new(layout, index), weights = Weights.new(), thin_weights = List<F64>()
   for panel in reverse block.panels {
     stored = panel.stored(values)
@@ -79,12 +89,12 @@ inline fn is_worth_sharing(shape: Shape, grain: Int) -> Bool {
 }
 
 // A thin panel has only one weight for each row, so it uses each of Z's entries as it's fetched.
-inline fn invert_thin(
+inline fn invert_thin<n>(
   column: [F64],
   front: Front,
-  known: Known,
+  known: Known<n>,
   edit weights: List<F64>,
-  edit cells: [F64],
+  edit cells: [[F64; n]],
 ) {
   all = Span { start: 0, end: column.size - 1 }
   inverse = 1.0 / column[all.end]
@@ -93,22 +103,27 @@ inline fn invert_thin(
 
   edit below = cells[1..]
   front.each_entry(known, all, all, (row, other, value) => {
-    below[row] += value * weights[other]
-    if row != other { below[other] += value * weights[row] }
+    add_product(edit below[row], value, weights[other])
+    if row != other { add_product(edit below[other], value, weights[row]) }
   })
 
-  var variance = inverse * inverse
-  for row, weight in weights { variance += below[row] * weight }
-  cells[0] = variance
+  var variance = [0.0; n]
+  variance[0] = inverse * inverse
+  for row, weight in weights {
+    below[row] = settled(below[row])
+    add_product(edit variance, below[row], weight)
+  }
+
+  cells[0] = settled(variance)
 }
 
-fn invert_in_bands(
+fn invert_in_bands<n>(
   shape: Shape,
   bands: [Band],
   front: Front,
-  known: Known,
+  known: Known<n>,
   is_shared: Bool,
-  edit cells: [F64],
+  edit cells: [[F64; n]],
 ) {
   width = shape.width
   cells.edit_split(row_start(width, width), (edit corner, edit below) => {
@@ -133,12 +148,12 @@ fn invert_in_bands(
 const most_parts = 24
 
 // Calls `fill` with some of a panel's rows at a time, and their cells.
-inline fn each_part(
+inline fn each_part<n>(
   width: Int,
   rows: Span,
   is_shared: Bool,
-  edit cells: [F64],
-  fill: pure fn(Span, edit [F64]),
+  edit cells: [[F64; n]],
+  fill: pure fn(Span, edit [[F64; n]]),
 ) {
   if not is_shared or rows.size() <= 8 { return fill(rows, edit cells) }
 
@@ -154,32 +169,32 @@ inline fn each_part(
 }
 
 // Works out some rows of Z W.
-simd fn fill_below(
+simd fn fill_below<n>(
   width: Int,
   bands: [Band],
   front: Front,
-  known: Known,
+  known: Known<n>,
   rows: Span,
-  edit cells: [F64],
+  edit cells: [[F64; n]],
 ) {
   simd512.enable()
-  var strip = [[0.0; 8]; band_height]
+  var strip = [[[0.0; 8]; band_height]; n]
   for band in bands {
     across = Span { start: band.rows.start - width, end: band.rows.end - width }
     for top in rows.start..rows.end by 8 {
       down = Span { start: top - width, end: min(top + 8, rows.end) - width }
       front.each_entry(known, down, across, (row, column, value) => {
-        strip[column - across.start][row - down.start] = value
+        for p in 0..n { strip[p][column - across.start][row - down.start] = value[p] }
       })
 
       front.each_entry(known, across, down, (row, column, value) => {
-        strip[row - across.start][column - down.start] = value
+        for p in 0..n { strip[p][row - across.start][column - down.start] = value[p] }
       })
 
       add_products(
         width,
         band,
-        strip[..across.size()],
+        strip,
         Span { start: top, end: top + down.size() },
         edit cells[(top - rows.start) * width..],
       )
@@ -188,45 +203,66 @@ simd fn fill_below(
 }
 
 // Works out some rows of C' C + W' Z W, given the cells of Z W.
-simd fn fill_corner(width: Int, bands: [Band], below: [F64], rows: Span, edit cells: [F64]) {
-  var strip = [[0.0; 8]; band_height]
+simd fn fill_corner<n>(
+  width: Int,
+  bands: [Band],
+  below: [[F64; n]],
+  rows: Span,
+  edit cells: [[F64; n]],
+) {
+  var strip = [[[0.0; 8]; band_height]; n]
   for band in bands {
     // C is 0 above its diagonal.
     for top in rows.start..min(rows.end, band.rows.end) by 8 {
       down = Span { start: top, end: min(top + 8, rows.end) }
       for k in 0..band.rows.size() {
         if band.rows.start < width {
-          strip[k] = band.group(top / 8)[k]
+          strip[n - 1][k] = [0.0; 8]
+          strip[0][k] = band.group(top / 8)[k]
         } else {
           line = below[(band.rows.start + k - width) * width..]
-          for i, value in line[down.start..down.end] { strip[k][i] = value }
+          for i, value in line[down.start..down.end] {
+            for p in 0..n { strip[p][k][i] = value[p] }
+          }
         }
       }
 
       start = row_start(width, top) - row_start(width, rows.start)
-      add_products(width, band, strip[..band.rows.size()], down, edit cells[start..])
+      add_products(width, band, strip, down, edit cells[start..])
     }
   }
 }
 
 // Adds a strip times a band's weights to up to eight rows of a panel, which `cells` starts with.
-inline fn add_products(width: Int, band: Band, strip: [Lanes], rows: Span, edit cells: [F64]) {
+inline fn add_products<n>(
+  width: Int,
+  band: Band,
+  strip: [[Lanes; band_height]; n],
+  rows: Span,
+  edit cells: [[F64; n]],
+) {
   for group in 0..min(width, rows.end).ceil_div(8) {
-    tile = multiply<1>(band.group(group), 0, strip)[0]
+    tile = multiply_strips(band.group(group), strip)
     var start = 0
     for c in 0..8 {
       if c >= rows.size() { continue }
       length = min(width, rows.start + c + 1)
       edit line = cells[start + 8 * group..start + length]
       if line.size >= 8 {
-        for i in 0..8 { line[i] += tile[c][i] }
+        for i in 0..8 { line[i] = plus(line[i], number_at(tile, c, i)) }
       } else {
         for i in 0..8 {
-          if i < line.size { line[i] += tile[c][i] }
+          if i < line.size { line[i] = plus(line[i], number_at(tile, c, i)) }
         }
       }
 
       start += length
     }
   }
+}
+
+inline fn number_at<n>(tile: [[Lanes; 8]; n], c: Int, i: Int) -> [F64; n] {
+  var number = [0.0; n]
+  for p in 0..n { number[p] = tile[p][c][i] }
+  number
 }

@@ -6,14 +6,17 @@ import ./pattern { Entry }
 fn expect_plain_inverse(size: Int, entries: [Entry], seed: u64) {
   Divided { order, layout, sums, diagonal } = divide(size, entries, seed)
   wanted = model.inverse(size, entries)
-  for index, cells in invert(layout, numeric.factor(layout, sums, diagonal, :quick)) {
+  values = numeric.factor(layout, sums, diagonal, :quick)
+  precise = invert<2>(layout, values)
+  for index, cells in invert<1>(layout, values) {
     block = layout.blocks[index]
     var at = 0
     for panel in block.panels {
       own = List.filled_by(panel.width, k => block.first + panel.first + k)
       for line, row in copy own + block.rows_of(panel).map(row => block.step_of(row)) {
         for column in own.first_items(line + 1) {
-          expect cells[at].is_near(wanted[order.unknowns[row]][order.unknowns[column]], 1e-13)
+          entry = wanted[order.unknowns[row]][order.unknowns[column]]
+          expect cells[at][0].is_near(entry, 1e-13) and precise[index][at][0].is_near(entry, 1e-13)
           at += 1
         }
       }

@@ -105,5 +105,5 @@ pub fn Structure.log_determinant(self, factored: Factored) -> F64 {
 pub fn Structure.inverse(self, places: Pattern, factored: Factored) -> List<F64> {
   claim result.size == places.slot_count()
 
-  inversion.by_slot(@layout, inversion.invert(@layout, factored.values), places, @order)
+  inversion.by_slot(@layout, inversion.invert<1>(@layout, factored.values), places, @order)
 }
