@@ -210,7 +210,7 @@ fn scatter_carefully(edit pending: [Sum], products: [Lanes], columns: [Int], lin
 
 // Multiplies n strips, which start `step` vectors apart, by the transpose of another. With 3, the
 // sums fill 24 of AVX-512's 32 registers. Meanwhile it fetches a strip's worth from left[ahead].
-pub inline fn multiply<n>(
+inline fn multiply<n>(
   left: [Lanes],
   step: Count,
   right: [Lanes],

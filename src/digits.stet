@@ -1,65 +1,83 @@
 // Numbers that are each the sum of n floats. With 1 that's plain arithmetic, and with 2 it has
-// about 32 digits, of which the first float has the leading ones.
+// about 32 digits. A number is settled if its first float has the leading digits, and only a
+// settled one may be multiplied.
+//
+// A vector is eight such numbers, with a Lanes for each of their floats.
 
-import ./dense { multiply }
 import ./panel { Lanes }
 import ./sum { Sum }
 
-// Adds a term times a weight. The sum has to be settled before it's used as a term.
-pub inline fn add_product<n>(edit sum: [F64; n], term: [F64; n], weight: F64) {
-  if n == 1 {
-    sum[0] = term[0].mul_add(weight, sum[0])
-  } else {
-    (sum[0], sum[n - 1]) = with_product(sum[0], sum[n - 1], term[0], term[n - 1], weight)
-  }
+pub inline fn from_float<n>(value: F64) -> [F64; n] {
+  var number = [0.0; n]
+  number[0] = value
+  number
 }
 
-// This is Sum.add, except that the remainder also gets what rounding takes from the product.
-inline fn with_product(value: F64, remainder: F64, high: F64, low: F64, weight: F64) -> (F64, F64) {
-  next = value + high * weight
-  taken = next - value
-  lost = (value - (next - taken)) + high.mul_add(weight, -taken)
-  (next, remainder + low.mul_add(weight, lost))
+// Returns sum + a * b, which isn't settled.
+pub inline fn with_product<n>(sum: [F64; n], a: [F64; n], b: [F64; n]) -> [F64; n] {
+  if n == 1 { return [a[0].mul_add(b[0], sum[0]); n] }
+
+  // This is Sum.add, except that the remainder also gets what rounding takes from the product.
+  next = sum[0] + a[0] * b[0]
+  taken = next - sum[0]
+  lost = (sum[0] - (next - taken)) + a[0].mul_add(b[0], -taken)
+  pair(next, sum[n - 1] + a[0].mul_add(b[n - 1], a[n - 1].mul_add(b[0], lost)))
 }
 
-// Returns the same number, with its leading digits in the first float.
-pub inline fn settled<n>(number: [F64; n]) -> [F64; n] { plus(number, [0.0; n]) }
+pub inline fn settled<n>(number: [F64; n]) -> [F64; n] {
+  if n == 1 { return number }
+
+  var sum = Sum { value: number[0] }
+  sum.add(number[n - 1])
+  pair(sum.value, sum.remainder)
+}
 
 // The result is settled.
 pub inline fn plus<n>(a: [F64; n], b: [F64; n]) -> [F64; n] {
-  var total = a
-  if n == 1 {
-    total[0] += b[0]
-  } else {
-    var first = Sum { value: a[0], remainder: a[n - 1] + b[n - 1] }
-    first.add(b[0])
-    var second = Sum { value: first.value }
-    second.add(first.remainder)
-    (total[0], total[n - 1]) = (second.value, second.remainder)
-  }
+  if n == 1 { return [a[0] + b[0]; n] }
 
-  total
+  var sum = Sum { value: a[0], remainder: a[n - 1] + b[n - 1] }
+  sum.add(b[0])
+  settled(pair<n>(sum.value, sum.remainder))
 }
 
-// Does what dense.multiply does with one strip, but `right` has n vectors for each of left's. Float
-// p of the product's row i and column c is at [p][c][i].
-pub inline fn multiply_strips<n, most>(
-  left: [Lanes],
-  right: [[Lanes; most]; n],
-) -> [[Lanes; 8]; n] {
-  require left.size <= most
+// The result is settled.
+pub inline fn times<n>(number: [F64; n], multiplier: F64) -> [F64; n] {
+  product = number[0] * multiplier
+  if n == 1 { return [product; n] }
 
-  if n == 1 { return multiply<n>(left, 0, right[0][..left.size]) }
+  pair(product, number[n - 1].mul_add(multiplier, number[0].mul_add(multiplier, -product)))
+}
 
-  var tile = [[[0.0; 8]; 8]; n]
-  for k, weights in left {
-    for c in 0..8 {
-      (high, low) = (right[0][k][c], right[n - 1][k][c])
-      for i in 0..8 {
-        (tile[0][c][i], tile[n - 1][c][i]) =
-          with_product(tile[0][c][i], tile[n - 1][c][i], high, low, weights[i])
-      }
-    }
+inline fn pair<n>(first: F64, second: F64) -> [F64; n] {
+  var number = [second; n]
+  number[0] = first
+  number
+}
+
+pub inline fn lane<n>(vector: [Lanes; n], i: Int) -> [F64; n] {
+  var number = [0.0; n]
+  for p in 0..n { number[p] = vector[p][i] }
+  number
+}
+
+pub inline fn set_lane<n>(edit vector: [Lanes; n], i: Int, number: [F64; n]) {
+  for p in 0..n { vector[p][i] = number[p] }
+}
+
+pub inline fn add_multiple<n>(edit sum: [Lanes; n], vector: [Lanes; n], multiplier: [F64; n]) {
+  for i in 0..8 {
+    set_lane(edit sum, i, with_product(lane(sum, i), lane(vector, i), multiplier))
+  }
+}
+
+// Returns, for each lane of `right`, the sum of left's vectors times their numbers in that lane.
+pub inline fn multiply_strips<n>(left: [[Lanes; n]], right: [[Lanes; n]]) -> [[Lanes; n]; 8] {
+  require left.size == right.size
+
+  var tile = [[[0.0; 8]; n]; 8]
+  for k, vector in left {
+    for c in 0..8 { add_multiple(edit tile[c], vector, lane(right[k], c)) }
   }
 
   tile

@@ -5,7 +5,7 @@
 
 import parallel
 import cpu/simd512
-import ./digits { add_product, multiply_strips, plus, settled }
+import ./digits { from_float, lane, multiply_strips, plus, set_lane, settled, with_product }
 import ./front { Front, Known, first_cell, row_start }
 import ./layout { Layout }
 import ./order { Order }
@@ -59,7 +59,7 @@ simd fn invert_block<n>(
 ) -> List<[F64; n]> {
   block = layout.blocks[index]
   var cells = List.filled(values.count(), [0.0; n])
-  var front = Front.new(layout, index), weights = Weights.new(), thin_weights = List<F64>()
+  var front = Front.new(layout, index), weights = Weights<n>.new(), thin_weights = List<F64>()
   for panel in reverse block.panels {
     stored = panel.stored(values)
     Shape { width, below } = stored.shape
@@ -103,15 +103,16 @@ inline fn invert_thin<n>(
 
   edit below = cells[1..]
   front.each_entry(known, all, all, (row, other, value) => {
-    add_product(edit below[row], value, weights[other])
-    if row != other { add_product(edit below[other], value, weights[row]) }
+    below[row] = with_product(below[row], value, from_float<n>(weights[other]))
+    if row != other {
+      below[other] = with_product(below[other], value, from_float<n>(weights[row]))
+    }
   })
 
-  var variance = [0.0; n]
-  variance[0] = inverse * inverse
+  var variance = from_float<n>(inverse * inverse)
   for row, weight in weights {
     below[row] = settled(below[row])
-    add_product(edit variance, below[row], weight)
+    variance = with_product(variance, below[row], from_float<n>(weight))
   }
 
   cells[0] = settled(variance)
@@ -119,7 +120,7 @@ inline fn invert_thin<n>(
 
 fn invert_in_bands<n>(
   shape: Shape,
-  bands: [Band],
+  bands: [Band<n>],
   front: Front,
   known: Known<n>,
   is_shared: Bool,
@@ -171,24 +172,24 @@ inline fn each_part<n>(
 // Works out some rows of Z W.
 simd fn fill_below<n>(
   width: Int,
-  bands: [Band],
+  bands: [Band<n>],
   front: Front,
   known: Known<n>,
   rows: Span,
   edit cells: [[F64; n]],
 ) {
   simd512.enable()
-  var strip = [[[0.0; 8]; band_height]; n]
+  var strip = [[[0.0; 8]; n]; band_height]
   for band in bands {
     across = Span { start: band.rows.start - width, end: band.rows.end - width }
     for top in rows.start..rows.end by 8 {
       down = Span { start: top - width, end: min(top + 8, rows.end) - width }
       front.each_entry(known, down, across, (row, column, value) => {
-        for p in 0..n { strip[p][column - across.start][row - down.start] = value[p] }
+        set_lane(edit strip[column - across.start], row - down.start, value)
       })
 
       front.each_entry(known, across, down, (row, column, value) => {
-        for p in 0..n { strip[p][row - across.start][column - down.start] = value[p] }
+        set_lane(edit strip[row - across.start], column - down.start, value)
       })
 
       add_products(
@@ -205,25 +206,23 @@ simd fn fill_below<n>(
 // Works out some rows of C' C + W' Z W, given the cells of Z W.
 simd fn fill_corner<n>(
   width: Int,
-  bands: [Band],
+  bands: [Band<n>],
   below: [[F64; n]],
   rows: Span,
   edit cells: [[F64; n]],
 ) {
-  var strip = [[[0.0; 8]; band_height]; n]
+  simd512.enable()
+  var strip = [[[0.0; 8]; n]; band_height]
   for band in bands {
     // C is 0 above its diagonal.
     for top in rows.start..min(rows.end, band.rows.end) by 8 {
       down = Span { start: top, end: min(top + 8, rows.end) }
       for k in 0..band.rows.size() {
         if band.rows.start < width {
-          strip[n - 1][k] = [0.0; 8]
-          strip[0][k] = band.group(top / 8)[k]
+          strip[k] = band.group(top / 8)[k]
         } else {
           line = below[(band.rows.start + k - width) * width..]
-          for i, value in line[down.start..down.end] {
-            for p in 0..n { strip[p][k][i] = value[p] }
-          }
+          for i, value in line[down.start..down.end] { set_lane(edit strip[k], i, value) }
         }
       }
 
@@ -236,33 +235,27 @@ simd fn fill_corner<n>(
 // Adds a strip times a band's weights to up to eight rows of a panel, which `cells` starts with.
 inline fn add_products<n>(
   width: Int,
-  band: Band,
-  strip: [[Lanes; band_height]; n],
+  band: Band<n>,
+  strip: [[Lanes; n]],
   rows: Span,
   edit cells: [[F64; n]],
 ) {
   for group in 0..min(width, rows.end).ceil_div(8) {
-    tile = multiply_strips(band.group(group), strip)
+    tile = multiply_strips(band.group(group), strip[..band.rows.size()])
     var start = 0
     for c in 0..8 {
       if c >= rows.size() { continue }
       length = min(width, rows.start + c + 1)
       edit line = cells[start + 8 * group..start + length]
       if line.size >= 8 {
-        for i in 0..8 { line[i] = plus(line[i], number_at(tile, c, i)) }
+        for i in 0..8 { line[i] = plus(line[i], lane(tile[c], i)) }
       } else {
         for i in 0..8 {
-          if i < line.size { line[i] = plus(line[i], number_at(tile, c, i)) }
+          if i < line.size { line[i] = plus(line[i], lane(tile[c], i)) }
         }
       }
 
       start += length
     }
   }
-}
-
-inline fn number_at<n>(tile: [[Lanes; 8]; n], c: Int, i: Int) -> [F64; n] {
-  var number = [0.0; n]
-  for p in 0..n { number[p] = tile[p][c][i] }
-  number
 }

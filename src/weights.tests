@@ -2,7 +2,7 @@ import random
 
 // One Weights takes panels of many shapes in turn, so nothing may be left over from the last.
 test "a panel's weights times its corner are [I; -B]" {
-  var rng = random.new(1), weights = Weights.new()
+  var rng = random.new(1), weights = Weights<1>.new()
   for (width, below) in [(9, 104), (2, 0), (1, 19), (103, 7), (8, 8), (17, 97), (3, 5)] {
     shape = Shape { width, below }
     var strips = List.filled(shape.vectors(), [0.0; 8])
@@ -26,7 +26,7 @@ test "a panel's weights times its corner are [I; -B]" {
         for column in 0..width {
           var product = 0.0
           for k in column..width {
-            product += band.group(k / 8)[at][k % 8] * stored.value(k, column)
+            product += band.group(k / 8)[at][0][k % 8] * stored.value(k, column)
           }
 
           wanted = if row < width { F64(Int(row == column)) } else { -stored.value(row, column) }
