@@ -19,6 +19,11 @@ pub inline fn row_start(width: Int, row: Int) -> Int {
   if row < width { triangle_size(row) } else { triangle_size(width) + (row - width) * width }
 }
 
+// Returns the cell that has the diagonal entry of a panel's column.
+pub inline fn variance_cell(panel: Panel, column: Int) -> Int {
+  first_cell(panel) + triangle_size(column) + column
+}
+
 // The cells that are done. `own` has those of block `index`, from its cell `own_start` on.
 pub data Known<n> { later: [List<[F64; n]>], index: Int, own: [[F64; n]], own_start: Int }
 

@@ -6,7 +6,7 @@
 import parallel
 import cpu/simd512
 import ./digits { from_float, lane, multiply_strips, plus, set_lane, settled, with_product }
-import ./front { Front, Known, first_cell, row_start }
+import ./front { Front, Known, first_cell, row_start, variance_cell }
 import ./layout { Layout }
 import ./order { Order }
 import ./panel { Lanes, Shape, Values }
@@ -39,7 +39,7 @@ pub fn by_slot<n>(
       own = cells[index][first_cell(panel)..]
       for k in 0..panel.width {
         slot = places.diagonal_slot(order.unknowns[block.first + panel.first + k])
-        entries[slot] = own[row_start(panel.width, k) + k][0]
+        entries[slot] = cells[index][variance_cell(panel, k)][0]
       }
 
       for load in block.loads_of(at) {

@@ -1,6 +1,7 @@
 // Factors and solves by panels, which suits any pattern.
 
 import parallel
+import ./cancellation
 import ./dense { BadPivot }
 import ./diagonal { Diagonal }
 import ./graph { Graph }
@@ -105,5 +106,13 @@ pub fn Structure.log_determinant(self, factored: Factored) -> F64 {
 pub fn Structure.inverse(self, places: Pattern, factored: Factored) -> List<F64> {
   claim result.size == places.slot_count()
 
-  inversion.by_slot(@layout, inversion.invert<1>(@layout, factored.values), places, @order)
+  // These cells are dropped before any others are made.
+  {
+    quick = inversion.invert<1>(@layout, factored.values)
+    if cancellation.is_harmless(@layout, factored.values, quick) {
+      return inversion.by_slot(@layout, quick, places, @order)
+    }
+  }
+
+  inversion.by_slot(@layout, inversion.invert<2>(@layout, factored.values), places, @order)
 }

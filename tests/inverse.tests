@@ -1,6 +1,7 @@
-import cholesky { Entry, Factor, Inverse, Plan, Problem }
+import cholesky { Entry, Factor, Inverse, Options, Plan, Problem }
 import random
 import ../src/model { Few, entries_of }
+import ../src/precise
 
 fn inverse_of(size: Int, entries: [Entry]) -> Inverse {
   Plan.new(size, entries).factor(entries).inverse()
@@ -102,6 +103,113 @@ test "any long chain has what its solves give" (seed: u64) {
   plan = Plan.new(size, entries)
   factor = plan.factor(entries) catch :failed_pivot(_, _) { return }
   expect_solved_entries(plan, factor, 1e-13)
+}
+
+// Returns what one observation adds to the lower triangle of a regression's normal equations.
+fn observation(terms: [(Int, F64)]) -> List<Entry> {
+  terms.flat_map(((row, x)) => {
+    terms.filter(term => term.0 <= row).map(((column, y)) => Entry { row, column, value: x * y })
+  })
+}
+
+// Unknowns 1 and 2 have variances of up to 1e13, which cancel in unknown 0's.
+test "an effect beside two nearly collinear ones keeps its digits" {
+  prior = each(1e-3, 1e-7, 1e-10, 1e-13)
+  entries = observation([(0, 0.9), (1, 0.7), (2, 0.7)])
+    + observation([(1, 1.1), (2, 1.1)])
+    + entries_of([
+      (0, 0, 1.3),
+      (2, 2, prior),
+      (3, 3, 1.0),
+      (3, 1, 0.0),
+      (3, 2, 0.0),
+      (4, 4, 1.0),
+      (4, 3, 0.0),
+      (4, 1, 0.0),
+      (4, 2, 0.0),
+    ])
+  wanted = (0.49 + 1.21) / ((0.81 + 1.3) * (0.49 + 1.21) - 0.63 * 0.63)
+  factor = Plan.new(5, entries).factor(entries, Options { pivot_tolerance: each(0.0, 1e-15) })
+  expect are_near(factor.inverse().variances()[..1], [wanted])
+}
+
+// A regression with a few effects in each observation. Some effects have a twin that's nearly the
+// same, and some have only a weak prior.
+fn collinear(size: Int, seed: u64) -> List<Entry> {
+  var rng = random.new(seed), entries = List<Entry>()
+  (prior, effects) = ((10.0).pow(-12.0 * rng.float()), 1 + rng.below(4))
+  for _ in 0..size + rng.below(2 * size) {
+    var terms = Map<Int, F64>()
+    for _ in 0..effects {
+      (effect, x) = (rng.below(size), rng.float() + 0.1)
+      if effect < size / 4 * 2 {
+        terms[effect / 2 * 2] = x
+        terms[effect / 2 * 2 + 1] = x * (1.0 + prior.sqrt() * rng.float())
+      } else {
+        terms[effect] = x
+      }
+    }
+
+    entries.append(observation(terms.map((effect, x) => (effect, x))))
+  }
+
+  entries + List.filled_by(size, at => Entry { row: at, column: at, value: prior })
+}
+
+// A solve's own rounding grows with the square root of the matrix's condition number. Errors that
+// grew with the number itself would be up to a million times this large.
+fn solving_error(size: Int, entries: [Entry]) -> F64 {
+  max(1e-12, 2e-15 / precise.limit(size, entries).sqrt())
+}
+
+test "a nearly collinear regression has what its solves give, in any units" (
+  extra: Few,
+  seed: u64,
+) {
+  size = 4 + extra
+  entries = model.in_units(collinear(size, seed), model.any_units(size, 450, seed))
+  plan = Plan.new(size, entries)
+  expect_solved_entries(plan, plan.factor(entries), solving_error(size, entries))
+}
+
+// Unknown 0 is made from large terms that cancel, but by way of unknown 2, its total weights on
+// their unknowns are small. So their variances alone don't show the loss.
+test "a cancellation that's hidden behind another is found" {
+  entries = observation([(0, 0.4), (2, -0.000848), (3, -0.03842), (4, -0.0391)])
+    + observation([(1, 0.083), (4, 0.083)])
+    + observation([(2, 0.002), (3, 0.0906), (4, 0.0922)])
+    + observation([(3, 0.0018), (4, 0.001836)])
+    + observation([(4, 0.00007)])
+  plan = Plan.new(5, entries)
+  factor = plan.factor(entries)
+  solved = factor.solve([1.0, 0.0, 0.0, 0.0, 0.0])[0]
+  expect not plan.is_reordered() and are_near(factor.inverse().variances()[..1], [solved])
+}
+
+// Each step extrapolates from the two after it. No one step cancels much, but together they do.
+test "a smooth trend has what its solves give" {
+  var rng = random.new(1), entries = entries_of([(598, 598, 1.0), (599, 599, 1.0)])
+  for at in 2..600 {
+    weight = 0.5 + rng.float()
+    entries.append(observation([(at - 2, weight), (at - 1, -2.0 * weight), (at, weight)]))
+  }
+
+  factor = Plan.new(600, entries).factor(entries)
+  solved = factor.solve([1.0] + List.filled(599, 0.0))[0]
+  expect factor.inverse().entry(0, 0).is_near(solved, 1e-12 * solved)
+}
+
+test "a long ring with a stiff link has its known variances" {
+  var entries =
+    entries_of([(9998, 9998, 1e11), (9999, 9999, 1e11), (9999, 9998, -1e11), (9999, 9999, 0.01)])
+  for node in 0..10_000 {
+    entries.append(observation([(node, 1.0), ((node + 1) % 10_000, -1.0)]))
+  }
+
+  for node, variance in inverse_of(10_000, entries).variances() {
+    wanted = 100.0 + if node == 9999 { 0.0 } else { F64((node + 1) * (9998 - node)) / 9999.0 }
+    expect variance.is_near(wanted, 1e-3 * wanted)
+  }
 }
 
 test "a matrix of no unknowns has no variances" {
