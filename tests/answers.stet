@@ -45,6 +45,19 @@ fn Network.weakly_grounded(self) -> List<Entry> {
   copy @links + [Entry { row: @size / 3, column: @size / 3, value: 1e-7 }]
 }
 
+// Adds two nearly collinear unknowns, which cancel in the variances of the nodes that they're
+// linked to. The inverse is then worked out again with more digits.
+fn Network.with_twins(self) -> List<Entry> {
+  var entries = @entries() + [Entry { row: @size, column: @size, value: 1e-6 }]
+  for node in 0..@size by 50 {
+    for row in [node, @size, @size + 1] {
+      for column in [node, @size, @size + 1] { entries.push(Entry { row, column, value: 0.7 }) }
+    }
+  }
+
+  entries
+}
+
 fn Network.plan(self) -> Plan { Plan.new(@size, @entries()) }
 
 // Changes some entries that are off the diagonal, and are far apart in the list.
@@ -72,6 +85,8 @@ type Call =
   | negative_pivots
   | no_ground
   | find_limit
+  | invert
+  | invert_with_twins
 
 const calls: [Call] = [
   :new_plan,
@@ -86,6 +101,8 @@ const calls: [Call] = [
   :negative_pivots,
   :no_ground,
   :find_limit,
+  :invert,
+  :invert_with_twins,
 ]
 
 // Returns a line that has the whole outcome of the call. It panics at an outcome of the wrong kind,
@@ -106,7 +123,8 @@ fn Network.answer(self, plan: Plan, call: Call) -> Text {
     return "{@name}, {call}: {problem}"
   }
 
-  if call is not (:new_plan | :solve | :solve_shuffled | :solve_weakly_grounded | :find_limit) {
+  if call is not (:new_plan | :solve | :solve_shuffled | :solve_weakly_grounded | :find_limit
+      | :invert | :invert_with_twins) {
     panic("a bad call wasn't refused")
   }
 
@@ -136,6 +154,11 @@ fn Network.make(self, plan: Plan, call: Call) -> Text fails Problem {
       return "{made.factor_entries} of {made.original_order_entries} entries, order {order}"
     }
     :find_limit => return @find_limit(plan)
+    :invert => return inverse_answers(plan, entries)
+    :invert_with_twins => {
+      twinned = @with_twins()
+      return inverse_answers(Plan.new(@size + 2, twinned), twinned)
+    }
     :solve_shuffled => rng.shuffle(edit entries)
     :bad_right_side => for fifth in 2..5 { right_side[fifth * @size / 5] = F64.infinity() }
     else => {}
@@ -144,6 +167,13 @@ fn Network.make(self, plan: Plan, call: Call) -> Text fails Problem {
   factor = plan.factor(entries)
   values = factor.entries().map(entry => entry.value)
   "factor {digest(values)}, solution {digest(factor.solve(right_side))}"
+}
+
+fn inverse_answers(plan: Plan, entries: [Entry]) -> Text fails Problem {
+  factor = plan.factor(entries)
+  inverse = factor.inverse()
+  values = entries.map(entry => inverse.entry(entry.row, entry.column))
+  "log determinant {factor.log_determinant()}, inverse {digest(values)}, trace {inverse.trace(entries)}"
 }
 
 // Closes in on the tolerance at which a weak ground's verdict turns. The last verdicts depend on
