@@ -196,6 +196,8 @@ pub fn Plan.factor(self, entries: [Entry], options: Options = Options {}) -> Fac
     result.entry_count() == @factor_entries and result.size() == @size()
   }
 
+  claim if succeeds { identical(result.pattern, @pattern) }
+
   claim if succeeds {
     every entry in entries { @allows(entry.row, entry.column) }
   }
@@ -256,6 +258,7 @@ fn Plan.factor_by_panels(
     result.entry_count() == shared.layout.entry_count() and result.size() == @size()
   }
 
+  claim if succeeds { identical(result.pattern, @pattern) }
   claim if fails Problem.outside_pattern(row, column) { not @pattern.has(row, column) }
   claim if are_well_formed(@pattern, entries) { succeeds or fails Problem.failed_pivot(_, _) }
   claim if fails Problem.failed_pivot(index, _) { 0 <= index < @size() }
@@ -279,6 +282,7 @@ fn Plan.factor_chain(self, entries: [Entry], options: Options) -> Factor fails P
     result.entry_count() == @factor_entries and result.size() == @size()
   }
 
+  claim if succeeds { identical(result.pattern, @pattern) }
   claim if fails Problem.outside_pattern(row, column) { not @pattern.has(row, column) }
   claim if are_well_formed(@pattern, entries) { succeeds or fails Problem.failed_pivot(_, _) }
   claim if fails Problem.failed_pivot(index, _) { 0 <= index < @size() }
@@ -307,8 +311,9 @@ type Form = in_chain(List<F64>) | in_panels(Frozen<Structure>, Factored)
 // A matrix L such that L times its transpose is the matrix that was factored. It stays usable
 // after its plan is dropped.
 pub type Factor { pattern: Frozen<Pattern>, form: Form }
-  claim if @form is :in_chain(values) {
-    values.size % 2 == 1 and values.size == @pattern.slot_count()
+  claim match @form {
+    :in_chain(values) => values.size % 2 == 1 and values.size == @pattern.slot_count()
+    :in_panels(shared, _) => shared.order.unknowns.size == @pattern.size
   }
 
 fn Factor.size(self) -> Int {
@@ -417,6 +422,8 @@ pub fn Factor.entries(self) -> List<Entry> {
 
 // Works out the entries of the matrix's inverse at all of the planned places.
 pub fn Factor.inverse(self) -> Inverse fails Problem {
+  claim if succeeds { identical(result.pattern, @pattern) } else { fails Problem.inverse_overflow }
+
   values = match @form {
     :in_chain(stored) => chain.inverse(stored)
     :in_panels(shared, factored) => shared.inverse(@pattern, factored)
@@ -433,23 +440,68 @@ pub fn Factor.inverse(self) -> Inverse fails Problem {
 // The entries of a matrix's inverse at its planned places. It stays usable after its factor and its
 // plan are dropped.
 pub type Inverse { pattern: Frozen<Pattern>, values: List<F64> }
-  claim @values.size == @pattern.slot_count()
+  claim @values.size == @pattern.slot_count() and @values.all(value => value.is_finite())
+  claim every index in 0..@pattern.size { @values[@pattern.diagonal_slot(index)] > 0.0 }
 
 // Returns the diagonal.
 pub fn Inverse.variances(self) -> List<F64> {
+  claim result.size == @pattern.size
+  claim every index, variance in result {
+    variance.is_finite() and variance > 0.0 and variance == @entry(index, index)
+  }
+
+  claim never panics
+  claim terminates
+
   List.filled_by(@pattern.size, index => @values[@pattern.diagonal_slot(index)])
 }
 
 // Returns the entry at a planned place, on either side of the diagonal.
 pub fn Inverse.entry(self, row: Int, column: Int) -> F64 fails Problem {
-  slot = @pattern.slot(row, column) else fail Problem.outside_pattern(row, column)
+  claim if @pattern.has(row, column) {
+    succeeds and result.is_finite()
+  } else {
+    fails Problem.outside_pattern(row, column)
+  }
+
+  claim never panics
+  claim terminates
+
+  slot =
+    @pattern.slot(max(row, column), min(row, column)) else fail Problem.outside_pattern(row, column)
   @values[slot]
+}
+
+// Whatever order the plan chose, and whatever was factored, just the planned places have entries.
+pub proof fn planned_places_have_entries(
+  plan: Plan,
+  entries: [Entry],
+  options: Options,
+  row: Int,
+  column: Int,
+) {
+  require plan.factor(entries, options).inverse() succeeds
+
+  claim (plan.factor(entries, options).inverse().entry(row, column) succeeds)
+    == plan.allows(row, column)
+}
+
+pub proof fn mirror_images_are_the_same(inverse: Inverse, row: Int, column: Int) {
+  require inverse.pattern.has(row, column)
+  claim identical(inverse.entry(row, column), inverse.entry(column, row))
 }
 
 // Returns the trace of the inverse times the symmetric matrix that has these entries. They follow
 // Plan.factor's rules, but the matrix needn't be positive definite, so `pivot_tolerance` isn't
 // used.
 pub fn Inverse.trace(self, entries: [Entry], options: Options = Options {}) -> F64 fails Problem {
+  claim if succeeds {
+    result.is_finite() and every entry in entries { @pattern.has(entry.row, entry.column) }
+  }
+
+  claim if fails Problem.outside_pattern(row, column) { not @pattern.has(row, column) }
+  claim if are_well_formed(@pattern, entries) { succeeds or fails Problem.trace_overflow }
+
   sums = quick_assembly.assemble(@pattern, entries, options.symmetry_tolerance)
 
   // Terms can overflow on the way to a trace that doesn't, so they're tried again scaled down.

@@ -31,6 +31,7 @@ pub fn by_slot<n>(
   places: Pattern,
   order: Order,
 ) -> List<F64> {
+  proved require order.unknowns.size == places.size
   claim result.size == places.slot_count()
 
   var entries = List.filled(places.slot_count(), 0.0)

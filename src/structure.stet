@@ -104,6 +104,7 @@ pub fn Structure.log_determinant(self, factored: Factored) -> F64 {
 
 // Returns the inverse's entry at each slot of the pattern that the structure was made for.
 pub fn Structure.inverse(self, places: Pattern, factored: Factored) -> List<F64> {
+  proved require @order.unknowns.size == places.size
   claim result.size == places.slot_count()
 
   // These cells are dropped before any others are made.
