@@ -12,6 +12,7 @@ import ./order { Order }
 import ./outline { Outline }
 import ./panel { Values, count_all }
 import ./pattern { Pattern }
+import ./rescaling { Rescaled }
 import ./rounding { Audit }
 import ./substitution
 import ./sum { Care, total_of }
@@ -107,7 +108,7 @@ pub fn Structure.inverse(self, places: Pattern, factored: Factored) -> List<F64>
   proved require @order.unknowns.size == places.size
   claim result.size == places.slot_count()
 
-  // These cells are dropped before any others are made.
+  // Each try is dropped before the next is made.
   {
     quick = inversion.invert<1>(@layout, factored.values)
     if cancellation.is_harmless(@layout, factored.values, quick) {
@@ -115,5 +116,16 @@ pub fn Structure.inverse(self, places: Pattern, factored: Factored) -> List<F64>
     }
   }
 
-  inversion.by_slot(@layout, inversion.invert<2>(@layout, factored.values), places, @order)
+  {
+    precise =
+      inversion.by_slot(@layout, inversion.invert<2>(@layout, factored.values), places, @order)
+    if precise.all(entry => entry.is_finite()) { return precise }
+  }
+
+  // It may be only the terms that overflowed.
+  rescaled = Rescaled.of(@layout, factored.values)
+  var entries =
+    inversion.by_slot(@layout, inversion.invert<2>(@layout, rescaled.values), places, @order)
+  rescaled.restore(places, @order, edit entries)
+  entries
 }

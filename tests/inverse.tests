@@ -172,6 +172,26 @@ test "a nearly collinear regression has what its solves give, in any units" (
   expect_solved_entries(plan, plan.factor(entries), solving_error(size, entries))
 }
 
+test "so does one whose variances are near the largest float" (extra: Few, seed: u64) {
+  size = 4 + extra
+  entries = collinear(size, seed)
+  variances = inverse_of(size, entries).variances()
+
+  // A few unknowns are at the other end of the range.
+  units = List.filled_by(size, at => {
+    (2.0).powi(
+      if (seed >> at) & 7 == 7 { 495 } else { (variances[at].frexp().1 - 1023).ceil_div(2) }
+    )
+  })
+
+  plan = Plan.new(size, entries)
+  expect_solved_entries(
+    plan,
+    plan.factor(model.in_units(entries, units)),
+    solving_error(size, entries),
+  )
+}
+
 // Unknown 0 is made from large terms that cancel, but by way of unknown 2, its total weights on
 // their unknowns are small. So their variances alone don't show the loss.
 test "a cancellation that's hidden behind another is found" {
