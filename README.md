@@ -1,5 +1,5 @@
 # cholesky
-A Stet package that solves sparse symmetric positive definite systems by Cholesky factoring. It reorders the unknowns by approximate minimum degree, and predicts the factor's size before any arithmetic. One plan then serves every matrix that has the same pattern.
+A Stet package that solves sparse symmetric positive definite systems by Cholesky factoring. It reorders the unknowns by approximate minimum degree, and predicts the factor's size before any arithmetic. One plan then serves every matrix that has the same pattern. A factor also gives its matrix's log determinant, and the variances and covariances in its inverse.
 
 Add it to your project with `stet add PATH_TO_THIS_FOLDER local/cholesky`.
 
@@ -24,6 +24,36 @@ fn main() {
 ```
 demo/main.stet goes on to handle a failed pivot. Run it with `stet run demo/main.stet`.
 
+## Likelihoods and standard errors
+With the same import and `matrix`:
+```stet
+import math { tau }
+
+fn main() {
+  // Three normal effects have means of 0, and the precision matrix above. These were observed.
+  (precision, x) = (matrix(3.0), [0.5, -1.0, 0.25])
+  factor = Plan.new(3, precision).factor(precision)
+  square = precision.sum(entry => {
+    entry.value * x[entry.row] * x[entry.column] * if entry.row == entry.column { 1.0 } else { 2.0 }
+  })
+
+  log_likelihood = (factor.log_determinant() - square - 3.0 * tau.ln()) / 2.0
+  Console.print(log_likelihood.to_fixed(3))  // -2.780
+
+  inverse = factor.inverse()
+  errors = inverse.variances().map(variance => variance.sqrt().to_fixed(3))
+  Console.print(errors.join(" "))  // 0.707 0.791 0.791
+  Console.print(inverse.entry(0, 1).to_fixed(3))  // -0.250
+
+  // The log likelihood's slope in d needs a trace with the matrix's own slope.
+  slope = (inverse.trace([Entry { row: 0, column: 0, value: 1.0 }]) - x[0] * x[0]) / 2.0
+  Console.print(slope.to_fixed(3))  // 0.125
+}
+```
+`factor.inverse()` works out the true inverse at every planned place, all at once. To get a covariance that the matrix doesn't link, reserve its place by giving the plan an entry of 0 there.
+
+The entries are about as accurate as solves would make them, for badly conditioned matrices too, and in any units. Judge an entry's error against the geometric mean of its two variances. Where solves are nearly exact, expect about 12 digits in a small matrix, and at least 10 in a very large one.
+
 ## Calls
 | Call | What it gives |
 |-|-|
@@ -35,8 +65,13 @@ demo/main.stet goes on to handle a failed pivot. Run it with `stet run demo/main
 | `plan.factor(entries)` | A factor. The plan doesn't change, so threads can share it. |
 | `factor.solve(right_side)` | The solution, in your own order. |
 | `factor.stored_entries()`, `factor.entries()` | How many numbers the factor stores, and the entries that they stand for, by your own indexes. |
+| `factor.log_determinant()` | The natural logarithm of the determinant, which is always finite. |
+| `factor.inverse()` | An `Inverse`, which stays usable after its factor and its plan are dropped. |
+| `inverse.variances()` | The inverse's diagonal, in your own order. |
+| `inverse.entry(row, column)` | Its entry at a planned place, on either side of the diagonal. |
+| `inverse.trace(entries)` | The trace of the inverse times another symmetric matrix, which needn't be positive definite. |
 
-Give `factor` the lower triangle, the upper one or both, in any order. Entries at one place are added, as in finite element assembly, without their rounding piling up. A planned place that's left out is 0. If your entries stand for one triangle but fall on both sides of the diagonal, put the larger index in `row`.
+Give `factor` or `trace` the lower triangle, the upper one or both, in any order. Entries at one place are added, as in finite element assembly, without their rounding piling up. A planned place that's left out is 0. If your entries stand for one triangle but fall on both sides of the diagonal, put the larger index in `row`.
 
 ## Failures
 Each is a case of `Problem`, prints as a sentence, and uses your own indexes.
@@ -51,8 +86,12 @@ Each is a case of `Problem`, prints as a sentence, and uses your own indexes.
 | | `failed_pivot(index, pivot)` | The matrix isn't positive definite, or is too close to singular (see below). |
 | `solve` | `wrong_length(expected, given)`, `right_side_not_finite(index)` | The right-hand side is unusable. |
 | | `solution_overflow` | Solving went past the range of a float. |
+| `inverse` | `inverse_overflow` | Floats can't make every entry finite and every variance positive. The factor is still usable. |
+| `entry` | `outside_pattern(row, column)` | The place wasn't planned, even if elimination fills it in. |
+| `trace` | `outside_pattern`, `entry_not_finite`, `not_symmetric` | As for `factor`. |
+| | `trace_overflow` | The trace is past the range of a float. |
 
-`plan.factor(entries, Options { … })` sets two tolerances:
+`plan.factor(entries, Options { … })` sets two tolerances, and `inverse.trace(entries, Options { … })` uses the first:
 - `symmetry_tolerance` (1e-12) is how far an entry may be from its mirror image, as a fraction of its size or of the smaller of its diagonal entries. If your unknowns' units are very different, rounding alone can exceed that, so give just one triangle.
 - `pivot_tolerance` (1e-15) is how close to singular a matrix may be, by the rule below. With 0, any positive pivot passes.
 
@@ -70,7 +109,7 @@ The units of the unknowns make no difference to that. Scale the matrix to a diag
 - If your entries already carry more error than the rule allows, as your own long sums of inexact numbers may, pass the terms as separate entries, or raise the tolerance.
 
 ## Speed
-Planning, factoring and solving all use the cores that are idle, and `STET_CORES` limits those. The answers are the same to the last bit on any number of cores, and with or without AVX-512.
+Planning, factoring, solving and inverting all use the cores that are idle, and `STET_CORES` limits those. The answers are the same to the last bit on any number of cores, and with or without AVX-512.
 
 These are from four cores of a shared Xeon with AVX-512, and vary by about a third from run to run. Each model is planned once, factored with 10 sets of values, and solved for 5 right-hand sides after each. The memory is the whole program's, with the caller's entries. To repeat one, run `stet build bench/models.stet -o tmp/models && tmp/models grid`.
 
@@ -88,6 +127,19 @@ On one core, a factor or a solve takes two to four times as long. Without AVX-51
 - Factoring includes the check for a singular matrix, which takes about as long as one solve. A matrix that's badly conditioned or has a failed pivot is factored a second time, with more care, which takes two to three times as long in all. One right at the limit can add about twenty solves' worth.
 - A chain of 64 or more unknowns, each linked to just the next by number, has a faster method of its own. That method passes on a chain that may be near the limit or past it, or that has a diagonal entry outside 1e-45 to 1e45. Such a chain takes about 30 times as long to factor, and over 10 times as long to solve.
 
+These are the same models' inverses, on a day when the machine was slower, so each has that run's factoring beside it. To repeat one, run `tmp/models grid inverse`.
+
+| Model | A factor | Its inverse | Its log determinant | A trace with its own entries | Peak memory |
+|-|-:|-:|-:|-:|-:|
+| `grid` | 105 ms | 265 ms | 2 ms | 8 ms | 530 MB |
+| `truss` | 380 ms | 1,210 ms | under 1 ms | 18 ms | 505 MB |
+| `mixed` | 40 ms | 66 ms | under 1 ms | 10 ms | 80 MB |
+| `cable` | 22 ms | 14 ms | 4 ms | 20 ms | 275 MB |
+
+- An inverse takes up to about four factorings' time, and about one more factor's memory while it's worked out. After that it keeps one number for each planned place.
+- Large variances can cancel in small ones, as beside nearly collinear effects or along a long smooth trend. Random probes from a fixed seed find that, and the inverse is then worked out again with 32 digits. That takes up to about 20 factorings' time in all, and two factors' memory. If that overflows, it's tried once more in other units.
+- A trace goes through the whole pattern, however few entries it's given. For just a few, `entry` is faster.
+
 ## What's proved, and what's tested
 ### Proved, for every call that returns
 - **Places.** `Plan.new` fails just when the size is bad or an entry is outside the matrix. The plan allows exactly the places that it was given, their mirror images and the diagonal. No factor is returned if an entry is at any other place, and a place that the plan allows is never reported as outside the pattern. Which entry a refusal names is only tested.
@@ -96,21 +148,24 @@ On one core, a factor or a solve takes two to four times as long. Without AVX-51
 - **Refusals.** If the entries give one triangle, at allowed places, with no value beyond 1e30, then only a failed pivot can refuse them. (The proof covers up to 2^40 entries.) A failed pivot's index is within the matrix.
 - **One kind of matrix has to factor.** It's a chain of 64 or more unknowns, planned with no other places, whose diagonal entries are from 1e-8 to 1e8, and whose links are each at most 0.44 of the geometric mean of their two diagonal entries, with a `pivot_tolerance` of up to 1e-11. This covers rounding, and starts from the sums of your entries. Adding those up correctly is only tested, and so is the success of any other matrix.
 - **Solutions.** A right-hand side is refused for its length just when that isn't the plan's size, and a solution has that length. That a usable one gets a solution at all is only tested.
+- **Inverses.** An inverse has an entry at just the places that its plan allows, and refuses any other by the row and column that you gave. An entry and its mirror image are the same number, and the variances are its diagonal entries, in your order. That those are the right numbers is only tested, and so is getting an inverse at all.
+- **Traces.** No trace is returned if an entry is outside the pattern, and a planned place is never reported as outside it. Entries that meet the conditions under Refusals can only be refused as an overflow. The trace's value is only tested.
 
 ### Proved to end
 These parts end and never panic, as long as memory lasts:
 - Finding the pattern, and `plan.allows`.
 - Adding up entries.
 - Building the graph and the elimination tree, and counting a factor's entries in a given order.
-- A long chain's own factoring and solving.
+- A long chain's own factoring, solving and inverting.
+- Reading an inverse's variances and entries.
 
-In the rest, which is the ordering, the layout of panels, their arithmetic and the check for a singular matrix, each `while` loop is proved to end. The other loops run over a range or a list. Nothing is proved of panics there, so no proof says that a whole call of `Plan.new`, `factor` or `solve` returns.
+In the rest, which is the ordering, the layout of panels, their arithmetic, the check for a singular matrix, and the other work on log determinants, inverses and traces, each `while` loop is proved to end. The other loops run over a range or a list. Nothing is proved of panics there, so no proof says that a whole call of `Plan.new`, `factor`, `solve`, `log_determinant`, `inverse` or `trace` returns.
 
 ### Checked on every call
 - The elimination order has each unknown once.
 - The factor's rows, which the plan finds by a second method, are as many as were predicted. A long chain has no fill, and skips this.
 - No more panels wait to update another than have been factored. One loop's ending rests on this.
-- A solution has only finite numbers. The check itself is proved.
+- A solution, an inverse and a trace have only finite numbers, and every variance is positive. The checks themselves are proved.
 - Indexes and integer sums are in range, wherever that isn't proved.
 
 ### Only tested
@@ -120,6 +175,9 @@ Most of these are compared with plain dense elimination, on generated matrices.
 - Singular matrices are refused, and sound ones aren't, in any units. One whose diagonal outweighs the rest of each row has no failed pivot. On small matrices, the limit is the rule above to within half of the default tolerance, by elimination with 32 digits.
 - On long loops with stiff links, where one unknown gets a great many small updates, the limit is the same. Their solutions are right to within a hundredth, except near the limit.
 - A long chain gets the usual method's verdict, and an accurate solution. That's tried on links over 20 decades, grounds anywhere and a unit for each unknown, on both sides of each chain's limit.
+- The log determinant is right and finite, in any units, and traces are right.
+- Each entry of an inverse is what a solve gives, for nearly collinear regressions and long chains too, and with variances at both ends of a float's range. The probes could miss a cancellation, but one that costs two more digits than usual only a few times in a million.
+- Asking for a log determinant or an inverse leaves the factor and its solutions as they were.
 - Triangles that agree are accepted, and ones that disagree are refused. The fast assembly gives the plain one's sums and refusals.
 - The ordering's fill is close to exact minimum degree's, and the fast ordering gives exactly the plain one's order.
 
@@ -130,5 +188,6 @@ The scripts in test/ try what needs a large matrix or a built program:
 | large.stet | Systems of up to a million unknowns are solved. |
 | ungrounded.stet | Large networks are refused without a ground, and solved with one. |
 | long_chains.stet | Chains of up to a million unknowns get the usual method's verdicts and solutions. |
-| threads.sh | Plans, factors, solutions, refusals, failed pivots and verdicts at the limit have the same bits on 1, 2 and 5 cores, and with several callers at once. |
+| inverses.stet | A time series of 2 million unknowns, a 700 by 700 grid and a nearly collinear regression get the right inverses. |
+| threads.sh | Plans, factors, solutions, log determinants, inverses, traces, refusals, failed pivots and verdicts at the limit have the same bits on 1, 2 and 5 cores, and with several callers at once. |
 | vectors.sh | They have the same bits with and without AVX-512. It's skipped on a processor that has none. |
