@@ -1,12 +1,12 @@
 # Notes
 
 ## Open questions
-None.
+- Should a supplied order be used even if it creates more fill than the caller's own numbering? The ticket "Let me supply the elimination order" says that the plan lists it back, but doesn't name rule 3, or SPEC.md's "The original order is kept if reordering would create more fill", and none of its cases has such an order. So rule 3 stands: on just those inputs, the plan keeps the original order and lists that. The cost is that a caller can't force such an order, say to put some unknowns last.
 
 ## Rules that must always hold
 1. A solution solves the system that I passed, and comes back in my own order.
 2. A factor stores exactly the number of entries that its plan predicted, which is the number that elimination creates.
-3. Reordering never costs me more fill than my own order would.
+3. Reordering never costs me more fill than my own numbering would, even in an order that I supply.
 4. An entry outside the planned pattern is refused, and one inside it is never refused for its place.
 5. If my matrix isn't positive definite I get no factor, and the failed pivot is named by my own index.
 6. A plan can be used again and again. No factoring, even a failed one, changes the plan or an earlier factor.
@@ -17,6 +17,9 @@ None.
 11. Every place that I planned has its entry of the inverse, and any other is refused, whatever order the plan chose.
 12. Asking for a log determinant, an inverse or a trace never changes a plan, a factor or a later solution.
 13. A log determinant, a trace and every entry of an inverse are finite, and every variance is positive. Where floats can't give an inverse or a trace that, the whole call is refused.
+14. An order that I supply takes the place of minimum degree's. Unless rule 3 forbids it, the plan uses it just as I gave it, and lists it back.
+15. A list that doesn't have each unknown exactly once gets a refusal, and never a plan or a crash.
+16. If I supply the order that an earlier plan of the same pattern listed, I get that plan's predictions, and the same answers to the last bit.
 
 ## Other rules that a user would notice
 - The entries may give either triangle, or both if they agree. Nonzeros on both sides of the diagonal that don't mirror each other are refused, since adding them up or picking a side could solve the wrong system unnoticed.
@@ -24,14 +27,14 @@ None.
 - A pivot fails if it isn't positive, and also if the matrix is too close to singular, by the rule in README.md. That refuses some matrices that are barely definite, and a caller can turn it off.
 - The prediction comes only with the whole plan, so learning that a factor is far too large can itself take a minute and many gigabytes.
 - The ordering gives up no fill for time, so planning densely crossed effects can take 30 times as long as factoring them.
-- A tie in fill keeps the original order.
+- If minimum degree's order ties with the original one in fill, the original is kept. A supplied order that ties is used, and the plan says that it's reordered unless that order is 0, 1, 2 and so on.
 - A place that elimination fills in is still outside the pattern.
 - If several pivots are no larger than what the rule takes off their own diagonal entries, the first in the elimination order is reported. That's where the trouble showed, and the entry that caused it may belong to an unknown that was eliminated earlier.
 - If none is, but the matrix is too close to singular, the pivot that's most in doubt is reported. It's positive, and needn't look small beside its own row.
 - A pivot that overflows is reported as minus infinity or a NaN.
 - If several entries are bad, the first in the list is reported.
 - Where both triangles are given and agree within the tolerance, the lower one's values are used.
-- An unknown with more neighbors than 10 times the square root of the size isn't ordered by minimum degree. It goes at the end.
+- Minimum degree doesn't order an unknown with more neighbors than 10 times the square root of the size, and puts it at the end.
 - A tolerance that isn't from 0 up to, but not including, 1 is the caller's mistake, and panics.
 - An inverse's error is judged against the geometric mean of an entry's two variances, so a covariance that's far smaller than that may have few digits right.
 - A trace's two triangles are compared just as a factoring's are, so a diagonal entry that's 0 or negative excuses no difference between them.
