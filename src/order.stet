@@ -1,5 +1,7 @@
 // An order of elimination. An unknown is the caller's index, and a step is its place in the order.
 
+import ./problem { OrderProblem }
+
 pub type Order { pub readonly unknowns: List<Int>, pub readonly steps: List<i32> }
   claim @steps.size == @unknowns.size
   claim every step, unknown in @unknowns { 0 <= unknown < @steps.size and @steps[unknown] == step }
@@ -15,13 +17,57 @@ pub fn Order.original(size: Size) -> Order {
   }
 }
 
+// Says whether each of the first `count` numbers is below the list's size, and is listed only once.
+pub spec fn starts_well(unknowns: [Int], count: Int) -> Bool {
+  0 <= count <= unknowns.size and every a in 0..count {
+    0 <= unknowns[a] < unknowns.size and every b in 0..a { unknowns[a] != unknowns[b] }
+  }
+}
+
+// Says whether this is the first thing wrong with a list, as an order of `size` unknowns.
+pub spec fn is_first_mistake(problem: OrderProblem, size: Int, unknowns: [Int]) -> Bool {
+  match problem {
+    :wrong_order_length(needed, given) =>
+      needed == size and given == unknowns.size and given != size
+    :unknown_out_of_range(position, number) =>
+      is_next(size, unknowns, position, number) and not (0 <= number < size)
+    :unknown_repeated(position, number) =>
+      is_next(size, unknowns, position, number) and unknowns[..position].has(number)
+  }
+}
+
+// Says whether nothing is wrong before this position, which has this number.
+spec fn is_next(size: Int, unknowns: [Int], position: Int, number: Int) -> Bool {
+  unknowns.size == size
+    and starts_well(unknowns, position)
+    and position < size
+    and unknowns[position] == number
+}
+
 // Panics unless the list has each number below its size exactly once.
 pub fn Order.of(take unknowns: List<Int>) -> Order {
   claim result.unknowns == old unknowns
 
-  var steps = List.filled(unknowns.size, i32(-1))
+  Order.checked(unknowns.size, unknowns) catch _ {
+    panic("an order doesn't have each unknown once")
+  }
+}
+
+// Fails unless the list has each of `size` unknowns exactly once.
+pub fn Order.checked(size: Size, take unknowns: List<Int>) -> Order fails OrderProblem {
+  require size < 1 << 31
+  claim succeeds == ((old unknowns).size == size and starts_well(old unknowns, size))
+  claim if succeeds { result.unknowns == old unknowns }
+  claim if fails OrderProblem(problem) { is_first_mistake(problem, size, old unknowns) }
+  claim never panics
+  claim terminates
+
+  if unknowns.size != size { fail OrderProblem.wrong_order_length(size, unknowns.size) }
+
+  var steps = List.filled(size, i32(-1))
   for step, unknown in unknowns {
-    if steps[unknown] != -1 { panic("an order has an unknown twice") }
+    if not (0 <= unknown < size) { fail OrderProblem.unknown_out_of_range(step, unknown) }
+    if steps[unknown] != -1 { fail OrderProblem.unknown_repeated(step, unknown) }
     steps[unknown] = i32(step)
   }
 

@@ -33,3 +33,22 @@ pub Problem is Shown {
     }
   }
 }
+
+// What's wrong with a supplied order. A position is a place in that list, from 0. These aren't
+// cases of Problem, so that a caller who supplies no order needn't match them.
+pub type OrderProblem =
+  | wrong_order_length(needed: Int, given: Int)
+  | unknown_out_of_range(position: Int, number: Int)
+  | unknown_repeated(position: Int, number: Int)
+
+pub OrderProblem is Shown {
+  fn text(self) -> Text {
+    match self {
+      :wrong_order_length(needed, given) => "the order has {given} numbers, and needs {needed}"
+      :unknown_out_of_range(position, number) =>
+        "the {number} at position {position} of the order is outside the matrix"
+      :unknown_repeated(position, number) =>
+        "the {number} at position {position} of the order repeats an earlier number"
+    }
+  }
+}

@@ -13,3 +13,11 @@ test message {
   :inverse_overflow         => "the inverse is past the range or the precision of a float"
   :trace_overflow           => "the trace overflowed the range of a float"
 }
+
+fn order_message(problem: OrderProblem) -> Text { "{problem}" }
+
+test order_message {
+  :wrong_order_length(4, 3)   => "the order has 3 numbers, and needs 4"
+  :unknown_out_of_range(2, 4) => "the 4 at position 2 of the order is outside the matrix"
+  :unknown_repeated(2, 3)     => "the 3 at position 2 of the order repeats an earlier number"
+}
