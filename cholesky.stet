@@ -8,11 +8,11 @@ pub module
 import parallel
 import ./src/assembly { are_well_formed }
 import ./src/chain
-import ./src/entry { are_a_chain, is_given, is_inside }
+import ./src/entry { are_a_chain, are_inside, is_given, is_inside }
 import ./src/fill { Links }
 import ./src/graph { Graph }
 import ./src/minimum_degree
-import ./src/order { Order }
+import ./src/order { Order, is_first_mistake, is_original, starts_well }
 import ./src/panel { count_all }
 import ./src/pattern { Pattern }
 import ./src/problem
@@ -23,6 +23,7 @@ import ./src/tree { Tree }
 
 pub type Entry = pattern.Entry
 pub type Problem = problem.Problem
+pub type OrderProblem = problem.OrderProblem
 
 pub type Tolerance = F64 where 0.0 <= it < 1.0
 
@@ -37,7 +38,7 @@ pub data Options {
   pivot_tolerance: Tolerance = 1e-15,
 }
 
-// A long chain needs nothing but its order, which is the original one.
+// A long chain that's in its original order needs nothing but that order.
 type Method = along_chain(unknowns: List<Int>) | by_panels(Frozen<Structure>)
 
 fn Method.unknowns(self) -> [Int] {
@@ -51,6 +52,7 @@ fn Method.unknowns(self) -> [Int] {
 pub type Plan {
   pattern: Frozen<Pattern>,
   method: Method,
+  keeps_order: Bool,
 
   // How many numbers each factor will store, at 8 bytes each.
   pub readonly factor_entries: Int,
@@ -63,45 +65,32 @@ pub type Plan {
     :along_chain(_) => @pattern.is_chain and @factor_entries == @pattern.slot_count()
     :by_panels(shared) => @factor_entries == shared.layout.entry_count()
   }
-  claim if @pattern.is_chain and @pattern.size >= chain.least_size { @method is :along_chain(_) }
+  claim @keeps_order == is_original(@method.unknowns())
+  claim (@method is :along_chain(_)) == (is_long_chain(@pattern) and @keeps_order)
 
-  // Reordering never costs fill, and the original order is kept unless reordering saves some.
+  // Reordering never costs fill, whoever chose the order.
   claim @factor_entries <= @original_order_entries
-  claim if @method is :along_chain(_) { @factor_entries == @original_order_entries }
-  claim if @factor_entries == @original_order_entries {
-    every step, unknown in @method.unknowns() { unknown == step }
-  }
+  claim if @keeps_order { @factor_entries == @original_order_entries }
+
+fn is_long_chain(places: Pattern) -> Bool { places.is_chain and places.size >= chain.least_size }
 
 // Plans for matrices of `size` unknowns that have nonzeros only at these entries' places, at their
 // mirror images and on the diagonal. The values are ignored, so an entry of 0 reserves its place.
 pub fn Plan.new(size: Int, entries: [Entry]) -> Plan fails Problem {
   claim succeeds
     == (0 <= size < 1 << 31 and every entry in entries { is_inside(size, entry.row, entry.column) })
-  claim if succeeds {
-    result.size() == size and result.pattern.is_chain == are_a_chain(size, entries)
-  }
+  claim if succeeds { result.is_for(size, entries) }
 
+  // The original order is kept unless reordering saves some fill.
   claim if succeeds {
-    every row in 0..size {
-      every column in 0..size {
-        result.allows(row, column) == (row == column or is_given(entries, row, column))
-      }
-    }
-  }
-
-  // Each prediction is the number of entries that elimination in its order creates.
-  claim if succeeds {
-    result.factor_entries == Links.of(entries, result.elimination_order()).factor_entries()
-      and result.original_order_entries == Links.of(entries, range_list(0, size)).factor_entries()
+    result.is_reordered() == (result.factor_entries < result.original_order_entries)
   }
 
   places = Frozen.of(Pattern.new(size, entries))
-  if places.is_chain and size >= chain.least_size {
+  if is_long_chain(places) {
     // It has no fill, so no order could be better.
-    slots = places.slot_count()
-    method = Method.along_chain(List.filled_by(size, step => step))
     proof fill.a_chain_has_no_fill(Links.of(entries, range_list(0, size)))
-    return Plan { pattern: places, method, factor_entries: slots, original_order_entries: slots }
+    return Plan.along_chain(places)
   }
 
   graph = Graph.of(places)
@@ -113,10 +102,89 @@ pub fn Plan.new(size: Int, entries: [Entry]) -> Plan fails Problem {
   prove original.order.unknowns == range_list(0, size)
 
   original_order_entries = original.entries
-  var chosen = if reordered.entries < original.entries { reordered } else { original }
+  chosen = if reordered.entries < original.entries { reordered } else { original }
+  Plan.of(places, graph, chosen, original_order_entries)
+}
+
+// Plans as Plan.new does, but with this order in place of minimum degree's. It lists each unknown
+// once, with the first to be eliminated first. It's used just as it is, unless it would create more
+// fill than the original order, which is then kept.
+pub fn Plan.with_order(size: Int, entries: [Entry], unknowns: [Int]) -> Plan
+    fails Problem | OrderProblem {
+  spec is_matrix = 0 <= size < 1 << 31 and are_inside(size, entries)
+  claim succeeds == (is_matrix and unknowns.size == size and starts_well(unknowns, size))
+  claim (fails Problem(_)) == not is_matrix
+  claim if fails OrderProblem(mistake) { is_first_mistake(mistake, size, unknowns) }
+  claim if succeeds { result.is_for(size, entries) }
+  claim if succeeds {
+    if Links.of(entries, unknowns).factor_entries() <= result.original_order_entries {
+      result.elimination_order() == unknowns
+    } else {
+      not result.is_reordered()
+    }
+  }
+
+  // The list is checked before the pattern is made, since a mistaken size may be too large for
+  // that.
+  pattern.check(size, entries)
+  given = Order.checked(size, unknowns)
+
+  places = Frozen.of(Pattern.new(size, entries))
+  graph = Graph.of(places)
+  (supplied, original) =
+    parallel.both_complete(() => Candidate.of(graph, given), () => Candidate.original(graph))
+
+  proof graph_counts_as_entries(graph, entries, supplied.order)
+  proof graph_counts_as_entries(graph, entries, original.order)
+  prove original.order.unknowns == range_list(0, size)
+
+  original_order_entries = original.entries
+  chosen = if supplied.entries <= original.entries { supplied } else { original }
+  Plan.of(places, graph, chosen, original_order_entries)
+}
+
+// Says whether the plan has just these entries' places, and predicts truly for them.
+spec fn Plan.is_for(self, size: Int, entries: [Entry]) -> Bool {
+  @size() == size
+    and @pattern.is_chain == are_a_chain(size, entries)
+    and (every row in 0..size {
+      every column in 0..size {
+        @allows(row, column) == (row == column or is_given(entries, row, column))
+      }
+    })
+    // Each prediction is the number of entries that elimination in its order creates.
+    and @factor_entries == Links.of(entries, @elimination_order()).factor_entries()
+    and @original_order_entries == Links.of(entries, range_list(0, size)).factor_entries()
+}
+
+// The method depends only on the pattern and the order, and not on who chose that. So a plan's own
+// order gives the same plan again.
+fn Plan.of(
+  places: Frozen<Pattern>,
+  graph: Graph,
+  take chosen: Candidate,
+  original_order_entries: Int,
+) -> Plan {
+  keeps_order = chosen.order.is_original()
+  if keeps_order and is_long_chain(places) { return Plan.along_chain(places) }
+
   factor_entries = chosen.entries
   method = Method.by_panels(Frozen.of(Structure.of(places, graph, take chosen.order, chosen.tree)))
-  Plan { pattern: places, method, factor_entries, original_order_entries }
+  Plan { pattern: places, method, keeps_order, factor_entries, original_order_entries }
+}
+
+fn Plan.along_chain(places: Frozen<Pattern>) -> Plan {
+  proved require is_long_chain(places)
+
+  slots = places.slot_count()
+  method = Method.along_chain(List.filled_by(places.size, step => step))
+  Plan {
+    pattern: places,
+    method,
+    keeps_order: true,
+    factor_entries: slots,
+    original_order_entries: slots,
+  }
 }
 
 proof fn graph_counts_as_entries(graph: Graph, entries: [Entry], order: Order) {
@@ -144,12 +212,18 @@ spec fn Candidate.is_for(self, graph: Graph) -> Bool {
     and @entries == graph.by_step(@order.unknowns).factor_entries()
 }
 
+fn Candidate.of(graph: Graph, take given: Order) -> Candidate {
+  proved require given.unknowns.size == graph.size
+  claim result.is_for(graph) and result.order == old given
+
+  elimination_tree = Tree.of(graph, given)
+  Candidate { entries: elimination_tree.factor_entries(), order: given, tree: elimination_tree }
+}
+
 fn Candidate.original(graph: Graph) -> Candidate {
   claim result.is_for(graph) and every step, unknown in result.order.unknowns { unknown == step }
 
-  kept = Order.original(graph.size)
-  elimination_tree = Tree.of(graph, kept)
-  Candidate { entries: elimination_tree.factor_entries(), order: kept, tree: elimination_tree }
+  Candidate.of(graph, Order.original(graph.size))
 }
 
 fn Candidate.reordered(graph: Graph) -> Candidate {
@@ -165,8 +239,12 @@ pub fn Plan.size(self) -> Size { @pattern.size }
 // Returns how many of a factor's entries elimination creates, where the matrix has none.
 pub fn Plan.fill(self) -> Int { @factor_entries - @pattern.slot_count() }
 
-// Returns false if the original order was kept, because reordering wouldn't have made less fill.
-pub fn Plan.is_reordered(self) -> Bool { @factor_entries < @original_order_entries }
+// Returns false if the unknowns are eliminated in their original order.
+pub fn Plan.is_reordered(self) -> Bool {
+  claim result == not is_original(@elimination_order())
+
+  not @keeps_order
+}
 
 // Returns the unknowns in the order that they're eliminated.
 pub fn Plan.elimination_order(self) -> [Int] {
@@ -232,7 +310,8 @@ spec fn is_dominant(size: Size, entries: [Entry]) -> Bool {
   spare.all(amount => amount > 0.0)
 }
 
-// Says whether the entries add up to a long chain whose diagonal plainly outweighs its links.
+// Says whether the entries add up to a long chain, in its original order, whose diagonal plainly
+// outweighs its links.
 spec fn Plan.is_loose_chain(self, entries: [Entry], options: Options) -> Bool {
   sums = quick_assembly.assemble(@pattern, entries, options.symmetry_tolerance) catch _ {
     return false
@@ -240,6 +319,7 @@ spec fn Plan.is_loose_chain(self, entries: [Entry], options: Options) -> Bool {
 
   @pattern.is_chain
     and @size() >= chain.least_size
+    and not @is_reordered()
     and chain.is_loose(sums)
     and options.pivot_tolerance <= 1e-11
 }

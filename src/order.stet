@@ -17,6 +17,20 @@ pub fn Order.original(size: Size) -> Order {
   }
 }
 
+pub spec fn is_original(unknowns: [Int]) -> Bool {
+  every step, unknown in unknowns { unknown == step }
+}
+
+pub fn Order.is_original(self) -> Bool {
+  claim result == is_original(@unknowns)
+
+  for step, unknown in @unknowns {
+    if unknown != step { return false }
+  }
+
+  true
+}
+
 // Says whether each of the first `count` numbers is below the list's size, and is listed only once.
 pub spec fn starts_well(unknowns: [Int], count: Int) -> Bool {
   0 <= count <= unknowns.size and every a in 0..count {

@@ -66,13 +66,7 @@ pub fn Pattern.new(
   claim never panics
   claim terminates
 
-  dimension = Dimension.of(size) else fail Problem.bad_size(size)
-  found = Route.of(size, entries, chunk_size) else {
-    outside = entries.first_where(given => not (0 <= given.row < size and 0 <= given.column < size))
-      else panic("only an entry outside the matrix prevents a route")
-    fail Problem.out_of_range(outside.row, outside.column)
-  }
-
+  (dimension, found) = checked_route(size, entries, chunk_size)
   if is_chain(size, found, entries) {
     return Pattern { size: dimension, is_chain: true, planned: found }
   }
@@ -89,6 +83,23 @@ pub fn Pattern.new(
   // A place is listed in the lower of its two columns.
   proof columns_give_the_places(made, entries)
   made
+}
+
+// Fails just as Pattern.new would, but takes no memory for the unknowns.
+pub fn check(size: Int, entries: [Entry]) fails Problem {
+  _ = checked_route(size, entries, route.usual_chunk_size)
+}
+
+fn checked_route(size: Int, entries: [Entry], chunk_size: route.ChunkSize) -> (Dimension, Route)
+    fails Problem {
+  dimension = Dimension.of(size) else fail Problem.bad_size(size)
+  found = Route.of(size, entries, chunk_size) else {
+    outside = entries.first_where(given => not (0 <= given.row < size and 0 <= given.column < size))
+      else panic("only an entry outside the matrix prevents a route")
+    fail Problem.out_of_range(outside.row, outside.column)
+  }
+
+  (dimension, found)
 }
 
 proof fn columns_give_the_places(pattern: Pattern, entries: [Entry]) {
