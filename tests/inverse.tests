@@ -172,6 +172,13 @@ test "a nearly collinear regression has what its solves give, in any units" (
   expect_solved_entries(plan, plan.factor(entries), solving_error(size, entries))
 }
 
+test "so does one in a supplied order" (extra: Few, seed: u64) {
+  size = 4 + extra
+  entries = collinear(size, seed)
+  plan = Plan.with_order(size, entries, model.shuffled(size, ~seed))
+  expect_solved_entries(plan, plan.factor(entries), solving_error(size, entries))
+}
+
 test "so does one whose variances are near the largest float" (extra: Few, seed: u64) {
   size = 4 + extra
   entries = collinear(size, seed)

@@ -122,3 +122,62 @@ test "any supplied order gets plain elimination's count and factor" (extra: Few,
   expect factor.stored_entries() == plan.factor_entries
   expect wanted.all(row => row.all(error => error.abs() < 1e-13))
 }
+
+// Returns the bits of every kind of answer that a plan gives for a matrix.
+fn answers(plan: Plan, entries: [Entry]) -> List<u64> {
+  factor = plan.factor(entries) catch :failed_pivot(index, pivot) {
+    return [u64(index), pivot.bits()]
+  }
+
+  inverse = factor.inverse()
+  numbers = factor.entries().map(entry => entry.value)
+    + factor.solve(List.filled_by(plan.size(), at => F64(1 + at % 7)))
+    + entries.map(entry => inverse.entry(entry.row, entry.column))
+    + [factor.log_determinant(), inverse.trace(entries)]
+  numbers.map(number => number.bits())
+}
+
+// The second plan gets the same pattern from other entries: zeros, mirrored and listed backward.
+fn expect_the_same_again(first: Plan, entries: [Entry]) {
+  places =
+    entries.reversed().map(entry => Entry { row: entry.column, column: entry.row, value: 0.0 })
+  again = Plan.with_order(first.size(), places, first.elimination_order())
+  expect again.elimination_order() == first.elimination_order()
+  expect again.factor_entries == first.factor_entries and again.fill() == first.fill()
+  expect again.original_order_entries == first.original_order_entries
+  expect again.is_reordered() == first.is_reordered()
+  expect answers(again, entries) == answers(first, entries)
+}
+
+test "a plan's own order gives its predictions and its answers again" (extra: Few, seed: u64) {
+  size = extra * (1 + Int(seed % 3))
+  entries = model.random_matrix(size, seed)
+  expect_the_same_again(Plan.new(size, entries), entries)
+  expect_the_same_again(Plan.with_order(size, entries, model.shuffled(size, ~seed)), entries)
+}
+
+// A shuffled chain has fill, so its plan keeps the original order. A backward one has none.
+test "so does a chain's, on either side of the length that has its own method" (
+  extra: Few,
+  seed: u64,
+) {
+  size = 56 + extra
+  entries = model.any_chain(size, seed)
+  expect_the_same_again(Plan.new(size, entries), entries)
+  for order in [model.shuffled(size, seed), model.counting(size).reversed()] {
+    expect_the_same_again(Plan.with_order(size, entries, order), entries)
+  }
+}
+
+test "a long chain that's eliminated from both ends has its known answers" {
+  entries = model.time_series(100)
+  order = List.filled_by(100, step => if step % 2 == 0 { step / 2 } else { 99 - step / 2 })
+  plan = Plan.with_order(100, entries, order)
+  expect plan.elimination_order() == order and plan.fill() == 0
+
+  factor = plan.factor(entries)
+  wanted = List.filled_by(100, at => F64(at + 1))
+  expect are_near(factor.solve(model.multiply(entries, wanted)), wanted)
+  expect are_near(factor.inverse().variances(), List.filled(100, 4.0 / 3.0))
+  expect are_near([factor.log_determinant()], [(0.75).ln()])
+}

@@ -168,6 +168,20 @@ test "a sound matrix factors, whatever its units" (seed: u64) {
   }
 }
 
+test "a supplied order neither hides a singular matrix nor fails a sound one" (seed: u64) {
+  var rng = random.new(seed)
+  for _ in 0..draws {
+    expect not singular(edit rng).factors_in_any_order(edit rng)
+    expect sound(edit rng).factors_in_any_order(edit rng)
+  }
+}
+
+fn Sample.factors_in_any_order(self, edit rng: Rng) -> Bool {
+  plan = Plan.with_order(@size, @entries, model.shuffled(@size, rng.next()))
+  _ = plan.factor(@in_any_units(edit rng)) catch :failed_pivot(_, _) { return false }
+  true
+}
+
 test "the failed pivot is in the singular part, even if zeros link it to a sound one" (seed: u64) {
   var rng = random.new(seed)
   for _ in 0..draws {
