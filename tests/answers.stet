@@ -60,6 +60,24 @@ fn Network.with_twins(self) -> List<Entry> {
 
 fn Network.plan(self) -> Plan { Plan.new(@size, @entries()) }
 
+// Takes a plan's steps from both ends if it has no fill. Otherwise it shuffles them a few at a
+// time, which interleaves their subtrees.
+fn Network.plan_in_supplied_order(self, plan: Plan) -> Plan {
+  var order = copy plan.elimination_order(), rng = random.new(4)
+  if plan.fill() == 0 {
+    order = List.filled_by(
+      @size,
+      step => order[if step % 2 == 0 { step / 2 } else { @size - 1 - step / 2 }],
+    )
+  } else {
+    for start in 0..@size by 5 { rng.shuffle(edit order[start..start + 5]) }
+  }
+
+  made = Plan.with_order(@size, @entries(), order) catch _ { panic("an order was refused") }
+  if made.elimination_order() != order { panic("an order wasn't used") }
+  made
+}
+
 // Changes some entries that are off the diagonal, and are far apart in the list.
 fn Network.spoiled(self, spoil: fn(Entry) -> Entry) -> List<Entry> {
   var entries = @entries()
@@ -87,6 +105,7 @@ type Call =
   | find_limit
   | invert
   | invert_with_twins
+  | invert_in_supplied_order
 
 const calls: [Call] = [
   :new_plan,
@@ -103,6 +122,7 @@ const calls: [Call] = [
   :find_limit,
   :invert,
   :invert_with_twins,
+  :invert_in_supplied_order,
 ]
 
 // Returns a line that has the whole outcome of the call. It panics at an outcome of the wrong kind,
@@ -124,7 +144,7 @@ fn Network.answer(self, plan: Plan, call: Call) -> Text {
   }
 
   if call is not (:new_plan | :solve | :solve_shuffled | :solve_weakly_grounded | :find_limit
-      | :invert | :invert_with_twins) {
+      | :invert | :invert_with_twins | :invert_in_supplied_order) {
     panic("a bad call wasn't refused")
   }
 
@@ -159,6 +179,7 @@ fn Network.make(self, plan: Plan, call: Call) -> Text fails Problem {
       twinned = @with_twins()
       return inverse_answers(Plan.new(@size + 2, twinned), twinned)
     }
+    :invert_in_supplied_order => return inverse_answers(@plan_in_supplied_order(plan), entries)
     :solve_shuffled => rng.shuffle(edit entries)
     :bad_right_side => for fifth in 2..5 { right_side[fifth * @size / 5] = F64.infinity() }
     else => {}
