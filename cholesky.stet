@@ -157,6 +157,38 @@ spec fn Plan.is_for(self, size: Int, entries: [Entry]) -> Bool {
     and @original_order_entries == Links.of(entries, range_list(0, size)).factor_entries()
 }
 
+// `earlier` may have been made either way. `entries` are any that have the same places as its own.
+pub proof fn a_listed_order_gives_the_same_predictions(
+  earlier: Plan,
+  planned: [Entry],
+  entries: [Entry],
+) {
+  spec size = earlier.size()
+
+  require earlier.is_for(size, planned) and are_inside(size, entries)
+  require every row in 0..size {
+    every column in 0..size {
+      row == column or is_given(entries, row, column) == is_given(planned, row, column)
+    }
+  }
+
+  spec order = earlier.elimination_order()
+
+  // So Plan.with_order doesn't refuse it.
+  claim order.size == size and starts_well(order, size)
+  claim if Plan.with_order(size, entries, order) returns again {
+    again.elimination_order() == order
+      and again.factor_entries == earlier.factor_entries
+      and again.original_order_entries == earlier.original_order_entries
+  }
+
+  fill.same_links_give_the_same_count(Links.of(entries, order), Links.of(planned, order))
+  fill.same_links_give_the_same_count(
+    Links.of(entries, range_list(0, size)),
+    Links.of(planned, range_list(0, size)),
+  )
+}
+
 // The method depends only on the pattern and the order, and not on who chose that. So a plan's own
 // order gives the same plan again.
 fn Plan.of(
@@ -165,8 +197,23 @@ fn Plan.of(
   take chosen: Candidate,
   original_order_entries: Int,
 ) -> Plan {
+  proved require graph.size == places.size and chosen.is_for(graph)
+  proved require every a in 0..graph.size {
+    every b in 0..graph.size { graph.has(a, b) == (a != b and places.has(a, b)) }
+  }
+
+  proved require chosen.entries <= original_order_entries
+  proved require if is_original(chosen.order.unknowns) { chosen.entries == original_order_entries }
+  claim identical(result.pattern, places)
+    and result.elimination_order() == old chosen.order.unknowns
+  claim result.factor_entries == old chosen.entries
+  claim result.original_order_entries == original_order_entries
+
   keeps_order = chosen.order.is_original()
-  if keeps_order and is_long_chain(places) { return Plan.along_chain(places) }
+  if keeps_order and is_long_chain(places) {
+    proof fill.a_chain_has_no_fill(graph.by_step(chosen.order.unknowns))
+    return Plan.along_chain(places)
+  }
 
   factor_entries = chosen.entries
   method = Method.by_panels(Frozen.of(Structure.of(places, graph, take chosen.order, chosen.tree)))

@@ -80,6 +80,8 @@ pub fn Order.checked(size: Size, take unknowns: List<Int>) -> Order fails OrderP
 
   var steps = List.filled(size, i32(-1))
   for step, unknown in unknowns {
+    invariant every seen, at in steps { at == -1 or (0 <= at < step and unknowns[at] == seen) }
+
     if not (0 <= unknown < size) { fail OrderProblem.unknown_out_of_range(step, unknown) }
     if steps[unknown] != -1 { fail OrderProblem.unknown_repeated(step, unknown) }
     steps[unknown] = i32(step)
