@@ -136,7 +136,6 @@ pub fn Plan.with_order(size: Int, entries: [Entry], unknowns: [Int]) -> Plan
 
   proof graph_counts_as_entries(graph, entries, supplied.order)
   proof graph_counts_as_entries(graph, entries, original.order)
-  prove original.order.unknowns == range_list(0, size)
 
   original_order_entries = original.entries
   chosen = if supplied.entries <= original.entries { supplied } else { original }

@@ -92,7 +92,6 @@ fn count_neighbors(pattern: Pattern) -> List<Int> {
       counts[at] + links_from(pattern, at - 1, column) == links_from(pattern, at - 1, 0)
     }
 
-    proof column_has_its_links(pattern, column)
     for slot in pattern.diagonal_slot(column) + 1..pattern.diagonal_slot(column + 1) {
       invariant counts.sum() <= 2 * slot and every count in counts { 0 <= count <= 2 * slot }
       invariant every at in 1..counts.size {
