@@ -1,5 +1,5 @@
 # cholesky
-A Stet package that solves sparse symmetric positive definite systems by Cholesky factoring. It reorders the unknowns by approximate minimum degree, and predicts the factor's size before any arithmetic. One plan then serves every matrix that has the same pattern. A factor also gives its matrix's log determinant, and the variances and covariances in its inverse.
+A Stet package that solves sparse symmetric positive definite systems by Cholesky factoring. It reorders the unknowns by approximate minimum degree, or in an order that you supply, and predicts the factor's size before any arithmetic. One plan then serves every matrix that has the same pattern. A factor also gives its matrix's log determinant, and the variances and covariances in its inverse.
 
 Add it to your project with `stet add PATH_TO_THIS_FOLDER local/cholesky`.
 
@@ -23,6 +23,21 @@ fn main() {
 }
 ```
 demo/main.stet goes on to handle a failed pivot. Run it with `stet run demo/main.stet`.
+
+## Supplying the order
+An order lists each of your unknowns once, with the first to be eliminated first. It may come from a mesh partitioner, or from an earlier plan. With the same import and `matrix`:
+```stet
+fn main() {
+  plan = Plan.with_order(3, matrix(3.0), [2, 1, 0])
+  saved = plan.elimination_order()
+  Console.print("{saved}: {plan.factor_entries} entries")  // [2, 1, 0]: 5 entries
+
+  // This has the same predictions, and gives the same answers to the last bit.
+  again = Plan.with_order(3, matrix(3.0), saved)
+  Console.print(again.factor(matrix(3.0)).solve([3.0, 1.0, 1.0])[0].to_fixed(2))  // 1.00
+}
+```
+Entries, right-hand sides and answers stay in your own numbering. Minimum degree isn't tried, and your list isn't rearranged. **But if it would create more fill than your own numbering does, the plan keeps 0, 1, 2 and so on instead.** `plan.elimination_order()` shows which it used.
 
 ## Likelihoods and standard errors
 With the same import and `matrix`:
@@ -58,6 +73,7 @@ The entries are about as accurate as solves would make them, for badly condition
 | Call | What it gives |
 |-|-|
 | `Plan.new(size, entries)` | A plan for the entries' places, their mirror images and the diagonal. Values are ignored, so an entry of 0 reserves a place. |
+| `Plan.with_order(size, entries, order)` | The same, with your order in place of minimum degree's. |
 | `plan.factor_entries` | How many numbers each factor will store, at 8 bytes each. A plan allocates none of them. |
 | `plan.fill()`, `plan.original_order_entries` | How many of those elimination creates, and how many a factor would store without reordering. |
 | `plan.is_reordered()`, `plan.elimination_order()` | Whether the unknowns were reordered, and their order. |
@@ -74,12 +90,15 @@ The entries are about as accurate as solves would make them, for badly condition
 Give `factor` or `trace` the lower triangle, the upper one or both, in any order. Entries at one place are added, as in finite element assembly, without their rounding piling up. A planned place that's left out is 0. If your entries stand for one triangle but fall on both sides of the diagonal, put the larger index in `row`.
 
 ## Failures
-Each is a case of `Problem`, prints as a sentence, and uses your own indexes.
+Each is a case of `Problem`, or of `OrderProblem` where that's shown. It prints as a sentence, and uses your own indexes.
 
 | Call | Problem | When |
 |-|-|-|
 | `Plan.new` | `bad_size(size)` | The size is negative, or 2^31 or more. |
 | | `out_of_range(row, column)` | An entry is outside the matrix. |
+| `Plan.with_order` | `bad_size`, `out_of_range` | As for `Plan.new`. These are reported first. |
+| | `OrderProblem.wrong_order_length(needed, given)` | The list's length isn't the size. |
+| | `OrderProblem.unknown_out_of_range(position, number)`, `OrderProblem.unknown_repeated(position, number)` | That's the first number that's outside the matrix, or that repeats an earlier one. Positions count from 0. |
 | `factor` | `outside_pattern(row, column)` | An entry is at a place that wasn't planned, even if it's 0. |
 | | `entry_not_finite(row, column)` | An entry, or the sum at its place, is infinite or a NaN. |
 | | `not_symmetric(row, column)` | Both triangles have nonzeros, and they disagree. |
@@ -123,9 +142,10 @@ These are from four cores of a shared Xeon with AVX-512, and vary by about a thi
 On one core, a factor or a solve takes two to four times as long. Without AVX-512, a factor with large dense parts, such as the truss's, takes about three times as long. bench/main.stet times other shapes, as in `plate 1000`.
 
 - Planning can take far longer than the table suggests. Five million observations of two crossed effects, with 4,000 levels each, take about 35 s to plan and 1 s to factor. A random network of a million unknowns, whose factor would have 73 billion entries, takes about 50 s and 9 GB to plan.
+- A supplied order can save much on a solid mesh. A cube of 63 points a side, each linked to 26 others, has 435 million entries by minimum degree, and factors in 10 s. In a nested dissection order, as tests/dissection.stet makes, it has 164 million and takes 1.7 s. List each separator's points together: with those of a level interleaved, the same fill takes 10 s.
 - Entries are added up fastest if they come in the order that they did for the plan, with neighbors near each other in the list.
 - Factoring includes the check for a singular matrix, which takes about as long as one solve. A matrix that's badly conditioned or has a failed pivot is factored a second time, with more care, which takes two to three times as long in all. One right at the limit can add about twenty solves' worth.
-- A chain of 64 or more unknowns, each linked to just the next by number, has a faster method of its own. That method passes on a chain that may be near the limit or past it, or that has a diagonal entry outside 1e-45 to 1e45. Such a chain takes about 30 times as long to factor, and over 10 times as long to solve.
+- A chain of 64 or more unknowns, each linked to just the next by number, has a faster method of its own, unless you have it eliminated in another order, which takes about ten times as long. That method passes on a chain that may be near the limit or past it, or that has a diagonal entry outside 1e-45 to 1e45. Such a chain takes about 30 times as long to factor, and over 10 times as long to solve.
 
 These are the same models' inverses, on a day when the machine was slower, so each has that run's factoring beside it. To repeat one, run `tmp/models grid inverse`.
 
@@ -142,11 +162,12 @@ These are the same models' inverses, on a day when the machine was slower, so ea
 
 ## What's proved, and what's tested
 ### Proved, for every call that returns
-- **Places.** `Plan.new` fails just when the size is bad or an entry is outside the matrix. The plan allows exactly the places that it was given, their mirror images and the diagonal. No factor is returned if an entry is at any other place, and a place that the plan allows is never reported as outside the pattern. Which entry a refusal names is only tested.
-- **Predictions.** `plan.factor_entries` is the number of entries that elimination in the plan's order creates, and `plan.original_order_entries` is that for your order. Both are judged by the plain definition in src/fill.stet, which shares no code with the counting. The first is never more than the second, and your order is kept if they're equal.
+- **Places.** `Plan.new` fails just when the size is bad or an entry is outside the matrix. A plan, made either way, allows exactly the places that it was given, their mirror images and the diagonal. No factor is returned if an entry is at any other place, and a place that the plan allows is never reported as outside the pattern. Which entry a refusal names is only tested.
+- **Supplied orders.** With a good size and entries, `Plan.with_order` fails just when the list doesn't have each unknown exactly once, and names the first mistake. A bad size or entry is reported before that. The plan lists your order back, unless it creates more fill than the original order, which is then kept. The order that an earlier plan of the same pattern listed is accepted and listed back, and gives the same two counts of entries. That its answers have the same bits is only tested.
+- **Predictions.** `plan.factor_entries` is the number of entries that elimination in the plan's order creates, and `plan.original_order_entries` is that for your own numbering. Both are judged by the plain definition in src/fill.stet, which shares no code with the counting. The first is never more than the second, and `Plan.new` keeps the original order if they're equal. A plan says that it's reordered just when its order isn't the original one.
 - **Storage.** A factor stores exactly `plan.factor_entries` numbers. That each is the right number, in the right place, is only tested.
 - **Refusals.** If the entries give one triangle, at allowed places, with no value beyond 1e30, then only a failed pivot can refuse them. (The proof covers up to 2^40 entries.) A failed pivot's index is within the matrix.
-- **One kind of matrix has to factor.** It's a chain of 64 or more unknowns, planned with no other places, whose diagonal entries are from 1e-8 to 1e8, and whose links are each at most 0.44 of the geometric mean of their two diagonal entries, with a `pivot_tolerance` of up to 1e-11. This covers rounding, and starts from the sums of your entries. Adding those up correctly is only tested, and so is the success of any other matrix.
+- **One kind of matrix has to factor.** It's a chain of 64 or more unknowns, planned in its original order and with no other places, whose diagonal entries are from 1e-8 to 1e8, and whose links are each at most 0.44 of the geometric mean of their two diagonal entries, with a `pivot_tolerance` of up to 1e-11. This covers rounding, and starts from the sums of your entries. Adding those up correctly is only tested, and so is the success of any other matrix.
 - **Solutions.** A right-hand side is refused for its length just when that isn't the plan's size, and a solution has that length. That a usable one gets a solution at all is only tested.
 - **Inverses.** An inverse has an entry at just the places that its plan allows, and refuses any other by the row and column that you gave. An entry and its mirror image are the same number, and the variances are its diagonal entries, in your order. That those are the right numbers is only tested, and so is getting an inverse at all.
 - **Traces.** No trace is returned if an entry is outside the pattern, and a planned place is never reported as outside it. Entries that meet the conditions under Refusals can only be refused as an overflow. The trace's value is only tested.
@@ -154,15 +175,16 @@ These are the same models' inverses, on a day when the machine was slower, so ea
 ### Proved to end
 These parts end and never panic, as long as memory lasts:
 - Finding the pattern, and `plan.allows`.
+- Checking a supplied order.
 - Adding up entries.
 - Building the graph and the elimination tree, and counting a factor's entries in a given order.
 - A long chain's own factoring, solving and inverting.
 - Reading an inverse's variances and entries.
 
-In the rest, which is the ordering, the layout of panels, their arithmetic, the check for a singular matrix, and the other work on log determinants, inverses and traces, each `while` loop is proved to end. The other loops run over a range or a list. Nothing is proved of panics there, so no proof says that a whole call of `Plan.new`, `factor`, `solve`, `log_determinant`, `inverse` or `trace` returns.
+In the rest, which is the ordering, the layout of panels, their arithmetic, the check for a singular matrix, and the other work on log determinants, inverses and traces, each `while` loop is proved to end. The other loops run over a range or a list. Nothing is proved of panics there, so no proof says that a whole call of `Plan.new`, `Plan.with_order`, `factor`, `solve`, `log_determinant`, `inverse` or `trace` returns.
 
 ### Checked on every call
-- The elimination order has each unknown once.
+- Minimum degree's order has each unknown once.
 - The factor's rows, which the plan finds by a second method, are as many as were predicted. A long chain has no fill, and skips this.
 - No more panels wait to update another than have been factored. One loop's ending rests on this.
 - A solution, an inverse and a trace have only finite numbers, and every variance is positive. The checks themselves are proved.
@@ -189,5 +211,6 @@ The scripts in test/ try what needs a large matrix or a built program:
 | ungrounded.stet | Large networks are refused without a ground, and solved with one. |
 | long_chains.stet | Chains of up to a million unknowns get the usual method's verdicts and solutions. |
 | inverses.stet | A time series of 2 million unknowns, a 700 by 700 grid and a nearly collinear regression get the right inverses. |
+| dissection.sh | A cube of 31 points a side has the known fill and log determinant in a nested dissection order, and the same bits when a plan's order is supplied again. |
 | threads.sh | Plans, factors, solutions, log determinants, inverses, traces, refusals, failed pivots and verdicts at the limit have the same bits on 1, 2 and 5 cores, and with several callers at once. |
 | vectors.sh | They have the same bits with and without AVX-512. It's skipped on a processor that has none. |
