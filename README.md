@@ -162,15 +162,20 @@ These are the same models' inverses, on a day when the machine was slower, so ea
 
 ## What's proved, and what's tested
 ### Proved, for every call that returns
-- **Places.** `Plan.new` fails just when the size is bad or an entry is outside the matrix. A plan, made either way, allows exactly the places that it was given, their mirror images and the diagonal. No factor is returned if an entry is at any other place, and a place that the plan allows is never reported as outside the pattern. Which entry a refusal names is only tested.
-- **Supplied orders.** With a good size and entries, `Plan.with_order` fails just when the list doesn't have each unknown exactly once, and names the first mistake. A bad size or entry is reported before that. The plan lists your order back, unless it creates more fill than the original order, which is then kept. The order that an earlier plan of the same pattern listed is accepted and listed back, and gives the same two counts of entries. That its answers have the same bits is only tested.
-- **Predictions.** `plan.factor_entries` is the number of entries that elimination in the plan's order creates, and `plan.original_order_entries` is that for your own numbering. Both are judged by the plain definition in src/fill.stet, which shares no code with the counting. The first is never more than the second, and `Plan.new` keeps the original order if they're equal. A plan says that it's reordered just when its order isn't the original one.
-- **Storage.** A factor stores exactly `plan.factor_entries` numbers. That each is the right number, in the right place, is only tested.
-- **Refusals.** If the entries give one triangle, at allowed places, with no value beyond 1e30, then only a failed pivot can refuse them. (The proof covers up to 2^40 entries.) A failed pivot's index is within the matrix.
-- **One kind of matrix has to factor.** It's a chain of 64 or more unknowns, planned in its original order and with no other places, whose diagonal entries are from 1e-8 to 1e8, and whose links are each at most 0.44 of the geometric mean of their two diagonal entries, with a `pivot_tolerance` of up to 1e-11. This covers rounding, and starts from the sums of your entries. Adding those up correctly is only tested, and so is the success of any other matrix.
-- **Solutions.** A right-hand side is refused for its length just when that isn't the plan's size, and a solution has that length. That a usable one gets a solution at all is only tested.
-- **Inverses.** An inverse has an entry at just the places that its plan allows, and refuses any other by the row and column that you gave. An entry and its mirror image are the same number, and the variances are its diagonal entries, in your order. That those are the right numbers is only tested, and so is getting an inverse at all.
-- **Traces.** No trace is returned if an entry is outside the pattern, and a planned place is never reported as outside it. Entries that meet the conditions under Refusals can only be refused as an overflow. The trace's value is only tested.
+These rules are about places, counts and refusals. That the numbers in a factor, a solution, an inverse or a trace are right is only tested. So is getting one of those at all, apart from the one kind of matrix below that has to factor.
+
+- **Places.** `Plan.new` fails just when the size is bad or an entry is outside the matrix. Every plan allows exactly the places that it was given, their mirror images and the diagonal. No factor or trace is returned if an entry is at any other place, and an allowed place is never reported as outside the pattern. Which entry a refusal names is only tested.
+- **Supplied orders.** `Plan.with_order` reports a bad size or entry first. Otherwise it fails just when the list doesn't have each unknown exactly once, and names the first mistake. The plan lists your order back, unless that creates more fill than the original order, which is then kept.
+- **Saved orders.** If you supply the order that an earlier plan of the same pattern listed, it's accepted and listed back, with the same `factor_entries` and `original_order_entries`. That the answers have the same bits is only tested.
+- **Predictions.** `plan.factor_entries` is the number of entries that elimination in the plan's order creates, by the plain definition in src/fill.stet. `plan.original_order_entries` is that for your own numbering. The first is never more than the second, and `Plan.new` keeps the original order if they're equal. A plan says that it's reordered just when its order isn't the original one. `plan.fill()` is only tested.
+- **Storage.** A factor stores exactly `plan.factor_entries` numbers. That isn't a limit on memory, since the plan and the working space are extra. For a wide band, planning alone can take about as much as the factor.
+- **Good entries.** Suppose that you give one triangle, at allowed places, in up to 2^40 entries whose values are from -1e30 to 1e30. Then `factor` can only refuse them for a failed pivot, and `trace` only for an overflow. A failed pivot's index is always within the matrix.
+- **One kind of matrix has to factor,** even with rounding, if `pivot_tolerance` is at most 1e-11. The proof starts from the sums of your entries, and adding those up is only tested. The matrix has to meet all of these:
+  - It's a chain of 64 or more unknowns, each linked to just the next, and is planned in that order with no other places.
+  - Its diagonal entries are from 1e-8 to 1e8.
+  - Each link's size is at most 0.44 of the geometric mean of its two diagonal entries.
+- **Solutions.** A right-hand side is refused for its length just when that isn't the plan's size, and a solution has that length.
+- **Inverses.** An inverse has an entry at just the places that its plan allows, and refuses any other by the row and column that you gave. An entry and its mirror image are the same number, and the variances are its diagonal entries, in your order.
 
 ### Proved to end
 These parts end and never panic, as long as memory lasts:
