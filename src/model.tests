@@ -91,6 +91,18 @@ pub fn grid(width: Int, height: Int, depth: Int = 1) -> List<Entry> {
   entries
 }
 
+// Returns the lower triangle of a line of nodes that's grounded at its first, with its entries in the
+// order of their slots. Link i joins nodes i and i + 1.
+pub fn line(ground: F64, links: [F64]) -> List<Entry> {
+  var entries = entries_of([(0, 0, ground)])
+  for node, link in links {
+    entries[2 * node].value += link
+    entries.append(entries_of([(node + 1, node, -link), (node + 1, node + 1, link)]))
+  }
+
+  entries
+}
+
 // Returns the lower triangle of a time series' precision matrix. Its determinant is 3/4, and its
 // inverse is 4/3 on the diagonal and 2/3 beside it.
 pub fn time_series(size: Int) -> List<Entry> {
@@ -246,4 +258,17 @@ pub fn multiply(triangle: [Entry], x: [F64]) -> List<F64> {
   }
 
   product
+}
+
+// Says whether each equation holds to this fraction of the sum of its terms' sizes.
+pub fn meets_equations(triangle: [Entry], x: [F64], right_side: [F64], fraction: F64) -> Bool {
+  found = multiply(triangle, x)
+  sizes = multiply(
+    triangle.map(entry => Entry { ..entry, value: entry.value.abs() }),
+    x.map(value => value.abs()),
+  )
+
+  counting(x.size).all(row => {
+    (found[row] - right_side[row]).abs() <= fraction * (sizes[row] + right_side[row].abs())
+  })
 }

@@ -1,8 +1,10 @@
 // Compares a very long chain's own method with the usual one, at tolerances from far inside the
 // chain's limit to past it. One more unknown, which is linked to nothing, forces the usual method.
+// It also checks each equation of a very long cable.
 
 import cholesky { Entry, Options, Plan }
 import random
+import ../bench/residual { residual }
 
 type Chain {
   name: Text,
@@ -89,7 +91,25 @@ fn are_near(x: [F64], y: [F64], fraction: F64) -> Bool {
   true
 }
 
+fn check_equations(size: Int) {
+  var entries: List<Entry> = [Entry { row: 0, column: 0, value: 1.0 }]
+  var right_side = List.filled(size, 0.0)
+  for node in 0..size - 1 {
+    link = F64(1 + node % 3)
+    entries[2 * node].value += link
+    entries.push(Entry { row: node + 1, column: node, value: -link })
+    entries.push(Entry { row: node + 1, column: node + 1, value: link })
+    current = link * F64(node % 5 - (node + 1) % 5)
+    right_side[node] += current
+    right_side[node + 1] -= current
+  }
+
+  worst = residual(entries, Plan.new(size, entries).factor(entries).solve(right_side), right_side)
+  if not (worst <= 1e-14) { panic("an equation is off by {worst} of its terms") }
+}
+
 fn main() {
+  check_equations(1_000_000)
   often = List.filled_by(100, at => 70_000 + 1_299 * at)
   for chain in [
     Chain {

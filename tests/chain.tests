@@ -141,3 +141,18 @@ test "a long chain refuses a bad right-hand side, and a solution that overflows"
   expect factor.solve(List.filled(99, 1.0) + [F64.nan()]) fails Problem.right_side_not_finite(99)
   expect factor.solve(List.filled(100, 1e306)) fails Problem.solution_overflow
 }
+
+test "a stiff link far along a cable carries all of its current" {
+  entries = model.line(1e-3, List.filled_by(4999, at => if at == 4095 { 1e10 } else { 1.0 }))
+  right_side = List.filled_by(5000, node => F64(Int(node == 4090) - Int(node == 4099)))
+  x = Plan.new(5000, entries).factor(entries).solve(right_side)
+  expect (1e10 * (x[4095] - x[4096])).is_near(1.0, 1e-3)
+}
+
+test "a long cable with links from 1 to a million meets every equation" {
+  size = each(5000, 20_000)
+  entries = model.line(1.0, List.filled_by(size - 1, at => (10.0).powi((at + 6) % 7)))
+  right_side = model.multiply(entries, List.filled_by(size, node => F64(node % 5)))
+  x = Plan.new(size, entries).factor(entries).solve(right_side)
+  expect model.meets_equations(entries, x, right_side, 1e-14)
+}
