@@ -93,6 +93,19 @@ test "segments lose no accuracy on a chain that's badly conditioned" (seed: u64)
   }
 }
 
+test "any chain's solution meets every equation, wherever the segments end" (seed: u64) {
+  var rng = random.new(seed)
+  entries = model.any_chain(1 + rng.below(400), rng.next())
+  var values = entries.map(entry => entry.value)
+  if not try_factor(edit values, 1e-15) { return }
+
+  right_side = model.any_right_side(entries, rng.next())
+  for segment_size in [1, 2, 7, 20, 100, usual_segment_size] {
+    x = solve(values, right_side, segment_size)
+    expect model.meets_equations(entries, x, right_side, 1e-14)
+  }
+}
+
 test "a chain that's indefinite, singular or in extreme units isn't taken" {
   var values = each(
     [1.0, 2.0, 1.0].list(),

@@ -91,8 +91,8 @@ pub fn grid(width: Int, height: Int, depth: Int = 1) -> List<Entry> {
   entries
 }
 
-// Returns the lower triangle of a line of nodes that's grounded at its first, with its entries in the
-// order of their slots. Link i joins nodes i and i + 1.
+// Returns the lower triangle of a line of nodes that's grounded at its first, with its entries in
+// the order of their slots. Link i joins nodes i and i + 1.
 pub fn line(ground: F64, links: [F64]) -> List<Entry> {
   var entries = entries_of([(0, 0, ground)])
   for node, link in links {
@@ -163,6 +163,27 @@ pub fn any_chain(size: Int, seed: u64) -> List<Entry> {
     (row, column) = ((slot + 1) / 2, slot / 2)
     Entry { row, column, value: sums[slot] * units[row] * units[column] }
   })
+}
+
+// Returns a right-hand side for a chain, in its units. It may be rough, have one sign, be nearly
+// all zeros, or cancel so that the solution is rough or has long runs of zeros.
+pub fn any_right_side(chain: [Entry], seed: u64) -> List<F64> {
+  var rng = random.new(seed), right_side = List<F64>(), x = List<F64>()
+  (size, kind) = ((chain.size + 1) / 2, rng.below(5))
+  for step in 0..size {
+    unit = chain[2 * step].value.abs().sqrt()
+    draw = match kind {
+      0 => rng.float()
+      1 => F64(Int(step == size / 3) - Int(step == size / 2))
+      2 => if step * 4 / size % 2 == 0 { 0.0 } else { rng.float() }
+      else => rng.float() - 0.5
+    }
+
+    right_side.push(draw * unit)
+    x.push(draw / unit)
+  }
+
+  if kind is 2 | 3 { multiply(chain, x) } else { right_side }
 }
 
 // Returns the size of the factor if each step takes an unknown that has the fewest neighbors.
@@ -260,15 +281,17 @@ pub fn multiply(triangle: [Entry], x: [F64]) -> List<F64> {
   product
 }
 
-// Says whether each equation holds to this fraction of the sum of its terms' sizes.
+// Says whether each equation holds to this fraction of the sum of its terms' sizes. A solution may
+// die away past the smallest float, so an unknown or a sum counts as at least 1e-300.
 pub fn meets_equations(triangle: [Entry], x: [F64], right_side: [F64], fraction: F64) -> Bool {
   found = multiply(triangle, x)
   sizes = multiply(
     triangle.map(entry => Entry { ..entry, value: entry.value.abs() }),
-    x.map(value => value.abs()),
+    x.map(value => max(value.abs(), 1e-300)),
   )
 
   counting(x.size).all(row => {
-    (found[row] - right_side[row]).abs() <= fraction * (sizes[row] + right_side[row].abs())
+    (found[row] - right_side[row]).abs()
+      <= fraction * max(sizes[row] + right_side[row].abs(), 1e-300)
   })
 }

@@ -156,3 +156,17 @@ test "a long cable with links from 1 to a million meets every equation" {
   x = Plan.new(size, entries).factor(entries).solve(right_side)
   expect model.meets_equations(entries, x, right_side, 1e-14)
 }
+
+// A chain that's short, near the limit, in extreme units or in another order goes by panels.
+test "any chain's solution meets every equation, by either method" (seed: u64) {
+  var rng = random.new(seed)
+  size = 1 + rng.below(150)
+  entries = model.any_chain(size, rng.next())
+  order = if rng.chance(0.8) { model.counting(size) } else { model.counting(size).reversed() }
+  factor = Plan.with_order(size, entries, order).factor(entries) catch :failed_pivot(_, _) {
+    return
+  }
+
+  right_side = model.any_right_side(entries, rng.next())
+  expect model.meets_equations(entries, factor.solve(right_side), right_side, 1e-14)
+}
