@@ -20,6 +20,7 @@
 14. An order that I supply takes the place of minimum degree's. Unless rule 3 forbids it, the plan uses it just as I gave it, and lists it back.
 15. A list that doesn't have each unknown exactly once gets a refusal, and never a plan or a crash.
 16. If I supply the order that an earlier plan of the same pattern listed, I get that plan's predictions, and the same answers to the last bit.
+17. A chain's solution meets every one of its equations to 1e-14 of the sum of its terms' sizes, however long the chain is. The exception is where an unknown or that sum is below about 1e-300, and floats run out of digits.
 
 ## Other rules that a user would notice
 - The entries may give either triangle, or both if they agree. Nonzeros on both sides of the diagonal that don't mirror each other are refused, since adding them up or picking a side could solve the wrong system unnoticed.
