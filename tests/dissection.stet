@@ -2,70 +2,13 @@
 // test/dissection.sh runs it.
 
 import cholesky { Entry, Plan }
+import ./mesh { Mesh, check }
 
-const side = 31
-const size = side * side * side
-
-// Each point is linked to the up to 26 around it.
-fn cube() -> List<Entry> {
-  var entries = List<Entry>()
-  for row in 0..size {
-    point = [row % side, row / side % side, row / side / side]
-    around = Region {
-      low: point.map(at => max(at - 1, 0)),
-      high: point.map(at => min(at + 2, side)),
-    }
-
-    for column in around.points() {
-      if column <= row {
-        entries.push(Entry { row, column, value: if column == row { 27.0 } else { -1.0 } })
-      }
-    }
-  }
-
-  entries
-}
-
-// The points from `low` up to `high`, along x, y and z.
-type Region { low: List<Int>, high: List<Int> }
-
-// Lists the unknowns by rising number.
-fn Region.points(self) -> List<Int> {
-  var points = List<Int>()
-  for z in @low[2]..@high[2] {
-    for y in @low[1]..@high[1] {
-      for x in @low[0]..@high[0] { points.push(x + side * (y + side * z)) }
-    }
-  }
-
-  points
-}
-
-// Lists the two halves, and then the plane between them.
-// allow(may-not-terminate): each call halves a side.
-fn Region.dissected(self) -> List<Int> {
-  lengths = List.filled_by(3, axis => @high[axis] - @low[axis])
-  if lengths.has(0) { return [] }
-
-  axis = [0, 1, 2].max_by(axis => (lengths[axis], axis)) else panic("there are three axes")
-  middle = @low[axis] + lengths[axis] / 2
-  @slice(axis, @low[axis], middle).dissected()
-    + @slice(axis, middle + 1, @high[axis]).dissected()
-    + @slice(axis, middle, middle + 1).points()
-}
-
-fn Region.slice(self, axis: Int, start: Int, end: Int) -> Region {
-  var part = copy self
-  (part.low[axis], part.high[axis]) = (start, end)
-  part
-}
-
-fn check(holds: Bool, what: Str) {
-  if not holds { panic("it isn't so that {what}") }
-}
+const cube = Mesh { sides: [31, 31, 31] }
+const size = cube.size()
 
 fn check_dissection(entries: [Entry]) {
-  order = Region { low: [0, 0, 0], high: [side, side, side] }.dissected()
+  order = cube.dissected()
   check(
     order[..6] == [0, 2, 1, 62, 64, 63] and order[size - 1] == 15_375,
     "the order is the known one",
@@ -88,7 +31,7 @@ fn answers(plan: Plan, entries: [Entry]) -> List<u64> {
 }
 
 fn main() {
-  entries = cube()
+  entries = cube.entries(27.0, 1.0)
   check_dissection(entries)
 
   first = Plan.new(size, entries)
