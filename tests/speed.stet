@@ -1,0 +1,89 @@
+// Checks that a mesh's time depends on how much arithmetic its factor needs, and on little else.
+// Each is compared with the same mesh, shuffled and ordered by the package. test/speed.sh runs this
+// on one core, whose own time is counted, so that other programs hardly change the result.
+
+import cholesky { Entry, Plan }
+import random
+import unix { Process }
+import ./mesh { Mesh, check }
+
+type Cost { products: F64, factor: F64, inverse: F64 }
+
+fn milliseconds() -> F64 { F64(Process.read_clock(:thread)) / 1e6 }
+
+fn cost_of(plan: Plan, entries: [Entry]) -> Cost {
+  var counts = List.filled(plan.size(), 0.0)
+  for entry in plan.factor(entries).entries() { counts[entry.column] += 1.0 }
+
+  var cost = Cost { products: counts.sum(count => count * count), factor: 1e9, inverse: 1e9 }
+  for _ in 0..3 {
+    started = milliseconds()
+    factor = plan.factor(entries)
+    factored = milliseconds()
+    _ = factor.inverse()
+    cost.inverse = min(cost.inverse, milliseconds() - factored)
+    cost.factor = min(cost.factor, factored - started)
+  }
+
+  cost
+}
+
+// The machine's own speed varies too, so this allows three times as long where two would do.
+fn check_cost(name: Str, cost: Cost, usual: Cost) {
+  work = max(1.0, cost.products / usual.products)
+  (factor, inverse) = (cost.factor / usual.factor / work, cost.inverse / usual.inverse / work)
+  Console.print(
+    "{name}: {factor.to_fixed(1)} times as long to factor, and {inverse.to_fixed(1)} to invert"
+  )
+  check(factor <= 3.0 and inverse <= 3.0, "{name} is about as quick as usual")
+}
+
+type Numbering = in_turn | from_both_ends | by_distance | dissected
+
+fn Numbering.order(self, box: Mesh, entries: [Entry]) -> List<Int> {
+  size = box.size()
+  match self {
+    :in_turn => box.in_turn()
+    :from_both_ends => box.in_turn().map(at => if at % 2 == 0 { at / 2 } else { size - 1 - at / 2 })
+    :by_distance => nearest_first(size, entries).reversed()
+    :dissected => box.dissected()
+  }
+}
+
+// Lists the unknowns by their distance from the first, as Cuthill and McKee do.
+fn nearest_first(size: Int, entries: [Entry]) -> List<Int> {
+  var neighbors = List.filled(size, List<Int>()), listed = Set.of([0]), order: List<Int> = [0]
+  for entry in entries {
+    neighbors[entry.row].push(entry.column)
+    neighbors[entry.column].push(entry.row)
+  }
+
+  for at in 0..size {
+    for other in neighbors[order[at]] {
+      if not listed.has(other) { order.push(other) }
+      listed.add(other)
+    }
+  }
+
+  order
+}
+
+fn main() {
+  var rng = random.new(1)
+  for round in 0..4 {
+    sides = if round < 2 { [12, 12, 60] } else { [20, 20, 20] }
+    box = Mesh {
+      sides: [sides[0] + rng.below(5), sides[1] + rng.below(5), sides[2] + rng.below(9)],
+    }
+
+    entries = if round % 2 == 0 { box.entries(7.0) } else { box.entries(27.0, 1.0) }
+    shuffled = mesh.renumbered(entries, box.shuffled())
+    usual = cost_of(Plan.new(box.size(), shuffled), shuffled)
+
+    for numbering in Numbering.all {
+      numbered = mesh.renumbered(entries, numbering.order(box, entries))
+      plan = Plan.with_order(box.size(), numbered, box.in_turn())
+      check_cost("{box.sides}, {numbering}", cost_of(plan, numbered), usual)
+    }
+  }
+}
