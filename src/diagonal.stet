@@ -35,6 +35,15 @@ pub fn Diagonal.of(
   Diagonal { entries, nonzeros, tolerance }
 }
 
+// Returns the diagonal for an order that takes these steps in turn.
+pub fn Diagonal.rearranged(self, steps: [i32]) -> Diagonal {
+  Diagonal {
+    entries: steps.map(step => @entries[step]),
+    nonzeros: steps.map(step => @nonzeros[step]),
+    tolerance: @tolerance,
+  }
+}
+
 // Returns the error that's allowed for one term of an entry. It's a fraction of the entry, so that
 // units don't matter. Below the smallest normal float, rounding errors stop shrinking with the
 // number.

@@ -58,6 +58,24 @@ pub fn Outline.of(graph: Graph, order: Order, tree: Tree) -> Outline {
   outline
 }
 
+// Returns an outline whose panels start at these steps. In a panel, each step has to be the parent
+// of the one before it. They all get the rows of the last, which has those of the others.
+pub fn Outline.padded(graph: Graph, order: Order, tree: Tree, take firsts: List<u32>) -> Outline {
+  require firsts.size > 0
+  claim result.sizes().size == result.panel_count()
+
+  var row_starts = List.filled(firsts.size, 0), column_panels = List<u32>()
+  for panel, end in firsts[1..] {
+    column_panels.grow_to(end, u32(panel))
+    row_starts[panel + 1] = row_starts[panel] + Int(tree.counts[end - 1]) - 1
+  }
+
+  rows = List.filled(row_starts[firsts.size - 1], u32(0))
+  var outline = Outline { firsts, column_panels, row_starts, rows }
+  outline.find_rows(graph, order, tree)
+  outline
+}
+
 proof fn one_more_column(width: Int, count: Int) {
   require width >= 0
   claim entries_in(width + 1, count - 1) == entries_in(width, count) + count

@@ -10,6 +10,7 @@ import ./layout { Layout }
 import ./numeric
 import ./order { Order }
 import ./outline { Outline }
+import ./padding { Padded }
 import ./panel { Values, count_all }
 import ./pattern { Pattern }
 import ./rescaling { Rescaled }
@@ -17,12 +18,14 @@ import ./rounding { Audit }
 import ./substitution
 import ./sum { Care, total_of }
 import ./sweep
+import ./transfer { transfer }
 import ./tree { Tree }
 
 // The part of a plan that its factors share.
 pub type Structure {
   pub readonly order: Order,
   pub readonly layout: Layout,
+  padded: Padded?,
   row_places: List<u32>,   // How many places each unknown has in the pattern.
   row_lengths: List<u32>,  // How many earlier steps update each step.
 }
@@ -32,15 +35,16 @@ pub fn Structure.of(places: Pattern, graph: Graph, take order: Order, tree: Tree
   claim result.layout.entry_count() == tree.counts.sum(count => Int(count))
 
   panels = Outline.of(graph, order, tree)
-  (layout, (row_places, row_lengths)) = parallel.both_complete(
+  (layout, (padded, row_places, row_lengths)) = parallel.both_complete(
     () => Layout.of(places, graph, order, panels),
     () => (
+      Padded.of(places, graph, order, tree, panels),
       List.filled_by(graph.size, unknown => u32(1 + graph.neighbors(unknown).size)),
       panels.row_lengths(),
     ),
   )
 
-  Structure { order, layout, row_places, row_lengths }
+  Structure { order, layout, padded, row_places, row_lengths }
 }
 
 // A factor's numbers, and the care that its matrix needs.
@@ -55,16 +59,36 @@ pub fn Structure.factor(self, places: Pattern, sums: [F64], tolerance: F64) -> F
   entries = Diagonal.of(places, @row_places, sums, @order, tolerance)
   audit = Audit { pattern: places, sums, order: @order, diagonal: entries }
   {
-    quick = numeric.factor(@layout, sums, entries, :quick)
+    quick = @eliminate(sums, entries, :quick)
     if audit.clears(@layout, quick, @row_lengths) {
       return Factored { values: quick, care: :quick }
     }
   } catch _ {}
 
   // Lost updates can spoil such a factor, or fail a sound pivot, so only the careful way decides.
-  values = numeric.factor(@layout, sums, entries, :careful)
+  values = @eliminate(sums, entries, :careful)
   audit.check(@layout, values, @row_lengths)
   Factored { values, care: :careful }
+}
+
+// Returns the factor's values. If it's careful, it fails at the first bad pivot in the plan's
+// order.
+fn Structure.eliminate(self, sums: [F64], entries: Diagonal, care: Care) -> List<Values>
+    fails BadPivot {
+  claim if succeeds { count_all(result) == @layout.entry_count() }
+
+  padded = @padded else return numeric.factor(@layout, sums, entries, care)
+  steps = padded.order.unknowns.map(unknown => @order.steps[unknown])
+  values = numeric.factor(padded.layout, sums, entries.rearranged(steps), care) catch bad {
+    step = steps[bad.step]
+    if care is :careful and steps[bad.step..].any(untried => untried < step) {
+      return numeric.factor(@layout, sums, entries, care)
+    }
+
+    fail BadPivot { ..bad, step }
+  }
+
+  transfer(values, padded.layout, padded.order, @layout, @order)
 }
 
 // The right-hand side and the solution are in the caller's order.
@@ -108,24 +132,33 @@ pub fn Structure.inverse(self, places: Pattern, factored: Factored) -> List<F64>
   proved require @order.unknowns.size == places.size
   claim result.size == places.slot_count()
 
+  padded = @padded else return inverse_of(factored.values, @layout, @order, places)
+  if padded.order.unknowns.size != places.size { panic("both orders have every unknown") }
+  values = transfer(factored.values, @layout, @order, padded.layout, padded.order)
+  inverse_of(values, padded.layout, padded.order, places)
+}
+
+fn inverse_of(values: [Values], layout: Layout, order: Order, places: Pattern) -> List<F64> {
+  proved require order.unknowns.size == places.size
+  claim result.size == places.slot_count()
+
   // Each try is dropped before the next is made.
   {
-    quick = inversion.invert<1>(@layout, factored.values)
-    if cancellation.is_harmless(@layout, factored.values, quick) {
-      return inversion.by_slot(@layout, quick, places, @order)
+    quick = inversion.invert<1>(layout, values)
+    if cancellation.is_harmless(layout, values, quick) {
+      return inversion.by_slot(layout, quick, places, order)
     }
   }
 
   {
-    precise =
-      inversion.by_slot(@layout, inversion.invert<2>(@layout, factored.values), places, @order)
+    precise = inversion.by_slot(layout, inversion.invert<2>(layout, values), places, order)
     if precise.all(entry => entry.is_finite()) { return precise }
   }
 
   // It may be only the terms that overflowed.
-  rescaled = Rescaled.of(@layout, factored.values)
+  rescaled = Rescaled.of(layout, values)
   var entries =
-    inversion.by_slot(@layout, inversion.invert<2>(@layout, rescaled.values), places, @order)
-  rescaled.restore(places, @order, edit entries)
+    inversion.by_slot(layout, inversion.invert<2>(layout, rescaled.values), places, order)
+  rescaled.restore(places, order, edit entries)
   entries
 }
