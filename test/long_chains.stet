@@ -1,6 +1,6 @@
 // Compares a very long chain's own method with the usual one, at tolerances from far inside the
 // chain's limit to past it. One more unknown, which is linked to nothing, forces the usual method.
-// It also checks each equation of a very long cable.
+// It also checks each equation of two long cables.
 
 import cholesky { Entry, Options, Plan }
 import random
@@ -91,11 +91,11 @@ fn are_near(x: [F64], y: [F64], fraction: F64) -> Bool {
   true
 }
 
-fn check_equations(size: Int) {
+fn check_equations(size: Int, link_at: fn(Int) -> F64) {
   var entries: List<Entry> = [Entry { row: 0, column: 0, value: 1.0 }]
   var right_side = List.filled(size, 0.0)
   for node in 0..size - 1 {
-    link = F64(1 + node % 3)
+    link = link_at(node)
     entries[2 * node].value += link
     entries.push(Entry { row: node + 1, column: node, value: -link })
     entries.push(Entry { row: node + 1, column: node + 1, value: link })
@@ -109,7 +109,8 @@ fn check_equations(size: Int) {
 }
 
 fn main() {
-  check_equations(1_000_000)
+  check_equations(20_000, node => (10.0).powi((node + 6) % 7))
+  check_equations(1_000_000, node => F64(1 + node % 3))
   often = List.filled_by(100, at => 70_000 + 1_299 * at)
   for chain in [
     Chain {

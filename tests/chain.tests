@@ -150,7 +150,7 @@ test "a stiff link far along a cable carries all of its current" {
 }
 
 test "a long cable with links from 1 to a million meets every equation" {
-  size = each(5000, 20_000)
+  size = 5000
   entries = model.line(1.0, List.filled_by(size - 1, at => (10.0).powi((at + 6) % 7)))
   right_side = model.multiply(entries, List.filled_by(size, node => F64(node % 5)))
   x = Plan.new(size, entries).factor(entries).solve(right_side)
