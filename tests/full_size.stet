@@ -1,7 +1,7 @@
 // Checks the answers for some ordinary models at their full size. Given `timed`, it checks how long
 // they take too, which needs a machine that has nothing else to do.
 
-import cholesky { Entry, Factor, Plan }
+import cholesky { Entry, Plan }
 import ./mesh { Mesh, check }
 
 fn is_timed() -> Bool { Env.args().has("timed") }
@@ -71,7 +71,27 @@ fn check_dissected_cube() {
   }
 }
 
+fn check_strong_diagonal() {
+  cube = Mesh { sides: [48, 48, 48] }
+  (weak, strong) = (cube.entries(7.0), cube.entries(10_006.0))
+  plan = Plan.new(cube.size(), weak)
+  other = run("a weak diagonal", plan, weak, 207_120.038497491)
+  check_at_most_twice(run("a strong diagonal", plan, strong, 1_018_656.29447424), other)
+
+  units = List.filled_by(cube.size(), at => (2.0).powi(300 * (at % 3 - 1)))
+  var right_side = List.filled(cube.size(), 0.0)
+  for Entry { row, column, value } in strong {
+    right_side[row] += units[row] * value
+    if row != column { right_side[column] += units[column] * value }
+  }
+
+  for at, value in plan.factor(mesh.in_units(strong, units)).solve(right_side) {
+    check((value * units[at]).is_near(1.0, 1e-12), "a strong diagonal is solved in any units")
+  }
+}
+
 fn main() {
   check_bar()
   check_dissected_cube()
+  check_strong_diagonal()
 }

@@ -93,6 +93,14 @@ pub fn renumbered(entries: [Entry], order: [Int]) -> List<Entry> {
   })
 }
 
+// Multiplies each unknown's row and column by its unit.
+pub fn in_units(entries: [Entry], units: [F64]) -> List<Entry> {
+  entries.map(entry => Entry {
+    ..entry,
+    value: entry.value * units[entry.row] * units[entry.column],
+  })
+}
+
 pub fn check(holds: Bool, what: Str) {
   if holds { return }
   Log.line("it isn't so that {what}")
