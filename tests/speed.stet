@@ -1,9 +1,10 @@
 // Checks that a mesh's time depends on how much arithmetic its factor needs, and on little else.
-// Each is compared with the same mesh, shuffled and ordered by the package. test/speed.sh runs this
-// on one core, whose own time is counted, so that other programs hardly change the result.
+// Each numbering is compared with a shuffled one that the package orders, and each set of values
+// with ordinary ones. test/speed.sh runs this on one core, whose own time is counted, so that other
+// programs hardly change the result.
 
 import cholesky { Entry, Plan }
-import random
+import random { Rng }
 import unix { Process }
 import ./mesh { Mesh, check }
 
@@ -68,8 +69,7 @@ fn nearest_first(size: Int, entries: [Entry]) -> List<Int> {
   order
 }
 
-fn main() {
-  var rng = random.new(1)
+fn check_numberings(edit rng: Rng) {
   for round in 0..4 {
     sides = if round < 2 { [12, 12, 60] } else { [20, 20, 20] }
     box = Mesh {
@@ -86,4 +86,33 @@ fn main() {
       check_cost("{box.sides}, {numbering}", cost_of(plan, numbered), usual)
     }
   }
+}
+
+// The diagonal outweighs the links by up to 1e40. The units are ordinary, all huge, all tiny or
+// mixed.
+fn check_values(edit rng: Rng) {
+  box = Mesh { sides: [22, 24, 26] }
+  for order in [Plan.new(box.size(), box.entries(7.0)).elimination_order().list(), box.in_turn()] {
+    plan = Plan.with_order(box.size(), box.entries(7.0), order)
+    usual = cost_of(plan, box.entries(7.0))
+    for (lowest, highest) in [(0, 0), (400, 400), (-480, -480), (-480, 400)] {
+      diagonal = (10.0).pow(4.0 * (10.0).pow(rng.float()))
+      var units = List<F64>()
+      for _ in 0..box.size() {
+        units.push((2.0).powi(lowest + rng.below(highest - lowest + 1)))
+      }
+
+      check_cost(
+        "a diagonal of 1e{diagonal.log10().round()} in units of 2^{lowest} to 2^{highest}",
+        cost_of(plan, mesh.in_units(box.entries(diagonal), units)),
+        usual,
+      )
+    }
+  }
+}
+
+fn main() {
+  var rng = random.new(1)
+  check_numberings(edit rng)
+  check_values(edit rng)
 }
