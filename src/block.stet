@@ -147,6 +147,11 @@ pub inline fn Block.rows_of(self, panel: Panel) -> [u32] {
   @rows[panel.rows_start..Int(panel.rows_start) + Int(panel.below)]
 }
 
+// Returns the row that's at a place in a panel, counting from the panel's first.
+pub inline fn Block.row_at(self, panel: Panel, place: Int) -> Int {
+  if place < panel.width { panel.first + place } else { @rows_of(panel)[place - panel.width] }
+}
+
 pub inline fn Block.loads_of(self, index: Int) -> [Load] {
   end = if index + 1 < @load_starts.size { Int(@load_starts[index + 1]) } else { @loads.size }
   @loads[@load_starts[index]..end]

@@ -11,6 +11,7 @@ import ./block { Block }
 import ./front { variance_cell }
 import ./layout { Layout }
 import ./panel { Values }
+import ./rescaling { Units }
 import ./substitution
 
 // Returns how many times its own rounding a variance may inherit. That leaves about 13 digits in a
@@ -20,12 +21,17 @@ fn most_growth(size: Size) -> Int { size.clamp(1_000, 100_000) }
 // The chance that these all miss a growth 100 times past the limit is a few in a million.
 const probe_count = 6
 
-// `cells` has the inverse of the factor that has these values.
-pub fn is_harmless(layout: Layout, values: [Values], cells: [List<[F64; 1]>]) -> Bool {
+// `cells` has the inverse of the factor that has these values, in these units.
+pub fn is_harmless(
+  layout: Layout,
+  values: [Values],
+  cells: [List<[F64; 1]>],
+  units: Units,
+) -> Bool {
   count = layout.blocks.size
   deviations = substitution.join(
     layout,
-    parallel.filled_by(count, index => deviations_of(layout.blocks[index], cells[index])),
+    parallel.filled_by(count, index => deviations_of(layout.blocks[index], cells[index], units)),
   )
 
   sizes =
@@ -53,12 +59,15 @@ pub fn is_harmless(layout: Layout, values: [Values], cells: [List<[F64; 1]>]) ->
   verdicts.all(verdict => verdict)
 }
 
-// Returns the square root of the variance of each of a block's own steps.
-fn deviations_of(block: Block, cells: [[F64; 1]]) -> List<[F64; 1]> {
+// Returns the square root of the variance of each of a block's own steps, in the caller's units.
+fn deviations_of(block: Block, cells: [[F64; 1]], units: Units) -> List<[F64; 1]> {
   var deviations = List<[F64; 1]>()
   deviations.reserve_exact(block.size)
   for panel in block.panels {
-    for k in 0..panel.width { deviations.push([cells[variance_cell(panel, k)][0].sqrt()]) }
+    for k in 0..panel.width {
+      scale = units.scales[block.first + panel.first + k]
+      deviations.push([cells[variance_cell(panel, k)][0].sqrt() * scale])
+    }
   }
 
   deviations

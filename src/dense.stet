@@ -4,6 +4,7 @@
 // earlier panels taken off. The sheet is then factored into the panel's storage.
 
 import ./panel { Count, Lanes, Shape, Stored, lanes_at, triangle_size }
+import ./rescaling { at_least, least_lifted }
 import ./sum { Care, Sum }
 
 pub data BadPivot { step: Int, pivot: F64 }
@@ -253,7 +254,10 @@ inline fn add_products<n>(
 pub inline fn Sheet.factor_thin(self, below: Count, floor: F64, edit loose: [F64]) fails BadPivot {
   root = root_of(@cells[7], floor, 0)
   inverse = 1.0 / root
-  for i, value in @cells[8..8 + below] { loose[i] = value * inverse }
+
+  // A chain's link is kept however weak it is, since it may be the whole of an equation.
+  least = if below > 2 { least_lifted } else { 0.0 }
+  for i, value in @cells[8..8 + below] { loose[i] = at_least(value, least) * inverse }
   loose[below] = root
 }
 
@@ -388,7 +392,10 @@ inline fn Sheet.divide<n>(self, line: Int, corner: Corner, groups: Int, edit str
 
     inverse = corner.inverses[k]
     for j in 0..n {
-      for i in 0..8 { column[j][i] *= inverse }
+      for i in 0..8 {
+        column[j][i] = at_least(column[j][i], least_lifted) * inverse
+      }
+
       strips[j * width + k] = column[j]
     }
   }
@@ -402,7 +409,7 @@ inline fn Sheet.divide<n>(self, line: Int, corner: Corner, groups: Int, edit str
       cells = @cells[(depth + c) * stride + line..][..8 * n]
       for j in 0..n {
         for i in 0..8 {
-          tile[j][c][i] = (cells[8 * j + i] - tile[j][c][i]) * inverses[c]
+          tile[j][c][i] = at_least(cells[8 * j + i] - tile[j][c][i], least_lifted) * inverses[c]
         }
 
         strips[j * width + depth + c] = tile[j][c]

@@ -5,29 +5,36 @@
 
 import parallel
 import cpu/simd512
-import ./digits { from_float, lane, multiply_strips, plus, set_lane, settled, with_product }
+import ./digits {
+  at_least, from_float, lane, multiply_strips, plus, set_lane, settled, with_product,
+}
 import ./front { Front, Known, first_cell, row_start, variance_cell }
 import ./layout { Layout }
 import ./order { Order }
-import ./panel { Lanes, Shape, Values }
+import ./panel { Lanes, Shape, Stored, Values }
 import ./pattern { Pattern }
+import ./rescaling { Units, scale_rows }
 import ./weights { Band, Span, Weights, band_height }
 
-// Returns each block's cells, which are laid out as front.stet says. Each has n floats.
-pub fn invert<n>(layout: Layout, values: [Values]) -> List<List<[F64; n]>> {
+// Returns each block's cells, which are laid out as front.stet says. Each has n floats, and is in
+// these units.
+pub fn invert<n>(layout: Layout, values: [Values], units: Units) -> List<List<[F64; n]>> {
   var cells = List.filled(layout.blocks.size, List<[F64; n]>())
   for stage in reverse layout.stages {
-    inverted = parallel.map(stage, index => invert_block(layout, index, values[index], cells))
+    inverted =
+      parallel.map(stage, index => invert_block(layout, index, values[index], units, cells))
     for at, done in take inverted { cells[stage[at]] = done }
   }
 
   cells
 }
 
-// Picks out the entry at each slot of the pattern that the layout was made for.
+// Picks out the entry at each slot of the pattern that the layout was made for, in the caller's
+// units.
 pub fn by_slot<n>(
   layout: Layout,
   cells: [List<[F64; n]>],
+  units: Units,
   places: Pattern,
   order: Order,
 ) -> List<F64> {
@@ -49,6 +56,7 @@ pub fn by_slot<n>(
     }
   }
 
+  units.restore(places, order, edit entries)
   entries
 }
 
@@ -56,14 +64,30 @@ simd fn invert_block<n>(
   layout: Layout,
   index: Int,
   values: Values,
+  units: Units,
   later: [List<[F64; n]>],
 ) -> List<[F64; n]> {
   block = layout.blocks[index]
   var cells = List.filled(values.count(), [0.0; n])
   var front = Front.new(layout, index), weights = Weights<n>.new(), thin_weights = List<F64>()
+  var strips = List<Lanes>(), loose = List<F64>()
+  scales = List.filled_by(block.row_count(), row => units.scales[block.step_of(row)])
   for panel in reverse block.panels {
-    stored = panel.stored(values)
-    Shape { width, below } = stored.shape
+    shape = panel.shape()
+    strips.clear()
+    strips.extend(values.strips[panel.strips_start..][..shape.vectors()])
+    loose.clear()
+    loose.extend(values.loose[panel.loose_start..][..shape.loose_count()])
+    scale_rows(
+      shape,
+      edit strips,
+      edit loose,
+      units.least,
+      place => scales[block.row_at(panel, place)],
+    )
+
+    stored = Stored { shape, strips, loose }
+    Shape { width, below } = shape
     end = first_cell(panel) + row_start(width, width + below)
     cells.edit_split(end, (edit before, edit after) => {
       known = Known { later, index, own: after, own_start: end }
@@ -71,10 +95,18 @@ simd fn invert_block<n>(
       edit own = before[first_cell(panel)..]
       is_shared = is_worth_sharing(stored.shape, layout.grain)
       if width == 1 and not is_shared {
-        invert_thin(stored.loose[..below + 1], front, known, edit thin_weights, edit own)
+        invert_thin(stored.loose, front, known, units.least, edit thin_weights, edit own)
       } else {
-        weights.load(stored, is_shared)
-        invert_in_bands(stored.shape, weights.bands(), front, known, is_shared, edit own)
+        weights.load(stored, units.least, is_shared)
+        invert_in_bands(
+          stored.shape,
+          weights.bands(),
+          front,
+          known,
+          is_shared,
+          units.least,
+          edit own,
+        )
       }
     })
   }
@@ -94,6 +126,7 @@ inline fn invert_thin<n>(
   column: [F64],
   front: Front,
   known: Known<n>,
+  least: F64,
   edit weights: List<F64>,
   edit cells: [[F64; n]],
 ) {
@@ -112,7 +145,7 @@ inline fn invert_thin<n>(
 
   var variance = from_float<n>(inverse * inverse)
   for row, weight in weights {
-    below[row] = settled(below[row])
+    below[row] = at_least(settled(below[row]), least)
     variance = with_product(variance, below[row], from_float<n>(weight))
   }
 
@@ -125,6 +158,7 @@ fn invert_in_bands<n>(
   front: Front,
   known: Known<n>,
   is_shared: Bool,
+  least: F64,
   edit cells: [[F64; n]],
 ) {
   width = shape.width
@@ -137,13 +171,19 @@ fn invert_in_bands<n>(
       edit below,
       (rows, edit part) => {
         fill_below(width, lower_bands, front, known, rows, edit part)
+        drop_below(least, edit part)
       },
     )
 
     each_part(width, Span { start: 0, end: width }, is_shared, edit corner, (rows, edit part) => {
       fill_corner(width, bands, below, rows, edit part)
+      drop_below(least, edit part)
     })
   })
+}
+
+simd fn drop_below<n>(least: F64, edit cells: [[F64; n]]) {
+  for edit cell in cells { cell = at_least(cell, least) }
 }
 
 // The most parts that a panel's rows are shared out in. Each part reads all of the weights.

@@ -7,8 +7,9 @@ fn expect_plain_inverse(size: Int, entries: [Entry], seed: u64) {
   Divided { order, layout, sums, diagonal } = divide(size, entries, seed)
   wanted = model.inverse(size, entries)
   values = numeric.factor(layout, sums, diagonal, :quick)
-  precise = invert<2>(layout, values)
-  for index, cells in invert<1>(layout, values) {
+  units = Units.of_caller(size)
+  precise = invert<2>(layout, values, units)
+  for index, cells in invert<1>(layout, values, units) {
     block = layout.blocks[index]
     var at = 0
     for panel in block.panels {

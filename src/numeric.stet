@@ -6,8 +6,10 @@ import ./bands { Bands, band_strips }
 import ./block { Block, Panel }
 import ./dense { BadPivot, Corner, Sheet, first_line }
 import ./diagonal { Diagonal }
+import ./forest { no_step }
 import ./layout { Layout, Visit, is_staged }
-import ./panel { Values, count_all, max_width }
+import ./panel { Lanes, Values, count_all, max_width }
+import ./rescaling { lift_for, scale_rows }
 import ./sum { Care }
 import ./target { Inputs, Target, Update, add_up }
 
@@ -17,6 +19,62 @@ type Outcome = factored(Values) | failed(BadPivot)
 // `sums` has a value for each slot.
 pub fn factor(layout: Layout, sums: [F64], diagonal: Diagonal, care: Care) -> List<Values>
     fails BadPivot {
+  claim if succeeds { count_all(result) == layout.entry_count() }
+
+  lifts = parallel.map(layout.blocks, block => lifts_of(block, diagonal, no_step))
+  var values = factor_lifted(layout, sums, diagonal, lifts, care) catch bad {
+    if care is :quick or bad.pivot.is_finite() { fail bad }
+
+    // It may be only the lift that made the pivot overflow.
+    others = parallel.map(layout.blocks, block => lifts_of(block, diagonal, bad.step))
+    _ = factor_lifted(layout, sums, diagonal, others, care) catch again {
+      if again.step == bad.step { fail again }
+    }
+
+    fail bad
+  }
+
+  values.parallel_each(
+    (index, edit own) => lower(
+      layout.blocks[index],
+      lifts[index],
+      edit own.strips[..],
+      edit own.loose[..],
+    )
+  )
+  values
+}
+
+// Returns the lift of each of a block's rows. One step may be left as it is.
+fn lifts_of(block: Block, diagonal: Diagonal, unlifted: Int) -> List<F64> {
+  List.filled_by(block.row_count(), row => {
+    step = block.step_of(row)
+    if step == unlifted { 1.0 } else { lift_for(diagonal.entries[step]) }
+  })
+}
+
+// Takes a block's values back to the caller's units.
+simd fn lower(block: Block, lifts: [F64], edit strips: [Lanes], edit loose: [F64]) {
+  scales = lifts.map(lift => 1.0 / lift)
+  for panel in block.panels {
+    scale_rows(
+      panel.shape(),
+      edit strips[panel.strips_start..],
+      edit loose[panel.loose_start..],
+      0.0,
+      place => scales[block.row_at(panel, place)],
+    )
+  }
+}
+
+// Each row of the result is multiplied by its lift.
+fn factor_lifted(
+  layout: Layout,
+  sums: [F64],
+  diagonal: Diagonal,
+  lifts: [List<F64>],
+  care: Care,
+) -> List<Values> fails BadPivot {
   claim if succeeds { count_all(result) == layout.entry_count() }
 
   var values = List.filled(layout.blocks.size, Values { strips: [], loose: [] })
@@ -30,7 +88,10 @@ pub fn factor(layout: Layout, sums: [F64], diagonal: Diagonal, care: Care) -> Li
     wanted = stage.filter(index => is_before(layout.blocks[index].first, first_bad))
     outcomes = parallel.map(wanted, index => {
       Outcome.factored(
-        factor_block(Inputs { layout, index, earlier: values, sums, care }, diagonal) catch bad {
+        factor_block(
+          Inputs { layout, index, earlier: values, sums, lifts: lifts[index], care },
+          diagonal,
+        ) catch bad {
           return Outcome.failed(bad)
         }
       )
@@ -82,7 +143,8 @@ fn factor_block(inputs: Inputs, diagonal: Diagonal) -> Values fails BadPivot {
     line = first_line(shape)
     for k in 0..shape.width {
       lines[first + k] = u32(line + k)
-      floors[k] = diagonal.margin(block.first + first + k)
+      lift = inputs.lifts[first + k]
+      floors[k] = diagonal.margin(block.first + first + k) * lift * lift
     }
 
     for k, row in block.rows_of(panel) { lines[row] = u32(line + shape.width + k) }
@@ -107,7 +169,8 @@ fn factor_block(inputs: Inputs, diagonal: Diagonal) -> Values fails BadPivot {
         finish(edit sheet, panel, floors, edit values, edit inverses)
       }
     } catch bad {
-      fail BadPivot { ..bad, step: block.first + first + bad.step }
+      lift = inputs.lifts[first + bad.step]
+      fail BadPivot { step: block.first + first + bad.step, pivot: bad.pivot / lift / lift }
     }
 
     (visits, scraps) = (visits[target.visits.size..], scraps[target.scraps.size..])

@@ -13,7 +13,7 @@ import ./outline { Outline }
 import ./padding { Padded }
 import ./panel { Values, count_all }
 import ./pattern { Pattern }
-import ./rescaling { Rescaled }
+import ./rescaling { Units }
 import ./rounding { Audit }
 import ./substitution
 import ./sum { Care, total_of }
@@ -143,22 +143,21 @@ fn inverse_of(values: [Values], layout: Layout, order: Order, places: Pattern) -
   claim result.size == places.slot_count()
 
   // Each try is dropped before the next is made.
+  units = Units.of_pivots(layout, values)
   {
-    quick = inversion.invert<1>(layout, values)
-    if cancellation.is_harmless(layout, values, quick) {
-      return inversion.by_slot(layout, quick, places, order)
+    quick = inversion.invert<1>(layout, values, units)
+    if cancellation.is_harmless(layout, values, quick, units) {
+      return inversion.by_slot(layout, quick, units, places, order)
     }
   }
 
   {
-    precise = inversion.by_slot(layout, inversion.invert<2>(layout, values), places, order)
+    precise =
+      inversion.by_slot(layout, inversion.invert<2>(layout, values, units), units, places, order)
     if precise.all(entry => entry.is_finite()) { return precise }
   }
 
-  // It may be only the terms that overflowed.
-  rescaled = Rescaled.of(layout, values)
-  var entries =
-    inversion.by_slot(layout, inversion.invert<2>(layout, rescaled.values), places, order)
-  rescaled.restore(places, order, edit entries)
-  entries
+  // It may be only in those units that something overflowed.
+  given = Units.of_caller(places.size)
+  inversion.by_slot(layout, inversion.invert<2>(layout, values, given), given, places, order)
 }

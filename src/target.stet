@@ -6,8 +6,16 @@ import ./layout { Layout, Visit }
 import ./panel { Values }
 import ./sum { Care }
 
-// What a block is factored from. `earlier` has the values of the earlier stages' blocks.
-pub data Inputs { layout: read Layout, index: Int, earlier: [Values], sums: [F64], care: Care }
+// What a block is factored from. `earlier` has the values of the earlier stages' blocks, and
+// `lifts` has a number for each of this one's rows.
+pub data Inputs {
+  layout: read Layout,
+  index: Int,
+  earlier: [Values],
+  sums: [F64],
+  lifts: [F64],
+  care: Care,
+}
 
 // The rows of a panel of the same block, from `from` up to `to`, are columns of the target.
 pub data Update { source: u32, from: u32, to: u32 }
@@ -40,13 +48,18 @@ pub inline fn add_up(
   sheet.reset(shape.width, high - low)
   stride = sheet.stride()
   if low == 0 {
-    for k, entry in target.diagonal { sheet.cells[k * stride + first_line(shape) + k] = entry }
+    for k, entry in target.diagonal {
+      lift = inputs.lifts[first + k]
+      sheet.cells[k * stride + first_line(shape) + k] = entry * lift * lift
+    }
   }
 
+  block = inputs.layout.blocks[inputs.index]
   for load in target.loads {
     line = first_line(shape) + load.row
     if low <= line < high {
       sheet.cells[Int(load.column) * stride + line - low] = inputs.sums[load.slot()]
+        * inputs.lifts[first + load.column] * inputs.lifts[block.row_at(panel, load.row)]
     }
   }
 
@@ -77,7 +90,6 @@ pub inline fn add_up(
     )
   }
 
-  block = inputs.layout.blocks[inputs.index]
   for update in target.updates {
     source = block.panels[update.source]
     rows = block.rows_of(source)

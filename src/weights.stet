@@ -6,7 +6,7 @@
 // Each has n floats, as in digits.stet.
 
 import cpu/simd512
-import ./digits { add_multiple, lane, multiply_strips, plus, set_lane, times }
+import ./digits { add_multiple, at_least, lane, multiply_strips, plus, set_lane, times }
 import ./panel { Lanes, Shape, Stored, lanes_at }
 
 // The most rows that a band has. Eight of its columns then stay in the fastest cache.
@@ -42,7 +42,8 @@ pub fn Weights.new() -> Weights<n> { Weights {} }
 // Returns the bands, from the top down.
 pub inline fn Weights.bands(self) -> [Band<n>] { @all_bands[..@count] }
 
-pub fn Weights.load(edit self, stored: Stored, is_shared: Bool) {
+// Weights that are smaller than `least` are dropped.
+pub fn Weights.load(edit self, stored: Stored, least: F64, is_shared: Bool) {
   shape = stored.shape
   @corner.load(stored)
   @count = shape.width.ceil_div(band_height) + shape.below.ceil_div(band_height)
@@ -51,9 +52,11 @@ pub fn Weights.load(edit self, stored: Stored, is_shared: Bool) {
   corner = @corner
   edit bands = @all_bands[..@count]
   if is_shared {
-    bands.parallel_each((index, edit band) => band.load(stored, corner, band_rows(shape, index)))
+    bands.parallel_each(
+      (index, edit band) => band.load(stored, corner, least, band_rows(shape, index))
+    )
   } else {
-    for index, edit band in bands { band.load(stored, corner, band_rows(shape, index)) }
+    for index, edit band in bands { band.load(stored, corner, least, band_rows(shape, index)) }
   }
 }
 
@@ -86,7 +89,7 @@ fn Corner.load(edit self, stored: Stored) {
   }
 }
 
-simd fn Band.load(edit self, stored: Stored, corner: Corner<n>, rows: Span) {
+simd fn Band.load(edit self, stored: Stored, corner: Corner<n>, least: F64, rows: Span) {
   simd512.enable()
   shape = stored.shape
   @rows = rows
@@ -97,10 +100,10 @@ simd fn Band.load(edit self, stored: Stored, corner: Corner<n>, rows: Span) {
     strip.fill([[0.0; 8]; n])
     if top < shape.width {
       for i in 0..8 { strip[top + i][0][i] = 1.0 }
-      corner.divide(edit strip[..top + 8])
+      corner.divide(edit strip[..top + 8], least)
     } else {
       negate_strip(stored, (top - shape.width) / 8, edit strip[..shape.width])
-      corner.divide(edit strip)
+      corner.divide(edit strip, least)
     }
 
     for group in 0..corner.groups {
@@ -128,7 +131,7 @@ inline fn negate_strip<n>(stored: Stored, index: Int, edit strip: [[Lanes; n]]) 
 }
 
 // Multiplies eight rows by L's inverse. Columns that the strip leaves off are 0.
-inline fn Corner.divide(self, edit strip: [[Lanes; n]]) {
+inline fn Corner.divide(self, edit strip: [[Lanes; n]], least: F64) {
   for group in reverse 0..strip.size / 8 {
     first = 8 * group
     rows = @lanes[first * @groups..][first..strip.size]
@@ -138,7 +141,8 @@ inline fn Corner.divide(self, edit strip: [[Lanes; n]]) {
     for back in 0..8 {
       c = 7 - back
       for i in 0..8 {
-        set_lane(edit tile[c], i, times(plus(lane(columns[c], i), lane(tile[c], i)), inverses[c]))
+        weight = times(plus(lane(columns[c], i), lane(tile[c], i)), inverses[c])
+        set_lane(edit tile[c], i, at_least(weight, least))
       }
 
       solved = tile[c]

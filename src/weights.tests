@@ -18,7 +18,7 @@ test "a panel's weights times its corner are [I; -B]" {
     }
 
     stored = Stored { shape, strips, loose }
-    weights.load(stored, width > 8)
+    weights.load(stored, 0.0, width > 8)
     var row = 0
     for band in weights.bands() {
       expect band.rows.start == row
