@@ -3,6 +3,7 @@
 
 import cholesky { Entry, Plan }
 import ./mesh { Mesh, check }
+import ./series { Network }
 
 fn is_timed() -> Bool { Env.args().has("timed") }
 
@@ -90,8 +91,30 @@ fn check_strong_diagonal() {
   }
 }
 
+// Plans and solves a network, and returns how long planning took.
+fn check_network(network: Network, most_entries: Int) -> Duration {
+  Network { name, size, entries, .. } = network
+  started = Clock.monotonic()
+  plan = Plan.new(size, entries)
+  time = Clock.monotonic() - started
+  Console.print("{name}: {plan.factor_entries} entries, plan {time.ms()} ms")
+  check(plan.factor_entries <= most_entries, "{name} has little fill")
+  check(time <= 5s or not is_timed(), "{name} is planned in a few seconds")
+
+  x = plan.factor(entries).solve(List.filled(size, 1.0))
+  check(x.all(value => value.is_near(1.0, 1e-10)), "{name} is solved")
+  time
+}
+
+fn check_seasons() {
+  half = check_network(series.seasonal(500_000, 365, step => step % 365), 6_400_000)
+  whole = check_network(series.seasonal(1_000_000, 365, step => step % 365), 12_800_000)
+  check(whole <= half * 3 or not is_timed(), "twice the length takes about twice the time")
+}
+
 fn main() {
   check_bar()
   check_dissected_cube()
   check_strong_diagonal()
+  check_seasons()
 }
