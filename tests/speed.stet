@@ -1,4 +1,4 @@
-// Checks that a mesh's time depends on how much arithmetic its factor needs, and on little else.
+// Checks that a model's time depends on how much arithmetic its factor needs, and on little else.
 // Each numbering is compared with a shuffled one that the package orders, and each set of values
 // with ordinary ones. test/speed.sh runs this on one core, whose own time is counted, so that other
 // programs hardly change the result.
@@ -7,6 +7,7 @@ import cholesky { Entry, Plan }
 import random { Rng }
 import unix { Process }
 import ./mesh { Mesh, check }
+import ./series { Network }
 
 type Cost { products: F64, factor: F64, inverse: F64 }
 
@@ -111,8 +112,30 @@ fn check_values(edit rng: Rng) {
   }
 }
 
+// Planning in a supplied order takes time in proportion to the factor, so finding the order should
+// take no more than some times as long.
+fn check_planning(edit rng: Rng) {
+  for round in 0..6 {
+    (steps, effects) =
+      (100_000 + rng.below(100_000), (100 << (round / 2)) + rng.below(100 << (round / 2)))
+    Network { name, size, entries, order } = series.seasonal(
+      steps,
+      effects,
+      step => if round % 2 == 0 { step % effects } else { rng.below(effects) },
+    )
+    started = milliseconds()
+    _ = Plan.with_order(size, entries, order)
+    supplied = milliseconds()
+    _ = Plan.new(size, entries)
+    ratio = (milliseconds() - supplied) / (supplied - started)
+    Console.print("{name}: {ratio.to_fixed(1)} times as long to plan")
+    check(ratio <= 10.0, "{name} is quick to plan")
+  }
+}
+
 fn main() {
   var rng = random.new(1)
   check_numberings(edit rng)
   check_values(edit rng)
+  check_planning(edit rng)
 }
