@@ -27,7 +27,7 @@
 - Where both triangles are given, an entry's terms cancel, and its two unknowns' units are about a million apart, rounding alone may be refused as `not_symmetric`. A test that ignored units would let a huge diagonal entry hide a real mistake in its row.
 - A pivot fails if it isn't positive, and also if the matrix is too close to singular, by the rule in README.md. That refuses some matrices that are barely definite, and a caller can turn it off.
 - The prediction comes only with the whole plan, so learning that a factor is far too large can itself take a minute and many gigabytes.
-- The ordering gives up no fill for time, so planning densely crossed effects can take 30 times as long as factoring them.
+- The ordering gives up little fill for time, so planning densely crossed effects can take 30 times as long as factoring them.
 - If minimum degree's order ties with the original one in fill, the original is kept. A supplied order that ties is used, and the plan says that it's reordered unless that order is 0, 1, 2 and so on.
 - A place that elimination fills in is still outside the pattern.
 - If several pivots are no larger than what the rule takes off their own diagonal entries, the first in the elimination order is reported. That's where the trouble showed, and the entry that caused it may belong to an unknown that was eliminated earlier.

@@ -12,6 +12,9 @@ const nobody = -1
 // A list up to this long is always updated at once.
 const short_list = 32
 
+// A list this many times as long as the pivot's is in a different class from it.
+const far_longer = 8
+
 type Role = group | clique | gone
 
 // Node i starts as a group that has just unknown i. This is the part that's read when the node is
@@ -57,7 +60,8 @@ type Elimination {
   is_marked: List<Bool>,
 }
 
-// The cliques that a group has joined but doesn't list yet, and their total weight.
+// The cliques that a group has joined but doesn't list yet, and their total weight, as try_put_off
+// counts it.
 type Backlog { cliques: List<u32> = [], weight: Int = 0 }
 
 // Groups that list the same nodes have the same checksum.
@@ -124,7 +128,7 @@ fn Elimination.new(graph: Graph, left_out: [Int]) -> Elimination {
 }
 
 fn Elimination.eliminate(edit self, pivot: Int) {
-  pivot_weight = @nodes[pivot].weight
+  (pivot_weight, pivot_length) = (@nodes[pivot].weight, @listings[pivot].length)
   if @nodes[pivot].has_backlog { @catch_up(pivot) }
   @emit(pivot)
   @form_clique(pivot)
@@ -133,7 +137,7 @@ fn Elimination.eliminate(edit self, pivot: Int) {
   @updating.clear()
   for at in clique.start..clique.end() {
     member = @pool[at]
-    if @try_put_off(member, pivot) {
+    if @try_put_off(member, pivot, pivot_length) {
       @nodes[member].outside -= pivot_weight
     } else {
       if @nodes[member].has_backlog { @catch_up(member) }
@@ -200,9 +204,17 @@ inline fn Elimination.enlist(edit self, from: Int, to: Int, pivot: Int) -> Int {
 // A group with a long list, such as an effect that thousands of observations share, would take
 // quadratic time if it were updated for every small clique. So it saves them up until they weigh an
 // eighth of its length. Meanwhile degrees are still upper bounds, but looser ones.
-inline fn Elimination.try_put_off(edit self, member: Int, pivot: Int) -> Bool {
-  allowance = (Int(@listings[member].length) - short_list) / 8
-  weight = Int(@nodes[pivot].weight)
+//
+// Along a seasonal series the cliques grow, while each effect's list stays long. So a clique counts
+// as just 1 if the group is far from being a pivot itself, by both its list and its degree. Loose
+// bounds on groups that are any nearer would cost much fill.
+inline fn Elimination.try_put_off(edit self, member: Int, pivot: Int, pivot_length: Int) -> Bool {
+  (length, clique_weight) = (Int(@listings[member].length), Int(@nodes[pivot].weight))
+  allowance = (length - short_list) / 8
+  if allowance <= 0 { return false }
+
+  is_far = length >= far_longer * pivot_length and @nodes[member].outside >= 2 * clique_weight
+  weight = if is_far { 1 } else { clique_weight }
   if weight > allowance { return false }
 
   if @backlog_numbers[member] == 0 {

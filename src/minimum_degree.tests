@@ -83,6 +83,19 @@ test "putting off long lists' updates costs little fill" (effects: Few, seed: u6
   expect 10 * factor_entries(400, entries) <= 11 * model.exact_minimum_degree_entries(400, entries)
 }
 
+// Returns a line of steps that each have one of the effects that follow them.
+fn seasons(steps: Int, effects: Int) -> List<Entry> {
+  model.grid(steps, 1)
+    + List.filled_by(steps, step => Entry { row: steps + step % effects, column: step, value: 1.0 })
+}
+
+test "putting off a season's updates costs little fill" {
+  effects = each(3, 5, 8)
+  entries = seasons(600, effects)
+  expect 10 * factor_entries(600 + effects, entries)
+    <= 11 * model.exact_minimum_degree_entries(600 + effects, entries)
+}
+
 test "a degree is never less than the true one" (effects: Few, seed: u64) {
   size = 300
   entries = shared_effects(size, 3 + effects / 4, seed) + model.grid(effects, 5)
@@ -103,6 +116,7 @@ test "the order is exactly the plain version's" (few: Few, seed: u64) {
     (5 * few, model.random_matrix(5 * few, seed)),
     (400, shared_effects(400, 3 + few / 2, seed) + model.grid(few, 5)),
     (24 * few, model.grid(few, 6, 4)),
+    (601 + few, seasons(600, 1 + few)),
   )
 
   graph = Graph.of(Pattern.new(size, entries))

@@ -101,7 +101,7 @@ fn Elimination.new(graph: Graph, left_out: [Int]) -> Elimination {
 }
 
 fn Elimination.eliminate(edit self, pivot: Int) {
-  pivot_weight = @nodes[pivot].weight
+  (pivot_weight, pivot_length) = (@nodes[pivot].weight, @nodes[pivot].length)
   @catch_up(pivot)
   @emit(pivot)
   @form_clique(pivot)
@@ -110,7 +110,7 @@ fn Elimination.eliminate(edit self, pivot: Int) {
   @updating.clear()
   for at in clique.start..clique.start + clique.length {
     member = Int(@pool[at])
-    if @try_put_off(member, pivot) {
+    if @try_put_off(member, pivot, pivot_length) {
       @nodes[member].outside -= pivot_weight
     } else {
       @catch_up(member)
@@ -172,10 +172,13 @@ fn Elimination.enlist(edit self, from: Int, to: Int, pivot: Int) -> Int {
 
 // A group with a long list, such as an effect that thousands of observations share, would take
 // quadratic time if it were updated for every small clique. So it saves them up until they weigh an
-// eighth of its length. Meanwhile degrees are still upper bounds, but looser ones.
-fn Elimination.try_put_off(edit self, member: Int, pivot: Int) -> Bool {
+// eighth of its length. Meanwhile degrees are still upper bounds, but looser ones. A clique counts
+// as just 1 if the group is far from being a pivot itself.
+fn Elimination.try_put_off(edit self, member: Int, pivot: Int, pivot_length: Int) -> Bool {
   allowance = (@nodes[member].length - short_list) / 8
-  weight = @nodes[pivot].weight
+  is_far =
+    @nodes[member].length >= 8 * pivot_length and @nodes[member].outside >= 2 * @nodes[pivot].weight
+  weight = if is_far { 1 } else { @nodes[pivot].weight }
   if weight > allowance { return false }
 
   edit backlog = @backlogs.get_or_insert(member, Backlog {})
