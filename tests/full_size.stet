@@ -112,9 +112,15 @@ fn check_seasons() {
   check(whole <= half * 3 or not is_timed(), "twice the length takes about twice the time")
 }
 
+fn check_heavy_links() {
+  _ = check_network(series.seasonal(1_000_000, 52, step => step % 52), 17_400_000)
+  _ = check_network(series.over_time(350, 24, () => true), 8_600_000)
+}
+
 fn main() {
   check_bar()
   check_dissected_cube()
   check_strong_diagonal()
   check_seasons()
+  check_heavy_links()
 }

@@ -30,3 +30,17 @@ fn halves_first(start: Int, end: Int) -> List<Int> {
   middle = start + (end - start) / 2
   halves_first(start, middle) + halves_first(middle + 1, end) + [middle]
 }
+
+// Variable v at time t is unknown v * times + t. It's linked to the others at its own time and to
+// all at the next, wherever `is_linked` says so.
+pub fn over_time(variables: Int, times: Int, is_linked: fn() -> Bool) -> Network {
+  order = List.filled_by(variables * times, at => at % variables * times + at / variables)
+  var links = List<(Int, Int)>()
+  for at, unknown in order {
+    for other in order[at + 1..min((at / variables + 2) * variables, order.size)] {
+      if is_linked() { links.push((unknown, other)) }
+    }
+  }
+
+  Network.of("{variables} variables at {times} times", links, order)
+}
