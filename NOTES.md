@@ -35,7 +35,7 @@
 - A pivot that overflows is reported as minus infinity or a NaN.
 - If several entries are bad, the first in the list is reported.
 - Where both triangles are given and agree within the tolerance, the lower one's values are used.
-- Minimum degree doesn't order an unknown with more neighbors than 10 times the square root of the size, and puts it at the end.
+- If putting crowded unknowns last ties in fill with ordering them like the rest, they go last.
 - A tolerance that isn't from 0 up to, but not including, 1 is the caller's mistake, and panics.
 - An inverse's error is judged against the geometric mean of an entry's two variances, so a covariance that's far smaller than that may have few digits right, and one below about 1e-130 of it may be 0.
 - A factor's entry that's below about 1e-290 of the root of its row's diagonal entry may be stored as 0, unless it's a chain's link.

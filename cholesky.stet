@@ -275,7 +275,25 @@ fn Candidate.original(graph: Graph) -> Candidate {
 fn Candidate.reordered(graph: Graph) -> Candidate {
   claim result.is_for(graph)
 
-  (gathered, elimination_tree) = tree.gather_subtrees(graph, minimum_degree.order(graph))
+  (usual, other) = parallel.both_complete(
+    () => Candidate.gathered(graph, minimum_degree.order(graph)),
+    () => Candidate.with_crowded(graph),
+  )
+
+  if take other is some(found) and found.entries < usual.entries { found } else { usual }
+}
+
+fn Candidate.with_crowded(graph: Graph) -> Candidate? {
+  claim if result is some(found) { found.is_for(graph) }
+
+  Candidate.gathered(graph, try minimum_degree.order_with_crowded(graph))
+}
+
+fn Candidate.gathered(graph: Graph, given: Order) -> Candidate {
+  proved require given.unknowns.size == graph.size
+  claim result.is_for(graph)
+
+  (gathered, elimination_tree) = tree.gather_subtrees(graph, given)
   Candidate { entries: elimination_tree.factor_entries(), order: gathered, tree: elimination_tree }
 }
 

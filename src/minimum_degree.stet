@@ -49,6 +49,7 @@ type Elimination {
   remaining: Int,    // The number of unknowns that are still in groups.
   rings: List<u32>,  // Links each unknown to the next in its group, in a circle.
   eliminated: List<Int>,
+  work: Int = 0,             // How many items of lists have been gone through.
   updating: List<u32> = [],  // The newest clique's members, apart from those that put it off.
 
   // A group that has ever had a backlog keeps its place in this list, counting from 1.
@@ -67,30 +68,43 @@ type Backlog { cliques: List<u32> = [], weight: Int = 0 }
 // Groups that list the same nodes have the same checksum.
 type Candidate { group: Int, checksum: Int }
 
-// Returns an order that tends to create little fill.
+// Returns an order that tends to create little fill. Crowded unknowns are set aside, and go last.
+// That's quick, and it's best if they're linked to nearly everything.
 pub fn order(graph: Graph) -> Order {
   claim result.unknowns.size == graph.size
 
-  // Updating an unknown that has very many neighbors would take quadratic time, and it belongs near
-  // the end anyway, so it's set aside.
+  var crowded = find_crowded(graph)
+  var elimination = Elimination.new(graph, crowded)
+  elimination.run(Int.max_value())
+  crowded.sort_by_int(unknown => graph.neighbors(unknown).size)
+  unknowns = take elimination.eliminated + crowded
+  if unknowns.size != graph.size { panic("the ordering lost an unknown") }
+  Order.of(unknowns)
+}
+
+// How much work it's worth for each end of a link, to find whether crowded unknowns matter.
+const work_per_link = 40
+
+// Returns an order that treats crowded unknowns like the rest, which can save most of the fill.
+// It's none if there aren't any, or if they'd take too long, as densely crossed effects do.
+pub fn order_with_crowded(graph: Graph) -> Order? {
+  claim if result is some(found) { found.unknowns.size == graph.size }
+
+  if find_crowded(graph).is_empty() { return none }
+  var elimination = Elimination.new(graph, [])
+  elimination.run(work_per_link * graph.link_count())
+  if elimination.eliminated.size != graph.size { return none }
+  Order.of(take elimination.eliminated)
+}
+
+fn find_crowded(graph: Graph) -> List<Int> {
   most_neighbors = 10 * Int(graph.size).isqrt()
   var crowded = List<Int>()
   for unknown in 0..graph.size {
     if graph.neighbors(unknown).size > most_neighbors { crowded.push(unknown) }
   }
 
-  var elimination = Elimination.new(graph, crowded)
-
-  // Each pivot takes at least one unknown.
-  for _ in 0..graph.size {
-    pivot = elimination.queue.pop_lowest() else break
-    elimination.eliminate(pivot)
-  }
-
-  crowded.sort_by_int(unknown => graph.neighbors(unknown).size)
-  unknowns = take elimination.eliminated + crowded
-  if unknowns.size != graph.size { panic("the ordering lost an unknown") }
-  Order.of(unknowns)
+  crowded
 }
 
 fn Elimination.new(graph: Graph, left_out: [Int]) -> Elimination {
@@ -127,6 +141,15 @@ fn Elimination.new(graph: Graph, left_out: [Int]) -> Elimination {
   }
 }
 
+// Eliminates all of the groups, unless that takes more than this much work.
+fn Elimination.run(edit self, most_work: Int) {
+  // Each pivot takes at least one unknown.
+  for _ in 0..@nodes.size {
+    if @work > most_work { return }
+    @eliminate(@queue.pop_lowest() else return)
+  }
+}
+
 fn Elimination.eliminate(edit self, pivot: Int) {
   (pivot_weight, pivot_length) = (@nodes[pivot].weight, @listings[pivot].length)
   if @nodes[pivot].has_backlog { @catch_up(pivot) }
@@ -134,6 +157,7 @@ fn Elimination.eliminate(edit self, pivot: Int) {
   @form_clique(pivot)
 
   clique = @listings[pivot]
+  @work += clique.length
   @updating.clear()
   for at in clique.start..clique.end() {
     member = @pool[at]
@@ -143,6 +167,7 @@ fn Elimination.eliminate(edit self, pivot: Int) {
       if @nodes[member].has_backlog { @catch_up(member) }
       @pool.prefetch(@listings[member].start)
       @updating.push(member)
+      @work += @listings[member].length
     }
   }
 

@@ -122,3 +122,17 @@ test "the order is exactly the plain version's" (few: Few, seed: u64) {
   graph = Graph.of(Pattern.new(size, entries))
   expect order(graph).unknowns == plain_degree.order(graph).unknowns
 }
+
+test "so is the order that takes in crowded unknowns, whose fill is near exact minimum degree's" {
+  (size, entries) =
+    each((1002, seasons(1000, 2)), (1003, seasons(1000, 3)), (200, model.star(200, 7)))
+  graph = Graph.of(Pattern.new(size, entries))
+  found = order_with_crowded(graph) else panic("some unknowns are crowded")
+  expect found.unknowns == plain_degree.order_with_crowded(graph).unknowns
+  expect 10 * Tree.of(graph, found).factor_entries()
+    <= 11 * model.exact_minimum_degree_entries(size, entries)
+}
+
+test "there's no such order if nothing is crowded" {
+  expect order_with_crowded(Graph.of(Pattern.new(100, model.grid(10, 10)))) is none
+}

@@ -56,10 +56,14 @@ type Backlog { cliques: List<u32> = [], weight: Int = 0 }
 // Groups that list the same nodes have the same checksum.
 type Candidate { group: Int, checksum: Int }
 
-// Returns an order that tends to create little fill.
+pub fn order_with_crowded(graph: Graph) -> Order {
+  var elimination = Elimination.new(graph, [])
+  while elimination.queue.pop_lowest() is some(pivot) { elimination.eliminate(pivot) }
+  Order.of(take elimination.eliminated)
+}
+
+// Returns an order that tends to create little fill. Crowded unknowns are set aside, and go last.
 pub fn order(graph: Graph) -> Order {
-  // Updating an unknown that has very many neighbors would take quadratic time, and it belongs near
-  // the end anyway, so it's set aside.
   most_neighbors = 10 * Int(graph.size).isqrt()
   var crowded = List<Int>()
   for unknown in 0..graph.size {

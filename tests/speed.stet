@@ -114,23 +114,37 @@ fn check_values(edit rng: Rng) {
 
 // Planning in a supplied order takes time in proportion to the factor, so finding the order should
 // take no more than some times as long.
+fn check_planning_time(name: Str, entries: [Entry], order: [Int]) {
+  started = milliseconds()
+  _ = Plan.with_order(order.size, entries, order)
+  supplied = milliseconds()
+  _ = Plan.new(order.size, entries)
+  ratio = (milliseconds() - supplied) / (supplied - started)
+  Console.print("{name}: {ratio.to_fixed(1)} times as long to plan")
+  check(ratio <= 10.0, "{name} is quick to plan")
+}
+
 fn check_planning(edit rng: Rng) {
   for round in 0..6 {
     (steps, effects) =
       (100_000 + rng.below(100_000), (100 << (round / 2)) + rng.below(100 << (round / 2)))
-    Network { name, size, entries, order } = series.seasonal(
+    Network { name, entries, order, .. } = series.seasonal(
       steps,
       effects,
       step => if round % 2 == 0 { step % effects } else { rng.below(effects) },
     )
-    started = milliseconds()
-    _ = Plan.with_order(size, entries, order)
-    supplied = milliseconds()
-    _ = Plan.new(size, entries)
-    ratio = (milliseconds() - supplied) / (supplied - started)
-    Console.print("{name}: {ratio.to_fixed(1)} times as long to plan")
-    check(ratio <= 10.0, "{name} is quick to plan")
+    check_planning_time(name, entries, order)
   }
+}
+
+// Every unknown is crowded, and ordering those by their degrees would take cubic time.
+fn check_crossed_effects(edit rng: Rng) {
+  var entries = List<Entry>()
+  for _ in 0..3_000_000 {
+    entries.push(Entry { row: 3000 + rng.below(3000), column: rng.below(3000), value: 1.0 })
+  }
+
+  check_planning_time("crossed effects", entries, List.filled_by(6000, level => level))
 }
 
 fn main() {
@@ -138,4 +152,5 @@ fn main() {
   check_numberings(edit rng)
   check_values(edit rng)
   check_planning(edit rng)
+  check_crossed_effects(edit rng)
 }
