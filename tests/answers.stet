@@ -35,6 +35,12 @@ fn networks() -> List<Network> {
     network("chain", 100_000, 1, (node, _) => node - 1),
     network("cube", 15_625, 3, (node, link) => max(0, node - 25.pow(link))),
     network("band", 30_000, 5, (node, _) => rng.below(min(node, 600))),
+    network("wide band", 700, 150, (node, link) => node - link - 1),
+    network("seasons", 20_000, 2, (node, link) => if link == 0 {
+      node - 1
+    } else {
+      (node - 2) % 9
+    }),
   ]
 }
 
@@ -96,6 +102,7 @@ type Call =
   | solve
   | solve_shuffled
   | solve_weakly_grounded
+  | solve_balanced
   | bad_right_side
   | outside_pattern
   | not_finite
@@ -104,6 +111,7 @@ type Call =
   | no_ground
   | find_limit
   | invert
+  | invert_strongly_grounded
   | invert_with_twins
   | invert_in_supplied_order
 
@@ -113,6 +121,7 @@ const calls: [Call] = [
   :solve,
   :solve_shuffled,
   :solve_weakly_grounded,
+  :solve_balanced,
   :bad_right_side,
   :outside_pattern,
   :not_finite,
@@ -121,6 +130,7 @@ const calls: [Call] = [
   :no_ground,
   :find_limit,
   :invert,
+  :invert_strongly_grounded,
   :invert_with_twins,
   :invert_in_supplied_order,
 ]
@@ -143,8 +153,9 @@ fn Network.answer(self, plan: Plan, call: Call) -> Text {
     return "{@name}, {call}: {problem}"
   }
 
-  if call is not (:new_plan | :solve | :solve_shuffled | :solve_weakly_grounded | :find_limit
-      | :invert | :invert_with_twins | :invert_in_supplied_order) {
+  if call is not (:new_plan | :solve | :solve_shuffled | :solve_weakly_grounded | :solve_balanced
+      | :find_limit | :invert | :invert_strongly_grounded | :invert_with_twins
+      | :invert_in_supplied_order) {
     panic("a bad call wasn't refused")
   }
 
@@ -162,7 +173,8 @@ fn Network.make(self, plan: Plan, call: Call) -> Text fails Problem {
         .filter(entry => entry.row % 997 == 500)
         .map(entry => Entry { ..entry, value: -1e4 })
     :no_ground => copy @links
-    :solve_weakly_grounded => @weakly_grounded()
+    :solve_weakly_grounded | :solve_balanced => @weakly_grounded()
+    :invert_strongly_grounded => @entries() + @grounds.map(entry => Entry { ..entry, value: 1e20 })
     else => @entries()
   }
 
@@ -174,13 +186,14 @@ fn Network.make(self, plan: Plan, call: Call) -> Text fails Problem {
       return "{made.factor_entries} of {made.original_order_entries} entries, order {order}"
     }
     :find_limit => return @find_limit(plan)
-    :invert => return inverse_answers(plan, entries)
+    :invert | :invert_strongly_grounded => return inverse_answers(plan, entries)
     :invert_with_twins => {
       twinned = @with_twins()
       return inverse_answers(Plan.new(@size + 2, twinned), twinned)
     }
     :invert_in_supplied_order => return inverse_answers(@plan_in_supplied_order(plan), entries)
     :solve_shuffled => rng.shuffle(edit entries)
+    :solve_balanced => right_side = with_rough_solution(entries, @size)
     :bad_right_side => for fifth in 2..5 { right_side[fifth * @size / 5] = F64.infinity() }
     else => {}
   }
@@ -188,6 +201,13 @@ fn Network.make(self, plan: Plan, call: Call) -> Text fails Problem {
   factor = plan.factor(entries)
   values = factor.entries().map(entry => entry.value)
   "factor {digest(values)}, solution {digest(factor.solve(right_side))}"
+}
+
+// Returns a right-hand side for which a chain's segments don't meet until they're mended.
+fn with_rough_solution(entries: [Entry], size: Int) -> List<F64> {
+  var right_side = List.filled(size, 0.0)
+  for Entry { row, column, value } in entries { right_side[row] += value * F64(column % 5) }
+  right_side
 }
 
 fn inverse_answers(plan: Plan, entries: [Entry]) -> Text fails Problem {
