@@ -1,11 +1,11 @@
 # Notes
 
 ## Open questions
-- Should a supplied order be used even if it creates more fill than the caller's own numbering? The ticket "Let me supply the elimination order" says that the plan lists it back, but doesn't name rule 3, or SPEC.md's "The original order is kept if reordering would create more fill", and none of its cases has such an order. So rule 3 stands: on just those inputs, the plan keeps the original order and lists that. The cost is that a caller can't force such an order, say to put some unknowns last.
+None.
 
 ## Rules that must always hold
 1. A solution solves the system that I passed, and comes back in my own order.
-2. A factor stores exactly the number of entries that its plan predicted, which is the number that elimination creates.
+2. A factor stores exactly the number of entries that its plan predicted, which is the number that elimination in its plan's order creates.
 3. Reordering never costs me more fill than my own numbering would, even in an order that I supply.
 4. An entry outside the planned pattern is refused, and one inside it is never refused for its place.
 5. If my matrix isn't positive definite I get no factor, and the failed pivot is named by my own index.
@@ -20,20 +20,28 @@
 14. An order that I supply takes the place of minimum degree's. Unless rule 3 forbids it, the plan uses it just as I gave it, and lists it back.
 15. A list that doesn't have each unknown exactly once gets a refusal, and never a plan or a crash.
 16. If I supply the order that an earlier plan of the same pattern listed, I get that plan's predictions, and the same answers to the last bit.
-17. A chain's solution meets every one of its equations to 1e-14 of the sum of its terms' sizes, however long the chain is. The exception is where an unknown or that sum is below about 1e-300, and floats run out of digits.
+17. An answer is as accurate in any units.
+18. A chain's solution meets every one of its equations to 1e-14 of the sum of its terms' sizes, however long the chain is. The exception is where an unknown or that sum is below about 1e-300, and floats run out of digits.
 
 ## Other rules that a user would notice
+The owner has settled these four:
+- A supplied order with more fill than the caller's own numbering gives way to that numbering, and one that ties is used.
+- Rounding in sums that the caller adds up can hide a redundant column, in spite of rule 7.
+- A link that one triangle lacks passes if it's within the symmetry tolerance.
+- Triangles that disagree are reported by the first such pair by column.
+
+The rest:
 - The entries may give either triangle, or both if they agree. Nonzeros on both sides of the diagonal that don't mirror each other are refused, since adding them up or picking a side could solve the wrong system unnoticed.
 - Where both triangles are given, an entry's terms cancel, and its two unknowns' units are about a million apart, rounding alone may be refused as `not_symmetric`. A test that ignored units would let a huge diagonal entry hide a real mistake in its row.
 - A pivot fails if it isn't positive, and also if the matrix is too close to singular, by the rule in README.md. That refuses some matrices that are barely definite, and a caller can turn it off.
 - The prediction comes only with the whole plan, so learning that a factor is far too large can itself take a minute and many gigabytes.
 - The ordering gives up little fill for time, so planning densely crossed effects can take 30 times as long as factoring them.
-- If minimum degree's order ties with the original one in fill, the original is kept. A supplied order that ties is used, and the plan says that it's reordered unless that order is 0, 1, 2 and so on.
+- If minimum degree's order ties with the original one in fill, the original is kept. With a supplied order that ties, the plan says that it's reordered unless that order is 0, 1, 2 and so on.
 - A place that elimination fills in is still outside the pattern.
 - If several pivots are no larger than what the rule takes off their own diagonal entries, the first in the elimination order is reported. That's where the trouble showed, and the entry that caused it may belong to an unknown that was eliminated earlier.
 - If none is, but the matrix is too close to singular, the pivot that's most in doubt is reported. It's positive, and needn't look small beside its own row.
 - A pivot that overflows is reported as minus infinity or a NaN.
-- If several entries are bad, the first in the list is reported.
+- If several entries are bad in themselves, the first in the list is reported.
 - Where both triangles are given and agree within the tolerance, the lower one's values are used.
 - If putting crowded unknowns last ties in fill with ordering them like the rest, they go last.
 - A tolerance that isn't from 0 up to, but not including, 1 is the caller's mistake, and panics.
