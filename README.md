@@ -127,6 +127,11 @@ The units of the unknowns make no difference to that. Scale the matrix to a diag
 - The same check finds a badly conditioned matrix, whose factor and solutions are then added up with more care. Lowering the tolerance gives up that care too.
 - If your entries already carry more error than the rule allows, as your own long sums of inexact numbers may, pass the terms as separate entries, or raise the tolerance.
 
+## Fill
+Minimum degree is a rule of thumb, and may be far from the best order. It gives a large solid mesh two or three times the entries that nested dissection does, and a model over time whose variables have only some of their links about twice those of the order by time. If you know a good order, supply it.
+
+An unknown is *crowded* if it has more neighbors than 10 times the square root of the size. If there are any, `Plan.new` orders once with them put last and once with them treated like the rest, and keeps the smaller factor. A series of a million steps with 52 seasonal effects gets 8.6 million entries that way, where putting them last gives 54 million. The second ordering is given up if it takes more than about 80 steps for each link, as with densely crossed effects or a large random network. The crowded unknowns then go last, whatever that costs.
+
 ## Speed
 Planning, factoring, solving and inverting all use the cores that are idle, and `STET_CORES` limits those. The answers are the same to the last bit on any number of cores, and with or without AVX-512.
 
@@ -134,27 +139,30 @@ These are from four cores of a shared Xeon with AVX-512, and vary by about a thi
 
 | Model | Unknowns | Factor entries | Plan | A factor | A solve | Peak memory |
 |-|-:|-:|-:|-:|-:|-:|
-| `grid` | 490,000 | 18 million | 190 ms | 72 ms | 10 ms | 340 MB |
-| `truss` | 24,000 | 24 million | 50 ms | 290 ms | 11 ms | 305 MB |
-| `mixed` | 61,500 | 1.5 million | 115 ms | 28 ms | 1 ms | 75 MB |
-| `cable` | 2,000,000 | 4 million | 11 ms | 15 ms | 3 ms | 260 MB |
+| `grid` | 490,000 | 18 million | 280 ms | 113 ms | 11 ms | 340 MB |
+| `truss` | 24,000 | 24 million | 65 ms | 360 ms | 11 ms | 305 MB |
+| `mixed` | 61,500 | 1.5 million | 95 ms | 33 ms | 1 ms | 85 MB |
+| `cable` | 2,000,000 | 4 million | 11 ms | 20 ms | 3 ms | 260 MB |
 
 On one core, a factor or a solve takes two to four times as long. Without AVX-512, a factor with large dense parts, such as the truss's, takes about three times as long. bench/main.stet times other shapes, as in `plate 1000`.
 
-- Planning can take far longer than the table suggests. Five million observations of two crossed effects, with 4,000 levels each, take about 35 s to plan and 1 s to factor. A random network of a million unknowns, whose factor would have 73 billion entries, takes about 50 s and 9 GB to plan.
-- A supplied order can save much on a solid mesh. A cube of 63 points a side, each linked to 26 others, has 435 million entries by minimum degree, and factors in 10 s. In a nested dissection order, as tests/dissection.stet makes, it has 164 million and takes 1.7 s. List each separator's points together: with those of a level interleaved, the same fill takes 10 s.
+- Planning can take far longer than the table suggests. A series of a million steps with 365 seasonal effects takes about 2.5 s. Five million observations of two crossed effects, with 4,000 levels each, take about 50 s to plan and 1 s to factor. A random network of a million unknowns, whose factor would have 73 billion entries, takes about 50 s and 9 GB to plan.
+- A supplied order can save much on a solid mesh. A cube of 63 points a side, each linked to 26 others, has 435 million entries by minimum degree, and factors in 10 s. In a nested dissection order, as tests/mesh.stet makes, it has 164 million and takes 2.6 s.
+- The time follows the arithmetic that a factor needs, however a mesh is numbered and however strong its diagonal. A bar of 20 by 20 by 150 points, numbered along its length, has 25 million entries, and takes 0.3 s to factor and 0.6 s to invert. For that, a band or a dissected mesh may be worked on in a padded copy, which takes a little over one more factor's memory during `factor` and `inverse`. A band's solve isn't shared among cores, and takes 70 ms for the bar.
+- If the padded copy takes the unknowns in another order than the plan's, a failed pivot may have to be found again without it, which can take ten or more times as long as factoring would.
 - Entries are added up fastest if they come in the order that they did for the plan, with neighbors near each other in the list.
 - Factoring includes the check for a singular matrix, which takes about as long as one solve. A matrix that's badly conditioned or has a failed pivot is factored a second time, with more care, which takes two to three times as long in all. One right at the limit can add about twenty solves' worth.
 - A chain of 64 or more unknowns, each linked to just the next by number, has a faster method of its own, unless you have it eliminated in another order, which takes about ten times as long. That method passes on a chain that may be near the limit or past it, or that has a diagonal entry outside 1e-45 to 1e45. Such a chain takes about 30 times as long to factor, and over 10 times as long to solve.
+- That method checks its solution where the threads' parts meet. If an equation there is off, as it often is with unequal links or a rough solution, mending it makes the solve take nearly twice as long, and in rare cases four times.
 
-These are the same models' inverses, on a day when the machine was slower, so each has that run's factoring beside it. To repeat one, run `tmp/models grid inverse`.
+These are the same models' inverses, each with that run's factoring beside it. To repeat one, run `tmp/models grid inverse`.
 
 | Model | A factor | Its inverse | Its log determinant | A trace with its own entries | Peak memory |
 |-|-:|-:|-:|-:|-:|
-| `grid` | 105 ms | 265 ms | 2 ms | 8 ms | 530 MB |
-| `truss` | 380 ms | 1,210 ms | under 1 ms | 18 ms | 505 MB |
-| `mixed` | 40 ms | 66 ms | under 1 ms | 10 ms | 80 MB |
-| `cable` | 22 ms | 14 ms | 4 ms | 20 ms | 275 MB |
+| `grid` | 114 ms | 285 ms | 2 ms | 9 ms | 535 MB |
+| `truss` | 350 ms | 1,070 ms | under 1 ms | 16 ms | 520 MB |
+| `mixed` | 32 ms | 59 ms | under 1 ms | 9 ms | 100 MB |
+| `cable` | 21 ms | 12 ms | 4 ms | 19 ms | 275 MB |
 
 - An inverse takes up to about four factorings' time, and about one more factor's memory while it's worked out. After that it keeps one number for each planned place.
 - Large variances can cancel in small ones, as beside nearly collinear effects or along a long smooth trend. Random probes from a fixed seed find that, and the inverse is then worked out again with 32 digits. That takes up to about 20 factorings' time in all, and two factors' memory. If that overflows, it's tried once more in other units.
@@ -186,11 +194,12 @@ These parts end and never panic, as long as memory lasts:
 - A long chain's own factoring, solving and inverting.
 - Reading an inverse's variances and entries.
 
-In the rest, which is the ordering, the layout of panels, their arithmetic, the check for a singular matrix, and the other work on log determinants, inverses and traces, each `while` loop is proved to end. The other loops run over a range or a list. Nothing is proved of panics there, so no proof says that a whole call of `Plan.new`, `Plan.with_order`, `factor`, `solve`, `log_determinant`, `inverse` or `trace` returns.
+In the rest, which is the ordering, the layout of panels, their padding and arithmetic, the check for a singular matrix, and the other work on log determinants, inverses and traces, each `while` loop and each recursion is proved to end. The other loops run over a range or a list. Nothing is proved of panics there, so no proof says that a whole call of `Plan.new`, `Plan.with_order`, `factor`, `solve`, `log_determinant`, `inverse` or `trace` returns.
 
 ### Checked on every call
 - Minimum degree's order has each unknown once.
 - The factor's rows, which the plan finds by a second method, are as many as were predicted. A long chain has no fill, and skips this.
+- A long chain's equations hold where the threads' parts of its solution meet, or else it's mended.
 - No more panels wait to update another than have been factored. One loop's ending rests on this.
 - A solution, an inverse and a trace have only finite numbers, and every variance is positive. The checks themselves are proved.
 - Indexes and integer sums are in range, wherever that isn't proved.
@@ -202,11 +211,13 @@ Most of these are compared with plain dense elimination, on generated matrices.
 - Singular matrices are refused, and sound ones aren't, in any units. One whose diagonal outweighs the rest of each row has no failed pivot. On small matrices, the limit is the rule above to within half of the default tolerance, by elimination with 32 digits.
 - On long loops with stiff links, where one unknown gets a great many small updates, the limit is the same. Their solutions are right to within a hundredth, except near the limit.
 - A long chain gets the usual method's verdict, and an accurate solution. That's tried on links over 20 decades, grounds anywhere and a unit for each unknown, on both sides of each chain's limit.
+- A chain's solution meets each equation to 1e-14 of the sum of its terms' sizes, by either method, unless an unknown or that sum is below about 1e-300.
+- Padding changes no answer beyond rounding, nor which pivot is reported. What a factoring drops as negligible leaves a solution that dies away to 1e-270 of its peak as accurate as the rest.
 - The log determinant is right and finite, in any units, and traces are right.
 - Each entry of an inverse is what a solve gives, for nearly collinear regressions and long chains too, and with variances at both ends of a float's range. The probes could miss a cancellation, but one that costs two more digits than usual only a few times in a million.
 - Asking for a log determinant or an inverse leaves the factor and its solutions as they were.
 - Triangles that agree are accepted, and ones that disagree are refused. The fast assembly gives the plain one's sums and refusals.
-- The ordering's fill is close to exact minimum degree's, and the fast ordering gives exactly the plain one's order.
+- On the small matrices that are tried, the ordering's fill is within a tenth of exact minimum degree's. The fast ordering gives exactly the plain one's order.
 
 The scripts in test/ try what needs a large matrix or a built program:
 
@@ -214,8 +225,11 @@ The scripts in test/ try what needs a large matrix or a built program:
 |-|-|
 | large.stet | Systems of up to a million unknowns are solved. |
 | ungrounded.stet | Large networks are refused without a ground, and solved with one. |
-| long_chains.stet | Chains of up to a million unknowns get the usual method's verdicts and solutions. |
+| long_chains.stet | Chains of up to a million unknowns get the usual method's verdicts and solutions, and meet their equations. |
 | inverses.stet | A time series of 2 million unknowns, a 700 by 700 grid and a nearly collinear regression get the right inverses. |
 | dissection.sh | A cube of 31 points a side has the known fill and log determinant in a nested dissection order, and the same bits when a plan's order is supplied again. |
+| full_size.sh | A long bar, a dissected cube, a cube with a strong diagonal, seasonal series and a model over time have their known fill and answers. slow/full_size_times.sh checks their times too, and needs an idle machine. |
+| speed.sh | On one core, drawn meshes take the time that their arithmetic needs, in several numberings, and with any diagonal and units. Seasonal series and crossed effects are quick to plan. |
+| heavy_links.sh | Drawn seasonal series and models over time get at most twice the entries of a simple order. |
 | threads.sh | Plans, factors, solutions, log determinants, inverses, traces, refusals, failed pivots and verdicts at the limit have the same bits on 1, 2 and 5 cores, and with several callers at once. |
 | vectors.sh | They have the same bits with and without AVX-512. It's skipped on a processor that has none. |
