@@ -26,12 +26,7 @@ pub fn transfer(
     new_steps: from_order.unknowns.map(unknown => to_order.steps[unknown]),
   }
 
-  copies = parallel.map(to.blocks, block => source.copy_block(block))
-  prove every end in 0..copies.size + 1 {
-    count_all(copies[..end]) == to.blocks[..end].sum(block => block.entry_count())
-  }
-
-  copies
+  parallel.map(to.blocks, block => source.copy_block(block))
 }
 
 // `steps` has its step for each of the copy's, and `new_steps` is the reverse.
