@@ -110,7 +110,8 @@ test "a stiff link and unknowns of very different scales aren't taken for singul
 
 test "an overflow during elimination fails a pivot" {
   entries = entries_of([(0, 0, 1e-300), (1, 0, 1e300), (1, 1, 1.0)])
-  expect Plan.new(2, entries).factor(entries) fails Problem.failed_pivot(1, _)
+  expect Plan.new(2, entries).factor(entries) fails Problem.failed_pivot(1, pivot)
+    and (pivot == -F64.infinity() or pivot.is_nan())
 }
 
 test "a pivot that fails deep in a dense block has the caller's index" {

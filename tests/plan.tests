@@ -23,6 +23,14 @@ test "a hub that comes first is moved, and creates no fill" {
   expect plan.factor_entries == 99 and plan.original_order_entries == 50 * 51 / 2
 }
 
+test "a crowded hub goes last" {
+  entries = model.star(200, 7)
+  plan = Plan.new(200, entries)
+  expect plan.elimination_order().last() == 7
+  expect plan.factor_entries == 399 and plan.original_order_entries == 18_735
+  expect plan.factor(entries).log_determinant().is_near(142.546446658928, 1e-10)
+}
+
 test "the original order is kept if reordering would create more fill" {
   // Unknown 8 is a bridge between two cliques. It has the fewest neighbors, but eliminating it
   // first would link the cliques.

@@ -69,6 +69,18 @@ test "a redundant column fails when each observation is passed as entries of its
   expect failed_index(3, sample.entries) is not none
 }
 
+test "rounding in the caller's own sums can hide a redundant column, which its terms show" {
+  sum = 9.99999999999998
+  summed = entries_of([(0, 0, 30.000000000000156)])
+    + entries_of([1, 2, 3].flat_map(group => [(group, 0, sum), (group, group, sum)]))
+  expect failed_index(4, summed) is none
+  expect failed_index(4, summed, Options { pivot_tolerance: 1e-13 }) is not none
+
+  var terms = Sample { size: 4, entries: [] }
+  for observation in 0..300 { terms.add([(0, 1.0), (1 + observation % 3, 1.0)], 0.1) }
+  expect failed_index(4, terms.entries) is not none
+}
+
 // The matrices below are singular by how they're built. Rounding lets few of them slip through, so
 // each test draws many.
 const draws = 40

@@ -37,6 +37,15 @@ test "the symmetry tolerance can be set, and the lower triangle is used" {
   expect star_inverse().trace(entries, Options { symmetry_tolerance: 0.01 }).is_near(-0.5, 1e-14)
 }
 
+test "a diagonal entry that isn't positive excuses no difference between the triangles" {
+  entries = entries_of([(0, 0, 2.0), (1, 0, 1.0), (1, 1, 2.0)])
+  inverse = Plan.new(2, entries).factor(entries).inverse()
+  rest = entries_of([(0, 0, 3.0), (1, 0, 1e-20), (0, 1, -1e-20)])
+  expect inverse.trace(entries_of([(1, 1, 3.0)]) + rest).is_near(4.0, 1e-14)
+  refused = entries_of([(1, 1, each(0.0, -3.0))]) + rest
+  expect inverse.trace(refused) fails Problem.not_symmetric(1, 0)
+}
+
 test "a trace that overflows is refused, and one whose terms only do on the way isn't" {
   huge = each(1.5e308, -1.5e308)
   expect trace([(0, 0, huge), (1, 1, huge), (2, 2, huge)]) fails Problem.trace_overflow
