@@ -70,7 +70,7 @@ pub fn Bands.factor(
   // Every band would have to look at every scrap. So if there are many, they're shared out first.
   total = target.scraps.size
   parts = if 40 * total > shape.width * (shape.width + shape.below) { scrap_parts } else { 0 }
-  @scrap_sheets.grow_to(parts, Sheet.new(inputs.care))
+  @scrap_sheets.grow_to(parts, inputs.new_sheet())
   @scrap_sheets[..parts].parallel_each((part, edit sheet) => {
     scraps = target.scraps[part * total / parts..(part + 1) * total / parts]
     only_scraps = Target { ..target, diagonal: [], loads: [], visits: [], updates: [], scraps }
@@ -80,7 +80,7 @@ pub fn Bands.factor(
   rest = Target { ..target, scraps: if parts > 0 { [] } else { target.scraps } }
   count = shape.below.ceil_div(8 * strips)
   @bands.grow_to(1 + count, Band {
-    sheet: Sheet.new(inputs.care),
+    sheet: inputs.new_sheet(),
     corner: Values { strips: [], loose: [] },
   })
 

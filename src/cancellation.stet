@@ -65,8 +65,8 @@ fn deviations_of(block: Block, cells: [[F64; 1]], units: Units) -> List<[F64; 1]
   deviations.reserve_exact(block.size)
   for panel in block.panels {
     for k in 0..panel.width {
-      scale = units.scales[block.first + panel.first + k]
-      deviations.push([cells[variance_cell(panel, k)][0].sqrt() * scale])
+      deviation = cells[variance_cell(panel, k)][0].sqrt()
+      deviations.push([units.restore_deviation(deviation, block.first + panel.first + k)])
     }
   }
 

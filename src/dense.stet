@@ -4,7 +4,7 @@
 // earlier panels taken off. The sheet is then factored into the panel's storage.
 
 import ./panel { Count, Lanes, Shape, Stored, lanes_at, triangle_size }
-import ./rescaling { at_least, least_lifted }
+import ./rescaling { Cutoff, no_cutoff }
 import ./sum { Care, Sum }
 
 pub data BadPivot { step: Int, pivot: F64 }
@@ -18,6 +18,7 @@ pub inline fn first_line(shape: Shape) -> Int { 8 - shape.head() }
 pub type Sheet {
   pub cells: List<F64> = [],
   pub readonly height: Count = 0,
+  cutoff: Cutoff,  // Applies to a cell as it's factored.
 
   // A careful sheet keeps each cell's updates apart from it, until they're settled.
   care: Care,
@@ -31,7 +32,7 @@ pub type Sheet {
   spare: List<Lanes> = [],  // Loose rows, laid out as strips.
 }
 
-pub fn Sheet.new(care: Care) -> Sheet { Sheet { care } }
+pub fn Sheet.new(care: Care, cutoff: Cutoff) -> Sheet { Sheet { care, cutoff } }
 
 pub inline fn Sheet.stride(self) -> Int { @height + 8 }
 
@@ -250,14 +251,18 @@ inline fn add_products<n>(
   }
 }
 
+// An unknown of a chain has a neighbor on each side, and eliminating it leaves a shorter chain. So
+// in any order, a chain's column has at most this many rows below the diagonal.
+const most_chain_rows = 2
+
 // Factors a thin panel. It fails with a step of 0 unless the pivot is above the floor.
 pub inline fn Sheet.factor_thin(self, below: Count, floor: F64, edit loose: [F64]) fails BadPivot {
   root = root_of(@cells[7], floor, 0)
   inverse = 1.0 / root
 
   // A chain's link is kept however weak it is, since it may be the whole of an equation.
-  least = if below > 2 { least_lifted } else { 0.0 }
-  for i, value in @cells[8..8 + below] { loose[i] = at_least(value, least) * inverse }
+  cutoff = if below <= most_chain_rows { no_cutoff } else { @cutoff }
+  for i, value in @cells[8..8 + below] { loose[i] = cutoff.apply(value) * inverse }
   loose[below] = root
 }
 
@@ -392,9 +397,7 @@ inline fn Sheet.divide<n>(self, line: Int, corner: Corner, groups: Int, edit str
 
     inverse = corner.inverses[k]
     for j in 0..n {
-      for i in 0..8 {
-        column[j][i] = at_least(column[j][i], least_lifted) * inverse
-      }
+      for i in 0..8 { column[j][i] = @cutoff.apply(column[j][i]) * inverse }
 
       strips[j * width + k] = column[j]
     }
@@ -409,7 +412,7 @@ inline fn Sheet.divide<n>(self, line: Int, corner: Corner, groups: Int, edit str
       cells = @cells[(depth + c) * stride + line..][..8 * n]
       for j in 0..n {
         for i in 0..8 {
-          tile[j][c][i] = at_least(cells[8 * j + i] - tile[j][c][i], least_lifted) * inverses[c]
+          tile[j][c][i] = @cutoff.apply(cells[8 * j + i] - tile[j][c][i]) * inverses[c]
         }
 
         strips[j * width + depth + c] = tile[j][c]

@@ -49,16 +49,6 @@ pub inline fn times<n>(number: [F64; n], multiplier: F64) -> [F64; n] {
   pair(product, number[n - 1].mul_add(multiplier, number[0].mul_add(multiplier, -product)))
 }
 
-// Returns 0 in place of a settled number that's smaller than this.
-pub inline fn at_least<n>(number: [F64; n], least: F64) -> [F64; n] {
-  var kept = number
-  for p in 0..n {
-    kept[p] = if number[0].abs() < least { 0.0 } else { number[p] }
-  }
-
-  kept
-}
-
 inline fn pair<n>(first: F64, second: F64) -> [F64; n] {
   var number = [second; n]
   number[0] = first

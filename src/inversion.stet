@@ -5,15 +5,13 @@
 
 import parallel
 import cpu/simd512
-import ./digits {
-  at_least, from_float, lane, multiply_strips, plus, set_lane, settled, with_product,
-}
+import ./digits { from_float, lane, multiply_strips, plus, set_lane, settled, with_product }
 import ./front { Front, Known, first_cell, row_start, variance_cell }
 import ./layout { Layout }
 import ./order { Order }
 import ./panel { Lanes, Shape, Stored, Values }
 import ./pattern { Pattern }
-import ./rescaling { Units, scale_rows }
+import ./rescaling { Cutoff, Units }
 import ./weights { Band, Span, Weights, band_height }
 
 // Returns each block's cells, which are laid out as front.stet says. Each has n floats, and is in
@@ -56,7 +54,7 @@ pub fn by_slot<n>(
     }
   }
 
-  units.restore(places, order, edit entries)
+  units.restore_inverse(places, order, edit entries)
   entries
 }
 
@@ -69,44 +67,27 @@ simd fn invert_block<n>(
 ) -> List<[F64; n]> {
   block = layout.blocks[index]
   var cells = List.filled(values.count(), [0.0; n])
-  var front = Front.new(layout, index), weights = Weights<n>.new(), thin_weights = List<F64>()
+  own_units = units.of_block(block)
+  var inverter = Inverter<n>.new(Front.new(layout, index), units.cutoff)
   var strips = List<Lanes>(), loose = List<F64>()
-  scales = List.filled_by(block.row_count(), row => units.scales[block.step_of(row)])
   for panel in reverse block.panels {
     shape = panel.shape()
     strips.clear()
     strips.extend(values.strips[panel.strips_start..][..shape.vectors()])
     loose.clear()
     loose.extend(values.loose[panel.loose_start..][..shape.loose_count()])
-    scale_rows(
-      shape,
-      edit strips,
-      edit loose,
-      units.least,
-      place => scales[block.row_at(panel, place)],
-    )
+    own_units.scale_panel(block, panel, edit strips, edit loose)
 
-    stored = Stored { shape, strips, loose }
-    Shape { width, below } = shape
-    end = first_cell(panel) + row_start(width, width + below)
+    end = first_cell(panel) + row_start(shape.width, shape.width + shape.below)
     cells.edit_split(end, (edit before, edit after) => {
       known = Known { later, index, own: after, own_start: end }
-      front.locate(layout, known, block.rows_of(panel))
+      inverter.front.locate(layout, known, block.rows_of(panel))
       edit own = before[first_cell(panel)..]
-      is_shared = is_worth_sharing(stored.shape, layout.grain)
-      if width == 1 and not is_shared {
-        invert_thin(stored.loose, front, known, units.least, edit thin_weights, edit own)
+      is_shared = is_worth_sharing(shape, layout.grain)
+      if shape.width == 1 and not is_shared {
+        inverter.invert_thin(loose, known, edit own)
       } else {
-        weights.load(stored, units.least, is_shared)
-        invert_in_bands(
-          stored.shape,
-          weights.bands(),
-          front,
-          known,
-          is_shared,
-          units.least,
-          edit own,
-        )
+        inverter.invert_in_bands(Stored { shape, strips, loose }, known, is_shared, edit own)
       }
     })
   }
@@ -121,22 +102,23 @@ inline fn is_worth_sharing(shape: Shape, grain: Int) -> Bool {
   F64(shape.width + shape.below).powi(2) * F64(shape.width + fetch_work) > F64(32 * grain)
 }
 
+// What's kept from one of a block's panels to the next.
+type Inverter<n> { front: Front, cutoff: Cutoff, weights: Weights<n>, thin_weights: List<F64> = [] }
+
+fn Inverter.new(take front: Front, cutoff: Cutoff) -> Inverter<n> {
+  Inverter { front, cutoff, weights: Weights<n>.new(cutoff) }
+}
+
 // A thin panel has only one weight for each row, so it uses each of Z's entries as it's fetched.
-inline fn invert_thin<n>(
-  column: [F64],
-  front: Front,
-  known: Known<n>,
-  least: F64,
-  edit weights: List<F64>,
-  edit cells: [[F64; n]],
-) {
+inline fn Inverter.invert_thin(edit self, column: [F64], known: Known<n>, edit cells: [[F64; n]]) {
   all = Span { start: 0, end: column.size - 1 }
   inverse = 1.0 / column[all.end]
+  edit weights = @thin_weights
   weights.clear()
   for value in column[..all.end] { weights.push(-value * inverse) }
 
   edit below = cells[1..]
-  front.each_entry(known, all, all, (row, other, value) => {
+  @front.each_entry(known, all, all, (row, other, value) => {
     below[row] = with_product(below[row], value, from_float<n>(weights[other]))
     if row != other {
       below[other] = with_product(below[other], value, from_float<n>(weights[row]))
@@ -145,45 +127,39 @@ inline fn invert_thin<n>(
 
   var variance = from_float<n>(inverse * inverse)
   for row, weight in weights {
-    below[row] = at_least(settled(below[row]), least)
+    below[row] = @cutoff.apply_to_digits(settled(below[row]))
     variance = with_product(variance, below[row], from_float<n>(weight))
   }
 
   cells[0] = settled(variance)
 }
 
-fn invert_in_bands<n>(
-  shape: Shape,
-  bands: [Band<n>],
-  front: Front,
+fn Inverter.invert_in_bands(
+  edit self,
+  stored: Stored,
   known: Known<n>,
   is_shared: Bool,
-  least: F64,
   edit cells: [[F64; n]],
 ) {
-  width = shape.width
+  @weights.load(stored, is_shared)
+  (width, bands) = (stored.shape.width, @weights.bands())
   cells.edit_split(row_start(width, width), (edit corner, edit below) => {
     lower_bands = bands[width.ceil_div(band_height)..]
-    each_part(
-      width,
-      Span { start: width, end: width + shape.below },
-      is_shared,
-      edit below,
-      (rows, edit part) => {
-        fill_below(width, lower_bands, front, known, rows, edit part)
-        drop_below(least, edit part)
-      },
-    )
+    lower_rows = Span { start: width, end: width + stored.shape.below }
+    each_part(width, lower_rows, is_shared, edit below, (rows, edit part) => {
+      fill_below(width, lower_bands, @front, known, rows, edit part)
+      drop_below(@cutoff, edit part)
+    })
 
     each_part(width, Span { start: 0, end: width }, is_shared, edit corner, (rows, edit part) => {
       fill_corner(width, bands, below, rows, edit part)
-      drop_below(least, edit part)
+      drop_below(@cutoff, edit part)
     })
   })
 }
 
-simd fn drop_below<n>(least: F64, edit cells: [[F64; n]]) {
-  for edit cell in cells { cell = at_least(cell, least) }
+simd fn drop_below<n>(cutoff: Cutoff, edit cells: [[F64; n]]) {
+  for edit cell in cells { cell = cutoff.apply_to_digits(cell) }
 }
 
 // The most parts that a panel's rows are shared out in. Each part reads all of the weights.

@@ -6,10 +6,9 @@ import ./bands { Bands, band_strips }
 import ./block { Block, Panel }
 import ./dense { BadPivot, Corner, Sheet, first_line }
 import ./diagonal { Diagonal }
-import ./forest { no_step }
 import ./layout { Layout, Visit, is_staged }
-import ./panel { Lanes, Values, count_all, max_width }
-import ./rescaling { lift_for, scale_rows }
+import ./panel { Values, count_all, max_width }
+import ./rescaling { Units }
 import ./sum { Care }
 import ./target { Inputs, Target, Update, add_up }
 
@@ -21,58 +20,39 @@ pub fn factor(layout: Layout, sums: [F64], diagonal: Diagonal, care: Care) -> Li
     fails BadPivot {
   claim if succeeds { count_all(result) == layout.entry_count() }
 
-  lifts = parallel.map(layout.blocks, block => lifts_of(block, diagonal, no_step))
-  var values = factor_lifted(layout, sums, diagonal, lifts, care) catch bad {
+  units = Units.for_factoring(diagonal.entries)
+  var values = factor_in_units(layout, sums, diagonal, units, care) catch bad {
     if care is :quick or bad.pivot.is_finite() { fail bad }
-
-    // It may be only the lift that made the pivot overflow.
-    others = parallel.map(layout.blocks, block => lifts_of(block, diagonal, bad.step))
-    _ = factor_lifted(layout, sums, diagonal, others, care) catch again {
-      if again.step == bad.step { fail again }
-    }
-
-    fail bad
+    fail remeasure_pivot(bad, layout, sums, diagonal, units)
   }
 
-  values.parallel_each(
-    (index, edit own) => lower(
-      layout.blocks[index],
-      lifts[index],
-      edit own.strips[..],
-      edit own.loose[..],
-    )
-  )
+  units.restore_factor(layout, edit values)
   values
 }
 
-// Returns the lift of each of a block's rows. One step may be left as it is.
-fn lifts_of(block: Block, diagonal: Diagonal, unlifted: Int) -> List<F64> {
-  List.filled_by(block.row_count(), row => {
-    step = block.step_of(row)
-    if step == unlifted { 1.0 } else { lift_for(diagonal.entries[step]) }
-  })
-}
-
-// Takes a block's values back to the caller's units.
-simd fn lower(block: Block, lifts: [F64], edit strips: [Lanes], edit loose: [F64]) {
-  scales = lifts.map(lift => 1.0 / lift)
-  for panel in block.panels {
-    scale_rows(
-      panel.shape(),
-      edit strips[panel.strips_start..],
-      edit loose[panel.loose_start..],
-      0.0,
-      place => scales[block.row_at(panel, place)],
-    )
-  }
-}
-
-// Each row of the result is multiplied by its lift.
-fn factor_lifted(
+// A pivot that's far below its diagonal entry can overflow just because of the chosen units. This
+// factors the whole matrix a second time, to measure that pivot in the caller's unit.
+fn remeasure_pivot(
+  overflowed: BadPivot,
   layout: Layout,
   sums: [F64],
   diagonal: Diagonal,
-  lifts: [List<F64>],
+  units: Units,
+) -> BadPivot {
+  others = units.except_at(overflowed.step)
+  _ = factor_in_units(layout, sums, diagonal, others, :careful) catch bad {
+    if bad.step == overflowed.step { return bad }
+  }
+
+  overflowed
+}
+
+// The values are left in these units, but a bad pivot is in the caller's.
+fn factor_in_units(
+  layout: Layout,
+  sums: [F64],
+  diagonal: Diagonal,
+  units: Units,
   care: Care,
 ) -> List<Values> fails BadPivot {
   claim if succeeds { count_all(result) == layout.entry_count() }
@@ -87,14 +67,10 @@ fn factor_lifted(
     // A later stage may have an earlier step that fails, so the blocks before a failure go on.
     wanted = stage.filter(index => is_before(layout.blocks[index].first, first_bad))
     outcomes = parallel.map(wanted, index => {
-      Outcome.factored(
-        factor_block(
-          Inputs { layout, index, earlier: values, sums, lifts: lifts[index], care },
-          diagonal,
-        ) catch bad {
-          return Outcome.failed(bad)
-        }
-      )
+      own = units.of_block(layout.blocks[index])
+      inputs = Inputs { layout, index, earlier: values, sums, units: own, care }
+      done = factor_block(inputs, diagonal) catch bad { return Outcome.failed(bad) }
+      Outcome.factored(done)
     })
 
     spec was_sound = first_bad is none
@@ -134,7 +110,7 @@ fn factor_block(inputs: Inputs, diagonal: Diagonal) -> Values fails BadPivot {
   var visits = imports.visits[..], scraps = imports.scraps[..]
   var values = block.zeros(), queues = Queues.new(block), updates = List<Update>()
   var lines = List.filled(block.row_count(), u32(0))
-  var sheet = Sheet.new(inputs.care), shared = Bands.new(), inverses = List.filled(max_width, 0.0)
+  var sheet = inputs.new_sheet(), shared = Bands.new(), inverses = List.filled(max_width, 0.0)
   var floors = List.filled(max_width, 0.0)
 
   for index, panel in block.panels {
@@ -143,8 +119,8 @@ fn factor_block(inputs: Inputs, diagonal: Diagonal) -> Values fails BadPivot {
     line = first_line(shape)
     for k in 0..shape.width {
       lines[first + k] = u32(line + k)
-      lift = inputs.lifts[first + k]
-      floors[k] = diagonal.margin(block.first + first + k) * lift * lift
+      margin = diagonal.margin(block.first + first + k)
+      floors[k] = inputs.units.scale_entry(margin, first + k, first + k)
     }
 
     for k, row in block.rows_of(panel) { lines[row] = u32(line + shape.width + k) }
@@ -169,8 +145,8 @@ fn factor_block(inputs: Inputs, diagonal: Diagonal) -> Values fails BadPivot {
         finish(edit sheet, panel, floors, edit values, edit inverses)
       }
     } catch bad {
-      lift = inputs.lifts[first + bad.step]
-      fail BadPivot { step: block.first + first + bad.step, pivot: bad.pivot / lift / lift }
+      row = first + bad.step
+      fail BadPivot { step: block.first + row, pivot: inputs.units.restore_pivot(bad.pivot, row) }
     }
 
     (visits, scraps) = (visits[target.visits.size..], scraps[target.scraps.size..])

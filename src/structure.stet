@@ -143,7 +143,7 @@ fn inverse_of(values: [Values], layout: Layout, order: Order, places: Pattern) -
   claim result.size == places.slot_count()
 
   // Each try is dropped before the next is made.
-  units = Units.of_pivots(layout, values)
+  units = Units.for_inverting(layout, values)
   {
     quick = inversion.invert<1>(layout, values, units)
     if cancellation.is_harmless(layout, values, quick, units) {

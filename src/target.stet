@@ -4,18 +4,21 @@ import ./block { Load, Panel }
 import ./dense { Reach, Sheet, first_line }
 import ./layout { Layout, Visit }
 import ./panel { Values }
+import ./rescaling { Units }
 import ./sum { Care }
 
 // What a block is factored from. `earlier` has the values of the earlier stages' blocks, and
-// `lifts` has a number for each of this one's rows.
+// `units` are this one's own.
 pub data Inputs {
   layout: read Layout,
   index: Int,
   earlier: [Values],
   sums: [F64],
-  lifts: [F64],
+  units: read Units,
   care: Care,
 }
+
+pub fn Inputs.new_sheet(self) -> Sheet { Sheet.new(@care, @units.cutoff) }
 
 // The rows of a panel of the same block, from `from` up to `to`, are columns of the target.
 pub data Update { source: u32, from: u32, to: u32 }
@@ -49,8 +52,8 @@ pub inline fn add_up(
   stride = sheet.stride()
   if low == 0 {
     for k, entry in target.diagonal {
-      lift = inputs.lifts[first + k]
-      sheet.cells[k * stride + first_line(shape) + k] = entry * lift * lift
+      sheet.cells[k * stride + first_line(shape) + k] =
+        inputs.units.scale_entry(entry, first + k, first + k)
     }
   }
 
@@ -58,8 +61,9 @@ pub inline fn add_up(
   for load in target.loads {
     line = first_line(shape) + load.row
     if low <= line < high {
-      sheet.cells[Int(load.column) * stride + line - low] = inputs.sums[load.slot()]
-        * inputs.lifts[first + load.column] * inputs.lifts[block.row_at(panel, load.row)]
+      (row, column) = (block.row_at(panel, load.row), first + load.column)
+      sheet.cells[Int(load.column) * stride + line - low] =
+        inputs.units.scale_entry(inputs.sums[load.slot()], row, column)
     }
   }
 

@@ -6,8 +6,9 @@
 // Each has n floats, as in digits.stet.
 
 import cpu/simd512
-import ./digits { add_multiple, at_least, lane, multiply_strips, plus, set_lane, times }
+import ./digits { add_multiple, lane, multiply_strips, plus, set_lane, times }
 import ./panel { Lanes, Shape, Stored, lanes_at }
+import ./rescaling { Cutoff }
 
 // The most rows that a band has. Eight of its columns then stay in the fastest cache.
 pub const band_height = 96
@@ -31,19 +32,15 @@ pub inline fn Band.group(self, group: Int) -> [[Lanes; n]] {
 }
 
 // This is kept from one panel to the next, to save allocating.
-pub type Weights<n> {
-  corner: Corner<n> = Corner {},
-  all_bands: List<Band<n>> = [],
-  count: Size = 0,
-}
+pub type Weights<n> { corner: Corner<n>, all_bands: List<Band<n>> = [], count: Size = 0 }
 
-pub fn Weights.new() -> Weights<n> { Weights {} }
+// Weights that are below the cutoff will be dropped.
+pub fn Weights.new(cutoff: Cutoff) -> Weights<n> { Weights { corner: Corner { cutoff } } }
 
 // Returns the bands, from the top down.
 pub inline fn Weights.bands(self) -> [Band<n>] { @all_bands[..@count] }
 
-// Weights that are smaller than `least` are dropped.
-pub fn Weights.load(edit self, stored: Stored, least: F64, is_shared: Bool) {
+pub fn Weights.load(edit self, stored: Stored, is_shared: Bool) {
   shape = stored.shape
   @corner.load(stored)
   @count = shape.width.ceil_div(band_height) + shape.below.ceil_div(band_height)
@@ -52,11 +49,9 @@ pub fn Weights.load(edit self, stored: Stored, least: F64, is_shared: Bool) {
   corner = @corner
   edit bands = @all_bands[..@count]
   if is_shared {
-    bands.parallel_each(
-      (index, edit band) => band.load(stored, corner, least, band_rows(shape, index))
-    )
+    bands.parallel_each((index, edit band) => band.load(stored, corner, band_rows(shape, index)))
   } else {
-    for index, edit band in bands { band.load(stored, corner, least, band_rows(shape, index)) }
+    for index, edit band in bands { band.load(stored, corner, band_rows(shape, index)) }
   }
 }
 
@@ -72,7 +67,12 @@ fn band_rows(shape: Shape, index: Int) -> Span {
 
 // L's entries below its diagonal, negated, and padded with zeros to a multiple of 8 rows and
 // columns. Each group of 8 columns has a vector for each row. `inverses` stands for the diagonal.
-type Corner<n> { groups: Int = 0, lanes: List<[Lanes; n]> = [], inverses: List<F64> = [] }
+type Corner<n> {
+  cutoff: Cutoff,
+  groups: Int = 0,
+  lanes: List<[Lanes; n]> = [],
+  inverses: List<F64> = [],
+}
 
 fn Corner.load(edit self, stored: Stored) {
   width = stored.shape.width
@@ -89,7 +89,7 @@ fn Corner.load(edit self, stored: Stored) {
   }
 }
 
-simd fn Band.load(edit self, stored: Stored, corner: Corner<n>, least: F64, rows: Span) {
+simd fn Band.load(edit self, stored: Stored, corner: Corner<n>, rows: Span) {
   simd512.enable()
   shape = stored.shape
   @rows = rows
@@ -100,10 +100,10 @@ simd fn Band.load(edit self, stored: Stored, corner: Corner<n>, least: F64, rows
     strip.fill([[0.0; 8]; n])
     if top < shape.width {
       for i in 0..8 { strip[top + i][0][i] = 1.0 }
-      corner.divide(edit strip[..top + 8], least)
+      corner.divide(edit strip[..top + 8])
     } else {
       negate_strip(stored, (top - shape.width) / 8, edit strip[..shape.width])
-      corner.divide(edit strip, least)
+      corner.divide(edit strip)
     }
 
     for group in 0..corner.groups {
@@ -131,7 +131,7 @@ inline fn negate_strip<n>(stored: Stored, index: Int, edit strip: [[Lanes; n]]) 
 }
 
 // Multiplies eight rows by L's inverse. Columns that the strip leaves off are 0.
-inline fn Corner.divide(self, edit strip: [[Lanes; n]], least: F64) {
+inline fn Corner.divide(self, edit strip: [[Lanes; n]]) {
   for group in reverse 0..strip.size / 8 {
     first = 8 * group
     rows = @lanes[first * @groups..][first..strip.size]
@@ -142,7 +142,7 @@ inline fn Corner.divide(self, edit strip: [[Lanes; n]], least: F64) {
       c = 7 - back
       for i in 0..8 {
         weight = times(plus(lane(columns[c], i), lane(tile[c], i)), inverses[c])
-        set_lane(edit tile[c], i, at_least(weight, least))
+        set_lane(edit tile[c], i, @cutoff.apply_to_digits(weight))
       }
 
       solved = tile[c]

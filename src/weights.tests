@@ -1,8 +1,9 @@
 import random
+import ./rescaling { no_cutoff }
 
 // One Weights takes panels of many shapes in turn, so nothing may be left over from the last.
 test "a panel's weights times its corner are [I; -B]" {
-  var rng = random.new(1), weights = Weights<1>.new()
+  var rng = random.new(1), weights = Weights<1>.new(no_cutoff)
   for (width, below) in [(9, 104), (2, 0), (1, 19), (103, 7), (8, 8), (17, 97), (3, 5)] {
     shape = Shape { width, below }
     var strips = List.filled(shape.vectors(), [0.0; 8])
@@ -18,7 +19,7 @@ test "a panel's weights times its corner are [I; -B]" {
     }
 
     stored = Stored { shape, strips, loose }
-    weights.load(stored, 0.0, width > 8)
+    weights.load(stored, width > 8)
     var row = 0
     for band in weights.bands() {
       expect band.rows.start == row
