@@ -44,7 +44,7 @@ type Method = along_chain(unknowns: List<Int>) | by_panels(Frozen<Structure>)
 fn Method.unknowns(self) -> [Int] {
   match self {
     :along_chain(unknowns) => unknowns[..]
-    :by_panels(shared) => shared.order.unknowns[..]
+    :by_panels(shared) => shared.order().unknowns[..]
   }
 }
 
@@ -63,7 +63,7 @@ pub type Plan {
   claim @method.unknowns().size == @pattern.size
   claim match @method {
     :along_chain(_) => @pattern.is_chain and @factor_entries == @pattern.slot_count()
-    :by_panels(shared) => @factor_entries == shared.layout.entry_count()
+    :by_panels(shared) => @factor_entries == shared.layout().entry_count()
   }
   claim @keeps_order == is_original(@method.unknowns())
   claim (@method is :along_chain(_)) == (is_long_chain(@pattern) and @keeps_order)
@@ -399,14 +399,14 @@ fn Plan.factor_by_panels(
   }
 
   claim if succeeds {
-    result.entry_count() == shared.layout.entry_count() and result.size() == @size()
+    result.entry_count() == shared.layout().entry_count() and result.size() == @size()
   }
 
   claim if succeeds { identical(result.pattern, @pattern) }
   claim if fails Problem.outside_pattern(row, column) { not @pattern.has(row, column) }
   claim if are_well_formed(@pattern, entries) { succeeds or fails Problem.failed_pivot(_, _) }
   claim if fails Problem.failed_pivot(index, _) { 0 <= index < @size() }
-  proved require shared.order.unknowns.size == @size()
+  proved require shared.order().unknowns.size == @size()
 
   sums = quick_assembly.assemble(@pattern, entries, options.symmetry_tolerance)
   factored = shared.factor(@pattern, sums, options.pivot_tolerance) catch bad {
@@ -457,13 +457,13 @@ type Form = in_chain(List<F64>) | in_panels(Frozen<Structure>, Factored)
 pub type Factor { pattern: Frozen<Pattern>, form: Form }
   claim match @form {
     :in_chain(values) => values.size % 2 == 1 and values.size == @pattern.slot_count()
-    :in_panels(shared, _) => shared.order.unknowns.size == @pattern.size
+    :in_panels(shared, _) => shared.order().unknowns.size == @pattern.size
   }
 
 fn Factor.size(self) -> Int {
   match @form {
     :in_chain(values) => (values.size + 1) / 2
-    :in_panels(shared, _) => shared.order.unknowns.size
+    :in_panels(shared, _) => shared.order().unknowns.size
   }
 }
 
@@ -554,8 +554,8 @@ pub fn Factor.entries(self) -> List<Entry> {
       entries.push(Entry { row, column, value })
     })
     :in_panels(shared, factored) => {
-      unknowns = shared.order.unknowns
-      shared.layout.each_entry(factored.values, (row, column, value) => {
+      unknowns = shared.order().unknowns
+      shared.layout().each_entry(factored.values, (row, column, value) => {
         entries.push(Entry { row: unknowns[row], column: unknowns[column], value })
       })
     }

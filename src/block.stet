@@ -6,7 +6,7 @@
 import ./graph { Graph }
 import ./order { Order }
 import ./outline { Outline }
-import ./panel { Shape, Stored, Values, nothing_is_padded }
+import ./panel { Shape, Stored, Values, no_lane_is_spare }
 import ./pattern { Pattern }
 
 pub data Panel {
@@ -82,7 +82,7 @@ pub fn Block.of(outline: Outline, start: Int, end: Int) -> Block {
     invariant block.entry_count() == outline.sizes()[start..index].sum()
 
     shape = outline.shape(index)
-    proof nothing_is_padded(shape)
+    proof no_lane_is_spare(shape)
     block.panels.push(Panel {
       first: u32(outline.firsts[index] - first),
       width: u32(shape.width),

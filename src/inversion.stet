@@ -5,18 +5,46 @@
 
 import parallel
 import cpu/simd512
+import ./arrangement { Arrangement }
+import ./cancellation
 import ./digits { from_float, lane, multiply_strips, plus, set_lane, settled, with_product }
 import ./front { Front, Known, first_cell, row_start, variance_cell }
 import ./layout { Layout }
-import ./order { Order }
 import ./panel { Lanes, Shape, Stored, Values }
 import ./pattern { Pattern }
 import ./rescaling { Cutoff, Units }
 import ./weights { Band, Span, Weights, band_height }
 
+// Returns the inverse's entry at each slot of the pattern that the arrangement was made for. It
+// tries plain floats first, and then 32 digits.
+pub fn inverse(arrangement: Arrangement, values: [Values], places: Pattern) -> List<F64> {
+  proved require arrangement.order.unknowns.size == places.size
+  claim result.size == places.slot_count()
+
+  layout = arrangement.layout
+  units = Units.for_inverting(layout, values)
+
+  // Each try is dropped before the next is made.
+  {
+    quick = invert<1>(layout, values, units)
+    if cancellation.is_harmless(layout, values, quick, units) {
+      return by_slot(arrangement, quick, units, places)
+    }
+  }
+
+  {
+    precise = by_slot(arrangement, invert<2>(layout, values, units), units, places)
+    if precise.all(entry => entry.is_finite()) { return precise }
+  }
+
+  // It may be only in those units that something overflowed.
+  given = Units.of_caller(places.size)
+  by_slot(arrangement, invert<2>(layout, values, given), given, places)
+}
+
 // Returns each block's cells, which are laid out as front.stet says. Each has n floats, and is in
 // these units.
-pub fn invert<n>(layout: Layout, values: [Values], units: Units) -> List<List<[F64; n]>> {
+fn invert<n>(layout: Layout, values: [Values], units: Units) -> List<List<[F64; n]>> {
   var cells = List.filled(layout.blocks.size, List<[F64; n]>())
   for stage in reverse layout.stages {
     inverted =
@@ -27,18 +55,17 @@ pub fn invert<n>(layout: Layout, values: [Values], units: Units) -> List<List<[F
   cells
 }
 
-// Picks out the entry at each slot of the pattern that the layout was made for, in the caller's
-// units.
-pub fn by_slot<n>(
-  layout: Layout,
+// Picks out the entry at each slot of the pattern, in the caller's units.
+fn by_slot<n>(
+  arrangement: Arrangement,
   cells: [List<[F64; n]>],
   units: Units,
   places: Pattern,
-  order: Order,
 ) -> List<F64> {
-  proved require order.unknowns.size == places.size
+  proved require arrangement.order.unknowns.size == places.size
   claim result.size == places.slot_count()
 
+  Arrangement { order, layout } = arrangement
   var entries = List.filled(places.slot_count(), 0.0)
   for index, block in layout.blocks {
     for at, panel in block.panels {

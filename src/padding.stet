@@ -1,10 +1,14 @@
-// A second layout, for working on a factor whose own panels are too narrow to be quick.
+// A second arrangement, for working on a factor whose own panels are too narrow to be quick.
 //
 // In a band, or along the edge of a separator, each column has a row that the one before it lacks.
 // Each is then a panel of its own, and goes through all that it updates for just one product a
 // cell. So the arithmetic is done on wider panels, with zeros where a column lacks a row. Those
 // zeros stay zeros, and the finished factor doesn't store them.
+//
+// The padded order has the same tree as the plan's, and so the same factor, but it lists the
+// columns of each panel together.
 
+import ./arrangement { Arrangement }
 import ./forest { no_step }
 import ./graph { Graph }
 import ./layout { Layout }
@@ -13,10 +17,6 @@ import ./outline { Outline }
 import ./panel { max_width }
 import ./pattern { Pattern }
 import ./tree { Tree }
-
-// The order has the same tree as the plan's, and so the same factor, but it lists the columns of
-// each panel together.
-pub data Padded { order: Order, layout: Layout }
 
 // Updating a cell takes about as long as this many of the products that go into it, and copying an
 // entry to the other layout as long as this many.
@@ -27,13 +27,15 @@ const copy_work = 100
 const entries_per_zero = 8
 
 // Returns none unless padding would save a third of the work. `outline` has the plan's own panels.
-pub fn Padded.of(
+pub fn arrange(
   places: Pattern,
   graph: Graph,
   order: Order,
   tree: Tree,
   outline: Outline,
-) -> Padded? {
+) -> Arrangement? {
+  claim if result is some(found) { found.order.unknowns.size == graph.size }
+
   var unpadded = 0.0, padded = F64(copy_work) * F64(tree.factor_entries())
   for index in 0..outline.panel_count() {
     shape = outline.shape(index)
@@ -49,17 +51,19 @@ pub fn Padded.of(
   }
 
   if 3.0 * padded >= 2.0 * unpadded { return none }
-  Padded.with_runs(places, graph, order, tree, heirs, runs)
+  arrange_runs(places, graph, order, tree, heirs, runs)
 }
 
-fn Padded.with_runs(
+fn arrange_runs(
   places: Pattern,
   graph: Graph,
   order: Order,
   tree: Tree,
   heirs: [i32],
   runs: [Run],
-) -> Padded {
+) -> Arrangement {
+  claim result.order.unknowns.size == graph.size
+
   steps = heirs_last(tree, heirs)
   var firsts: List<u32> = [0]
   for at, step in steps {
@@ -69,7 +73,7 @@ fn Padded.with_runs(
   gathered = Order.of(steps.map(step => order.unknowns[step]))
   if gathered.unknowns.size != graph.size { panic("the tree has a step for each unknown") }
   panels = Outline.padded(graph, gathered, Tree.of(graph, gathered), firsts)
-  Padded { layout: Layout.of(places, graph, gathered, panels), order: gathered }
+  Arrangement { layout: Layout.of(places, graph, gathered, panels), order: gathered }
 }
 
 // Estimates the time that a panel takes, in products.

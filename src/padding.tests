@@ -5,11 +5,11 @@ import ./numeric
 import ./pattern { Entry }
 import ./transfer { transfer }
 
-fn padded_for(entries: [Entry], order: Order) -> Padded? {
+fn padded_for(entries: [Entry], order: Order) -> Arrangement? {
   places = Pattern.new(order.unknowns.size, entries)
   graph = Graph.of(places)
   tree = Tree.of(graph, order)
-  Padded.of(places, graph, order, tree, Outline.of(graph, order, tree))
+  arrange(places, graph, order, tree, Outline.of(graph, order, tree))
 }
 
 test "a wide band is padded by at most an eighth, into wide panels" {
@@ -32,15 +32,16 @@ test "in any order, the padded factor is the plan's own with zeros added" (extra
   graph = Graph.of(places)
   tree = Tree.of(graph, order)
   heirs = find_heirs(tree)
-  padded = Padded.with_runs(places, graph, order, tree, heirs, find_runs(tree, heirs))
+  padded = arrange_runs(places, graph, order, tree, heirs, find_runs(tree, heirs))
   layout = Layout.of(places, graph, order, Outline.of(graph, order, tree), each(1, 50_000))
+  own = Arrangement { order, layout }
 
   sums = assembly.assemble(places, entries, 0.0)
   diagonal = Diagonal.of(places, List.filled(size, u32(1)), sums, padded.order, 0.0)
   wide = numeric.factor(padded.layout, sums, diagonal, :quick)
-  values = transfer(wide, padded.layout, padded.order, layout, order)
+  values = transfer(wide, padded, own)
   var errors = model.factor(entries, order.unknowns)
   layout.each_entry(values, (row, column, value) => { errors[row][column] -= value })
   expect errors.all(row => row.all(error => error.abs() < 1e-13))
-  expect transfer(values, layout, order, padded.layout, padded.order) == wide
+  expect transfer(values, own, padded) == wide
 }

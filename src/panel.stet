@@ -2,8 +2,8 @@
 // same rows below them, so it can be worked on as a dense block.
 //
 // Its rows are taken eight at a time. Such a strip is stored column by column, so that each column
-// is one vector, and the arithmetic reads it where it is. Nothing is padded, so the values that
-// don't fill a vector are kept loose, in a second list.
+// is one vector, and the arithmetic reads it where it is. No vector has a spare lane, so the values
+// that don't fill one are kept loose, in a second list.
 //
 //     T            The corner has the panel's own rows. Its head has up to 8, and the rest are in
 //     S T          groups of 8. Each has a triangle T, which is stored loose, row by row.
@@ -64,7 +64,7 @@ pub inline fn triangle_size(rows: Int) -> Int { rows * (rows + 1) / 2 }
 // Returns the number of entries on or below the diagonal, in a panel of this shape.
 pub spec fn entries_in(width: Int, below: Int) -> Int { width * (width + 1) / 2 + width * below }
 
-pub proof fn nothing_is_padded(shape: Shape) {
+pub proof fn no_lane_is_spare(shape: Shape) {
   claim 8 * shape.vectors() + shape.loose_count() == entries_in(shape.width, shape.below)
 }
 

@@ -1,32 +1,26 @@
-// Copies a factor's values between its own layout and a padded one, in either direction.
+// Copies a factor's values between its own arrangement and a padded one, in either direction.
 
 import parallel
+import ./arrangement { Arrangement }
 import ./block { Block, Panel }
 import ./layout { Layout }
-import ./order { Order }
 import ./panel { Lanes, Shape, Stored, Values, count_all }
 
 // How many entries are worth giving to another thread.
 const batch_size = 1 << 18
 
 // The orders have to have the same tree. A place that `from` lacks gets a 0.
-pub fn transfer(
-  values: [Values],
-  from: Layout,
-  from_order: Order,
-  to: Layout,
-  to_order: Order,
-) -> List<Values> {
-  claim count_all(result) == to.entry_count()
+pub fn transfer(values: [Values], from: Arrangement, to: Arrangement) -> List<Values> {
+  claim count_all(result) == to.layout.entry_count()
 
   source = Source {
     values,
-    layout: from,
-    steps: to_order.unknowns.map(unknown => from_order.steps[unknown]),
-    new_steps: from_order.unknowns.map(unknown => to_order.steps[unknown]),
+    layout: from.layout,
+    steps: to.steps_in(from),
+    new_steps: from.steps_in(to),
   }
 
-  parallel.map(to.blocks, block => source.copy_block(block))
+  parallel.map(to.layout.blocks, block => source.copy_block(block))
 }
 
 // `steps` has its step for each of the copy's, and `new_steps` is the reverse.

@@ -65,7 +65,7 @@ fn band_rows(shape: Shape, index: Int) -> Span {
   Span { start, end: min(start + band_height, shape.width + shape.below) }
 }
 
-// L's entries below its diagonal, negated, and padded with zeros to a multiple of 8 rows and
+// L's entries below its diagonal, negated, and extended with zeros to a multiple of 8 rows and
 // columns. Each group of 8 columns has a vector for each row. `inverses` stands for the diagonal.
 type Corner<n> {
   cutoff: Cutoff,
