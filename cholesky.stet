@@ -17,6 +17,7 @@ import ./src/panel { count_all }
 import ./src/pattern { Pattern }
 import ./src/problem
 import ./src/quick_assembly
+import ./src/segments
 import ./src/structure { Factored, Structure }
 import ./src/sum { shared_total_of, total_of }
 import ./src/tree { Tree }
@@ -479,7 +480,7 @@ pub fn Factor.solve(self, right_side: [F64]) -> List<F64> fails Problem {
   if right_side.size != @size() { fail Problem.wrong_length(@size(), right_side.size) }
 
   solution = match @form {
-    :in_chain(values) => chain.solve(values, right_side)
+    :in_chain(values) => segments.solve(values, right_side)
     :in_panels(shared, factored) => shared.solve(factored, right_side)
   }
 

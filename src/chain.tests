@@ -4,7 +4,7 @@ import ./pattern { Entry }
 import ./precise
 
 // Returns the entries of a chain that has these sums, in the order of its slots.
-fn entries_of(sums: [F64]) -> List<Entry> {
+pub fn entries_of(sums: [F64]) -> List<Entry> {
   List.filled_by(sums.size, slot => Entry {
     row: (slot + 1) / 2,
     column: slot / 2,
@@ -13,7 +13,7 @@ fn entries_of(sums: [F64]) -> List<Entry> {
 }
 
 // Its links have either sign or are 0, and it has from a weak ground to a strong one at each node.
-fn random_chain(size: Int, seed: u64) -> List<F64> {
+pub fn random_chain(size: Int, seed: u64) -> List<F64> {
   var rng = random.new(seed), sums = List.filled(2 * size - 1, 0.0)
   ground = [0.01, 1.0, 1e30][rng.below(3)]
   for step in 0..size {
@@ -42,17 +42,6 @@ test "the factor is plain elimination's" (extra: Few, seed: u64) {
   expect count == values.size
 }
 
-test "the solution is right, wherever the segments end" (extra: Few, seed: u64) {
-  size = 1 + 3 * extra
-  var values = random_chain(size, seed)
-  wanted = List.filled_by(size, index => F64(index + 1) / F64(size))
-  right_side = model.multiply(entries_of(values), wanted)
-  expect try_factor(edit values, 1e-15)
-  for step, value in solve(values, right_side, each(1, 2, 7, 20, usual_segment_size)) {
-    expect (value - wanted[step]).abs() < 1e-12
-  }
-}
-
 fn is_taken(entries: [Entry], tolerance: F64) -> Bool {
   var values = entries.map(entry => entry.value)
   try_factor(edit values, tolerance)
@@ -72,37 +61,6 @@ test "a chain is only taken well inside the limit, and always far inside it" (se
   if far_inside >= 1e-15
       and entries.all(entry => entry.row != entry.column or 1e-45 < entry.value < 1e45) {
     expect is_taken(entries, far_inside)
-  }
-}
-
-test "segments lose no accuracy on a chain that's badly conditioned" (seed: u64) {
-  var rng = random.new(seed), right_side = List<F64>()
-  size = 1 + rng.below(200)
-  entries = model.any_chain(size, rng.next())
-  var values = entries.map(entry => entry.value)
-  if not try_factor(edit values, 1e-15) { return }
-
-  for step in 0..size {
-    right_side.push((rng.float() - 0.5) * entries[2 * step].value.sqrt())
-  }
-
-  most_error = 1e-15 / precise.limit(size, entries)
-  for segment_size in [1, 7, 20, usual_segment_size] {
-    expect precise.error_of(solve(values, right_side, segment_size), entries, right_side)
-      <= most_error
-  }
-}
-
-test "any chain's solution meets every equation, wherever the segments end" (seed: u64) {
-  var rng = random.new(seed)
-  entries = model.any_chain(1 + rng.below(400), rng.next())
-  var values = entries.map(entry => entry.value)
-  if not try_factor(edit values, 1e-15) { return }
-
-  right_side = model.any_right_side(entries, rng.next())
-  for segment_size in [1, 2, 7, 20, 100, usual_segment_size] {
-    x = solve(values, right_side, segment_size)
-    expect model.meets_equations(entries, x, right_side, 1e-14)
   }
 }
 
