@@ -54,7 +54,7 @@ fn Segments.solve_in_turn(self, right_side: [F64], edit x: [F64]) {
   }
 
   for index in reverse 0..@count {
-    after = without_dust(backward(@from(index), [], after, edit x.chunk_up_to(index, @size)))
+    after = without_dust(backward(@from(index), after, edit x.chunk_up_to(index, @size)))
   }
 }
 
@@ -74,51 +74,95 @@ fn without_dust(number: F64) -> F64 {
 fn Segments.try_solve(self, right_side: [F64], edit x: [F64]) -> Bool {
   proved require right_side.size == @steps() and x.size == @steps()
 
-  var responses = parallel.filled_by(@count, index => {
+  responses = parallel.filled_by(@count, index => {
     respond(@values.chunk_up_to(index, 2 * @size), right_side.chunk_up_to(index, @size))
   })
 
-  borders = predict_borders(responses)
+  borders = @predict_borders(index => responses[index])
+  var gaps = @solve_between(borders, right_side, edit x)
+  if @are_joined(gaps, x) { return true }
+  @try_mend(responses, borders, edit gaps, edit x) and @are_joined(gaps, x)
+}
+
+// How much more a segment found than its borders predicted, in the load that it passes on and in
+// its first solution.
+type Gap { load: F64 = 0.0, solution: F64 = 0.0 }
+
+// Solves each segment as if its borders were right, and returns its gap.
+fn Segments.solve_between(self, borders: [Border], right_side: [F64], edit x: [F64]) -> List<Gap> {
+  proved require borders.size == @count + 1 and right_side.size == @steps() and x.size == @steps()
+  claim result.size == @count
+
+  var gaps = List.filled(@count, Gap {})
   parallel.each_index(@count, index => {
     edit own = x.chunk_up_to(index, @size)
-    edit response = responses[index]
-    (values, given) = (@from(index), right_side[index * @size..])
-    response.load = forward(values, given, borders[index].load, edit own) - borders[index + 1].load
-    response.solution =
-      backward(values, given, borders[index + 1].solution, edit own) - borders[index].solution
+    given = right_side[index * @size..]
+    gaps[index] = solve_segment(@from(index), given, borders[index], borders[index + 1], edit own)
   })
 
-  if @are_joined(responses, x) { return true }
+  gaps
+}
 
-  corrections = predict_borders(responses)
-  zeros = List.filled(@size, 0.0)
+inline fn solve_segment(
+  values: [F64],
+  right_side: [F64],
+  before: Border,
+  after: Border,
+  edit x: [F64],
+) -> Gap {
+  proved require 0 < x.size <= right_side.size and 2 * x.size - 1 <= values.size
+
+  load = forward(values, right_side, before.load, edit x)
+  solution = backward(values, after.solution, edit x)
+  Gap { load: load - after.load, solution: solution - before.solution }
+}
+
+// Adds a correction to the solution that these borders gave, and leaves what remains of the gaps.
+// It returns false if the two cancel.
+fn Segments.try_mend(
+  self,
+  responses: [Response],
+  borders: [Border],
+  edit gaps: [Gap],
+  edit x: [F64],
+) -> Bool {
+  proved require responses.size == @count and borders.size == @count + 1 and gaps.size == @count
+  proved require x.size == @steps()
+
+  changes = @predict_borders(index => responses[index].for_correction(gaps[index]))
+
+  // This is long enough that fetching ahead never reaches memory that another thread is writing.
+  zeros = List.filled(2 * @size, 0.0)
   var are_slight = List.filled(@count, false)
   parallel.each_index(@count, index => {
     edit own = x.chunk_up_to(index, @size)
-    edit response = responses[index]
+    edit gap = gaps[index]
     var change = List.filled(own.size, 0.0)
-    (values, before, after) = (@from(index), corrections[index], corrections[index + 1])
-    response.load += forward(values, zeros, before.load, edit change) - after.load
-    response.solution += backward(values, [], after.solution, edit change) - before.solution
+    (values, after) = (@from(index), changes[index + 1])
+    added = solve_segment(values, zeros, changes[index], after, edit change)
+    gap.load += added.load
+    gap.solution += added.solution
     are_slight[index] =
       add_correction(values, change, after.solution, borders[index + 1].solution, edit own)
   })
 
-  are_slight.all(is_slight => is_slight) and @are_joined(responses, x)
+  are_slight.all(is_slight => is_slight)
 }
 
 // What earlier steps add to a segment's first right-hand side, and its first unknown's solution.
 type Border { load: F64 = 0.0, solution: F64 = 0.0 }
 
-fn predict_borders(responses: [Response]) -> List<Border> {
-  claim result.size == responses.size + 1
+inline fn Segments.predict_borders(self, response_at: fn(Int) -> Response) -> List<Border> {
+  claim result.size == @count + 1
 
-  var borders = List.filled(responses.size + 1, Border {})
-  for index, response in responses {
+  var borders = List.filled(@count + 1, Border {})
+  for index in 0..@count {
+    response = response_at(index)
     borders[index + 1].load = response.gain.mul_add(borders[index].load, response.load)
   }
 
-  for index, response in reverse responses {
+  for index in reverse 0..@count {
+    response = response_at(index)
     borders[index].solution = response.solution
       + response.compliance * borders[index].load
       + response.gain * borders[index + 1].solution
@@ -131,9 +175,8 @@ fn predict_borders(responses: [Response]) -> List<Border> {
 // and the rest of the rounding, it's then off by less than 1e-14.
 const border_error = 3.5e-15
 
-// Says whether the two equations at each border hold. `gaps` has the gaps in place of each
-// response's load and solution.
-fn Segments.are_joined(self, gaps: [Response], x: [F64]) -> Bool {
+// Says whether the two equations at each border hold.
+fn Segments.are_joined(self, gaps: [Gap], x: [F64]) -> Bool {
   proved require gaps.size == @count and x.size == @steps()
 
   for index in 1..@count {
@@ -203,6 +246,12 @@ type Response {
   compliance: F64,  // What a load of 1 adds to its first solution.
 }
 
+// Returns the segment's part in a correction. That has no right-hand side, so what the segment
+// gives its neighbors of its own accord is just its gap.
+fn Response.for_correction(self, gap: Gap) -> Response {
+  Response { ..self, load: gap.load, solution: gap.solution }
+}
+
 // A gain usually dies away, and is dropped before it's subnormal, which would be very slow.
 const least_gain = 1e-290
 
@@ -244,7 +293,8 @@ inline fn Response.add_step(edit self, y: F64, inverse: F64, multiplier: F64) {
 }
 
 // Starts to solve a segment, given the load on its first step, and returns the load that it passes
-// on.
+// on. Meanwhile it fetches the next segment's right-hand side, since this thread is likely to take
+// that one too.
 simd fn forward(values: [F64], right_side: [F64], load: F64, edit x: [F64]) -> F64 {
   proved require 0 < x.size <= right_side.size and 2 * x.size - 1 <= values.size
 
@@ -253,6 +303,7 @@ simd fn forward(values: [F64], right_side: [F64], load: F64, edit x: [F64]) -> F
   given = right_side[1..x.size]
   pairs = values[..2 * last]
   for k in 0..last {
+    right_side.prefetch(x.size + k)
     x[k] = y * pairs[2 * k]
     y = (-pairs[2 * k + 1]).mul_add(y, given[k])
   }
@@ -262,8 +313,8 @@ simd fn forward(values: [F64], right_side: [F64], load: F64, edit x: [F64]) -> F
 }
 
 // Finishes it, given the solution of the step after its last, and returns that of its first.
-// Meanwhile it fetches the next segment, which this thread is likely to take too.
-simd fn backward(values: [F64], right_side: [F64], after: F64, edit x: [F64]) -> F64 {
+// Meanwhile it fetches the next segment's values.
+simd fn backward(values: [F64], after: F64, edit x: [F64]) -> F64 {
   proved require 0 < x.size and 2 * x.size - 1 <= values.size
 
   last = x.size - 1
@@ -272,7 +323,6 @@ simd fn backward(values: [F64], right_side: [F64], after: F64, edit x: [F64]) ->
   x[last] = solved
   for k in reverse 0..last {
     values.prefetch(2 * (2 * last - k))
-    right_side.prefetch(2 * last - k)
     solved = (-pairs[2 * k + 1]).mul_add(solved, x[k])
     x[k] = solved
   }
