@@ -10,6 +10,7 @@ import ./src/assembly { are_well_formed }
 import ./src/chain
 import ./src/entry { are_a_chain, are_inside, is_given, is_inside }
 import ./src/fill { Links }
+import ./src/finite { are_finite }
 import ./src/graph { Graph }
 import ./src/minimum_degree
 import ./src/order { Order, is_first_mistake, is_original, starts_well }
@@ -19,7 +20,7 @@ import ./src/problem
 import ./src/quick_assembly
 import ./src/segments
 import ./src/structure { Factored, Structure }
-import ./src/sum { shared_total_of, total_of }
+import ./src/trace { trace_of_product }
 import ./src/tree { Tree }
 
 pub type Entry = pattern.Entry
@@ -494,31 +495,6 @@ pub fn Factor.solve(self, right_side: [F64]) -> List<F64> fails Problem {
   fail Problem.solution_overflow
 }
 
-// How many numbers a thread checks at a time.
-const finite_batch = 1 << 15
-
-fn are_finite(values: [F64]) -> Bool {
-  claim result == values.all(value => value.is_finite())
-  claim never panics
-  claim terminates
-
-  if values.size <= finite_batch { return is_finite_batch(values) }
-  verdicts = parallel.filled_by(values.size.ceil_div(finite_batch), batch => {
-    is_finite_batch(values.chunk_up_to(batch, finite_batch))
-  })
-
-  prove every at, value in values { value.is_finite() or not verdicts[at / finite_batch] }
-  verdicts.all(verdict => verdict)
-}
-
-simd fn is_finite_batch(values: [F64]) -> Bool {
-  claim result == values.all(value => value.is_finite())
-
-  var count = 0
-  for value in values { count += Int(value.abs() <= F64.max_value()) }
-  count == values.size
-}
-
 // Returns the natural logarithm of the matrix's determinant. It's finite, even where the
 // determinant is far outside a float's range.
 pub fn Factor.log_determinant(self) -> F64 {
@@ -648,22 +624,5 @@ pub fn Inverse.trace(self, entries: [Entry], options: Options = Options {}) -> F
   claim if are_well_formed(@pattern, entries) { succeeds or fails Problem.trace_overflow }
 
   sums = quick_assembly.assemble(@pattern, entries, options.symmetry_tolerance)
-
-  // Terms can overflow on the way to a trace that doesn't, so they're tried again scaled down.
-  for scale in [1.0, (0.5).powi(128)] {
-    trace = @scaled_trace(sums, scale) / scale
-    if trace.is_finite() { return trace }
-  }
-
-  fail Problem.trace_overflow
-}
-
-fn Inverse.scaled_trace(self, sums: [F64], scale: F64) -> F64 {
-  shared_total_of(@pattern.size, column => {
-    (first, end) = (@pattern.diagonal_slot(column), @pattern.diagonal_slot(column + 1))
-    total_of(end - first, at => {
-      // A slot below the diagonal stands for its mirror image too.
-      scale * sums[first + at] * @values[first + at] * if at == 0 { 1.0 } else { 2.0 }
-    })
-  })
+  trace_of_product(@pattern, sums, @values) else fail Problem.trace_overflow
 }
