@@ -5,14 +5,13 @@
 
 pub module
 
-import parallel
 import ./src/assembly { are_well_formed }
 import ./src/chain
+import ./src/choice { Choice, choose_order, graph_counts_as_entries }
 import ./src/entry { are_a_chain, are_inside, is_given, is_inside }
 import ./src/fill { Links }
 import ./src/finite { are_finite }
 import ./src/graph { Graph }
-import ./src/minimum_degree
 import ./src/order { Order, is_first_mistake, is_original, starts_well }
 import ./src/panel { count_all }
 import ./src/pattern { Pattern }
@@ -21,7 +20,6 @@ import ./src/quick_assembly
 import ./src/segments
 import ./src/structure { Factored, Structure }
 import ./src/trace { trace_of_product }
-import ./src/tree { Tree }
 
 pub type Entry = pattern.Entry
 pub type Problem = problem.Problem
@@ -88,24 +86,7 @@ pub fn Plan.new(size: Int, entries: [Entry]) -> Plan fails Problem {
     result.is_reordered() == (result.factor_entries < result.original_order_entries)
   }
 
-  places = Frozen.of(Pattern.new(size, entries))
-  if is_long_chain(places) {
-    // It has no fill, so no order could be better.
-    proof fill.a_chain_has_no_fill(Links.of(entries, range_list(0, size)))
-    return Plan.along_chain(places)
-  }
-
-  graph = Graph.of(places)
-  (reordered, original) =
-    parallel.both_complete(() => Candidate.reordered(graph), () => Candidate.original(graph))
-
-  proof graph_counts_as_entries(graph, entries, reordered.order)
-  proof graph_counts_as_entries(graph, entries, original.order)
-  prove original.order.unknowns == range_list(0, size)
-
-  original_order_entries = original.entries
-  chosen = if reordered.entries < original.entries { reordered } else { original }
-  Plan.of(places, graph, chosen, original_order_entries)
+  Plan.of(size, entries, none)
 }
 
 // Plans as Plan.new does, but with this order in place of minimum degree's. It lists each unknown
@@ -129,19 +110,7 @@ pub fn Plan.with_order(size: Int, entries: [Entry], unknowns: [Int]) -> Plan
   // The list is checked before the pattern is made, since a mistaken size may be too large for
   // that.
   pattern.check(size, entries)
-  given = Order.checked(size, unknowns)
-
-  places = Frozen.of(Pattern.new(size, entries))
-  graph = Graph.of(places)
-  (supplied, original) =
-    parallel.both_complete(() => Candidate.of(graph, given), () => Candidate.original(graph))
-
-  proof graph_counts_as_entries(graph, entries, supplied.order)
-  proof graph_counts_as_entries(graph, entries, original.order)
-
-  original_order_entries = original.entries
-  chosen = if supplied.entries <= original.entries { supplied } else { original }
-  Plan.of(places, graph, chosen, original_order_entries)
+  Plan.of(size, entries, Order.checked(size, unknowns))
 }
 
 // Says whether the plan has just these entries' places, and predicts truly for them.
@@ -192,33 +161,45 @@ pub proof fn a_listed_order_gives_the_same_predictions(
 
 // The method depends only on the pattern and the order, and not on who chose that. So a plan's own
 // order gives the same plan again.
-fn Plan.of(
-  places: Frozen<Pattern>,
-  graph: Graph,
-  take chosen: Candidate,
-  original_order_entries: Int,
-) -> Plan {
-  proved require graph.size == places.size and chosen.is_for(graph)
-  proved require every a in 0..graph.size {
-    every b in 0..graph.size { graph.has(a, b) == (a != b and places.has(a, b)) }
+fn Plan.of(size: Int, entries: [Entry], take supplied: Order?) -> Plan fails Problem {
+  proved require if supplied is some(given) { given.unknowns.size == size }
+  claim succeeds == (0 <= size < 1 << 31 and are_inside(size, entries))
+  claim if succeeds { result.is_for(size, entries) }
+  claim if succeeds and (old supplied) is none {
+    result.is_reordered() == (result.factor_entries < result.original_order_entries)
   }
 
-  proved require chosen.entries <= original_order_entries
-  proved require if is_original(chosen.order.unknowns) { chosen.entries == original_order_entries }
-  claim identical(result.pattern, places)
-    and result.elimination_order() == old chosen.order.unknowns
-  claim result.factor_entries == old chosen.entries
-  claim result.original_order_entries == original_order_entries
+  claim if succeeds and (old supplied) is some(given) {
+    if Links.of(entries, given.unknowns).factor_entries() <= result.original_order_entries {
+      result.elimination_order() == given.unknowns
+    } else {
+      not result.is_reordered()
+    }
+  }
+
+  places = Frozen.of(Pattern.new(size, entries))
+  proof if places.is_chain {
+    fill.a_chain_has_no_fill(Links.of(entries, range_list(0, size)))
+  }
+
+  // A chain has no fill, so minimum degree couldn't find a better order.
+  if supplied is none and is_long_chain(places) { return Plan.along_chain(places) }
+
+  graph = Graph.of(places)
+  proof graph_counts_as_entries(graph, entries, Order.original(size))
+  proof if supplied is some(given) { graph_counts_as_entries(graph, entries, given) }
+  Choice { chosen, original_entries } = choose_order(graph, supplied)
+  proof graph_counts_as_entries(graph, entries, chosen.order)
 
   keeps_order = chosen.order.is_original()
-  if keeps_order and is_long_chain(places) {
-    proof fill.a_chain_has_no_fill(graph.by_step(chosen.order.unknowns))
-    return Plan.along_chain(places)
+  if keeps_order and is_long_chain(places) { return Plan.along_chain(places) }
+  Plan {
+    keeps_order,
+    factor_entries: chosen.entries,
+    original_order_entries: original_entries,
+    method: :by_panels(Frozen.of(Structure.of(places, graph, chosen))),
+    pattern: places,
   }
-
-  factor_entries = chosen.entries
-  method = Method.by_panels(Frozen.of(Structure.of(places, graph, take chosen.order, chosen.tree)))
-  Plan { pattern: places, method, keeps_order, factor_entries, original_order_entries }
 }
 
 fn Plan.along_chain(places: Frozen<Pattern>) -> Plan {
@@ -233,70 +214,6 @@ fn Plan.along_chain(places: Frozen<Pattern>) -> Plan {
     factor_entries: slots,
     original_order_entries: slots,
   }
-}
-
-proof fn graph_counts_as_entries(graph: Graph, entries: [Entry], order: Order) {
-  require order.unknowns.size == graph.size
-  require every a in 0..graph.size {
-    every b in 0..graph.size { graph.has(a, b) == (a != b and is_given(entries, a, b)) }
-  }
-
-  claim graph.by_step(order.unknowns).factor_entries()
-    == Links.of(entries, order.unknowns).factor_entries()
-
-  fill.same_links_give_the_same_count(
-    graph.by_step(order.unknowns),
-    Links.of(entries, order.unknowns),
-  )
-}
-
-// An order, and what it would cost.
-type Candidate { order: Order, tree: Tree, entries: Int }
-
-spec fn Candidate.is_for(self, graph: Graph) -> Bool {
-  @order.unknowns.size == graph.size
-    and @tree.counts.size == graph.size
-    and @entries == @tree.counts.sum(count => Int(count))
-    and @entries == graph.by_step(@order.unknowns).factor_entries()
-}
-
-fn Candidate.of(graph: Graph, take given: Order) -> Candidate {
-  proved require given.unknowns.size == graph.size
-  claim result.is_for(graph) and result.order == old given
-
-  elimination_tree = Tree.of(graph, given)
-  Candidate { entries: elimination_tree.factor_entries(), order: given, tree: elimination_tree }
-}
-
-fn Candidate.original(graph: Graph) -> Candidate {
-  claim result.is_for(graph) and every step, unknown in result.order.unknowns { unknown == step }
-
-  Candidate.of(graph, Order.original(graph.size))
-}
-
-fn Candidate.reordered(graph: Graph) -> Candidate {
-  claim result.is_for(graph)
-
-  (usual, other) = parallel.both_complete(
-    () => Candidate.gathered(graph, minimum_degree.order(graph)),
-    () => Candidate.with_crowded(graph),
-  )
-
-  if take other is some(found) and found.entries < usual.entries { found } else { usual }
-}
-
-fn Candidate.with_crowded(graph: Graph) -> Candidate? {
-  claim if result is some(found) { found.is_for(graph) }
-
-  Candidate.gathered(graph, try minimum_degree.order_with_crowded(graph))
-}
-
-fn Candidate.gathered(graph: Graph, given: Order) -> Candidate {
-  proved require given.unknowns.size == graph.size
-  claim result.is_for(graph)
-
-  (gathered, elimination_tree) = tree.gather_subtrees(graph, given)
-  Candidate { entries: elimination_tree.factor_entries(), order: gathered, tree: elimination_tree }
 }
 
 // Returns the number of unknowns.
@@ -442,14 +359,7 @@ fn Plan.factor_chain(self, entries: [Entry], options: Options) -> Factor fails P
   }
 
   // Any doubt is settled the way that it is for other matrices.
-  (graph, original) = (Graph.of(@pattern), Order.original(@size()))
-  elimination_tree = Tree.of(graph, original)
-  proof fill.a_chain_has_no_fill(graph.by_step(original.unknowns))
-  @factor_by_panels(
-    Frozen.of(Structure.of(@pattern, graph, original, elimination_tree)),
-    entries,
-    options,
-  )
+  @factor_by_panels(Frozen.of(Structure.of_chain(@pattern)), entries, options)
 }
 
 type Form = in_chain(List<F64>) | in_panels(Frozen<Structure>, Factored)

@@ -2,8 +2,10 @@
 
 import parallel
 import ./arrangement { Arrangement }
+import ./choice { Candidate }
 import ./dense { BadPivot }
 import ./diagonal { Diagonal }
+import ./fill
 import ./graph { Graph }
 import ./layout { Layout }
 import ./order { Order }
@@ -16,7 +18,6 @@ import ./storage { Storage }
 import ./substitution
 import ./sum { Care, total_of }
 import ./sweep
-import ./tree { Tree }
 
 // The part of a plan that its factors share.
 pub type Structure {
@@ -25,11 +26,12 @@ pub type Structure {
   row_lengths: List<u32>,  // How many earlier steps update each step.
 }
 
-pub fn Structure.of(places: Pattern, graph: Graph, take order: Order, tree: Tree) -> Structure {
-  proved require order.unknowns.size == graph.size
-  claim result.order() == old order
-  claim result.layout().entry_count() == tree.counts.sum(count => Int(count))
+pub fn Structure.of(places: Pattern, graph: Graph, take chosen: Candidate) -> Structure {
+  proved require chosen.is_for(graph)
+  claim result.order() == old chosen.order
+  claim result.layout().entry_count() == old chosen.entries
 
+  Candidate { order, tree, .. } = take chosen
   panels = Outline.of(graph, order, tree)
   (layout, (padded, row_places, row_lengths)) = parallel.both_complete(
     () => Layout.of(places, graph, order, panels),
@@ -41,6 +43,18 @@ pub fn Structure.of(places: Pattern, graph: Graph, take order: Order, tree: Tree
   )
 
   Structure { storage: Storage.new(Arrangement { order, layout }, padded), row_places, row_lengths }
+}
+
+// Returns a chain's structure in its original order, for when its own method can't be used.
+pub fn Structure.of_chain(places: Pattern) -> Structure {
+  proved require places.is_chain
+  claim result.order().unknowns.size == places.size
+  claim result.layout().entry_count() == places.slot_count()
+
+  graph = Graph.of(places)
+  original = Candidate.original(graph)
+  proof fill.a_chain_has_no_fill(graph.by_step(original.order.unknowns))
+  Structure.of(places, graph, original)
 }
 
 pub inline fn Structure.order(self) -> read Order { @storage.own.order }
