@@ -147,7 +147,7 @@ These are from four cores of a shared Xeon with AVX-512, and vary by about a thi
 On one core, a factor or a solve takes two to four times as long. Without AVX-512, a factor with large dense parts, such as the truss's, takes about three times as long. bench/main.stet times other shapes, as in `plate 1000`.
 
 - Planning can take far longer than the table suggests. A series of a million steps with 365 seasonal effects takes about 2.5 s. Five million observations of two crossed effects, with 4,000 levels each, take about 50 s to plan and 1 s to factor. A random network of a million unknowns, whose factor would have 73 billion entries, takes about 50 s and 9 GB to plan.
-- A supplied order can save much on a solid mesh. A cube of 63 points a side, each linked to 26 others, has 435 million entries by minimum degree, and factors in 10 s. In a nested dissection order, as tests/mesh.stet makes, it has 164 million and takes 2.6 s.
+- A supplied order can save much on a solid mesh. A cube of 63 points a side, each linked to 26 others, has 435 million entries by minimum degree, and factors in 10 s. In a nested dissection order, as support/mesh.stet makes, it has 164 million and takes 2.6 s.
 - The time follows the arithmetic that a factor needs, however a mesh is numbered and however strong its diagonal. A bar of 20 by 20 by 150 points, numbered along its length, has 25 million entries, and takes 0.3 s to factor and 0.6 s to invert. For that, a band or a dissected mesh may be worked on in a padded copy, which takes a little over one more factor's memory during `factor` and `inverse`. A band's solve isn't shared among cores, and takes 70 ms for the bar.
 - If the padded copy takes the unknowns in another order than the plan's, a failed pivot may have to be found again without it, which can take ten or more times as long as factoring would.
 - Entries are added up fastest if they come in the order that they did for the plan, with neighbors near each other in the list.

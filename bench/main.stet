@@ -3,7 +3,7 @@
 
 import cholesky { Entry, Plan }
 import random
-import ./residual { residual }
+import /support/residual { residual }
 
 // The heat equation on a square or a cube of cells.
 fn grid(side: Int, dimensions: Int) -> List<Entry> {

@@ -4,7 +4,7 @@
 
 import cholesky { Entry, Factor, Plan }
 import random { Rng }
-import ./residual { residual }
+import /support/residual { residual }
 
 const value_sets = 10
 const right_sides = 5

@@ -4,7 +4,7 @@
 
 import cholesky { Entry, Options, Plan }
 import random
-import ../bench/residual { residual }
+import /support/residual { residual }
 
 type Chain {
   name: Text,

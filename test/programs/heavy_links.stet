@@ -3,15 +3,16 @@
 
 import cholesky { Plan }
 import random { Rng }
-import ./mesh { check }
-import ./series { Network }
+import /support/checks { check }
+import /support/matrices { renumbered }
+import /support/series { Network }
 
 fn check_fill(network: Network, edit rng: Rng) {
   Network { name, size, entries, order } = network
   simple = Plan.with_order(size, entries, order).factor_entries
   var numbering = copy order
   rng.shuffle(edit numbering)
-  for numbered in [copy entries, mesh.renumbered(entries, numbering)] {
+  for numbered in [copy entries, renumbered(entries, numbering)] {
     found = Plan.new(size, numbered).factor_entries
     Console.print("{name}: {found} entries, and {simple} in a simple order")
     check(found <= 2 * simple, "{name} has little fill")

@@ -2,8 +2,10 @@
 // they take too, which needs a machine that has nothing else to do.
 
 import cholesky { Entry, Plan }
-import ./mesh { Mesh, check }
-import ./series { Network }
+import /support/checks { check }
+import /support/matrices { in_units, renumbered }
+import /support/mesh { Mesh }
+import /support/series { Network }
 
 fn is_timed() -> Bool { Env.args().has("timed") }
 
@@ -44,7 +46,7 @@ fn check_at_most_twice(times: Times, other: Times) {
 fn check_bar() {
   bar = Mesh { sides: [20, 20, 150] }
   (entries, log_determinant) = (bar.entries(27.0, 1.0), 196_144.361881659)
-  shuffled = mesh.renumbered(entries, bar.shuffled())
+  shuffled = renumbered(entries, bar.shuffled())
   other = run("the shuffled bar", Plan.new(60_000, shuffled), shuffled, log_determinant)
 
   (chosen, supplied) = (Plan.new(60_000, entries), Plan.with_order(60_000, entries, bar.in_turn()))
@@ -86,7 +88,7 @@ fn check_strong_diagonal() {
     if row != column { right_side[column] += units[column] * value }
   }
 
-  for at, value in plan.factor(mesh.in_units(strong, units)).solve(right_side) {
+  for at, value in plan.factor(in_units(strong, units)).solve(right_side) {
     check((value * units[at]).is_near(1.0, 1e-12), "a strong diagonal is solved in any units")
   }
 }

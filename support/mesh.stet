@@ -1,4 +1,4 @@
-// Solid meshes and their orders, for the programs in this folder.
+// Solid meshes and their orders.
 
 import cholesky { Entry }
 import random
@@ -82,27 +82,4 @@ pub fn Mesh.shuffled(self) -> List<Int> {
   var rng = random.new(1), order = @in_turn()
   rng.shuffle(edit order)
   order
-}
-
-// Gives each unknown its place in the list as its new number.
-pub fn renumbered(entries: [Entry], order: [Int]) -> List<Entry> {
-  names = order.sorted_indexes((a, b) => a < b)
-  entries.map(entry => {
-    (a, b) = (names[entry.row], names[entry.column])
-    Entry { ..entry, row: max(a, b), column: min(a, b) }
-  })
-}
-
-// Multiplies each unknown's row and column by its unit.
-pub fn in_units(entries: [Entry], units: [F64]) -> List<Entry> {
-  entries.map(entry => Entry {
-    ..entry,
-    value: entry.value * units[entry.row] * units[entry.column],
-  })
-}
-
-pub fn check(holds: Bool, what: Str) {
-  if holds { return }
-  Log.line("it isn't so that {what}")
-  panic("a check failed")
 }

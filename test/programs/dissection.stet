@@ -2,7 +2,8 @@
 // test/dissection.sh runs it.
 
 import cholesky { Entry, Plan }
-import ./mesh { Mesh, check }
+import /support/checks { check }
+import /support/mesh { Mesh }
 
 const cube = Mesh { sides: [31, 31, 31] }
 const size = cube.size()

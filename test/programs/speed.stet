@@ -6,8 +6,10 @@
 import cholesky { Entry, Plan }
 import random { Rng }
 import unix { Process }
-import ./mesh { Mesh, check }
-import ./series { Network }
+import /support/checks { check }
+import /support/matrices { in_units, renumbered }
+import /support/mesh { Mesh }
+import /support/series { Network }
 
 type Cost { products: F64, factor: F64, inverse: F64 }
 
@@ -78,11 +80,11 @@ fn check_numberings(edit rng: Rng) {
     }
 
     entries = if round % 2 == 0 { box.entries(7.0) } else { box.entries(27.0, 1.0) }
-    shuffled = mesh.renumbered(entries, box.shuffled())
+    shuffled = renumbered(entries, box.shuffled())
     usual = cost_of(Plan.new(box.size(), shuffled), shuffled)
 
     for numbering in Numbering.all {
-      numbered = mesh.renumbered(entries, numbering.order(box, entries))
+      numbered = renumbered(entries, numbering.order(box, entries))
       plan = Plan.with_order(box.size(), numbered, box.in_turn())
       check_cost("{box.sides}, {numbering}", cost_of(plan, numbered), usual)
     }
@@ -105,7 +107,7 @@ fn check_values(edit rng: Rng) {
 
       check_cost(
         "a diagonal of 1e{diagonal.log10().round()} in units of 2^{lowest} to 2^{highest}",
-        cost_of(plan, mesh.in_units(box.entries(diagonal), units)),
+        cost_of(plan, in_units(box.entries(diagonal), units)),
         usual,
       )
     }

@@ -1,4 +1,4 @@
-// Checks a benchmark's answer.
+// Measures how well a solution meets its equations.
 
 import cholesky { Entry }
 
