@@ -76,6 +76,11 @@ pub fn star(size: Int, hub: Int) -> List<Entry> {
   entries
 }
 
+// Returns the lower triangle of README.md's example, [[hub, 1, 1], [1, 2, 0], [1, 0, 2]].
+pub fn small_star(hub: F64) -> List<Entry> {
+  entries_of([(0, 0, hub), (1, 0, 1.0), (1, 1, 2.0), (2, 0, 1.0), (2, 2, 2.0)])
+}
+
 // Returns the lower triangle of the heat equation on a box of cells, which is positive definite.
 pub fn grid(width: Int, height: Int, depth: Int = 1) -> List<Entry> {
   var entries = List<Entry>()
@@ -109,14 +114,6 @@ pub fn time_series(size: Int) -> List<Entry> {
   List.filled_by(2 * size - 1, slot => {
     value = if slot % 2 == 1 { -0.5 } else if 0 < slot < 2 * size - 2 { 1.25 } else { 1.0 }
     Entry { row: (slot + 1) / 2, column: slot / 2, value }
-  })
-}
-
-// Multiplies each unknown's row and column by its unit.
-pub fn in_units(entries: [Entry], units: [F64]) -> List<Entry> {
-  entries.map(entry => Entry {
-    ..entry,
-    value: entry.value * units[entry.row] * units[entry.column],
   })
 }
 

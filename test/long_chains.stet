@@ -4,6 +4,7 @@
 
 import cholesky { Entry, Options, Plan }
 import random
+import /support/checks { are_near }
 import /support/residual { residual }
 
 type Chain {
@@ -61,8 +62,12 @@ fn check(chain: Chain) {
     found = verdict(own, entries, tolerance, units[..chain.size])
     match (found, verdict(usual, with_lone, tolerance, units)) {
       (:solved(x), :solved(y)) => {
+        if y.any(volts => volts < 0.0) { panic("{chain.name}: a voltage is negative") }
+
         // A matrix that can spare this tolerance is well enough conditioned for this many digits.
-        if not are_near(x, y, 1e-15 / tolerance) { panic("{chain.name}: the solutions differ") }
+        if not are_near(x, y[..chain.size], 1e-15 / tolerance) {
+          panic("{chain.name}: the solutions differ")
+        }
       }
       (:refused(index), :refused(other)) => {
         // These can differ, since the lone unknown moves the blocks that the probes are drawn for.
@@ -81,14 +86,6 @@ fn check(chain: Chain) {
   }
 
   panic("{chain.name}: it was never refused")
-}
-
-fn are_near(x: [F64], y: [F64], fraction: F64) -> Bool {
-  for node, volts in x {
-    if not ((volts - y[node]).abs() <= fraction * y[node]) { return false }
-  }
-
-  true
 }
 
 fn check_equations(size: Int, link_at: fn(Int) -> F64) {

@@ -1,5 +1,6 @@
 import cholesky { Entry, Plan }
 import ../src/model { Few, entries_of }
+import /support/matrices { in_units }
 
 fn log_determinant(size: Int, entries: [Entry]) -> F64 {
   Plan.new(size, entries).factor(entries).log_determinant()
@@ -10,13 +11,12 @@ test "the log determinant is plain elimination's, in any units" (extra: Few, see
   (entries, units) = (model.random_matrix(size, seed), model.any_units(size, each(0, 480), seed))
   l = model.factor(entries, model.counting(size))
   wanted = model.counting(size).sum(step => 2.0 * (l[step][step] * units[step]).ln())
-  found = log_determinant(size, model.in_units(entries, units))
+  found = log_determinant(size, in_units(entries, units))
   expect (found - wanted).abs() <= 1e-14 * units.sum(unit => 1.0 + unit.ln().abs())
 }
 
 test "a star and a ring have their known determinants" {
-  star = entries_of([(0, 0, 3.0), (1, 0, 1.0), (1, 1, 2.0), (2, 0, 1.0), (2, 2, 2.0)])
-  expect (log_determinant(3, star) - (8.0).ln()).abs() < 1e-14
+  expect (log_determinant(3, model.small_star(3.0)) - (8.0).ln()).abs() < 1e-14
 
   ring = model.counting(4).flat_map(at => entries_of([
     (at, at, 3.0),
@@ -28,7 +28,7 @@ test "a star and a ring have their known determinants" {
 // The extreme units take the chain's own method away.
 test "a long chain has its known determinant, even far outside a float's range" {
   (size, power) = (each(64, 1000), each(0, 30, -30, 300, -300))
-  entries = model.in_units(model.time_series(size), List.filled(size, (2.0).powi(power)))
+  entries = in_units(model.time_series(size), List.filled(size, (2.0).powi(power)))
   wanted = (0.75).ln() + F64(2 * power * size) * (2.0).ln()
   expect (log_determinant(size, entries) - wanted).abs() <= 1e-13 * wanted.abs()
 }

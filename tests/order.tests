@@ -2,16 +2,11 @@
 
 import cholesky { Entry, OrderProblem, Plan, Problem }
 import ../src/model { Few, entries_of }
+import /support/checks { are_near }
 
 fn star(hub: F64 = 4.0) -> List<Entry> {
   entries_of([(0, 0, hub)])
     + entries_of([1, 2, 3].flat_map(tip => [(tip, tip, 1.0), (tip, 0, -1.0)]))
-}
-
-fn are_near(found: [F64], wanted: [F64]) -> Bool {
-  found.size == wanted.size
-    and model.counting(found.size)
-      .all(at => found[at].is_near(wanted[at], 1e-12 * wanted[at].abs()))
 }
 
 test "a star is planned in the order that's supplied, and solved in its own numbering" {
@@ -24,15 +19,15 @@ test "a star is planned in the order that's supplied, and solved in its own numb
 
   factor = plan.factor(star())
   expect factor.stored_entries() == stored
-  expect are_near(factor.solve([-5.0, 1.0, 2.0, 3.0]), [1.0, 2.0, 3.0, 4.0])
+  expect are_near(factor.solve([-5.0, 1.0, 2.0, 3.0]), [1.0, 2.0, 3.0, 4.0], 1e-12)
 }
 
 test "a place that a supplied order fills in is still outside the pattern" {
   plan = Plan.with_order(4, star(), [3, 0, 1, 2])
   inverse = plan.factor(star()).inverse()
   expect Plan.new(4, star()).factor_entries == 7
-  expect are_near(inverse.variances(), [1.0, 2.0, 2.0, 2.0])
-  expect are_near([inverse.entry(1, 0)], [1.0])
+  expect are_near(inverse.variances(), [1.0, 2.0, 2.0, 2.0], 1e-12)
+  expect are_near([inverse.entry(1, 0)], [1.0], 1e-12)
   expect inverse.entry(2, 1) fails Problem.outside_pattern(2, 1)
   expect plan.factor(star() + entries_of([(2, 1, 0.1)])) fails Problem.outside_pattern(2, 1)
 }
@@ -43,7 +38,7 @@ test "the supplied order decides which pivot fails" {
     index, pivot,
   )
     and index == unknown
-    and are_near([pivot], [wanted])
+    and are_near([pivot], [wanted], 1e-12)
 }
 
 test "a list that doesn't have each unknown once is refused" {
@@ -177,7 +172,7 @@ test "a long chain that's eliminated from both ends has its known answers" {
 
   factor = plan.factor(entries)
   wanted = List.filled_by(100, at => F64(at + 1))
-  expect are_near(factor.solve(model.multiply(entries, wanted)), wanted)
-  expect are_near(factor.inverse().variances(), List.filled(100, 4.0 / 3.0))
-  expect are_near([factor.log_determinant()], [(0.75).ln()])
+  expect are_near(factor.solve(model.multiply(entries, wanted)), wanted, 1e-12)
+  expect are_near(factor.inverse().variances(), List.filled(100, 4.0 / 3.0), 1e-12)
+  expect are_near([factor.log_determinant()], [(0.75).ln()], 1e-12)
 }

@@ -2,6 +2,7 @@
 
 import cholesky { Entry, Options, Plan, Problem }
 import ../src/model { entries_of }
+import /support/matrices { in_units }
 
 test "a point load's faint far field meets its equations, in any units" (seed: u64) {
   // Each step away from the load takes 20 digits off, which comes to 280 at the far corner.
@@ -11,7 +12,7 @@ test "a point load's faint far field meets its equations, in any units" (seed: u
   })
 
   units = model.any_units(180, 20 * Int(seed % 2), seed)
-  entries = model.in_units(strong, units)
+  entries = in_units(strong, units)
   right_side = [1e20 * units[0]] + List.filled(179, 0.0)
   x = Plan.new(180, entries).factor(entries).solve(right_side)
   expect x[179] * units[179] > 1e-280 and model.meets_equations(entries, x, right_side, 1e-14)

@@ -5,6 +5,7 @@ import cholesky { Entry, Plan }
 import random { Rng }
 import ../src/model { entries_of }
 import ../src/precise
+import /support/matrices { in_units }
 
 fn resistor(a: Int, b: Int, conductance: F64) -> List<Entry> {
   entries_of([(a, a, conductance), (b, b, conductance), (max(a, b), min(a, b), -conductance)])
@@ -73,9 +74,7 @@ fn any_loop(edit rng: Rng) -> Loop {
   for _ in 0..size { units.push((2.0).powi(rng.below(81) - 40)) }
   Loop {
     size,
-    entries: entries.map(entry => {
-      Entry { ..entry, value: entry.value * units[entry.row] * units[entry.column] }
-    }),
+    entries: in_units(entries, units),
     right_side: List.filled_by(size, node => right_side[node] * units[node]),
   }
 }

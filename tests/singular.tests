@@ -2,6 +2,7 @@ import cholesky { Entry, Options, Plan }
 import random { Rng }
 import ../src/model { Few, entries_of }
 import ../src/precise
+import /support/matrices { in_units }
 
 // Three nodes that are joined by conductances of 300 and 1, with this much from node 2 to ground.
 fn three_nodes(ground: F64) -> List<Entry> {
@@ -13,14 +14,6 @@ fn three_nodes(ground: F64) -> List<Entry> {
     (2, 2, 1.0),
     (2, 2, ground),
   ])
-}
-
-// Multiplies each unknown's row and column by its unit.
-fn in_units(entries: [Entry], units: [F64]) -> List<Entry> {
-  entries.map(entry => Entry {
-    ..entry,
-    value: entry.value * units[entry.row] * units[entry.column],
-  })
 }
 
 // Returns the index of the failed pivot, or none if the matrix factors.

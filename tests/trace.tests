@@ -1,11 +1,9 @@
 import cholesky { Entry, Inverse, Options, Plan, Problem }
 import random
-import ../src/model { Few, entries_of }
-
-const star: [(Int, Int, F64)] = [(0, 0, 3.0), (1, 0, 1.0), (1, 1, 2.0), (2, 0, 1.0), (2, 2, 2.0)]
+import ../src/model { Few, entries_of, small_star }
 
 fn star_inverse() -> Inverse {
-  Plan.new(3, entries_of(star)).factor(entries_of(star)).inverse()
+  Plan.new(3, small_star(3.0)).factor(small_star(3.0)).inverse()
 }
 
 fn trace(triples: [(Int, Int, F64)]) -> F64 { star_inverse().trace(entries_of(triples)) }
@@ -18,7 +16,7 @@ test "a link counts for itself and its mirror image, however it's given" {
 }
 
 test "the other matrix may be the factored one, indefinite or empty" {
-  expect trace(star).is_near(3.0, 1e-14)
+  expect star_inverse().trace(small_star(3.0)).is_near(3.0, 1e-14)
   expect trace([(0, 0, -2.0)]).is_near(-1.0, 1e-14)
   expect trace([]).bits() == 0 and Plan.new(0, []).factor([]).inverse().trace([]).bits() == 0
 }
