@@ -5,6 +5,7 @@
 import cholesky { Entry, Options, Plan }
 import random
 import /support/checks { are_near }
+import /support/network
 import /support/residual { residual }
 
 type Chain {
@@ -27,9 +28,7 @@ fn Chain.entries(self, units: [F64]) -> List<Entry> {
 
   for node in 1..@size {
     link = if node == @sound_nodes() { 0.0 } else { (10.0).pow(@decades * rng.float()) }
-    entries.push(Entry { row: node, column: node, value: link })
-    entries.push(Entry { row: node - 1, column: node - 1, value: link })
-    entries.push(Entry { row: node, column: node - 1, value: -link })
+    entries.append(network.terms([(node, node - 1, link)], :ends_first))
   }
 
   for edit entry in entries { entry.value *= units[entry.row] * units[entry.column] }

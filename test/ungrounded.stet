@@ -2,23 +2,12 @@
 // great many steps.
 
 import cholesky { Entry, Plan }
-
-// Each link is two nodes and a conductance. The diagonal is added up here, as a caller might.
-fn network(size: Int, links: [(Int, Int, F64)]) -> List<Entry> {
-  var entries = List.filled_by(size, node => Entry { row: node, column: node, value: 0.0 })
-  for (a, b, conductance) in links {
-    entries[a].value += conductance
-    entries[b].value += conductance
-    entries.push(Entry { row: max(a, b), column: min(a, b), value: -conductance })
-  }
-
-  entries
-}
+import /support/network { Link }
 
 // The network has to fail as it is. Grounded at node 0, one amp there has to give the right voltage
 // to within this fraction.
-fn check(name: Str, size: Int, links: [(Int, Int, F64)], ground: F64, error: F64) {
-  entries = network(size, links)
+fn check(name: Str, size: Int, links: [Link], ground: F64, error: F64) {
+  entries = network.summed(size, links, ground: 0.0)
   plan = Plan.new(size, entries)
   if not is_refused(plan, entries) { panic("{name}: it has no ground, and got a factor") }
 
@@ -33,8 +22,8 @@ fn is_refused(plan: Plan, entries: [Entry]) -> Bool {
   false
 }
 
-fn grid(side: Int) -> List<(Int, Int, F64)> {
-  var links = List<(Int, Int, F64)>()
+fn grid(side: Int) -> List<Link> {
+  var links = List<Link>()
   for node in 0..side * side {
     if node % side > 0 { links.push((node, node - 1, 1.0)) }
     if node >= side { links.push((node, node - side, 1.0)) }

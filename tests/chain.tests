@@ -5,19 +5,12 @@ import cholesky { Entry, Options, Plan, Problem }
 import random
 import ../src/model { Few, entries_of }
 import ../src/precise
+import /support/network { Link }
 
 fn cable(size: Int, ground: F64, unit: F64, seed: u64) -> List<Entry> {
-  var rng = random.new(seed), entries = entries_of([(0, 0, ground * unit)])
-  for node in 1..size {
-    link = (0.1 + rng.float()) * unit
-    entries.append(entries_of([
-      (node, node, link),
-      (node - 1, node - 1, link),
-      (node, node - 1, -link),
-    ]))
-  }
-
-  entries
+  var rng = random.new(seed), links = List<Link>()
+  for node in 1..size { links.push((node, node - 1, (0.1 + rng.float()) * unit)) }
+  entries_of([(0, 0, ground * unit)]) + network.terms(links, :ends_first)
 }
 
 fn solution(plan: Plan, entries: [Entry], tolerance: F64, load: F64) -> List<F64>? {

@@ -1,6 +1,7 @@
 import cholesky { Entry, Options, Plan, Problem }
 import random
 import ../src/model { Few, entries_of }
+import /support/network
 
 test "a factor times its transpose is the matrix" (size: Few, seed: u64) {
   entries = model.random_matrix(size, seed)
@@ -81,12 +82,8 @@ test "an unknown that has no entries fails with a pivot of 0" {
 
 test "a network with no ground fails, whichever way its last pivot is rounded" {
   side = each(2..14)
-  var entries = List<Entry>()
-  for Entry { row, column, .. } in model.grid(side, side) {
-    if row == column { continue }
-    entries.append(entries_of([(row, column, -0.7), (row, row, 0.7), (column, column, 0.7)]))
-  }
-
+  places = model.grid(side, side).filter(entry => entry.row != entry.column)
+  entries = network.terms(places.map(place => (place.row, place.column, 0.7)), :link_first)
   expect Plan.new(side * side, entries).factor(entries) fails Problem.failed_pivot(_, _)
 }
 

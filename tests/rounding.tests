@@ -6,9 +6,10 @@ import random { Rng }
 import ../src/model { entries_of }
 import ../src/precise
 import /support/matrices { in_units }
+import /support/network
 
 fn resistor(a: Int, b: Int, conductance: F64) -> List<Entry> {
-  entries_of([(a, a, conductance), (b, b, conductance), (max(a, b), min(a, b), -conductance)])
+  network.terms([(a, b, conductance)], :ends_first)
 }
 
 // A ring of unit resistors, with a stiff link between its last two nodes and a ground at the last.

@@ -5,38 +5,34 @@
 import cholesky { Entry, Options, Plan, Problem }
 import parallel
 import random
+import /support/network { Link }
 
 // `links` has both triangles of a network with no ground, and `grounds` has a ground for each node.
 type Network { name: Text, size: Int, links: List<Entry>, grounds: List<Entry> }
 
 // Links each node to the earlier ones that `pick` chooses.
-fn network(name: Text, size: Int, count: Int, pick: fn(Int, Int) -> Int) -> Network {
-  var rng = random.new(1), links = List<Entry>()
+fn Network.drawn(name: Text, size: Int, count: Int, pick: fn(Int, Int) -> Int) -> Network {
+  var rng = random.new(1), links = List<Link>()
   for node in 0..size {
-    for link in 0..min(node, count) {
-      (other, conductance) = (pick(node, link), 0.1 + rng.float())
-      for (row, column) in [(node, node), (other, other), (node, other), (other, node)] {
-        links.push(Entry {
-          row,
-          column,
-          value: if row == column { conductance } else { -conductance },
-        })
-      }
-    }
+    for link in 0..min(node, count) { links.push((node, pick(node, link), 0.1 + rng.float())) }
   }
 
-  grounds = List.filled_by(size, node => Entry { row: node, column: node, value: 0.01 })
-  Network { name, size, links, grounds }
+  Network {
+    name,
+    size,
+    links: network.terms(links, :both_triangles),
+    grounds: network.grounds(size, 0.01),
+  }
 }
 
 fn networks() -> List<Network> {
   var rng = random.new(2)
   [
-    network("chain", 100_000, 1, (node, _) => node - 1),
-    network("cube", 15_625, 3, (node, link) => max(0, node - 25.pow(link))),
-    network("band", 30_000, 5, (node, _) => rng.below(min(node, 600))),
-    network("wide band", 700, 150, (node, link) => node - link - 1),
-    network("seasons", 20_000, 2, (node, link) => if link == 0 {
+    Network.drawn("chain", 100_000, 1, (node, _) => node - 1),
+    Network.drawn("cube", 15_625, 3, (node, link) => max(0, node - 25.pow(link))),
+    Network.drawn("band", 30_000, 5, (node, _) => rng.below(min(node, 600))),
+    Network.drawn("wide band", 700, 150, (node, link) => node - link - 1),
+    Network.drawn("seasons", 20_000, 2, (node, link) => if link == 0 {
       node - 1
     } else {
       (node - 2) % 9
@@ -249,12 +245,12 @@ fn digest(numbers: [F64]) -> u64 {
 }
 
 fn main() {
-  for network in networks() {
-    plan = network.plan()
+  for model in networks() {
+    plan = model.plan()
     lines = if Env.args().has("at-once") {
-      parallel.map(calls, call => network.answer(plan, call))
+      parallel.map(calls, call => model.answer(plan, call))
     } else {
-      calls.map(call => network.answer(plan, call))
+      calls.map(call => model.answer(plan, call))
     }
 
     for line in lines { Console.print(line) }
