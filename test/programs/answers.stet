@@ -92,70 +92,52 @@ fn Network.spoiled(self, spoil: fn(Entry) -> Entry) -> List<Entry> {
   entries
 }
 
-type Call =
-  | new_plan
-  | out_of_range
-  | solve
-  | solve_shuffled
-  | solve_weakly_grounded
-  | solve_balanced
-  | bad_right_side
-  | outside_pattern
-  | not_finite
-  | not_symmetric
-  | negative_pivots
-  | no_ground
-  | find_limit
-  | invert
-  | invert_strongly_grounded
-  | invert_with_twins
-  | invert_in_supplied_order
+type Outcome = answer | bad_index | bad_right_side | bad_place | bad_value | asymmetry | bad_pivot
 
-const calls: [Call] = [
-  :new_plan,
-  :out_of_range,
-  :solve,
-  :solve_shuffled,
-  :solve_weakly_grounded,
-  :solve_balanced,
-  :bad_right_side,
-  :outside_pattern,
-  :not_finite,
-  :not_symmetric,
-  :negative_pivots,
-  :no_ground,
-  :find_limit,
-  :invert,
-  :invert_strongly_grounded,
-  :invert_with_twins,
-  :invert_in_supplied_order,
-]
+// Each call, and how it has to end.
+table Call                 | wanted: Outcome {
+  new_plan                 | :answer
+  out_of_range             | :bad_index
+  solve                    | :answer
+  solve_shuffled           | :answer
+  solve_weakly_grounded    | :answer
+  solve_balanced           | :answer
+  bad_right_side           | :bad_right_side
+  outside_pattern          | :bad_place
+  not_finite               | :bad_value
+  not_symmetric            | :asymmetry
+  negative_pivots          | :bad_pivot
+  no_ground                | :bad_pivot
+  find_limit               | :answer
+  invert                   | :answer
+  invert_strongly_grounded | :answer
+  invert_with_twins        | :answer
+  invert_in_supplied_order | :answer
+}
+
+// Returns none for a problem that no call should have.
+fn outcome_of(problem: Problem) -> Outcome? {
+  match problem {
+    :out_of_range(_, _) => :bad_index
+    :right_side_not_finite(_) => :bad_right_side
+    :outside_pattern(_, _) => :bad_place
+    :entry_not_finite(_, _) => :bad_value
+    :not_symmetric(_, _) => :asymmetry
+    :failed_pivot(_, _) => :bad_pivot
+    else => none
+  }
+}
 
 // Returns a line that has the whole outcome of the call. It panics at an outcome of the wrong kind,
 // so that two runs can't agree just by both refusing everything.
 fn Network.answer(self, plan: Plan, call: Call) -> Text {
-  outcome = @make(plan, call) catch problem {
-    is_wanted = match problem {
-      :out_of_range(_, _) => call == :out_of_range
-      :right_side_not_finite(_) => call == :bad_right_side
-      :outside_pattern(_, _) => call == :outside_pattern
-      :entry_not_finite(_, _) => call == :not_finite
-      :not_symmetric(_, _) => call == :not_symmetric
-      :failed_pivot(_, _) => call == :negative_pivots or call == :no_ground
-      else => false
-    }
-
-    if not is_wanted { panic("a call was refused for the wrong reason") }
+  answer = @make(plan, call) catch problem {
+    if outcome_of(problem) != call.wanted { panic("a call was refused for the wrong reason") }
     return "{@name}, {call}: {problem}"
   }
 
-  if call is not (:new_plan | :solve | :solve_shuffled | :solve_weakly_grounded | :solve_balanced
-      | :find_limit | :invert | :invert_strongly_grounded | :invert_with_twins
-      | :invert_in_supplied_order) {
-    panic("a bad call wasn't refused")
-  }
-
-  "{@name}, {call}: {outcome}"
+  if call.wanted != :answer { panic("a bad call wasn't refused") }
+  "{@name}, {call}: {answer}"
 }
 
 fn Network.make(self, plan: Plan, call: Call) -> Text fails Problem {
@@ -248,9 +230,9 @@ fn main() {
   for model in networks() {
     plan = model.plan()
     lines = if Env.args().has("at-once") {
-      parallel.map(calls, call => model.answer(plan, call))
+      parallel.map(Call.all, call => model.answer(plan, call))
     } else {
-      calls.map(call => model.answer(plan, call))
+      Call.all.map(call => model.answer(plan, call))
     }
 
     for line in lines { Console.print(line) }
