@@ -1,6 +1,5 @@
 // Factors and inverts a tridiagonal matrix, in which each unknown is linked only to the next. Each
-// step there waits for the last, so it pays to make that wait short. segments.stet does the
-// solving.
+// step there waits for the last, so it pays to make that wait short. segments.stet solves with it.
 //
 // A chain's slots alternate between the diagonal and the links. Its factor is stored the same way,
 // without square roots: the inverse of each pivot, and then the link divided by that pivot.

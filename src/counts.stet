@@ -8,9 +8,9 @@
 // and rides up the tree as the postorder leaves steps. A step's count is the markers that it holds.
 
 import ./fill { Links }
-import ./forest { is_tree_of, is_under, no_step, reaches }
+import ./forest { is_tree_of, is_under, reaches }
 import ./graph { Graph }
-import ./order { Order }
+import ./order { Order, no_step }
 import ./postorder { Postorder }
 
 part proofs/markers

@@ -1,9 +1,7 @@
 // What an elimination tree is, and why it gives a factor's entries. This is only for proofs.
 
 import ./fill { Links }
-
-// Stands for no step, as in the parent of a root.
-pub const no_step = -1
+import ./order { no_step }
 
 pub spec fn is_forest(parents: [i32]) -> Bool {
   every step, parent in parents { parent == no_step or step < parent < parents.size }

@@ -2,6 +2,9 @@
 
 import ./problem { OrderProblem }
 
+// Stands for no step, as in the parent of a root.
+pub const no_step = -1
+
 pub type Order { pub readonly unknowns: List<Int>, pub readonly steps: List<i32> }
   claim @steps.size == @unknowns.size
   claim every step, unknown in @unknowns { 0 <= unknown < @steps.size and @steps[unknown] == step }

@@ -1,8 +1,7 @@
 // Finds a factor's panels, and the rows below each one. Rows and columns here are steps.
 
-import ./forest { no_step }
 import ./graph { Graph }
-import ./order { Order }
+import ./order { Order, no_step }
 import ./panel { Shape, entries_in, max_width }
 import ./tree { Tree }
 

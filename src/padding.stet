@@ -9,10 +9,9 @@
 // columns of each panel together.
 
 import ./arrangement { Arrangement }
-import ./forest { no_step }
 import ./graph { Graph }
 import ./layout { Layout }
-import ./order { Order }
+import ./order { Order, no_step }
 import ./outline { Outline }
 import ./panel { max_width }
 import ./pattern { Pattern }

@@ -1,5 +1,5 @@
-// The ordering as it was first written, with no thought for speed. minimum_degree.stet explains the
-// method, and has to give exactly this order.
+// A plain version of the ordering, with no thought for speed. minimum_degree.stet explains the
+// method, and has to give exactly this order, so a change to the method is made in both.
 
 import ./graph { Graph }
 import ./order { Order }

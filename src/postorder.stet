@@ -1,7 +1,8 @@
 // Lists a forest's steps so that each comes just after all of its descendants.
 
 import ./fill { Links }
-import ./forest { is_forest, is_tree_of, is_under, no_step, reaches }
+import ./forest { is_forest, is_tree_of, is_under, reaches }
+import ./order { no_step }
 
 // A step's subtree is at the places from firsts[step] up to places[step], where the step itself is.
 pub type Postorder {

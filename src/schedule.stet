@@ -4,7 +4,7 @@
 // of its panels, so the blocks of one stage don't depend on each other. The first stage has the
 // small subtrees, and the later ones have the trunk that joins those.
 
-import ./forest { no_step }
+import ./order { no_step }
 
 // The first stage has about this many blocks, so that threads finish it at about the same time.
 const parts = 32

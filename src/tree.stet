@@ -3,9 +3,9 @@
 
 import ./counts { count_columns }
 import ./fill { Links }
-import ./forest { is_forest, is_tree_of, is_under, no_step, reaches }
+import ./forest { is_forest, is_tree_of, is_under, reaches }
 import ./graph { Graph }
-import ./order { Order }
+import ./order { Order, no_step }
 import ./postorder { Postorder }
 
 // counts[step] is the number of entries in that column of the factor, with the diagonal.

@@ -118,7 +118,13 @@ fn main() {
     },
     Chain { name: "in many units", size: 200_001, decades: 2.0, spread: 30.0, grounds: [120_000] },
     Chain { name: "with unequal links", size: 200_002, decades: 6.0, spread: 6.0, grounds: often },
-    Chain { name: "of two segments", size: 4_097, decades: 6.0, spread: 30.0, grounds: [4_096] },
+    Chain {
+      name: "whose last segment has one node",
+      size: 4_097,
+      decades: 6.0,
+      spread: 30.0,
+      grounds: [4_096],
+    },
     Chain { name: "with no ground", size: 1_000_003, decades: 6.0, spread: 30.0, grounds: [] },
   ] {
     check(chain)
