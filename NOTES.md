@@ -23,8 +23,3 @@ None.
 - If several pivots are no larger than what the rule for singular matrices takes off their own diagonal entries, the first in the elimination order is reported. That's where the trouble showed, and the entry that caused it may belong to an unknown that was eliminated earlier. If none is, but the matrix is too close to singular, the pivot that's most in doubt is reported. It's positive, and needn't look small beside its own row.
 - A pivot that overflows is reported as minus infinity or a NaN.
 - If putting crowded unknowns last ties in fill with ordering them like the rest, they go last.
-- Where both triangles are given, an entry's terms cancel, and its two unknowns' units are about a million apart, rounding alone may be refused as `not_symmetric`.
-- The prediction comes only with the whole plan, so learning that a factor is far too large can itself take a minute and many gigabytes.
-- A tolerance that isn't from 0 up to, but not including, 1 is the caller's mistake, and panics.
-- A covariance that's far smaller than the geometric mean of its two variances may have few digits right, and one below about 1e-130 of it may be 0.
-- A factor's entry that's below about 1e-290 of the root of its row's diagonal entry may be stored as 0, unless it's a chain's link.

@@ -1,7 +1,13 @@
 # cholesky
-A Stet package that solves sparse symmetric positive definite systems by Cholesky factoring. It reorders the unknowns by approximate minimum degree, or in an order that you supply, and predicts the factor's size before any arithmetic. One plan then serves every matrix that has the same pattern. A factor also gives its matrix's log determinant, and the variances and covariances in its inverse.
+This Stet package solves large systems of linear equations, such as those of a structure, an electrical network or a statistical model. The system's matrix has to be symmetric and positive definite, and should be sparse, which means that most of its entries are 0. The package suits a program that solves the same pattern of equations again and again with new values. It also gives a matrix's log determinant, and the variances and covariances in its inverse.
 
-Add it to your project with `stet add PATH_TO_THIS_FOLDER local/cholesky`.
+## Solving a system
+Solving takes three calls.
+1. `Plan.new` looks at where the matrix's nonzero entries are, which is its *pattern*. One plan serves every matrix that has that pattern.
+2. `plan.factor` takes one set of values, and works out their Cholesky *factor*. That's a triangular matrix which, times its transpose, gives yours.
+3. `factor.solve` takes a right-hand side, and returns the solution. You can call it as often as you like.
+
+In your project's folder, run `stet add PATH_TO_THIS_FOLDER local/cholesky`. Then save this program as src/main.stet, and run it with `stet run src/main.stet`.
 
 ```stet
 import local/cholesky { Entry, Plan }
@@ -14,18 +20,39 @@ fn matrix(d: F64) -> List<Entry> {
 
 fn main() {
   plan = Plan.new(3, matrix(3.0))
-  Console.print("{plan.factor_entries} entries")  // 5 entries
+  Console.print("{plan.factor_entries} entries")
 
   for d in [3.0, 5.0] {
     x = plan.factor(matrix(d)).solve([5.0, 3.0, 3.0])
-    Console.print(x.map(value => value.to_fixed(2)).join(" "))  // 1.00 1.00 1.00, 0.50 1.25 1.25
+    Console.print(x.map(value => value.to_fixed(2)).join(" "))
   }
 }
 ```
-demo/main.stet goes on to handle a failed pivot. Run it with `stet run demo/main.stet`.
+It prints how many numbers a factor will store, and then the two solutions.
+```text
+5 entries
+1.00 1.00 1.00
+0.50 1.25 1.25
+```
+To try the package without a project of your own, run `stet run demo/main.stet` in this folder. That program also shows how to handle a matrix that's refused.
+
+You can give the lower triangle, the upper one or both, in any order. Entries at one place are added, as in finite element assembly, without their rounding piling up. A planned place that's left out is 0, and an entry at any other place is refused. If your entries stand for one triangle but fall on both sides of the diagonal, put the larger index in `row`.
+
+## The words used here
+- Factoring *eliminates* the unknowns one at a time, by using each one's equation to remove it from the equations that remain.
+- A *pivot* is what's left of an unknown's diagonal entry when its turn comes. It *fails* if it isn't positive, or if the matrix is too close to singular, and then you get no factor.
+- Two unknowns are *linked* if the pattern has an entry between them. In a *chain*, each is linked to just the next by number.
+- *Fill* is the new nonzero entries that elimination creates, which cost memory and time. How much there is depends on the order of elimination.
+- *Minimum degree* is how a plan chooses that order. At each step, it takes an unknown that has about the fewest links. Your entries and answers always stay in your own numbering.
+- A *panel* is a group of a factor's adjacent columns that are worked on together, for speed.
+
+## What you can rely on
+The compiler has proved the rules about places, counts and refusals. A factor stores exactly the number of entries that its plan predicted. Reordering never creates more fill than your own numbering would. An entry outside the pattern never gets a factor.
+
+The arithmetic is only tested. That includes whether a solution or an inverse is right, and whether a singular matrix is refused. No proof says that a whole call never panics. [The last section](#whats-proved-and-whats-tested) has the full lists.
 
 ## Supplying the order
-An order lists each of your unknowns once, with the first to be eliminated first. It may come from a mesh partitioner, or from an earlier plan. With the same import and `matrix`:
+An order lists each of your unknowns once, with the first to be eliminated first. It may come from a mesh partitioner, or from an earlier plan. To try this example, put it in place of the first one's `main`.
 ```stet
 fn main() {
   plan = Plan.with_order(3, matrix(3.0), [2, 1, 0])
@@ -40,7 +67,7 @@ fn main() {
 Entries, right-hand sides and answers stay in your own numbering. Minimum degree isn't tried, and your list isn't rearranged. **But if it would create more fill than your own numbering does, the plan keeps 0, 1, 2 and so on instead.** `plan.elimination_order()` shows which it used.
 
 ## Likelihoods and standard errors
-With the same import and `matrix`:
+A factor also gives what a statistical model needs. This example takes the place of the first one's `main` too, and its import goes at the top of the file.
 ```stet
 import math { tau }
 
@@ -67,8 +94,6 @@ fn main() {
 ```
 `factor.inverse()` works out the true inverse at every planned place, all at once. To get a covariance that the matrix doesn't link, reserve its place by giving the plan an entry of 0 there.
 
-The entries are about as accurate as solves would make them, for badly conditioned matrices too, and in any units. Judge an entry's error against the geometric mean of its two variances. Where solves are nearly exact, expect about 12 digits in a small matrix, and at least 10 in a very large one.
-
 ## Calls
 | Call | What it gives |
 |-|-|
@@ -85,12 +110,10 @@ The entries are about as accurate as solves would make them, for badly condition
 | `factor.inverse()` | An `Inverse`, which stays usable after its factor and its plan are dropped. |
 | `inverse.variances()` | The inverse's diagonal, in your own order. |
 | `inverse.entry(row, column)` | Its entry at a planned place, on either side of the diagonal. |
-| `inverse.trace(entries)` | The trace of the inverse times another symmetric matrix, which needn't be positive definite. |
-
-Give `factor` or `trace` the lower triangle, the upper one or both, in any order. Entries at one place are added, as in finite element assembly, without their rounding piling up. A planned place that's left out is 0. If your entries stand for one triangle but fall on both sides of the diagonal, put the larger index in `row`.
+| `inverse.trace(entries)` | The trace of the inverse times another symmetric matrix, which is given as for `factor` but needn't be positive definite. |
 
 ## Failures
-Each is a case of `Problem`, or of `OrderProblem` where that's shown. It prints as a sentence, and uses your own indexes.
+Each failure is a case of `Problem`, or of `OrderProblem` where that's shown. It prints as a sentence, and uses your own indexes.
 
 | Call | Problem | When |
 |-|-|-|
@@ -110,9 +133,9 @@ Each is a case of `Problem`, or of `OrderProblem` where that's shown. It prints 
 | `trace` | `outside_pattern`, `entry_not_finite`, `not_symmetric` | As for `factor`. |
 | | `trace_overflow` | The trace is past the range of a float. |
 
-`plan.factor(entries, Options { … })` sets two tolerances, and `inverse.trace(entries, Options { … })` uses the first:
-- `symmetry_tolerance` (1e-12) is how far an entry may be from its mirror image, as a fraction of its size or of the smaller of its diagonal entries. If your unknowns' units are very different, rounding alone can exceed that, so give just one triangle.
-- `pivot_tolerance` (1e-15) is how close to singular a matrix may be, by the rule below. With 0, any positive pivot passes.
+`plan.factor(entries, Options { … })` sets two tolerances, and `inverse.trace(entries, Options { … })` uses the first. Each has to be at least 0 and less than 1, or the program panics.
+- `symmetry_tolerance` (1e-12) is how far an entry may be from its mirror image, as a fraction of its size or of the smaller of its diagonal entries. Rounding alone can exceed that if an entry's terms cancel and its unknowns' units are about a million apart. In that case, give just one triangle.
+- `pivot_tolerance` (1e-15) is how close to singular a matrix may be, by the rule below. With 0, any positive pivot passes, so a singular matrix may get a factor.
 
 ## Singular matrices
 A network with no ground, or a regression with a redundant column, gets a failed pivot. Its index is in the singular part of the matrix. Rounding can't always tell such a matrix from a barely definite one, so one rule settles both:
@@ -121,54 +144,65 @@ A network with no ground, or a regression with a redundant column, gets a failed
 
 The units of the unknowns make no difference to that. Scale the matrix to a diagonal of ones, and the limit on its smallest eigenvalue is at most 1e-15 times the nonzeros in its fullest row. For example, the limit is a link about 2.5e14 times as stiff as the ground that holds its two nodes, or a ground of about 2e-9 on a 300 by 300 grid of unit conductances.
 
-- The factor's own rounding moves the limit, usually by a fraction of itself.
 - The rule is checked with random probes from a fixed seed, so a matrix always gets the same verdict. The chance that they miss a singular one is below about one in a million.
+- The limit isn't exact. The factor's own rounding moves it, usually by a fraction of itself. Apart from that, a large matrix can break the rule by about a tenth of the tolerance, and still factor.
 - A matrix near the limit factors, but its solutions may have only a digit or two right.
 - The same check finds a badly conditioned matrix, whose factor and solutions are then added up with more care. Lowering the tolerance gives up that care too.
-- If your entries already carry more error than the rule allows, as your own long sums of inexact numbers may, pass the terms as separate entries, or raise the tolerance.
+- Your own long sums may carry more error than the rule allows, which can hide a redundant column. Pass their terms as separate entries, or raise the tolerance.
 
-## Fill
-Minimum degree is a rule of thumb, and may be far from the best order. It gives a large solid mesh two or three times the entries that nested dissection does, and a model over time whose variables have only some of their links about twice those of the order by time. If you know a good order, supply it.
+## Limits on accuracy
+An inverse's entries are about as accurate as solves would make them, for badly conditioned matrices too, and in any units. Where solves are nearly exact, expect about 12 digits in a small matrix, and at least 10 in a very large one. Those digits are counted from the geometric mean of an entry's two variances, so a covariance that's far smaller than that may have few of its own right.
 
-An unknown is *crowded* if it has more neighbors than 10 times the square root of the size. If there are any, `Plan.new` orders once with them put last and once with them treated like the rest, and keeps the smaller factor. A series of a million steps with 52 seasonal effects gets 8.6 million entries that way, where putting them last gives 54 million. The second ordering is given up if it takes more than about 80 steps for each link, as with densely crossed effects or a large random network. The crowded unknowns then go last, whatever that costs.
+Numbers that are negligible may be dropped. A covariance may be 0 if it's below about 1e-130 of that mean. A factor's entry may be 0 if it's below about 1e-290 of the root of its row's diagonal entry, unless it's a chain's link.
 
-## Speed
+## Time and memory
 Planning, factoring, solving and inverting all use the cores that are idle, and `STET_CORES` limits those. The answers are the same to the last bit on any number of cores, and with or without AVX-512.
 
-These are from four cores of a shared Xeon with AVX-512, and vary by about a third from run to run. Each model is planned once, factored with 10 sets of values, and solved for 5 right-hand sides after each. The memory is the whole program's, with the caller's entries. To repeat one, run `stet build bench/models.stet -o tmp/models && tmp/models grid`.
+These times are from four cores of a shared Xeon with AVX-512, and vary by about a third from run to run. The memory is the whole program's, with the caller's entries.
 
-| Model | Unknowns | Factor entries | Plan | A factor | A solve | Peak memory |
-|-|-:|-:|-:|-:|-:|-:|
-| `grid` | 490,000 | 18 million | 280 ms | 113 ms | 11 ms | 340 MB |
-| `truss` | 24,000 | 24 million | 65 ms | 360 ms | 11 ms | 305 MB |
-| `mixed` | 61,500 | 1.5 million | 95 ms | 33 ms | 1 ms | 85 MB |
-| `cable` | 2,000,000 | 4 million | 11 ms | 20 ms | 3 ms | 260 MB |
+| | `grid` | `truss` | `mixed` | `cable` |
+|-|-:|-:|-:|-:|
+| Unknowns | 490,000 | 24,000 | 61,500 | 2,000,000 |
+| Factor entries | 18 million | 24 million | 1.5 million | 4 million |
+| The plan | 280 ms | 65 ms | 95 ms | 11 ms |
+| A factor | 113 ms | 360 ms | 33 ms | 20 ms |
+| A solve | 11 ms | 11 ms | 1 ms | 3 ms |
+| An inverse | 285 ms | 1,070 ms | 59 ms | 12 ms |
+| A log determinant | 2 ms | under 1 ms | under 1 ms | 4 ms |
+| A trace | 9 ms | 16 ms | 9 ms | 19 ms |
+| Peak memory | 340 MB | 305 MB | 85 MB | 260 MB |
+| Peak memory with inverses | 535 MB | 520 MB | 100 MB | 275 MB |
 
-On one core, a factor or a solve takes two to four times as long. Without AVX-512, a factor with large dense parts, such as the truss's, takes about three times as long. bench/main.stet times other shapes, as in `plate 1000`.
+On one core, a factor or a solve takes two to four times as long. Without AVX-512, a factor with large dense parts, such as the truss's, takes about three times as long. To time a model yourself, run `stet build bench/models.stet -o tmp/models && tmp/models grid inverse`. bench/main.stet times other shapes, as in `plate 1000`.
 
-- Planning can take far longer than the table suggests. A series of a million steps with 365 seasonal effects takes about 2.5 s. Five million observations of two crossed effects, with 4,000 levels each, take about 50 s to plan and 1 s to factor. A random network of a million unknowns, whose factor would have 73 billion entries, takes about 50 s and 9 GB to plan.
-- A supplied order can save much on a solid mesh. A cube of 63 points a side, each linked to 26 others, has 435 million entries by minimum degree, and factors in 10 s. In a nested dissection order, as support/mesh.stet makes, it has 164 million and takes 2.6 s.
-- The time follows the arithmetic that a factor needs, however a mesh is numbered and however strong its diagonal. A bar of 20 by 20 by 150 points, numbered along its length, has 25 million entries, and takes 0.3 s to factor and 0.6 s to invert. For that, a band or a dissected mesh may be worked on in a padded copy, which takes a little over one more factor's memory during `factor` and `inverse`. A band's solve isn't shared among cores, and takes 70 ms for the bar.
-- If the padded copy takes the unknowns in another order than the plan's, a failed pivot may have to be found again without it, which can take ten or more times as long as factoring would.
-- Entries are added up fastest if they come in the order that they did for the plan, with neighbors near each other in the list.
-- Factoring includes the check for a singular matrix, which takes about as long as one solve. A matrix that's badly conditioned or has a failed pivot is factored a second time, with more care, which takes two to three times as long in all. One right at the limit can add about twenty solves' worth.
-- A chain of 64 or more unknowns, each linked to just the next by number, has a faster method of its own, unless you have it eliminated in another order, which takes about ten times as long. That method passes on a chain that may be near the limit or past it, or that has a diagonal entry outside 1e-45 to 1e45. Such a chain takes about 30 times as long to factor, and over 10 times as long to solve.
-- That method checks its solution where the threads' parts meet. If an equation there is off, as it often is with unequal links or a rough solution, mending it makes the solve take nearly twice as long, and in rare cases four times.
+### The order matters most
+Time and memory follow the fill, and minimum degree is only a rule of thumb. It gives a large solid mesh two or three times the entries that a mesh partitioner's nested dissection order does. For a cube of 63 points a side, each linked to 26 others, that's 435 million entries and 10 s to factor, against 164 million and 2.6 s. A model over time whose variables have only some of their links gets about twice the entries of the order by time. So if you know a good order, supply it.
 
-These are the same models' inverses, each with that run's factoring beside it. To repeat one, run `tmp/models grid inverse`.
+An unknown is *crowded* if it has more links than 10 times the square root of the size. If there are any, `Plan.new` tries putting them last and treating them like the rest, and keeps the smaller factor. It gives up the second try if that takes more than about 80 steps for each link, as with densely crossed effects or a large random network. The crowded unknowns then go last, whatever that costs.
 
-| Model | A factor | Its inverse | Its log determinant | A trace with its own entries | Peak memory |
-|-|-:|-:|-:|-:|-:|
-| `grid` | 114 ms | 285 ms | 2 ms | 9 ms | 535 MB |
-| `truss` | 350 ms | 1,070 ms | under 1 ms | 16 ms | 520 MB |
-| `mixed` | 32 ms | 59 ms | under 1 ms | 9 ms | 100 MB |
-| `cable` | 21 ms | 12 ms | 4 ms | 19 ms | 275 MB |
+### Planning
+A heavily linked model can take far longer to plan than to factor. A series of a million steps with 365 seasonal effects takes about 2.5 s. Five million observations of two crossed effects, with 4,000 levels each, take about 50 s to plan and 1 s to factor.
 
-- An inverse takes up to about four factorings' time, and about one more factor's memory while it's worked out. After that it keeps one number for each planned place.
-- Large variances can cancel in small ones, as beside nearly collinear effects or along a long smooth trend. Random probes from a fixed seed find that, and the inverse is then worked out again with 32 digits. That takes up to about 20 factorings' time in all, and two factors' memory. If that overflows, it's tried once more in other units.
-- A trace goes through the whole pattern, however few entries it's given. For just a few, `entry` is faster.
+The prediction comes only with the whole plan, so learning that a factor is far too large can itself be costly. A random network of a million unknowns, whose factor would have 73 billion entries, takes about 50 s and 9 GB to plan. For a wide band, planning can take about as much memory as the factor.
+
+### Factoring and solving
+A factor takes the time that its arithmetic needs, however a mesh is numbered and however strong its diagonal. For that, a band or a dissected mesh may be factored and inverted in a *padded* copy, whose panels are widened with zeros. The copy takes a little over one more factor's memory while the call runs. A band's solve isn't shared among cores, and takes 70 ms for 25 million entries. Your entries are added up fastest if they come in the order that they did for the plan, with neighbors near each other in the list.
+
+A doubtful matrix takes longer. The check for a singular one usually costs about one solve, and about twenty more right at the limit. A matrix that's badly conditioned or has a failed pivot is factored a second time, with more care, which takes two to three times as long in all. If a padded copy takes the unknowns in another order than the plan's, finding the first failed pivot can take ten or more times as long as factoring would.
+
+### Long chains
+A chain of 64 or more unknowns, such as the cable, has a faster method of its own. Having it eliminated in another order gives that up, and takes about ten times as long. The method also passes on a chain that may be near the limit for singular matrices or past it, or that has a diagonal entry outside 1e-45 to 1e45. Such a chain takes about 30 times as long to factor, and over 10 times as long to solve.
+
+The method checks its solution where the threads' parts meet. With unequal links or a rough solution it often has to mend it, which makes the solve take nearly twice as long, and in rare cases four times.
+
+### Inverses and traces
+An inverse takes up to about four factorings' time, and about one more factor's memory while it's worked out. After that it keeps one number for each planned place. A trace goes through all of those, however few entries it's given, so for just a few, `entry` is faster.
+
+Large variances can cancel in small ones, as beside nearly collinear effects or along a long smooth trend. Random probes from a fixed seed find that, and the inverse is then worked out again with 32 digits. That takes up to about 20 factorings' time in all, and two factors' memory. If it overflows, it's tried once more in other units.
 
 ## What's proved, and what's tested
+`stet prove --thorough` checks the proofs, and `stet test --thorough --scripts` runs the tests.
+
 ### Proved, for every call that returns
 These rules are about places, counts and refusals. That the numbers in a factor, a solution, an inverse or a trace are right is only tested. So is getting one of those at all, apart from the one kind of matrix below that has to factor.
 
