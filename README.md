@@ -47,7 +47,7 @@ You can give the lower triangle, the upper one or both, in any order. Entries at
 - A *panel* is a group of a factor's adjacent columns that are worked on together, for speed.
 
 ## What you can rely on
-The compiler has proved the rules about places, counts and refusals. A factor stores exactly the number of entries that its plan predicted. Reordering never creates more fill than your own numbering would. An entry outside the pattern never gets a factor.
+Three main rules are proved, for every call that returns. A factor stores exactly the number of entries that its plan predicted. Reordering never creates more fill than your own numbering would. An entry outside the pattern never gets a factor.
 
 The arithmetic is only tested. That includes whether a solution or an inverse is right, and whether a singular matrix is refused. No proof says that a whole call never panics. [The last section](#whats-proved-and-whats-tested) has the full lists.
 
