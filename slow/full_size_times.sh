@@ -1,4 +1,4 @@
 #!/bin/sh
 # Checks how long some ordinary models take at their full size. Run it from the project's folder, on
 # a machine that has nothing else to do.
-exec test/programs/run.sh full_size timed
+exec programs/run.sh full_size timed

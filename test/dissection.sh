@@ -1,3 +1,3 @@
 #!/bin/sh
 # Checks supplied orders on a cube of 31 points a side.
-exec test/programs/run.sh dissection
+exec programs/run.sh dissection

@@ -1,3 +1,3 @@
 #!/bin/sh
 # Checks the fill of drawn models that have heavily linked unknowns.
-exec test/programs/run.sh heavy_links
+exec programs/run.sh heavy_links

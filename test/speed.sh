@@ -1,4 +1,4 @@
 #!/bin/sh
 # Checks that drawn models take about the time that their arithmetic needs.
 export STET_CORES=1
-exec test/programs/run.sh speed
+exec programs/run.sh speed

@@ -7,7 +7,7 @@ set -eu
 work=$(mktemp -d)
 trap 'rm -rf "$work"' EXIT
 
-stet build test/programs/answers.stet -o "$work/answers"
+stet build programs/answers.stet -o "$work/answers"
 STET_CORES=1 "$work/answers" > "$work/alone.txt"
 test -s "$work/alone.txt"
 

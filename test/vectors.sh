@@ -10,8 +10,8 @@ fi
 work=$(mktemp -d)
 trap 'rm -rf "$work"' EXIT
 
-stet build test/programs/answers.stet -o "$work/wide"
-stet build test/programs/answers.stet --no-avx512 -o "$work/narrow"
+stet build programs/answers.stet -o "$work/wide"
+stet build programs/answers.stet --no-avx512 -o "$work/narrow"
 "$work/wide" > "$work/wide.txt"
 "$work/narrow" > "$work/narrow.txt"
 test -s "$work/wide.txt"

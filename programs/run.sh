@@ -9,5 +9,5 @@ shift
 work=$(mktemp -d)
 trap 'rm -rf "$work"' EXIT
 
-stet build "test/programs/$name.stet" -o "$work/$name"
+stet build "programs/$name.stet" -o "$work/$name"
 "$work/$name" "$@"
